@@ -1,0 +1,52 @@
+// These tests run the real server on a simulated network, disk and clock.
+import server/scenarios { Reply, TestClient, anonymous, as_user, kill, start }
+
+fn with_server(scene: fn()) {
+  scenarios.run(main, settings: ["CURATOR_NAME=keeper", "CURATOR_PASSWORD=keeper password"], scene)
+}
+
+fn sign_up(name: Str) -> TestClient {
+  as_user(name).with_login(anonymous().post("/join", "name={name}&password={name}+password", :form))
+}
+
+fn log_in(name: Str) -> TestClient {
+  as_user(name)
+    .with_login(anonymous().post("/login", "name={name}&password={name}+password", :form))
+}
+
+// A meter of core with 20 mm of its width to give, a crack at 1500 and a used-up stretch at 1800.
+const survey = `{"top_mm":1000,"bottom_mm":2000,"width_mm":60,"reserve_mm":40,`
+  + `"missing":[{"top_mm":1500,"bottom_mm":1504}],`
+  + `"earlier_samples":[{"top_mm":1800,"bottom_mm":1850,"width_mm":15}]}`
+
+fn register(curator: TestClient, described: Str = survey) -> Reply {
+  curator.post("/cores", `{"name":"Hole 7","survey":` + described + "}")
+}
+
+test "only a curator registers a core" with scenarios {
+  with_server(() => {
+    expect register(anonymous()).status() == 401
+    expect register(sign_up("ann")).status() == 403
+    reply = register(log_in("keeper"))
+    expect reply.status() == 201 and reply.json_at("survey") == survey
+  })
+}
+
+test "a survey that makes no sense is refused" with scenarios {
+  with_server(() => {
+    curator = log_in("keeper")
+    for (good, bad) in [
+      (`"bottom_mm":2000`, `"bottom_mm":1000`),
+      (`"bottom_mm":2000`, `"bottom_mm":2001001`),
+      (`"reserve_mm":40`, `"reserve_mm":61`),
+      (`"reserve_mm":40,`, ""),
+      (`"top_mm":1500`, `"top_mm":1500.5`),
+      (`"top_mm":1500`, `"top_mm":1504`),
+      (`"top_mm":1500`, `"top_mm":150`),
+      (`"bottom_mm":1850`, `"bottom_mm":2001`),
+      (`"width_mm":15`, `"width_mm":61`),
+    ] {
+      expect register(curator, survey.replace(good, bad)).status() == 400
+    }
+  })
+}
