@@ -1,16 +1,21 @@
 // The routes for the library's cores.
 import error
 import json { Json }
-import server/http { Created, Reply, Request, Response }
+import server/http { Created, Reply, Request, Response, SignedIn }
 import server/verbs { Verbs }
 import ./access { Curator }
+import ./paging { Wanted }
 import ./rock { Core }
 import ./state { CatalogEntry, database, Name }
 
 pub fn add_routes(edit router: http.Router<Text>) {
+  router.read("GET /cores", list)
+  router.read("GET /cores/:id", show)
+
   // A survey may list thousands of cracks.
   router.with(http.Options { max_body: 2_000_000 }, group => {
     group.write("POST /cores", register)
+    group.write("PUT /cores/:id", revise)
   })
 }
 
@@ -33,5 +38,40 @@ fn register(curator: Curator, request: Request, new: NewCore) -> Response {
     entry = CatalogEntry { name: new.name, revision: 1, survey: new.survey }
     state.cores.insert(id, entry)
     Created(view(id, entry)).respond()
+  })
+}
+
+data RevisedCore is Json { name: Name, revision: Int, survey: Core }
+
+// A survey is replaced whole, so one that's based on an older revision could drop a new crack.
+fn revise(curator: Curator, request: Request, id: Str, revised: RevisedCore) -> Response {
+  check_records(revised.survey)
+  database.write(request, curator, (state, _) => {
+    revision = error.found(state.cores.get(id)).revision
+    if revised.revision != revision {
+      fail error.conflict("the core has been revised since", code: "stale_revision")
+    }
+
+    entry = CatalogEntry { name: revised.name, revision: revision + 1, survey: revised.survey }
+    state.cores.put(id, entry)
+    http.json_of(200, view(id, entry))
+  })
+}
+
+fn show(_: SignedIn<Text>, request: Request, id: Str) -> CoreView {
+  database.read(request, state => view(id, error.found(state.cores.get(id))))
+}
+
+data CoreSummary { id: Text, name: Text, top_mm: Int, bottom_mm: Int }
+data CoreList is Json { cores: List<CoreSummary>, next: Text? }
+
+fn list(_: SignedIn<Text>, request: Request, wanted: Wanted) -> CoreList {
+  database.read(request, state => {
+    page = state.cores.all().page(wanted.from, wanted.limit, (id, entry) => {
+      Core { top_mm, bottom_mm, .. } = entry.survey
+      CoreSummary { id, name: entry.name, top_mm, bottom_mm }
+    })
+
+    CoreList { cores: page.items, next: page.next }
   })
 }

@@ -50,3 +50,37 @@ test "a survey that makes no sense is refused" with scenarios {
     }
   })
 }
+
+fn revise(curator: TestClient, core: Str, revision: Int, described: Str) -> Reply {
+  curator.put(
+    "/cores/{core}",
+    `{"name":"Hole 7","revision":` + "{revision},\"survey\":{described}}",
+  )
+}
+
+test "a survey is revised only from its latest revision, and outlasts a crash" with scenarios {
+  with_server(() => {
+    (curator, ann) = (log_in("keeper"), sign_up("ann"))
+    core = register(curator).text_at("id")
+    wider_crack = survey.replace("1504", "1510")
+    expect revise(ann, core, 1, wider_crack).status() == 403
+    expect revise(curator, "nowhere", 1, wider_crack).status() == 404
+    expect revise(curator, core, 1, survey.replace("1504", "2001")).status() == 400
+    expect revise(curator, core, 1, wider_crack).int_at("revision") == 2
+    expect revise(curator, core, 1, survey).text_at("error") == "stale_revision"
+
+    kill()
+    start([])
+    expect ann.get("/cores/{core}").json_at("survey") == wider_crack
+  })
+}
+
+test "cores are listed in pages" with scenarios {
+  with_server(() => {
+    curator = log_in("keeper")
+    ids = List.filled_by(3, _ => register(curator).text_at("id"))
+    first = curator.get("/cores?limit=2")
+    expect first.int_at("cores.size") == 2 and first.text_at("cores.0.id") == ids[0]
+    expect curator.get("/cores?from={first.text_at("next")}").text_at("cores.0.id") == ids[2]
+  })
+}
