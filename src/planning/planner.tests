@@ -1,0 +1,81 @@
+import /src/rock { Gap }
+
+// A meter of core with 20 mm of its width to give.
+fn whole_core() -> Core {
+  Core {
+    top_mm: 1000,
+    bottom_mm: 2000,
+    width_mm: 60,
+    reserve_mm: 40,
+    missing: [],
+    earlier_samples: [],
+  }
+}
+
+fn cracked_at(top_mm: Int, bottom_mm: Int) -> Core {
+  Core { ..whole_core(), missing: [Gap { top_mm, bottom_mm }] }
+}
+
+// A sample of 10 mm, which by default takes all of the spare width.
+fn one(depth_mm: Int, tolerance_mm: Int, width_mm: Int = 20) -> Series {
+  Series { depth_mm, spacing_mm: 10, count: 1, minimum: 1, length_mm: 10, width_mm, tolerance_mm }
+}
+
+// The plan as a text, with a bar between series.
+fn planned(core: Core, ranked: [Series], granted: [Cut] = []) -> Text {
+  plan(core, granted, ranked)
+    .map(
+      award => award.outcomes
+        .map(outcome => match outcome {
+          :granted(top) => "{top}"
+          :refused(refusal) => "{refusal.name}"
+        })
+        .join(" ")
+    )
+    .join(" | ")
+}
+
+test "samples that fit are cut where they were asked for" {
+  expect planned(whole_core(), []) == ""
+  series = Series { ..one(1000, 5), spacing_mm: 495, count: 3 }
+  expect planned(whole_core(), [series, one(1010, 5)]) == "1000 1495 1990 | 1010"
+}
+
+test "a sample slides to the nearer side of a crack, or upward in a tie" {
+  expect planned(cracked_at(1508, 1509), [one(1500, 9)]) == "1498"
+  expect planned(cracked_at(1501, 1502), [one(1500, 9)]) == "1502"
+  expect planned(cracked_at(1504, 1506), [one(1500, 6)]) == "1494"
+  expect planned(cracked_at(1504, 1506), [one(1500, 5)]) == "missing_rock"
+}
+
+test "a sample never slides off the core" {
+  expect planned(cracked_at(1009, 1020), [one(1000, 19)]) == "missing_rock"
+  expect planned(cracked_at(1980, 1991), [one(1990, 19)]) == "missing_rock"
+  expect planned(whole_core(), [one(0, 5), one(15_000_000, 5)]) == "missing_rock | missing_rock"
+}
+
+test "earlier sampling counts, whether it was surveyed or granted here" {
+  earlier = Cut { top_mm: 1500, bottom_mm: 1510, width_mm: 8 }
+  core = Core { ..whole_core(), earlier_samples: [earlier] }
+  expect planned(core, [one(1500, 0, 5)], [earlier]) == "archive_reserve"
+  expect planned(core, [one(1500, 0, 4)], [earlier]) == "1500"
+  expect planned(core, [one(1501, 9)]) == "1510"
+}
+
+test "rivals share a depth while there's width, and then the better grade wins" {
+  rivals = [one(1500, 0, 12), one(1500, 0, 12), one(1500, 0, 8)]
+  expect planned(whole_core(), rivals) == "1500 | no_room | 1500"
+}
+
+test "a series that falls short leaves its rock to the next" {
+  series = Series { ..one(1490, 0), count: 3, minimum: 3 }
+  expect planned(cracked_at(1505, 1506), [series, one(1490, 0)])
+    == "below_minimum missing_rock below_minimum | 1490"
+  expect planned(cracked_at(1505, 1506), [Series { ..series, minimum: 2 }, one(1490, 0)])
+    == "1490 missing_rock 1510 | no_room"
+}
+
+test "samples of one series never overlap, even where there's width for both" {
+  series = Series { ..one(1500, 8, 5), count: 2 }
+  expect planned(cracked_at(1500, 1503), [series]) == "1503 1513"
+}

@@ -1,0 +1,66 @@
+// The width that's free at each millimeter of a core, and searches for a place to cut.
+import /src/reserve
+import /src/rock { Core, Cut }
+import /src/series { Series }
+
+// The depths that the top of a cut may have, including both ends.
+pub data Window { low: Int, high: Int }
+
+// `free` starts at the depth `top`, and is never below zero.
+pub type Room { top: Int, free: List<Int> }
+
+// What the core has to give, after the cuts that earlier rounds `granted`.
+pub fn Room.new(core: Core, granted: [Cut]) -> Room {
+  (missing, spare) = (reserve.missing_rock(core), reserve.spare_widths(core, granted))
+  free = List.filled_by(spare.size, at => if missing[at] { 0 } else { max(spare[at], 0) })
+  Room { top: core.top_mm, free }
+}
+
+// Has one millimeter free wherever there's rock at all.
+pub fn Room.of_intact_rock(core: Core) -> Room {
+  free = reserve.missing_rock(core).map(is_missing => if is_missing { 0 } else { 1 })
+  Room { top: core.top_mm, free }
+}
+
+pub fn Room.claim_for(edit self, series: Series, top: Int) {
+  for edit width in @free[top - @top..top - @top + series.length_mm] { width -= series.width_mm }
+}
+
+pub fn Room.release(edit self, series: Series, top: Int) {
+  for edit width in @free[top - @top..top - @top + series.length_mm] { width += series.width_mm }
+}
+
+// The shallowest top in the window at which a sample of the series fits.
+pub fn Room.first_fit(self, series: Series, window: Window) -> Int? {
+  var start = max(window.low - @top, 0)
+  last_start = min(window.high - @top, @free.size - series.length_mm)
+  var at = start
+  while start <= last_start {
+    if at == start + series.length_mm { return @top + start }
+    if @free[at] < series.width_mm { start = at + 1 }
+    at += 1
+  }
+
+  none
+}
+
+// The deepest.
+fn Room.last_fit(self, series: Series, window: Window) -> Int? {
+  var start = min(window.high - @top, @free.size - series.length_mm)
+  first_start = max(window.low - @top, 0)
+  var at = start + series.length_mm
+  while start >= first_start {
+    if at == start { return @top + start }
+    at -= 1
+    if @free[at] < series.width_mm { start = at - series.length_mm }
+  }
+
+  none
+}
+
+// The nearest to `wanted`, or the shallower of two that are as near.
+pub fn Room.nearest_fit(self, series: Series, window: Window, wanted: Int) -> Int? {
+  above = @last_fit(series, Window { ..window, high: min(window.high, wanted) })
+  high = if above is some(top) { min(window.high, wanted + (wanted - top) - 1) } else { window.high }
+  @first_fit(series, Window { low: max(window.low, wanted), high }) else above
+}
