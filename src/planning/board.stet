@@ -1,7 +1,9 @@
 // The cuts that have been placed so far. Samples of one series stay in their order, and never
 // overlap each other.
+part search
+
 import /src/series { Series }
-import ./room { Room, Window }
+import ./room { Room, Window, Zone }
 
 // A sample that has been granted, or is being tried. While it's lifted, it takes up no room.
 data Piece { index: Int, window: Window, top: Int, is_lifted: Bool }
@@ -12,8 +14,12 @@ data Row { series: Series, pieces: List<Piece> = [] }
 // A piece, by its row and its position there.
 data Place { row: Int, at: Int }
 
-// Rows are in the order that they're served.
-pub type Board { room: Room, rows: List<Row> = [] }
+// Rows are in the order that they're served. `moves` has the former top of each piece that was moved
+// for the latest series.
+pub type Board { room: Room, rows: List<Row> = [], moves: List<(Place, Int)> = [] }
+
+// A point in the latest series to go back to.
+pub type Mark { pieces: Int, moves: Int }
 
 pub fn Board.new(take room: Room) -> Board { Board { room } }
 
@@ -23,25 +29,42 @@ pub fn tolerated(series: Series, index: Int) -> Window {
 }
 
 // Starts on the next series.
-pub fn Board.add_row(edit self, series: Series) { @rows.push(Row { series }) }
-
-// Tries to add a sample to the latest series, below those that it has. Returns whether it fit.
-pub fn Board.add_sample(edit self, index: Int) -> Bool {
-  row = @rows.size - 1
-  series = @rows[row].series
-  place = Place { row, at: @rows[row].pieces.size }
-  top = series.requested_top(index)
-  @rows[row].pieces.push(Piece { index, window: tolerated(series, index), top, is_lifted: true })
-  if @put_nearest(place) { return true }
-  @rows[row].pieces.truncate(place.at)
-  false
+pub fn Board.add_row(edit self, series: Series) {
+  @rows.push(Row { series })
+  @moves.clear()
 }
 
-// Takes back all but the first `kept` samples of the latest series.
-pub fn Board.take_back(edit self, kept: Int) {
+// Tries to add a sample to the latest series, below those that it has. Other pieces move only if
+// it has no free spot, and the board is unchanged unless it fits.
+pub fn Board.add_sample(edit self, index: Int, edit effort: Effort) -> Fit {
   row = @rows.size - 1
-  for at in kept..@rows[row].pieces.size { @lift(Place { row, at }) }
-  @rows[row].pieces.truncate(kept)
+  Row { series, pieces } = @rows[row]
+  place = Place { row, at: pieces.size }
+
+  // Searches rely on a row's tops being in order, even for a piece that's lifted.
+  var top = series.requested_top(index)
+  if pieces.last() is some(above) { top = max(top, above.top + series.length_mm) }
+
+  @rows[row].pieces.push(Piece { index, window: tolerated(series, index), top, is_lifted: true })
+  fit = @fit(place, edit effort)
+  if fit is not :fits { @rows[row].pieces.truncate(place.at) }
+  fit
+}
+
+pub fn Board.mark(self) -> Mark {
+  Mark { pieces: @rows[@rows.size - 1].pieces.size, moves: @moves.size }
+}
+
+// Takes back the samples that were added since the mark, and undoes the moves that they caused.
+pub fn Board.go_back(edit self, mark: Mark) {
+  for _, (place, top) in reverse @moves.split_off(mark.moves) {
+    @lift(place)
+    @put(place, top)
+  }
+
+  row = @rows.size - 1
+  for at in mark.pieces..@rows[row].pieces.size { @lift(Place { row, at }) }
+  @rows[row].pieces.truncate(mark.pieces)
 }
 
 // The index and the top of each sample that a row has.

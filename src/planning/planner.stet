@@ -3,8 +3,12 @@
 import /src/reserve
 import /src/rock { Core, Cut }
 import /src/series { Award, Outcome, Refusal, Series }
-import ./board { Board, tolerated }
+import ./board { Board, Effort, tolerated }
 import ./room { Room }
+
+// The steps of search that each series may use. It's the same for all, so that nobody's request
+// can use up another's share.
+const steps_per_series = 50_000_000
 
 pub fn cuts_of(awards: [Award]) -> List<Cut> { awards.flat_map(award => award.cuts()) }
 
@@ -50,11 +54,17 @@ fn propose(core: Core, granted: [Cut], ranked: [Series]) -> List<List<Outcome>> 
 // Adds a series to the board. Returns a refusal for each sample, which applies unless it's there.
 fn serve(edit board: Board, untouched: Untouched, series: Series) -> List<Refusal> {
   board.add_row(series)
+  start = board.mark()
+  var effort = Effort { steps: steps_per_series }
   refusals = List.filled_by(series.count, index => {
     if untouched.refusal(series, index) is some(refusal) { return refusal }
-    if board.add_sample(index) { Refusal.below_minimum } else { Refusal.no_room }
+    match effort.share(series.count - index, share => board.add_sample(index, edit share)) {
+      :fits => Refusal.below_minimum
+      :cannot_fit => Refusal.no_room
+      :unknown => Refusal.search_limit
+    }
   })
 
-  if refusals.count(refusal => refusal is :below_minimum) < series.minimum { board.take_back(0) }
+  if refusals.count(refusal => refusal is :below_minimum) < series.minimum { board.go_back(start) }
   refusals
 }

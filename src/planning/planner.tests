@@ -79,3 +79,31 @@ test "samples of one series never overlap, even where there's width for both" {
   series = Series { ..one(1500, 8, 5), count: 2 }
   expect planned(cracked_at(1500, 1503), [series]) == "1503 1513"
 }
+
+test "a flexible cut moves aside for a rigid one with a worse grade" {
+  expect planned(whole_core(), [one(1500, 10), one(1498, 0)]) == "1508 | 1498"
+  expect planned(whole_core(), [one(1500, 7), one(1498, 0)]) == "1500 | no_room"
+}
+
+test "a cut stays put if the newcomer can slide instead" {
+  expect planned(whole_core(), [one(1500, 10), one(1498, 8)]) == "1500 | 1490"
+}
+
+test "a long chain of cuts is pushed along to make room" {
+  chain = Series { ..one(1000, 3), count: 90, minimum: 90 }
+  awards = plan(whole_core(), [], [chain, Series { ..one(1000, 0), length_mm: 3 }])
+  expect awards[0].cuts().map(cut => cut.top_mm) == List.filled_by(90, at => 1003 + 10 * at)
+  expect awards[1].outcomes == [:granted(1000)]
+}
+
+test "a series that falls short undoes the moves that it caused" {
+  short = Series { ..one(1498, 0), spacing_mm: 100, count: 2, minimum: 2 }
+  expect planned(cracked_at(1600, 1601), [one(1500, 10), short])
+    == "1500 | below_minimum missing_rock"
+}
+
+test "a crowd that wants the same spot is packed until it's full" {
+  awards = plan(whole_core(), [], List.filled(40, one(1500, 45, 10)))
+  expect awards[..20].all(award => award.outcomes[0] is :granted(_))
+  expect awards[20..].all(award => award.outcomes == [:refused(:no_room)])
+}

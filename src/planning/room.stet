@@ -6,6 +6,18 @@ import /src/series { Series }
 // The depths that the top of a cut may have, including both ends.
 pub data Window { low: Int, high: Int }
 
+// A stretch of depth, which includes its top but not its bottom.
+pub data Zone { top: Int, bottom: Int }
+
+pub fn Zone.joined(self, other: Zone) -> Zone {
+  Zone { top: min(@top, other.top), bottom: max(@bottom, other.bottom) }
+}
+
+pub fn Zone.size(self) -> Int { @bottom - @top }
+
+// All the rock that a cut of this length might cover.
+pub fn Window.reach(self, length: Int) -> Zone { Zone { top: @low, bottom: @high + length } }
+
 // `free` starts at the depth `top`, and is never below zero.
 pub type Room { top: Int, free: List<Int> }
 
@@ -63,4 +75,10 @@ pub fn Room.nearest_fit(self, series: Series, window: Window, wanted: Int) -> In
   above = @last_fit(series, Window { ..window, high: min(window.high, wanted) })
   high = if above is some(top) { min(window.high, wanted + (wanted - top) - 1) } else { window.high }
   @first_fit(series, Window { low: max(window.low, wanted), high }) else above
+}
+
+// The total length of the strips of this width that a zone has room for.
+pub fn Room.strips(self, zone: Zone, width: Int) -> Int {
+  (start, end) = (max(zone.top - @top, 0), min(zone.bottom - @top, @free.size))
+  if start < end { @free[start..end].sum(free => free / width) } else { 0 }
 }
