@@ -3,11 +3,11 @@
 import /src/reserve
 import /src/rock { Core, Cut }
 import /src/series { Award, Outcome, Refusal, Series }
-import ./board { Board, Effort, tolerated }
+import ./board { Board, Effort, Fit, tolerated }
 import ./room { Room }
 
-// The steps of search that each series may use. It's the same for all, so that nobody's request
-// can use up another's share.
+// The steps that a series may use in each stage of the search. It's the same for all, so that
+// nobody's request can use up another's share.
 const steps_per_series = 50_000_000
 
 pub fn cuts_of(awards: [Award]) -> List<Cut> { awards.flat_map(award => award.cuts()) }
@@ -55,16 +55,80 @@ fn propose(core: Core, granted: [Cut], ranked: [Series]) -> List<List<Outcome>> 
 fn serve(edit board: Board, untouched: Untouched, series: Series) -> List<Refusal> {
   board.add_row(series)
   start = board.mark()
-  var effort = Effort { steps: steps_per_series }
-  refusals = List.filled_by(series.count, index => {
-    if untouched.refusal(series, index) is some(refusal) { return refusal }
-    match effort.share(series.count - index, share => board.add_sample(index, edit share)) {
-      :fits => Refusal.below_minimum
-      :cannot_fit => Refusal.no_room
-      :unknown => Refusal.search_limit
-    }
-  })
+  var refusals = List<Refusal>(), possible = List<Int>()
+  for index in 0..series.count {
+    refusal = untouched.refusal(series, index)
+    refusals.push(refusal else :below_minimum)
+    if refusal is none { possible.push(index) }
+  }
 
-  if refusals.count(refusal => refusal is :below_minimum) < series.minimum { board.go_back(start) }
+  if possible.size < series.minimum { return refusals }
+
+  // Nearly always, it's enough to take each sample that fits, from the top down.
+  var effort = Effort { steps: steps_per_series }, granted = 0
+  for done, index in possible {
+    fit = effort.share(possible.size - done, share => board.add_sample(index, edit share))
+    if fit is :fits { granted += 1 } else { refusals[index] = refusal_for(fit) }
+  }
+
+  if granted >= series.minimum { return refusals }
+  board.go_back(start)
+  if granted == 0 { return refusals }
+
+  // One of those may have kept out several later ones. So find the ones that fit by themselves,
+  // and look for a better selection.
+  effort = Effort { steps: steps_per_series }
+  var candidates = List<Int>()
+  for done, index in possible {
+    if refusals[index] is not :below_minimum {
+      parts = 2 * (possible.size - done)
+      fit = effort.share(parts, share => board.add_sample(index, edit share))
+      board.go_back(start)
+      refusals[index] = refusal_for(fit)
+    }
+
+    if refusals[index] is :below_minimum { candidates.push(index) }
+  }
+
+  var reasons = copy refusals
+  match select(edit board, candidates, series.minimum, edit reasons, edit effort) {
+    :fits => return reasons
+    :cannot_fit => {}
+    :unknown => for index in candidates { refusals[index] = :search_limit }
+  }
+
   refusals
+}
+
+// A sample that fits is refused only if its whole series is.
+table refusal_for(fit: Fit) -> Refusal {
+  :fits       => :below_minimum
+  :cannot_fit => :no_room
+  :unknown    => :search_limit
+}
+
+// Adds at least `needed` of the candidates, or else none. It leaves out one that fits only if that
+// gets the series to its minimum. On success, `reasons` says why each of the others was left out.
+fn select(
+  edit board: Board,
+  candidates: [Int],
+  needed: Int,
+  edit reasons: List<Refusal>,
+  edit effort: Effort,
+) -> Fit {
+  if candidates.size < needed { return :cannot_fit }
+  [index, ..] = candidates else return :fits
+  if needed > 0 and effort.is_spent() { return :unknown }
+
+  mark = board.mark()
+  var with_it = effort.share(candidates.size, share => board.add_sample(index, edit share))
+  if with_it is :fits {
+    with_it = select(edit board, candidates[1..], needed - 1, edit reasons, edit effort)
+    if with_it is :fits { return :fits }
+    board.go_back(mark)
+  }
+
+  reasons[index] = refusal_for(with_it)
+  without_it = select(edit board, candidates[1..], needed, edit reasons, edit effort)
+  if without_it is :cannot_fit { with_it } else { without_it }
 }

@@ -1,4 +1,6 @@
+import random
 import /src/rock { Gap }
+import ./model { Model }
 
 // A meter of core with 20 mm of its width to give.
 fn whole_core() -> Core {
@@ -106,4 +108,66 @@ test "a crowd that wants the same spot is packed until it's full" {
   awards = plan(whole_core(), [], List.filled(40, one(1500, 45, 10)))
   expect awards[..20].all(award => award.outcomes[0] is :granted(_))
   expect awards[20..].all(award => award.outcomes == [:refused(:no_room)])
+}
+
+test "a sample is given up if that gets its series to the minimum" {
+  // The long cut has to cover either the first sample, or the other two.
+  long = Series { ..one(1500, 10), length_mm: 20 }
+  series = Series { ..one(1500, 0), count: 3, minimum: 2 }
+  expect planned(whole_core(), [long, series]) == "1490 | no_room 1510 1520"
+  expect planned(whole_core(), [long, Series { ..series, minimum: 1 }])
+    == "1510 | 1500 no_room no_room"
+  expect planned(whole_core(), [long, Series { ..series, minimum: 3 }])
+    == "1500 | below_minimum below_minimum below_minimum"
+}
+
+// A few centimeters of core that several series compete for.
+fn small_round(edit rng: random.Rng) -> Model {
+  (top_mm, size) = (rng.below(4), 8 + rng.below(14))
+  stretches = List.filled_by(3, _ => List.filled_by(rng.below(3) / 2 + rng.below(3) / 2, _ => {
+    top = top_mm + rng.below(size - 3)
+    Cut { top_mm: top, bottom_mm: top + 1 + rng.below(3), width_mm: 1 + rng.below(3) }
+  }))
+
+  core = Core {
+    top_mm,
+    bottom_mm: top_mm + size,
+    width_mm: 6,
+    reserve_mm: 1 + rng.below(3),
+    missing: stretches[0].map(cut => Gap { top_mm: cut.top_mm, bottom_mm: cut.bottom_mm }),
+    earlier_samples: stretches[1],
+  }
+
+  ranked = List.filled_by(2 + rng.below(4), _ => {
+    (count, length_mm) = (1 + rng.below(4), 1 + rng.below(4))
+    Series {
+      depth_mm: rng.below(size),
+      spacing_mm: length_mm + rng.below(3),
+      count,
+      minimum: 1 + rng.below(count),
+      length_mm,
+      width_mm: 1 + rng.below(4),
+      tolerance_mm: rng.below(4),
+    }
+  })
+
+  Model { core, granted: stretches[2], ranked }
+}
+
+fn tops_in(awards: [Award]) -> List<List<Int?>> {
+  awards.map(award => List.filled_by<Int?>(award.outcomes.size, index => award.cut(index)?.top_mm))
+}
+
+fn granted_in(tops: [List<Int?>]) -> List<List<Bool>> {
+  tops.map(row => row.map(top => top is not none))
+}
+
+test "it grants just what a search of every arrangement does" {
+  set_time_limit(120s)
+  var rng = random.new(1)
+  for _ in 0..5_000 {
+    model = small_round(edit rng)
+    awards = plan(model.core, model.granted, model.ranked)
+    expect granted_in(tops_in(awards)) == granted_in(model.tops())
+  }
 }

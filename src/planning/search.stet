@@ -47,6 +47,7 @@ fn Board.reach(self, place: Place) -> Zone {
 
 // Puts down a lifted piece, and moves others if it has to. Nothing changes unless it fits.
 fn Board.fit(edit self, place: Place, edit effort: Effort) -> Fit {
+  effort.steps -= 2 * @reach(place).size() + 5 * overhead_steps
   if @put_nearest(place) { return :fits }
 
   top = @piece(place).top

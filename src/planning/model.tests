@@ -1,0 +1,78 @@
+// A slow version of the planner, which tries every selection of samples in every position. It's
+// written from README.md's rules, and shares no code with the real one.
+import /src/rock { Core, Cut }
+import /src/series { Series }
+
+// A sample, by its series' rank and its own index.
+data Sample { rank: Int, index: Int }
+
+pub data Model { core: Core, granted: List<Cut>, ranked: List<Series> }
+
+fn Model.wanted(self, sample: Sample) -> Int {
+  @ranked[sample.rank].depth_mm + sample.index * @ranked[sample.rank].spacing_mm
+}
+
+// Whether a sample may go at `top`, when the samples before it are at `tops`.
+fn Model.allows(self, samples: [Sample], tops: [Int], top: Int) -> Bool {
+  sample = samples[tops.size]
+  series = @ranked[sample.rank]
+  for at, other in tops {
+    if samples[at].rank == sample.rank and top < other + series.length_mm { return false }
+  }
+
+  for depth in top..top + series.length_mm {
+    if depth < @core.top_mm or depth >= @core.bottom_mm { return false }
+    if @core.missing.any(gap => gap.top_mm <= depth < gap.bottom_mm) { return false }
+    var left = @core.width_mm - series.width_mm
+    for cut in @granted { if cut.top_mm <= depth < cut.bottom_mm { left -= cut.width_mm } }
+    for cut in @core.earlier_samples {
+      if cut.top_mm <= depth < cut.bottom_mm { left -= cut.width_mm }
+    }
+
+    for at, other in tops {
+      rival = @ranked[samples[at].rank]
+      if other <= depth < other + rival.length_mm { left -= rival.width_mm }
+    }
+
+    if left < @core.reserve_mm { return false }
+  }
+
+  true
+}
+
+// Finds tops for the rest of the samples. Each tries shifts of 0, -1, 1, -2 and so on, so the first
+// answer favors the better grade.
+fn Model.arrange(self, samples: [Sample], edit tops: List<Int>) -> Bool {
+  sample = samples.get(tops.size) else return true
+  for turn in 0..=2 * @ranked[sample.rank].tolerance_mm {
+    top = @wanted(sample) + if turn % 2 == 0 { turn / 2 } else { -(turn + 1) / 2 }
+    if not @allows(samples, tops, top) { continue }
+    tops.push(top)
+    if @arrange(samples, edit tops) { return true }
+    _ = tops.pop()
+  }
+
+  false
+}
+
+// Returns the top of each sample in each series, or none for one that's refused.
+pub fn Model.tops(self) -> List<List<Int?>> {
+  var samples = List<Sample>(), tops = List<Int>()
+  for rank, series in @ranked {
+    // The highest bit is the shallowest sample, so counting down prefers those.
+    for bits in reverse 0..1 << series.count {
+      chosen = List.filled_by(series.count, index => Sample { rank, index })
+        .filter(sample => ((bits >> (series.count - 1 - sample.index)) & 1) == 1)
+      var tried = List<Int>()
+      if chosen.size >= series.minimum and @arrange(samples + chosen, edit tried) {
+        samples += chosen
+        tops = tried
+        break
+      }
+    }
+  }
+
+  var result = @ranked.map(series => List.filled<Int?>(series.count, none))
+  for at, sample in samples { result[sample.rank][sample.index] = tops[at] }
+  result
+}
