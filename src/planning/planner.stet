@@ -43,6 +43,7 @@ fn propose(core: Core, granted: [Cut], ranked: [Series]) -> List<List<Outcome>> 
   untouched = Untouched { intact: Room.of_intact_rock(core), spare: Room(core, granted) }
   var board = Board(untouched.spare)
   refusals = ranked.map(series => serve(edit board, untouched, series))
+  board.settle(steps_per_series)
 
   List.filled_by(ranked.size, row => {
     var outcomes = refusals[row].map(refusal => Outcome.refused(refusal))

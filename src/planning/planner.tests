@@ -91,6 +91,10 @@ test "a cut stays put if the newcomer can slide instead" {
   expect planned(whole_core(), [one(1500, 10), one(1498, 8)]) == "1500 | 1490"
 }
 
+test "when two cuts have to shift, the better grade shifts as little as it can" {
+  expect planned(whole_core(), [one(1500, 20), one(1500, 7)]) == "1497 | 1507"
+}
+
 test "a long chain of cuts is pushed along to make room" {
   chain = Series { ..one(1000, 3), count: 90, minimum: 90 }
   awards = plan(whole_core(), [], [chain, Series { ..one(1000, 0), length_mm: 3 }])
@@ -158,16 +162,11 @@ fn tops_in(awards: [Award]) -> List<List<Int?>> {
   awards.map(award => List.filled_by<Int?>(award.outcomes.size, index => award.cut(index)?.top_mm))
 }
 
-fn granted_in(tops: [List<Int?>]) -> List<List<Bool>> {
-  tops.map(row => row.map(top => top is not none))
-}
-
-test "it grants just what a search of every arrangement does" {
+test "it grants the samples, and picks the depths, that a search of every arrangement does" {
   set_time_limit(120s)
   var rng = random.new(1)
-  for _ in 0..5_000 {
+  for _ in 0..8_000 {
     model = small_round(edit rng)
-    awards = plan(model.core, model.granted, model.ranked)
-    expect granted_in(tops_in(awards)) == granted_in(model.tops())
+    expect tops_in(plan(model.core, model.granted, model.ranked)) == model.tops()
   }
 }
