@@ -1,6 +1,6 @@
 // The cuts that have been placed so far. Samples of one series stay in their order, and never
 // overlap each other.
-part search, settling
+part packing, search, settling
 
 import /src/series { Series }
 import ./room { Room, Window, Zone }

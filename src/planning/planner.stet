@@ -14,13 +14,18 @@ pub fn cuts_of(awards: [Award]) -> List<Cut> { awards.flat_map(award => award.cu
 
 // Returns an award for each series in `ranked`, which has the best grade first. `granted` is what
 // earlier rounds have taken from the core.
-pub fn plan(core: Core, granted: [Cut], ranked: [Series]) -> List<Award> {
+pub fn plan(
+  core: Core,
+  granted: [Cut],
+  ranked: [Series],
+  steps: Int = steps_per_series,
+) -> List<Award> {
   claim result.size == ranked.size
   claim every row, award in result { award.series == ranked[row] }
   claim reserve.may_cut(core, granted, cuts_of(result))
 
   var awards = List<Award>()
-  for row, outcomes in propose(core, granted, ranked) {
+  for row, outcomes in propose(core, granted, ranked, steps) {
     awards.push(Award.of(ranked[row], outcomes) else panic("the plan breaks a series' terms"))
   }
 
@@ -39,11 +44,11 @@ fn Untouched.refusal(self, series: Series, index: Int) -> Refusal? {
   none
 }
 
-fn propose(core: Core, granted: [Cut], ranked: [Series]) -> List<List<Outcome>> {
+fn propose(core: Core, granted: [Cut], ranked: [Series], steps: Int) -> List<List<Outcome>> {
   untouched = Untouched { intact: Room.of_intact_rock(core), spare: Room(core, granted) }
   var board = Board(untouched.spare)
-  refusals = ranked.map(series => serve(edit board, untouched, series))
-  board.settle(steps_per_series)
+  refusals = ranked.map(series => serve(edit board, untouched, series, steps))
+  board.settle(steps)
 
   List.filled_by(ranked.size, row => {
     var outcomes = refusals[row].map(refusal => Outcome.refused(refusal))
@@ -53,7 +58,7 @@ fn propose(core: Core, granted: [Cut], ranked: [Series]) -> List<List<Outcome>> 
 }
 
 // Adds a series to the board. Returns a refusal for each sample, which applies unless it's there.
-fn serve(edit board: Board, untouched: Untouched, series: Series) -> List<Refusal> {
+fn serve(edit board: Board, untouched: Untouched, series: Series, steps: Int) -> List<Refusal> {
   board.add_row(series)
   start = board.mark()
   var refusals = List<Refusal>(), possible = List<Int>()
@@ -66,7 +71,7 @@ fn serve(edit board: Board, untouched: Untouched, series: Series) -> List<Refusa
   if possible.size < series.minimum { return refusals }
 
   // Nearly always, it's enough to take each sample that fits, from the top down.
-  var effort = Effort { steps: steps_per_series }, granted = 0
+  var effort = Effort { steps }, granted = 0
   for done, index in possible {
     fit = effort.share(possible.size - done, share => board.add_sample(index, edit share))
     if fit is :fits { granted += 1 } else { refusals[index] = refusal_for(fit) }
@@ -78,7 +83,7 @@ fn serve(edit board: Board, untouched: Untouched, series: Series) -> List<Refusa
 
   // One of those may have kept out several later ones. So find the ones that fit by themselves,
   // and look for a better selection.
-  effort = Effort { steps: steps_per_series }
+  effort = Effort { steps }
   var candidates = List<Int>()
   for done, index in possible {
     if refusals[index] is not :below_minimum {

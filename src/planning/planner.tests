@@ -170,3 +170,50 @@ test "it grants the samples, and picks the depths, that a search of every arrang
     expect tops_in(plan(model.core, model.granted, model.ranked)) == model.tops()
   }
 }
+
+test "a search that runs out says so, and a free spot needs no search" {
+  awards = plan(whole_core(), [], [one(1500, 10), one(1498, 0), one(1502, 10)], steps: 0)
+  expect awards.flat_map(award => copy award.outcomes)
+    == [:granted(1500), :refused(:search_limit), :granted(1510)]
+}
+
+// Twenty series that all cross the middle of the core, which is too many for the model.
+fn crowded_round(edit rng: random.Rng) -> List<Series> {
+  List.filled_by(20, _ => {
+    (count, length_mm) = (1 + rng.below(12), 5 + rng.below(15))
+    spacing_mm = length_mm + rng.below(20)
+    Series {
+      depth_mm: 1500 - rng.below(count * spacing_mm),
+      spacing_mm,
+      count,
+      minimum: 1 + rng.below(count),
+      length_mm,
+      width_mm: 5 * (1 + rng.below(4)),
+      tolerance_mm: rng.below(30),
+    }
+  })
+}
+
+fn granted_in(awards: [Award]) -> List<List<Bool>> {
+  tops_in(awards).map(row => row.map(top => top is not none))
+}
+
+// `plan` checks its own answer too, so this also shows that a search is safe to stop anywhere.
+test "wherever the search stops, worse grades and failed series cost nobody a sample" {
+  set_time_limit(120s)
+  var rng = random.new(2)
+  core = cracked_at(1480, 1483)
+  for steps in [1_000, 20_000, 300_000] {
+    for _ in 0..10 {
+      ranked = crowded_round(edit rng)
+      awards = plan(core, [], ranked, steps)
+      expect granted_in(plan(core, [], ranked[..10], steps)) == granted_in(awards[..10])
+      winners = awards.filter(award => not award.cuts().is_empty())
+      expect plan(core, [], winners.map(award => award.series), steps) == winners
+      for award in winners {
+        cuts = award.cuts()
+        expect every at in 1..cuts.size { cuts[at - 1].bottom_mm <= cuts[at].top_mm }
+      }
+    }
+  }
+}

@@ -82,3 +82,8 @@ pub fn Room.strips(self, zone: Zone, width: Int) -> Int {
   (start, end) = (max(zone.top - @top, 0), min(zone.bottom - @top, @free.size))
   if start < end { @free[start..end].sum(free => free / width) } else { 0 }
 }
+
+// The free widths in a zone that lies within the core.
+pub fn Room.widths(self, zone: Zone) -> List<u16> {
+  @free[zone.top - @top..zone.bottom - @top].map(width => u16(width))
+}

@@ -50,33 +50,37 @@ fn Board.fit(edit self, place: Place, edit effort: Effort) -> Fit {
   effort.steps -= 2 * @reach(place).size() + 5 * overhead_steps
   if @put_nearest(place) { return :fits }
 
-  top = @piece(place).top
-  var zone = @reach(place).joined(Zone { top, bottom: top + @rows[place.row].series.length_mm })
-  var tries = 0
+  (top, series) = (@piece(place).top, @rows[place.row].series)
+  var zone = @reach(place).joined(Zone { top, bottom: top + series.length_mm })
+  var inner = List<Run>(), tries = 0
   while not effort.is_spent() {
     runs = @movable_in(zone)
     places = places_in(runs)
+
+    // A series that was refused mustn't cost the others anything, not even effort.
+    effort.steps -= overhead_steps * (@rows.count(row => not row.pieces.is_empty()) + places.size)
     if places.size > most_lifted { break }
 
     var reach = zone
-    effort.steps -= overhead_steps * @rows.size
     for lifted in places {
       reach = reach.joined(@reach(lifted))
-      effort.steps -= 4 * @reach(lifted).size() + overhead_steps
+      effort.steps -= 4 * @reach(lifted).size()
     }
 
-    // If they can't leave the zone, nothing outside it could help.
-    is_last = reach == zone
+    effort.steps -= 8 * reach.size()
     tops = places.map(lifted => @piece(lifted).top)
     for lifted in places { if lifted != place { @lift(lifted) } }
-    width = @rows[place.row].series.width_mm
-    is_hopeless = @is_overfull(zone, places, width)
-    effort.steps -= 8 * reach.size()
-    fit = if is_hopeless or @is_overfull(reach, places, width) {
+
+    // The pieces of the last try now have all the room that they could ever have.
+    is_hopeless = @is_overfull(zone, places, series.width_mm)
+      or effort.share(4, share => @cannot_pack(inner, edit share))
+
+    // If nothing can leave the zone, nothing outside it could help.
+    is_last = is_hopeless or reach == zone
+    fit = if is_hopeless or @is_overfull(reach, places, series.width_mm) {
       Fit.cannot_fit
     } else {
-      var left = copy runs
-      effort.share(if is_last { 1 } else { 2 }, share => @pack(edit left, none, edit share))
+      effort.share(if is_last { 1 } else { 3 }, share => @pack(runs, edit share))
     }
 
     if fit is :fits {
@@ -87,12 +91,13 @@ fn Board.fit(edit self, place: Place, edit effort: Effort) -> Fit {
 
     for at, lifted in places { if lifted != place { @put(lifted, tops[at]) } }
     @rows[place.row].pieces[place.at].top = top
-    if is_hopeless or is_last { return fit }
+    if is_last { return fit }
 
     // A long chain of touching cuts would otherwise be taken in one link at a time.
     tries += 1
     margin = if tries > 2 { zone.size() / 2 } else { 0 }
     zone = reach.joined(Zone { top: zone.top - margin, bottom: zone.bottom + margin })
+    inner = runs
   }
 
   :unknown
@@ -133,50 +138,6 @@ fn Board.is_overfull(self, zone: Zone, places: [Place], width: Int) -> Bool {
 
 fn overlap(zone: Zone, top: Int, length: Int) -> Int {
   max(min(zone.bottom, top + length) - max(zone.top, top), 0)
-}
-
-// A way to put down the next piece of a run. They're tried from the top of the core, and among
-// equals, the piece that can go least deep is first.
-data Choice { top: Int, deepest: Int, run: Int }
-Choice is Ordered
-
-// Puts down all the runs' pieces, or else none.
-//
-// If any arrangement exists, then so does one in which no piece could go higher by itself. That
-// one comes from putting the pieces down in order of depth, each as high as it fits, so only the
-// order has to be searched. `last` is the choice before, which this one has to follow.
-fn Board.pack(edit self, edit runs: List<Run>, last: Choice?, edit effort: Effort) -> Fit {
-  var choices = List<Choice>(), first_bottom = Int.max_value()
-  for number, run in runs {
-    effort.steps -= overhead_steps
-    if run.next == run.end { continue }
-    (series, window) = (@rows[run.row].series, @open_window(Place { row: run.row, at: run.next }))
-    found = @room.first_fit(series, window)
-    effort.steps -= max((found else window.high) - window.low, 0) + series.length_mm
-    top = found else return :cannot_fit
-    if last is some(before) and window.high < before.top { return :cannot_fit }
-    choices.push(Choice { top, deepest: window.high, run: number })
-    first_bottom = min(first_bottom, top + series.length_mm)
-  }
-
-  if choices.is_empty() { return :fits }
-
-  // Starting below `first_bottom` would leave a hole that a whole piece could go up into.
-  choices.retain(choice => choice.top < first_bottom and (last is not some(before) or before < choice))
-  for choice in choices.sorted() {
-    if effort.is_spent() { return :unknown }
-    place = Place { row: runs[choice.run].row, at: runs[choice.run].next }
-    effort.steps -= @rows[place.row].series.length_mm + 5 * overhead_steps
-    @put(place, choice.top)
-    runs[choice.run].next += 1
-    fit = @pack(edit runs, choice, edit effort)
-    if fit is :fits { return :fits }
-    runs[choice.run].next -= 1
-    @lift(place)
-    if fit is :unknown { return :unknown }
-  }
-
-  :cannot_fit
 }
 
 // `pack` leaves pieces as high as they go. This slides them back toward their requested depths,

@@ -16,6 +16,14 @@ pub fn Board.settle(edit self, steps_per_row: Int) {
       @moves.clear()
     }
   }
+
+  // Where a search ran out, whatever was in a piece's way may have moved since.
+  for row in 0..@rows.size {
+    for at in 0..@rows[row].pieces.size {
+      @rows[row].pieces[at].window = tolerated(@rows[row].series, @rows[row].pieces[at].index)
+      @slide_home(Place { row, at })
+    }
+  }
 }
 
 fn Board.press_home(edit self, place: Place, edit effort: Effort) {
