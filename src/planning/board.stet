@@ -14,8 +14,8 @@ data Row { series: Series, pieces: List<Piece> = [] }
 // A piece, by its row and its position there.
 data Place { row: Int, at: Int }
 
-// Rows are in the order that they're served. `moves` has the former top of each piece that was moved
-// for the latest series.
+// Rows are in the order that they're served. `moves` has the former top of each piece that was
+// moved for the latest series.
 pub type Board { room: Room, rows: List<Row> = [], moves: List<(Place, Int)> = [] }
 
 // A point in the latest series to go back to.

@@ -24,7 +24,10 @@ fn Model.allows(self, samples: [Sample], tops: [Int], top: Int) -> Bool {
     if depth < @core.top_mm or depth >= @core.bottom_mm { return false }
     if @core.missing.any(gap => gap.top_mm <= depth < gap.bottom_mm) { return false }
     var left = @core.width_mm - series.width_mm
-    for cut in @granted { if cut.top_mm <= depth < cut.bottom_mm { left -= cut.width_mm } }
+    for cut in @granted {
+      if cut.top_mm <= depth < cut.bottom_mm { left -= cut.width_mm }
+    }
+
     for cut in @core.earlier_samples {
       if cut.top_mm <= depth < cut.bottom_mm { left -= cut.width_mm }
     }
@@ -61,7 +64,8 @@ pub fn Model.tops(self) -> List<List<Int?>> {
   for rank, series in @ranked {
     // The highest bit is the shallowest sample, so counting down prefers those.
     for bits in reverse 0..1 << series.count {
-      chosen = List.filled_by(series.count, index => Sample { rank, index })
+      chosen = List
+        .filled_by(series.count, index => Sample { rank, index })
         .filter(sample => ((bits >> (series.count - 1 - sample.index)) & 1) == 1)
       var tried = List<Int>()
       if chosen.size >= series.minimum and @arrange(samples + chosen, edit tried) {

@@ -75,6 +75,9 @@ fn Board.pack_after(
 // Whether the runs' pieces surely can't all be put down. They stay lifted.
 fn Board.cannot_pack(edit self, runs: [Run], edit effort: Effort) -> Bool {
   fit = @pack(runs, edit effort)
-  if fit is :fits { for place in places_in(runs) { @lift(place) } }
+  if fit is :fits {
+    for place in places_in(runs) { @lift(place) }
+  }
+
   fit is :cannot_fit
 }

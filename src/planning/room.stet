@@ -73,7 +73,12 @@ fn Room.last_fit(self, series: Series, window: Window) -> Int? {
 // The nearest to `wanted`, or the shallower of two that are as near.
 pub fn Room.nearest_fit(self, series: Series, window: Window, wanted: Int) -> Int? {
   above = @last_fit(series, Window { ..window, high: min(window.high, wanted) })
-  high = if above is some(top) { min(window.high, wanted + (wanted - top) - 1) } else { window.high }
+  high = if above is some(top) {
+    min(window.high, wanted + (wanted - top) - 1)
+  } else {
+    window.high
+  }
+
   @first_fit(series, Window { low: max(window.low, wanted), high }) else above
 }
 

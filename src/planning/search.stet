@@ -69,7 +69,9 @@ fn Board.fit(edit self, place: Place, edit effort: Effort) -> Fit {
 
     effort.steps -= 8 * reach.size()
     tops = places.map(lifted => @piece(lifted).top)
-    for lifted in places { if lifted != place { @lift(lifted) } }
+    for lifted in places {
+      if lifted != place { @lift(lifted) }
+    }
 
     // The pieces of the last try now have all the room that they could ever have.
     is_hopeless = @is_overfull(zone, places, series.width_mm)
@@ -84,12 +86,18 @@ fn Board.fit(edit self, place: Place, edit effort: Effort) -> Fit {
     }
 
     if fit is :fits {
-      for at, moved in places { if moved != place { @moves.push((moved, tops[at])) } }
+      for at, moved in places {
+        if moved != place { @moves.push((moved, tops[at])) }
+      }
+
       @relax(places)
       return :fits
     }
 
-    for at, lifted in places { if lifted != place { @put(lifted, tops[at]) } }
+    for at, lifted in places {
+      if lifted != place { @put(lifted, tops[at]) }
+    }
+
     @rows[place.row].pieces[place.at].top = top
     if is_last { return fit }
 
