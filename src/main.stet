@@ -11,11 +11,13 @@ import server/saved_state
 import ./access
 import ./accounts
 import ./catalog
+import ./rounds
 import ./state { database }
 
 fn add_routes(edit router: http.Router<Text>) {
   accounts.add_routes(edit router)
   catalog.add_routes(edit router)
+  rounds.add_routes(edit router)
   router.health("/healthz", () => true)
 }
 

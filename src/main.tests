@@ -1,4 +1,5 @@
 // These tests run the real server on a simulated network, disk and clock.
+import json
 import server/scenarios { Reply, TestClient, anonymous, as_user, kill, start }
 
 fn with_server(scene: fn()) {
@@ -82,5 +83,27 @@ test "cores are listed in pages" with scenarios {
     first = curator.get("/cores?limit=2")
     expect first.int_at("cores.size") == 2 and first.text_at("cores.0.id") == ids[0]
     expect curator.get("/cores?from={first.text_at("next")}").text_at("cores.0.id") == ids[2]
+  })
+}
+
+fn open_round(curator: TestClient, core: Str) -> Reply {
+  curator.post("/rounds", json.object().put("core", core).put("title", "Spring").finish())
+}
+
+test "a core has one round at a time, which a curator opens and sends to review" with scenarios {
+  with_server(() => {
+    (curator, ann) = (log_in("keeper"), sign_up("ann"))
+    core = register(curator).text_at("id")
+    expect open_round(ann, core).status() == 403
+    expect open_round(curator, "nowhere").status() == 404
+    round = "/rounds/{open_round(curator, core).text_at("id")}"
+    expect open_round(curator, core).text_at("error") == "round_under_way"
+    expect ann.get("/rounds").text_at("rounds.0.stage") == "open"
+
+    expect ann.post("{round}/review", "").status() == 403
+    expect curator.post("{round}/review", "").status() == 200
+    expect curator.post("{round}/review", "").text_at("error") == "round_in_review"
+    expect ann.get(round).text_at("stage") == "reviewing"
+    expect open_round(curator, core).status() == 409
   })
 }

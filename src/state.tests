@@ -1,0 +1,54 @@
+// These tests break each rule in `State.rules` on purpose. The routes never do, so nothing else
+// would notice if a rule were weakened or removed.
+import ./rock { Gap }
+
+// The core "c" has 20 mm of its width to give, and a crack at 500. The round "r" is on it.
+fn library(stage: Stage) -> State {
+  survey = Core {
+    top_mm: 0,
+    bottom_mm: 1000,
+    width_mm: 60,
+    reserve_mm: 40,
+    missing: [Gap { top_mm: 500, bottom_mm: 501 }],
+    earlier_samples: [],
+  }
+
+  var state = State {}
+  state.cores.put("c", CatalogEntry { name: "Hole 7", revision: 1, survey })
+  state.rounds.put("r", Round { core: "c", title: "Spring", stage })
+  state
+}
+
+// Whether the rules let this user make the edit. "keeper" is the curator.
+fn is_allowed(before: State, user_id: Str, make_edit: fn(edit State)) -> Bool {
+  role = if user_id == "keeper" { access.curator_role } else { 1 }
+  var after = copy before, tx = saved_state.fake_tx(user_id, Moment.epoch(), role)
+  make_edit(edit after)
+  saved_state.run_rules(before, after, edit tx)
+  tx.broken_rule is none
+}
+
+fn set_stage(edit state: State, stage: Stage) {
+  _ = state.rounds.update("r", round => { round.stage = stage })
+}
+
+test "only a curator surveys a core, and none is removed" {
+  user = each("keeper", "ann")
+  expect (user == "keeper") == is_allowed(library(:open), user, state => {
+    _ = state.cores.update("c", entry => { entry.survey.reserve_mm = 0 })
+  })
+
+  expect not is_allowed(library(:open), user, state => state.cores.remove("c"))
+}
+
+test "a round only moves forward, by a curator, and keeps its core" {
+  expect is_allowed(library(:open), "keeper", state => set_stage(edit state, :reviewing))
+  expect not is_allowed(library(:open), "ann", state => set_stage(edit state, :reviewing))
+  expect not is_allowed(library(:open), "keeper", state => set_stage(edit state, :closed))
+  expect not is_allowed(library(:reviewing), "keeper", state => set_stage(edit state, :open))
+  expect not is_allowed(library(:closed), "keeper", state => set_stage(edit state, :reviewing))
+  expect not is_allowed(library(:closed), "keeper", state => state.rounds.remove("r"))
+  expect not is_allowed(library(:reviewing), "keeper", state => {
+    _ = state.rounds.update("r", round => { round.core = "d" })
+  })
+}
