@@ -1,12 +1,16 @@
-// Signing up, and logging in and out. An account can't be deleted, since the library has to know
-// who was given its rock.
+// Signing up, logging in and out, and admitting researchers. An account can't be deleted, since the
+// library has to know who was given its rock.
+import error
 import server/http { Anyone, NoLimit, Request, Response, SignedIn }
 import server/members
 import server/verbs { Verbs }
+import ./access { Curator }
 import ./state { database }
 
 pub fn add_routes(edit router: http.Router<Text>) {
   router.write("POST /logout", log_out)
+  router.write("PUT /researchers/:name", admit)
+  router.write("DELETE /researchers/:name", dismiss)
 
   // These hash a password, so they get a longer time limit.
   router.with(members.slow, group => {
@@ -26,4 +30,21 @@ fn log_in(_: Anyone<NoLimit>, request: Request) -> Response {
 
 fn log_out(caller: SignedIn<Text>, request: Request) -> Response {
   members.log_out(request, caller, database)
+}
+
+fn admit(curator: Curator, request: Request, name: Str) -> Response {
+  set_role(curator, request, name, access.researcher_role)
+}
+
+// The proposals that they've already made still stand.
+fn dismiss(curator: Curator, request: Request, name: Str) -> Response {
+  set_role(curator, request, name, 0)
+}
+
+fn set_role(curator: Curator, request: Request, name: Str, role: Int) -> Response {
+  database.write(request, curator, (_, tx) => {
+    member = error.found(tx.members.by_name(name))
+    members.set_role(edit tx, member.id, role, members.as_staff(curator), database)
+    http.empty(204)
+  })
 }

@@ -7,17 +7,23 @@ import server/auth
 import server/config
 import server/http
 import server/members
+import server/private_rows
 import server/saved_state
 import ./access
 import ./accounts
 import ./catalog
+import ./proposals
 import ./rounds
 import ./state { database }
+
+// These are the only ways to look inside a sealed row. Each has a claim about whom it lets in.
+claim never uses private_rows.read_as except [access.read_proposal]
 
 fn add_routes(edit router: http.Router<Text>) {
   accounts.add_routes(edit router)
   catalog.add_routes(edit router)
   rounds.add_routes(edit router)
+  proposals.add_routes(edit router)
   router.health("/healthz", () => true)
 }
 
@@ -32,7 +38,7 @@ fn main() {
   http_config = http.Config {
     max_body: 65_536,
     staff_role: access.curator_role,
-    logged_params: ["id"],
+    logged_params: ["id", "round", "name"],
   }
 
   // Check the settings first, since opening the data may upgrade it, and that can't be undone.

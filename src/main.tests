@@ -1,6 +1,8 @@
 // These tests run the real server on a simulated network, disk and clock.
 import json
+import tasks
 import server/scenarios { Reply, TestClient, anonymous, as_user, kill, start }
+import ./series { Series }
 
 fn with_server(scene: fn()) {
   scenarios.run(main, settings: ["CURATOR_NAME=keeper", "CURATOR_PASSWORD=keeper password"], scene)
@@ -105,5 +107,113 @@ test "a core has one round at a time, which a curator opens and sends to review"
     expect curator.post("{round}/review", "").text_at("error") == "round_in_review"
     expect ann.get(round).text_at("stage") == "reviewing"
     expect open_round(curator, core).status() == 409
+  })
+}
+
+// A curator, and the paths of a core and its open round.
+data Library { curator: TestClient, core: Text, round: Text }
+
+fn Library.new() -> Library {
+  curator = log_in("keeper")
+  core = register(curator).text_at("id")
+  Library { curator, core, round: "/rounds/{open_round(curator, core).text_at("id")}" }
+}
+
+fn Library.researcher(self, name: Str) -> TestClient {
+  client = sign_up(name)
+  expect @curator.put("/researchers/{name}", "").status() == 204
+  client
+}
+
+// A sample of 10 mm that takes all of the spare width.
+fn one(depth_mm: Int, tolerance_mm: Int) -> Series {
+  Series {
+    depth_mm,
+    spacing_mm: 10,
+    count: 1,
+    minimum: 1,
+    length_mm: 10,
+    width_mm: 20,
+    tolerance_mm,
+  }
+}
+
+fn proposal_body(series: Series, title: Str = "Pollen") -> Text {
+  json.object().put("title", title).put("series", series).finish()
+}
+
+fn Library.submit(self, author: TestClient, series: Series) -> Reply {
+  author.post("{@round}/proposals", proposal_body(series))
+}
+
+// Returns the new proposal's path.
+fn Library.propose(self, author: TestClient, series: Series) -> Text {
+  "{@round}/proposals/{@submit(author, series).text_at("id")}"
+}
+
+fn Library.start_review(self) { expect @curator.post("{@round}/review", "").status() == 200 }
+
+test "only a researcher whom a curator has admitted may propose" with scenarios {
+  with_server(() => {
+    library = Library()
+    (curator, ann) = (library.curator, sign_up("ann"))
+    expect ann.put("/researchers/ann", "").status() == 403
+    expect curator.put("/researchers/nobody", "").status() == 404
+    expect curator.put("/researchers/keeper", "").status() == 403
+    expect library.submit(curator, one(1100, 0)).status() == 403
+    expect library.submit(ann, one(1100, 0)).text_at("error") == "not_a_researcher"
+    expect curator.put("/researchers/ann", "").status() == 204
+    expect library.submit(ann, one(1100, 0)).status() == 201
+    expect curator.delete("/researchers/ann").status() == 204
+    expect library.submit(ann, one(1100, 0)).status() == 403
+  })
+}
+
+test "a series that makes no sense is refused" with scenarios {
+  with_server(() => {
+    library = Library()
+    ann = library.researcher("ann")
+    body = proposal_body(Series { ..one(1100, 5), count: 3 })
+    for (good, bad) in [
+      (`"depth_mm":1100`, `"depth_mm":999`),
+      (`"depth_mm":1100`, `"depth_mm":1971`),
+      (`"spacing_mm":10`, `"spacing_mm":9`),
+      (`"minimum":1`, `"minimum":4`),
+      (`"minimum":1`, `"minimum":0`),
+      (`"width_mm":20`, `"width_mm":21`),
+      (`"tolerance_mm":5`, `"tolerance_mm":0.5`),
+      (`"tolerance_mm":5`, `"tolerance_mm":-1`),
+    ] {
+      expect ann.post("{library.round}/proposals", body.replace(good, bad)).status() == 400
+    }
+  })
+}
+
+test "a proposal is sealed from the curator until review, and from rivals for good" with scenarios {
+  with_server(() => {
+    library = Library()
+    (curator, ann, bo) = (library.curator, library.researcher("ann"), library.researcher("bo"))
+    proposal = library.propose(ann, one(1100, 0))
+    all = "{library.round}/proposals"
+    expect ann.get(all).int_at("proposals.0.series.depth_mm") == 1100
+    expect curator.get(proposal).status() == 404 and curator.get(all).int_at("proposals.size") == 0
+
+    library.start_review()
+    expect library.submit(bo, one(1100, 0)).text_at("error") == "round_in_review"
+    expect curator.get(proposal).text_at("researcher") == "ann"
+    expect bo.get(proposal).status() == 404 and bo.get(all).int_at("proposals.size") == 0
+    expect bo.delete(proposal).status() == 404 and curator.delete(proposal).status() == 404
+    expect ann.delete(proposal).status() == 204 and ann.get(proposal).status() == 404
+  })
+}
+
+test "a researcher's quota holds when they submit several at once" with scenarios {
+  with_server(() => {
+    library = Library()
+    ann = library.researcher("ann")
+    for _ in 0..8 { _ = library.propose(ann, one(1100, 0)) }
+    statuses =
+      simulate(only: [], () => tasks.map_index(3, _ => library.submit(ann, one(1100, 0)).status()))
+    expect statuses.sorted() == [201, 201, 409]
   })
 }

@@ -1,11 +1,14 @@
 // The stored data, and the rules that every change to it has to pass.
 import error
+import server/private_rows { Private }
 import server/saved_state { Tx }
 import server/store
 import ./access
 import ./rock { Core }
+import ./series { Series }
 
 pub type Name = Text where 1 <= it.char_count() <= 200
+pub type Purpose = Text where it.char_count() <= 4_000
 
 // `revision` counts the surveys, so that one curator can't overwrite another's by accident.
 pub data CatalogEntry { name: Name, revision: Int, survey: Core }
@@ -25,14 +28,40 @@ pub RoundIndexes is store.Indexes<Text, Round> {
   }
 }
 
+// `researcher` is the author's name.
+pub data Proposal { researcher: Text, title: Name, purpose: Purpose, series: Series }
+
+// A round's id and a proposal's. Ids are in the order that they were made.
+pub type ProposalKey = (Text, Text)
+
+pub data ProposalIndexes { author: store.Index<(Text, Text)> }
+
+pub ProposalIndexes is store.Indexes<ProposalKey, Private<Proposal>> {
+  fn add_keys(edit self, key: ProposalKey, stored: Private<Proposal>) {
+    @author.add((key.0, stored.owner))
+  }
+}
+
 pub type State {
   pub cores: store.Table<Text, CatalogEntry> = store.Table(),
   pub rounds: store.Table<Text, Round, store.InMemory, RoundIndexes> = store.Table(),
+  pub proposals: store.Table<ProposalKey, Private<Proposal>, store.InMemory, ProposalIndexes> =
+    store.Table(),
 }
 
 pub State is store.Tables
 
 pub const database = saved_state.Database<State>.new()
+
+pub fn State.core_of(self, round: Round) -> Core {
+  (@cores.get(round.core) else panic("a round's core is never removed")).survey
+}
+
+pub fn State.proposals_by(self, round: Str, member: Str) -> Int {
+  @proposals.count_by(it => it.author, (round, member))
+}
+
+pub fn State.is_at(self, round: Str, stage: Stage) -> Bool { @rounds.get(round)?.stage == stage }
 
 // Returns the round, which has to be at this stage.
 pub fn State.round_at(self, id: Str, stage: Stage) -> Round {
@@ -58,7 +87,7 @@ pub State is saved_state.Stored {
 
   fn rules(before: State, after: State, edit tx: Tx) {
     // A new table won't compile until it's listed here.
-    State { cores, rounds } = after
+    State { cores, rounds, proposals } = after
     is_curator = tx.role >= access.curator_role
 
     by_curator = cores.all_changes(before.cores, (_, _, entry) => is_curator and entry is not none)
@@ -71,5 +100,20 @@ pub State is saved_state.Stored {
     })
 
     tx.guard_rule("only a curator moves a round on, and a closed one never changes", moves_forward)
+
+    by_author = proposals.all_changes(before.proposals, ((round, _), earlier, later) => {
+      match (earlier, later) {
+        (none, some(added)) => added.owner == tx.user_id
+          and tx.role == access.researcher_role
+          and after.is_at(round, :open)
+        (some(removed), none) => removed.owner == tx.user_id and not after.is_at(round, :closed)
+        else => false
+      }
+    })
+
+    tx.guard_rule(
+      "only its author adds or withdraws a proposal, in time, and nobody edits it",
+      by_author,
+    )
   }
 }

@@ -52,3 +52,39 @@ test "a round only moves forward, by a curator, and keeps its core" {
     _ = state.rounds.update("r", round => { round.core = "d" })
   })
 }
+
+// Two samples of the whole spare width, at 100 and 200.
+const pair = Series {
+  depth_mm: 100,
+  spacing_mm: 100,
+  count: 2,
+  minimum: 2,
+  length_mm: 10,
+  width_mm: 20,
+  tolerance_mm: 500,
+}
+
+fn propose(edit state: State, owner: Str, title: Str = "Pollen") {
+  proposal = Proposal { researcher: owner, title, purpose: "", series: pair }
+  state.proposals.put(("r", "p"), Private(owner, proposal))
+}
+
+// Ann has the proposal "p".
+fn with_proposal(stage: Stage) -> State {
+  var state = library(stage)
+  propose(edit state, "ann")
+  state
+}
+
+test "a proposal is added by a researcher for themselves, while the round is open" {
+  (stage, user, owner) = (each(Stage.all), each("ann", "keeper"), each("ann", "keeper"))
+  expect is_allowed(library(stage), user, state => propose(edit state, owner))
+    == (stage == :open and user == "ann" and owner == "ann")
+}
+
+test "a proposal is withdrawn by its author before closing, and never edited" {
+  (stage, user) = (each(Stage.all), each("ann", "bo", "keeper"))
+  expect is_allowed(with_proposal(stage), user, state => state.proposals.remove(("r", "p")))
+    == (stage != :closed and user == "ann")
+  expect not is_allowed(with_proposal(stage), user, state => propose(edit state, "ann", "Ash"))
+}

@@ -1,0 +1,83 @@
+// The routes for researchers' sealed proposals.
+import error
+import json { Json }
+import server/http { Created, Reply, Request, Response, SignedIn }
+import server/private_rows { Private }
+import server/verbs { Verbs }
+import ./access
+import ./series { Series }
+import ./state { database, Name, Proposal, Purpose, State }
+
+// These keep the largest closing to seconds.
+const most_in_round = 200
+const most_per_researcher = 10
+
+pub fn add_routes(edit router: http.Router<Text>) {
+  router.read("GET /rounds/:round/proposals", list)
+  router.read("GET /rounds/:round/proposals/:id", show)
+  router.write("POST /rounds/:round/proposals", submit)
+  router.write("DELETE /rounds/:round/proposals/:id", withdraw)
+}
+
+data ProposalView is Json { id: Text, researcher: Text, title: Text, purpose: Text, series: Series }
+
+// Returns none if the caller may not read it.
+fn view(state: State, caller: SignedIn<Text>, round: Str, id: Str) -> ProposalView? {
+  Proposal { researcher, title, purpose, series } =
+    try access.read_proposal(state, caller, round, id)
+  ProposalView { id, researcher, title, purpose, series }
+}
+
+data NewProposal is Json { title: Name, purpose: Purpose = "", series: Series }
+
+fn submit(caller: SignedIn<Text>, request: Request, round: Str, new: NewProposal) -> Response {
+  database.write(request, caller, (state, tx) => {
+    access.check_may_propose(tx)
+    core = state.core_of(state.round_at(round, :open))
+    error.check(new.series.suits(core), "the series runs off the core, or is too wide for it")
+    if state.proposals_by(round, tx.user_id) >= most_per_researcher {
+      fail error.conflict("you have too many proposals in this round", code: "too_many_proposals")
+    }
+
+    if state.proposals.count_under(round) >= most_in_round {
+      fail error.conflict("the round can take no more proposals", code: "round_full")
+    }
+
+    author = tx.members.get(tx.user_id) else panic("a caller is a member")
+    id = tx.new_id()
+    proposal = Proposal {
+      researcher: author.name,
+      title: new.title,
+      purpose: new.purpose,
+      series: new.series,
+    }
+
+    state.proposals.insert((round, id), Private(tx.user_id, proposal))
+    Created(view(state, caller, round, id) else panic("its author may read it")).respond()
+  })
+}
+
+// This is allowed during review too, since rock that's no longer wanted shouldn't be cut.
+fn withdraw(caller: SignedIn<Text>, request: Request, round: Str, id: Str) -> Response {
+  database.write(request, caller, (state, tx) => {
+    access.check_is_author(state, tx, round, id)
+    if not state.is_at(round, :open) { _ = state.round_at(round, :reviewing) }
+    state.proposals.remove((round, id))
+    http.empty(204)
+  })
+}
+
+fn show(caller: SignedIn<Text>, request: Request, round: Str, id: Str) -> ProposalView {
+  database.read(request, state => error.found(view(state, caller, round, id)))
+}
+
+data ProposalList is Json { proposals: List<ProposalView> }
+
+// Those that the caller may read, in the order that they were submitted.
+fn list(caller: SignedIn<Text>, request: Request, round: Str) -> ProposalList {
+  database.read(request, state => {
+    _ = error.found(state.rounds.get(round))
+    keys = state.proposals.all().under(round).keys()
+    ProposalList { proposals: keys.filter_map(((_, id)) => view(state, caller, round, id)) }
+  })
+}
