@@ -3,7 +3,8 @@ import error
 import server/http { SignedIn }
 import server/private_rows { Private }
 import server/saved_state { Tx }
-import ./state { Proposal, State }
+import ./series { Series }
+import ./state { Proposal, Reviewer, State }
 
 // Anyone may sign up, with role 0. A curator admits researchers, and curators themselves come from
 // the server's settings.
@@ -19,21 +20,45 @@ pub fn check_may_propose(tx: Tx) {
   }
 }
 
-// Returns none if there's no such proposal, or the caller may not read it.
-pub fn read_proposal(state: State, caller: SignedIn<Text>, round: Str, id: Str) -> Proposal? {
-  claim if result is not none {
-    state.proposals.row((round, id)) is some(stored)
-      and (stored.owner == caller.id or {
-        state.rounds.row(round) is some(row)
-          and row.stage is not :open
-          and caller.role >= curator_role
-      })
+pub fn check_may_grade(state: State, tx: Tx, round: Str) {
+  if not error.found(state.rounds.get(round)).has_reviewer(tx.user_id) {
+    fail error.forbidden("only the round's reviewers may grade", code: "not_a_reviewer")
   }
+}
 
-  stored = try state.proposals.get((round, id))
-  is_unsealed = (try state.rounds.get(round)).stage is not :open
-  may_read = stored.owner == caller.id or (is_unsealed and caller.role >= curator_role)
-  if may_read { stored.read(private_rows.read_as(stored.owner)) } else { none }
+// Whether the caller may read all of a round's proposals.
+spec fn is_judge(state: State, caller: SignedIn<Text>, round: Str) -> Bool {
+  state.rounds.row(round) is some(row)
+    and row.stage is not :open
+    and (caller.role >= curator_role or any reviewer in row.reviewers { reviewer.id == caller.id })
+}
+
+// A proposal as one caller may see it. Reviewers aren't told who wrote it.
+pub data Disclosed { researcher: Text?, title: Text, purpose: Text, series: Series }
+
+// Returns none if there's no such proposal, or the caller may not read it.
+pub fn read_proposal(state: State, caller: SignedIn<Text>, round: Str, id: Str) -> Disclosed? {
+  spec is_own = state.proposals.row((round, id))?.owner == caller.id
+  claim if result is not none { is_own or is_judge(state, caller, round) }
+  claim if result?.researcher is not none { is_own or caller.role >= curator_role }
+
+  (stored, row) = (try state.proposals.get((round, id)), try state.rounds.get(round))
+  (is_author, is_curator) = (stored.owner == caller.id, caller.role >= curator_role)
+  is_unsealed = row.stage is not :open and (is_curator or row.has_reviewer(caller.id))
+  if not is_author and not is_unsealed { return none }
+  Proposal { researcher, title, purpose, series } =
+    try stored.read(private_rows.read_as(stored.owner))
+  Disclosed {
+    researcher: if is_author or is_curator { researcher } else { none },
+    title,
+    purpose,
+    series,
+  }
+}
+
+// A curator sees every grade, a reviewer sees their own, and a researcher sees none.
+pub fn may_see_grade(caller: SignedIn<Text>, reviewer: Reviewer) -> Bool {
+  caller.role >= curator_role or caller.id == reviewer.id
 }
 
 // Someone else's proposal gets 404, as if it didn't exist.

@@ -13,6 +13,7 @@ import ./access
 import ./accounts
 import ./catalog
 import ./proposals
+import ./reviews
 import ./rounds
 import ./state { database }
 
@@ -24,6 +25,7 @@ fn add_routes(edit router: http.Router<Text>) {
   catalog.add_routes(edit router)
   rounds.add_routes(edit router)
   proposals.add_routes(edit router)
+  reviews.add_routes(edit router)
   router.health("/healthz", () => true)
 }
 

@@ -4,7 +4,7 @@ import json { Json }
 import server/http { Created, Reply, Request, Response, SignedIn }
 import server/private_rows { Private }
 import server/verbs { Verbs }
-import ./access
+import ./access { Disclosed }
 import ./series { Series }
 import ./state { database, Name, Proposal, Purpose, State }
 
@@ -19,13 +19,27 @@ pub fn add_routes(edit router: http.Router<Text>) {
   router.write("DELETE /rounds/:round/proposals/:id", withdraw)
 }
 
-data ProposalView is Json { id: Text, researcher: Text, title: Text, purpose: Text, series: Series }
+data GradeView { reviewer: Text, grade: Int }
+
+data ProposalView is Json {
+  id: Text,
+  researcher: Text?,
+  title: Text,
+  purpose: Text,
+  series: Series,
+  grades: List<GradeView>,
+}
 
 // Returns none if the caller may not read it.
 fn view(state: State, caller: SignedIn<Text>, round: Str, id: Str) -> ProposalView? {
-  Proposal { researcher, title, purpose, series } =
+  Disclosed { researcher, title, purpose, series } =
     try access.read_proposal(state, caller, round, id)
-  ProposalView { id, researcher, title, purpose, series }
+  grades = (try state.rounds.get(round)).reviewers.filter_map(reviewer => {
+    if not access.may_see_grade(caller, reviewer) { return none }
+    GradeView { reviewer: reviewer.name, grade: try state.grades.get((round, id, reviewer.id)) }
+  })
+
+  ProposalView { id, researcher, title, purpose, series, grades }
 }
 
 data NewProposal is Json { title: Name, purpose: Purpose = "", series: Series }
@@ -63,6 +77,7 @@ fn withdraw(caller: SignedIn<Text>, request: Request, round: Str, id: Str) -> Re
     access.check_is_author(state, tx, round, id)
     if not state.is_at(round, :open) { _ = state.round_at(round, :reviewing) }
     state.proposals.remove((round, id))
+    _ = state.grades.remove_range(:under((round, id)))
     http.empty(204)
   })
 }

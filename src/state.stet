@@ -4,6 +4,7 @@ import server/private_rows { Private }
 import server/saved_state { Tx }
 import server/store
 import ./access
+import ./ranking { Grade, most_reviewers }
 import ./rock { Core }
 import ./series { Series }
 
@@ -15,8 +16,15 @@ pub data CatalogEntry { name: Name, revision: Int, survey: Core }
 
 pub type Stage = open | reviewing | closed
 
+pub data Reviewer { id: Text, name: Text }
+pub type Reviewers = List<Reviewer> where it.size <= most_reviewers
+
 // One competition for one core.
-pub data Round { core: Text, title: Name, stage: Stage = :open }
+pub data Round { core: Text, title: Name, stage: Stage = :open, reviewers: Reviewers = [] }
+
+pub fn Round.has_reviewer(self, member: Str) -> Bool {
+  @reviewers.any(reviewer => reviewer.id == member)
+}
 
 // A core has one unfinished round at most, or a reviewer of one could use what they read in
 // another.
@@ -47,6 +55,8 @@ pub type State {
   pub rounds: store.Table<Text, Round, store.InMemory, RoundIndexes> = store.Table(),
   pub proposals: store.Table<ProposalKey, Private<Proposal>, store.InMemory, ProposalIndexes> =
     store.Table(),
+  // by round, proposal and reviewer
+  pub grades: store.Table<(Text, Text, Text), Grade> = store.Table(),
 }
 
 pub State is store.Tables
@@ -87,7 +97,7 @@ pub State is saved_state.Stored {
 
   fn rules(before: State, after: State, edit tx: Tx) {
     // A new table won't compile until it's listed here.
-    State { cores, rounds, proposals } = after
+    State { cores, rounds, proposals, grades } = after
     is_curator = tx.role >= access.curator_role
 
     by_curator = cores.all_changes(before.cores, (_, _, entry) => is_curator and entry is not none)
@@ -114,6 +124,26 @@ pub State is saved_state.Stored {
     tx.guard_rule(
       "only its author adds or withdraws a proposal, in time, and nobody edits it",
       by_author,
+    )
+
+    // A new proposal can't break this, since an open round has no reviewers.
+    impartial = rounds.all_changes(before.rounds, (id, _, later) => {
+      later is not some(round) or round.reviewers.all(reviewer => {
+        round.stage is not :open and after.proposals_by(id, reviewer.id) == 0
+      })
+    })
+
+    tx.guard_rule("nobody reviews a round that they compete in", impartial)
+
+    by_reviewer = grades.all_changes(before.grades, ((round, id, reviewer), _, later) => {
+      may_stand = proposals.has((round, id)) and rounds.get(round)?.has_reviewer(reviewer) == true
+      after.is_at(round, :reviewing)
+        and if later is none { not may_stand } else { may_stand and reviewer == tx.user_id }
+    })
+
+    tx.guard_rule(
+      "a grade is its reviewer's own, and goes only with them or the proposal",
+      by_reviewer,
     )
   }
 }

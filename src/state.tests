@@ -88,3 +88,24 @@ test "a proposal is withdrawn by its author before closing, and never edited" {
     == (stage != :closed and user == "ann")
   expect not is_allowed(with_proposal(stage), user, state => propose(edit state, "ann", "Ash"))
 }
+
+fn appoint(edit state: State, id: Str) {
+  _ = state.rounds.update("r", round => round.reviewers.push(Reviewer { id, name: id }))
+}
+
+test "nobody reviews a round that they compete in, or could still enter" {
+  expect is_allowed(with_proposal(:reviewing), "keeper", state => appoint(edit state, "rae"))
+  expect not is_allowed(with_proposal(:reviewing), "keeper", state => appoint(edit state, "ann"))
+  expect not is_allowed(library(:open), "keeper", state => appoint(edit state, "rae"))
+}
+
+test "a grade is set by its reviewer during review, and isn't dropped by itself" {
+  (stage, user, reviewer) = (each(:reviewing, Stage.closed), each("rae", "ann"), each("rae", "ann"))
+  var before = with_proposal(stage)
+  appoint(edit before, "rae")
+  before.grades.put(("r", "p", "rae"), 5)
+  expect is_allowed(before, user, state => state.grades.put(("r", "p", reviewer), 9))
+    == (stage == :reviewing and user == "rae" and reviewer == "rae")
+  expect not is_allowed(before, user, state => state.grades.put(("r", "other", "rae"), 9))
+  expect not is_allowed(before, "keeper", state => state.grades.remove(("r", "p", "rae")))
+}

@@ -1,0 +1,77 @@
+// The routes that appoint a round's reviewers, and take their grades.
+import error
+import json { Json }
+import server/http { Request, Response, SignedIn }
+import server/verbs { Verbs }
+import ./access { Curator }
+import ./ranking { Grade, most_reviewers }
+import ./state { database, Reviewer }
+
+pub fn add_routes(edit router: http.Router<Text>) {
+  router.read("GET /rounds/:round/reviewers", list)
+  router.write("PUT /rounds/:round/reviewers/:name", appoint)
+  router.write("DELETE /rounds/:round/reviewers/:name", dismiss)
+  router.write("PUT /rounds/:round/proposals/:id/grade", set_grade)
+}
+
+data ReviewerList is Json { reviewers: List<Text> }
+
+fn list(_: Curator, request: Request, round: Str) -> ReviewerList {
+  database.read(request, state => {
+    reviewers = error.found(state.rounds.get(round)).reviewers
+    ReviewerList { reviewers: reviewers.map(reviewer => copy reviewer.name) }
+  })
+}
+
+// Reviewers are appointed once submissions have ended, so none of them can go on to propose.
+fn appoint(curator: Curator, request: Request, round: Str, name: Str) -> Response {
+  database.write(request, curator, (state, tx) => {
+    var row = state.round_at(round, :reviewing)
+    member = error.found(tx.members.by_name(name))
+    if row.has_reviewer(member.id) { return http.empty(204) }
+    if state.proposals_by(round, member.id) > 0 {
+      fail error.conflict("they have a proposal in this round", code: "conflict_of_interest")
+    }
+
+    if row.reviewers.size == most_reviewers {
+      fail error.conflict("the round can have no more reviewers", code: "too_many_reviewers")
+    }
+
+    row.reviewers.push(Reviewer { id: member.id, name: member.name })
+    state.rounds.put(round, row)
+    http.empty(204)
+  })
+}
+
+// Their grades go with them.
+fn dismiss(curator: Curator, request: Request, round: Str, name: Str) -> Response {
+  database.write(request, curator, (state, tx) => {
+    var row = state.round_at(round, :reviewing)
+    member = error.found(tx.members.by_name(name))
+    row.reviewers.retain(reviewer => reviewer.id != member.id)
+    state.rounds.put(round, row)
+    for (_, id) in state.proposals.all().under(round).keys() {
+      state.grades.remove((round, id, member.id))
+    }
+
+    http.empty(204)
+  })
+}
+
+data NewGrade is Json { grade: Grade }
+
+fn set_grade(
+  caller: SignedIn<Text>,
+  request: Request,
+  round: Str,
+  id: Str,
+  new: NewGrade,
+) -> Response {
+  database.write(request, caller, (state, tx) => {
+    access.check_may_grade(state, tx, round)
+    _ = state.round_at(round, :reviewing)
+    if not state.proposals.has((round, id)) { fail error.not_found() }
+    state.grades.put((round, id, tx.user_id), new.grade)
+    http.empty(204)
+  })
+}
