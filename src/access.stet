@@ -3,7 +3,7 @@ import error
 import server/http { SignedIn }
 import server/private_rows { Private }
 import server/saved_state { Tx }
-import ./series { Series }
+import ./series { Award, Series }
 import ./state { Proposal, Reviewer, State }
 
 // Anyone may sign up, with role 0. A curator admits researchers, and curators themselves come from
@@ -54,6 +54,31 @@ pub fn read_proposal(state: State, caller: SignedIn<Text>, round: Str, id: Str) 
     purpose,
     series,
   }
+}
+
+// Returns none unless there's an award, and the caller is its researcher or a curator.
+pub fn read_award(state: State, caller: SignedIn<Text>, round: Str, id: Str) -> Award? {
+  claim if result is not none {
+    state.awards.row((round, id))?.owner == caller.id or caller.role >= curator_role
+  }
+
+  stored = try state.awards.get((round, id))
+  if stored.owner != caller.id and caller.role < curator_role { return none }
+  stored.read(private_rows.read_as(stored.owner))
+}
+
+// What closing needs to know of a proposal. `owner` is its author's id, and `researcher` their
+// name.
+pub data Entry { id: Text, owner: Text, researcher: Text, series: Series }
+
+// All of a round's proposals, in the order that they were submitted.
+pub fn entries(state: State, _: Curator, round: Str) -> List<Entry> {
+  require not state.is_at(round, :open)
+
+  state.proposals.all().under(round).to_list().map((((_, id), stored)) => {
+    proposal = stored.read(private_rows.read_as(stored.owner)) else panic("that's its owner")
+    Entry { id, owner: stored.owner, researcher: proposal.researcher, series: proposal.series }
+  })
 }
 
 // A curator sees every grade, a reviewer sees their own, and a researcher sees none.

@@ -12,13 +12,21 @@ import server/saved_state
 import ./access
 import ./accounts
 import ./catalog
+import ./closing
 import ./proposals
+import ./results
 import ./reviews
 import ./rounds
 import ./state { database }
 
-// These are the only ways to look inside a sealed row. Each has a claim about whom it lets in.
-claim never uses private_rows.read_as except [access.read_proposal]
+// These are the only ways to look inside a sealed row. Each says whom it lets in, and the rules
+// return nothing.
+claim never uses private_rows.read_as except [
+  access.read_proposal,
+  access.read_award,
+  access.entries,
+  state.State.rules,
+]
 
 fn add_routes(edit router: http.Router<Text>) {
   accounts.add_routes(edit router)
@@ -26,6 +34,8 @@ fn add_routes(edit router: http.Router<Text>) {
   rounds.add_routes(edit router)
   proposals.add_routes(edit router)
   reviews.add_routes(edit router)
+  closing.add_routes(edit router)
+  results.add_routes(edit router)
   router.health("/healthz", () => true)
 }
 

@@ -273,3 +273,74 @@ test "reviewers grade blind, and only the curator sees every grade" with scenari
     expect ann.delete(proposal).status() == 204
   })
 }
+
+fn Library.close(self) -> Reply { @curator.post("{@round}/close", "") }
+
+// Sends the round to review, and has the curator give each proposal its grade.
+fn Library.review(self, grades: [(Text, Int)]) {
+  @start_review()
+  expect @appoint("keeper").status() == 204
+  for (proposal, value) in grades { expect grade(@curator, proposal, value).status() == 204 }
+}
+
+fn first_sample(author: TestClient, proposal: Str) -> Text {
+  author.get("{proposal}/result").json_at("samples.0")
+}
+
+test "closing serves the better grade first, and says what moved or was refused" with scenarios {
+  with_server(() => {
+    library = Library()
+    (ann, bo) = (library.researcher("ann"), library.researcher("bo"))
+    loser = library.propose(ann, one(1100, 0))
+    rigid = library.propose(bo, one(1098, 0))
+    flexible = library.propose(ann, one(1100, 10))
+    short = library.propose(bo, Series { ..one(1490, 0), count: 2, minimum: 2 })
+    library.review([(loser, 3), (rigid, 6), (flexible, 9)])
+    expect library.close().text_at("error") == "ungraded"
+    expect grade(library.curator, short, 10).status() == 204
+    expect ann.get("{loser}/result").text_at("error") == "round_in_review"
+    expect ann.post("{library.round}/close", "").status() == 403
+    expect library.close().text_at("stage") == "closed"
+
+    expect first_sample(ann, flexible)
+      == `{"sample":1,"requested_top_mm":1100,"status":"moved","top_mm":1108,"shift_mm":8}`
+    expect first_sample(bo, rigid)
+      == `{"sample":1,"requested_top_mm":1098,"status":"as_requested","top_mm":1098,"shift_mm":0}`
+    expect first_sample(ann, loser)
+      == `{"sample":1,"requested_top_mm":1100,"status":"refused","reason":"no_room"}`
+    result = bo.get("{short}/result")
+    expect result.int_at("granted") == 0 and result.text_at("samples.0.reason") == "below_minimum"
+    expect result.text_at("samples.1.reason") == "missing_rock"
+    expect bo.get("{flexible}/result").status() == 404
+
+    for late in [library.close(), ann.delete(loser), grade(library.curator, loser, 10)] {
+      expect late.text_at("error") == "round_closed"
+    }
+  })
+}
+
+test "a tie goes to the earlier proposal, and a later round gets only what's left" with scenarios {
+  with_server(() => {
+    var library = Library()
+    (ann, bo) = (library.researcher("ann"), library.researcher("bo"))
+    (first, second) = (library.propose(bo, one(1100, 0)), library.propose(ann, one(1100, 0)))
+    library.review([(second, 5), (first, 5)])
+    expect library.close().status() == 200
+    expect bo.get("{first}/result").int_at("granted") == 1
+
+    library.round = "/rounds/{open_round(library.curator, library.core).text_at("id")}"
+    again = library.propose(ann, one(1100, 9))
+    library.review([(again, 10)])
+    expect library.close().status() == 200
+    expect ann.get("{again}/result").text_at("samples.0.reason") == "archive_reserve"
+  })
+}
+
+test "a round with no proposals can be closed, but only from review" with scenarios {
+  with_server(() => {
+    library = Library()
+    expect library.close().text_at("error") == "round_open"
+    library.start_review()
+    expect library.close().status() == 200
+  })
+}

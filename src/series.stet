@@ -101,3 +101,5 @@ pub fn Award.cuts(self) -> List<Cut> {
 
   cuts
 }
+
+pub fn cuts_of(awards: [Award]) -> List<Cut> { awards.flat_map(award => award.cuts()) }

@@ -5,8 +5,9 @@ import server/saved_state { Tx }
 import server/store
 import ./access
 import ./ranking { Grade, most_reviewers }
-import ./rock { Core }
-import ./series { Series }
+import ./reserve
+import ./rock { Core, Cut }
+import ./series { Award, cuts_of, Series }
 
 pub type Name = Text where 1 <= it.char_count() <= 200
 pub type Purpose = Text where it.char_count() <= 4_000
@@ -50,6 +51,13 @@ pub ProposalIndexes is store.Indexes<ProposalKey, Private<Proposal>> {
   }
 }
 
+// The rock that one round gave out, with nothing to say who got it.
+pub data Granted { cuts: List<Cut> }
+
+pub fn Granted.of(cuts: [Cut]) -> Granted {
+  Granted { cuts: cuts.sorted_by(cut => (cut.top_mm, cut.bottom_mm, cut.width_mm)) }
+}
+
 pub type State {
   pub cores: store.Table<Text, CatalogEntry> = store.Table(),
   pub rounds: store.Table<Text, Round, store.InMemory, RoundIndexes> = store.Table(),
@@ -57,6 +65,8 @@ pub type State {
     store.Table(),
   // by round, proposal and reviewer
   pub grades: store.Table<(Text, Text, Text), Grade> = store.Table(),
+  pub awards: store.Table<ProposalKey, Private<Award>> = store.Table(),
+  pub granted: store.Table<(Text, Text), Granted> = store.Table(),  // by core and round
 }
 
 pub State is store.Tables
@@ -65,6 +75,11 @@ pub const database = saved_state.Database<State>.new()
 
 pub fn State.core_of(self, round: Round) -> Core {
   (@cores.get(round.core) else panic("a round's core is never removed")).survey
+}
+
+// What all the closed rounds have taken from a core.
+pub fn State.granted_on(self, core: Str) -> List<Cut> {
+  @granted.all().under(core).values().flat_map(row => copy row.cuts)
 }
 
 pub fn State.proposals_by(self, round: Str, member: Str) -> Int {
@@ -92,12 +107,30 @@ table may_follow(earlier: Stage?, later: Stage?) -> Bool {
   _                | _                                 => false
 }
 
+// Whether a round that has just closed answers each proposal on its own terms, records all that it
+// gave out, and does the core no harm.
+fn closes_soundly(before: State, after: State, id: Str, round: Round) -> Bool {
+  var awards = List<Award>()
+  for (key, stored) in after.proposals.all().under(id).to_list() {
+    reader = private_rows.read_as(stored.owner)
+    awarded = after.awards.get(key) else return false
+    award = awarded.read(reader) else return false
+    if stored.read(reader)?.series != award.series { return false }
+    awards.push(award)
+  }
+
+  cuts = cuts_of(awards)
+  after.awards.count_under(id) == awards.size
+    and after.granted.get((round.core, id)) == Granted.of(cuts)
+    and reserve.may_cut(after.core_of(round), before.granted_on(round.core), cuts)
+}
+
 pub State is saved_state.Stored {
   keeps_members = true
 
   fn rules(before: State, after: State, edit tx: Tx) {
     // A new table won't compile until it's listed here.
-    State { cores, rounds, proposals, grades } = after
+    State { cores, rounds, proposals, grades, awards, granted } = after
     is_curator = tx.role >= access.curator_role
 
     by_curator = cores.all_changes(before.cores, (_, _, entry) => is_curator and entry is not none)
@@ -144,6 +177,29 @@ pub State is saved_state.Stored {
     tx.guard_rule(
       "a grade is its reviewer's own, and goes only with them or the proposal",
       by_reviewer,
+    )
+
+    is_final = awards.all_changes(before.awards, ((round, _), earlier, _) => {
+      earlier is none and before.is_at(round, :reviewing) and after.is_at(round, :closed)
+    })
+      and granted.all_changes(before.granted, ((core, round), earlier, _) => {
+        earlier is none
+          and before.is_at(round, :reviewing)
+          and after.is_at(round, :closed)
+          and rounds.get(round)?.core == core
+      })
+
+    tx.guard_rule("rock is granted only as a round closes, and for good", is_final)
+
+    is_sound = rounds.all_changes(before.rounds, (id, _, later) => {
+      later is not some(round)
+        or round.stage is not :closed
+        or closes_soundly(before, after, id, round)
+    })
+
+    tx.guard_rule(
+      "a closing answers every proposal, and spares missing rock and the reserve",
+      is_sound,
     )
   }
 }

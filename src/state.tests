@@ -109,3 +109,46 @@ test "a grade is set by its reviewer during review, and isn't dropped by itself"
   expect not is_allowed(before, user, state => state.grades.put(("r", "other", "rae"), 9))
   expect not is_allowed(before, "keeper", state => state.grades.remove(("r", "p", "rae")))
 }
+
+fn award_at(first: Int, second: Int, series: Series = pair) -> Award {
+  Award.of(series, [:granted(first), :granted(second)]) else panic("it's on the terms")
+}
+
+fn close_with(edit state: State, award: Award, owner: Str = "ann") {
+  set_stage(edit state, :closed)
+  state.awards.put(("r", "p"), Private(owner, award))
+  state.granted.put(("c", "r"), Granted.of(award.cuts()))
+}
+
+test "a closing spares missing rock and the reserve, counting earlier rounds" {
+  var before = with_proposal(:reviewing)
+  before.granted.put(("c", "older"), Granted.of([Cut { top_mm: 300, bottom_mm: 310, width_mm: 1 }]))
+  (second, is_safe) = each((200, true), (495, false), (105, false), (309, false), (310, true))
+  expect is_safe
+    == is_allowed(before, "keeper", state => close_with(edit state, award_at(100, second)))
+}
+
+test "a closing answers each proposal as it was written, and records what it gave" {
+  (before, award) = (with_proposal(:reviewing), award_at(100, 200))
+  longer = award_at(100, 200, Series { ..pair, length_mm: 11 })
+  expect not is_allowed(before, "keeper", state => close_with(edit state, longer))
+  expect not is_allowed(before, "keeper", state => close_with(edit state, award, owner: "bo"))
+  slip = each(0..3)
+  expect not is_allowed(before, "keeper", state => {
+    close_with(edit state, award)
+    match slip {
+      0 => state.awards.remove(("r", "p"))
+      1 => state.awards.put(("r", "extra"), Private("bo", award))
+      else => state.granted.put(("c", "r"), Granted.of(award.cuts()[..1]))
+    }
+  })
+}
+
+test "what a round granted is never changed, and nothing is granted outside a closing" {
+  var closed = with_proposal(:reviewing)
+  close_with(edit closed, award_at(100, 200))
+  other = Private("ann", award_at(100, 201))
+  expect not is_allowed(closed, "keeper", state => state.granted.remove(("c", "r")))
+  expect not is_allowed(closed, "keeper", state => state.awards.put(("r", "p"), other))
+  expect not is_allowed(library(:reviewing), "keeper", state => state.awards.put(("r", "p"), other))
+}

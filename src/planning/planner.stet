@@ -2,15 +2,13 @@
 // `reserve.may_cut` check the plan before it's returned.
 import /src/reserve
 import /src/rock { Core, Cut }
-import /src/series { Award, Outcome, Refusal, Series }
+import /src/series { Award, cuts_of, Outcome, Refusal, Series }
 import ./board { Board, Effort, Fit, tolerated }
 import ./room { Room }
 
 // The steps that a series may use in each stage of the search. It's the same for all, so that
 // nobody's request can use up another's share.
 const steps_per_series = 50_000_000
-
-pub fn cuts_of(awards: [Award]) -> List<Cut> { awards.flat_map(award => award.cuts()) }
 
 // Returns an award for each series in `ranked`, which has the best grade first. `granted` is what
 // earlier rounds have taken from the core.
