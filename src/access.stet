@@ -81,6 +81,15 @@ pub fn entries(state: State, _: Curator, round: Str) -> List<Entry> {
   })
 }
 
+// All of a closed round's proposals, each with its award.
+pub fn awards(state: State, curator: Curator, round: Str) -> List<(Entry, Award)> {
+  entries(state, curator, round).map(entry => {
+    stored = state.awards.get((round, entry.id)) else panic("a closing answers every proposal")
+    award = stored.read(private_rows.read_as(entry.owner)) else panic("it's awarded to its author")
+    (entry, award)
+  })
+}
+
 // A curator sees every grade, a reviewer sees their own, and a researcher sees none.
 pub fn may_see_grade(caller: SignedIn<Text>, reviewer: Reviewer) -> Bool {
   caller.role >= curator_role or caller.id == reviewer.id

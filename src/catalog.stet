@@ -5,12 +5,14 @@ import server/http { Created, Reply, Request, Response, SignedIn }
 import server/verbs { Verbs }
 import ./access { Curator }
 import ./paging { Wanted }
+import ./reserve
 import ./rock { Core }
 import ./state { CatalogEntry, database, Name }
 
 pub fn add_routes(edit router: http.Router<Text>) {
   router.read("GET /cores", list)
   router.read("GET /cores/:id", show)
+  router.read("GET /cores/:id/available", show_available)
 
   // A survey may list thousands of cracks.
   router.with(http.Options { max_body: 2_000_000 }, group => {
@@ -73,5 +75,27 @@ fn list(_: SignedIn<Text>, request: Request, wanted: Wanted) -> CoreList {
     })
 
     CoreList { cores: page.items, next: page.next }
+  })
+}
+
+data Stretch { top_mm: Int, bottom_mm: Int, width_mm: Int }
+data Available is Json { stretches: List<Stretch> }
+
+// The width that a new round could give out, down the whole core.
+fn show_available(_: SignedIn<Text>, request: Request, id: Str) -> Available {
+  database.read(request, state => {
+    core = error.found(state.cores.get(id)).survey
+    missing = reserve.missing_rock(core)
+    var stretches = List<Stretch>()
+    for at, spare in reserve.spare_widths(core, state.granted_on(id)) {
+      (depth, width_mm) = (core.top_mm + at, if missing[at] { 0 } else { max(spare, 0) })
+      if stretches.last()?.width_mm == width_mm {
+        stretches[stretches.size - 1].bottom_mm = depth + 1
+      } else {
+        stretches.push(Stretch { top_mm: depth, bottom_mm: depth + 1, width_mm })
+      }
+    }
+
+    Available { stretches }
   })
 }

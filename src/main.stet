@@ -25,6 +25,7 @@ claim never uses private_rows.read_as except [
   access.read_proposal,
   access.read_award,
   access.entries,
+  access.awards,
   state.State.rules,
 ]
 

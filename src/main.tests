@@ -344,3 +344,52 @@ test "a round with no proposals can be closed, but only from review" with scenar
     expect library.close().status() == 200
   })
 }
+
+fn Library.cutting_list(self) -> Reply { @curator.get("{@round}/cutting-list") }
+
+// The objects in a list of a reply, with just these fields of each.
+fn summary(reply: Reply, list: Str, fields: [Str]) -> List<Text> {
+  List.filled_by(reply.int_at("{list}.size"), at => {
+    fields.map(field => reply.text_at("{list}.{at}.{field}")).join(" ")
+  })
+}
+
+test "the curator gets the cuts in order of depth, and everyone sees what's left" with scenarios {
+  with_server(() => {
+    library = Library()
+    (ann, bo) = (library.researcher("ann"), library.researcher("bo"))
+    wide = library.propose(ann, Series { ..one(1400, 0), spacing_mm: 100, count: 3 })
+    narrow = library.propose(bo, Series { ..one(1497, 7), width_mm: 8 })
+    library.review([(wide, 5), (narrow, 6)])
+    expect library.cutting_list().status() == 409
+    expect library.close().status() == 200
+
+    expect ann.get("{library.round}/cutting-list").status() == 403
+    list = library.cutting_list()
+    expect summary(list, "cuts", ["top_mm", "bottom_mm", "width_mm", "researcher", "sample"])
+      == ["1400 1410 20 ann 1", "1490 1500 8 bo 1", "1600 1610 20 ann 3"]
+    expect narrow.ends_with(list.text_at("cuts.1.proposal")) and not list.contains("conflict")
+
+    available = bo.get("/cores/{library.core}/available")
+    expect summary(available, "stretches", ["bottom_mm", "width_mm"]).join(", ")
+      == "1400 20, 1410 0, 1490 20, 1500 12, 1504 0, 1600 20, 1610 0, 1800 20, 1850 5, 2000 20"
+  })
+}
+
+test "the cutting list flags cuts that a later survey has made unsafe" with scenarios {
+  with_server(() => {
+    library = Library()
+    series = Series { ..one(1000, 0), spacing_mm: 100, count: 4 }
+    library.review([(library.propose(library.researcher("ann"), series), 5)])
+    expect library.close().status() == 200
+    damaged = `{"top_mm":1001,"bottom_mm":2000,"width_mm":60,"reserve_mm":40,`
+      + `"missing":[{"top_mm":1109,"bottom_mm":1200}],`
+      + `"earlier_samples":[{"top_mm":1209,"bottom_mm":1300,"width_mm":1}]}`
+    expect revise(library.curator, library.core, 1, damaged).status() == 200
+
+    list = library.cutting_list()
+    expect [0, 1, 2].map(at => list.text_at("cuts.{at}.conflict"))
+      == ["missing_rock", "missing_rock", "archive_reserve"]
+    expect not list.json_at("cuts.3").contains("conflict")
+  })
+}
