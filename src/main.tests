@@ -1,8 +1,12 @@
 // These tests run the real server on a simulated network, disk and clock.
 import json
 import tasks
+import server/access_test { Customer }
+import server/request_search
 import server/scenarios { Reply, TestClient, anonymous, as_user, kill, start }
+import server/two_worlds
 import ./series { Series }
+import ./state { Stage }
 
 fn with_server(scene: fn()) {
   scenarios.run(main, settings: ["CURATOR_NAME=keeper", "CURATOR_PASSWORD=keeper password"], scene)
@@ -391,5 +395,138 @@ test "the cutting list flags cuts that a later survey has made unsafe" with scen
     expect [0, 1, 2].map(at => list.text_at("cuts.{at}.conflict"))
       == ["missing_rock", "missing_rock", "archive_reserve"]
     expect not list.json_at("cuts.3").contains("conflict")
+  })
+}
+
+// Ann and Bo want the same rock, and Ann has the better grade. Returns her and her proposal.
+fn Library.contest(self) -> (TestClient, Text) {
+  (ann, bo) = (@researcher("ann"), @researcher("bo"))
+  (hers, his) = (@propose(ann, one(1100, 0)), @propose(bo, one(1100, 0)))
+  @review([(hers, 9), (his, 4)])
+  (ann, hers)
+}
+
+test "when two requests close a round at once, only one does" with scenarios {
+  with_server(() => {
+    library = Library()
+    _ = library.contest()
+    statuses = simulate(only: [], () => tasks.map_index(2, _ => library.close().status()))
+    expect statuses.sorted() == [200, 409]
+    expect summary(library.cutting_list(), "cuts", ["researcher"]) == ["ann"]
+  })
+}
+
+type Interruption = withdrawal | regrading
+
+test "a change that races with closing either counts or is refused" with scenarios {
+  interruption = each(Interruption.all)
+  with_server(() => {
+    library = Library()
+    (ann, hers) = library.contest()
+    replies = simulate(only: [], () => tasks.map_index(2, task => {
+      if task == 0 { return library.close() }
+      match interruption {
+        :withdrawal => ann.delete(hers)
+        :regrading => grade(library.curator, hers, 1)
+      }
+    }))
+
+    if replies[0].status() != 200 {
+      expect replies[0].text_at("error") == "round_changed" and library.close().status() == 200
+    }
+
+    has_counted = replies[1].status() == 204
+    expect has_counted or replies[1].text_at("error") == "round_closed"
+    expect summary(library.cutting_list(), "cuts", ["researcher"])
+      == [if has_counted { "bo" } else { "ann" }]
+  })
+}
+
+test "whatever fails, a round closes once, and an acknowledged closing is kept" with scenarios {
+  set_time_limit(5m)
+  with_server(() => {
+    library = Library()
+    (ann, hers) = library.contest()
+    curator = library.curator.with_header("idempotency-key", "closing")
+    reply = simulate(() => curator.post("{library.round}/close", ""))
+
+    is_closed = ann.get(library.round).text_at("stage") == "closed"
+    if reply.end is :status(200) { expect is_closed }
+    expect ann.get("{hers}/result").status() == if is_closed { 200 } else { 409 }
+
+    expect curator.post("{library.round}/close", "").status() == 200
+    expect summary(library.cutting_list(), "cuts", ["top_mm", "researcher"]) == ["1100 ann"]
+    expect ann.get("/cores/{library.core}/available").int_at("stretches.1.width_mm") == 0
+  })
+}
+
+// One researcher, who has a proposal in a round at each stage. The next two tests find each route
+// by themselves.
+fn set_up_customer(name: Str) -> Customer {
+  curator = log_in("keeper")
+  author = sign_up(name)
+  expect curator.put("/researchers/{name}", "").status() == 204
+  for stage in Stage.all {
+    library = Library()
+    reply = author.post("{library.round}/proposals", proposal_body(one(1100, 5), "{name}'s pollen"))
+    proposal = "{library.round}/proposals/{reply.text_at("id")}"
+    if stage != :open { library.review([(proposal, 5)]) }
+    if stage == :closed {
+      expect library.close().status() == 200 and author.get("{proposal}/result").status() == 200
+    }
+  }
+
+  two_cracks = survey.replace(`"missing":[`, `"missing":[{"top_mm":1600,"bottom_mm":1601},`)
+  expect revise(curator, register(curator).text_at("id"), 1, two_cracks).status() == 200
+
+  spare = log_in(name)
+  Customer {
+    people: [author],
+    staff: [curator],
+    staff_only: [
+      "POST PUT /cores/*",
+      "POST /rounds",
+      "/researchers/*",
+      "/rounds/:id/review",
+      "/rounds/:id/close",
+      "/rounds/:id/cutting-list",
+      "/rounds/:round/reviewers/*",
+      "/rounds/:round/proposals/:id/grade",
+    ],
+    leavers: [(spare, spare.new_request("POST", "/logout", ""))],
+  }
+}
+
+test "each route keeps researchers apart" with scenarios {
+  set_time_limit(5m)
+
+  // Cores and rounds are everyone's.
+  access_test.run(with_server, set_up_customer, [
+    :shared("GET /cores/*"),
+    :shared("GET /rounds"),
+    :shared("GET /rounds/:id"),
+    :shared_input("GET /rounds/:round/proposals", "round"),
+    :shared_input("POST /rounds/:round/proposals", "round"),
+  ])
+}
+
+test "no sequence of requests breaks a rule" (seed: request_search.Seed) with scenarios {
+  request_search.run(with_server, seed, set_up_customer)
+}
+
+test "until review, neither a rival nor the curator can tell what Ann asked for" with scenarios {
+  set_time_limit(5m)
+
+  // A closing is meant to tell, and an open round can't be closed.
+  two_worlds.run(with_server, except: ["POST /rounds/:id/close"], worlds => {
+    library = Library()
+    (ann, bo) = (library.researcher("ann"), library.researcher("bo"))
+    _ = library.propose(bo, one(1100, 0))
+    _ = worlds.secretly_either(
+      owner: ann,
+      outsiders: [bo, library.curator, anonymous()],
+      () => library.submit(ann, one(1100, 0)),
+      () => library.submit(ann, one(1700, 9)),
+    )
   })
 }

@@ -38,15 +38,15 @@ fn sample_view(award: Award, index: Int) -> SampleView {
   }
 }
 
-data ResultView is Json { granted: Int, samples: List<SampleView> }
+data ResultView is Json { title: Text, granted: Int, samples: List<SampleView> }
 
 fn show_result(caller: SignedIn<Text>, request: Request, round: Str, id: Str) -> ResultView {
   database.read(request, state => {
-    _ = error.found(access.read_proposal(state, caller, round, id))
+    proposal = error.found(access.read_proposal(state, caller, round, id))
     _ = state.round_at(round, :closed)
     award = error.found(access.read_award(state, caller, round, id))
     samples = List.filled_by(award.outcomes.size, index => sample_view(award, index))
-    ResultView { granted: award.cuts().size, samples }
+    ResultView { title: proposal.title, granted: award.cuts().size, samples }
   })
 }
 
