@@ -1,0 +1,164 @@
+#!/usr/bin/env python3
+"""Runs the largest rounds through the built server, and checks the cutting lists against the spec.
+
+PROGRAM is the server, and it listens at URL.
+"""
+import collections
+import itertools
+import json
+import os
+import random
+import subprocess
+import time
+import urllib.request
+
+TOP, BOTTOM = 13_000_000, 15_000_000
+PASSWORD = "a long password"
+
+
+def start():
+    settings = dict(os.environ, CURATOR_NAME="keeper", CURATOR_PASSWORD=PASSWORD)
+    server = subprocess.Popen([os.environ["PROGRAM"]], env=settings, stdout=subprocess.PIPE)
+    assert server.stdout.readline(), "the server didn't start"
+    return server
+
+
+def call(token, method, path, body=None):
+    headers = {"content-type": "application/json"}
+    if token:
+        headers["authorization"] = f"Bearer {token}"
+    data = None if body is None else json.dumps(body).encode()
+    request = urllib.request.Request(os.environ["URL"] + path, data, headers, method=method)
+    with urllib.request.urlopen(request, timeout=600) as reply:
+        return json.loads(reply.read() or "null")
+
+
+def survey(rng, width):
+    def stretch(longest):
+        top = rng.randrange(TOP, BOTTOM - longest)
+        return {"top_mm": top, "bottom_mm": top + rng.randint(1, longest)}
+
+    return {
+        "top_mm": TOP,
+        "bottom_mm": BOTTOM,
+        "width_mm": width,
+        "reserve_mm": width // 2,
+        "missing": [stretch(30) for _ in range(5000)],
+        "earlier_samples": [dict(stretch(200), width_mm=rng.randint(1, 20)) for _ in range(5000)],
+    }
+
+
+def crowded(rng):
+    """Every series crosses the middle of the core, so most samples need a search."""
+    length = rng.choice([5, 10, 20, 50])
+    spacing = max(length, rng.choice([10, 20, 50, 100, 200]))
+    return {
+        "depth_mm": (TOP + BOTTOM) // 2 - rng.randrange(500 * spacing),
+        "spacing_mm": spacing,
+        "count": 500,
+        "minimum": rng.randint(1, 300),
+        "length_mm": length,
+        "width_mm": rng.choice([5, 10, 15, 20, 33]),
+        "tolerance_mm": rng.choice([0, 5, 10, 20, 50]),
+    }
+
+
+def sprawling(rng):
+    """Every series runs the core's length with the widest tolerance, so most samples are granted."""
+    return {
+        "depth_mm": TOP + rng.randrange(2000),
+        "spacing_mm": 3990,
+        "count": 500,
+        "minimum": rng.randint(1, 100),
+        "length_mm": rng.choice([100, 200, 300, 2000]),
+        "width_mm": rng.randint(1, 20),
+        "tolerance_mm": 2000,
+    }
+
+
+def totals(stretches):
+    """The width that the stretches cover at each millimeter."""
+    steps = [0] * (BOTTOM - TOP + 1)
+    for stretch in stretches:
+        assert TOP <= stretch["top_mm"] < stretch["bottom_mm"] <= BOTTOM
+        steps[stretch["top_mm"] - TOP] += stretch.get("width_mm", 1)
+        steps[stretch["bottom_mm"] - TOP] -= stretch.get("width_mm", 1)
+    return itertools.accumulate(steps)
+
+
+def check(core, proposals, cuts):
+    assert cuts, "nothing was granted"
+    layers = zip(totals(cuts), totals(core["missing"]), totals(core["earlier_samples"]))
+    for taken, missing, earlier in layers:
+        if taken:
+            assert not missing and core["width_mm"] - earlier - taken >= core["reserve_mm"]
+
+    for cut in cuts:
+        series = proposals[cut["proposal"]]
+        wanted = series["depth_mm"] + (cut["sample"] - 1) * series["spacing_mm"]
+        assert abs(cut["top_mm"] - wanted) <= series["tolerance_mm"]
+        assert cut["bottom_mm"] - cut["top_mm"] == series["length_mm"]
+        assert cut["width_mm"] == series["width_mm"] and "conflict" not in cut
+
+    for proposal, count in collections.Counter(cut["proposal"] for cut in cuts).items():
+        assert count >= proposals[proposal]["minimum"]
+
+
+def run_round(curator, researchers, draw, width):
+    """Returns the path of the cutting list, and the list."""
+    rng = random.Random(1)
+    core = survey(rng, width)
+    core_id = call(curator, "POST", "/cores", {"name": draw.__name__, "survey": core})["id"]
+    path = "/rounds/" + call(curator, "POST", "/rounds", {"core": core_id, "title": "All"})["id"]
+    proposals = {}
+    for author in researchers * 10:
+        body = {"title": "t" * 200, "purpose": "p" * 4000, "series": draw(rng)}
+        proposals[call(author, "POST", f"{path}/proposals", body)["id"]] = body["series"]
+
+    call(curator, "POST", f"{path}/review")
+    call(curator, "PUT", f"{path}/reviewers/keeper")
+    for proposal in call(curator, "GET", f"{path}/proposals")["proposals"]:
+        grade = {"grade": rng.randint(1, 10)}
+        call(curator, "PUT", f"{path}/proposals/{proposal['id']}/grade", grade)
+
+    began = time.monotonic()
+    call(curator, "POST", f"{path}/close")
+    seconds = time.monotonic() - began
+    cuts = call(curator, "GET", f"{path}/cutting-list")["cuts"]
+    print(f"{draw.__name__}: {len(cuts)} cuts, closed in {seconds:.1f} s")
+    check(core, proposals, cuts)
+
+    results = [call(curator, "GET", f"{path}/proposals/{each}/result") for each in proposals]
+    assert sum(result["granted"] for result in results) == len(cuts)
+    assert call(curator, "GET", f"/cores/{core_id}/available")["stretches"]
+    return f"{path}/cutting-list", cuts
+
+
+def main():
+    server = start()
+    try:
+        curator = call(None, "POST", "/login", {"name": "keeper", "password": PASSWORD})["token"]
+        researchers = []
+        for number in range(20):
+            login = {"name": f"researcher{number}", "password": PASSWORD}
+            researchers.append(call(None, "POST", "/join", login)["token"])
+            call(curator, "PUT", f"/researchers/{login['name']}")
+
+        lists = [
+            run_round(curator, researchers, crowded, 66),
+            run_round(curator, researchers, sprawling, 1000),
+        ]
+
+        server.kill()
+        server.wait()
+        server = start()
+        for path, cuts in lists:
+            assert call(curator, "GET", path)["cuts"] == cuts, "a list changed in the crash"
+
+        server.terminate()
+        assert server.wait(30) == 0, "the server didn't stop cleanly"
+    finally:
+        server.kill()
+
+
+main()
