@@ -530,3 +530,30 @@ test "until review, neither a rival nor the curator can tell what Ann asked for"
     )
   })
 }
+
+test "a crack that's found during review is avoided" with scenarios {
+  with_server(() => {
+    library = Library()
+    ann = library.researcher("ann")
+    proposal = library.propose(ann, one(1504, 6))
+    library.review([(proposal, 5)])
+    expect revise(library.curator, library.core, 1, survey.replace("1504", "1510")).status() == 200
+    expect library.close().status() == 200
+    expect ann.get("{proposal}/result").int_at("samples.0.shift_mm") == 6
+  })
+}
+
+test "a full round takes another proposal only after one is withdrawn" with scenarios {
+  with_server(() => {
+    library = Library()
+    for number in 0..19 {
+      author = library.researcher("author{number}")
+      for _ in 0..10 { _ = library.propose(author, one(1100, 0)) }
+    }
+
+    (ann, bo) = (library.researcher("ann"), library.researcher("bo"))
+    hers = List.filled_by(10, _ => library.propose(ann, one(1100, 0)))
+    expect library.submit(bo, one(1100, 0)).text_at("error") == "round_full"
+    expect ann.delete(hers[0]).status() == 204 and library.submit(bo, one(1100, 0)).status() == 201
+  })
+}

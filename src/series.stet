@@ -102,4 +102,16 @@ pub fn Award.cuts(self) -> List<Cut> {
   cuts
 }
 
-pub fn cuts_of(awards: [Award]) -> List<Cut> { awards.flat_map(award => award.cuts()) }
+pub fn cuts_of(awards: [Award]) -> List<Cut> {
+  claim result.size == awards.sum(award => award.outcomes.count(outcome => outcome is :granted(_)))
+
+  var cuts = List<Cut>()
+  for done, award in awards {
+    invariant cuts.size
+      == awards[..done].sum(each => each.outcomes.count(outcome => outcome is :granted(_)))
+
+    cuts += award.cuts()
+  }
+
+  cuts
+}

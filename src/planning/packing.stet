@@ -61,6 +61,8 @@ fn Board.pack_after(
     effort.steps -= length + 5 * overhead_steps
     @put(place, choice.top)
     packing.runs[choice.run].next += 1
+
+    // allow(may-not-terminate): each call puts down a piece, of which `most_lifted` is the limit.
     fit = @pack_after(choice, max(bottom, choice.top + length), edit packing, edit effort)
     if fit is :fits { return :fits }
     packing.runs[choice.run].next -= 1

@@ -127,6 +127,7 @@ fn select(
   mark = board.mark()
   var with_it = effort.share(candidates.size, share => board.add_sample(index, edit share))
   if with_it is :fits {
+    // allow(may-not-terminate): each call has one candidate fewer, and a series has 500 at most.
     with_it = select(edit board, candidates[1..], needed - 1, edit reasons, edit effort)
     if with_it is :fits { return :fits }
     board.go_back(mark)
