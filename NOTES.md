@@ -5,13 +5,15 @@ The spec is a brief, so these are decisions for the owner to confirm.
 
 - **May two cuts share a depth?** Yes, side by side, if their widths together leave the reserve.
   Width is one number at each depth, and a sample's size has to include what the saw wastes.
-- **May a better-graded cut be moved for a worse-graded one?** Yes, within its tolerance, and only
-  to let more samples be granted. It's never dropped for one.
+- **May a better-graded cut be moved for a worse-graded one?** Yes, within its tolerance, to let
+  more samples be granted. It's never dropped for one.
 - **Who wins a tie in grade?** The proposal that was submitted first.
 - **Can reviewers reject a proposal outright?** No. The lowest grade is served last, and still gets
   rock if there's room.
 - **Who counts as a researcher?** Anyone may sign up, but only those whom a curator has admitted
   may ask for rock.
+- **Is a limited search acceptable?** In a very crowded stretch, a sample may be refused though some
+  arrangement would have fit it. Its researcher is told `search_limit`.
 - **When does a round close?** When a curator says so. There are no timed deadlines.
 
 ## Rules that must always hold
@@ -23,3 +25,20 @@ The spec is a brief, so these are decisions for the owner to confirm.
 5. I never lose a sample to a proposal with a worse grade.
 6. My proposal is sealed: nobody else reads it while submissions are open, and no rival ever does.
 7. A round closes once, and what it granted is never changed or forgotten.
+
+## Other rules
+- A series has to lie within the core as it's written, fit beside the reserve, and have a spacing of
+  at least its length. Otherwise it's refused when it's submitted.
+- A proposal can't be edited. Withdrawing it and submitting again loses its place in a tie.
+- Curators can't propose, but may appoint themselves as reviewers. Any member who has no proposal in
+  the round may be appointed.
+- Reviewers see only their own grades, and researchers see none. One grade is enough for closing.
+- A dismissed reviewer's grades are deleted. A dismissed researcher's proposals still stand.
+- Closing uses the survey as it is then. If the survey, the proposals or their order change while
+  it's being planned, it gets 409 `round_changed`, and can be sent again.
+- Granted cuts count as taken from the moment of closing, so they mustn't also be entered as
+  `earlier_samples`. Nothing gives them back if they're never sawn.
+- A later survey doesn't change a closed round. If it puts a cut on missing rock or into the reserve,
+  the cutting list marks that cut with a `conflict`.
+- Every member can see the width that closed rounds have left, but not who took it.
+- Accounts, cores and rounds are never deleted.
