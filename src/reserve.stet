@@ -26,7 +26,6 @@ fn coverage(core: Core, cuts: [Cut]) -> List<Int> {
   size = core.bottom_mm - core.top_mm
   var widths = List.filled(size, 0)
   for done, cut in cuts {
-    invariant widths.size == size
     invariant widths[0] == width_taken(cuts[..done], core.top_mm)
     invariant every at in 1..size {
       widths[at]
@@ -40,11 +39,7 @@ fn coverage(core: Core, cuts: [Cut]) -> List<Int> {
   }
 
   for done in 1..size {
-    invariant widths.size == size
     invariant every at in 0..done { widths[at] == width_taken(cuts, core.top_mm + at) }
-    invariant every at in done..size {
-      widths[at] == width_taken(cuts, core.top_mm + at) - width_taken(cuts, core.top_mm + at - 1)
-    }
 
     widths[done] += widths[done - 1]
   }

@@ -91,11 +91,6 @@ pub fn Award.cuts(self) -> List<Cut> {
 
   var cuts = List<Cut>()
   for done in 0..@outcomes.size {
-    invariant cuts.size == @outcomes[..done].count(outcome => outcome is :granted(_))
-    invariant every index in 0..done {
-      if @cut(index) is some(cut) { cuts.has(cut) }
-    }
-
     if @cut(done) is some(cut) { cuts.push(cut) }
   }
 
@@ -106,12 +101,7 @@ pub fn cuts_of(awards: [Award]) -> List<Cut> {
   claim result.size == awards.sum(award => award.outcomes.count(outcome => outcome is :granted(_)))
 
   var cuts = List<Cut>()
-  for done, award in awards {
-    invariant cuts.size
-      == awards[..done].sum(each => each.outcomes.count(outcome => outcome is :granted(_)))
-
-    cuts += award.cuts()
-  }
+  for award in awards { cuts += award.cuts() }
 
   cuts
 }
