@@ -13,6 +13,12 @@ pub const curator_role = 2
 
 pub type Curator = http.Staff<Text>
 
+// A route that takes a `Curator` has already tested this, but the proofs of the store's rules see
+// only what's tested inside a change.
+pub fn check_is_curator(tx: Tx) {
+  if tx.role < curator_role { fail error.forbidden() }
+}
+
 // Curators read every proposal, so they can't compete.
 pub fn check_may_propose(tx: Tx) {
   if tx.role != researcher_role {

@@ -36,6 +36,7 @@ data NewCore is Json { name: Name, survey: Core }
 fn register(curator: Curator, request: Request, new: NewCore) -> Response {
   check_records(new.survey)
   database.write(request, curator, (state, tx) => {
+    access.check_is_curator(tx)
     id = tx.new_id()
     entry = CatalogEntry { name: new.name, revision: 1, survey: new.survey }
     state.cores.insert(id, entry)
@@ -48,7 +49,8 @@ data RevisedCore is Json { name: Name, revision: Int, survey: Core }
 // A survey is replaced whole, so one that's based on an older revision could drop a new crack.
 fn revise(curator: Curator, request: Request, id: Str, revised: RevisedCore) -> Response {
   check_records(revised.survey)
-  database.write(request, curator, (state, _) => {
+  database.write(request, curator, (state, tx) => {
+    access.check_is_curator(tx)
     revision = error.found(state.cores.get(id)).revision
     if revised.revision != revision {
       fail error.conflict("the core has been revised since", code: "stale_revision")

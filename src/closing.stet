@@ -53,7 +53,8 @@ fn close(curator: Curator, request: Request, id: Str) -> Response {
     none
   }
 
-  database.write(request, curator, (state, _) => {
+  database.write(request, curator, (state, tx) => {
+    access.check_is_curator(tx)
     current = docket_for(state, curator, id)
     if planned is not some(plan) or plan.docket != current {
       fail error.conflict("the round changed while it was being planned", code: "round_changed")

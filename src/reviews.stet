@@ -26,6 +26,7 @@ fn list(_: Curator, request: Request, round: Str) -> ReviewerList {
 // Reviewers are appointed once submissions have ended, so none of them can go on to propose.
 fn appoint(curator: Curator, request: Request, round: Str, name: Str) -> Response {
   database.write(request, curator, (state, tx) => {
+    access.check_is_curator(tx)
     var row = state.round_at(round, :reviewing)
     member = error.found(tx.members.by_name(name))
     if row.has_reviewer(member.id) { return http.empty(204) }
@@ -46,6 +47,7 @@ fn appoint(curator: Curator, request: Request, round: Str, name: Str) -> Respons
 // Their grades go with them.
 fn dismiss(curator: Curator, request: Request, round: Str, name: Str) -> Response {
   database.write(request, curator, (state, tx) => {
+    access.check_is_curator(tx)
     var row = state.round_at(round, :reviewing)
     member = error.found(tx.members.by_name(name))
     row.reviewers.retain(reviewer => reviewer.id != member.id)

@@ -24,6 +24,7 @@ data NewRound is Json { core: Text, title: Name }
 
 fn open(curator: Curator, request: Request, new: NewRound) -> Response {
   database.write(request, curator, (state, tx) => {
+    access.check_is_curator(tx)
     if not state.cores.has(new.core) { fail error.new(404, "there's no such core") }
     (id, round) = (tx.new_id(), Round { core: new.core, title: new.title })
     if state.rounds.has_conflict(id, round) {
@@ -36,7 +37,8 @@ fn open(curator: Curator, request: Request, new: NewRound) -> Response {
 }
 
 fn start_review(curator: Curator, request: Request, id: Str) -> Response {
-  database.write(request, curator, (state, _) => {
+  database.write(request, curator, (state, tx) => {
+    access.check_is_curator(tx)
     round = Round { ..state.round_at(id, :open), stage: :reviewing }
     state.rounds.put(id, round)
     http.json_of(200, view(id, round))

@@ -134,7 +134,9 @@ pub State is saved_state.Stored {
     is_curator = tx.role >= access.curator_role
 
     by_curator = cores.all_changes(before.cores, (_, _, entry) => is_curator and entry is not none)
-    tx.guard_rule("only a curator surveys a core, and none is removed", by_curator)
+    kept_by_curator =
+      tx.keeps_rule("only a curator surveys a core, and none is removed", by_curator)
+    proved require kept_by_curator
 
     moves_forward = rounds.all_changes(before.rounds, (_, earlier, later) => {
       is_curator
@@ -142,7 +144,11 @@ pub State is saved_state.Stored {
         and (earlier is none or earlier?.core == later?.core)
     })
 
-    tx.guard_rule("only a curator moves a round on, and a closed one never changes", moves_forward)
+    kept_moves_forward = tx.keeps_rule(
+      "only a curator moves a round on, and a closed one never changes",
+      moves_forward,
+    )
+    proved require kept_moves_forward
 
     by_author = proposals.all_changes(before.proposals, ((round, _), earlier, later) => {
       match (earlier, later) {
@@ -154,10 +160,11 @@ pub State is saved_state.Stored {
       }
     })
 
-    tx.guard_rule(
+    kept_by_author = tx.keeps_rule(
       "only its author adds or withdraws a proposal, in time, and nobody edits it",
       by_author,
     )
+    proved require kept_by_author
 
     // A new proposal can't break this, since an open round has no reviewers.
     impartial = rounds.all_changes(before.rounds, (id, _, later) => {
@@ -189,7 +196,8 @@ pub State is saved_state.Stored {
           and rounds.get(round)?.core == core
       })
 
-    tx.guard_rule("rock is granted only as a round closes, and for good", is_final)
+    kept_is_final = tx.keeps_rule("rock is granted only as a round closes, and for good", is_final)
+    proved require kept_is_final
 
     is_sound = rounds.all_changes(before.rounds, (id, _, later) => {
       later is not some(round)
