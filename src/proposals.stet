@@ -76,10 +76,17 @@ fn withdraw(caller: SignedIn<Text>, request: Request, round: Str, id: Str) -> Re
   database.write(request, caller, (state, tx) => {
     access.check_is_author(state, tx, round, id)
     if not state.is_at(round, :open) { _ = state.round_at(round, :reviewing) }
-    state.proposals.remove((round, id))
-    _ = state.grades.remove_range(:under((round, id)))
+    remove(edit state, round, id)
     http.empty(204)
   })
+}
+
+fn remove(edit state: State, round: Str, id: Str) {
+  claim if (old state).has_no_stray_grades() { state.has_no_stray_grades() }
+  claim if (old state).has_impartial_reviewers() { state.has_impartial_reviewers() }
+
+  state.proposals.remove((round, id))
+  _ = state.grades.remove_range(:under((round, id)))
 }
 
 fn show(caller: SignedIn<Text>, request: Request, round: Str, id: Str) -> ProposalView {

@@ -5,7 +5,7 @@ import server/http { Request, Response, SignedIn }
 import server/verbs { Verbs }
 import ./access { Curator }
 import ./ranking { Grade, most_reviewers }
-import ./state { database, Reviewer }
+import ./state { State, database, Reviewer }
 
 pub fn add_routes(edit router: http.Router<Text>) {
   router.read("GET /rounds/:round/reviewers", list)
@@ -48,16 +48,28 @@ fn appoint(curator: Curator, request: Request, round: Str, name: Str) -> Respons
 fn dismiss(curator: Curator, request: Request, round: Str, name: Str) -> Response {
   database.write(request, curator, (state, tx) => {
     access.check_is_curator(tx)
-    var row = state.round_at(round, :reviewing)
-    member = error.found(tx.members.by_name(name))
-    row.reviewers.retain(reviewer => reviewer.id != member.id)
-    state.rounds.put(round, row)
-    for (_, id) in state.proposals.all().under(round).keys() {
-      state.grades.remove((round, id, member.id))
-    }
-
+    _ = state.round_at(round, :reviewing)
+    unseat(edit state, round, error.found(tx.members.by_name(name)).id)
     http.empty(204)
   })
+}
+
+fn unseat(edit state: State, round: Str, member: Str) {
+  claim if (old state).has_no_stray_grades() { state.has_no_stray_grades() }
+  claim if (old state).has_impartial_reviewers() { state.has_impartial_reviewers() }
+
+  var row = state.rounds.get(round) else return
+  row.reviewers.retain(reviewer => reviewer.id != member)
+  state.rounds.put(round, row)
+  keys = state.proposals.all().under(round).keys()
+  for done, (_, id) in keys {
+    invariant every at in 0..done { state.grades.row((round, keys[at].1, member)) is none }
+    invariant every key: (Text, Text, Text) {
+      state.grades.row(key) is none or (old state).grades.row(key) is not none
+    }
+
+    state.grades.remove((round, id, member))
+  }
 }
 
 data NewGrade is Json { grade: Grade }

@@ -83,6 +83,9 @@ pub fn State.granted_on(self, core: Str) -> List<Cut> {
 }
 
 pub fn State.proposals_by(self, round: Str, member: Str) -> Int {
+  claim result >= 0
+  claim (result == 0) == every id: Text { @proposals.row((round, id))?.owner != member }
+
   @proposals.count_by(it => it.author, (round, member))
 }
 
@@ -98,6 +101,34 @@ pub fn State.round_at(self, id: Str, stage: Stage) -> Round {
     :closed => error.conflict("the round is closed", code: "round_closed")
   }
 }
+
+spec fn is_reviewer(state: State, round: Str, member: Str) -> Bool {
+  state.rounds.row(round) is some(row) and any reviewer in row.reviewers { reviewer.id == member }
+}
+
+// Nobody reviews a round that they compete in, or could still enter.
+pub spec fn State.has_impartial_reviewers(self) -> Bool {
+  (every id: Text {
+    if @rounds.row(id) is some(round) and round.stage is :open { round.reviewers.is_empty() }
+  })
+    and every key: ProposalKey {
+      if @proposals.row(key) is some(stored) { not is_reviewer(self, key.0, stored.owner) }
+    }
+}
+
+// Closing counts every saved grade, so none may outlast its proposal or its reviewer's seat.
+pub spec fn State.has_no_stray_grades(self) -> Bool {
+  every key: (Text, Text, Text) {
+    if @grades.row(key) is not none {
+      @proposals.row((key.0, key.1)) is not none and is_reviewer(self, key.0, key.2)
+    }
+  }
+}
+
+// What's true of all the saved rows. The rules prove that every change keeps it so.
+spec fn State.is_valid(self) -> Bool { @has_impartial_reviewers() and @has_no_stray_grades() }
+
+pub proof fn new_state_is_valid() { claim State {}.is_valid() }
 
 // None stands for a round that doesn't exist.
 table may_follow(earlier: Stage?, later: Stage?) -> Bool {
@@ -209,5 +240,13 @@ pub State is saved_state.Stored {
       "a closing answers every proposal, and spares missing rock and the reserve",
       is_sound,
     )
+
+    // Only tests skip proofs, when they break a rule on purpose.
+    if not tx.skips_proof {
+      proved require if before.is_valid() { after.has_impartial_reviewers() }
+      proved require if before.is_valid() { after.has_no_stray_grades() }
+      proved require if before.is_valid() { impartial }
+      proved require if before.is_valid() { by_reviewer }
+    }
   }
 }
