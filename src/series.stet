@@ -47,6 +47,15 @@ pub type Award { pub readonly series: Series, pub readonly outcomes: List<Outcom
   }
   claim @outcomes.count(outcome => outcome is :granted(_)) == 0
     or @outcomes.count(outcome => outcome is :granted(_)) >= @series.minimum
+  // The samples keep their order, and none overlaps another.
+  // allow(slow-guard): a series has 500 samples at most.
+  claim every later, outcome in @outcomes {
+    every earlier in 0..later {
+      if @outcomes[earlier] is :granted(above) and outcome is :granted(top) {
+        above + @series.length_mm <= top
+      }
+    }
+  }
 
 pub Award is store.Row
 
@@ -55,9 +64,24 @@ pub fn Award.of(series: Series, take outcomes: List<Outcome>) -> Award? {
   claim if result is some(award) { award.series == series and award.outcomes == outcomes }
 
   if outcomes.size != series.count { return none }
+  var bottom = 0
   for index, outcome in outcomes {
+    invariant every at in 0..index {
+      if outcomes[at] is :granted(above) { above + series.length_mm <= bottom }
+    }
+
+    invariant every later in 0..index {
+      every earlier in 0..later {
+        if outcomes[earlier] is :granted(above) and outcomes[later] is :granted(top) {
+          above + series.length_mm <= top
+        }
+      }
+    }
+
     :granted(top) = outcome else continue
     if (top - series.requested_top(index)).abs() > series.tolerance_mm { return none }
+    if top < bottom { return none }
+    bottom = top + series.length_mm
   }
 
   granted = outcomes.count(outcome => outcome is :granted(_))

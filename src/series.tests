@@ -27,6 +27,14 @@ test "an award reaches the minimum or takes nothing, and accounts for every samp
   expect Award.of(three, [:granted(100), :granted(150)]) is none
 }
 
+test "an award's samples may touch, but not overlap or change places" {
+  loose = Series { ..three, tolerance_mm: 100 }
+  expect Award.of(loose, [:granted(140), :granted(150), :granted(160)]) is not none
+  expect Award.of(loose, [:granted(141), :granted(150), refused]) is none
+  expect Award.of(loose, [:granted(150), refused, :granted(159)]) is none
+  expect Award.of(loose, [:granted(190), refused, :granted(110)]) is none
+}
+
 test "a series suits a core that it fits, to the millimeter" {
   core = Core {
     top_mm: 100,

@@ -123,9 +123,22 @@ fn close_with(edit state: State, award: Award, owner: Str = "ann") {
 test "a closing spares missing rock and the reserve, counting earlier rounds" {
   var before = with_proposal(:reviewing)
   before.granted.put(("c", "older"), Granted.of([Cut { top_mm: 300, bottom_mm: 310, width_mm: 1 }]))
-  (second, is_safe) = each((200, true), (495, false), (105, false), (309, false), (310, true))
+  (second, is_safe) = each((200, true), (495, false), (309, false), (310, true))
   expect is_safe
     == is_allowed(before, "keeper", state => close_with(edit state, award_at(100, second)))
+}
+
+test "a closing counts its own awards together" {
+  var before = with_proposal(:reviewing)
+  rival = Proposal { researcher: "bo", title: "Ash", purpose: "", series: pair }
+  before.proposals.put(("r", "q"), Private("bo", rival))
+  (top, is_safe) = each((105, false), (109, false), (110, true))
+  (hers, his) = (award_at(100, 200), award_at(top, 300))
+  expect is_safe == is_allowed(before, "keeper", state => {
+    close_with(edit state, hers)
+    state.awards.put(("r", "q"), Private("bo", his))
+    state.granted.put(("c", "r"), Granted.of(hers.cuts() + his.cuts()))
+  })
 }
 
 test "a closing answers each proposal as it was written, and records what it gave" {
