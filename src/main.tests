@@ -340,6 +340,31 @@ test "a tie goes to the earlier proposal, and a later round gets only what's lef
   })
 }
 
+test "every earlier round on a core counts, and none on another core does" with scenarios {
+  with_server(() => {
+    var libraries = [Library(), Library()]
+    ann = libraries[0].researcher("ann")
+
+    // Each core has 20 mm to give. These are the core, the width that's asked for and what's left.
+    for (at, width_mm, status, left) in [
+      (0, 7, "as_requested", 13),
+      (1, 20, "as_requested", 0),
+      (0, 8, "as_requested", 5),
+      (0, 6, "refused", 5),
+      (0, 5, "as_requested", 0),
+      (0, 1, "refused", 0),
+    ] {
+      edit library = libraries[at]
+      proposal = library.propose(ann, Series { ..one(1100, 0), width_mm })
+      library.review([(proposal, 5)])
+      expect library.close().status() == 200
+      expect ann.get("{proposal}/result").text_at("samples.0.status") == status
+      expect ann.get("/cores/{library.core}/available").int_at("stretches.1.width_mm") == left
+      library.round = "/rounds/{open_round(library.curator, library.core).text_at("id")}"
+    }
+  })
+}
+
 test "a round with no proposals can be closed, but only from review" with scenarios {
   with_server(() => {
     library = Library()

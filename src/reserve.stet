@@ -78,11 +78,12 @@ pub fn may_cut(core: Core, granted: [Cut], cuts: [Cut]) -> Bool {
   }
 
   // The harm, from the archive's side: at every depth, these cuts either leave the rock alone or
-  // leave the whole reserve.
+  // find it there and leave the whole reserve.
   claim if result {
     every depth: Int {
       width_taken(cuts, depth) == 0
-        or width_left(core, granted, depth) - width_taken(cuts, depth) >= core.reserve_mm
+        or (not is_missing(core, depth)
+          and width_left(core, granted, depth) - width_taken(cuts, depth) >= core.reserve_mm)
     }
   }
 

@@ -1,6 +1,7 @@
 // What a researcher asks for, and what they're awarded.
 import json { Json }
 import server/store
+import ./reserve { is_missing, width_left, width_taken }
 import ./rock { Core, Cut, Depth, Width }
 
 pub type Count = Int where 1 <= it <= 500
@@ -105,6 +106,24 @@ pub fn Award.cut(self, index: Int) -> Cut? {
   Cut { top_mm, bottom_mm: top_mm + @series.length_mm, width_mm: @series.width_mm }
 }
 
+// The width that the award's samples take at one depth.
+pub spec fn Award.width_at(self, depth: Int) -> Int {
+  @outcomes.sum(outcome => {
+    if outcome is :granted(top) and top <= depth < top + @series.length_mm {
+      @series.width_mm
+    } else {
+      0
+    }
+  })
+}
+
+// Whether this is the rock of one of the award's samples.
+pub spec fn Award.grants(self, cut: Cut) -> Bool {
+  @outcomes.has(:granted(cut.top_mm))
+    and cut.bottom_mm == cut.top_mm + @series.length_mm
+    and cut.width_mm == @series.width_mm
+}
+
 // All the rock that the award takes.
 pub fn Award.cuts(self) -> List<Cut> {
   claim result.size == @outcomes.count(outcome => outcome is :granted(_))
@@ -113,19 +132,64 @@ pub fn Award.cuts(self) -> List<Cut> {
     if @cut(index) is some(cut) { result.has(cut) }
   }
 
+  claim every cut in result { @grants(cut) }
+  claim every depth: Int { width_taken(result, depth) == @width_at(depth) }
+
   var cuts = List<Cut>()
   for done in 0..@outcomes.size {
+    invariant every cut in cuts { @grants(cut) }
+    invariant every depth: Int {
+      width_taken(cuts, depth) == @outcomes[..done].sum(outcome => {
+        if outcome is :granted(top) and top <= depth < top + @series.length_mm {
+          @series.width_mm
+        } else {
+          0
+        }
+      })
+    }
+
     if @cut(done) is some(cut) { cuts.push(cut) }
   }
 
   cuts
 }
 
+// The width that these awards take together at one depth.
+pub spec fn width_awarded(awards: [Award], depth: Int) -> Int {
+  awards.sum(award => award.width_at(depth))
+}
+
+// All the rock that the awards take, and no other.
 pub fn cuts_of(awards: [Award]) -> List<Cut> {
   claim result.size == awards.sum(award => award.outcomes.count(outcome => outcome is :granted(_)))
+  claim every cut in result {
+    any award in awards { award.grants(cut) }
+  }
+
+  claim every depth: Int { width_taken(result, depth) == width_awarded(awards, depth) }
 
   var cuts = List<Cut>()
-  for award in awards { cuts += award.cuts() }
+  for done, award in awards {
+    invariant every cut in cuts {
+      any each in awards { each.grants(cut) }
+    }
+
+    invariant every depth: Int {
+      width_taken(cuts, depth) == width_awarded(awards[..done], depth)
+    }
+
+    cuts += award.cuts()
+  }
 
   cuts
+}
+
+// Whether the awards spare missing rock and the reserve, on top of the cuts that were `granted`.
+pub spec fn is_harmless(core: Core, granted: [Cut], awards: [Award]) -> Bool {
+  every depth: Int {
+    taken = width_awarded(awards, depth)
+    taken == 0
+      or (not is_missing(core, depth)
+        and width_left(core, granted, depth) - taken >= core.reserve_mm)
+  }
 }

@@ -5,7 +5,7 @@ import server/saved_state { Tx }
 import server/store
 import ./access
 import ./ranking { Grade, most_reviewers }
-import ./reserve
+import ./reserve { width_taken }
 import ./rock { Core, Cut }
 import ./series { Award, cuts_of, Series }
 
@@ -55,6 +55,8 @@ pub ProposalIndexes is store.Indexes<ProposalKey, Private<Proposal>> {
 pub data Granted { cuts: List<Cut> }
 
 pub fn Granted.of(cuts: [Cut]) -> Granted {
+  claim is_permutation(result.cuts, cuts)
+
   Granted { cuts: cuts.sorted_by(cut => (cut.top_mm, cut.bottom_mm, cut.width_mm)) }
 }
 
@@ -77,9 +79,28 @@ pub fn State.core_of(self, round: Round) -> Core {
   (@cores.get(round.core) else panic("a round's core is never removed")).survey
 }
 
+// The width that all the closed rounds have taken from a core at one depth.
+pub spec fn State.width_granted(self, core: Str, depth: Int) -> Int {
+  @granted.entries().filter(row => row.0.0 == core).sum(row => width_taken(row.1.cuts, depth))
+}
+
 // What all the closed rounds have taken from a core.
 pub fn State.granted_on(self, core: Str) -> List<Cut> {
-  @granted.all().under(core).values().flat_map(row => copy row.cuts)
+  claim every depth: Int { width_taken(result, depth) == @width_granted(core, depth) }
+
+  rows = @granted.all().under(core).to_list()
+  spec saved = @granted.entries().filter(row => row.0.0 == core)
+  proof same_members_sorted(rows, saved, (a, b) => a.0.1 < b.0.1)
+  var cuts = List<Cut>()
+  for done, (_, granted) in rows {
+    invariant every depth: Int {
+      width_taken(cuts, depth) == rows[..done].sum(row => width_taken(row.1.cuts, depth))
+    }
+
+    cuts += granted.cuts
+  }
+
+  cuts
 }
 
 pub fn State.proposals_by(self, round: Str, member: Str) -> Int {

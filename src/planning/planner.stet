@@ -2,7 +2,7 @@
 // `reserve.may_cut` check the plan before it's returned.
 import /src/reserve
 import /src/rock { Core, Cut }
-import /src/series { Award, cuts_of, Outcome, Refusal, Series }
+import /src/series { Award, cuts_of, is_harmless, Outcome, Refusal, Series }
 import ./board { Board, Effort, Fit, tolerated }
 import ./room { Room }
 
@@ -21,6 +21,7 @@ pub fn plan(
   claim result.size == ranked.size
   claim every row, award in result { award.series == ranked[row] }
   claim reserve.may_cut(core, granted, cuts_of(result))
+  claim is_harmless(core, granted, result)
 
   var awards = List<Award>()
   for row, outcomes in propose(core, granted, ranked, steps) {
