@@ -77,9 +77,32 @@ pub fn read_award(state: State, caller: SignedIn<Text>, round: Str, id: Str) -> 
 // name.
 pub data Entry { id: Text, owner: Text, researcher: Text, series: Series }
 
+// Whether the entry is a true copy of one of the round's proposals.
+pub spec fn Entry.is_saved(self, state: State, round: Str) -> Bool {
+  state.proposals.row((round, @id)) is some(stored)
+    and stored.read(private_rows.read_as(@owner)) is some(proposal)
+    and proposal.researcher == @researcher
+    and proposal.series == @series
+}
+
+// Whether these are the round's proposals, each just once.
+pub spec fn are_all_entries(entries: [Entry], state: State, round: Str) -> Bool {
+  entries.all_distinct(entry => entry.id)
+    and (every entry in entries { entry.is_saved(state, round) })
+    and every id: Text {
+      if state.proposals.row((round, id)) is not none {
+        any entry in entries { entry.id == id }
+      }
+    }
+}
+
 // All of a round's proposals, in the order that they were submitted.
 pub fn entries(state: State, _: Curator, round: Str) -> List<Entry> {
   require not state.is_at(round, :open)
+  claim are_all_entries(result, state, round)
+  claim every later in 0..result.size {
+    every earlier in 0..later { result[earlier].id < result[later].id }
+  }
 
   state.proposals.all().under(round).to_list().map((((_, id), stored)) => {
     proposal = stored.read(private_rows.read_as(stored.owner)) else panic("that's its owner")

@@ -6,6 +6,7 @@ import server/verbs { Verbs }
 import ./access { Curator, Entry }
 import ./planning/planner
 import ./ranking { Score }
+import ./reserve { width_taken }
 import ./rock { Core, Cut }
 import ./rounds
 import ./series { Award, cuts_of }
@@ -20,20 +21,72 @@ pub fn add_routes(edit router: http.Router<Text>) {
 // Everything that a plan depends on. `entries` has the best grade first.
 data Docket { core: Core, granted: List<Cut>, entries: List<Entry> }
 
+// Whether the first proposal has the better mean of saved grades, or else as good a one and the
+// earlier id.
+spec fn outranks(state: State, round: Str, first: Str, second: Str) -> Bool {
+  (a, b) = (state.saved_grades(round, first), state.saved_grades(round, second))
+  a.sum() * b.size > b.sum() * a.size or (a.sum() * b.size == b.sum() * a.size and first < second)
+}
+
+spec fn is_in_order(entries: [Entry], state: State, round: Str) -> Bool {
+  every later in 0..entries.size {
+    every earlier in 0..later {
+      outranks(state, round, entries[earlier].id, entries[later].id)
+    }
+  }
+}
+
+// Fails if a proposal has no grade.
+fn order_of_service(state: State, curator: Curator, round: Str) -> List<Entry> {
+  claim if succeeds { access.are_all_entries(result, state, round) }
+  claim if succeeds { is_in_order(result, state, round) }
+
+  entries = access.entries(state, curator, round)
+  var scores = List<Score>()
+  for done, entry in entries {
+    invariant scores.size == done
+    invariant every at, score in scores {
+      grades = state.saved_grades(round, entries[at].id)
+      score.submitted == at and score.total == grades.sum() and score.reviews == grades.size
+    }
+
+    score = Score.of(done, state.grades_of(round, entry.id))
+    scores.push(score else fail error.conflict("a proposal has no grade yet", code: "ungraded"))
+  }
+
+  ranked = ranking.ranked(scores)
+  proof permutation_has_same_items(ranked, scores)
+  proof permutation_distinct(ranked, scores, score => score.submitted)
+  prove every score in ranked {
+    score.submitted < scores.size and scores[score.submitted] == score
+  }
+
+  prove every at in 0..entries.size {
+    any score in ranked { score.submitted == at }
+  }
+
+  ranked.map(score => entries[score.submitted])
+}
+
+// Whether the docket has the round's core, earlier cuts and proposals as they're saved.
+spec fn Docket.is_current(self, state: State, id: Str) -> Bool {
+  state.rounds.row(id) is some(round)
+    and round.stage is :reviewing
+    and state.cores.row(round.core)?.survey == @core
+    and (every depth: Int {
+      width_taken(@granted, depth) == state.width_granted(round.core, depth)
+    })
+    and access.are_all_entries(@entries, state, id)
+    and is_in_order(@entries, state, id)
+}
+
 // Fails unless the round is ready to close.
 fn docket_for(state: State, curator: Curator, id: Str) -> Docket {
-  round = state.round_at(id, :reviewing)
-  entries = access.entries(state, curator, id)
-  scores = List.filled_by(entries.size, at => {
-    grades = state.grades.all().under((id, entries[at].id)).values()
-    Score.of(at, grades) else fail error.conflict("a proposal has no grade yet", code: "ungraded")
-  })
+  claim if succeeds { result.is_current(state, id) }
 
-  Docket {
-    core: state.core_of(round),
-    granted: state.granted_on(round.core),
-    entries: ranking.ranked(scores).map(score => entries[score.submitted]),
-  }
+  round = state.round_at(id, :reviewing)
+  entries = order_of_service(state, curator, id)
+  Docket { core: state.core_of(round), granted: state.granted_on(round.core), entries }
 }
 
 data Plan { docket: Docket, awards: List<Award> }
@@ -65,6 +118,8 @@ fn close(curator: Curator, request: Request, id: Str) -> Response {
 }
 
 fn save(edit state: State, id: Str, plan: Plan) -> Round {
+  proved require plan.docket.is_current(state, id)
+
   for at, entry in plan.docket.entries {
     state.awards.insert((id, entry.id), Private(entry.owner, plan.awards[at]))
   }

@@ -323,6 +323,48 @@ test "closing serves the better grade first, and says what moved or was refused"
   })
 }
 
+// A proposal's grade from each of three reviewers, where 0 stands for none.
+type Marks = [Int; 3]
+
+// Ann and then Bo ask for the same rock. Returns who gets it.
+fn Library.winner(self, hers: Marks, his: Marks, dismissed: Str? = none) -> Text {
+  proposals = ["ann", "bo"].map(name => @propose(@researcher(name), one(1100, 0)))
+  @start_review()
+  for at, name in ["rae", "sam", "tom"] {
+    reviewer = @reviewer(name)
+    for (proposal, value) in [(proposals[0], hers[at]), (proposals[1], his[at])] {
+      if value > 0 { expect grade(reviewer, proposal, value).status() == 204 }
+    }
+  }
+
+  if dismissed is some(name) {
+    expect @curator.delete("{@round}/reviewers/{name}").status() == 204
+  }
+
+  expect @close().status() == 200
+  summary(@cutting_list(), "cuts", ["researcher"]).join(" ")
+}
+
+test "the exact mean of every reviewer's grade decides who is served first" with scenarios {
+  (hers, his, winner): (Marks, Marks, Str) = each(
+    ([5, 5, 5], [0, 6, 0], "bo"),    // not the total
+    ([10, 1, 10], [7, 8, 7], "bo"),  // nor the first, the last, the best or the median
+    ([7, 7, 7], [2, 10, 10], "bo"),  // nor the worst
+    ([7, 7, 8], [7, 0, 8], "bo"),    // nor a rounded mean
+    ([0, 6, 0], [5, 5, 5], "ann"),
+    ([7, 0, 0], [5, 7, 9], "ann"),  // A tie goes to the earlier proposal.
+  )
+
+  with_server(() => { expect Library().winner(hers, his) == winner })
+}
+
+test "a dismissed reviewer's grades don't count at closing" with scenarios {
+  (dismissed, winner) = each(("rae", "bo"), ("sam", "ann"))
+  with_server(() => {
+    expect Library().winner([10, 5, 5], [1, 6, 6], dismissed) == winner
+  })
+}
+
 test "a tie goes to the earlier proposal, and a later round gets only what's left" with scenarios {
   with_server(() => {
     var library = Library()

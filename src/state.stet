@@ -103,6 +103,20 @@ pub fn State.granted_on(self, core: Str) -> List<Cut> {
   cuts
 }
 
+// The grades that are saved for one proposal.
+pub spec fn State.saved_grades(self, round: Str, id: Str) -> List<Grade> {
+  @grades.entries().filter(row => row.0.0 == round and row.0.1 == id).map(row => row.1)
+}
+
+pub fn State.grades_of(self, round: Str, id: Str) -> List<Grade> {
+  claim result == @saved_grades(round, id)
+
+  rows = @grades.all().under((round, id)).to_list()
+  spec saved = @grades.entries().filter(row => row.0.0 == round and row.0.1 == id)
+  proof same_members_sorted(rows, saved, (a, b) => a.0.2 < b.0.2)
+  rows.map(row => row.1)
+}
+
 pub fn State.proposals_by(self, round: Str, member: Str) -> Int {
   claim result >= 0
   claim (result == 0) == every id: Text { @proposals.row((round, id))?.owner != member }
