@@ -9,7 +9,7 @@ import ./ranking { Score }
 import ./reserve { width_taken }
 import ./rock { Core, Cut }
 import ./rounds
-import ./series { Award, cuts_of }
+import ./series { Award, cuts_of, is_harmless, width_awarded }
 import ./state { database, Granted, Round, State }
 
 pub fn add_routes(edit router: http.Router<Text>) {
@@ -89,7 +89,11 @@ fn docket_for(state: State, curator: Curator, id: Str) -> Docket {
   Docket { core: state.core_of(round), granted: state.granted_on(round.core), entries }
 }
 
-data Plan { docket: Docket, awards: List<Award> }
+// An award for each of the docket's entries.
+type Plan { docket: Docket, awards: List<Award> }
+  claim @awards.size == @docket.entries.size
+  claim every at, award in @awards { award.series == @docket.entries[at].series }
+  claim is_harmless(@docket.core, @docket.granted, @awards)
 
 fn make_plan(docket: Docket) -> Plan {
   ranked = docket.entries.map(entry => entry.series)
@@ -119,13 +123,42 @@ fn close(curator: Curator, request: Request, id: Str) -> Response {
 
 fn save(edit state: State, id: Str, plan: Plan) -> Round {
   proved require plan.docket.is_current(state, id)
+  claim if succeeds {
+    // Each researcher gets their own award.
+    every at, entry in plan.docket.entries {
+      state.awards.row((id, entry.id)) is some(stored)
+        and stored.read(private_rows.read_as(entry.owner)) == plan.awards[at]
+    }
+  }
 
-  for at, entry in plan.docket.entries {
-    state.awards.insert((id, entry.id), Private(entry.owner, plan.awards[at]))
+  // The core loses just what the awards take.
+  claim if succeeds {
+    every core: Text, depth: Int {
+      state.width_granted(core, depth) - (old state).width_granted(core, depth)
+        == if core == result.core { width_awarded(plan.awards, depth) } else { 0 }
+    }
+  }
+
+  claim if succeeds { state.spares_cores(old state) }
+  claim if succeeds and (old state).answers_closed_rounds() { state.answers_closed_rounds() }
+
+  entries = plan.docket.entries
+  for done, entry in entries {
+    invariant every at in 0..done {
+      state.awards.row((id, entries[at].id)) is some(stored)
+        and stored.read(private_rows.read_as(entries[at].owner)) == plan.awards[at]
+    }
+
+    invariant every key: (Text, Text) {
+      (key.0 == id and state.proposals.row(key) is not none)
+        or identical(state.awards.row(key), (old state).awards.row(key))
+    }
+
+    state.awards.insert((id, entry.id), Private(entry.owner, plan.awards[done]))
   }
 
   round = Round { ..state.round_at(id, :reviewing), stage: :closed }
   state.rounds.put(id, round)
-  state.granted.insert((round.core, id), Granted.of(cuts_of(plan.awards)))
+  state.grant(round.core, id, cuts_of(plan.awards))
   round
 }

@@ -5,7 +5,7 @@ import server/saved_state { Tx }
 import server/store
 import ./access
 import ./ranking { Grade, most_reviewers }
-import ./reserve { width_taken }
+import ./reserve { is_missing, width_taken }
 import ./rock { Core, Cut }
 import ./series { Award, cuts_of, Series }
 
@@ -81,7 +81,7 @@ pub fn State.core_of(self, round: Round) -> Core {
 
 // The width that all the closed rounds have taken from a core at one depth.
 pub spec fn State.width_granted(self, core: Str, depth: Int) -> Int {
-  @granted.entries().filter(row => row.0.0 == core).sum(row => width_taken(row.1.cuts, depth))
+  @granted.entries().sum(row => if row.0.0 == core { width_taken(row.1.cuts, depth) } else { 0 })
 }
 
 // What all the closed rounds have taken from a core.
@@ -101,6 +101,19 @@ pub fn State.granted_on(self, core: Str) -> List<Cut> {
   }
 
   cuts
+}
+
+// Records what a round has taken from its core.
+pub fn State.grant(edit self, core: Str, round: Str, cuts: [Cut]) {
+  claim identical(self, State { ..old self, granted: @granted })
+  claim every id: Text, depth: Int {
+    @width_granted(id, depth) - (old self).width_granted(id, depth)
+      == if id == core { width_taken(cuts, depth) } else { 0 }
+  }
+
+  granted = Granted.of(cuts)
+  prove every depth: Int { width_taken(granted.cuts, depth) == width_taken(cuts, depth) }
+  @granted.insert((core, round), granted)
 }
 
 // The grades that are saved for one proposal.
@@ -160,8 +173,39 @@ pub spec fn State.has_no_stray_grades(self) -> Bool {
   }
 }
 
+// Each proposal in a closed round has an award, which is its author's and on its own terms. There
+// are no other awards.
+pub spec fn State.answers_closed_rounds(self) -> Bool {
+  every key: ProposalKey {
+    if @proposals.row(key) is some(stored) and @rounds.row(key.0)?.stage == :closed {
+      reader = private_rows.read_as(stored.owner)
+      @awards.row(key) is some(awarded)
+        and awarded.read(reader) is some(award)
+        and stored.read(reader)?.series == award.series
+    } else {
+      @awards.row(key) is none
+    }
+  }
+}
+
+// Wherever the width that's granted has changed, it has grown, the rock is there and the whole
+// reserve is left.
+pub spec fn State.spares_cores(self, before: State) -> Bool {
+  every id: Text, depth: Int {
+    granted = @width_granted(id, depth)
+    if granted != before.width_granted(id, depth) {
+      @cores.row(id)?.survey is some(core)
+        and granted > before.width_granted(id, depth)
+        and not is_missing(core, depth)
+        and core.width_mm - width_taken(core.earlier_samples, depth) - granted >= core.reserve_mm
+    }
+  }
+}
+
 // What's true of all the saved rows. The rules prove that every change keeps it so.
-spec fn State.is_valid(self) -> Bool { @has_impartial_reviewers() and @has_no_stray_grades() }
+spec fn State.is_valid(self) -> Bool {
+  @has_impartial_reviewers() and @has_no_stray_grades() and @answers_closed_rounds()
+}
 
 pub proof fn new_state_is_valid() { claim State {}.is_valid() }
 
@@ -278,8 +322,10 @@ pub State is saved_state.Stored {
 
     // Only tests skip proofs, when they break a rule on purpose.
     if not tx.skips_proof {
+      proved require after.spares_cores(before)
       proved require if before.is_valid() { after.has_impartial_reviewers() }
       proved require if before.is_valid() { after.has_no_stray_grades() }
+      proved require if before.is_valid() { after.answers_closed_rounds() }
       proved require if before.is_valid() { impartial }
       proved require if before.is_valid() { by_reviewer }
     }
