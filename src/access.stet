@@ -110,8 +110,22 @@ pub fn entries(state: State, _: Curator, round: Str) -> List<Entry> {
   })
 }
 
+pub spec fn saved_proposal(state: State, round: Str, id: Str) -> Proposal? {
+  stored = try state.proposals.row((round, id))
+  stored.read(private_rows.read_as(stored.owner))
+}
+
+// The award that's saved for a proposal, if it's held by that proposal's author.
+pub spec fn saved_award(state: State, round: Str, id: Str) -> Award? {
+  author = (try state.proposals.row((round, id))).owner
+  (try state.awards.row((round, id))).read(private_rows.read_as(author))
+}
+
 // All of a closed round's proposals, each with its award.
 pub fn awards(state: State, curator: Curator, round: Str) -> List<(Entry, Award)> {
+  claim are_all_entries(result.map(pair => pair.0), state, round)
+  claim every (entry, award) in result { saved_award(state, round, entry.id) == award }
+
   entries(state, curator, round).map(entry => {
     stored = state.awards.get((round, entry.id)) else panic("a closing answers every proposal")
     award = stored.read(private_rows.read_as(entry.owner)) else panic("it's awarded to its author")

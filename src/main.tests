@@ -447,6 +447,19 @@ test "the curator gets the cuts in order of depth, and everyone sees what's left
   })
 }
 
+test "cuts side by side are listed as they were proposed, each with its own sample" with scenarios {
+  with_server(() => {
+    library = Library()
+    (ann, bo) = (library.researcher("ann"), library.researcher("bo"))
+    his = library.propose(bo, Series { ..one(1100, 0), count: 2, width_mm: 8 })
+    hers = library.propose(ann, Series { ..one(1110, 0), count: 2, width_mm: 12 })
+    library.review([(his, 2), (hers, 9)])
+    expect library.close().status() == 200
+    expect summary(library.cutting_list(), "cuts", ["top_mm", "width_mm", "researcher", "sample"])
+      == ["1100 8 bo 1", "1110 8 bo 2", "1110 12 ann 1", "1120 12 ann 2"]
+  })
+}
+
 test "the cutting list flags cuts that a later survey has made unsafe" with scenarios {
   with_server(() => {
     library = Library()

@@ -3,11 +3,11 @@ import error
 import json { Json }
 import server/http { Request, SignedIn }
 import server/verbs { Verbs }
-import ./access { Curator }
-import ./reserve
-import ./rock { Cut }
+import ./access { Curator, Entry }
+import ./reserve { is_missing, width_taken }
+import ./rock { Core, Cut }
 import ./series { Award, Refusal }
-import ./state { database }
+import ./state { database, State }
 
 pub fn add_routes(edit router: http.Router<Text>) {
   router.read("GET /rounds/:round/proposals/:id/result", show_result)
@@ -27,6 +27,18 @@ data SampleView {
 }
 
 fn sample_view(award: Award, index: Int) -> SampleView {
+  require 0 <= index < award.outcomes.size
+  spec wanted = award.series.depth_mm + index * award.series.spacing_mm
+  claim result.sample == index + 1 and result.requested_top_mm == wanted
+  claim match award.outcomes[index] {
+    :refused(reason) =>
+      result.status is :refused and result.reason == reason and result.top_mm is none
+    :granted(top) => result.top_mm == top
+      and result.shift_mm is some(shift)
+      and wanted + shift == top
+      and result.status == if top == wanted { :as_requested } else { :moved }
+  }
+
   (sample, requested_top_mm) = (index + 1, award.series.requested_top(index))
   match award.outcomes[index] {
     :refused(reason) => SampleView { sample, requested_top_mm, status: :refused, reason }
@@ -65,40 +77,159 @@ data Line {
 
 data CuttingList is Json { core: Text, cuts: List<Line> }
 
-// The core as it's surveyed today, by millimeter from `top`, with every granted cut taken out.
-data Today { top: Int, missing: List<Bool>, spare: List<Int> }
+// The core as it's surveyed today, by millimeter from its top, with every granted cut taken out.
+type Today { core: Core, granted: List<Cut>, missing: List<Bool>, spare: List<Int> }
+  claim @missing.size == @core.bottom_mm - @core.top_mm and @spare.size == @missing.size
+  claim every at, gone in @missing { gone == is_missing(@core, @core.top_mm + at) }
+  claim every at, width in @spare {
+    width == reserve.width_left(@core, @granted, @core.top_mm + at) - @core.reserve_mm
+  }
+
+fn Today.new(core: Core, take granted: List<Cut>) -> Today {
+  (missing, spare) = (reserve.missing_rock(core), reserve.spare_widths(core, granted))
+  Today { core, granted, missing, spare }
+}
+
+spec fn conflict_in(core: Core, granted: [Cut], top: Int, bottom: Int) -> Conflict? {
+  opaque
+  if any depth in top..bottom { is_missing(core, depth) } { return :missing_rock }
+  if any depth in top..bottom { reserve.width_left(core, granted, depth) < core.reserve_mm } {
+    return :archive_reserve
+  }
+
+  none
+}
 
 fn Today.conflict(self, cut: Cut) -> Conflict? {
-  (start, end) = (cut.top_mm - @top, cut.bottom_mm - @top)
+  claim result == conflict_in(@core, @granted, cut.top_mm, cut.bottom_mm)
+
+  (start, end) = (cut.top_mm - @core.top_mm, cut.bottom_mm - @core.top_mm)
+  prove if start < 0 { is_missing(@core, cut.top_mm) }
+  prove if end > @missing.size { is_missing(@core, cut.bottom_mm - 1) }
   if start < 0 or end > @missing.size or @missing[start..end].has(true) { return :missing_rock }
   if @spare[start..end].any(width => width < 0) { :archive_reserve } else { none }
 }
 
-// The cuts are in order of depth, and side by side in the order that they were proposed.
-fn show_cutting_list(curator: Curator, request: Request, id: Str) -> CuttingList {
-  database.read(request, state => {
-    round = state.round_at(id, :closed)
-    core = state.core_of(round)
-    spare = reserve.spare_widths(core, state.granted_on(round.core))
-    today = Today { top: core.top_mm, missing: reserve.missing_rock(core), spare }
+// Whether the line names one of the award's granted samples, and has just that sample's rock.
+spec fn Line.is_sample_of(self, award: Award) -> Bool {
+  award.outcomes.get(@sample - 1) is some(:granted(top))
+    and @top_mm == top
+    and @bottom_mm == top + award.series.length_mm
+    and @width_mm == award.series.width_mm
+}
 
-    var cuts = List<Line>()
-    for (entry, award) in access.awards(state, curator, id) {
-      for index in 0..award.outcomes.size {
-        cut = award.cut(index) else continue
-        cuts.push(Line {
-          top_mm: cut.top_mm,
-          bottom_mm: cut.bottom_mm,
-          width_mm: cut.width_mm,
-          researcher: entry.researcher,
-          proposal: entry.id,
-          sample: index + 1,
-          conflict: today.conflict(cut),
-        })
+// A line for each of an award's granted samples.
+fn lines_for(entry: Entry, award: Award, today: Today) -> List<Line> {
+  claim every line in result {
+    line.proposal == entry.id
+      and line.researcher == entry.researcher
+      and line.is_sample_of(award)
+      and line.conflict == conflict_in(today.core, today.granted, line.top_mm, line.bottom_mm)
+  }
+
+  claim every index, outcome in award.outcomes {
+    if outcome is :granted(_) {
+      any line in result { line.sample == index + 1 }
+    }
+  }
+
+  claim result.all_distinct(line => line.sample)
+
+  var lines = List<Line>()
+  for index in 0..award.outcomes.size {
+    invariant every line in lines { line.sample <= index }
+    invariant every line in lines {
+      line.proposal == entry.id
+        and line.researcher == entry.researcher
+        and line.is_sample_of(award)
+        and line.conflict == conflict_in(today.core, today.granted, line.top_mm, line.bottom_mm)
+    }
+
+    invariant every at in 0..index {
+      if award.outcomes[at] is :granted(_) {
+        any line in lines { line.sample == at + 1 }
       }
     }
 
-    cuts.sort_by_int(line => line.top_mm)
-    CuttingList { core: round.core, cuts }
+    invariant lines.all_distinct(line => line.sample)
+
+    cut = award.cut(index) else continue
+    lines.push(Line {
+      top_mm: cut.top_mm,
+      bottom_mm: cut.bottom_mm,
+      width_mm: cut.width_mm,
+      researcher: entry.researcher,
+      proposal: entry.id,
+      sample: index + 1,
+      conflict: today.conflict(cut),
+    })
+  }
+
+  lines
+}
+
+// Whether the line is a sample that the round granted, under the name of the researcher who asked.
+spec fn Line.is_granted(self, state: State, round: Str) -> Bool {
+  access.saved_award(state, round, @proposal) is some(award)
+    and @is_sample_of(award)
+    and access.saved_proposal(state, round, @proposal)?.researcher == @researcher
+}
+
+// Whether every sample that the round granted to a proposal has a line.
+spec fn has_lines_for(lines: [Line], state: State, round: Str, id: Str) -> Bool {
+  access.saved_award(state, round, id) is not some(award)
+    or every index, outcome in award.outcomes {
+      if outcome is :granted(_) {
+        any line in lines { line.proposal == id and line.sample == index + 1 }
+      }
+    }
+}
+
+// The cuts are in order of depth, and side by side in the order that they were proposed.
+fn lines_of(state: State, curator: Curator, round: Str, today: Today) -> List<Line> {
+  proved require state.rounds.row(round) is some(row)
+    and state.cores.row(row.core)?.survey == today.core
+    and every depth: Int {
+      width_taken(today.granted, depth) == state.width_granted(row.core, depth)
+    }
+
+  claim every line in result { line.is_granted(state, round) }
+  claim every id: Text { has_lines_for(result, state, round, id) }
+  claim result.all_distinct(line => (line.proposal, line.sample))
+  claim every at in 1..result.size { result[at - 1].top_mm <= result[at].top_mm }
+  claim every line in result {
+    line.conflict == conflict_in(today.core, today.granted, line.top_mm, line.bottom_mm)
+  }
+
+  awards = access.awards(state, curator, round)
+  var lines = List<Line>()
+  for done, (entry, award) in awards {
+    invariant every line in lines { line.is_granted(state, round) }
+    invariant every line in lines {
+      line.conflict == conflict_in(today.core, today.granted, line.top_mm, line.bottom_mm)
+    }
+
+    invariant every line in lines {
+      every at in done..awards.size { line.proposal != awards[at].0.id }
+    }
+
+    invariant every at in 0..done { has_lines_for(lines, state, round, awards[at].0.id) }
+    invariant lines.all_distinct(line => (line.proposal, line.sample))
+
+    lines += lines_for(entry, award, today)
+  }
+
+  spec unsorted = lines
+  prove every id: Text { has_lines_for(lines, state, round, id) }
+  lines.sort_by_int(line => line.top_mm)
+  proof permutation_has_same_items(lines, unsorted)
+  lines
+}
+
+fn show_cutting_list(curator: Curator, request: Request, id: Str) -> CuttingList {
+  database.read(request, state => {
+    round = state.round_at(id, :closed)
+    today = Today(state.core_of(round), state.granted_on(round.core))
+    CuttingList { core: round.core, cuts: lines_of(state, curator, id, today) }
   })
 }
