@@ -3,7 +3,7 @@
 part packing, search, settling
 
 import /src/series { Series }
-import ./room { Room, Window, Zone }
+import ./room { Room, tolerated, Window, Zone }
 
 // A sample that has been granted, or is being tried. While it's lifted, it takes up no room.
 data Piece { index: Int, window: Window, top: Int, is_lifted: Bool }
@@ -22,11 +22,6 @@ pub type Board { room: Room, rows: List<Row> = [], moves: List<(Place, Int)> = [
 pub type Mark { pieces: Int, moves: Int }
 
 pub fn Board.new(take room: Room) -> Board { Board { room } }
-
-pub fn tolerated(series: Series, index: Int) -> Window {
-  wanted = series.requested_top(index)
-  Window { low: wanted - series.tolerance_mm, high: wanted + series.tolerance_mm }
-}
 
 // Starts on the next series.
 pub fn Board.add_row(edit self, series: Series) {

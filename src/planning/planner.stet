@@ -3,8 +3,8 @@
 import /src/reserve
 import /src/rock { Core, Cut }
 import /src/series { Award, cuts_of, is_harmless, Outcome, Refusal, Series }
-import ./board { Board, Effort, Fit, tolerated }
-import ./room { Room }
+import ./board { Board, Effort, Fit }
+import ./untouched { Untouched }
 
 // The steps that a series may use in each stage of the search. It's the same for all, so that
 // nobody's request can use up another's share.
@@ -23,8 +23,9 @@ pub fn plan(
   claim reserve.may_cut(core, granted, cuts_of(result))
   claim is_harmless(core, granted, result)
 
+  untouched = Untouched(core, granted)
   var awards = List<Award>()
-  for row, outcomes in propose(core, granted, ranked, steps) {
+  for row, outcomes in propose(untouched, ranked, steps) {
     awards.push(Award.of(ranked[row], outcomes) else panic("the plan breaks a series' terms"))
   }
 
@@ -33,18 +34,7 @@ pub fn plan(
   awards
 }
 
-// The core before this round, which says why a sample can't be cut whatever its rivals ask for.
-data Untouched { intact: Room, spare: Room }
-
-fn Untouched.refusal(self, series: Series, index: Int) -> Refusal? {
-  window = tolerated(series, index)
-  if @intact.first_fit(Series { ..series, width_mm: 1 }, window) is none { return :missing_rock }
-  if @spare.first_fit(series, window) is none { return :archive_reserve }
-  none
-}
-
-fn propose(core: Core, granted: [Cut], ranked: [Series], steps: Int) -> List<List<Outcome>> {
-  untouched = Untouched { intact: Room.of_intact_rock(core), spare: Room(core, granted) }
+fn propose(untouched: Untouched, ranked: [Series], steps: Int) -> List<List<Outcome>> {
   var board = Board(untouched.spare)
   refusals = ranked.map(series => serve(edit board, untouched, series, steps))
   board.settle(steps)

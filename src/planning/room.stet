@@ -1,10 +1,16 @@
 // The width that's free at each millimeter of a core, and searches for a place to cut.
-import /src/reserve
+import /src/reserve { is_missing, width_left }
 import /src/rock { Core, Cut }
 import /src/series { Series }
 
 // The depths that the top of a cut may have, including both ends.
 pub data Window { low: Int, high: Int }
+
+// The tops that a sample's researcher accepts.
+pub fn tolerated(series: Series, index: Int) -> Window {
+  wanted = series.requested_top(index)
+  Window { low: wanted - series.tolerance_mm, high: wanted + series.tolerance_mm }
+}
 
 // A stretch of depth, which includes its top but not its bottom.
 pub data Zone { top: Int, bottom: Int }
@@ -21,8 +27,20 @@ pub fn Window.reach(self, length: Int) -> Zone { Zone { top: @low, bottom: @high
 // `free` starts at the depth `top`, and is never below zero.
 pub type Room { top: Int, free: List<Int> }
 
+pub spec fn Room.width_at(self, depth: Int) -> Int { @free.get(depth - @top) else 0 }
+
+// Whether a sample of the series fits with its top at this depth.
+pub spec fn Room.fits(self, series: Series, top: Int) -> Bool {
+  every depth in top..top + series.length_mm { @width_at(depth) >= series.width_mm }
+}
+
 // What the core has to give, after the cuts that earlier rounds `granted`.
 pub fn Room.new(core: Core, granted: [Cut]) -> Room {
+  claim every depth: Int {
+    spare = width_left(core, granted, depth) - core.reserve_mm
+    result.width_at(depth) == if is_missing(core, depth) { 0 } else { max(spare, 0) }
+  }
+
   (missing, spare) = (reserve.missing_rock(core), reserve.spare_widths(core, granted))
   free = List.filled_by(spare.size, at => if missing[at] { 0 } else { max(spare[at], 0) })
   Room { top: core.top_mm, free }
@@ -30,11 +48,20 @@ pub fn Room.new(core: Core, granted: [Cut]) -> Room {
 
 // Has one millimeter free wherever there's rock at all.
 pub fn Room.of_intact_rock(core: Core) -> Room {
-  free = reserve.missing_rock(core).map(is_missing => if is_missing { 0 } else { 1 })
+  claim every depth: Int {
+    result.width_at(depth) == if is_missing(core, depth) { 0 } else { 1 }
+  }
+
+  free = reserve.missing_rock(core).map(is_gone => if is_gone { 0 } else { 1 })
   Room { top: core.top_mm, free }
 }
 
 pub fn Room.claim_for(edit self, series: Series, top: Int) {
+  claim every depth: Int {
+    taken = if top <= depth < top + series.length_mm { series.width_mm } else { 0 }
+    @width_at(depth) == (old self).width_at(depth) - taken
+  }
+
   for edit width in @free[top - @top..top - @top + series.length_mm] { width -= series.width_mm }
 }
 
@@ -44,10 +71,26 @@ pub fn Room.release(edit self, series: Series, top: Int) {
 
 // The shallowest top in the window at which a sample of the series fits.
 pub fn Room.first_fit(self, series: Series, window: Window) -> Int? {
+  claim if result is some(top) { window.low <= top <= window.high and @fits(series, top) }
+  claim every top in window.low..=window.high {
+    if @fits(series, top) { result is some(first) and first <= top }
+  }
+
   var start = max(window.low - @top, 0)
   last_start = min(window.high - @top, @free.size - series.length_mm)
   var at = start
+  prove every top: Int {
+    if @fits(series, top) {
+      @width_at(top) > 0 and @width_at(top + series.length_mm - 1) > 0
+    }
+  }
+
   while start <= last_start {
+    invariant start <= at <= start + series.length_mm and window.low <= @top + start
+    invariant every depth in @top + start..@top + at { @width_at(depth) >= series.width_mm }
+    invariant every top in window.low..@top + start { not @fits(series, top) }
+
+    prove @width_at(@top + at) == (@free.get(at) else 0)
     if at == start + series.length_mm { return @top + start }
     if @free[at] < series.width_mm { start = at + 1 }
     at += 1
