@@ -4,6 +4,7 @@ import server/http { Request, Response }
 import server/private_rows { Private }
 import server/verbs { Verbs }
 import ./access { Curator, Entry }
+import ./planning/fairness { is_fair }
 import ./planning/planner
 import ./ranking { Score }
 import ./reserve { width_taken }
@@ -94,6 +95,9 @@ type Plan { docket: Docket, awards: List<Award> }
   claim @awards.size == @docket.entries.size
   claim every at, award in @awards { award.series == @docket.entries[at].series }
   claim is_harmless(@docket.core, @docket.granted, @awards)
+  claim every rank, award in @awards {
+    is_fair(@docket.core, @docket.granted, @awards[..rank], award)
+  }
 
 fn make_plan(docket: Docket) -> Plan {
   ranked = docket.entries.map(entry => entry.series)

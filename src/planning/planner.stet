@@ -1,9 +1,10 @@
-// Decides which samples are granted, and where they're cut. Nothing here is trusted: `Award.of` and
-// `reserve.may_cut` check the plan before it's returned.
+// Decides which samples are granted, and where they're cut. Nothing here is trusted: `Award.of`,
+// `reserve.may_cut` and `are_fair` check the plan before it's returned.
 import /src/reserve
 import /src/rock { Core, Cut }
 import /src/series { Award, cuts_of, is_harmless, Outcome, Refusal, Series }
 import ./board { Board, Effort, Fit }
+import ./fairness { are_fair, is_fair }
 import ./untouched { Untouched }
 
 // The steps that a series may use in each stage of the search. It's the same for all, so that
@@ -22,6 +23,7 @@ pub fn plan(
   claim every row, award in result { award.series == ranked[row] }
   claim reserve.may_cut(core, granted, cuts_of(result))
   claim is_harmless(core, granted, result)
+  claim every rank, award in result { is_fair(core, granted, result[..rank], award) }
 
   untouched = Untouched(core, granted)
   var awards = List<Award>()
@@ -31,6 +33,7 @@ pub fn plan(
 
   if awards.size != ranked.size { panic("the plan leaves out a series") }
   if not reserve.may_cut(core, granted, cuts_of(awards)) { panic("the plan harms the core") }
+  if not are_fair(untouched, awards) { panic("the plan refuses a sample for a false reason") }
   awards
 }
 

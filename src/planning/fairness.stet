@@ -1,0 +1,281 @@
+// The check that a plan gives true reasons, and refuses nobody for the sake of a worse grade.
+import /src/reserve { is_missing, width_left }
+import /src/rock { Core, Cut }
+import /src/series { Award, Outcome, Refusal, Series, width_awarded }
+import ./room { Room, tolerated, Window }
+import ./untouched { is_tolerated, obstacle, Untouched }
+
+// Whether a sample could be cut at `top` if the round's only other cuts were those of `better`.
+spec fn is_free(core: Core, granted: [Cut], better: [Award], series: Series, top: Int) -> Bool {
+  every depth in top..top + series.length_mm {
+    not is_missing(core, depth)
+      and width_left(core, granted, depth) - width_awarded(better, depth) - series.width_mm
+        >= core.reserve_mm
+  }
+}
+
+// Whether a sample at `top` would be in its turn among those that the award has granted.
+spec fn keeps_order(award: Award, index: Int, top: Int) -> Bool {
+  every at, outcome in award.outcomes {
+    if outcome is :granted(other) {
+      if at < index {
+        other + award.series.length_mm <= top
+      } else {
+        top + award.series.length_mm <= other
+      }
+    }
+  }
+}
+
+// Whether a refusal means what README.md says.
+spec fn is_true(
+  reason: Refusal,
+  core: Core,
+  granted: [Cut],
+  better: [Award],
+  award: Award,
+  index: Int,
+) -> Bool {
+  if obstacle(core, granted, award.series, index) is some(in_rock) { return reason == in_rock }
+  match reason {
+    :missing_rock | :archive_reserve => false
+    :no_room => every top: Int {
+      if is_tolerated(award.series, index, top) and keeps_order(award, index, top) {
+        not is_free(core, granted, better, award.series, top)
+      }
+    }
+    :below_minimum => award.outcomes.count(outcome => outcome is :granted(_)) == 0
+    :search_limit => true
+  }
+}
+
+// Whether the series could be given its minimum in the rock that `better` leaves.
+spec fn can_be_served(core: Core, granted: [Cut], better: [Award], series: Series) -> Bool {
+  any other: Award {
+    other.series == series
+      and other.outcomes.count(outcome => outcome is :granted(_)) > 0
+      and every outcome in other.outcomes {
+        if outcome is :granted(top) { is_free(core, granted, better, series, top) }
+      }
+  }
+}
+
+// Whether the award is fair, judged as if no proposal had a worse grade.
+pub spec fn is_fair(core: Core, granted: [Cut], better: [Award], award: Award) -> Bool {
+  (every index, outcome in award.outcomes {
+    if outcome is :refused(reason) { is_true(reason, core, granted, better, award, index) }
+  })
+    and (award.outcomes.count(outcome => outcome is :granted(_)) > 0
+      or award.outcomes.has(:refused(:search_limit))
+      or not can_be_served(core, granted, better, award.series))
+}
+
+// `awards` has the best grade first, and their cuts have to lie on the core.
+pub fn are_fair(untouched: Untouched, awards: [Award]) -> Bool {
+  spec core = untouched.core
+  spec granted = untouched.granted
+  claim if result {
+    every rank, award in awards { is_fair(core, granted, awards[..rank], award) }
+  }
+
+  var room = copy untouched.spare
+  for done, award in awards {
+    invariant every rank in 0..done { is_fair(core, granted, awards[..rank], awards[rank]) }
+    invariant every depth: Int {
+      room.width_at(depth) == untouched.spare.width_at(depth) - width_awarded(awards[..done], depth)
+    }
+
+    prove every top: Int {
+      if is_free(core, granted, awards[..done], award.series, top) { room.fits(award.series, top) }
+    }
+
+    if not is_fair_in(room, untouched, proof_only(awards[..done]), award) { return false }
+    take_out(edit room, award)
+  }
+
+  true
+}
+
+fn take_out(edit room: Room, award: Award) {
+  claim every depth: Int {
+    room.width_at(depth) == (old room).width_at(depth) - award.width_at(depth)
+  }
+
+  for done, outcome in award.outcomes {
+    invariant every depth: Int {
+      room.width_at(depth)
+        == (old room).width_at(depth) - award.outcomes[..done].sum(each => {
+          if each is :granted(top) and top <= depth < top + award.series.length_mm {
+            award.series.width_mm
+          } else {
+            0
+          }
+        })
+    }
+
+    if outcome is :granted(top) { room.claim_for(award.series, top) }
+  }
+}
+
+// `room` is what the `better` awards leave.
+fn is_fair_in(
+  room: Room,
+  untouched: Untouched,
+  better: ProofOnly<List<Award>>,
+  award: Award,
+) -> Bool {
+  spec core = untouched.core
+  spec granted = untouched.granted
+  proved require every top: Int {
+    if is_free(core, granted, better, award.series, top) { room.fits(award.series, top) }
+  }
+
+  claim if result { is_fair(core, granted, better, award) }
+
+  series = award.series
+  has_rock = award.outcomes.count(outcome => outcome is :granted(_)) > 0
+  for index, outcome in award.outcomes {
+    invariant every at in 0..index {
+      if award.outcomes[at] is :refused(reason) {
+        is_true(reason, core, granted, better, award, at)
+      }
+    }
+
+    :refused(reason) = outcome else continue
+    holds = match (untouched.refusal(series, index), reason) {
+      (some(in_rock), _) => reason == in_rock
+      (none, :missing_rock) | (none, :archive_reserve) => false
+      (none, :no_room) => room.first_fit(series, open_window(award, index)) is none
+      (none, :below_minimum) => not has_rock
+      (none, :search_limit) => true
+    }
+
+    if not holds { return false }
+  }
+
+  has_rock
+    or award.outcomes.has(:refused(:search_limit))
+    or most_that_fit(room, series) < series.minimum
+}
+
+// The part of a sample's tolerance that lies between the granted samples on either side of it.
+fn open_window(award: Award, index: Int) -> Window {
+  claim every top: Int {
+    if is_tolerated(award.series, index, top) and keeps_order(award, index, top) {
+      result.low <= top <= result.high
+    }
+  }
+
+  var window = tolerated(award.series, index)
+  for at, outcome in award.outcomes {
+    invariant every top: Int {
+      if is_tolerated(award.series, index, top) and keeps_order(award, index, top) {
+        window.low <= top <= window.high
+      }
+    }
+
+    :granted(other) = outcome else continue
+    if at < index {
+      window.low = max(window.low, other + award.series.length_mm)
+    } else {
+      window.high = min(window.high, other - award.series.length_mm)
+    }
+  }
+
+  window
+}
+
+spec fn fits_in(room: Room, series: Series, award: Award) -> Bool {
+  award.series == series and every outcome in award.outcomes {
+    if outcome is :granted(top) { room.fits(series, top) }
+  }
+}
+
+// How many of the samples from `start` on are granted at this depth or below it.
+spec fn count_below(award: Award, start: Int, depth: Int) -> Int {
+  decreases award.outcomes.size - start
+
+  outcome = award.outcomes.get(start) else return 0
+  count_below(award, start + 1, depth)
+    + if outcome is :granted(top) and top >= depth { 1 } else { 0 }
+}
+
+proof fn all_are_below_zero(award: Award, start: Int) {
+  require 0 <= start <= award.outcomes.size
+  decreases award.outcomes.size - start
+  claim count_below(award, start, 0)
+    == award.outcomes[start..].count(outcome => outcome is :granted(_))
+
+  if start < award.outcomes.size { all_are_below_zero(award, start + 1) }
+}
+
+// Moving the line down loses only the samples that it passes.
+proof fn none_passed(award: Award, start: Int, from: Int, to: Int) {
+  require 0 <= start,
+    every at in start..award.outcomes.size {
+      if award.outcomes[at] is :granted(top) and top >= from { top >= to }
+    }
+
+  decreases award.outcomes.size - start
+  claim count_below(award, start, from) <= count_below(award, start, to)
+
+  if start < award.outcomes.size { none_passed(award, start + 1, from, to) }
+}
+
+// A cut that's no deeper than any of an award's remaining samples is in the way of just one.
+proof fn costs_one_sample(award: Award, start: Int, from: Int, first: Int) {
+  require 0 <= start,
+    every at in start..award.outcomes.size {
+      if award.outcomes[at] is :granted(top) and top >= from { top >= first }
+    }
+
+  decreases award.outcomes.size - start
+  claim count_below(award, start, from)
+    <= 1 + count_below(award, start + 1, first + award.series.length_mm)
+
+  if award.outcomes.get(start) is some(:granted(top)) and top >= from {
+    none_passed(award, start + 1, from, first + award.series.length_mm)
+  } else if start < award.outcomes.size {
+    costs_one_sample(award, start + 1, from, first)
+  }
+}
+
+// Takes each sample that fits, from the top down and as high as it goes. No selection does better.
+fn most_that_fit(room: Room, series: Series) -> Int {
+  claim every other: Award {
+    if fits_in(room, series, other) {
+      other.outcomes.count(outcome => outcome is :granted(_)) <= result
+    }
+  }
+
+  prove every other: Award {
+    other.outcomes.count(outcome => outcome is :granted(_)) == count_below(other, 0, 0)
+  } by {
+    all_are_below_zero(other, 0)
+  }
+
+  var taken = 0, bottom = 0
+  for index in 0..series.count {
+    invariant every other: Award {
+      if fits_in(room, series, other) {
+        count_below(other, 0, 0) <= taken + count_below(other, index, bottom)
+      }
+    }
+
+    window = tolerated(series, index)
+    top = room.first_fit(series, Window { ..window, low: max(window.low, bottom) }) else continue
+    prove every other: Award {
+      if fits_in(room, series, other) {
+        count_below(other, index, bottom)
+          <= 1 + count_below(other, index + 1, top + series.length_mm)
+      }
+    } by {
+      costs_one_sample(other, index, bottom, top)
+    }
+
+    taken += 1
+    bottom = top + series.length_mm
+  }
+
+  taken
+}
