@@ -1,7 +1,7 @@
 // A slow version of the planner, which tries every selection of samples in every position. It's
 // written from README.md's rules, and shares no code with the real one.
 import /src/rock { Core, Cut }
-import /src/series { Series }
+import /src/series { Outcome, Refusal, Series }
 
 // A sample, by its series' rank and its own index.
 data Sample { rank: Int, index: Int }
@@ -58,8 +58,30 @@ fn Model.arrange(self, samples: [Sample], edit tops: List<Int>) -> Bool {
   false
 }
 
-// Returns the top of each sample in each series, or none for one that's refused.
-pub fn Model.tops(self) -> List<List<Int?>> {
+// Whether the sample can be cut along with these others, which are of better-ranked series.
+fn Model.can_add(self, others: [Sample], sample: Sample) -> Bool {
+  var tops = List<Int>()
+  @arrange(others + [sample], edit tops)
+}
+
+// Why a sample isn't among those that were `chosen`.
+fn Model.reason(self, chosen: [Sample], sample: Sample) -> Refusal {
+  series = @ranked[sample.rank]
+  var uncut = Model { ..self, granted: [] }
+  uncut.core = Core { ..@core, width_mm: 1_000, reserve_mm: 0, earlier_samples: [] }
+  if not uncut.can_add([], sample) { return :missing_rock }
+  if not @can_add([], sample) { return :archive_reserve }
+  if chosen.any(other => other.rank == sample.rank) { return :no_room }
+
+  // A series that would fall short even with no rivals isn't told about them.
+  own = List.filled_by(series.count, index => Sample { ..sample, index })
+  if own.count(each => @can_add([], each)) < series.minimum { return :below_minimum }
+  better = chosen.filter(other => other.rank < sample.rank)
+  if @can_add(better, sample) { :below_minimum } else { :no_room }
+}
+
+// Returns what becomes of each sample in each series.
+pub fn Model.outcomes(self) -> List<List<Outcome>> {
   var samples = List<Sample>(), tops = List<Int>()
   for rank, series in @ranked {
     // The highest bit is the shallowest sample, so counting down prefers those.
@@ -76,7 +98,12 @@ pub fn Model.tops(self) -> List<List<Int?>> {
     }
   }
 
-  var result = @ranked.map(series => List.filled<Int?>(series.count, none))
-  for at, sample in samples { result[sample.rank][sample.index] = tops[at] }
-  result
+  List.filled_by(@ranked.size, rank => List.filled_by(@ranked[rank].count, index => {
+    sample = Sample { rank, index }
+    if samples.find(sample) is some(at) {
+      Outcome.granted(tops[at])
+    } else {
+      Outcome.refused(@reason(samples, sample))
+    }
+  }))
 }

@@ -162,13 +162,19 @@ fn tops_in(awards: [Award]) -> List<List<Int?>> {
   awards.map(award => List.filled_by<Int?>(award.outcomes.size, index => award.cut(index)?.top_mm))
 }
 
-test "it grants the samples, and picks the depths, that a search of every arrangement does" {
+test "it gives the samples, depths and reasons that a search of every arrangement does" {
   set_time_limit(120s)
-  var rng = random.new(1)
+  var rng = random.new(1), reasons = Set<Text>()
   for _ in 0..8_000 {
     model = small_round(edit rng)
-    expect tops_in(plan(model.core, model.granted, model.ranked)) == model.tops()
+    outcomes = plan(model.core, model.granted, model.ranked).map(award => copy award.outcomes)
+    expect outcomes == model.outcomes()
+    for outcome in outcomes.flat_map(row => copy row) {
+      if outcome is :refused(reason) { reasons.add(reason.name) }
+    }
   }
+
+  expect reasons.keys().sorted() == ["archive_reserve", "below_minimum", "missing_rock", "no_room"]
 }
 
 test "a search that runs out says so, and a free spot needs no search" {
