@@ -67,6 +67,8 @@ pub fn Board.samples(self, row: Int) -> List<(Int, Int)> {
   @rows[row].pieces.map(piece => (piece.index, piece.top))
 }
 
+pub fn Board.latest_samples(self) -> List<(Int, Int)> { @samples(@rows.size - 1) }
+
 fn Board.piece(self, place: Place) -> Piece { @rows[place.row].pieces[place.at] }
 
 fn Board.lift(edit self, place: Place) {

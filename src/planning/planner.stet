@@ -1,5 +1,7 @@
 // Decides which samples are granted, and where they're cut. Nothing here is trusted: `Award.of`,
 // `reserve.may_cut` and `are_fair` check the plan before it's returned.
+part precedence
+
 import /src/reserve
 import /src/rock { Core, Cut }
 import /src/series { Award, cuts_of, is_harmless, Outcome, Refusal, Series }
@@ -25,6 +27,12 @@ pub fn plan(
   claim is_harmless(core, granted, result)
   claim every rank, award in result { is_fair(core, granted, result[..rank], award) }
 
+  // A series' refusals are decided from it and the better ones alone.
+  claim every rank, award in result {
+    served(Untouched(core, granted), ranked[..rank + 1], steps) is some((_, verdicts))
+      and refusals_in(award.outcomes) == verdicts
+  }
+
   untouched = Untouched(core, granted)
   var awards = List<Award>()
   for row, outcomes in propose(untouched, ranked, steps) {
@@ -37,15 +45,50 @@ pub fn plan(
   awards
 }
 
-fn propose(untouched: Untouched, ranked: [Series], steps: Int) -> List<List<Outcome>> {
-  var board = Board(untouched.spare)
-  refusals = ranked.map(series => serve(edit board, untouched, series, steps))
-  board.settle(steps)
+// For each sample of a series, why it's refused, or none if it's granted.
+type Verdicts = List<Refusal?>
 
-  List.filled_by(ranked.size, row => {
-    var outcomes = refusals[row].map(refusal => Outcome.refused(refusal))
-    for (index, top) in board.samples(row) { outcomes[index] = :granted(top) }
-    outcomes
+fn propose(untouched: Untouched, ranked: [Series], steps: Int) -> List<List<Outcome>> {
+  claim result.size == ranked.size
+  claim every row, outcomes in result {
+    served(untouched, ranked[..row + 1], steps) is some((_, verdicts))
+      and refusals_in(outcomes) == verdicts
+  }
+
+  var board = Board(untouched.spare), decided = List<Verdicts>()
+  for done, series in ranked {
+    invariant decided.size == done
+    invariant served(untouched, ranked[..done], steps) is some((so_far, _))
+      and identical(so_far, board)
+    invariant every row in 0..done {
+      served(untouched, ranked[..row + 1], steps) is some((_, verdicts))
+        and decided[row] == verdicts
+    }
+
+    spec next = after_deciding(board, untouched, series, steps)
+    prove ranked[..done + 1][..done] == ranked[..done]
+    decided.push(decide(edit board, untouched, series, steps))
+  }
+
+  board.settle(steps)
+  List.filled_by(ranked.size, row => outcomes_of(decided[row], board.samples(row)))
+}
+
+// Adds a series to the board. Nothing that happens later changes its verdicts.
+fn decide(edit board: Board, untouched: Untouched, series: Series, steps: Int) -> Verdicts {
+  var verdicts = serve(edit board, untouched, series, steps).map(refusal => some(refusal))
+  for (index, _) in board.latest_samples() { verdicts[index] = none }
+  verdicts
+}
+
+// `samples` has the index and the final top of each that's granted.
+fn outcomes_of(verdicts: [Refusal?], samples: [(Int, Int)]) -> List<Outcome> {
+  claim refusals_in(result) == verdicts
+
+  tops = Map.of_pairs(samples)
+  List.filled_by<Outcome>(verdicts.size, index => match verdicts[index] {
+    some(reason) => :refused(reason)
+    none => :granted(tops.get(index) else panic("the plan drops a granted sample"))
   })
 }
 
