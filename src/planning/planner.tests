@@ -223,3 +223,41 @@ test "wherever the search stops, worse grades and failed series cost nobody a sa
     }
   }
 }
+
+// Series of an everyday size, which each run the length of 1.5 m of core.
+fn everyday_round(edit rng: random.Rng, size: Int) -> List<Series> {
+  List.filled_by(size, _ => {
+    length_mm = 5 + rng.below(16)
+    (spacing_mm, depth_mm) = (max(length_mm, 10 + rng.below(91)), rng.below(100))
+    count = (1500 - depth_mm - length_mm) / spacing_mm + 1
+    Series {
+      depth_mm,
+      spacing_mm,
+      count,
+      minimum: 1 + rng.below(count),
+      length_mm,
+      width_mm: 8 + rng.below(9),
+      tolerance_mm: rng.below(21),
+    }
+  })
+}
+
+// The search counts steps and not time, so these are today's exact figures, which README.md quotes.
+// Tighten them when the search improves.
+test "the search runs out no more often than it does today" {
+  set_time_limit(5m)
+  (size, rounds, most_rounds, most_samples, least_granted) =
+    each((4, 100, 3, 229, 13_465), (10, 40, 31, 1_675, 10_544))
+  core = Core { ..whole_core(), top_mm: 0, bottom_mm: 1500, width_mm: 66, reserve_mm: 33 }
+  var rng = random.new(3), limited = List<Int>(), granted = 0
+  for _ in 0..rounds {
+    awards = plan(core, [], everyday_round(edit rng, size))
+    outcomes = awards.flat_map(award => copy award.outcomes)
+    limited.push(outcomes.count(outcome => outcome == :refused(:search_limit)))
+    granted += cuts_of(awards).size
+  }
+
+  expect limited.count(samples => samples > 0) <= most_rounds
+  expect limited.sum() <= most_samples
+  expect granted >= least_granted
+}
