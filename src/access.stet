@@ -99,6 +99,7 @@ pub spec fn are_all_entries(entries: [Entry], state: State, round: Str) -> Bool 
 // All of a round's proposals, in the order that they were submitted.
 pub fn entries(state: State, _: Curator, round: Str) -> List<Entry> {
   require not state.is_at(round, :open)
+  proved require not state.is_at(round, :open)
   claim are_all_entries(result, state, round)
   claim every later in 0..result.size {
     every earlier in 0..later { result[earlier].id < result[later].id }
@@ -123,6 +124,7 @@ pub spec fn saved_award(state: State, round: Str, id: Str) -> Award? {
 
 // All of a closed round's proposals, each with its award.
 pub fn awards(state: State, curator: Curator, round: Str) -> List<(Entry, Award)> {
+  proved require state.is_at(round, :closed)
   claim are_all_entries(result.map(pair => pair.0), state, round)
   claim every (entry, award) in result { saved_award(state, round, entry.id) == award }
 

@@ -39,6 +39,7 @@ spec fn is_in_order(entries: [Entry], state: State, round: Str) -> Bool {
 
 // Fails if a proposal has no grade.
 fn order_of_service(state: State, curator: Curator, round: Str) -> List<Entry> {
+  proved require state.is_at(round, :reviewing)
   claim if succeeds { access.are_all_entries(result, state, round) }
   claim if succeeds { is_in_order(result, state, round) }
 

@@ -13,6 +13,7 @@ import ./access
 import ./accounts
 import ./catalog
 import ./closing
+import ./privacy
 import ./proposals
 import ./results
 import ./reviews

@@ -612,6 +612,47 @@ test "until review, neither a rival nor the curator can tell what Ann asked for"
   })
 }
 
+test "a rival can't tell what Ann asked for in review, or once it's been refused" with scenarios {
+  set_time_limit(5m)
+  stage = each(Stage.reviewing, :closed)
+  two_worlds.run(with_server, worlds => {
+    library = Library()
+    (ann, bo) = (library.researcher("ann"), library.researcher("bo"))
+    his = library.propose(bo, one(1100, 0))
+
+    // She loses either to Bo or to the crack, since what's granted shows in the width that's left.
+    reply = worlds.secretly_either(
+      owner: ann,
+      outsiders: [bo, anonymous()],
+      () => library.submit(ann, one(1100, 0)),
+      () => ann.post("{library.round}/proposals", proposal_body(one(1498, 2), "Ash")),
+    )
+
+    hers = "{library.round}/proposals/{reply.text_at("id")}"
+    library.review([(his, 9), (hers, 4)])
+    if stage == :closed { expect library.close().status() == 200 }
+    expect bo.delete(hers).status() == 404 and anonymous().delete(hers).status() == 401
+  })
+}
+
+test "neither the author nor another reviewer can tell what grade Rae gave" with scenarios {
+  set_time_limit(5m)
+  two_worlds.run(with_server, worlds => {
+    library = Library()
+    ann = library.researcher("ann")
+    proposal = library.propose(ann, one(1100, 0))
+    library.start_review()
+    (rae, sam) = (library.reviewer("rae"), library.reviewer("sam"))
+    expect grade(sam, proposal, 5).status() == 204
+    _ = worlds.secretly_either(
+      owner: rae,
+      outsiders: [ann, sam, anonymous()],
+      () => grade(rae, proposal, 2),
+      () => grade(rae, proposal, 9),
+    )
+  })
+}
+
 test "a crack that's found during review is avoided" with scenarios {
   with_server(() => {
     library = Library()

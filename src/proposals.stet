@@ -19,9 +19,9 @@ pub fn add_routes(edit router: http.Router<Text>) {
   router.write("DELETE /rounds/:round/proposals/:id", withdraw)
 }
 
-data GradeView { reviewer: Text, grade: Int }
+pub data GradeView { reviewer: Text, grade: Int }
 
-data ProposalView is Json {
+pub data ProposalView is Json {
   id: Text,
   researcher: Text?,
   title: Text,
@@ -32,6 +32,15 @@ data ProposalView is Json {
 
 // Returns none if the caller may not read it.
 fn view(state: State, caller: SignedIn<Text>, round: Str, id: Str) -> ProposalView? {
+  claim if result is some(seen) { seen.id == id }
+
+  // Anyone but a curator sees only grades that they gave.
+  claim if result is some(seen) and caller.role < access.curator_role {
+    every given in seen.grades {
+      state.grades.row((round, id, caller.id)) is some(own) and given.grade == own
+    }
+  }
+
   Disclosed { researcher, title, purpose, series } =
     try access.read_proposal(state, caller, round, id)
   grades = (try state.rounds.get(round)).reviewers.filter_map(reviewer => {
@@ -89,17 +98,29 @@ fn remove(edit state: State, round: Str, id: Str) {
   _ = state.grades.remove_range(:under((round, id)))
 }
 
-fn show(caller: SignedIn<Text>, request: Request, round: Str, id: Str) -> ProposalView {
-  database.read(request, state => error.found(view(state, caller, round, id)))
+// privacy.stet proves what this reply can't depend on, so put any new logic in it.
+pub fn shown(state: State, caller: SignedIn<Text>, round: Str, id: Str) -> ProposalView {
+  error.found(view(state, caller, round, id))
 }
 
 data ProposalList is Json { proposals: List<ProposalView> }
 
 // Those that the caller may read, in the order that they were submitted.
+fn listed(state: State, caller: SignedIn<Text>, round: Str) -> ProposalList {
+  claim fails == (state.rounds.row(round) is none)
+  claim if succeeds {
+    every item in result.proposals { view(state, caller, round, item.id) == item }
+  }
+
+  _ = error.found(state.rounds.get(round))
+  keys = state.proposals.all().under(round).keys()
+  ProposalList { proposals: keys.filter_map(((_, id)) => view(state, caller, round, id)) }
+}
+
+fn show(caller: SignedIn<Text>, request: Request, round: Str, id: Str) -> ProposalView {
+  database.read(request, state => shown(state, caller, round, id))
+}
+
 fn list(caller: SignedIn<Text>, request: Request, round: Str) -> ProposalList {
-  database.read(request, state => {
-    _ = error.found(state.rounds.get(round))
-    keys = state.proposals.all().under(round).keys()
-    ProposalList { proposals: keys.filter_map(((_, id)) => view(state, caller, round, id)) }
-  })
+  database.read(request, state => listed(state, caller, round))
 }

@@ -14,10 +14,10 @@ pub fn add_routes(edit router: http.Router<Text>) {
   router.read("GET /rounds/:id/cutting-list", show_cutting_list)
 }
 
-type Status = as_requested | moved | refused
+pub type Status = as_requested | moved | refused
 
 // Samples are numbered from 1. A shift is positive if it's downward.
-data SampleView {
+pub data SampleView {
   sample: Int,
   requested_top_mm: Int,
   status: Status,
@@ -50,16 +50,19 @@ fn sample_view(award: Award, index: Int) -> SampleView {
   }
 }
 
-data ResultView is Json { title: Text, granted: Int, samples: List<SampleView> }
+pub data ResultView is Json { title: Text, granted: Int, samples: List<SampleView> }
+
+// privacy.stet proves what this reply can't depend on, so put any new logic in it.
+pub fn result_of(state: State, caller: SignedIn<Text>, round: Str, id: Str) -> ResultView {
+  proposal = error.found(access.read_proposal(state, caller, round, id))
+  _ = state.round_at(round, :closed)
+  award = error.found(access.read_award(state, caller, round, id))
+  samples = List.filled_by(award.outcomes.size, index => sample_view(award, index))
+  ResultView { title: proposal.title, granted: award.cuts().size, samples }
+}
 
 fn show_result(caller: SignedIn<Text>, request: Request, round: Str, id: Str) -> ResultView {
-  database.read(request, state => {
-    proposal = error.found(access.read_proposal(state, caller, round, id))
-    _ = state.round_at(round, :closed)
-    award = error.found(access.read_award(state, caller, round, id))
-    samples = List.filled_by(award.outcomes.size, index => sample_view(award, index))
-    ResultView { title: proposal.title, granted: award.cuts().size, samples }
-  })
+  database.read(request, state => result_of(state, caller, round, id))
 }
 
 // Why a granted cut shouldn't be made, now that the core has been surveyed again.
@@ -188,6 +191,7 @@ spec fn has_lines_for(lines: [Line], state: State, round: Str, id: Str) -> Bool 
 // The cuts are in order of depth, and side by side in the order that they were proposed.
 fn lines_of(state: State, curator: Curator, round: Str, today: Today) -> List<Line> {
   proved require state.rounds.row(round) is some(row)
+    and row.stage is :closed
     and state.cores.row(row.core)?.survey == today.core
     and every depth: Int {
       width_taken(today.granted, depth) == state.width_granted(row.core, depth)
