@@ -24,6 +24,8 @@ pub type Reviewers = List<Reviewer> where it.size <= most_reviewers
 pub data Round { core: Text, title: Name, stage: Stage = :open, reviewers: Reviewers = [] }
 
 pub fn Round.has_reviewer(self, member: Str) -> Bool {
+  claim result == any reviewer in @reviewers { reviewer.id == member }
+
   @reviewers.any(reviewer => reviewer.id == member)
 }
 
@@ -137,7 +139,12 @@ pub fn State.proposals_by(self, round: Str, member: Str) -> Int {
   @proposals.count_by(it => it.author, (round, member))
 }
 
-pub fn State.is_at(self, round: Str, stage: Stage) -> Bool { @rounds.get(round)?.stage == stage }
+pub fn State.is_at(self, round: Str, stage: Stage) -> Bool {
+  // The rules and the routes share this, so only this claim would notice a slip in it.
+  claim result == (@rounds.row(round) is some(row) and row.stage == stage)
+
+  @rounds.get(round)?.stage == stage
+}
 
 // Returns the round, which has to be at this stage.
 pub fn State.round_at(self, id: Str, stage: Stage) -> Round {
