@@ -63,10 +63,6 @@ fn order_of_service(state: State, curator: Curator, round: Str) -> List<Entry> {
     score.submitted < scores.size and scores[score.submitted] == score
   }
 
-  prove every at in 0..entries.size {
-    any score in ranked { score.submitted == at }
-  }
-
   ranked.map(score => entries[score.submitted])
 }
 

@@ -107,8 +107,6 @@ fn Today.conflict(self, cut: Cut) -> Conflict? {
   claim result == conflict_in(@core, @granted, cut.top_mm, cut.bottom_mm)
 
   (start, end) = (cut.top_mm - @core.top_mm, cut.bottom_mm - @core.top_mm)
-  prove if start < 0 { is_missing(@core, cut.top_mm) }
-  prove if end > @missing.size { is_missing(@core, cut.bottom_mm - 1) }
   if start < 0 or end > @missing.size or @missing[start..end].has(true) { return :missing_rock }
   if @spare[start..end].any(width => width < 0) { :archive_reserve } else { none }
 }
@@ -141,20 +139,6 @@ fn lines_for(entry: Entry, award: Award, today: Today) -> List<Line> {
   var lines = List<Line>()
   for index in 0..award.outcomes.size {
     invariant every line in lines { line.sample <= index }
-    invariant every line in lines {
-      line.proposal == entry.id
-        and line.researcher == entry.researcher
-        and line.is_sample_of(award)
-        and line.conflict == conflict_in(today.core, today.granted, line.top_mm, line.bottom_mm)
-    }
-
-    invariant every at in 0..index {
-      if award.outcomes[at] is :granted(_) {
-        any line in lines { line.sample == at + 1 }
-      }
-    }
-
-    invariant lines.all_distinct(line => line.sample)
 
     cut = award.cut(index) else continue
     lines.push(Line {

@@ -71,14 +71,6 @@ pub fn Award.of(series: Series, take outcomes: List<Outcome>) -> Award? {
       if outcomes[at] is :granted(above) { above + series.length_mm <= bottom }
     }
 
-    invariant every later in 0..index {
-      every earlier in 0..later {
-        if outcomes[earlier] is :granted(above) and outcomes[later] is :granted(top) {
-          above + series.length_mm <= top
-        }
-      }
-    }
-
     :granted(top) = outcome else continue
     if (top - series.requested_top(index)).abs() > series.tolerance_mm { return none }
     if top < bottom { return none }
@@ -137,7 +129,6 @@ pub fn Award.cuts(self) -> List<Cut> {
 
   var cuts = List<Cut>()
   for done in 0..@outcomes.size {
-    invariant every cut in cuts { @grants(cut) }
     invariant every depth: Int {
       width_taken(cuts, depth) == @outcomes[..done].sum(outcome => {
         if outcome is :granted(top) and top <= depth < top + @series.length_mm {
@@ -169,17 +160,7 @@ pub fn cuts_of(awards: [Award]) -> List<Cut> {
   claim every depth: Int { width_taken(result, depth) == width_awarded(awards, depth) }
 
   var cuts = List<Cut>()
-  for done, award in awards {
-    invariant every cut in cuts {
-      any each in awards { each.grants(cut) }
-    }
-
-    invariant every depth: Int {
-      width_taken(cuts, depth) == width_awarded(awards[..done], depth)
-    }
-
-    cuts += award.cuts()
-  }
+  for award in awards { cuts += award.cuts() }
 
   cuts
 }

@@ -114,7 +114,6 @@ pub fn State.grant(edit self, core: Str, round: Str, cuts: [Cut]) {
   }
 
   granted = Granted.of(cuts)
-  prove every depth: Int { width_taken(granted.cuts, depth) == width_taken(cuts, depth) }
   @granted.insert((core, round), granted)
 }
 

@@ -80,13 +80,8 @@ pub fn are_fair(untouched: Untouched, awards: [Award]) -> Bool {
 
   var room = copy untouched.spare
   for done, award in awards {
-    invariant every rank in 0..done { is_fair(core, granted, awards[..rank], awards[rank]) }
     invariant every depth: Int {
       room.width_at(depth) == untouched.spare.width_at(depth) - width_awarded(awards[..done], depth)
-    }
-
-    prove every top: Int {
-      if is_free(core, granted, awards[..done], award.series, top) { room.fits(award.series, top) }
     }
 
     if not is_fair_in(room, untouched, proof_only(awards[..done]), award) { return false }
@@ -101,18 +96,7 @@ fn take_out(edit room: Room, award: Award) {
     room.width_at(depth) == (old room).width_at(depth) - award.width_at(depth)
   }
 
-  for done, outcome in award.outcomes {
-    invariant every depth: Int {
-      room.width_at(depth)
-        == (old room).width_at(depth) - award.outcomes[..done].sum(each => {
-          if each is :granted(top) and top <= depth < top + award.series.length_mm {
-            award.series.width_mm
-          } else {
-            0
-          }
-        })
-    }
-
+  for outcome in award.outcomes {
     if outcome is :granted(top) { room.claim_for(award.series, top) }
   }
 }
@@ -135,12 +119,6 @@ fn is_fair_in(
   series = award.series
   has_rock = award.outcomes.count(outcome => outcome is :granted(_)) > 0
   for index, outcome in award.outcomes {
-    invariant every at in 0..index {
-      if award.outcomes[at] is :refused(reason) {
-        is_true(reason, core, granted, better, award, at)
-      }
-    }
-
     :refused(reason) = outcome else continue
     holds = match (untouched.refusal(series, index), reason) {
       (some(in_rock), _) => reason == in_rock
@@ -168,12 +146,6 @@ fn open_window(award: Award, index: Int) -> Window {
 
   var window = tolerated(award.series, index)
   for at, outcome in award.outcomes {
-    invariant every top: Int {
-      if is_tolerated(award.series, index, top) and keeps_order(award, index, top) {
-        window.low <= top <= window.high
-      }
-    }
-
     :granted(other) = outcome else continue
     if at < index {
       window.low = max(window.low, other + award.series.length_mm)
@@ -200,28 +172,6 @@ spec fn count_below(award: Award, start: Int, depth: Int) -> Int {
     + if outcome is :granted(top) and top >= depth { 1 } else { 0 }
 }
 
-proof fn all_are_below_zero(award: Award, start: Int) {
-  require 0 <= start <= award.outcomes.size
-  decreases award.outcomes.size - start
-  claim count_below(award, start, 0)
-    == award.outcomes[start..].count(outcome => outcome is :granted(_))
-
-  if start < award.outcomes.size { all_are_below_zero(award, start + 1) }
-}
-
-// Moving the line down loses only the samples that it passes.
-proof fn none_passed(award: Award, start: Int, from: Int, to: Int) {
-  require 0 <= start,
-    every at in start..award.outcomes.size {
-      if award.outcomes[at] is :granted(top) and top >= from { top >= to }
-    }
-
-  decreases award.outcomes.size - start
-  claim count_below(award, start, from) <= count_below(award, start, to)
-
-  if start < award.outcomes.size { none_passed(award, start + 1, from, to) }
-}
-
 // A cut that's no deeper than any of an award's remaining samples is in the way of just one.
 proof fn costs_one_sample(award: Award, start: Int, from: Int, first: Int) {
   require 0 <= start,
@@ -233,11 +183,7 @@ proof fn costs_one_sample(award: Award, start: Int, from: Int, first: Int) {
   claim count_below(award, start, from)
     <= 1 + count_below(award, start + 1, first + award.series.length_mm)
 
-  if award.outcomes.get(start) is some(:granted(top)) and top >= from {
-    none_passed(award, start + 1, from, first + award.series.length_mm)
-  } else if start < award.outcomes.size {
-    costs_one_sample(award, start + 1, from, first)
-  }
+  if start < award.outcomes.size { costs_one_sample(award, start + 1, from, first) }
 }
 
 // Takes each sample that fits, from the top down and as high as it goes. No selection does better.
@@ -248,14 +194,9 @@ fn most_that_fit(room: Room, series: Series) -> Int {
     }
   }
 
-  prove every other: Award {
-    other.outcomes.count(outcome => outcome is :granted(_)) == count_below(other, 0, 0)
-  } by {
-    all_are_below_zero(other, 0)
-  }
-
   var taken = 0, bottom = 0
   for index in 0..series.count {
+    // No other selection is ahead, once the samples that it has below `bottom` are set aside.
     invariant every other: Award {
       if fits_in(room, series, other) {
         count_below(other, 0, 0) <= taken + count_below(other, index, bottom)

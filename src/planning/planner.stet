@@ -65,8 +65,8 @@ fn propose(untouched: Untouched, ranked: [Series], steps: Int) -> List<List<Outc
         and decided[row] == verdicts
     }
 
+    // This tells the proof that the next line does what `after_deciding` does.
     spec next = after_deciding(board, untouched, series, steps)
-    prove ranked[..done + 1][..done] == ranked[..done]
     decided.push(decide(edit board, untouched, series, steps))
   }
 

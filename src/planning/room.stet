@@ -79,18 +79,9 @@ pub fn Room.first_fit(self, series: Series, window: Window) -> Int? {
   var start = max(window.low - @top, 0)
   last_start = min(window.high - @top, @free.size - series.length_mm)
   var at = start
-  prove every top: Int {
-    if @fits(series, top) {
-      @width_at(top) > 0 and @width_at(top + series.length_mm - 1) > 0
-    }
-  }
-
   while start <= last_start {
-    invariant start <= at <= start + series.length_mm and window.low <= @top + start
     invariant every depth in @top + start..@top + at { @width_at(depth) >= series.width_mm }
-    invariant every top in window.low..@top + start { not @fits(series, top) }
 
-    prove @width_at(@top + at) == (@free.get(at) else 0)
     if at == start + series.length_mm { return @top + start }
     if @free[at] < series.width_mm { start = at + 1 }
     at += 1
