@@ -97,6 +97,10 @@ type Plan { docket: Docket, awards: List<Award> }
   }
 
 fn make_plan(docket: Docket) -> Plan {
+  // The planner gets its usual effort, and not one that a worse grade could change.
+  claim result.awards
+    == planner.plan(docket.core, docket.granted, docket.entries.map(entry => entry.series))
+
   ranked = docket.entries.map(entry => entry.series)
   Plan { docket, awards: planner.plan(docket.core, docket.granted, ranked) }
 }

@@ -33,6 +33,9 @@ pub data ProposalView is Json {
 // Returns none if the caller may not read it.
 fn view(state: State, caller: SignedIn<Text>, round: Str, id: Str) -> ProposalView? {
   claim if result is some(seen) { seen.id == id }
+  claim if result?.researcher is not none {
+    state.proposals.row((round, id))?.owner == caller.id or caller.role >= access.curator_role
+  }
 
   // Anyone but a curator sees only grades that they gave.
   claim if result is some(seen) and caller.role < access.curator_role {

@@ -2,6 +2,7 @@
 import error
 import json { Json }
 import server/http { Request, SignedIn }
+import server/private_rows
 import server/verbs { Verbs }
 import ./access { Curator, Entry }
 import ./reserve { is_missing, width_taken }
@@ -54,6 +55,14 @@ pub data ResultView is Json { title: Text, granted: Int, samples: List<SampleVie
 
 // privacy.stet proves what this reply can't depend on, so put any new logic in it.
 pub fn result_of(state: State, caller: SignedIn<Text>, round: Str, id: Str) -> ResultView {
+  claim if succeeds {
+    state.awards.row((round, id)) is some(stored)
+      and (stored.owner == caller.id or caller.role >= access.curator_role)
+      and stored.read(private_rows.read_as(stored.owner)) is some(award)
+      and result.samples.size == award.outcomes.size
+      and every index, sample in result.samples { sample == sample_view(award, index) }
+  }
+
   proposal = error.found(access.read_proposal(state, caller, round, id))
   _ = state.round_at(round, :closed)
   award = error.found(access.read_award(state, caller, round, id))
