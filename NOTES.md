@@ -3,6 +3,10 @@
 ## Open questions
 The spec is a brief, so these are decisions for the owner to confirm.
 
+- **Is a limited search acceptable?** It runs out in ordinary rounds: now and then with 4 series over
+  the same rock, and usually with 10 (README.md has the figures). A sample may then be refused though
+  some arrangement would have fit it, and its researcher is told `search_limit`. A worse grade never
+  causes that, but may get the rock. More search would settle some of these, and slow down closing.
 - **May two cuts share a depth?** Yes, side by side, if their widths together leave the reserve.
   Width is one number at each depth, and a sample's size has to include what the saw wastes.
 - **May a better-graded cut be moved for a worse-graded one?** Yes, within its tolerance, to let
@@ -12,19 +16,19 @@ The spec is a brief, so these are decisions for the owner to confirm.
   rock if there's room.
 - **Who counts as a researcher?** Anyone may sign up, but only those whom a curator has admitted
   may ask for rock.
-- **Is a limited search acceptable?** In a very crowded stretch, a sample may be refused though some
-  arrangement would have fit it. Its researcher is told `search_limit`.
 - **When does a round close?** When a curator says so. There are no timed deadlines.
 
 ## Rules that must always hold
 1. No cut overlaps missing rock, or runs off the end of the core.
 2. No cut takes the remaining width below the archive reserve, counting all earlier sampling.
 3. Every sample that I'm granted has the size I asked for, and lies within my tolerance, in whole
-   millimeters.
+   millimeters. My samples keep their order, and don't overlap.
 4. If my series can't reach its minimum, it takes no rock at all.
 5. I never lose a sample to a proposal with a worse grade.
 6. My proposal is sealed: nobody else reads it while submissions are open, and no rival ever does.
 7. A round closes once, and what it granted is never changed or forgotten.
+8. The cutting list has just the granted cuts, each with the right researcher and sample.
+9. The reason that I'm given for a refusal is true.
 
 ## Other rules
 - A series has to lie within the core as it's written, fit beside the reserve, and have a spacing of

@@ -96,34 +96,88 @@ side. A refused sample has one of these reasons:
 | `below_minimum` | Its series couldn't reach its minimum |
 | `search_limit` | No way to fit it was found, but the search stopped before it ruled one out |
 
-Packing is a hard problem, so each series gets the same fixed amount of search. That can run out where
-dozens of series cross the same rock. Steps 2 and 3 may then miss the best answer, but the checks
-below still apply.
+The first two come before the others. If they alone leave a series short, its other samples are
+`below_minimum`, whether or not there was room for them.
+
+Packing is a hard problem, so each series gets the same fixed amount of search. **That can run out
+with as few as four series over the same rock, and usually does with ten.** Steps 2 and 3 may then
+miss the best answer, but all that's proved or checked below still holds. We drew rounds whose series
+each run the length of 1.5 m of core with 33 mm to give. Samples were 5 to 20 mm long and 8 to 16 mm
+wide, every 10 to 100 mm, with tolerances of up to 20 mm.
+
+| Series in a round | Rounds with a `search_limit` | Samples refused for it | Samples granted |
+|-|-|-|-|
+| 4 | 3 of 100 | 229 of 13,763 | 13,465 |
+| 10 | 31 of 40 | 1,675 of 13,763 | 10,544 |
+
+Another such draw had 11 of 100, and 27 of 40. With twenty times the search, 19 of our 40 rounds of
+ten gave some series a different number of samples, usually more.
 
 ## What's proved, checked and tested
 
-**Proved**
-- The safety check accepts a set of cuts exactly when none touches missing rock, runs off the core or
-  takes the width below the reserve, counting the earlier cuts that it's given.
-- No award can hold a sample that's outside its tolerance, or some samples but fewer than the
-  minimum. Each cut that's made from an award has the size that was asked for.
-- Ranking orders the scores that it's given by their exact mean, and then by submission.
-- The function that shows proposals gives one only to its author, or, once submissions have ended,
-  to a curator or one of the round's reviewers. Only the author and curators get the author's name,
-  or the result. Apart from the store's own rules, the only other code that can open a sealed row
-  needs a curator.
+The proofs take the store library at its word, and are about calls that return. None says that a
+request is accepted, or covers sign-in or the writing of JSON.
 
-**Checked on every closing or change**
-- The planner itself isn't proved. Each plan has to pass the safety check and become valid awards,
-  and the store checks it again, against the saved proposals and earlier rounds. Otherwise nothing is
-  saved, and the round stays in review.
-- Rounds only move forward, and what one granted never changes. Nobody edits a proposal, grades for
-  someone else or reviews a round that they compete in.
+**Proved of every route, including any that's added later**
+- A round only moves forward, by a curator, so it closes once. Awards and granted cuts are saved only
+  as it closes, and are never changed or removed. Only a curator surveys a core, and none is removed.
+- Nobody edits a proposal. A researcher adds their own while the round is open, and only they withdraw
+  it, before it closes.
+- Wherever a change grants rock, the survey of that moment has rock there, and the whole reserve is
+  left after the earlier samples and every round so far.
+- Each proposal in a closed round has an award, which is its author's and on its terms, and there are
+  no others. Nobody reviews a round that they compete in. A grade is set only by its reviewer, during
+  review, and lasts just as long as their seat and the proposal. The proofs in this item start from
+  an empty store, and nothing tests rows that an older version saved.
+
+**Proved of a closing**
+- No award holds a sample that's outside its tolerance, two that overlap or are out of order, or some
+  samples but fewer than the minimum. Each cut has the size that was asked for.
+- A closing serves each saved proposal once, by the exact mean of its saved grades. A tie goes to the
+  lower id. It counts the cuts of every earlier round on the core, and records just the width that its
+  awards take.
+- Proposals with a worse grade make no difference to which of your samples are granted, or to the
+  reasons for the others, even when a search runs out. They can change your depths. And if a sample
+  is refused for `search_limit`, a worse grade may get rock that a longer search would have found
+  for it.
+
+**Proved of what's shown**
+- The cutting list has one line for each granted sample and no others, in order of depth, each with
+  its own rock, researcher, proposal and sample number. A line has a `conflict` just when today's
+  survey puts it on missing rock or into the reserve. A sample in a result shows its award's outcome.
+- A proposal is shown only to its author, or, once submissions have ended, to a curator or one of the
+  round's reviewers. Only the author and curators get the author's name, or the result. Anyone but a
+  curator sees only the grades that they gave.
+- What a proposal says makes no difference to the reply to `GET …/proposals/:id` or `…/result`, even a
+  refusal, for a caller that it's sealed from. That's about the saved proposal, and not the awards
+  that a closing works out from it. A list has only proposals that could be shown singly.
+- Apart from those and the store's rules, the only code that can open a sealed row needs a curator,
+  and a round that's no longer open.
+
+**Checked on every closing**
+
+The planner's search isn't proved. Its plan has to become valid awards and pass the first two checks
+here, which are proved. Otherwise nothing is saved, and the round stays in review. The promises above
+about rock and awards rest on that.
+- No cut touches missing rock, runs off the core or takes the width below the reserve.
+- Every refusal stands up, judged as if no proposal had a worse grade:
+  - A sample is refused for `missing_rock` or `archive_reserve` only when that's so, and then for no
+    other reason.
+  - A `no_room` sample has no free spot within its tolerance, with the better-ranked cuts and the rest
+    of its series where they ended up.
+  - `below_minimum` is only given in a series that takes no rock. A series that takes none couldn't
+    reach its minimum in what the better-ranked cuts leave, unless it has a `search_limit`.
+- The store then checks the awards again, against the saved proposals, the survey and earlier rounds.
+  It also checks each other change against the rules on rounds, proposals and grades.
 
 **Only tested**
-- That the planner follows the three steps above, so that nobody loses a sample to a worse grade. It's
-  compared with a search of every arrangement, on 8,000 small rounds. The reasons for refusals have
-  only examples.
-- Gathering the grades and the earlier rounds' cuts, who sees which grades, and what the routes send,
-  including the cutting list. A script checks the lists of full-size rounds against the spec.
+- That sliding cuts couldn't have made room for a refused sample, and that each cut is as near its
+  depth as the three steps say. Samples, depths and reasons are compared with a search of every
+  arrangement, on 8,000 small rounds.
+- How often the search runs out. A test fails if any figure in the table above gets worse.
+- That valid requests are accepted and saved as they were sent, that ids are in the order of
+  submission, that the planner's plans pass the checks, and the width that's shown as available. A
+  script checks the cutting lists of full-size rounds against the spec.
+- That no other reply gives away what a proposal asks for, at any stage, or what grade it got. Once a
+  round closes, the available width and your own result do show where rock went, but not to whom.
 - That a closing happens once, and is kept, through races, crashes and disk faults.
