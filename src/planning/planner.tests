@@ -183,6 +183,13 @@ test "a search that runs out says so, and a free spot needs no search" {
     == [:granted(1500), :refused(:search_limit), :granted(1510)]
 }
 
+test "a series that fits beside the cracks is served, however much search that would take" {
+  cracks = List.filled_by(11, at => Gap { top_mm: 1255 + 255 * at, bottom_mm: 1256 + 255 * at })
+  core = Core { ..whole_core(), top_mm: 0, bottom_mm: 4000, missing: cracks }
+  slices = Series { ..one(1000, 2000), count: 300, minimum: 300 }
+  expect plan(core, [], [slices, one(2000, 0)])[0].cuts().size == 300
+}
+
 // Twenty series that all cross the middle of the core, which is too many for the model.
 fn crowded_round(edit rng: random.Rng) -> List<Series> {
   List.filled_by(20, _ => {
