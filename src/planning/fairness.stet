@@ -2,6 +2,7 @@
 import /src/reserve { is_missing, width_left }
 import /src/rock { Core, Cut }
 import /src/series { Award, Outcome, Refusal, Series, width_awarded }
+import ./free_rock { free_spots }
 import ./room { Room, tolerated, Window }
 import ./untouched { is_tolerated, obstacle, Untouched }
 
@@ -133,7 +134,7 @@ fn is_fair_in(
 
   has_rock
     or award.outcomes.has(:refused(:search_limit))
-    or most_that_fit(room, series) < series.minimum
+    or free_spots(room, series).count(top => top is not none) < series.minimum
 }
 
 // The part of a sample's tolerance that lies between the granted samples on either side of it.
@@ -155,68 +156,4 @@ fn open_window(award: Award, index: Int) -> Window {
   }
 
   window
-}
-
-spec fn fits_in(room: Room, series: Series, award: Award) -> Bool {
-  award.series == series and every outcome in award.outcomes {
-    if outcome is :granted(top) { room.fits(series, top) }
-  }
-}
-
-// How many of the samples from `start` on are granted at this depth or below it.
-spec fn count_below(award: Award, start: Int, depth: Int) -> Int {
-  decreases award.outcomes.size - start
-
-  outcome = award.outcomes.get(start) else return 0
-  count_below(award, start + 1, depth)
-    + if outcome is :granted(top) and top >= depth { 1 } else { 0 }
-}
-
-// A cut that's no deeper than any of an award's remaining samples is in the way of just one.
-proof fn costs_one_sample(award: Award, start: Int, from: Int, first: Int) {
-  require 0 <= start,
-    every at in start..award.outcomes.size {
-      if award.outcomes[at] is :granted(top) and top >= from { top >= first }
-    }
-
-  decreases award.outcomes.size - start
-  claim count_below(award, start, from)
-    <= 1 + count_below(award, start + 1, first + award.series.length_mm)
-
-  if start < award.outcomes.size { costs_one_sample(award, start + 1, from, first) }
-}
-
-// Takes each sample that fits, from the top down and as high as it goes. No selection does better.
-fn most_that_fit(room: Room, series: Series) -> Int {
-  claim every other: Award {
-    if fits_in(room, series, other) {
-      other.outcomes.count(outcome => outcome is :granted(_)) <= result
-    }
-  }
-
-  var taken = 0, bottom = 0
-  for index in 0..series.count {
-    // No other selection is ahead, once the samples that it has below `bottom` are set aside.
-    invariant every other: Award {
-      if fits_in(room, series, other) {
-        count_below(other, 0, 0) <= taken + count_below(other, index, bottom)
-      }
-    }
-
-    window = tolerated(series, index)
-    top = room.first_fit(series, Window { ..window, low: max(window.low, bottom) }) else continue
-    prove every other: Award {
-      if fits_in(room, series, other) {
-        count_below(other, index, bottom)
-          <= 1 + count_below(other, index + 1, top + series.length_mm)
-      }
-    } by {
-      costs_one_sample(other, index, bottom, top)
-    }
-
-    taken += 1
-    bottom = top + series.length_mm
-  }
-
-  taken
 }
