@@ -16,7 +16,7 @@ data Place { row: Int, at: Int }
 
 // Rows are in the order that they're served. `moves` has the former top of each piece that was
 // moved for the latest series.
-pub type Board { room: Room, rows: List<Row> = [], moves: List<(Place, Int)> = [] }
+pub type Board { pub readonly room: Room, rows: List<Row> = [], moves: List<(Place, Int)> = [] }
 
 // A point in the latest series to go back to.
 pub type Mark { pieces: Int, moves: Int }

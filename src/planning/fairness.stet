@@ -51,7 +51,7 @@ spec fn is_true(
 }
 
 // Whether the series could be given its minimum in the rock that `better` leaves.
-spec fn can_be_served(core: Core, granted: [Cut], better: [Award], series: Series) -> Bool {
+pub spec fn can_be_served(core: Core, granted: [Cut], better: [Award], series: Series) -> Bool {
   any other: Award {
     other.series == series
       and other.outcomes.count(outcome => outcome is :granted(_)) > 0

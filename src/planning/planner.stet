@@ -6,7 +6,9 @@ import /src/reserve
 import /src/rock { Core, Cut }
 import /src/series { Award, cuts_of, is_harmless, Outcome, Refusal, Series }
 import ./board { Board, Effort, Fit }
-import ./fairness { are_fair, is_fair }
+import ./fairness { are_fair, can_be_served, is_fair }
+import ./free_rock { fits_in }
+import ./room { Room }
 import ./untouched { Untouched }
 
 // The steps that a series may use in each stage of the search. It's the same for all, so that
@@ -33,6 +35,11 @@ pub fn plan(
       and refusals_in(award.outcomes) == verdicts
   }
 
+  // The best-ranked series gets rock whenever the core can give it its minimum.
+  claim if ranked.size > 0 and can_be_served(core, granted, [], ranked[0]) {
+    result[0].outcomes.count(outcome => outcome is :granted(_)) > 0
+  }
+
   untouched = Untouched(core, granted)
   var awards = List<Award>()
   for row, outcomes in propose(untouched, ranked, steps) {
@@ -42,6 +49,13 @@ pub fn plan(
   if awards.size != ranked.size { panic("the plan leaves out a series") }
   if not reserve.may_cut(core, granted, cuts_of(awards)) { panic("the plan harms the core") }
   if not are_fair(untouched, awards) { panic("the plan refuses a sample for a false reason") }
+  prove if ranked.size > 0 and can_be_served(core, granted, [], ranked[0]) {
+    awards[0].outcomes.count(outcome => outcome is :granted(_)) > 0
+  } by {
+    prove ranked[..1] == [awards[0].series]
+    first_is_served(untouched, awards[0], steps)
+  }
+
   awards
 }
 
@@ -74,8 +88,21 @@ fn propose(untouched: Untouched, ranked: [Series], steps: Int) -> List<List<Outc
   List.filled_by(ranked.size, row => outcomes_of(decided[row], board.samples(row)))
 }
 
+// Whether a series that's told `search_limit` still has as many samples as any award that fits in
+// the room.
+spec fn loses_no_free_rock(room: Room, series: Series, verdicts: [Refusal?]) -> Bool {
+  every other: Award {
+    if verdicts.has(some(:search_limit)) and fits_in(room, series, other) {
+      other.outcomes.count(outcome => outcome is :granted(_))
+        <= verdicts.count(verdict => verdict is none)
+    }
+  }
+}
+
 // Adds a series to the board. Nothing that happens later changes its verdicts.
 fn decide(edit board: Board, untouched: Untouched, series: Series, steps: Int) -> Verdicts {
+  claim loses_no_free_rock((old board).room, series, result)
+
   var verdicts = serve(edit board, untouched, series, steps).map(refusal => some(refusal))
   for (index, _) in board.latest_samples() { verdicts[index] = none }
   verdicts

@@ -190,6 +190,40 @@ test "a series that fits beside the cracks is served, however much search that w
   expect plan(core, [], [slices, one(2000, 0)])[0].cuts().size == 300
 }
 
+// The rock that the first rows of the board take, where it lies now.
+fn cuts_on(board: Board, rows: [Series]) -> List<Cut> {
+  var cuts = List<Cut>()
+  for row, Series { length_mm, width_mm, .. } in rows {
+    for (_, top_mm) in board.samples(row) {
+      cuts.push(Cut { top_mm, bottom_mm: top_mm + length_mm, width_mm })
+    }
+  }
+
+  cuts
+}
+
+// The proof takes the board's word for what's free, so this works that out from the cuts.
+test "a series that runs out of search gets as many samples as fit with nothing moved" {
+  set_time_limit(120s)
+  steps = each(0, 3_000, 10_000)
+  var rng = random.new(4), limited = 0
+  for _ in 0..4_000 {
+    Model { core, granted, ranked } = small_round(edit rng)
+    untouched = Untouched(core, granted)
+    var board = Board(untouched.spare)
+    for rank, series in ranked {
+      alone = Model { core, granted: granted + cuts_on(board, ranked[..rank]), ranked: [series] }
+      verdicts = decide(edit board, untouched, series, steps)
+      if not verdicts.has(some(:search_limit)) { continue }
+      limited += 1
+      expect verdicts.count(verdict => verdict is none)
+        >= alone.outcomes()[0].count(outcome => outcome is :granted(_))
+    }
+  }
+
+  expect limited > 100
+}
+
 // Twenty series that all cross the middle of the core, which is too many for the model.
 fn crowded_round(edit rng: random.Rng) -> List<Series> {
   List.filled_by(20, _ => {

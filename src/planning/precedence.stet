@@ -19,6 +19,32 @@ pub proof fn worse_grades_cost_nothing(
   }
 }
 
+// With no cuts ahead of it, a series that the core can serve gets rock, whether or not its search
+// runs out.
+proof fn first_is_served(untouched: Untouched, award: Award, steps: Int) {
+  spec core = untouched.core
+  spec granted = untouched.granted
+
+  require can_be_served(core, granted, [], award.series),
+    is_fair(core, granted, [], award),
+    served(untouched, [award.series], steps) is some((_, verdicts))
+      and refusals_in(award.outcomes) == verdicts
+
+  claim award.outcomes.count(outcome => outcome is :granted(_)) > 0
+
+  (series, outcomes) = (award.series, award.outcomes)
+  prove served(untouched, [], steps) is some((board, _)) and board.room == untouched.spare
+  prove loses_no_free_rock(untouched.spare, series, refusals_in(outcomes))
+  prove any other: Award {
+    fits_in(untouched.spare, series, other)
+      and other.outcomes.count(outcome => outcome is :granted(_)) > 0
+  }
+
+  prove if outcomes.has(:refused(:search_limit)) { refusals_in(outcomes).has(some(:search_limit)) }
+  prove refusals_in(outcomes).count(verdict => verdict is none)
+    == outcomes.count(outcome => outcome is :granted(_))
+}
+
 spec fn refusals_in(outcomes: [Outcome]) -> Verdicts {
   outcomes.map(outcome => if outcome is :refused(reason) { some(reason) } else { none })
 }
@@ -37,6 +63,8 @@ fn after_deciding(
   series: Series,
   steps: Int,
 ) -> (Board, Verdicts)? {
+  claim if result is some((_, verdicts)) { loses_no_free_rock(board.room, series, verdicts) }
+
   var next = copy board
   verdicts = decide(edit next, untouched, series, steps)
   (next, verdicts)
