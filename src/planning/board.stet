@@ -62,6 +62,25 @@ pub fn Board.go_back(edit self, mark: Mark) {
   @rows[row].pieces.truncate(mark.pieces)
 }
 
+// Starts the latest series again, with a sample at each of these tops, and slides them toward their
+// requested depths. The tops have to be in order, and to have been free before the series was
+// added.
+pub fn Board.replace_latest(edit self, tops: [Int?]) {
+  @go_back(Mark { pieces: 0, moves: 0 })
+  row = @rows.size - 1
+  var places = List<Place>()
+  for index, spot in tops {
+    top = spot else continue
+    window = tolerated(@rows[row].series, index)
+    place = Place { row, at: places.size }
+    @rows[row].pieces.push(Piece { index, window, top, is_lifted: true })
+    @put(place, top)
+    places.push(place)
+  }
+
+  @relax(places)
+}
+
 // The index and the top of each sample that a row has.
 pub fn Board.samples(self, row: Int) -> List<(Int, Int)> {
   @rows[row].pieces.map(piece => (piece.index, piece.top))

@@ -7,7 +7,7 @@ import /src/rock { Core, Cut }
 import /src/series { Award, cuts_of, is_harmless, Outcome, Refusal, Series }
 import ./board { Board, Effort, Fit }
 import ./fairness { are_fair, can_be_served, is_fair }
-import ./free_rock { fits_in }
+import ./free_rock { fits_in, free_spots }
 import ./room { Room }
 import ./untouched { Untouched }
 
@@ -103,8 +103,19 @@ spec fn loses_no_free_rock(room: Room, series: Series, verdicts: [Refusal?]) -> 
 fn decide(edit board: Board, untouched: Untouched, series: Series, steps: Int) -> Verdicts {
   claim loses_no_free_rock((old board).room, series, result)
 
+  spots = free_spots(board.room, series)
   var verdicts = serve(edit board, untouched, series, steps).map(refusal => some(refusal))
   for (index, _) in board.latest_samples() { verdicts[index] = none }
+
+  // A search that ran out may have found less than was there for the taking.
+  (found, free) = (verdicts.count(verdict => verdict is none), spots.count(top => top is not none))
+  if verdicts.has(some(:search_limit)) and free > found and free >= series.minimum {
+    board.replace_latest(spots)
+    return List.filled_by<Refusal?>(spots.size, index => {
+      if spots[index] is none { untouched.refusal(series, index) else :search_limit } else { none }
+    })
+  }
+
   verdicts
 }
 
