@@ -190,6 +190,21 @@ test "a series that fits beside the cracks is served, however much search that w
   expect plan(core, [], [slices, one(2000, 0)])[0].cuts().size == 300
 }
 
+test "a long series is served if one nudge makes room for its only contested sample" {
+  core = Core { ..whole_core(), bottom_mm: 12_000 }
+  above = Series { ..one(1100, 20), count: 500, minimum: 500 }
+  below = Series { ..one(6097, 0), count: 500, minimum: 500 }
+  expect plan(core, [], [above, below, one(7000, 0)]).map(award => award.cuts().size)
+    == [500, 500, 0]
+}
+
+test "a long series has the search to give up a sample for its minimum" {
+  core = Core { ..whole_core(), bottom_mm: 12_000 }
+  long = Series { ..one(1500, 10), length_mm: 20 }
+  series = Series { ..one(1500, 0), count: 500, minimum: 499 }
+  expect plan(core, [], [long, series], steps: 100_000)[1].cuts().size == 499
+}
+
 // The rock that the first rows of the board take, where it lies now.
 fn cuts_on(board: Board, rows: [Series]) -> List<Cut> {
   var cuts = List<Cut>()
