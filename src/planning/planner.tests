@@ -280,6 +280,28 @@ test "wherever the search stops, worse grades and failed series cost nobody a sa
   }
 }
 
+test "asking for more samples in free rock never changes what a series gets of contested rock" {
+  set_time_limit(120s)
+  var rng = random.new(5), refused = 0
+  core = Core { ..cracked_at(1480, 1483), bottom_mm: 30_000 }
+  for steps in [20_000, 300_000] {
+    for _ in 0..30 {
+      [drawn, ..] = crowded_round(edit rng) else panic("there are twenty")
+      rivals = crowded_round(edit rng)[..5]
+
+      // No rival can reach as deep as 2,100.
+      count = (2_100 - drawn.depth_mm) / drawn.spacing_mm + 1
+      short = Series { ..drawn, count, minimum: 1 }
+      had = granted_in(plan(core, [], rivals + [short], steps))[5]
+      has = granted_in(plan(core, [], rivals + [Series { ..short, count: 500 }], steps))[5]
+      expect has == had + List.filled(500 - count, true)
+      refused += had.count(is_granted => not is_granted)
+    }
+  }
+
+  expect refused > 20
+}
+
 // Series of an everyday size, which each run the length of 1.5 m of core.
 fn everyday_round(edit rng: random.Rng, size: Int) -> List<Series> {
   List.filled_by(size, _ => {
