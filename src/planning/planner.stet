@@ -104,7 +104,7 @@ fn decide(edit board: Board, untouched: Untouched, series: Series, steps: Int) -
   claim loses_no_free_rock((old board).room, series, result)
 
   spots = free_spots(board.room, series)
-  var verdicts = serve(edit board, untouched, series, steps).map(refusal => some(refusal))
+  var verdicts = serve(edit board, untouched, series, spots, steps).map(refusal => some(refusal))
   for (index, _) in board.latest_samples() { verdicts[index] = none }
 
   // A search that ran out may have found less than was there for the taking.
@@ -131,7 +131,14 @@ fn outcomes_of(verdicts: [Refusal?], samples: [(Int, Int)]) -> List<Outcome> {
 }
 
 // Adds a series to the board. Returns a refusal for each sample, which applies unless it's there.
-fn serve(edit board: Board, untouched: Untouched, series: Series, steps: Int) -> List<Refusal> {
+// `spots` are its free spots.
+fn serve(
+  edit board: Board,
+  untouched: Untouched,
+  series: Series,
+  spots: [Int?],
+  steps: Int,
+) -> List<Refusal> {
   board.add_row(series)
   start = board.mark()
   var refusals = List<Refusal>(), possible = List<Int>()
@@ -143,10 +150,15 @@ fn serve(edit board: Board, untouched: Untouched, series: Series, steps: Int) ->
 
   if possible.size < series.minimum { return refusals }
 
+  // A sample shares what's left of the search with just the later ones that have no free spot,
+  // since the others seldom need any.
+  contested = possible.filter(index => spots[index] is none)
+  parts = List.filled_by(series.count, index => 1 + contested.count(later => later > index))
+
   // Nearly always, it's enough to take each sample that fits, from the top down.
   var effort = Effort { steps }, granted = 0
-  for done, index in possible {
-    fit = effort.share(possible.size - done, share => board.add_sample(index, edit share))
+  for index in possible {
+    fit = effort.share(parts[index], share => board.add_sample(index, edit share))
     if fit is :fits { granted += 1 } else { refusals[index] = refusal_for(fit) }
   }
 
@@ -158,10 +170,9 @@ fn serve(edit board: Board, untouched: Untouched, series: Series, steps: Int) ->
   // and look for a better selection.
   effort = Effort { steps }
   var candidates = List<Int>()
-  for done, index in possible {
+  for index in possible {
     if refusals[index] is not :below_minimum {
-      parts = 2 * (possible.size - done)
-      fit = effort.share(parts, share => board.add_sample(index, edit share))
+      fit = effort.share(2 * parts[index], share => board.add_sample(index, edit share))
       board.go_back(start)
       refusals[index] = refusal_for(fit)
     }
@@ -170,7 +181,7 @@ fn serve(edit board: Board, untouched: Untouched, series: Series, steps: Int) ->
   }
 
   var reasons = copy refusals
-  match select(edit board, candidates, series.minimum, edit reasons, edit effort) {
+  match select(edit board, candidates, parts, series.minimum, edit reasons, edit effort) {
     :fits => return reasons
     :cannot_fit => {}
     :unknown => for index in candidates { refusals[index] = :search_limit }
@@ -188,9 +199,11 @@ table refusal_for(fit: Fit) -> Refusal {
 
 // Adds at least `needed` of the candidates, or else none. It leaves out one that fits only if that
 // gets the series to its minimum. On success, `reasons` says why each of the others was left out.
+// `parts` says, by index, how many ways the remaining effort is split at a sample's turn.
 fn select(
   edit board: Board,
   candidates: [Int],
+  parts: [Int],
   needed: Int,
   edit reasons: List<Refusal>,
   edit effort: Effort,
@@ -200,15 +213,15 @@ fn select(
   if needed > 0 and effort.is_spent() { return :unknown }
 
   mark = board.mark()
-  var with_it = effort.share(candidates.size, share => board.add_sample(index, edit share))
+  var with_it = effort.share(parts[index], share => board.add_sample(index, edit share))
   if with_it is :fits {
     // allow(may-not-terminate): each call has one candidate fewer, and a series has 500 at most.
-    with_it = select(edit board, candidates[1..], needed - 1, edit reasons, edit effort)
+    with_it = select(edit board, candidates[1..], parts, needed - 1, edit reasons, edit effort)
     if with_it is :fits { return :fits }
     board.go_back(mark)
   }
 
   reasons[index] = refusal_for(with_it)
-  without_it = select(edit board, candidates[1..], needed, edit reasons, edit effort)
+  without_it = select(edit board, candidates[1..], parts, needed, edit reasons, edit effort)
   if without_it is :cannot_fit { with_it } else { without_it }
 }
