@@ -183,6 +183,13 @@ test "a search that runs out says so, and a free spot needs no search" {
     == [:granted(1500), :refused(:search_limit), :granted(1510)]
 }
 
+test "a series isn't told that its minimum is out of reach when the search just ran out" {
+  ranked = [one(1500, 10), Series { ..one(1498, 0), spacing_mm: 100, count: 2, minimum: 2 }]
+  expect planned(whole_core(), ranked) == "1508 | 1498 1598"
+  expect plan(whole_core(), [], ranked, steps: 0)[1].outcomes
+    == [:refused(:search_limit), :refused(:search_limit)]
+}
+
 test "a series that fits beside the cracks is served, however much search that would take" {
   cracks = List.filled_by(11, at => Gap { top_mm: 1255 + 255 * at, bottom_mm: 1256 + 255 * at })
   core = Core { ..whole_core(), top_mm: 0, bottom_mm: 4000, missing: cracks }
