@@ -46,6 +46,7 @@ spec fn is_true(
       }
     }
     :below_minimum => award.outcomes.count(outcome => outcome is :granted(_)) == 0
+      and not can_be_served(core, granted, better, award.series)
     :search_limit => true
   }
 }
@@ -119,22 +120,22 @@ fn is_fair_in(
 
   series = award.series
   has_rock = award.outcomes.count(outcome => outcome is :granted(_)) > 0
+  is_short =
+    not has_rock and free_spots(room, series).count(top => top is not none) < series.minimum
   for index, outcome in award.outcomes {
     :refused(reason) = outcome else continue
     holds = match (untouched.refusal(series, index), reason) {
       (some(in_rock), _) => reason == in_rock
       (none, :missing_rock) | (none, :archive_reserve) => false
       (none, :no_room) => room.first_fit(series, open_window(award, index)) is none
-      (none, :below_minimum) => not has_rock
+      (none, :below_minimum) => is_short
       (none, :search_limit) => true
     }
 
     if not holds { return false }
   }
 
-  has_rock
-    or award.outcomes.has(:refused(:search_limit))
-    or free_spots(room, series).count(top => top is not none) < series.minimum
+  has_rock or is_short or award.outcomes.has(:refused(:search_limit))
 }
 
 // The part of a sample's tolerance that lies between the granted samples on either side of it.

@@ -66,3 +66,14 @@ test "a series falls short only if the better grades leave too little for its mi
   partly = award(1100, 0, [:granted(1100), :refused(:below_minimum)])
   expect not are_fair(cracked_core(), [rival, partly])
 }
+
+test "a search that ran out on one sample doesn't show that its series falls short" {
+  (minimum, is_short) = each((2, false), (3, true))
+  outcomes: List<Outcome> = [
+    :refused(:below_minimum),
+    :refused(:search_limit),
+    :refused(:below_minimum),
+  ]
+  plan = [award(1110, 0, [:granted(1110)]), award(1100, 0, outcomes, minimum)]
+  expect are_fair(cracked_core(), plan) == is_short
+}

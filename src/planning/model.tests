@@ -80,6 +80,35 @@ fn Model.reason(self, chosen: [Sample], sample: Sample) -> Refusal {
   if @can_add(better, sample) { :below_minimum } else { :no_room }
 }
 
+// Whether sliding the samples that a plan has granted can't prove one of its refusals wrong.
+pub fn Model.upholds(self, plan: [List<Outcome>], rank: Int, index: Int) -> Bool {
+  var better = List<Sample>(), tops = List<Int>()
+  for row, outcomes in plan[..rank] {
+    for at, outcome in outcomes {
+      if outcome is :granted(_) { better.push(Sample { rank: row, index: at }) }
+    }
+  }
+
+  own = List.filled_by(plan[rank].size, at => Sample { rank, index: at })
+  match plan[rank][index] {
+    :refused(:no_room) => {
+      with_it = own.filter(each => each.index == index or plan[rank][each.index] is :granted(_))
+      not @arrange(better + with_it, edit tops)
+    }
+    :refused(:below_minimum) => {
+      for bits in 0..1 << own.size {
+        chosen = own.filter(each => ((bits >> each.index) & 1) == 1)
+        if chosen.size >= @ranked[rank].minimum and @arrange(better + chosen, edit tops) {
+          return false
+        }
+      }
+
+      true
+    }
+    else => true
+  }
+}
+
 // Returns what becomes of each sample in each series.
 pub fn Model.outcomes(self) -> List<List<Outcome>> {
   var samples = List<Sample>(), tops = List<Int>()

@@ -177,6 +177,23 @@ test "it gives the samples, depths and reasons that a search of every arrangemen
   expect reasons.keys().sorted() == ["archive_reserve", "below_minimum", "missing_rock", "no_room"]
 }
 
+test "wherever the search stops, no arrangement disproves a no_room or a below_minimum" {
+  set_time_limit(120s)
+  steps = each(0, 3_000, 10_000)
+  var rng = random.new(6), limited = 0
+  for _ in 0..4_000 {
+    model = small_round(edit rng)
+    outcomes =
+      plan(model.core, model.granted, model.ranked, steps).map(award => copy award.outcomes)
+    for rank, row in outcomes {
+      if row.has(:refused(:search_limit)) { limited += 1 }
+      for index in 0..row.size { expect model.upholds(outcomes, rank, index) }
+    }
+  }
+
+  expect limited > 100
+}
+
 test "a search that runs out says so, and a free spot needs no search" {
   awards = plan(whole_core(), [], [one(1500, 10), one(1498, 0), one(1502, 10)], steps: 0)
   expect awards.flat_map(award => copy award.outcomes)
