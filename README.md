@@ -108,7 +108,7 @@ wide, every 10 to 100 mm, with tolerances of up to 20 mm.
 | Series in a round | Rounds with a `search_limit` | Samples refused for it | Samples granted |
 |-|-|-|-|
 | 4 | 2 of 100 | 228 of 13,763 | 13,465 |
-| 10 | 31 of 40 | 1,670 of 13,763 | 10,552 |
+| 10 | 31 of 40 | 1,822 of 13,763 | 10,552 |
 
 Another such draw had 11 of 100, and 27 of 40. With twenty times the search, 19 of our 40 rounds of
 ten gave some series a different number of samples, usually more.

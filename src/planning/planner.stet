@@ -166,7 +166,7 @@ fn serve(
   board.go_back(start)
   if granted == 0 { return refusals }
 
-  // One of those may have kept out several later ones. So find the ones that fit by themselves,
+  // One of those may have kept out several later ones. So find those that may fit by themselves,
   // and look for a better selection.
   effort = Effort { steps }
   var candidates = List<Int>()
@@ -177,7 +177,8 @@ fn serve(
       refusals[index] = refusal_for(fit)
     }
 
-    if refusals[index] is :below_minimum { candidates.push(index) }
+    // One that the search hasn't ruled out may still count toward the minimum.
+    if refusals[index] is not :no_room { candidates.push(index) }
   }
 
   var reasons = copy refusals

@@ -349,7 +349,7 @@ fn everyday_round(edit rng: random.Rng, size: Int) -> List<Series> {
 test "the search runs out no more often than it does today" {
   set_time_limit(5m)
   (size, rounds, most_rounds, most_samples, least_granted) =
-    each((4, 100, 2, 228, 13_465), (10, 40, 31, 1_670, 10_552))
+    each((4, 100, 2, 228, 13_465), (10, 40, 31, 1_822, 10_552))
   core = Core { ..whole_core(), top_mm: 0, bottom_mm: 1500, width_mm: 66, reserve_mm: 33 }
   var rng = random.new(3), limited = List<Int>(), granted = 0
   for _ in 0..rounds {
