@@ -1,5 +1,5 @@
-// Proves that what a caller is told of one proposal or its result, even in a refusal, doesn't
-// depend on any that's sealed from them. Nothing calls this code.
+// Proves that what a caller is told of a round's proposals or a result, even in a refusal, doesn't
+// depend on any proposal that's sealed from them. Nothing calls this code.
 import error
 import server/http { SignedIn }
 import server/private_rows { Private }
@@ -38,6 +38,35 @@ pub fn sealed_in_show(
   before = reply(() => proposals.shown(state, caller, round, id))
   rewrite(edit state, caller, key, other)
   after = reply(() => proposals.shown(state, caller, round, id))
+  proof_only(identical(before, after))
+}
+
+pub fn sealed_in_list(
+  edit state: State,
+  caller: SignedIn<Text>,
+  round: Str,
+  key: ProposalKey,
+  other: Proposal,
+) -> ProofOnly<Bool> fails nothing {
+  claim result
+
+  before = proposals.listed(state, caller, round)
+  spec earlier = state
+  keys = state.proposals.all().under(round).keys()
+  rewrite(edit state, caller, key, other)
+  later_keys = state.proposals.all().under(round).keys()
+  proof same_members_sorted(keys, later_keys, (a, b) => a.1 < b.1)
+  prove keys == later_keys
+  prove every id: Text {
+    identical(proposals.view(earlier, caller, round, id), proposals.view(state, caller, round, id))
+  }
+
+  prove identical(
+    keys.filter_map(((_, id)) => proposals.view(earlier, caller, round, id)),
+    keys.filter_map(((_, id)) => proposals.view(state, caller, round, id)),
+  )
+  after = proposals.listed(state, caller, round)
+  prove if before is some(a) and after is some(b) { identical(a.proposals, b.proposals) }
   proof_only(identical(before, after))
 }
 

@@ -31,7 +31,7 @@ pub data ProposalView is Json {
 }
 
 // Returns none if the caller may not read it.
-fn view(state: State, caller: SignedIn<Text>, round: Str, id: Str) -> ProposalView? {
+pub fn view(state: State, caller: SignedIn<Text>, round: Str, id: Str) -> ProposalView? {
   claim if result is some(seen) { seen.id == id }
   claim if result?.researcher is not none {
     state.proposals.row((round, id))?.owner == caller.id or caller.role >= access.curator_role
@@ -106,16 +106,27 @@ pub fn shown(state: State, caller: SignedIn<Text>, round: Str, id: Str) -> Propo
   error.found(view(state, caller, round, id))
 }
 
-data ProposalList is Json { proposals: List<ProposalView> }
+pub data ProposalList is Json { proposals: List<ProposalView> }
 
-// Those that the caller may read, in the order that they were submitted.
-fn listed(state: State, caller: SignedIn<Text>, round: Str) -> ProposalList {
-  claim fails == (state.rounds.row(round) is none)
-  claim if succeeds {
-    every item in result.proposals { view(state, caller, round, item.id) == item }
+// Those that the caller may read, in the order that they were submitted. Returns none if there's no
+// such round. privacy.stet covers this too.
+pub fn listed(state: State, caller: SignedIn<Text>, round: Str) -> ProposalList? {
+  claim (result is none) == (state.rounds.row(round) is none)
+  claim if result is some(list) {
+    every item in list.proposals { view(state, caller, round, item.id) == item }
   }
 
-  _ = error.found(state.rounds.get(round))
+  claim if result is some(list) {
+    identical(
+      list.proposals,
+      state.proposals.all()
+        .under(round)
+        .keys()
+        .filter_map(((_, id)) => view(state, caller, round, id)),
+    )
+  }
+
+  if not state.rounds.has(round) { return none }
   keys = state.proposals.all().under(round).keys()
   ProposalList { proposals: keys.filter_map(((_, id)) => view(state, caller, round, id)) }
 }
@@ -125,5 +136,5 @@ fn show(caller: SignedIn<Text>, request: Request, round: Str, id: Str) -> Propos
 }
 
 fn list(caller: SignedIn<Text>, request: Request, round: Str) -> ProposalList {
-  database.read(request, state => listed(state, caller, round))
+  database.read(request, state => error.found(listed(state, caller, round)))
 }

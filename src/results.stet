@@ -59,6 +59,7 @@ pub fn result_of(state: State, caller: SignedIn<Text>, round: Str, id: Str) -> R
     state.awards.row((round, id)) is some(stored)
       and (stored.owner == caller.id or caller.role >= access.curator_role)
       and stored.read(private_rows.read_as(stored.owner)) is some(award)
+      and result.granted == award.outcomes.count(outcome => outcome is :granted(_))
       and result.samples.size == award.outcomes.size
       and every index, sample in result.samples { sample == sample_view(award, index) }
   }
