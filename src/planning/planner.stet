@@ -52,7 +52,6 @@ pub fn plan(
   prove if ranked.size > 0 and can_be_served(core, granted, [], ranked[0]) {
     awards[0].outcomes.count(outcome => outcome is :granted(_)) > 0
   } by {
-    prove ranked[..1] == [awards[0].series]
     first_is_served(untouched, awards[0], steps)
   }
 

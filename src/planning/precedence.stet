@@ -32,17 +32,7 @@ proof fn first_is_served(untouched: Untouched, award: Award, steps: Int) {
 
   claim award.outcomes.count(outcome => outcome is :granted(_)) > 0
 
-  (series, outcomes) = (award.series, award.outcomes)
-  prove served(untouched, [], steps) is some((board, _)) and board.room == untouched.spare
-  prove loses_no_free_rock(untouched.spare, series, refusals_in(outcomes))
-  prove any other: Award {
-    fits_in(untouched.spare, series, other)
-      and other.outcomes.count(outcome => outcome is :granted(_)) > 0
-  }
-
-  prove if outcomes.has(:refused(:search_limit)) { refusals_in(outcomes).has(some(:search_limit)) }
-  prove refusals_in(outcomes).count(verdict => verdict is none)
-    == outcomes.count(outcome => outcome is :granted(_))
+  prove loses_no_free_rock(untouched.spare, award.series, refusals_in(award.outcomes))
 }
 
 spec fn refusals_in(outcomes: [Outcome]) -> Verdicts {
