@@ -4,9 +4,21 @@
 The spec is a brief, so these are decisions for the owner to confirm.
 
 - **Is a limited search acceptable?** It runs out in ordinary rounds: now and then with 4 series over
-  the same rock, and usually with 10 (README.md has the figures). A sample may then be refused though
-  some arrangement would have fit it, and its researcher is told `search_limit`. A worse grade never
-  causes that, but may get the rock. More search would settle some of these, and slow down closing.
+  the same rock, and usually with 10 (README.md has the figures). A sample, or a whole series, may then
+  be refused though sliding other cuts would have fit it, and its researcher is told `search_limit`. A
+  worse grade never causes that, but may get the rock. A cut may also end up further from its depth
+  than it had to be. More search would settle some of these, and slow down closing. Or the curator
+  could be shown the plan before it's final.
+- **What if a later survey leaves a series short?** Only the cuts on the new crack get a `conflict`.
+  The rest of the series is still listed for cutting, even if it's now below its minimum, and the
+  researcher's result doesn't change. The list could mark the whole series instead.
+- **Should a series get its shallowest samples, or the most?** The shallowest. Making room for one
+  may push a rival onto two later ones, so a series can get fewer samples than it would have with a
+  higher minimum.
+- **Should reviewers keep reading a closed round?** They do, and can't be dismissed from it, though
+  they may compete with its researchers in the core's next round. Their access could end at closing.
+- **How is an account vouched for, or taken back?** A curator admits a name, which goes to whoever
+  signs up first and may look like another's. Nobody can change a password, or remove a curator.
 - **May two cuts share a depth?** Yes, side by side, if their widths together leave the reserve.
   Width is one number at each depth, and a sample's size has to include what the saw wastes.
 - **May a better-graded cut be moved for a worse-graded one?** Yes, within its tolerance, to let
@@ -24,7 +36,8 @@ The spec is a brief, so these are decisions for the owner to confirm.
 3. Every sample that I'm granted has the size I asked for, and lies within my tolerance, in whole
    millimeters. My samples keep their order, and don't overlap.
 4. If my series can't reach its minimum, it takes no rock at all.
-5. I never lose a sample to a proposal with a worse grade.
+5. I never lose a sample to a proposal with a worse grade. If my search runs out, I still get as
+   many as fit with no other cut moved, if that's my minimum or more.
 6. My proposal is sealed: nobody else reads it while submissions are open, and no rival ever does.
 7. A round closes once, and what it granted is never changed or forgotten.
 8. The cutting list has just the granted cuts, each with the right researcher and sample.

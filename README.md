@@ -74,7 +74,7 @@ A write that repeats an `idempotency-key` header gets its first response.
 
 A core can be 2 km long and 1 m wide, with 5,000 gaps and 5,000 earlier samples. A round takes 200
 proposals, 10 from each researcher, and has up to 20 reviewers. A series has up to 500 samples, whose
-length and tolerance can each be 2 m. Full rounds closed in 2 to 9 seconds when we tried them.
+length and tolerance can each be 2 m. Full rounds closed in 2 to 11 seconds when we tried them.
 
 ## How cuts are placed
 
@@ -93,25 +93,27 @@ side. A refused sample has one of these reasons:
 | `missing_rock` | Every depth within its tolerance meets a gap or an end of the core |
 | `archive_reserve` | Earlier sampling has left too little width above the reserve |
 | `no_room` | It can't fit along with better-ranked cuts and the rest of its own series |
-| `below_minimum` | Its series couldn't reach its minimum |
-| `search_limit` | No way to fit it was found, but the search stopped before it ruled one out |
+| `below_minimum` | Its series couldn't reach its minimum, however cuts were slid |
+| `search_limit` | No way to fit it, or to get its series to the minimum, was found, but the search stopped before it ruled one out |
 
 The first two come before the others. If they alone leave a series short, its other samples are
 `below_minimum`, whether or not there was room for them.
 
 Packing is a hard problem, so each series gets the same fixed amount of search. **That can run out
-with as few as four series over the same rock, and usually does with ten.** Steps 2 and 3 may then
-miss the best answer, but all that's proved or checked below still holds. We drew rounds whose series
-each run the length of 1.5 m of core with 33 mm to give. Samples were 5 to 20 mm long and 8 to 16 mm
-wide, every 10 to 100 mm, with tolerances of up to 20 mm.
+for a single long series, and usually does when ten cover the same rock.** Steps 2 and 3 may then
+miss the best answer, but all that's proved or checked below still holds. If more of a series' samples
+fit with no other cut moved than its search found, and they reach its minimum, it gets those instead.
+
+We drew rounds whose series each run the length of 1.5 m of core with 33 mm to give. Samples were 5
+to 20 mm long and 8 to 16 mm wide, every 10 to 100 mm, with tolerances of up to 20 mm.
 
 | Series in a round | Rounds with a `search_limit` | Samples refused for it | Samples granted |
 |-|-|-|-|
 | 4 | 2 of 100 | 228 of 13,763 | 13,465 |
 | 10 | 31 of 40 | 1,822 of 13,763 | 10,552 |
 
-Another such draw had 11 of 100, and 27 of 40. With twenty times the search, 19 of our 40 rounds of
-ten gave some series a different number of samples, usually more.
+Other such draws gave other figures. With twenty times the search, 19 of these 40 rounds of ten gave
+some series a different number of samples, usually more.
 
 ## What's proved, checked and tested
 
@@ -140,17 +142,22 @@ request is accepted, or covers sign-in or the writing of JSON.
   reasons for the others, even when a search runs out. They can change your depths. And if a sample
   is refused for `search_limit`, a worse grade may get rock that a longer search would have found
   for it.
+- A series that's told `search_limit` gets at least as many samples as fit in the rock that's free at
+  its turn, if that many reach its minimum. For all but the first series, that the planner knows what's
+  free is only tested.
 
 **Proved of what's shown**
 - The cutting list has one line for each granted sample and no others, in order of depth, each with
   its own rock, researcher, proposal and sample number. A line has a `conflict` just when today's
-  survey puts it on missing rock or into the reserve. A sample in a result shows its award's outcome.
+  survey puts it on missing rock or into the reserve. A result shows its award's outcome for each
+  sample, and how many were granted.
 - A proposal is shown only to its author, or, once submissions have ended, to a curator or one of the
   round's reviewers. Only the author and curators get the author's name, or the result. Anyone but a
   curator sees only the grades that they gave.
-- What a proposal says makes no difference to the reply to `GET …/proposals/:id` or `…/result`, even a
-  refusal, for a caller that it's sealed from. That's about the saved proposal, and not the awards
-  that a closing works out from it. A list has only proposals that could be shown singly.
+- What a proposal says makes no difference to the reply to `GET …/proposals`, `…/proposals/:id` or
+  `…/result`, even a refusal, for a caller that it's sealed from. That's about the saved proposal, and
+  not the awards that a closing works out from it. A list has just the proposals that could be shown
+  singly.
 - Apart from those and the store's rules, the only code that can open a sealed row needs a curator,
   and a round that's no longer open.
 
@@ -160,21 +167,25 @@ The planner's search isn't proved. Its plan has to become valid awards and pass 
 here, which are proved. Otherwise nothing is saved, and the round stays in review. The promises above
 about rock and awards rest on that.
 - No cut touches missing rock, runs off the core or takes the width below the reserve.
-- Every refusal stands up, judged as if no proposal had a worse grade:
+- Every refusal but `search_limit` stands up, judged as if no proposal had a worse grade:
   - A sample is refused for `missing_rock` or `archive_reserve` only when that's so, and then for no
     other reason.
   - A `no_room` sample has no free spot within its tolerance, with the better-ranked cuts and the rest
     of its series where they ended up.
-  - `below_minimum` is only given in a series that takes no rock. A series that takes none couldn't
-    reach its minimum in what the better-ranked cuts leave, unless it has a `search_limit`.
+  - `below_minimum` is only given in a series that takes no rock, and couldn't reach its minimum in
+    what the better-ranked cuts leave. Nor could any other that takes none, unless it has a
+    `search_limit`. With the proof about those, the best-ranked series gets rock whenever the core can
+    give it its minimum.
 - The store then checks the awards again, against the saved proposals, the survey and earlier rounds.
   It also checks each other change against the rules on rounds, proposals and grades.
 
 **Only tested**
 - That sliding cuts couldn't have made room for a refused sample, and that each cut is as near its
   depth as the three steps say. Samples, depths and reasons are compared with a search of every
-  arrangement, on 8,000 small rounds.
-- How often the search runs out. A test fails if any figure in the table above gets worse.
+  arrangement, on 8,000 small rounds. On 4,000 more, the planner's search is stopped early, and no
+  arrangement may disprove a `no_room` or a `below_minimum`.
+- How often the search runs out. A test fails if any figure in the table above gets worse, or if
+  asking for more samples in free rock changes what a series gets of contested rock.
 - That valid requests are accepted and saved as they were sent, that ids are in the order of
   submission, that the planner's plans pass the checks, and the width that's shown as available. A
   script checks the cutting lists of full-size rounds against the spec.
