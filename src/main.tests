@@ -5,6 +5,7 @@ import server/access_test { Customer }
 import server/request_search
 import server/scenarios { Reply, TestClient, anonymous, as_user, kill, start }
 import server/two_worlds
+import ./rock { Core, Cut, Gap }
 import ./series { Series }
 import ./state { Stage }
 
@@ -117,9 +118,9 @@ test "a core has one round at a time, which a curator opens and sends to review"
 // A curator, and the paths of a core and its open round.
 data Library { curator: TestClient, core: Text, round: Text }
 
-fn Library.new() -> Library {
+fn Library.new(described: Str = survey) -> Library {
   curator = log_in("keeper")
-  core = register(curator).text_at("id")
+  core = register(curator, described).text_at("id")
   Library { curator, core, round: "/rounds/{open_round(curator, core).text_at("id")}" }
 }
 
@@ -475,6 +476,97 @@ test "the cutting list flags cuts that a later survey has made unsafe" with scen
     expect [0, 1, 2].map(at => list.text_at("cuts.{at}.conflict"))
       == ["missing_rock", "missing_rock", "archive_reserve"]
     expect not list.json_at("cuts.3").contains("conflict")
+  })
+}
+
+// A meter of core with 30 mm of its width to give.
+fn core_with(missing: [Gap], earlier_samples: [Cut] = []) -> Core {
+  Core { top_mm: 1000, bottom_mm: 2000, width_mm: 60, reserve_mm: 30, missing, earlier_samples }
+}
+
+const new_crack = Gap { top_mm: 1505, bottom_mm: 1506 }
+
+fn Library.resurvey(self, core: Core) {
+  revision = @curator.get("/cores/{@core}").int_at("revision")
+  expect revise(@curator, @core, revision, json.encode(core)).status() == 200
+}
+
+// Samples at 1400, 1500 and 1600.
+fn three(width_mm: Int, minimum: Int) -> Series {
+  Series { ..one(1400, 0), spacing_mm: 100, count: 3, minimum, width_mm }
+}
+
+// The `conflict` of each object in a list of a reply, or "-" if it has no such field.
+fn marks(reply: Reply, list: Str) -> List<Text> {
+  List.filled_by<Text>(reply.int_at("{list}.size"), at => {
+    has_one = reply.json_at("{list}.{at}").contains("conflict")
+    if has_one { reply.text_at("{list}.{at}.conflict") } else { "-" }
+  })
+}
+
+test "a later crack marks the rest of a series only if it leaves it short" with scenarios {
+  with_server(() => {
+    library = Library(json.encode(core_with([])))
+    (ann, bob) = (library.researcher("ann"), library.researcher("bob"))
+    (hers, his) = (library.propose(ann, three(20, 3)), library.propose(bob, three(10, 2)))
+    library.review([(hers, 5), (his, 5)])
+    expect library.close().status() == 200
+    library.resurvey(core_with([new_crack]))
+
+    list = library.cutting_list()
+    expect summary(list, "cuts", ["top_mm", "researcher"])
+      == ["1400 ann", "1400 bob", "1500 ann", "1500 bob", "1600 ann", "1600 bob"]
+    expect marks(list, "cuts")
+      == ["below_minimum", "-", "missing_rock", "missing_rock", "below_minimum", "-"]
+
+    results = [ann.get("{hers}/result"), bob.get("{his}/result")]
+    expect marks(results[0], "samples") == ["below_minimum", "missing_rock", "below_minimum"]
+    expect marks(results[1], "samples") == ["-", "missing_rock", "-"]
+    for result in results {
+      expect result.int_at("granted") == 3
+      expect summary(result, "samples", ["status", "top_mm"])
+        == ["as_requested 1400", "as_requested 1500", "as_requested 1600"]
+    }
+
+    available = ann.get("/cores/{library.core}/available")
+    expect summary(available, "stretches", ["top_mm", "width_mm"]).has("1400 0")
+  })
+}
+
+test "cuts keep their own conflicts, and correcting the survey clears every mark" with scenarios {
+  with_server(() => {
+    library = Library(json.encode(core_with([])))
+    ann = library.researcher("ann")
+    hers = library.propose(ann, three(20, 2))
+    library.review([(hers, 5)])
+    expect library.close().status() == 200
+
+    library.resurvey(core_with([new_crack], [Cut { top_mm: 1600, bottom_mm: 1610, width_mm: 15 }]))
+    expected: List<Text> = ["below_minimum", "missing_rock", "archive_reserve"]
+    expect marks(library.cutting_list(), "cuts") == expected
+    expect marks(ann.get("{hers}/result"), "samples") == expected
+
+    library.resurvey(core_with([]))
+    expect marks(library.cutting_list(), "cuts") == ["-", "-", "-"]
+    expect marks(ann.get("{hers}/result"), "samples") == ["-", "-", "-"]
+  })
+}
+
+test "a refused sample doesn't count toward the minimum, and is never marked" with scenarios {
+  with_server(() => {
+    gap = Gap { top_mm: 1600, bottom_mm: 1610 }
+    library = Library(json.encode(core_with([gap])))
+    ann = library.researcher("ann")
+    hers = library.propose(ann, three(20, 2))
+    library.review([(hers, 5)])
+    expect library.close().status() == 200
+    library.resurvey(core_with([new_crack, gap]))
+
+    expect marks(library.cutting_list(), "cuts") == ["below_minimum", "missing_rock"]
+    result = ann.get("{hers}/result")
+    expect marks(result, "samples") == ["below_minimum", "missing_rock", "-"]
+    expect result.json_at("samples.2")
+      == `{"sample":3,"requested_top_mm":1600,"status":"refused","reason":"missing_rock"}`
   })
 }
 
