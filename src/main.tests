@@ -1,5 +1,6 @@
 // These tests run the real server on a simulated network, disk and clock.
 import json
+import random
 import tasks
 import server/access_test { Customer }
 import server/request_search
@@ -568,6 +569,57 @@ test "a refused sample doesn't count toward the minimum, and is never marked" wi
     expect result.json_at("samples.2")
       == `{"sample":3,"requested_top_mm":1600,"status":"refused","reason":"missing_rock"}`
   })
+}
+
+// A few cracks and earlier samples, all between 1400 and 1600.
+fn damaged_core(edit rng: random.Rng) -> Core {
+  stretches = List.filled_by(2, _ => List.filled_by(rng.below(4), _ => {
+    top_mm = 1400 + rng.below(180)
+    Cut { top_mm, bottom_mm: top_mm + 1 + rng.below(20), width_mm: 1 + rng.below(25) }
+  }))
+
+  gaps = stretches[0].map(cut => Gap { top_mm: cut.top_mm, bottom_mm: cut.bottom_mm })
+  core_with(gaps, stretches[1])
+}
+
+test "under any survey, a series is sawn to its minimum or not at all, and its author is told"
+    with scenarios {
+  var rng = random.new(each(0..10)), short = 0
+  with_server(() => {
+    library = Library(json.encode(damaged_core(edit rng)))
+    ann = library.researcher("ann")
+    asked = List.filled_by(6, _ => {
+      count = 1 + rng.below(6)
+      Series {
+        ..one(1400 + rng.below(50), rng.below(8)),
+        spacing_mm: 10 + rng.below(20),
+        count,
+        minimum: 1 + rng.below(count),
+        width_mm: 1 + rng.below(15),
+      }
+    })
+
+    proposals = asked.map(series => library.propose(ann, series))
+    library.review(proposals.map(proposal => (copy proposal, 5)))
+    expect library.close().status() == 200
+    for _ in 0..10 {
+      library.resurvey(damaged_core(edit rng))
+      list = library.cutting_list()
+      (samples, listed) = (summary(list, "cuts", ["proposal", "sample"]), marks(list, "cuts"))
+      for at, proposal in proposals {
+        (id, minimum) = (ann.get(proposal).text_at("id"), asked[at].minimum)
+        lines = List.filled_by(asked[at].count, index => samples.find("{id} {index + 1}"))
+        own = lines.filter_map<Text>(line => listed[try line])
+        (sawn, held) = (own.count(it => it == "-"), own.count(it => it == "below_minimum"))
+        expect (sawn == 0 and held < minimum) or (sawn >= minimum and held == 0)
+        expect marks(ann.get("{proposal}/result"), "samples")
+          == lines.map<Text>(line => listed[line else return "-"])
+        short += held
+      }
+    }
+  })
+
+  expect short > 0
 }
 
 // Ann and Bo want the same rock, and Ann has the better grade. Returns her and her proposal.

@@ -182,6 +182,13 @@ spec fn has_lines_for(lines: [Line], state: State, round: Str, id: Str) -> Bool 
     }
 }
 
+// Whether sawing a proposal's unmarked lines would give its series either nothing or its minimum.
+spec fn wastes_no_rock(lines: [Line], state: State, round: Str, id: Str) -> Bool {
+  sawn = lines.count(line => line.proposal == id and line.conflict is none)
+  sawn == 0
+    or (access.saved_award(state, round, id) is some(award) and sawn >= award.series.minimum)
+}
+
 // The cuts are in order of depth, and side by side in the order that they were proposed.
 fn lines_of(state: State, curator: Curator, round: Str, today: Today) -> List<Line> {
   proved require state.rounds.row(round) is some(row)
@@ -193,6 +200,7 @@ fn lines_of(state: State, curator: Curator, round: Str, today: Today) -> List<Li
 
   claim every line in result { line.is_granted(state, round) }
   claim every id: Text { has_lines_for(result, state, round, id) }
+  claim every id: Text { wastes_no_rock(result, state, round, id) }
   claim result.all_distinct(line => (line.proposal, line.sample))
   claim every at in 1..result.size { result[at - 1].top_mm <= result[at].top_mm }
   claim every line in result {
