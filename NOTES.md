@@ -9,9 +9,6 @@ The spec is a brief, so these are decisions for the owner to confirm.
   worse grade never causes that, but may get the rock. A cut may also end up further from its depth
   than it had to be. More search would settle some of these, and slow down closing. Or the curator
   could be shown the plan before it's final.
-- **What if a later survey leaves a series short?** Only the cuts on the new crack get a `conflict`.
-  The rest of the series is still listed for cutting, even if it's now below its minimum, and the
-  researcher's result doesn't change. The list could mark the whole series instead.
 - **Should a series get its shallowest samples, or the most?** The shallowest. Making room for one
   may push a rival onto two later ones, so a series can get fewer samples than it would have with a
   higher minimum.
@@ -42,6 +39,8 @@ The spec is a brief, so these are decisions for the owner to confirm.
 7. A round closes once, and what it granted is never changed or forgotten.
 8. The cutting list has just the granted cuts, each with the right researcher and sample.
 9. The reason that I'm given for a refusal is true.
+10. A series' unmarked cuts on the cutting list number either none or at least its minimum, and its
+    researcher sees the same marks as the curator.
 
 ## Other rules
 - A series has to lie within the core as it's written, fit beside the reserve, and have a spacing of
@@ -55,7 +54,5 @@ The spec is a brief, so these are decisions for the owner to confirm.
   it's being planned, it gets 409 `round_changed`, and can be sent again.
 - Granted cuts count as taken from the moment of closing, so they mustn't also be entered as
   `earlier_samples`. Nothing gives them back if they're never sawn.
-- A later survey doesn't change a closed round. If it puts a cut on missing rock or into the reserve,
-  the cutting list marks that cut with a `conflict`.
 - Every member can see the width that closed rounds have left, but not who took it.
 - Accounts, cores and rounds are never deleted.

@@ -115,6 +115,20 @@ to 20 mm long and 8 to 16 mm wide, every 10 to 100 mm, with tolerances of up to 
 Other such draws gave other figures. With twenty times the search, 19 of these 40 rounds of ten gave
 some series a different number of samples, usually more.
 
+## If the core is surveyed again
+
+A cut that shouldn't be sawn has a `conflict`, both on the cutting list and in its researcher's
+result. Any other sample has no such field.
+
+| Conflict | Meaning |
+|-|-|
+| `missing_rock` | The cut meets a gap or an end of the core |
+| `archive_reserve` | With everything that's been granted, too little width would be left there |
+| `below_minimum` | It has neither, but its series has fewer such cuts than its minimum |
+
+The marks follow today's survey, so correcting it clears them. Nothing is placed again or given back:
+a marked sample keeps its `status` and its depth, and still counts as `granted` and as taken.
+
 ## What's proved, checked and tested
 
 The proofs take the store library at its word, and are about calls that return. None says that a
@@ -148,9 +162,10 @@ request is accepted, or covers sign-in or the writing of JSON.
 
 **Proved of what's shown**
 - The cutting list has one line for each granted sample and no others, in order of depth, each with
-  its own rock, researcher, proposal and sample number. A line has a `conflict` just when today's
-  survey puts it on missing rock or into the reserve. A result shows its award's outcome for each
+  its own rock, researcher, proposal and sample number. A result shows its award's outcome for each
   sample, and how many were granted.
+- A line and its sample in the result both have just the `conflict` that the table above gives, by
+  today's survey. A series' unmarked lines number either none or at least its minimum.
 - A proposal is shown only to its author, or, once submissions have ended, to a curator or one of the
   round's reviewers. Only the author and curators get the author's name, or the result. Anyone but a
   curator sees only the grades that they gave.

@@ -7,7 +7,7 @@ import server/verbs { Verbs }
 import ./access { Curator, Entry }
 import ./reserve { is_missing, width_taken }
 import ./rock { Core, Cut }
-import ./series { Award, Refusal }
+import ./series { Award, Outcome, Refusal, Series }
 import ./state { database, State }
 
 pub fn add_routes(edit router: http.Router<Text>) {
@@ -25,12 +25,14 @@ pub data SampleView {
   top_mm: Int? = none,
   shift_mm: Int? = none,
   reason: Refusal? = none,
+  conflict: Conflict? = none,
 }
 
-fn sample_view(award: Award, index: Int) -> SampleView {
+fn sample_view(award: Award, index: Int, conflict: Conflict?) -> SampleView {
   require 0 <= index < award.outcomes.size
   spec wanted = award.series.depth_mm + index * award.series.spacing_mm
   claim result.sample == index + 1 and result.requested_top_mm == wanted
+  claim result.conflict == conflict
   claim match award.outcomes[index] {
     :refused(reason) =>
       result.status is :refused and result.reason == reason and result.top_mm is none
@@ -42,11 +44,11 @@ fn sample_view(award: Award, index: Int) -> SampleView {
 
   (sample, requested_top_mm) = (index + 1, award.series.requested_top(index))
   match award.outcomes[index] {
-    :refused(reason) => SampleView { sample, requested_top_mm, status: :refused, reason }
+    :refused(reason) => SampleView { sample, requested_top_mm, status: :refused, reason, conflict }
     :granted(top_mm) => {
       shift_mm = top_mm - requested_top_mm
       status: Status = if shift_mm == 0 { :as_requested } else { :moved }
-      SampleView { sample, requested_top_mm, status, top_mm, shift_mm }
+      SampleView { sample, requested_top_mm, status, top_mm, shift_mm, conflict }
     }
   }
 }
@@ -61,13 +63,18 @@ pub fn result_of(state: State, caller: SignedIn<Text>, round: Str, id: Str) -> R
       and stored.read(private_rows.read_as(stored.owner)) is some(award)
       and result.granted == award.outcomes.count(outcome => outcome is :granted(_))
       and result.samples.size == award.outcomes.size
-      and every index, sample in result.samples { sample == sample_view(award, index) }
+      and state.rounds.row(round) is some(row)
+      and every index, sample in result.samples {
+        mark = mark_in(state.core_of(row), state.granted_on(row.core), award, index)
+        sample == sample_view(award, index, mark)
+      }
   }
 
   proposal = error.found(access.read_proposal(state, caller, round, id))
-  _ = state.round_at(round, :closed)
+  closed = state.round_at(round, :closed)
   award = error.found(access.read_award(state, caller, round, id))
-  samples = List.filled_by(award.outcomes.size, index => sample_view(award, index))
+  marks = Today(state.core_of(closed), state.granted_on(closed.core)).marks(award)
+  samples = List.filled_by(marks.size, index => sample_view(award, index, marks[index]))
   ResultView { title: proposal.title, granted: award.cuts().size, samples }
 }
 
@@ -76,7 +83,7 @@ fn show_result(caller: SignedIn<Text>, request: Request, round: Str, id: Str) ->
 }
 
 // Why a granted cut shouldn't be made, now that the core has been surveyed again.
-type Conflict = missing_rock | archive_reserve
+pub type Conflict = missing_rock | archive_reserve | below_minimum
 
 data Line {
   top_mm: Int,
@@ -121,6 +128,32 @@ fn Today.conflict(self, cut: Cut) -> Conflict? {
   if @spare[start..end].any(width => width < 0) { :archive_reserve } else { none }
 }
 
+// How many of these samples were granted, and have no conflict of their own.
+spec fn sound_cuts(core: Core, granted: [Cut], series: Series, outcomes: [Outcome]) -> Int {
+  outcomes.count(outcome => {
+    outcome is :granted(top) and conflict_in(core, granted, top, top + series.length_mm) is none
+  })
+}
+
+// The conflict that's shown for one of an award's samples, on the cutting list and in the result.
+spec fn mark_in(core: Core, granted: [Cut], award: Award, index: Int) -> Conflict? {
+  some(:granted(top)) = award.outcomes.get(index) else return none
+  if conflict_in(core, granted, top, top + award.series.length_mm) is some(own) { return own }
+  sound = sound_cuts(core, granted, award.series, award.outcomes)
+  if sound < award.series.minimum { :below_minimum } else { none }
+}
+
+fn Today.marks(self, award: Award) -> List<Conflict?> {
+  claim result.size == award.outcomes.size
+  claim every index, mark in result { mark == mark_in(@core, @granted, award, index) }
+
+  is_short = award.cuts().count(cut => @conflict(cut) is none) < award.series.minimum
+  List.filled_by<Conflict?>(award.outcomes.size, index => {
+    if @conflict(try award.cut(index)) is some(own) { return own }
+    if is_short { :below_minimum } else { none }
+  })
+}
+
 // Whether the line names one of the award's granted samples, and has just that sample's rock.
 spec fn Line.is_sample_of(self, award: Award) -> Bool {
   award.outcomes.get(@sample - 1) is some(:granted(top))
@@ -135,7 +168,7 @@ fn lines_for(entry: Entry, award: Award, today: Today) -> List<Line> {
     line.proposal == entry.id
       and line.researcher == entry.researcher
       and line.is_sample_of(award)
-      and line.conflict == conflict_in(today.core, today.granted, line.top_mm, line.bottom_mm)
+      and line.conflict == mark_in(today.core, today.granted, award, line.sample - 1)
   }
 
   claim every index, outcome in award.outcomes {
@@ -145,10 +178,20 @@ fn lines_for(entry: Entry, award: Award, today: Today) -> List<Line> {
   }
 
   claim result.all_distinct(line => line.sample)
+  claim result.count(line => line.conflict is none) == 0
+    or result.count(line => line.conflict is none) >= award.series.minimum
 
+  spec is_short =
+    sound_cuts(today.core, today.granted, award.series, award.outcomes) < award.series.minimum
   var lines = List<Line>()
-  for index in 0..award.outcomes.size {
+  for index, conflict in today.marks(award) {
     invariant every line in lines { line.sample <= index }
+    invariant lines.count(line => line.conflict is none)
+      == if is_short {
+        0
+      } else {
+        sound_cuts(today.core, today.granted, award.series, award.outcomes[..index])
+      }
 
     cut = award.cut(index) else continue
     lines.push(Line {
@@ -158,7 +201,7 @@ fn lines_for(entry: Entry, award: Award, today: Today) -> List<Line> {
       researcher: entry.researcher,
       proposal: entry.id,
       sample: index + 1,
-      conflict: today.conflict(cut),
+      conflict,
     })
   }
 
@@ -170,6 +213,11 @@ spec fn Line.is_granted(self, state: State, round: Str) -> Bool {
   access.saved_award(state, round, @proposal) is some(award)
     and @is_sample_of(award)
     and access.saved_proposal(state, round, @proposal)?.researcher == @researcher
+}
+
+spec fn Line.has_its_mark(self, state: State, round: Str, today: Today) -> Bool {
+  access.saved_award(state, round, @proposal) is some(award)
+    and @conflict == mark_in(today.core, today.granted, award, @sample - 1)
 }
 
 // Whether every sample that the round granted to a proposal has a line.
@@ -203,18 +251,14 @@ fn lines_of(state: State, curator: Curator, round: Str, today: Today) -> List<Li
   claim every id: Text { wastes_no_rock(result, state, round, id) }
   claim result.all_distinct(line => (line.proposal, line.sample))
   claim every at in 1..result.size { result[at - 1].top_mm <= result[at].top_mm }
-  claim every line in result {
-    line.conflict == conflict_in(today.core, today.granted, line.top_mm, line.bottom_mm)
-  }
+  claim every line in result { line.has_its_mark(state, round, today) }
 
   awards = access.awards(state, curator, round)
   var lines = List<Line>()
   for done, (entry, award) in awards {
     invariant every line in lines { line.is_granted(state, round) }
-    invariant every line in lines {
-      line.conflict == conflict_in(today.core, today.granted, line.top_mm, line.bottom_mm)
-    }
-
+    invariant every line in lines { line.has_its_mark(state, round, today) }
+    invariant every id: Text { wastes_no_rock(lines, state, round, id) }
     invariant every line in lines {
       every at in done..awards.size { line.proposal != awards[at].0.id }
     }
@@ -222,7 +266,14 @@ fn lines_of(state: State, curator: Curator, round: Str, today: Today) -> List<Li
     invariant every at in 0..done { has_lines_for(lines, state, round, awards[at].0.id) }
     invariant lines.all_distinct(line => (line.proposal, line.sample))
 
-    lines += lines_for(entry, award, today)
+    added = lines_for(entry, award, today)
+    prove every id: Text {
+      added.count(line => line.proposal == id and line.conflict is none)
+        == if id == entry.id { added.count(line => line.conflict is none) } else { 0 }
+    }
+
+    prove lines.count(line => line.proposal == entry.id and line.conflict is none) == 0
+    lines += added
   }
 
   spec unsorted = lines
