@@ -571,6 +571,27 @@ test "a refused sample doesn't count toward the minimum, and is never marked" wi
   })
 }
 
+test "a result marks the cuts that a later survey puts off the end of the core" with scenarios {
+  (top_mm, bottom_mm, expected): (Int, Int, Str) = each(
+    (1400, 1610, "- - -"),
+    (1401, 1610, "missing_rock - -"),
+    (1401, 1609, "missing_rock below_minimum missing_rock"),
+    (1000, 1400, "missing_rock missing_rock missing_rock"),
+    (1610, 2000, "missing_rock missing_rock missing_rock"),
+  )
+
+  with_server(() => {
+    library = Library(json.encode(core_with([])))
+    ann = library.researcher("ann")
+    hers = library.propose(ann, three(20, 2))
+    library.review([(hers, 5)])
+    expect library.close().status() == 200
+    library.resurvey(Core { ..core_with([]), top_mm, bottom_mm })
+    expect marks(ann.get("{hers}/result"), "samples").join(" ") == expected
+    expect marks(library.cutting_list(), "cuts").join(" ") == expected
+  })
+}
+
 // A few cracks and earlier samples, all between 1400 and 1600.
 fn damaged_core(edit rng: random.Rng) -> Core {
   stretches = List.filled_by(2, _ => List.filled_by(rng.below(4), _ => {

@@ -73,7 +73,7 @@ pub fn result_of(state: State, caller: SignedIn<Text>, round: Str, id: Str) -> R
   proposal = error.found(access.read_proposal(state, caller, round, id))
   closed = state.round_at(round, :closed)
   award = error.found(access.read_award(state, caller, round, id))
-  marks = Today(state.core_of(closed), state.granted_on(closed.core)).marks(award)
+  marks = marks_of(state.core_of(closed), state.granted_on(closed.core), award)
   samples = List.filled_by(marks.size, index => sample_view(award, index, marks[index]))
   ResultView { title: proposal.title, granted: award.cuts().size, samples }
 }
@@ -152,6 +152,34 @@ fn Today.marks(self, award: Award) -> List<Conflict?> {
     if @conflict(try award.cut(index)) is some(own) { return own }
     if is_short { :below_minimum } else { none }
   })
+}
+
+// For one award, it's much quicker to look at just the stretch of core that its series can reach.
+fn marks_of(core: Core, take granted: List<Cut>, award: Award) -> List<Conflict?> {
+  claim result.size == award.outcomes.size
+  claim every index, mark in result { mark == mark_in(core, old granted, award, index) }
+
+  Series { depth_mm, count, length_mm, tolerance_mm, .. } = award.series
+  deepest = award.series.requested_top(count - 1) + tolerance_mm + length_mm
+  top_mm = (depth_mm - tolerance_mm).clamp(core.top_mm, core.bottom_mm - 1)
+  stretch = Core { ..core, top_mm, bottom_mm: deepest.clamp(top_mm + 1, core.bottom_mm) }
+  prove every outcome in award.outcomes {
+    if outcome is :granted(top) {
+      depth_mm - tolerance_mm <= top and top + length_mm <= deepest
+    }
+  }
+
+  prove every top in depth_mm - tolerance_mm..=deepest - length_mm {
+    conflict_in(stretch, granted, top, top + length_mm)
+      == conflict_in(core, granted, top, top + length_mm)
+  } by {
+    unfold conflict_in(stretch, granted, top, top + length_mm)
+    unfold conflict_in(core, granted, top, top + length_mm)
+  }
+
+  prove sound_cuts(stretch, granted, award.series, award.outcomes)
+    == sound_cuts(core, granted, award.series, award.outcomes)
+  Today(stretch, granted).marks(award)
 }
 
 // Whether the line names one of the award's granted samples, and has just that sample's rock.
