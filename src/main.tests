@@ -643,6 +643,32 @@ test "under any survey, a series is sawn to its minimum or not at all, and its a
   expect short > 0
 }
 
+test "a reviewer's access ends when the round closes" with scenarios {
+  with_server(() => {
+    library = Library(json.encode(core_with([])))
+    (curator, ann) = (library.curator, library.researcher("ann"))
+    proposal = library.propose(ann, three(20, 3))
+    library.start_review()
+    rae = library.reviewer("rae")
+    expect rae.get(proposal).text_at("title") == "Pollen"
+    expect grade(rae, proposal, 8).status() == 204 and library.close().status() == 200
+
+    for is_restarted in [false, true] {
+      if is_restarted {
+        kill()
+        start([])
+      }
+
+      expect rae.get("{library.round}/proposals").json_at("proposals") == "[]"
+      expect rae.get(proposal).status() == 404 and rae.get("{proposal}/result").status() == 404
+      expect grade(rae, proposal, 1).text_at("error") == "not_a_reviewer"
+      expect ann.get(proposal).status() == 200 and ann.get("{proposal}/result").status() == 200
+      expect curator.get("{library.round}/reviewers").json_at("reviewers") == `["rae"]`
+      expect curator.get(proposal).json_at("grades") == `[{"reviewer":"rae","grade":8}]`
+    }
+  })
+}
+
 // Ann and Bo want the same rock, and Ann has the better grade. Returns her and her proposal.
 fn Library.contest(self) -> (TestClient, Text) {
   (ann, bo) = (@researcher("ann"), @researcher("bo"))
