@@ -34,9 +34,13 @@ pub fn check_may_grade(state: State, tx: Tx, round: Str) {
 
 // Whether the caller may read all of a round's proposals.
 spec fn is_judge(state: State, caller: SignedIn<Text>, round: Str) -> Bool {
-  state.rounds.row(round) is some(row)
-    and row.stage is not :open
-    and (caller.role >= curator_role or any reviewer in row.reviewers { reviewer.id == caller.id })
+  row = state.rounds.row(round) else return false
+  match row.stage {
+    :open => false
+    :reviewing => caller.role >= curator_role
+      or any reviewer in row.reviewers { reviewer.id == caller.id }
+    :closed => caller.role >= curator_role
+  }
 }
 
 // A proposal as one caller may see it. Reviewers aren't told who wrote it.

@@ -844,6 +844,20 @@ test "neither the author nor another reviewer can tell what grade Rae gave" with
   })
 }
 
+test "once a round has closed, no route treats Rae differently for having reviewed it"
+    with scenarios {
+  set_time_limit(5m)
+  two_worlds.run(with_server, worlds => {
+    library = Library()
+    (ann, rae) = (library.researcher("ann"), library.researcher("rae"))
+    proposal = library.propose(ann, one(1100, 0))
+    library.review([(proposal, 5)])
+    _ = worlds.secretly(owner: library.curator, outsiders: [rae], () => library.appoint("rae"))
+    expect library.close().status() == 200
+    expect grade(rae, proposal, 5).status() == 403
+  })
+}
+
 test "a crack that's found during review is avoided" with scenarios {
   with_server(() => {
     library = Library()

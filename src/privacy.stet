@@ -19,7 +19,8 @@ fn reply<T>(make: fn() -> T fails error.Error) -> Reply<T> {
 fn rewrite(edit state: State, caller: SignedIn<Text>, key: ProposalKey, other: Proposal) {
   stored = state.proposals.get(key) else return
   round = state.rounds.get(key.0) else return
-  is_judge = caller.role >= access.curator_role or round.reviewers.any(it => it.id == caller.id)
+  is_reviewing = round.stage is :reviewing and round.reviewers.any(it => it.id == caller.id)
+  is_judge = caller.role >= access.curator_role or is_reviewing
   if stored.owner != caller.id and (round.stage is :open or not is_judge) {
     state.proposals.put(key, Private(stored.owner, other))
   }
