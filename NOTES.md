@@ -12,8 +12,6 @@ The spec is a brief, so these are decisions for the owner to confirm.
 - **Should a series get its shallowest samples, or the most?** The shallowest. Making room for one
   may push a rival onto two later ones, so a series can get fewer samples than it would have with a
   higher minimum.
-- **Should reviewers keep reading a closed round?** They do, and can't be dismissed from it, though
-  they may compete with its researchers in the core's next round. Their access could end at closing.
 - **How is an account vouched for, or taken back?** A curator admits a name, which goes to whoever
   signs up first and may look like another's. Nobody can change a password, or remove a curator.
 - **May two cuts share a depth?** Yes, side by side, if their widths together leave the reserve.
@@ -36,6 +34,7 @@ The spec is a brief, so these are decisions for the owner to confirm.
 5. I never lose a sample to a proposal with a worse grade. If my search runs out, I still get as
    many as fit with no other cut moved, if that's my minimum or more.
 6. My proposal is sealed: nobody else reads it while submissions are open, and no rival ever does.
+   Once its round has closed, only I and the curators can read it.
 7. A round closes once, and what it granted is never changed or forgotten.
 8. The cutting list has just the granted cuts, each with the right researcher and sample.
 9. The reason that I'm given for a refusal is true.
@@ -49,6 +48,8 @@ The spec is a brief, so these are decisions for the owner to confirm.
 - Curators can't propose, but may appoint themselves as reviewers. Any member who has no proposal in
   the round may be appointed.
 - Reviewers see only their own grades, and researchers see none. One grade is enough for closing.
+- Once a round has closed, its reviewers get the same replies as any other member, so a late grade
+  gets 403 `not_a_reviewer`. A curator who reviewed it gets 409 `round_closed`.
 - A dismissed reviewer's grades are deleted. A dismissed researcher's proposals still stand.
 - Closing uses the survey as it is then. If the survey, the proposals or their order change while
   it's being planned, it gets 409 `round_changed`, and can be sent again.

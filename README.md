@@ -62,7 +62,7 @@ A write that repeats an `idempotency-key` header gets its first response.
 | `POST /rounds` | Curator | Opens a round. A core has one at a time |
 | `GET /rounds`, `/rounds/:id` | Member | Listed as cores are, with the newest first |
 | `POST /rounds/:id/proposals` | Researcher | Takes a `title`, a `series` and an optional `purpose`, while open |
-| `GET /rounds/:id/proposals`, `…/:id` | Member | Your own. From review on, curators and the round's reviewers see all |
+| `GET /rounds/:id/proposals`, `…/:id` | Member | Your own. Curators see all from review on, and the round's reviewers until it closes |
 | `DELETE /rounds/:id/proposals/:id` | Its author | Withdraws it, until closing |
 | `POST /rounds/:id/review` | Curator | Ends submissions |
 | `GET /rounds/:id/reviewers` | Curator | Lists the reviewers |
@@ -166,9 +166,9 @@ request is accepted, or covers sign-in or the writing of JSON.
   sample, and how many were granted.
 - A line and its sample in the result both have just the `conflict` that the table above gives, by
   today's survey. A series' unmarked lines number either none or at least its minimum.
-- A proposal is shown only to its author, or, once submissions have ended, to a curator or one of the
-  round's reviewers. Only the author and curators get the author's name, or the result. Anyone but a
-  curator sees only the grades that they gave.
+- A proposal is shown only to its author, to a curator once submissions have ended, and to the round's
+  reviewers while it's in review. Only the author and curators get the author's name, or the result.
+  Anyone but a curator sees only the grades that they gave.
 - What a proposal says makes no difference to the reply to `GET …/proposals`, `…/proposals/:id` or
   `…/result`, even a refusal, for a caller that it's sealed from. That's about the saved proposal, and
   not the awards that a closing works out from it. A list has just the proposals that could be shown
@@ -206,4 +206,5 @@ about rock and awards rest on that.
   script checks the cutting lists of full-size rounds against the spec.
 - That no other reply gives away what a proposal asks for, at any stage, or what grade it got. Once a
   round closes, the available width and your own result do show where rock went, but not to whom.
+- That once a round has closed, no route answers a member differently for having reviewed it.
 - That a closing happens once, and is kept, through races, crashes and disk faults.

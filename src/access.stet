@@ -4,7 +4,7 @@ import server/http { SignedIn }
 import server/private_rows { Private }
 import server/saved_state { Tx }
 import ./series { Award, Series }
-import ./state { Proposal, Reviewer, State }
+import ./state { Proposal, Reviewer, Round, State }
 
 // Anyone may sign up, with role 0. A curator admits researchers, and curators themselves come from
 // the server's settings.
@@ -26,8 +26,16 @@ pub fn check_may_propose(tx: Tx) {
   }
 }
 
+// A closed round keeps its reviewers on record, but treats them as any other member.
+fn is_reviewing(round: Round, member: Str) -> Bool {
+  round.stage is :reviewing and round.has_reviewer(member)
+}
+
+// A curator who was a reviewer passes, and is then told that the round has closed.
 pub fn check_may_grade(state: State, tx: Tx, round: Str) {
-  if not error.found(state.rounds.get(round)).has_reviewer(tx.user_id) {
+  row = error.found(state.rounds.get(round))
+  is_seated_curator = tx.role >= curator_role and row.has_reviewer(tx.user_id)
+  if not is_reviewing(row, tx.user_id) and not is_seated_curator {
     fail error.forbidden("only the round's reviewers may grade", code: "not_a_reviewer")
   }
 }
@@ -54,7 +62,7 @@ pub fn read_proposal(state: State, caller: SignedIn<Text>, round: Str, id: Str) 
 
   (stored, row) = (try state.proposals.get((round, id)), try state.rounds.get(round))
   (is_author, is_curator) = (stored.owner == caller.id, caller.role >= curator_role)
-  is_unsealed = row.stage is not :open and (is_curator or row.has_reviewer(caller.id))
+  is_unsealed = (is_curator and row.stage is not :open) or is_reviewing(row, caller.id)
   if not is_author and not is_unsealed { return none }
   Proposal { researcher, title, purpose, series } =
     try stored.read(private_rows.read_as(stored.owner))

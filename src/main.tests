@@ -855,6 +855,7 @@ test "once a round has closed, no route treats Rae differently for having review
     _ = worlds.secretly(owner: library.curator, outsiders: [rae], () => library.appoint("rae"))
     expect library.close().status() == 200
     expect grade(rae, proposal, 5).status() == 403
+    expect rae.delete("{library.round}/reviewers/rae").status() == 403
   })
 }
 
