@@ -229,6 +229,34 @@ test "a long series has the search to give up a sample for its minimum" {
   expect plan(core, [], [long, series], steps: 100_000)[1].cuts().size == 499
 }
 
+// A bare core from the surface down, with 30 mm of its width to give.
+fn core_down_to(bottom_mm: Int) -> Core {
+  Core { ..whole_core(), top_mm: 0, bottom_mm, reserve_mm: 30 }
+}
+
+test "the best grade gets its own depth back when a rival's cut moves away from it" {
+  hers = Series { ..one(1010, 50), spacing_mm: 25, count: 50, length_mm: 5 }
+  his = Series { ..one(1050, 50), spacing_mm: 20, count: 20, length_mm: 20 }
+  awards = plan(core_down_to(3000), [], [hers, his])
+  expect cuts_of(awards).size == 70 and awards[0].outcomes[0] == :granted(1010)
+}
+
+test "a series that's alone among cracks has no sample with a nearer spot between its neighbors" {
+  cracks = List.filled_by(13, at => Gap { top_mm: 3100 + 155 * at, bottom_mm: 3101 + 155 * at })
+  core = Core { ..core_down_to(12_000), missing: cracks }
+  cuts = plan(core, [], [Series { ..one(3000, 50), count: 200 }])[0].cuts()
+  expect cuts.size == 200
+  for index, cut in cuts {
+    wanted = 3000 + 10 * index
+    low = cuts.get(index - 1)?.bottom_mm else core.top_mm
+    high = (cuts.get(index + 1)?.top_mm else core.bottom_mm) - 10
+    for top in low..=high {
+      if cracks.any(crack => top <= crack.top_mm < top + 10) { continue }
+      expect (top - wanted).abs() >= (cut.top_mm - wanted).abs()
+    }
+  }
+}
+
 // The rock that the first rows of the board take, where it lies now.
 fn cuts_on(board: Board, rows: [Series]) -> List<Cut> {
   var cuts = List<Cut>()
