@@ -4,7 +4,7 @@ import server/http { Request, Response }
 import server/private_rows { Private }
 import server/verbs { Verbs }
 import ./access { Curator, Entry }
-import ./planning/fairness { is_fair }
+import ./planning/fairness { is_fair, is_settled }
 import ./planning/planner
 import ./ranking { Score }
 import ./reserve { width_taken }
@@ -95,6 +95,7 @@ type Plan { docket: Docket, awards: List<Award> }
   claim every rank, award in @awards {
     is_fair(@docket.core, @docket.granted, @awards[..rank], award)
   }
+  claim every award in @awards { is_settled(@docket.core, @docket.granted, @awards, award) }
 
 fn make_plan(docket: Docket) -> Plan {
   // The planner gets its usual effort, and not one that a worse grade could change.

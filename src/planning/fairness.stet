@@ -1,4 +1,6 @@
 // The check that a plan gives true reasons, and refuses nobody for the sake of a worse grade.
+part nearness
+
 import /src/reserve { is_missing, width_left }
 import /src/rock { Core, Cut }
 import /src/series { Award, Outcome, Refusal, Series, width_awarded }
@@ -15,14 +17,14 @@ spec fn is_free(core: Core, granted: [Cut], better: [Award], series: Series, top
   }
 }
 
-// Whether a sample at `top` would be in its turn among those that the award has granted.
+// Whether a sample at `top` would be in its turn among the others that the award has granted.
 spec fn keeps_order(award: Award, index: Int, top: Int) -> Bool {
   every at, outcome in award.outcomes {
     if outcome is :granted(other) {
       if at < index {
         other + award.series.length_mm <= top
       } else {
-        top + award.series.length_mm <= other
+        at == index or top + award.series.length_mm <= other
       }
     }
   }
@@ -151,7 +153,7 @@ fn open_window(award: Award, index: Int) -> Window {
     :granted(other) = outcome else continue
     if at < index {
       window.low = max(window.low, other + award.series.length_mm)
-    } else {
+    } else if at > index {
       window.high = min(window.high, other - award.series.length_mm)
     }
   }

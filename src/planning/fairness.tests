@@ -77,3 +77,21 @@ test "a search that ran out on one sample doesn't show that its series falls sho
   plan = [award(1110, 0, [:granted(1110)]), award(1100, 0, outcomes, minimum)]
   expect are_fair(cracked_core(), plan) == is_short
 }
+
+test "a cut is settled unless it has a nearer spot, counting the rock that it would give up" {
+  (top, is_nearest) = each((1490, true), (1489, false), (1501, false), (1502, false))
+  expect are_settled(cracked_core(), [award(1495, 9, [:granted(top)])]) == is_nearest
+  expect are_settled(cracked_core(), [award(1795, 9, [:granted(1790)])])
+}
+
+test "a cut may be kept from its depth by any grade, or by the order of its own series" {
+  (shifted, rival) = (award(1100, 9, [:granted(1105)]), award(1095, 0, [:granted(1095)]))
+  expect are_settled(cracked_core(), [shifted, rival])
+  expect not are_settled(cracked_core(), [shifted, award(1094, 0, [:granted(1094)])])
+
+  // There's width for the second sample at its own depth, but the first is there.
+  blocker = award(1100, 0, [:granted(1100)])
+  series = Series { ..blocker.series, count: 2, tolerance_mm: 20, width_mm: 1 }
+  pair = Award.of(series, [:granted(1110), :granted(1120)]) else panic("it's on the terms")
+  expect are_settled(cracked_core(), [blocker, pair])
+}

@@ -1,12 +1,12 @@
 // Decides which samples are granted, and where they're cut. Nothing here is trusted: `Award.of`,
-// `reserve.may_cut` and `are_fair` check the plan before it's returned.
+// `reserve.may_cut`, `are_fair` and `are_settled` check the plan before it's returned.
 part precedence
 
 import /src/reserve
 import /src/rock { Core, Cut }
 import /src/series { Award, cuts_of, is_harmless, Outcome, Refusal, Series }
 import ./board { Board, Effort, Fit }
-import ./fairness { are_fair, can_be_served, is_fair }
+import ./fairness { are_fair, are_settled, can_be_served, is_fair, is_settled }
 import ./free_rock { fits_in, free_spots }
 import ./room { Room }
 import ./untouched { Untouched }
@@ -28,6 +28,7 @@ pub fn plan(
   claim reserve.may_cut(core, granted, cuts_of(result))
   claim is_harmless(core, granted, result)
   claim every rank, award in result { is_fair(core, granted, result[..rank], award) }
+  claim every award in result { is_settled(core, granted, result, award) }
 
   // A series' refusals are decided from it and the better ones alone.
   claim every rank, award in result {
@@ -49,6 +50,7 @@ pub fn plan(
   if awards.size != ranked.size { panic("the plan leaves out a series") }
   if not reserve.may_cut(core, granted, cuts_of(awards)) { panic("the plan harms the core") }
   if not are_fair(untouched, awards) { panic("the plan refuses a sample for a false reason") }
+  if not are_settled(untouched, awards) { panic("the plan shifts a sample needlessly") }
   prove if ranked.size > 0 and can_be_served(core, granted, [], ranked[0]) {
     awards[0].outcomes.count(outcome => outcome is :granted(_)) > 0
   } by {

@@ -66,6 +66,11 @@ pub fn Room.claim_for(edit self, series: Series, top: Int) {
 }
 
 pub fn Room.release(edit self, series: Series, top: Int) {
+  claim every depth: Int {
+    freed = if top <= depth < top + series.length_mm { series.width_mm } else { 0 }
+    @width_at(depth) == (old self).width_at(depth) + freed
+  }
+
   for edit width in @free[top - @top..top - @top + series.length_mm] { width += series.width_mm }
 }
 
