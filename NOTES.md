@@ -6,8 +6,7 @@ The spec is a brief, so these are decisions for the owner to confirm.
 - **Is a limited search acceptable?** It runs out in ordinary rounds: now and then with 4 series over
   the same rock, and usually with 10 (README.md has the figures). A sample, or a whole series, may then
   be refused though sliding other cuts would have fit it, and its researcher is told `search_limit`. A
-  worse grade never causes that, but may get the rock. A cut may also end up further from its depth
-  than it had to be. More search would settle some of these, and slow down closing. Or the curator
+  worse grade never causes that, but may get the rock. More search would settle some of these, and slow down closing. Or the curator
   could be shown the plan before it's final.
 - **Should a series get its shallowest samples, or the most?** The shallowest. Making room for one
   may push a rival onto two later ones, so a series can get fewer samples than it would have with a
@@ -40,6 +39,8 @@ The spec is a brief, so these are decisions for the owner to confirm.
 9. The reason that I'm given for a refusal is true.
 10. A series' unmarked cuts on the cutting list number either none or at least its minimum, and its
     researcher sees the same marks as the curator.
+11. A closing never leaves my sample further from its depth than a spot that's free for it, with every
+    other cut where it is and my series in order. That holds even if a search runs out.
 
 ## Other rules
 - A series has to lie within the core as it's written, fit beside the reserve, and have a spacing of

@@ -84,6 +84,8 @@ length and tolerance can each be 2 m. Full rounds closed in 2 to 11 seconds when
    minimum. If the minimum is out of reach, the series gets nothing.
 3. Then, best grade first, each cut goes as near its requested depth as it can without costing
    anyone a sample. Of two depths that are as near, it takes the shallower.
+4. Last, any cut that has a free spot nearer its depth moves there, until none has. This takes no
+   search, so it always finishes.
 
 Samples of one series keep their order and never overlap. Those of different series may lie side by
 side. A refused sample has one of these reasons:
@@ -178,10 +180,12 @@ request is accepted, or covers sign-in or the writing of JSON.
 
 **Checked on every closing**
 
-The planner's search isn't proved. Its plan has to become valid awards and pass the first two checks
+The planner's search isn't proved. Its plan has to become valid awards and pass the first three checks
 here, which are proved. Otherwise nothing is saved, and the round stays in review. The promises above
 about rock and awards rest on that.
 - No cut touches missing rock, runs off the core or takes the width below the reserve.
+- No cut could lie nearer its requested depth while every other cut stays where it is and its series
+  keeps its order. Rounds that closed before this check was added keep the depths that they were given.
 - Every refusal but `search_limit` stands up, judged as if no proposal had a worse grade:
   - A sample is refused for `missing_rock` or `archive_reserve` only when that's so, and then for no
     other reason.
@@ -195,8 +199,8 @@ about rock and awards rest on that.
   It also checks each other change against the rules on rounds, proposals and grades.
 
 **Only tested**
-- That sliding cuts couldn't have made room for a refused sample, and that each cut is as near its
-  depth as the three steps say. Samples, depths and reasons are compared with a search of every
+- That sliding cuts couldn't have made room for a refused sample, or brought a cut nearer its depth
+  as step 3 says. Samples, depths and reasons are compared with a search of every
   arrangement, on 8,000 small rounds. On 4,000 more, the planner's search is stopped early, and no
   arrangement may disprove a `no_room` or a `below_minimum`.
 - How often the search runs out. A test fails if any figure in the table above gets worse, or if

@@ -257,6 +257,37 @@ test "a series that's alone among cracks has no sample with a nearer spot betwee
   }
 }
 
+// `plan` checks that no cut has a nearer spot, and panics if one does.
+test "wherever the search stops, long series that push each other along come to rest" {
+  set_time_limit(120s)
+  steps = each(0, 100_000, 1_000_000)
+  var rng = random.new(7), moved = 0
+  for _ in 0..2_000 {
+    missing = List.filled_by(rng.below(12), _ => {
+      top_mm = 1000 + rng.below(600)
+      Gap { top_mm, bottom_mm: top_mm + 1 + rng.below(3) }
+    })
+
+    ranked = List.filled_by(1 + rng.below(5), _ => {
+      length_mm = 1 + rng.below(12)
+      Series {
+        ..one(1000 + rng.below(200), rng.below(80), 5 * (1 + rng.below(4))),
+        spacing_mm: length_mm + rng.below(3) * rng.below(8),
+        count: 1 + rng.below(60),
+        length_mm,
+      }
+    })
+
+    for award in plan(Core { ..whole_core(), reserve_mm: 30, missing }, [], ranked, steps) {
+      for index, outcome in award.outcomes {
+        if outcome is :granted(top) and top != award.series.requested_top(index) { moved += 1 }
+      }
+    }
+  }
+
+  expect moved > 1_000
+}
+
 // The rock that the first rows of the board take, where it lies now.
 fn cuts_on(board: Board, rows: [Series]) -> List<Cut> {
   var cuts = List<Cut>()

@@ -18,12 +18,45 @@ pub fn Board.settle(edit self, steps_per_row: Int) {
   }
 
   // Where a search ran out, whatever was in a piece's way may have moved since.
+  var places = List<Place>()
   for row in 0..@rows.size {
     for at in 0..@rows[row].pieces.size {
       @rows[row].pieces[at].window = tolerated(@rows[row].series, @rows[row].pieces[at].index)
-      @slide_home(Place { row, at })
+      places.push(Place { row, at })
     }
   }
+
+  @slide_until_still(places)
+}
+
+// Slides these pieces home, and then those that could use the rock that they left, and so on. A
+// piece only moves nearer its depth, or to the shallower of two that are as near, so this ends.
+fn Board.slide_until_still(edit self, take places: List<Place>) {
+  var waiting = places
+  while not waiting.is_empty() {
+    var next = Set<Place>()
+    for place in waiting {
+      top = @piece(place).top
+      @slide_home(place)
+      if @piece(place).top == top { continue }
+      left = Zone { top, bottom: top + @rows[place.row].series.length_mm }
+      next.extend(@able_to_use(left))
+    }
+
+    waiting = next.keys().sorted_by(place => (place.row, place.at))
+  }
+}
+
+// The pieces that touch a zone, and the next on either side. The rest can't get past those.
+fn Board.able_to_use(self, zone: Zone) -> List<Place> {
+  var runs = List<Run>()
+  for row, Row { series, pieces } in @rows {
+    above = pieces.partition_point(piece => piece.top + series.length_mm <= zone.top)
+    below = pieces.partition_point(piece => piece.top < zone.bottom)
+    runs.push(Run { row, next: max(above - 1, 0), end: min(below + 1, pieces.size) })
+  }
+
+  places_in(runs)
 }
 
 fn Board.press_home(edit self, place: Place, edit effort: Effort) {
