@@ -104,6 +104,30 @@ def check(core, proposals, cuts):
         assert count >= proposals[proposal]["minimum"]
 
 
+def check_marks(core, proposals, cuts, results):
+    """Checks the conflicts on a cutting list and in the results, under a later survey."""
+    layers = zip(totals(cuts), totals(core["earlier_samples"]))
+    spare = core["width_mm"] - core["reserve_mm"]
+    overcut = bytes(taken + earlier > spare for taken, earlier in layers)
+    missing = bytes(count > 0 for count in totals(core["missing"]))
+
+    def own_conflict(cut):
+        rock = slice(cut["top_mm"] - TOP, cut["bottom_mm"] - TOP)
+        if 1 in missing[rock]:
+            return "missing_rock"
+        return "archive_reserve" if 1 in overcut[rock] else None
+
+    sound = collections.Counter(cut["proposal"] for cut in cuts if not own_conflict(cut))
+    for cut in cuts:
+        is_short = sound[cut["proposal"]] < proposals[cut["proposal"]]["minimum"]
+        expected = own_conflict(cut) or ("below_minimum" if is_short else None)
+        sample = results[cut["proposal"]]["samples"][cut["sample"] - 1]
+        assert cut.get("conflict") == sample.get("conflict") == expected
+
+    kinds = collections.Counter(cut.get("conflict") for cut in cuts)
+    assert len(kinds) == 4, f"a kind of mark wasn't tried: {kinds}"
+
+
 def run_round(curator, researchers, draw, width):
     """Returns the path of the cutting list, and the list."""
     rng = random.Random(1)
@@ -128,8 +152,16 @@ def run_round(curator, researchers, draw, width):
     print(f"{draw.__name__}: {len(cuts)} cuts, closed in {seconds:.1f} s")
     check(core, proposals, cuts)
 
-    results = [call(curator, "GET", f"{path}/proposals/{each}/result") for each in proposals]
-    assert sum(result["granted"] for result in results) == len(cuts)
+    # So little is left that even some of the longest series fall short.
+    later = survey(rng, width)
+    later["missing"][0] = {"top_mm": TOP, "bottom_mm": TOP + 800_000}
+    later["missing"][1] = {"top_mm": BOTTOM - 800_000, "bottom_mm": BOTTOM}
+    later["earlier_samples"][0] = {"top_mm": TOP, "bottom_mm": TOP + 950_000, "width_mm": width}
+    call(curator, "PUT", f"/cores/{core_id}", {"name": "Again", "revision": 1, "survey": later})
+    cuts = call(curator, "GET", f"{path}/cutting-list")["cuts"]
+    results = {each: call(curator, "GET", f"{path}/proposals/{each}/result") for each in proposals}
+    check_marks(later, proposals, cuts, results)
+    assert sum(result["granted"] for result in results.values()) == len(cuts)
     assert call(curator, "GET", f"/cores/{core_id}/available")["stretches"]
     return f"{path}/cutting-list", cuts
 
