@@ -1,28 +1,7 @@
 # Notes
 
 ## Open questions
-The spec is a brief, so these are decisions for the owner to confirm.
-
-- **Is a limited search acceptable?** It runs out in ordinary rounds: now and then with 4 series over
-  the same rock, and usually with 10 (README.md has the figures). A sample, or a whole series, may then
-  be refused though sliding other cuts would have fit it, and its researcher is told `search_limit`. A
-  worse grade never causes that, but may get the rock. More search would settle some of these, and slow down closing. Or the curator
-  could be shown the plan before it's final.
-- **Should a series get its shallowest samples, or the most?** The shallowest. Making room for one
-  may push a rival onto two later ones, so a series can get fewer samples than it would have with a
-  higher minimum.
-- **How is an account vouched for, or taken back?** A curator admits a name, which goes to whoever
-  signs up first and may look like another's. Nobody can change a password, or remove a curator.
-- **May two cuts share a depth?** Yes, side by side, if their widths together leave the reserve.
-  Width is one number at each depth, and a sample's size has to include what the saw wastes.
-- **May a better-graded cut be moved for a worse-graded one?** Yes, within its tolerance, to let
-  more samples be granted. It's never dropped for one.
-- **Who wins a tie in grade?** The proposal that was submitted first.
-- **Can reviewers reject a proposal outright?** No. The lowest grade is served last, and still gets
-  rock if there's room.
-- **Who counts as a researcher?** Anyone may sign up, but only those whom a curator has admitted
-  may ask for rock.
-- **When does a round close?** When a curator says so. There are no timed deadlines.
+None.
 
 ## Rules that must always hold
 1. No cut overlaps missing rock, or runs off the end of the core.
@@ -39,12 +18,17 @@ The spec is a brief, so these are decisions for the owner to confirm.
 9. The reason that I'm given for a refusal is true.
 10. A series' unmarked cuts on the cutting list number either none or at least its minimum, and its
     researcher sees the same marks as the curator.
-11. A closing never leaves my sample further from its depth than a spot that's free for it, with every
-    other cut where it is and my series in order. That holds even if a search runs out.
+11. A closing never leaves my sample further from its depth than a spot that's free for it, with
+    every other cut where it is and my series in order. That holds even if a search runs out.
 
 ## Other rules
 - A series has to lie within the core as it's written, fit beside the reserve, and have a spacing of
   at least its length. Otherwise it's refused when it's submitted.
+- Width is one number at each depth, and a sample's size has to include what the saw wastes.
+- A series gets its shallowest samples, and not the most. Making room for one may push a rival onto
+  two later ones, so a series can get fewer samples than it would have with a higher minimum.
+- Reviewers can't reject a proposal. The lowest grade is served last, and gets rock if there's room.
+- A round has no deadlines. It moves on only when a curator says so.
 - A proposal can't be edited. Withdrawing it and submitting again loses its place in a tie.
 - Curators can't propose, but may appoint themselves as reviewers. Any member who has no proposal in
   the round may be appointed.
@@ -57,4 +41,4 @@ The spec is a brief, so these are decisions for the owner to confirm.
 - Granted cuts count as taken from the moment of closing, so they mustn't also be entered as
   `earlier_samples`. Nothing gives them back if they're never sawn.
 - Every member can see the width that closed rounds have left, but not who took it.
-- Accounts, cores and rounds are never deleted.
+- Cores and rounds are never deleted.

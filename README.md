@@ -13,6 +13,17 @@ list, and each researcher learns which samples moved or were refused.
 It listens on `HOST` and `PORT` (127.0.0.1:8080), and saves to the folder `DATA` (data). To add
 another curator, start it with another name.
 
+## Accounts
+
+Anyone may sign up, but only those whom a curator has admitted may ask for rock. Accounts have these
+limits:
+- Nobody vouches for a name. It goes to whoever signs up first, and may look just like another's, so
+  ask a person which name is theirs before you admit or appoint it.
+- Nobody can change or reset a password, not even by starting the server with a new `CURATOR_PASSWORD`.
+- A curator can't be removed, and no account can be renamed or deleted.
+- A name has up to 64 bytes, and its case doesn't count. A password needs 8 characters, and can't be a
+  well-known one. A login lasts 30 days.
+
 ## A round from start to finish
 
 ```sh
