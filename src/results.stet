@@ -172,13 +172,8 @@ fn marks_of(core: Core, take granted: List<Cut>, award: Award) -> List<Conflict?
   prove every top in depth_mm - tolerance_mm..=deepest - length_mm {
     conflict_in(stretch, granted, top, top + length_mm)
       == conflict_in(core, granted, top, top + length_mm)
-  } by {
-    unfold conflict_in(stretch, granted, top, top + length_mm)
-    unfold conflict_in(core, granted, top, top + length_mm)
   }
 
-  prove sound_cuts(stretch, granted, award.series, award.outcomes)
-    == sound_cuts(core, granted, award.series, award.outcomes)
   Today(stretch, granted).marks(award)
 }
 

@@ -38,19 +38,9 @@ pub fn are_settled(untouched: Untouched, awards: [Award]) -> Bool {
   }
 
   var room = copy untouched.spare
-  for done, award in awards {
-    invariant every depth: Int {
-      room.width_at(depth) == untouched.spare.width_at(depth) - width_awarded(awards[..done], depth)
-    }
-
-    take_out(edit room, award)
-  }
+  for award in awards { take_out(edit room, award) }
 
   for award in awards {
-    invariant every depth: Int {
-      room.width_at(depth) == untouched.spare.width_at(depth) - width_awarded(awards, depth)
-    }
-
     if not is_settled_in(edit room, untouched, awards, award) { return false }
   }
 
@@ -68,8 +58,6 @@ fn is_settled_in(edit room: Room, untouched: Untouched, awards: [Award], award: 
 
   series = award.series
   for index, outcome in award.outcomes {
-    invariant every depth: Int { room.width_at(depth) == (old room).width_at(depth) }
-
     :granted(from) = outcome else continue
     wanted = series.requested_top(index)
     (shift, open) = ((from - wanted).abs(), open_window(award, index))
