@@ -1,25 +1,34 @@
 # Notes
 
 ## Open questions
-None.
+- SPEC.md says that a series that can't reach its minimum takes no rock at all, but a later survey can
+  now leave one short after some of its cuts are sawn. Those stay taken, as the ticket's case 5 has it,
+  and rule 4 is read as being about closing. Should a series be sawn only in batches that reach its minimum?
 
 ## Rules that must always hold
 1. No cut overlaps missing rock, or runs off the end of the core.
 2. No cut takes the remaining width below the archive reserve, counting all earlier sampling.
 3. Every sample that I'm granted has the size I asked for, and lies within my tolerance, in whole
-   millimeters. My samples keep their order, and don't overlap.
-4. If my series can't reach its minimum, it takes no rock at all.
-5. I never lose a sample to a proposal with a worse grade. If my search runs out, I still get as
-   many as fit with no other cut moved, if that's my minimum or more.
+   millimeters. My pending and sawn cuts keep their order, and don't overlap.
+4. If my series can't reach its minimum at closing, it takes no rock at all. Later, it has a pending
+   cut only while its pending and sawn cuts reach its minimum.
+5. At closing, I never lose a sample to a proposal with a worse grade. If my search runs out, I still
+   get as many as fit with no other cut moved, if that's my minimum or more.
 6. My proposal is sealed: nobody else reads it while submissions are open, and no rival ever does.
    Once its round has closed, only I and the curators can read it.
-7. A round closes once, and what it granted is never changed or forgotten.
-8. The cutting list has just the granted cuts, each with the right researcher and sample.
-9. The reason that I'm given for a refusal is true.
-10. A series' unmarked cuts on the cutting list number either none or at least its minimum, and its
+7. A round closes once, and what closing gave is never forgotten. After that, only a curator changes a
+   cut, by sawing, cancelling or relocating it while it's pending. Refused samples stay refused.
+8. The cutting list has just the pending and sawn cuts, each with the right researcher and sample.
+9. The reason that I'm given for a refusal was true at closing.
+10. A series has unmarked pending cuts only if they and its sawn cuts reach its minimum, and its
     researcher sees the same marks as the curator.
 11. A closing never leaves my sample further from its depth than a spot that's free for it, with
     every other cut where it is and my series in order. That holds even if a search runs out.
+12. A sawn cut never moves, is never cancelled, and its rock is never given out again.
+13. The rock that rounds have taken is exactly their pending and sawn cuts, where the cutting lists
+    show them.
+14. A cut that has a conflict is never recorded as sawn, and a sawn cut never has one.
+15. Relocating moves only pending cuts that meet missing rock or the reserve, and only to free spots.
 
 ## Other rules
 - A series has to lie within the core as it's written, fit beside the reserve, and have a spacing of
@@ -36,9 +45,13 @@ None.
 - Once a round has closed, its reviewers get the same replies as any other member, so a late grade
   gets 403 `not_a_reviewer`. A curator who reviewed it gets 409 `round_closed`.
 - A dismissed reviewer's grades are deleted. A dismissed researcher's proposals still stand.
-- Closing uses the survey as it is then. If the survey, the proposals or their order change while
-  it's being planned, it gets 409 `round_changed`, and can be sent again.
+- Closing uses the survey as it is then. If the survey, the proposals, their order or the rock that
+  earlier rounds have taken change while it's being planned, it gets 409 `round_changed`, and can be
+  sent again.
 - Granted cuts count as taken from the moment of closing, so they mustn't also be entered as
-  `earlier_samples`. Nothing gives them back if they're never sawn.
+  `earlier_samples`. That goes for sawn ones too. Only cancelling gives a cut's rock back.
+- A request to saw or cancel is told that its round is unknown or not closed before it's told that its
+  body is wrong. A sample number that the series doesn't have gets 404, like a refused sample.
+- A cut that's cancelled after it was relocated keeps its last depth and its `original_top_mm`.
 - Every member can see the width that closed rounds have left, but not who took it.
 - Cores and rounds are never deleted.
