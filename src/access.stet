@@ -3,7 +3,8 @@ import error
 import server/http { SignedIn }
 import server/private_rows { Private }
 import server/saved_state { Tx }
-import ./series { Award, Series }
+import ./progress { Progress }
+import ./series { Series }
 import ./state { Proposal, Reviewer, Round, State }
 
 // Anyone may sign up, with role 0. A curator admits researchers, and curators themselves come from
@@ -75,7 +76,7 @@ pub fn read_proposal(state: State, caller: SignedIn<Text>, round: Str, id: Str) 
 }
 
 // Returns none unless there's an award, and the caller is its researcher or a curator.
-pub fn read_award(state: State, caller: SignedIn<Text>, round: Str, id: Str) -> Award? {
+pub fn read_award(state: State, caller: SignedIn<Text>, round: Str, id: Str) -> Progress? {
   claim if result is not none {
     state.awards.row((round, id))?.owner == caller.id or caller.role >= curator_role
   }
@@ -129,21 +130,25 @@ pub spec fn saved_proposal(state: State, round: Str, id: Str) -> Proposal? {
 }
 
 // The award that's saved for a proposal, if it's held by that proposal's author.
-pub spec fn saved_award(state: State, round: Str, id: Str) -> Award? {
+pub spec fn saved_award(state: State, round: Str, id: Str) -> Progress? {
   author = (try state.proposals.row((round, id))).owner
   (try state.awards.row((round, id))).read(private_rows.read_as(author))
 }
 
-// All of a closed round's proposals, each with its award.
-pub fn awards(state: State, curator: Curator, round: Str) -> List<(Entry, Award)> {
-  proved require state.is_at(round, :closed)
-  claim are_all_entries(result.map(pair => pair.0), state, round)
-  claim every (entry, award) in result { saved_award(state, round, entry.id) == award }
+// Whether these are the saved awards of the entries, in the same order.
+pub spec fn are_awards_of(awards: [Progress], entries: [Entry], state: State, round: Str) -> Bool {
+  awards.size == entries.size
+    and every at, entry in entries { saved_award(state, round, entry.id) == awards[at] }
+}
 
-  entries(state, curator, round).map(entry => {
+// The award of each of a closed round's proposals.
+pub fn awards(state: State, _: Curator, round: Str, proposals: [Entry]) -> List<Progress> {
+  proved require state.is_at(round, :closed) and are_all_entries(proposals, state, round)
+  claim are_awards_of(result, proposals, state, round)
+
+  proposals.map(entry => {
     stored = state.awards.get((round, entry.id)) else panic("a closing answers every proposal")
-    award = stored.read(private_rows.read_as(entry.owner)) else panic("it's awarded to its author")
-    (entry, award)
+    stored.read(private_rows.read_as(entry.owner)) else panic("it's awarded to its author")
   })
 }
 

@@ -6,6 +6,7 @@ import server/verbs { Verbs }
 import ./access { Curator, Entry }
 import ./planning/fairness { is_fair, is_settled }
 import ./planning/planner
+import ./progress { Progress }
 import ./ranking { Score }
 import ./reserve { width_taken }
 import ./rock { Core, Cut }
@@ -130,10 +131,12 @@ fn close(curator: Curator, request: Request, id: Str) -> Response {
 fn save(edit state: State, id: Str, plan: Plan) -> Round {
   proved require plan.docket.is_current(state, id)
   claim if succeeds {
-    // Each researcher gets their own award.
+    // Each researcher gets their own award, with every cut pending.
     every at, entry in plan.docket.entries {
       state.awards.row((id, entry.id)) is some(stored)
-        and stored.read(private_rows.read_as(entry.owner)) == plan.awards[at]
+        and stored.read(private_rows.read_as(entry.owner)) is some(progress)
+        and progress.award == plan.awards[at]
+        and progress.is_as_awarded()
     }
   }
 
@@ -152,7 +155,9 @@ fn save(edit state: State, id: Str, plan: Plan) -> Round {
   for done, entry in entries {
     invariant every at in 0..done {
       state.awards.row((id, entries[at].id)) is some(stored)
-        and stored.read(private_rows.read_as(entries[at].owner)) == plan.awards[at]
+        and stored.read(private_rows.read_as(entries[at].owner)) is some(progress)
+        and progress.award == plan.awards[at]
+        and progress.is_as_awarded()
     }
 
     invariant every key: (Text, Text) {
@@ -160,7 +165,7 @@ fn save(edit state: State, id: Str, plan: Plan) -> Round {
         or identical(state.awards.row(key), (old state).awards.row(key))
     }
 
-    state.awards.insert((id, entry.id), Private(entry.owner, plan.awards[done]))
+    state.awards.insert((id, entry.id), Private(entry.owner, Progress(plan.awards[done])))
   }
 
   round = Round { ..state.round_at(id, :reviewing), stage: :closed }

@@ -309,9 +309,11 @@ test "closing serves the better grade first, and says what moved or was refused"
     expect library.close().text_at("stage") == "closed"
 
     expect first_sample(ann, flexible)
-      == `{"sample":1,"requested_top_mm":1100,"status":"moved","top_mm":1108,"shift_mm":8}`
+      == `{"sample":1,"requested_top_mm":1100,"status":"moved","top_mm":1108,"shift_mm":8,`
+        + `"state":"pending"}`
     expect first_sample(bo, rigid)
-      == `{"sample":1,"requested_top_mm":1098,"status":"as_requested","top_mm":1098,"shift_mm":0}`
+      == `{"sample":1,"requested_top_mm":1098,"status":"as_requested","top_mm":1098,"shift_mm":0,`
+        + `"state":"pending"}`
     expect first_sample(ann, loser)
       == `{"sample":1,"requested_top_mm":1100,"status":"refused","reason":"no_room"}`
     result = bo.get("{short}/result")
@@ -442,6 +444,7 @@ test "the curator gets the cuts in order of depth, and everyone sees what's left
     expect summary(list, "cuts", ["top_mm", "bottom_mm", "width_mm", "researcher", "sample"])
       == ["1400 1410 20 ann 1", "1490 1500 8 bo 1", "1600 1610 20 ann 3"]
     expect narrow.ends_with(list.text_at("cuts.1.proposal")) and not list.contains("conflict")
+    expect summary(list, "cuts", ["state"]) == ["pending", "pending", "pending"]
 
     available = bo.get("/cores/{library.core}/available")
     expect summary(available, "stretches", ["bottom_mm", "width_mm"]).join(", ")

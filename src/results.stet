@@ -5,9 +5,10 @@ import server/http { Request, SignedIn }
 import server/private_rows
 import server/verbs { Verbs }
 import ./access { Curator, Entry }
+import ./progress { CutState, is_pending, Placed, Progress, takes_rock }
 import ./reserve { is_missing, width_taken }
 import ./rock { Core, Cut }
-import ./series { Award, Outcome, Refusal, Series }
+import ./series { Refusal, Series }
 import ./state { database, State }
 
 pub fn add_routes(edit router: http.Router<Text>) {
@@ -24,32 +25,48 @@ pub data SampleView {
   status: Status,
   top_mm: Int? = none,
   shift_mm: Int? = none,
+  original_top_mm: Int? = none,
+  state: CutState? = none,
   reason: Refusal? = none,
   conflict: Conflict? = none,
 }
 
-fn sample_view(award: Award, index: Int, conflict: Conflict?) -> SampleView {
-  require 0 <= index < award.outcomes.size
-  spec wanted = award.series.depth_mm + index * award.series.spacing_mm
+fn sample_view(progress: Progress, index: Int, conflict: Conflict?) -> SampleView {
+  require 0 <= index < progress.placed.size
+  spec wanted = progress.award.series.depth_mm + index * progress.award.series.spacing_mm
   claim result.sample == index + 1 and result.requested_top_mm == wanted
-  claim result.conflict == conflict
-  claim match award.outcomes[index] {
-    :refused(reason) =>
-      result.status is :refused and result.reason == reason and result.top_mm is none
-    :granted(top) => result.top_mm == top
-      and result.shift_mm is some(shift)
-      and wanted + shift == top
-      and result.status == if top == wanted { :as_requested } else { :moved }
+  claim result.conflict == conflict and result.original_top_mm == progress.original_top(index)
+  claim if progress.award.outcomes[index] is :refused(reason) {
+    result.status is :refused
+      and result.reason == reason
+      and result.top_mm is none
+      and result.state is none
   }
 
-  (sample, requested_top_mm) = (index + 1, award.series.requested_top(index))
-  match award.outcomes[index] {
-    :refused(reason) => SampleView { sample, requested_top_mm, status: :refused, reason, conflict }
-    :granted(top_mm) => {
-      shift_mm = top_mm - requested_top_mm
-      status: Status = if shift_mm == 0 { :as_requested } else { :moved }
-      SampleView { sample, requested_top_mm, status, top_mm, shift_mm, conflict }
-    }
+  claim if progress.placed[index] is some(cut) {
+    result.top_mm == cut.top_mm
+      and result.state == cut.state
+      and result.shift_mm is some(shift)
+      and wanted + shift == cut.top_mm
+      and result.status == if cut.top_mm == wanted { :as_requested } else { :moved }
+  }
+
+  (sample, requested_top_mm) = (index + 1, progress.award.series.requested_top(index))
+  if progress.award.outcomes[index] is :refused(reason) {
+    return SampleView { sample, requested_top_mm, status: :refused, reason, conflict }
+  }
+
+  Placed { top_mm, state } = progress.placed[index] else panic("a granted sample has a place")
+  shift_mm = top_mm - requested_top_mm
+  SampleView {
+    sample,
+    requested_top_mm,
+    status: if shift_mm == 0 { :as_requested } else { :moved },
+    top_mm,
+    shift_mm,
+    original_top_mm: progress.original_top(index),
+    state,
+    conflict,
   }
 }
 
@@ -60,29 +77,30 @@ pub fn result_of(state: State, caller: SignedIn<Text>, round: Str, id: Str) -> R
   claim if succeeds {
     state.awards.row((round, id)) is some(stored)
       and (stored.owner == caller.id or caller.role >= access.curator_role)
-      and stored.read(private_rows.read_as(stored.owner)) is some(award)
-      and result.granted == award.outcomes.count(outcome => outcome is :granted(_))
-      and result.samples.size == award.outcomes.size
+      and stored.read(private_rows.read_as(stored.owner)) is some(progress)
+      and result.granted == progress.placed.count(placed => takes_rock(placed))
+      and result.samples.size == progress.placed.size
       and state.rounds.row(round) is some(row)
       and every index, sample in result.samples {
-        mark = mark_in(state.core_of(row), state.granted_on(row.core), award, index)
-        sample == sample_view(award, index, mark)
+        mark = mark_in(state.core_of(row), state.granted_on(row.core), progress, index)
+        sample == sample_view(progress, index, mark)
       }
   }
 
   proposal = error.found(access.read_proposal(state, caller, round, id))
   closed = state.round_at(round, :closed)
-  award = error.found(access.read_award(state, caller, round, id))
-  marks = marks_of(state.core_of(closed), state.granted_on(closed.core), award)
-  samples = List.filled_by(marks.size, index => sample_view(award, index, marks[index]))
-  ResultView { title: proposal.title, granted: award.cuts().size, samples }
+  progress = error.found(access.read_award(state, caller, round, id))
+  marks = marks_of(state.core_of(closed), state.granted_on(closed.core), progress)
+  samples = List.filled_by(marks.size, index => sample_view(progress, index, marks[index]))
+  granted = progress.placed.count(placed => takes_rock(placed))
+  ResultView { title: proposal.title, granted, samples }
 }
 
 fn show_result(caller: SignedIn<Text>, request: Request, round: Str, id: Str) -> ResultView {
   database.read(request, state => result_of(state, caller, round, id))
 }
 
-// Why a granted cut shouldn't be made, now that the core has been surveyed again.
+// Why a pending cut shouldn't be made, now that the core has been surveyed again.
 pub type Conflict = missing_rock | archive_reserve | below_minimum
 
 data Line {
@@ -92,6 +110,8 @@ data Line {
   researcher: Text,
   proposal: Text,
   sample: Int,
+  original_top_mm: Int?,
+  state: CutState,
   conflict: Conflict?,
 }
 
@@ -120,52 +140,68 @@ spec fn conflict_in(core: Core, granted: [Cut], top: Int, bottom: Int) -> Confli
   none
 }
 
-fn Today.conflict(self, cut: Cut) -> Conflict? {
-  claim result == conflict_in(@core, @granted, cut.top_mm, cut.bottom_mm)
+fn Today.conflict(self, top: Int, bottom: Int) -> Conflict? {
+  proved require top < bottom
+  claim result == conflict_in(@core, @granted, top, bottom)
 
-  (start, end) = (cut.top_mm - @core.top_mm, cut.bottom_mm - @core.top_mm)
+  (start, end) = (top - @core.top_mm, bottom - @core.top_mm)
   if start < 0 or end > @missing.size or @missing[start..end].has(true) { return :missing_rock }
   if @spare[start..end].any(width => width < 0) { :archive_reserve } else { none }
 }
 
-// How many of these samples were granted, and have no conflict of their own.
-spec fn sound_cuts(core: Core, granted: [Cut], series: Series, outcomes: [Outcome]) -> Int {
-  outcomes.count(outcome => {
-    outcome is :granted(top) and conflict_in(core, granted, top, top + series.length_mm) is none
+// How many of these samples are sawn, or are pending with no conflict of their own.
+spec fn sound_cuts(core: Core, granted: [Cut], series: Series, samples: [Placed?]) -> Int {
+  samples.count(placed => {
+    placed is some(cut) and match cut.state {
+      :pending => conflict_in(core, granted, cut.top_mm, cut.top_mm + series.length_mm) is none
+      :sawn => true
+      :cancelled => false
+    }
   })
 }
 
 // The conflict that's shown for one of an award's samples, on the cutting list and in the result.
-spec fn mark_in(core: Core, granted: [Cut], award: Award, index: Int) -> Conflict? {
-  some(:granted(top)) = award.outcomes.get(index) else return none
-  if conflict_in(core, granted, top, top + award.series.length_mm) is some(own) { return own }
-  sound = sound_cuts(core, granted, award.series, award.outcomes)
-  if sound < award.series.minimum { :below_minimum } else { none }
+spec fn mark_in(core: Core, granted: [Cut], progress: Progress, index: Int) -> Conflict? {
+  some(some(Placed { top_mm, state: :pending })) = progress.placed.get(index) else return none
+  series = progress.award.series
+  if conflict_in(core, granted, top_mm, top_mm + series.length_mm) is some(own) { return own }
+  sound = sound_cuts(core, granted, series, progress.placed)
+  if sound < series.minimum { :below_minimum } else { none }
 }
 
-fn Today.marks(self, award: Award) -> List<Conflict?> {
-  claim result.size == award.outcomes.size
-  claim every index, mark in result { mark == mark_in(@core, @granted, award, index) }
+fn Today.marks(self, progress: Progress) -> List<Conflict?> {
+  claim result.size == progress.placed.size
+  claim every index, mark in result { mark == mark_in(@core, @granted, progress, index) }
 
-  is_short = award.cuts().count(cut => @conflict(cut) is none) < award.series.minimum
-  List.filled_by<Conflict?>(award.outcomes.size, index => {
-    if @conflict(try award.cut(index)) is some(own) { return own }
-    if is_short { :below_minimum } else { none }
+  series = progress.award.series
+  sound = progress.placed.count(placed => {
+    takes_rock(placed) and @own_conflict(series, placed) is none
+  })
+
+  progress.placed.map<Conflict?>(placed => {
+    if @own_conflict(series, placed) is some(own) { return own }
+    if is_pending(placed) and sound < series.minimum { :below_minimum } else { none }
   })
 }
 
-// For one award, it's much quicker to look at just the stretch of core that its series can reach.
-fn marks_of(core: Core, take granted: List<Cut>, award: Award) -> List<Conflict?> {
-  claim result.size == award.outcomes.size
-  claim every index, mark in result { mark == mark_in(core, old granted, award, index) }
+// Only a pending cut can have one.
+fn Today.own_conflict(self, series: Series, placed: Placed?) -> Conflict? {
+  some(Placed { top_mm, state: :pending }) = placed else return none
+  @conflict(top_mm, top_mm + series.length_mm)
+}
 
-  Series { depth_mm, count, length_mm, tolerance_mm, .. } = award.series
-  deepest = award.series.requested_top(count - 1) + tolerance_mm + length_mm
+// For one award, it's much quicker to look at just the stretch of core that its series can reach.
+fn marks_of(core: Core, take granted: List<Cut>, progress: Progress) -> List<Conflict?> {
+  claim result.size == progress.placed.size
+  claim every index, mark in result { mark == mark_in(core, old granted, progress, index) }
+
+  Series { depth_mm, count, length_mm, tolerance_mm, .. } = progress.award.series
+  deepest = progress.award.series.requested_top(count - 1) + tolerance_mm + length_mm
   top_mm = (depth_mm - tolerance_mm).clamp(core.top_mm, core.bottom_mm - 1)
   stretch = Core { ..core, top_mm, bottom_mm: deepest.clamp(top_mm + 1, core.bottom_mm) }
-  prove every outcome in award.outcomes {
-    if outcome is :granted(top) {
-      depth_mm - tolerance_mm <= top and top + length_mm <= deepest
+  prove every placed in progress.placed {
+    if placed is some(cut) {
+      depth_mm - tolerance_mm <= cut.top_mm and cut.top_mm + length_mm <= deepest
     }
   }
 
@@ -174,49 +210,60 @@ fn marks_of(core: Core, take granted: List<Cut>, award: Award) -> List<Conflict?
       == conflict_in(core, granted, top, top + length_mm)
   }
 
-  Today(stretch, granted).marks(award)
+  Today(stretch, granted).marks(progress)
 }
 
-// Whether the line names one of the award's granted samples, and has just that sample's rock.
-spec fn Line.is_sample_of(self, award: Award) -> Bool {
-  award.outcomes.get(@sample - 1) is some(:granted(top))
-    and @top_mm == top
-    and @bottom_mm == top + award.series.length_mm
-    and @width_mm == award.series.width_mm
+// Whether the line names one of the award's pending or sawn cuts, and has just that cut's rock.
+spec fn Line.is_sample_of(self, progress: Progress) -> Bool {
+  progress.placed.get(@sample - 1) is some(some(cut))
+    and cut.state is not :cancelled
+    and @state == cut.state
+    and @top_mm == cut.top_mm
+    and @bottom_mm == cut.top_mm + progress.award.series.length_mm
+    and @width_mm == progress.award.series.width_mm
+    and progress.award.outcomes.get(@sample - 1) is some(:granted(original))
+    and if original == @top_mm { @original_top_mm is none } else { @original_top_mm == original }
 }
 
-// A line for each of an award's granted samples.
-fn lines_for(entry: Entry, award: Award, today: Today) -> List<Line> {
+// Whether the line tells the curator to saw it.
+spec fn Line.is_due(self) -> Bool { @state is :pending and @conflict is none }
+
+// Whether the researcher has it, or will once the curator has sawn what's due.
+spec fn Line.is_delivered(self) -> Bool { @state is :sawn or @is_due() }
+
+// A line for each of an award's pending and sawn cuts.
+fn lines_for(entry: Entry, progress: Progress, today: Today) -> List<Line> {
+  spec series = progress.award.series
   claim every line in result {
     line.proposal == entry.id
       and line.researcher == entry.researcher
-      and line.is_sample_of(award)
-      and line.conflict == mark_in(today.core, today.granted, award, line.sample - 1)
+      and line.is_sample_of(progress)
+      and line.conflict == mark_in(today.core, today.granted, progress, line.sample - 1)
   }
 
-  claim every index, outcome in award.outcomes {
-    if outcome is :granted(_) {
+  claim every index, placed in progress.placed {
+    if takes_rock(placed) {
       any line in result { line.sample == index + 1 }
     }
   }
 
   claim result.all_distinct(line => line.sample)
-  claim result.count(line => line.conflict is none) == 0
-    or result.count(line => line.conflict is none) >= award.series.minimum
+  claim result.count(line => line.is_due()) == 0
+    or result.count(line => line.is_delivered()) >= series.minimum
 
-  spec is_short =
-    sound_cuts(today.core, today.granted, award.series, award.outcomes) < award.series.minimum
+  spec is_short = sound_cuts(today.core, today.granted, series, progress.placed) < series.minimum
   var lines = List<Line>()
-  for index, conflict in today.marks(award) {
+  for index, conflict in today.marks(progress) {
     invariant every line in lines { line.sample <= index }
-    invariant lines.count(line => line.conflict is none)
-      == if is_short {
-        0
-      } else {
-        sound_cuts(today.core, today.granted, award.series, award.outcomes[..index])
-      }
+    invariant if is_short {
+      lines.count(line => line.is_due()) == 0
+    } else {
+      lines.count(line => line.is_delivered())
+        == sound_cuts(today.core, today.granted, series, progress.placed[..index])
+    }
 
-    cut = award.cut(index) else continue
+    placed = progress.placed[index] else continue
+    cut = progress.cut(index) else continue
     lines.push(Line {
       top_mm: cut.top_mm,
       bottom_mm: cut.bottom_mm,
@@ -224,6 +271,8 @@ fn lines_for(entry: Entry, award: Award, today: Today) -> List<Line> {
       researcher: entry.researcher,
       proposal: entry.id,
       sample: index + 1,
+      original_top_mm: progress.original_top(index),
+      state: placed.state,
       conflict,
     })
   }
@@ -233,31 +282,32 @@ fn lines_for(entry: Entry, award: Award, today: Today) -> List<Line> {
 
 // Whether the line is a sample that the round granted, under the name of the researcher who asked.
 spec fn Line.is_granted(self, state: State, round: Str) -> Bool {
-  access.saved_award(state, round, @proposal) is some(award)
-    and @is_sample_of(award)
+  access.saved_award(state, round, @proposal) is some(progress)
+    and @is_sample_of(progress)
     and access.saved_proposal(state, round, @proposal)?.researcher == @researcher
 }
 
 spec fn Line.has_its_mark(self, state: State, round: Str, today: Today) -> Bool {
-  access.saved_award(state, round, @proposal) is some(award)
-    and @conflict == mark_in(today.core, today.granted, award, @sample - 1)
+  access.saved_award(state, round, @proposal) is some(progress)
+    and @conflict == mark_in(today.core, today.granted, progress, @sample - 1)
 }
 
-// Whether every sample that the round granted to a proposal has a line.
+// Whether each of a proposal's pending and sawn cuts has a line.
 spec fn has_lines_for(lines: [Line], state: State, round: Str, id: Str) -> Bool {
-  access.saved_award(state, round, id) is not some(award)
-    or every index, outcome in award.outcomes {
-      if outcome is :granted(_) {
+  access.saved_award(state, round, id) is not some(progress)
+    or every index, placed in progress.placed {
+      if takes_rock(placed) {
         any line in lines { line.proposal == id and line.sample == index + 1 }
       }
     }
 }
 
-// Whether sawing a proposal's unmarked lines would give its series either nothing or its minimum.
+// Whether a proposal has lines that are due only if sawing them would get it to its minimum.
 spec fn wastes_no_rock(lines: [Line], state: State, round: Str, id: Str) -> Bool {
-  sawn = lines.count(line => line.proposal == id and line.conflict is none)
-  sawn == 0
-    or (access.saved_award(state, round, id) is some(award) and sawn >= award.series.minimum)
+  lines.count(line => line.proposal == id and line.is_due()) == 0
+    or (access.saved_award(state, round, id) is some(progress)
+      and lines.count(line => line.proposal == id and line.is_delivered())
+        >= progress.award.series.minimum)
 }
 
 // The cuts are in order of depth, and side by side in the order that they were proposed.
@@ -276,26 +326,29 @@ fn lines_of(state: State, curator: Curator, round: Str, today: Today) -> List<Li
   claim every at in 1..result.size { result[at - 1].top_mm <= result[at].top_mm }
   claim every line in result { line.has_its_mark(state, round, today) }
 
-  awards = access.awards(state, curator, round)
+  entries = access.entries(state, curator, round)
+  awards = access.awards(state, curator, round, entries)
   var lines = List<Line>()
-  for done, (entry, award) in awards {
+  for done, entry in entries {
     invariant every line in lines { line.is_granted(state, round) }
     invariant every line in lines { line.has_its_mark(state, round, today) }
     invariant every id: Text { wastes_no_rock(lines, state, round, id) }
     invariant every line in lines {
-      every at in done..awards.size { line.proposal != awards[at].0.id }
+      every at in done..entries.size { line.proposal != entries[at].id }
     }
 
-    invariant every at in 0..done { has_lines_for(lines, state, round, awards[at].0.id) }
+    invariant every at in 0..done { has_lines_for(lines, state, round, entries[at].id) }
     invariant lines.all_distinct(line => (line.proposal, line.sample))
 
-    added = lines_for(entry, award, today)
+    added = lines_for(entry, awards[done], today)
     prove every id: Text {
-      added.count(line => line.proposal == id and line.conflict is none)
-        == if id == entry.id { added.count(line => line.conflict is none) } else { 0 }
+      added.count(line => line.proposal == id and line.is_due())
+        == if id == entry.id { added.count(line => line.is_due()) } else { 0 }
     }
 
-    prove lines.count(line => line.proposal == entry.id and line.conflict is none) == 0
+    prove added.count(line => line.proposal == entry.id and line.is_delivered())
+      == added.count(line => line.is_delivered())
+    prove lines.count(line => line.proposal == entry.id and line.is_due()) == 0
     lines += added
   }
 

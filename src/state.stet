@@ -4,6 +4,7 @@ import server/private_rows { Private }
 import server/saved_state { Tx }
 import server/store
 import ./access
+import ./progress { Progress }
 import ./ranking { Grade, most_reviewers }
 import ./reserve { is_missing, width_taken }
 import ./rock { Core, Cut }
@@ -69,7 +70,7 @@ pub type State {
     store.Table(),
   // by round, proposal and reviewer
   pub grades: store.Table<(Text, Text, Text), Grade> = store.Table(),
-  pub awards: store.Table<ProposalKey, Private<Award>> = store.Table(),
+  pub awards: store.Table<ProposalKey, Private<Progress>> = store.Table(),
   pub granted: store.Table<(Text, Text), Granted> = store.Table(),  // by core and round
 }
 
@@ -186,8 +187,8 @@ pub spec fn State.answers_closed_rounds(self) -> Bool {
     if @proposals.row(key) is some(stored) and @rounds.row(key.0)?.stage == :closed {
       reader = private_rows.read_as(stored.owner)
       @awards.row(key) is some(awarded)
-        and awarded.read(reader) is some(award)
-        and stored.read(reader)?.series == award.series
+        and awarded.read(reader) is some(progress)
+        and stored.read(reader)?.series == progress.award.series
     } else {
       @awards.row(key) is none
     }
@@ -230,9 +231,10 @@ fn closes_soundly(before: State, after: State, id: Str, round: Round) -> Bool {
   for (key, stored) in after.proposals.all().under(id).to_list() {
     reader = private_rows.read_as(stored.owner)
     awarded = after.awards.get(key) else return false
-    award = awarded.read(reader) else return false
-    if stored.read(reader)?.series != award.series { return false }
-    awards.push(award)
+    progress = awarded.read(reader) else return false
+    if stored.read(reader)?.series != progress.award.series { return false }
+    if not progress.is_as_awarded() { return false }
+    awards.push(progress.award)
   }
 
   cuts = cuts_of(awards)

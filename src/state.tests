@@ -116,7 +116,7 @@ fn award_at(first: Int, second: Int, series: Series = pair) -> Award {
 
 fn close_with(edit state: State, award: Award, owner: Str = "ann") {
   set_stage(edit state, :closed)
-  state.awards.put(("r", "p"), Private(owner, award))
+  state.awards.put(("r", "p"), Private(owner, Progress(award)))
   state.granted.put(("c", "r"), Granted.of(award.cuts()))
 }
 
@@ -136,7 +136,7 @@ test "a closing counts its own awards together" {
   (hers, his) = (award_at(100, 200), award_at(top, 300))
   expect is_safe == is_allowed(before, "keeper", state => {
     close_with(edit state, hers)
-    state.awards.put(("r", "q"), Private("bo", his))
+    state.awards.put(("r", "q"), Private("bo", Progress(his)))
     state.granted.put(("c", "r"), Granted.of(hers.cuts() + his.cuts()))
   })
 }
@@ -151,7 +151,7 @@ test "a closing answers each proposal as it was written, and records what it gav
     close_with(edit state, award)
     match slip {
       0 => state.awards.remove(("r", "p"))
-      1 => state.awards.put(("r", "extra"), Private("bo", award))
+      1 => state.awards.put(("r", "extra"), Private("bo", Progress(award)))
       else => state.granted.put(("c", "r"), Granted.of(award.cuts()[..1]))
     }
   })
@@ -160,7 +160,7 @@ test "a closing answers each proposal as it was written, and records what it gav
 test "what a round granted is never changed, and nothing is granted outside a closing" {
   var closed = with_proposal(:reviewing)
   close_with(edit closed, award_at(100, 200))
-  other = Private("ann", award_at(100, 201))
+  other = Private("ann", Progress(award_at(100, 201)))
   expect not is_allowed(closed, "keeper", state => state.granted.remove(("c", "r")))
   expect not is_allowed(closed, "keeper", state => state.awards.put(("r", "p"), other))
   expect not is_allowed(library(:reviewing), "keeper", state => state.awards.put(("r", "p"), other))

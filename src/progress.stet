@@ -1,0 +1,94 @@
+// What has become of an award's cuts since its round closed.
+import server/store
+import ./rock { Cut, Depth }
+import ./series { Award, Series }
+
+pub type CutState = pending | sawn | cancelled
+
+// Where a granted sample lies now. A cancelled one keeps the last depth that it had.
+pub data Placed { top_mm: Depth, state: CutState }
+
+pub fn is_pending(placed: Placed?) -> Bool { placed is some(cut) and cut.state is :pending }
+
+// Whether a sample takes rock, as a pending or a sawn cut does.
+pub fn takes_rock(placed: Placed?) -> Bool { placed is some(cut) and cut.state is not :cancelled }
+
+// `award` is as closing gave it, and `placed` has none for each sample that it refused. Nothing
+// that happens after closing can break a researcher's terms.
+pub type Progress { pub readonly award: Award, pub readonly placed: List<Placed?> }
+  claim @placed.size == @award.outcomes.size
+  claim every index, placed in @placed {
+    (placed is not none) == (@award.outcomes.get(index) is some(:granted(_)))
+  }
+  claim every index, placed in @placed {
+    if placed is some(cut) {
+      (cut.top_mm - (@award.series.depth_mm + index * @award.series.spacing_mm)).abs()
+        <= @award.series.tolerance_mm
+    }
+  }
+  claim @placed.count(placed => is_pending(placed)) == 0
+    or @placed.count(placed => takes_rock(placed)) >= @award.series.minimum
+  // The pending and sawn cuts keep their order, and none overlaps another.
+  // allow(slow-guard): a series has 500 samples at most.
+  claim every later, placed in @placed {
+    every earlier in 0..later {
+      if @placed[earlier] is some(above) and placed is some(cut) {
+        above.state is :cancelled
+          or cut.state is :cancelled
+          or above.top_mm + @award.series.length_mm <= cut.top_mm
+      }
+    }
+  }
+
+// Before cuts had states, a row was just the award.
+pub Progress is store.Row {
+  version = 2
+  fn upgrade(take old: Award) -> Progress { Progress(old) }
+}
+
+pub fn Progress.new(take award: Award) -> Progress {
+  claim result.award == old award and result.is_as_awarded()
+
+  placed = award.outcomes.map<Placed?>(outcome => {
+    if outcome is :granted(top_mm) { Placed { top_mm, state: :pending } } else { none }
+  })
+
+  Progress { award, placed }
+}
+
+// Whether every cut is still pending, where closing put it.
+pub fn Progress.is_as_awarded(self) -> Bool {
+  for index, placed in @placed {
+    cut = placed else continue
+    if cut.state is not :pending or @award.outcomes[index] != :granted(cut.top_mm) { return false }
+  }
+
+  true
+}
+
+// The depth that closing gave a sample, while it lies elsewhere.
+pub fn Progress.original_top(self, index: Int) -> Int? {
+  require 0 <= index < @placed.size
+  claim match (@award.outcomes[index], @placed[index]) {
+    (:granted(top), some(cut)) if top != cut.top_mm => result == top
+    else => result is none
+  }
+
+  :granted(top) = @award.outcomes[index] else return none
+  if @placed[index]?.top_mm == top { none } else { top }
+}
+
+// The rock that one sample takes, if it's pending or sawn.
+pub fn Progress.cut(self, index: Int) -> Cut? {
+  require 0 <= index < @placed.size
+  claim (result is not none) == takes_rock(@placed[index])
+  claim if result is some(cut) {
+    @placed[index]?.top_mm == cut.top_mm
+      and cut.bottom_mm - cut.top_mm == @award.series.length_mm
+      and cut.width_mm == @award.series.width_mm
+  }
+
+  Placed { top_mm, state } = try @placed[index]
+  if state is :cancelled { return none }
+  Cut { top_mm, bottom_mm: top_mm + @award.series.length_mm, width_mm: @award.series.width_mm }
+}
