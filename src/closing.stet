@@ -30,7 +30,7 @@ spec fn outranks(state: State, round: Str, first: Str, second: Str) -> Bool {
   a.sum() * b.size > b.sum() * a.size or (a.sum() * b.size == b.sum() * a.size and first < second)
 }
 
-spec fn is_in_order(entries: [Entry], state: State, round: Str) -> Bool {
+pub spec fn is_in_order(entries: [Entry], state: State, round: Str) -> Bool {
   every later in 0..entries.size {
     every earlier in 0..later {
       outranks(state, round, entries[earlier].id, entries[later].id)
@@ -39,8 +39,8 @@ spec fn is_in_order(entries: [Entry], state: State, round: Str) -> Bool {
 }
 
 // Fails if a proposal has no grade.
-fn order_of_service(state: State, curator: Curator, round: Str) -> List<Entry> {
-  proved require state.is_at(round, :reviewing)
+pub fn order_of_service(state: State, curator: Curator, round: Str) -> List<Entry> {
+  proved require not state.is_at(round, :open)
   claim if succeeds { access.are_all_entries(result, state, round) }
   claim if succeeds { is_in_order(result, state, round) }
 

@@ -13,6 +13,7 @@ import ./access
 import ./accounts
 import ./catalog
 import ./closing
+import ./cuts
 import ./privacy
 import ./proposals
 import ./results
@@ -38,6 +39,7 @@ fn add_routes(edit router: http.Router<Text>) {
   reviews.add_routes(edit router)
   closing.add_routes(edit router)
   results.add_routes(edit router)
+  cuts.add_routes(edit router)
   router.health("/healthz", () => true)
 }
 

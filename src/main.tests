@@ -742,11 +742,14 @@ fn set_up_customer(name: Str) -> Customer {
   expect curator.put("/researchers/{name}", "").status() == 204
   for stage in Stage.all {
     library = Library()
-    reply = author.post("{library.round}/proposals", proposal_body(one(1100, 5), "{name}'s pollen"))
+    series = Series { ..one(1100, 5), spacing_mm: 100, count: 3 }
+    reply = author.post("{library.round}/proposals", proposal_body(series, "{name}'s pollen"))
     proposal = "{library.round}/proposals/{reply.text_at("id")}"
     if stage != :open { library.review([(proposal, 5)]) }
     if stage == :closed {
       expect library.close().status() == 200 and author.get("{proposal}/result").status() == 200
+      grant = Grant { library, author, path: proposal }
+      expect library.send("saw", [grant.at(1, 1100)]) == "204"
     }
   }
 
@@ -764,6 +767,7 @@ fn set_up_customer(name: Str) -> Customer {
       "/rounds/:id/review",
       "/rounds/:id/close",
       "/rounds/:id/cutting-list",
+      "/rounds/:id/cuts/*",
       "/rounds/:round/reviewers/*",
       "/rounds/:round/proposals/:id/grade",
     ],
@@ -789,6 +793,12 @@ test "no sequence of requests breaks a rule" (seed: request_search.Seed) with sc
   request_search.run(with_server, seed, set_up_customer)
 }
 
+// Tries to change a proposal's first cut, as if it lay at 1100.
+fn Library.try_cuts(self, client: TestClient, proposal: Str) -> List<Text> {
+  grant = Grant { library: self, author: client, path: proposal }
+  ["saw"].map(action => Library { ..self, curator: client }.send(action, [grant.at(1, 1100)]))
+}
+
 test "until review, neither a rival nor the curator can tell what Ann asked for" with scenarios {
   set_time_limit(5m)
 
@@ -797,12 +807,15 @@ test "until review, neither a rival nor the curator can tell what Ann asked for"
     library = Library()
     (ann, bo) = (library.researcher("ann"), library.researcher("bo"))
     _ = library.propose(bo, one(1100, 0))
-    _ = worlds.secretly_either(
+    reply = worlds.secretly_either(
       owner: ann,
       outsiders: [bo, library.curator, anonymous()],
       () => library.submit(ann, one(1100, 0)),
       () => library.submit(ann, one(1700, 9)),
     )
+
+    hers = "{library.round}/proposals/{reply.text_at("id")}"
+    for outsider in [bo, library.curator, anonymous()] { _ = library.try_cuts(outsider, hers) }
   })
 }
 
@@ -859,6 +872,7 @@ test "once a round has closed, no route treats Rae differently for having review
     expect library.close().status() == 200
     expect grade(rae, proposal, 5).status() == 403
     expect rae.delete("{library.round}/reviewers/rae").status() == 403
+    expect library.try_cuts(rae, proposal).all(refusal => refusal == "403")
   })
 }
 
@@ -886,5 +900,145 @@ test "a full round takes another proposal only after one is withdrawn" with scen
     hers = List.filled_by(10, _ => library.propose(ann, one(1100, 0)))
     expect library.submit(bo, one(1100, 0)).text_at("error") == "round_full"
     expect ann.delete(hers[0]).status() == 204 and library.submit(bo, one(1100, 0)).status() == 201
+  })
+}
+
+// A researcher's proposal in a closed round. `path` is the proposal's.
+data Grant { library: Library, author: TestClient, path: Text }
+
+// Closes a round on a whole core, where Ann is alone and asks for 1400, 1500 and 1600.
+fn Grant.new(minimum: Int, tolerance_mm: Int) -> Grant {
+  library = Library(json.encode(core_with([])))
+  author = library.researcher("ann")
+  path = library.propose(author, Series { ..three(20, minimum), tolerance_mm })
+  library.review([(path, 5)])
+  expect library.close().status() == 200
+  Grant { library, author, path }
+}
+
+data NamedCut is json.Json { proposal: Text, sample: Int, top_mm: Int }
+
+fn Grant.at(self, sample: Int, top_mm: Int) -> NamedCut {
+  NamedCut { proposal: @path.cut_last('/').1 else panic("it's a path"), sample, top_mm }
+}
+
+// The error's code, or else the status.
+fn outcome(reply: Reply) -> Text {
+  if reply.status() == 409 { reply.text_at("error") } else { "{reply.status()}" }
+}
+
+fn Library.send(self, action: Str, named: [NamedCut]) -> Text {
+  outcome(@curator.post("{@round}/cuts/{action}", json.object().put("cuts", named).finish()))
+}
+
+// Names these of Ann's samples, at the depths that she asked for.
+fn Grant.send(self, action: Str, samples: [Int]) -> Text {
+  @library.send(action, samples.map(sample => @at(sample, 1300 + 100 * sample)))
+}
+
+fn Grant.result(self) -> Reply { @author.get("{@path}/result") }
+
+// The depth, state and any conflict of each object in a list of a reply.
+fn standings(reply: Reply, list: Str) -> Text {
+  conflicts = marks(reply, list)
+  lines = summary(reply, list, ["top_mm", "state"])
+  List.filled_by(lines.size, at => "{lines[at]} {conflicts[at]}".replace(" -", "")).join(", ")
+}
+
+// Ann's samples, which the cutting list has to show the same way unless they're cancelled.
+fn Grant.standings(self) -> Text {
+  hers = standings(@result(), "samples")
+  listed = hers.split_text(", ").filter(line => not line.ends_with("cancelled"))
+  expect standings(@library.cutting_list(), "cuts") == listed.join(", ")
+  hers
+}
+
+fn Library.available_at(self, depth: Int) -> Int {
+  reply = @curator.get("/cores/{@core}/available")
+  var at = 0
+  while reply.int_at("stretches.{at}.bottom_mm") <= depth { at += 1 }
+  reply.int_at("stretches.{at}.width_mm")
+}
+
+test "a sawn cut is never marked, and counts toward its minimum" with scenarios {
+  with_server(() => {
+    ann = Grant(minimum: 3, tolerance_mm: 5)
+    expect ann.send("saw", [1, 2]) == "204"
+    ann.library.resurvey(core_with([new_crack]))
+    expect ann.standings() == "1400 sawn, 1500 sawn, 1600 pending"
+    kill()
+    start([])
+    expect ann.standings() == "1400 sawn, 1500 sawn, 1600 pending"
+    expect ann.send("saw", [2]) == "not_pending"
+    expect ann.library.available_at(1400) == 10
+  })
+}
+
+test "a cut with any conflict can't be sawn" with scenarios {
+  with_server(() => {
+    ann = Grant(minimum: 2, tolerance_mm: 0)
+    ann.library.resurvey(
+      core_with([new_crack], [Cut { top_mm: 1600, bottom_mm: 1610, width_mm: 15 }])
+    )
+    for sample in 1..=3 { expect ann.send("saw", [sample]) == "cut_in_conflict" }
+
+    ann.library.resurvey(core_with([new_crack]))
+    expect ann.send("saw", [1, 2]) == "cut_in_conflict"
+    expect ann.library.send("saw", [ann.at(2, 1500), ann.at(3, 1601)]) == "cut_moved"
+    expect ann.standings() == "1400 pending, 1500 pending missing_rock, 1600 pending"
+    expect ann.send("saw", [3, 1]) == "204"
+  })
+}
+
+test "a request gets the first error that any of its cuts has, and changes none" with scenarios {
+  action = "saw"
+  with_server(() => {
+    ann = Grant(minimum: 1, tolerance_mm: 0)
+    expect ann.send("saw", [3]) == "204"
+    (good, moved, sawn) = (ann.at(1, 1400), ann.at(2, 1501), ann.at(3, 1600))
+    many = List.filled_by(1_001, at => ann.at(at + 1, 1400))
+    refusals: List<(List<NamedCut>, Str)> = [
+      ([], "400"),
+      ([good, good], "400"),
+      ([ann.at(4, 1700), good, ann.at(1, 1401)], "400"),
+      (many, "400"),
+      (many[..1_000], "404"),
+      ([good, ann.at(4, 1700)], "404"),
+      ([moved, sawn, ann.at(0, 1300)], "404"),
+      ([good, ann.at(Int.min_value(), 1400)], "404"),
+      ([good, NamedCut { ..good, proposal: "x".repeat(10_000) }], "404"),
+      ([good, sawn], "not_pending"),
+      ([moved, sawn], "not_pending"),
+      ([good, moved], "cut_moved"),
+      ([ann.at(1, -1)], "cut_moved"),
+    ]
+
+    for (named, expected) in refusals {
+      expect ann.library.send(action, named) == expected
+      expect ann.standings() == "1400 pending, 1500 pending, 1600 sawn"
+    }
+  })
+}
+
+test "only a curator changes cuts, and only those that a closed round granted" with scenarios {
+  action = "saw"
+  with_server(() => {
+    var library = Library()
+    ann = library.researcher("ann")
+    hers = Grant { library, author: ann, path: library.propose(ann, three(20, 2)) }
+    expect hers.send(action, [1]) == "round_open"
+    library.review([(hers.path, 5)])
+    expect hers.send(action, [1]) == "round_in_review"
+    expect hers.send(action, []) == "round_in_review"
+    expect library.close().status() == 200
+    expect ann.post("{library.round}/cuts/{action}", "").status() == 403
+    expect library.curator.post("/rounds/nowhere/cuts/{action}", "").status() == 404
+
+    // The crack refused her second sample, and the next round didn't grant her first.
+    expect hers.send(action, [2]) == "404"
+    library.round = "/rounds/{open_round(library.curator, library.core).text_at("id")}"
+    library.start_review()
+    expect library.close().status() == 200
+    expect library.send(action, [hers.at(1, 1400)]) == "404"
   })
 }

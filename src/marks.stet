@@ -8,21 +8,22 @@ import ./series { Series }
 pub type Conflict = missing_rock | archive_reserve | below_minimum
 
 // The core as it's surveyed today, by millimeter from its top, with every granted cut taken out.
+// `overcut` says where that would break the reserve.
 pub type Today {
   pub readonly core: Core,
   pub readonly granted: List<Cut>,
   missing: List<Bool>,
-  spare: List<Int>,
+  overcut: List<Bool>,
 }
-  claim @missing.size == @core.bottom_mm - @core.top_mm and @spare.size == @missing.size
+  claim @missing.size == @core.bottom_mm - @core.top_mm and @overcut.size == @missing.size
   claim every at, gone in @missing { gone == is_missing(@core, @core.top_mm + at) }
-  claim every at, width in @spare {
-    width == reserve.width_left(@core, @granted, @core.top_mm + at) - @core.reserve_mm
+  claim every at, is_over in @overcut {
+    is_over == (reserve.width_left(@core, @granted, @core.top_mm + at) < @core.reserve_mm)
   }
 
 pub fn Today.new(core: Core, take granted: List<Cut>) -> Today {
-  (missing, spare) = (reserve.missing_rock(core), reserve.spare_widths(core, granted))
-  Today { core, granted, missing, spare }
+  overcut = reserve.spare_widths(core, granted).map(width => width < 0)
+  Today { core, granted, missing: reserve.missing_rock(core), overcut }
 }
 
 spec fn conflict_in(core: Core, granted: [Cut], top: Int, bottom: Int) -> Conflict? {
@@ -41,7 +42,7 @@ fn Today.conflict(self, top: Int, bottom: Int) -> Conflict? {
 
   (start, end) = (top - @core.top_mm, bottom - @core.top_mm)
   if start < 0 or end > @missing.size or @missing[start..end].has(true) { return :missing_rock }
-  if @spare[start..end].any(width => width < 0) { :archive_reserve } else { none }
+  if @overcut[start..end].has(true) { :archive_reserve } else { none }
 }
 
 // How many of these samples are sawn, or are pending with no conflict of their own.

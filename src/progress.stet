@@ -92,3 +92,57 @@ pub fn Progress.cut(self, index: Int) -> Cut? {
   if state is :cancelled { return none }
   Cut { top_mm, bottom_mm: top_mm + @award.series.length_mm, width_mm: @award.series.width_mm }
 }
+
+// Whether one sample may go from the first to the second. Only a pending cut ever changes.
+fn may_follow(earlier: Placed?, later: Placed?) -> Bool {
+  earlier == later or match (earlier, later) {
+    (some(was), some(now)) =>
+      was.state is :pending and now.state is :sawn and now.top_mm == was.top_mm
+    else => false
+  }
+}
+
+pub spec fn Progress.is_after(self, earlier: Progress) -> Bool {
+  @award == earlier.award
+    and every index, placed in earlier.placed { may_follow(placed, @placed[index]) }
+}
+
+// Whether this may be saved in place of `earlier`.
+pub fn Progress.follows(self, earlier: Progress) -> Bool {
+  claim result == @is_after(earlier)
+
+  // The harm: a cut that's sawn or cancelled stays so, just where it is.
+  claim if result {
+    every index, placed in earlier.placed {
+      if placed is some(cut) and cut.state is not :pending { @placed.get(index) == some(placed) }
+    }
+  }
+
+  if @award != earlier.award { return false }
+  for index, placed in earlier.placed {
+    if not may_follow(placed, @placed[index]) { return false }
+  }
+
+  true
+}
+
+// Gives a state to the pending cuts at these indexes.
+fn Progress.finished(self, indexes: [Int], state: CutState) -> List<Placed?> {
+  List.filled_by<Placed?>(@placed.size, index => {
+    cut = try @placed[index]
+    if cut.state is :pending and indexes.has(index) { Placed { ..cut, state } } else { cut }
+  })
+}
+
+pub fn Progress.with_sawn(self, indexes: [Int]) -> Progress {
+  claim result.is_after(self)
+  claim every index, placed in result.placed {
+    if is_pending(@placed[index]) and indexes.has(index) {
+      placed?.state == :sawn
+    } else {
+      placed == @placed[index]
+    }
+  }
+
+  Progress { award: @award, placed: @finished(indexes, :sawn) }
+}

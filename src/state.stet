@@ -243,6 +243,12 @@ fn closes_soundly(before: State, after: State, id: Str, round: Round) -> Bool {
     and reserve.may_cut(after.core_of(round), before.granted_on(round.core), cuts)
 }
 
+// Whether an award is still its researcher's, and only its pending cuts have changed.
+fn is_followed_by(earlier: Private<Progress>, later: Private<Progress>) -> Bool {
+  reader = private_rows.read_as(earlier.owner)
+  earlier.read(reader) is some(was) and later.read(reader) is some(now) and now.follows(was)
+}
+
 pub State is saved_state.Stored {
   keeps_members = true
 
@@ -304,8 +310,8 @@ pub State is saved_state.Stored {
       by_reviewer,
     )
 
-    is_final = awards.all_changes(before.awards, ((round, _), earlier, _) => {
-      earlier is none and before.is_at(round, :reviewing) and after.is_at(round, :closed)
+    at_closing = awards.all_changes(before.awards, ((round, _), earlier, _) => {
+      earlier is not none or (before.is_at(round, :reviewing) and after.is_at(round, :closed))
     })
       and granted.all_changes(before.granted, ((core, round), earlier, _) => {
         earlier is none
@@ -314,8 +320,16 @@ pub State is saved_state.Stored {
           and rounds.get(round)?.core == core
       })
 
-    kept_is_final = tx.keeps_rule("rock is granted only as a round closes, and for good", is_final)
-    proved require kept_is_final
+    kept_at_closing = tx.keeps_rule("rock is granted only as a round closes", at_closing)
+    proved require kept_at_closing
+
+    only_pending = awards.all_changes(before.awards, (_, earlier, later) => {
+      earlier is not some(was) or (is_curator and later is some(now) and is_followed_by(was, now))
+    })
+
+    kept_only_pending =
+      tx.keeps_rule("an award is for good, but a curator may change its pending cuts", only_pending)
+    proved require kept_only_pending
 
     is_sound = rounds.all_changes(before.rounds, (id, _, later) => {
       later is not some(round)

@@ -157,11 +157,38 @@ test "a closing answers each proposal as it was written, and records what it gav
   })
 }
 
-test "what a round granted is never changed, and nothing is granted outside a closing" {
+test "what closing gave is never changed, and nothing is granted outside a closing" {
   var closed = with_proposal(:reviewing)
   close_with(edit closed, award_at(100, 200))
   other = Private("ann", Progress(award_at(100, 201)))
   expect not is_allowed(closed, "keeper", state => state.granted.remove(("c", "r")))
   expect not is_allowed(closed, "keeper", state => state.awards.put(("r", "p"), other))
   expect not is_allowed(library(:reviewing), "keeper", state => state.awards.put(("r", "p"), other))
+}
+
+// Ann's cuts are at 100 and 200, and the first is sawn.
+fn half_sawn() -> State {
+  var state = with_proposal(:reviewing)
+  close_with(edit state, award_at(100, 200))
+  set_progress(edit state, Progress(award_at(100, 200)).with_sawn([0]))
+  state
+}
+
+fn set_progress(edit state: State, later: Progress, owner: Str = "ann") {
+  state.awards.put(("r", "p"), Private(owner, later))
+}
+
+test "only a curator saws a cut, after closing and for good" {
+  fresh = Progress(award_at(100, 200))
+  (user, owner) = (each("keeper", "ann"), each("ann", "bo"))
+  expect (user == "keeper" and owner == "ann") == is_allowed(half_sawn(), user, state => {
+    set_progress(edit state, fresh.with_sawn([0, 1]), owner)
+  })
+
+  expect not is_allowed(half_sawn(), "keeper", state => set_progress(edit state, fresh))
+  expect not is_allowed(half_sawn(), "keeper", state => state.awards.remove(("r", "p")))
+  expect not is_allowed(with_proposal(:reviewing), "keeper", state => {
+    close_with(edit state, fresh.award)
+    set_progress(edit state, fresh.with_sawn([0]))
+  })
 }

@@ -1,0 +1,89 @@
+// The routes that follow a closed round's cuts to the saw.
+import error
+import json { Json }
+import server/http { Later, Request, Response }
+import server/verbs { Verbs }
+import ./access { Curator }
+import ./ledger { Ledger, ledger_for, record }
+import ./marks { mark_in, Today }
+import ./progress { CutState, Placed, Progress }
+import ./state { database }
+
+pub fn add_routes(edit router: http.Router<Text>) {
+  router.with(http.Options { max_body: 2_000_000, cpu: 10s }, group => {
+    group.write("POST /rounds/:id/cuts/saw", saw)
+  })
+}
+
+// A line of the cutting list, as the curator last read it.
+data NamedCut is Json { proposal: Text, sample: Int, top_mm: Int }
+
+data Batch is Json { cuts: List<NamedCut> where 1 <= it.size <= 1_000 }
+
+// Returns none unless the round granted that sample.
+fn find(ledger: Ledger, cut: NamedCut) -> Placed? {
+  at = try ledger.entries.find_where(entry => entry.id == cut.proposal)
+  try ledger.awards[at].placed.get(try cut.sample.checked_sub(1))
+}
+
+// Each test is made of every cut before the next is made of any.
+fn check_are_pending(ledger: Ledger, named: [NamedCut]) {
+  samples = Set.of(named.map(cut => (copy cut.proposal, cut.sample)))
+  error.check(samples.size == named.size, "a sample is named twice")
+  found = named.filter_map(cut => find(ledger, cut))
+  if found.size < named.size { fail error.new(404, "the round didn't grant a sample") }
+  if found.any(placed => placed.state is not :pending) {
+    fail error.conflict("a cut is already sawn or cancelled", code: "not_pending")
+  }
+
+  if found.map(placed => Int(placed.top_mm)) != named.map(cut => cut.top_mm) {
+    fail error.conflict("a cut doesn't lie at that depth", code: "cut_moved")
+  }
+}
+
+// The indexes of one proposal's samples among these cuts.
+fn indexes_in(named: [NamedCut], proposal: Str) -> List<Int> {
+  named.filter(cut => cut.proposal == proposal).map(cut => cut.sample - 1)
+}
+
+// Returns the round's awards with these cuts sawn.
+fn with_sawn(ledger: Ledger, named: [NamedCut]) -> List<Progress> {
+  claim if succeeds { ledger.may_become(result) }
+
+  // The harm: nothing is newly sawn that the cutting list has marked.
+  claim if succeeds {
+    every at, later in result {
+      every index, placed in later.placed {
+        placed == ledger.awards[at].placed[index]
+          or mark_in(ledger.core, ledger.granted, ledger.awards[at], index) is none
+      }
+    }
+  }
+
+  check_are_pending(ledger, named)
+  today = Today(ledger.core, ledger.granted)
+  var later = List<Progress>()
+  for at, earlier in ledger.awards {
+    indexes = indexes_in(named, ledger.entries[at].id)
+    if not indexes.is_empty() {
+      conflicts = today.marks(earlier)
+      if indexes.any(index => conflicts[index] is not none) {
+        fail error.conflict("a cut has a conflict", code: "cut_in_conflict")
+      }
+    }
+
+    later.push(earlier.with_sawn(indexes))
+  }
+
+  later
+}
+
+// The body is read late, so that a round that isn't closed is refused whatever was sent.
+fn saw(curator: Curator, request: Request, id: Str, batch: Later<Batch>) -> Response {
+  database.write(request, curator, (state, tx) => {
+    access.check_is_curator(tx)
+    current = ledger_for(state, curator, id)
+    record(edit state, id, current, with_sawn(current, batch.read().cuts))
+    http.empty(204)
+  })
+}
