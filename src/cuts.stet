@@ -12,6 +12,7 @@ import ./state { database }
 pub fn add_routes(edit router: http.Router<Text>) {
   router.with(http.Options { max_body: 2_000_000, cpu: 10s }, group => {
     group.write("POST /rounds/:id/cuts/saw", saw)
+    group.write("POST /rounds/:id/cuts/cancel", cancel)
   })
 }
 
@@ -78,12 +79,35 @@ fn with_sawn(ledger: Ledger, named: [NamedCut]) -> List<Progress> {
   later
 }
 
+// Returns the round's awards with these cuts cancelled.
+fn with_cancelled(ledger: Ledger, named: [NamedCut]) -> List<Progress> {
+  claim if succeeds { ledger.may_become(result) }
+
+  check_are_pending(ledger, named)
+  var later = List<Progress>()
+  for at, earlier in ledger.awards {
+    left = earlier.with_cancelled(indexes_in(named, ledger.entries[at].id))
+    later.push(left else fail error.conflict("a series would be left short", code: "below_minimum"))
+  }
+
+  later
+}
+
 // The body is read late, so that a round that isn't closed is refused whatever was sent.
 fn saw(curator: Curator, request: Request, id: Str, batch: Later<Batch>) -> Response {
   database.write(request, curator, (state, tx) => {
     access.check_is_curator(tx)
     current = ledger_for(state, curator, id)
     record(edit state, id, current, with_sawn(current, batch.read().cuts))
+    http.empty(204)
+  })
+}
+
+fn cancel(curator: Curator, request: Request, id: Str, batch: Later<Batch>) -> Response {
+  database.write(request, curator, (state, tx) => {
+    access.check_is_curator(tx)
+    current = ledger_for(state, curator, id)
+    record(edit state, id, current, with_cancelled(current, batch.read().cuts))
     http.empty(204)
   })
 }

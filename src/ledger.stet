@@ -2,10 +2,10 @@
 import server/private_rows { Private }
 import ./access { Curator, Entry }
 import ./closing
-import ./progress { Progress }
-import ./reserve { width_taken }
+import ./progress { cuts_held, Progress, width_held }
+import ./reserve { is_missing, width_left, width_taken }
 import ./rock { Core, Cut }
-import ./state { State }
+import ./state { Granted, State }
 
 // Everything that a change to a round's cuts depends on. `granted` is what every round has taken,
 // including this one. `entries` has the best grade first, and each has its award.
@@ -35,16 +35,35 @@ pub fn ledger_for(state: State, curator: Curator, id: Str) -> Ledger {
   Ledger { core: state.core_of(round), granted: state.granted_on(round.core), entries, awards }
 }
 
-// Whether these may take the place of the ledger's awards.
+// Whether these may take the place of the ledger's awards. Only pending cuts have changed, and
+// wherever they take more width than before, the rock is there and the whole reserve is left.
 pub spec fn Ledger.may_become(self, later: [Progress]) -> Bool {
-  later.size == @awards.size and every at, earlier in @awards { later[at].is_after(earlier) }
+  later.size == @awards.size
+    and (every at, earlier in @awards { later[at].is_after(earlier) })
+    and every depth: Int {
+      more = width_held(later, depth) - width_held(@awards, depth)
+      more <= 0
+        or (not is_missing(@core, depth)
+          and width_left(@core, @granted, depth) - more >= @core.reserve_mm)
+    }
 }
 
-// Saves the round's awards as they are `later`.
+// Saves the round's awards as they are `later`, along with the rock that they then take.
 pub fn record(edit state: State, id: Str, ledger: Ledger, later: [Progress]) {
   proved require ledger.is_current(state, id) and ledger.may_become(later)
   claim access.are_awards_of(later, ledger.entries, state, id)
+  claim state.spares_cores(old state)
 
+  // The round has taken just its pending and sawn cuts.
+  claim state.rounds.row(id) is some(round)
+    and state.granted.row((round.core, id)) is some(granted)
+    and every depth: Int { width_taken(granted.cuts, depth) == width_held(later, depth) }
+
+  core = (state.rounds.get(id) else panic("the ledger is this round's")).core
+  saved = state.granted.get((core, id))
+  if saved != Granted.of(cuts_held(ledger.awards)) { panic("a round takes just its own cuts") }
+  taken = Granted.of(cuts_held(later))
+  if saved != taken { state.granted.put((core, id), taken) }
   for at, entry in ledger.entries {
     if later[at] != ledger.awards[at] {
       state.awards.put((id, entry.id), Private(entry.owner, later[at]))

@@ -750,6 +750,7 @@ fn set_up_customer(name: Str) -> Customer {
       expect library.close().status() == 200 and author.get("{proposal}/result").status() == 200
       grant = Grant { library, author, path: proposal }
       expect library.send("saw", [grant.at(1, 1100)]) == "204"
+      expect library.send("cancel", [grant.at(2, 1200)]) == "204"
     }
   }
 
@@ -796,7 +797,9 @@ test "no sequence of requests breaks a rule" (seed: request_search.Seed) with sc
 // Tries to change a proposal's first cut, as if it lay at 1100.
 fn Library.try_cuts(self, client: TestClient, proposal: Str) -> List<Text> {
   grant = Grant { library: self, author: client, path: proposal }
-  ["saw"].map(action => Library { ..self, curator: client }.send(action, [grant.at(1, 1100)]))
+  ["saw", "cancel"].map(action => Library { ..self, curator: client }.send(action, [
+    grant.at(1, 1100),
+  ]))
 }
 
 test "until review, neither a rival nor the curator can tell what Ann asked for" with scenarios {
@@ -969,7 +972,7 @@ test "a sawn cut is never marked, and counts toward its minimum" with scenarios 
     kill()
     start([])
     expect ann.standings() == "1400 sawn, 1500 sawn, 1600 pending"
-    expect ann.send("saw", [2]) == "not_pending"
+    expect ann.send("saw", [2]) == "not_pending" and ann.send("cancel", [2]) == "not_pending"
     expect ann.library.available_at(1400) == 10
   })
 }
@@ -991,7 +994,7 @@ test "a cut with any conflict can't be sawn" with scenarios {
 }
 
 test "a request gets the first error that any of its cuts has, and changes none" with scenarios {
-  action = "saw"
+  action = each("saw", "cancel")
   with_server(() => {
     ann = Grant(minimum: 1, tolerance_mm: 0)
     expect ann.send("saw", [3]) == "204"
@@ -1021,7 +1024,7 @@ test "a request gets the first error that any of its cuts has, and changes none"
 }
 
 test "only a curator changes cuts, and only those that a closed round granted" with scenarios {
-  action = "saw"
+  action = each("saw", "cancel")
   with_server(() => {
     var library = Library()
     ann = library.researcher("ann")
@@ -1040,5 +1043,102 @@ test "only a curator changes cuts, and only those that a closed round granted" w
     library.start_review()
     expect library.close().status() == 200
     expect library.send(action, [hers.at(1, 1400)]) == "404"
+  })
+}
+
+fn Library.next_round(self) -> Library {
+  Library { ..self, round: "/rounds/{open_round(@curator, @core).text_at("id")}" }
+}
+
+test "a cancelled cut leaves the list, and its rock goes to the next round" with scenarios {
+  with_server(() => {
+    ann = Grant(minimum: 2, tolerance_mm: 0)
+    next = ann.library.next_round()
+    bob = next.researcher("bob")
+    his = next.propose(bob, Series { ..one(1400, 0), width_mm: 30 })
+    next.review([(his, 5)])
+    expect next.available_at(1400) == 10
+
+    expect ann.send("cancel", [1]) == "204"
+    expect summary(ann.library.cutting_list(), "cuts", ["sample"]) == ["2", "3"]
+    expect ann.result().int_at("granted") == 2
+    expect ann.result().json_at("samples.0")
+      == `{"sample":1,"requested_top_mm":1400,"status":"as_requested","top_mm":1400,"shift_mm":0,`
+        + `"state":"cancelled"}`
+    expect next.available_at(1400) == 30
+    expect ann.send("cancel", [2]) == "below_minimum"
+    expect ann.send("cancel", [1]) == "not_pending" and ann.send("saw", [1]) == "not_pending"
+
+    expect next.close().status() == 200
+    expect standings(bob.get("{his}/result"), "samples") == "1400 pending"
+    expect ann.standings() == "1400 cancelled, 1500 pending, 1600 pending"
+  })
+}
+
+test "a series that's left short is cancelled whole, and keeps what was sawn" with scenarios {
+  with_server(() => {
+    ann = Grant(minimum: 3, tolerance_mm: 0)
+    expect ann.send("saw", [1]) == "204"
+    ann.library.resurvey(core_with([new_crack]))
+    expect ann.standings() == "1400 sawn, 1500 pending missing_rock, 1600 pending below_minimum"
+    expect ann.send("cancel", [2]) == "below_minimum"
+    expect ann.library.send("cancel", [ann.at(2, 1501)]) == "cut_moved"
+    expect ann.send("cancel", [2, 3]) == "204"
+    expect ann.standings() == "1400 sawn, 1500 cancelled, 1600 cancelled"
+    expect ann.result().int_at("granted") == 1
+    expect ann.library.available_at(1400) == 10 and ann.library.available_at(1600) == 30
+  })
+}
+
+test "a cancelled cut doesn't count toward the minimum" with scenarios {
+  with_server(() => {
+    ann = Grant(minimum: 2, tolerance_mm: 0)
+    expect ann.send("cancel", [1]) == "204"
+    ann.library.resurvey(core_with([new_crack]))
+    expect ann.standings()
+      == "1400 cancelled, 1500 pending missing_rock, 1600 pending below_minimum"
+  })
+}
+
+// Closes a round on a whole core, where Bob proposes first and is graded 5, and Ann is graded 9.
+// Returns Ann's grant and Bob's.
+fn rivals(hers: Series, his: Series) -> (Grant, Grant) {
+  library = Library(json.encode(core_with([])))
+  (ann, bob) = (library.researcher("ann"), library.researcher("bob"))
+  (first, second) = (library.propose(bob, his), library.propose(ann, hers))
+  library.review([(first, 5), (second, 9)])
+  expect library.close().status() == 200
+  (Grant { library, author: ann, path: second }, Grant { library, author: bob, path: first })
+}
+
+// Ann and Bob lie side by side at 1500, where a later survey leaves too little width for both.
+fn squeezed() -> (Grant, Grant) {
+  (ann, bob) = rivals(one(1500, 0), Series { ..one(1500, 10), width_mm: 10 })
+  ann.library.resurvey(core_with([], [Cut { top_mm: 1500, bottom_mm: 1510, width_mm: 5 }]))
+  expect marks(ann.library.cutting_list(), "cuts") == ["archive_reserve", "archive_reserve"]
+  (ann, bob)
+}
+
+test "cancelling one cut clears another's conflict" with scenarios {
+  with_server(() => {
+    (ann, bob) = squeezed()
+    expect bob.library.send("cancel", [bob.at(1, 1500)]) == "204"
+    expect ann.standings() == "1500 pending"
+    expect standings(bob.result(), "samples") == "1500 cancelled"
+  })
+}
+
+test "a request that names two series changes both or neither" with scenarios {
+  with_server(() => {
+    (ann, bob) = rivals(three(20, 3), three(10, 2))
+    library = ann.library
+    expect library.send("cancel", [bob.at(1, 1400), ann.at(1, 1400)]) == "below_minimum"
+    library.resurvey(core_with([new_crack]))
+    expect library.send("saw", [bob.at(1, 1400), ann.at(1, 1400)]) == "cut_in_conflict"
+    expect summary(library.cutting_list(), "cuts", ["state"]) == List.filled<Text>(6, "pending")
+
+    hers = [ann.at(1, 1400), ann.at(2, 1500), ann.at(3, 1600)]
+    expect library.send("cancel", hers + [bob.at(2, 1500)]) == "204"
+    expect bob.standings() == "1400 pending, 1500 cancelled, 1600 pending"
   })
 }

@@ -1,5 +1,6 @@
 // What has become of an award's cuts since its round closed.
 import server/store
+import ./reserve { width_taken }
 import ./rock { Cut, Depth }
 import ./series { Award, Series }
 
@@ -93,11 +94,51 @@ pub fn Progress.cut(self, index: Int) -> Cut? {
   Cut { top_mm, bottom_mm: top_mm + @award.series.length_mm, width_mm: @award.series.width_mm }
 }
 
+// The width that one sample of a series takes at a depth.
+pub spec fn width_of(placed: Placed?, series: Series, depth: Int) -> Int {
+  cut = placed else return 0
+  is_there = cut.top_mm <= depth < cut.top_mm + series.length_mm
+  if is_there and cut.state is not :cancelled { series.width_mm } else { 0 }
+}
+
+pub spec fn Progress.width_at(self, depth: Int) -> Int {
+  @placed.sum(placed => width_of(placed, @award.series, depth))
+}
+
+// The rock of all the pending and sawn cuts.
+pub fn Progress.cuts(self) -> List<Cut> {
+  claim every depth: Int { width_taken(result, depth) == @width_at(depth) }
+
+  var cuts = List<Cut>()
+  for done in 0..@placed.size {
+    invariant every depth: Int {
+      width_taken(cuts, depth) == @placed[..done].sum(it => width_of(it, @award.series, depth))
+    }
+
+    if @cut(done) is some(cut) { cuts.push(cut) }
+  }
+
+  cuts
+}
+
+// The width that these awards' pending and sawn cuts take together at one depth.
+pub spec fn width_held(awards: [Progress], depth: Int) -> Int {
+  awards.sum(award => award.width_at(depth))
+}
+
+pub fn cuts_held(awards: [Progress]) -> List<Cut> {
+  claim every depth: Int { width_taken(result, depth) == width_held(awards, depth) }
+
+  var cuts = List<Cut>()
+  for award in awards { cuts += award.cuts() }
+
+  cuts
+}
+
 // Whether one sample may go from the first to the second. Only a pending cut ever changes.
 fn may_follow(earlier: Placed?, later: Placed?) -> Bool {
   earlier == later or match (earlier, later) {
-    (some(was), some(now)) =>
-      was.state is :pending and now.state is :sawn and now.top_mm == was.top_mm
+    (some(was), some(now)) => was.state is :pending and now.top_mm == was.top_mm
     else => false
   }
 }
@@ -126,8 +167,25 @@ pub fn Progress.follows(self, earlier: Progress) -> Bool {
   true
 }
 
-// Gives a state to the pending cuts at these indexes.
+// Whether the pending cuts at these indexes have this state `later`, and nothing else has changed.
+pub spec fn Progress.is_finished_in(
+  self,
+  later: [Placed?],
+  indexes: [Int],
+  state: CutState,
+) -> Bool {
+  later.size == @placed.size and every index, placed in @placed {
+    if placed is some(cut) and cut.state is :pending and indexes.has(index) {
+      later[index] == Placed { ..cut, state }
+    } else {
+      later[index] == placed
+    }
+  }
+}
+
 fn Progress.finished(self, indexes: [Int], state: CutState) -> List<Placed?> {
+  claim @is_finished_in(result, indexes, state)
+
   List.filled_by<Placed?>(@placed.size, index => {
     cut = try @placed[index]
     if cut.state is :pending and indexes.has(index) { Placed { ..cut, state } } else { cut }
@@ -135,14 +193,27 @@ fn Progress.finished(self, indexes: [Int], state: CutState) -> List<Placed?> {
 }
 
 pub fn Progress.with_sawn(self, indexes: [Int]) -> Progress {
-  claim result.is_after(self)
-  claim every index, placed in result.placed {
-    if is_pending(@placed[index]) and indexes.has(index) {
-      placed?.state == :sawn
-    } else {
-      placed == @placed[index]
-    }
-  }
+  claim result.is_after(self) and @is_finished_in(result.placed, indexes, :sawn)
+  claim every depth: Int { result.width_at(depth) == @width_at(depth) }
 
   Progress { award: @award, placed: @finished(indexes, :sawn) }
+}
+
+// Returns none if that would leave a pending cut in a series that can't reach its minimum.
+pub fn Progress.with_cancelled(self, indexes: [Int]) -> Progress? {
+  claim if result is some(later) {
+    later.is_after(self)
+      and @is_finished_in(later.placed, indexes, :cancelled)
+      and every depth: Int { later.width_at(depth) <= @width_at(depth) }
+  }
+
+  // All of a series' pending cuts can always go together.
+  claim if every index, placed in @placed { not is_pending(placed) or indexes.has(index) } {
+    result is not none
+  }
+
+  placed = @finished(indexes, :cancelled)
+  is_short = placed.count(it => takes_rock(it)) < @award.series.minimum
+  if is_short and placed.count(it => is_pending(it)) > 0 { return none }
+  Progress { award: @award, placed }
 }

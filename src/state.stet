@@ -4,7 +4,7 @@ import server/private_rows { Private }
 import server/saved_state { Tx }
 import server/store
 import ./access
-import ./progress { Progress }
+import ./progress { cuts_held, Progress }
 import ./ranking { Grade, most_reviewers }
 import ./reserve { is_missing, width_taken }
 import ./rock { Core, Cut }
@@ -54,7 +54,7 @@ pub ProposalIndexes is store.Indexes<ProposalKey, Private<Proposal>> {
   }
 }
 
-// The rock that one round gave out, with nothing to say who got it.
+// The rock of one round's pending and sawn cuts, with nothing to say who got it.
 pub data Granted { cuts: List<Cut> }
 
 pub fn Granted.of(cuts: [Cut]) -> Granted {
@@ -195,14 +195,12 @@ pub spec fn State.answers_closed_rounds(self) -> Bool {
   }
 }
 
-// Wherever the width that's granted has changed, it has grown, the rock is there and the whole
-// reserve is left.
+// Wherever the width that's granted has grown, the rock is there and the whole reserve is left.
 pub spec fn State.spares_cores(self, before: State) -> Bool {
   every id: Text, depth: Int {
     granted = @width_granted(id, depth)
-    if granted != before.width_granted(id, depth) {
+    if granted > before.width_granted(id, depth) {
       @cores.row(id)?.survey is some(core)
-        and granted > before.width_granted(id, depth)
         and not is_missing(core, depth)
         and core.width_mm - width_taken(core.earlier_samples, depth) - granted >= core.reserve_mm
     }
@@ -247,6 +245,32 @@ fn closes_soundly(before: State, after: State, id: Str, round: Round) -> Bool {
 fn is_followed_by(earlier: Private<Progress>, later: Private<Progress>) -> Bool {
   reader = private_rows.read_as(earlier.owner)
   earlier.read(reader) is some(was) and later.read(reader) is some(now) and now.follows(was)
+}
+
+// Whether the rock that a round has taken is just its pending and sawn cuts.
+fn takes_its_cuts(state: State, id: Str) -> Bool {
+  round = state.rounds.get(id) else return false
+  awards = state.awards.all().under(id).values().map(stored => {
+    copy (stored.read(private_rows.read_as(stored.owner)) else panic("that's its owner"))
+  })
+
+  state.granted.get((round.core, id)) == Granted.of(cuts_held(awards))
+}
+
+// The rounds whose awards or rock were already saved, and have changed.
+fn revised_rounds(before: State, after: State) -> List<Text> {
+  var ids = Set<Text>()
+  _ = after.awards.all_changes(before.awards, ((round, _), earlier, _) => {
+    if earlier is not none { ids.add(round) }
+    true
+  })
+
+  _ = after.granted.all_changes(before.granted, ((_, round), earlier, _) => {
+    if earlier is not none { ids.add(round) }
+    true
+  })
+
+  ids.keys()
 }
 
 pub State is saved_state.Stored {
@@ -313,9 +337,10 @@ pub State is saved_state.Stored {
     at_closing = awards.all_changes(before.awards, ((round, _), earlier, _) => {
       earlier is not none or (before.is_at(round, :reviewing) and after.is_at(round, :closed))
     })
-      and granted.all_changes(before.granted, ((core, round), earlier, _) => {
-        earlier is none
-          and before.is_at(round, :reviewing)
+      and granted.all_changes(before.granted, ((core, round), earlier, later) => {
+        (earlier is not none or before.is_at(round, :reviewing))
+          and later is not none
+          and is_curator
           and after.is_at(round, :closed)
           and rounds.get(round)?.core == core
       })
@@ -330,6 +355,9 @@ pub State is saved_state.Stored {
     kept_only_pending =
       tx.keeps_rule("an award is for good, but a curator may change its pending cuts", only_pending)
     proved require kept_only_pending
+
+    is_exact = revised_rounds(before, after).all(id => takes_its_cuts(after, id))
+    tx.guard_rule("a round has taken just its pending and sawn cuts", is_exact)
 
     is_sound = rounds.all_changes(before.rounds, (id, _, later) => {
       later is not some(round)

@@ -192,3 +192,28 @@ test "only a curator saws a cut, after closing and for good" {
     set_progress(edit state, fresh.with_sawn([0]))
   })
 }
+
+test "the rock that a round has taken changes just as its cuts do" {
+  sawn = Progress(award_at(100, 200)).with_sawn([0])
+  cancelled = sawn.with_cancelled([1]) else panic("no pending cut is left")
+  (later, taken) = (each(sawn, cancelled), each(sawn.cuts(), cancelled.cuts(), []))
+  expect (taken == later.cuts()) == is_allowed(half_sawn(), "keeper", state => {
+    set_progress(edit state, later)
+    state.granted.put(("c", "r"), Granted.of(taken))
+  })
+}
+
+test "a sawn cut is never cancelled, and a cancelled one never comes back" {
+  fresh = Progress(award_at(100, 200))
+  cancelled = fresh.with_cancelled([0, 1]) else panic("no pending cut is left")
+  var given_up = half_sawn()
+  save_progress(edit given_up, cancelled)
+  expect not is_allowed(half_sawn(), "keeper", state => save_progress(edit state, cancelled))
+  later = each(fresh, fresh.with_sawn([0, 1]))
+  expect not is_allowed(given_up, "keeper", state => save_progress(edit state, later))
+}
+
+fn save_progress(edit state: State, later: Progress) {
+  set_progress(edit state, later)
+  state.granted.put(("c", "r"), Granted.of(later.cuts()))
+}
