@@ -135,10 +135,12 @@ pub fn cuts_held(awards: [Progress]) -> List<Cut> {
   cuts
 }
 
-// Whether one sample may go from the first to the second. Only a pending cut ever changes.
+// Whether one sample may go from the first to the second. Only a pending cut ever changes, and it
+// either moves or is finished where it lies.
 fn may_follow(earlier: Placed?, later: Placed?) -> Bool {
   earlier == later or match (earlier, later) {
-    (some(was), some(now)) => was.state is :pending and now.top_mm == was.top_mm
+    (some(was), some(now)) =>
+      was.state is :pending and (now.state is :pending or now.top_mm == was.top_mm)
     else => false
   }
 }
@@ -216,4 +218,29 @@ pub fn Progress.with_cancelled(self, indexes: [Int]) -> Progress? {
   is_short = placed.count(it => takes_rock(it)) < @award.series.minimum
   if is_short and placed.count(it => is_pending(it)) > 0 { return none }
   Progress { award: @award, placed }
+}
+
+// Whether a sample at `top` would be within its tolerance, and in its turn among the series' other
+// pending and sawn cuts.
+pub spec fn Progress.may_lie_at(self, index: Int, top: Int) -> Bool {
+  series = @award.series
+  (top - (series.depth_mm + index * series.spacing_mm)).abs() <= series.tolerance_mm
+    and every at, placed in @placed {
+      if placed is some(other) and other.state is not :cancelled {
+        if at < index {
+          other.top_mm + series.length_mm <= top
+        } else {
+          at == index or top + series.length_mm <= other.top_mm
+        }
+      }
+    }
+}
+
+pub fn Progress.move(edit self, index: Int, top_mm: Depth) {
+  proved require 0 <= index < @placed.size and is_pending(@placed[index])
+  proved require @may_lie_at(index, top_mm)
+  claim @award == old @award
+  claim @placed == (old @placed).with_item_at(index, Placed { top_mm, state: :pending })
+
+  @placed[index] = Placed { top_mm, state: :pending }
 }

@@ -217,3 +217,14 @@ fn save_progress(edit state: State, later: Progress) {
   set_progress(edit state, later)
   state.granted.put(("c", "r"), Granted.of(later.cuts()))
 }
+
+test "only a pending cut moves" {
+  var moved = Progress(award_at(100, 200))
+  index = each(0, 1)
+  moved.move(index, 150)
+  expect (index == 1)
+    == is_allowed(half_sawn(), "keeper", state => save_progress(edit state, moved.with_sawn([0])))
+  expect not is_allowed(half_sawn(), "keeper", state => {
+    save_progress(edit state, moved.with_sawn([0, 1]))
+  })
+}
