@@ -7,12 +7,17 @@ import ./access { Curator }
 import ./ledger { Ledger, ledger_for, record }
 import ./marks { mark_in, Today }
 import ./progress { CutState, Placed, Progress }
+import ./relocation
 import ./state { database }
 
 pub fn add_routes(edit router: http.Router<Text>) {
   router.with(http.Options { max_body: 2_000_000, cpu: 10s }, group => {
     group.write("POST /rounds/:id/cuts/saw", saw)
     group.write("POST /rounds/:id/cuts/cancel", cancel)
+  })
+
+  router.with(http.Options { time_limit: 10m, cpu: 10s, memory: 1 << 30 }, group => {
+    group.write("POST /rounds/:id/cuts/relocate", relocate)
   })
 }
 
@@ -110,4 +115,48 @@ fn cancel(curator: Curator, request: Request, id: Str, batch: Later<Batch>) -> R
     record(edit state, id, current, with_cancelled(current, batch.read().cuts))
     http.empty(204)
   })
+}
+
+// The ledger's awards, once their spoiled cuts have moved.
+type Plan { ledger: Ledger, awards: List<Progress> }
+  claim @ledger.may_become(@awards)
+
+fn make_plan(ledger: Ledger) -> Plan {
+  Plan { ledger, awards: relocation.relocate(ledger.core, ledger.granted, ledger.awards) }
+}
+
+fn Plan.count_moved(self) -> Int {
+  var moved = 0
+  for at, later in @awards {
+    for index, placed in later.placed {
+      if placed != @ledger.awards[at].placed[index] { moved += 1 }
+    }
+  }
+
+  moved
+}
+
+data Relocated is Json { moved: Int }
+
+// The largest pass would hold up other writers, so it's planned outside the change that saves it.
+// If another request changes what it depends on meanwhile, it's planned again.
+fn relocate(curator: Curator, request: Request, id: Str) -> Response {
+  loop {
+    // As in closing, it's left to the change to refuse a round that isn't ready.
+    ready = database.read(request, state => some(ledger_for(state, curator, id)) catch _ { none })
+    planned: Plan? = if ready is some(read) { request.compute(() => make_plan(read)) } else { none }
+    return database.write(request, curator, (state, tx) => {
+      access.check_is_curator(tx)
+      current = ledger_for(state, curator, id)
+      if planned is not some(plan) or plan.ledger != current {
+        tx.rollback()  // A request can only write again after this.
+        fail error.conflict(code: "round_changed")
+      }
+
+      record(edit state, id, plan.ledger, plan.awards)
+      http.json_of(200, Relocated { moved: plan.count_moved() })
+    }) catch error.Error { code: "round_changed", .. } {
+      continue
+    }
+  }
 }

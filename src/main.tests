@@ -751,6 +751,8 @@ fn set_up_customer(name: Str) -> Customer {
       grant = Grant { library, author, path: proposal }
       expect library.send("saw", [grant.at(1, 1100)]) == "204"
       expect library.send("cancel", [grant.at(2, 1200)]) == "204"
+      library.resurvey(core_with([Gap { top_mm: 1300, bottom_mm: 1301 }]))
+      expect library.relocate() == 1
     }
   }
 
@@ -797,7 +799,7 @@ test "no sequence of requests breaks a rule" (seed: request_search.Seed) with sc
 // Tries to change a proposal's first cut, as if it lay at 1100.
 fn Library.try_cuts(self, client: TestClient, proposal: Str) -> List<Text> {
   grant = Grant { library: self, author: client, path: proposal }
-  ["saw", "cancel"].map(action => Library { ..self, curator: client }.send(action, [
+  ["saw", "cancel", "relocate"].map(action => Library { ..self, curator: client }.send(action, [
     grant.at(1, 1100),
   ]))
 }
@@ -972,6 +974,7 @@ test "a sawn cut is never marked, and counts toward its minimum" with scenarios 
     kill()
     start([])
     expect ann.standings() == "1400 sawn, 1500 sawn, 1600 pending"
+    expect ann.library.relocate() == 0
     expect ann.send("saw", [2]) == "not_pending" and ann.send("cancel", [2]) == "not_pending"
     expect ann.library.available_at(1400) == 10
   })
@@ -1140,5 +1143,122 @@ test "a request that names two series changes both or neither" with scenarios {
     hers = [ann.at(1, 1400), ann.at(2, 1500), ann.at(3, 1600)]
     expect library.send("cancel", hers + [bob.at(2, 1500)]) == "204"
     expect bob.standings() == "1400 pending, 1500 cancelled, 1600 pending"
+  })
+}
+
+// Returns how many cuts moved.
+fn Library.relocate(self) -> Int {
+  reply = @curator.post("{@round}/cuts/relocate", "")
+  expect reply.status() == 200
+  reply.int_at("moved")
+}
+
+test "only a curator relocates, and only in a closed round" with scenarios {
+  with_server(() => {
+    library = Library()
+    (curator, path) = (library.curator, "{library.round}/cuts/relocate")
+    expect outcome(curator.post(path, "")) == "round_open"
+    (ann, _) = library.contest()
+    expect outcome(curator.post(path, "")) == "round_in_review"
+    expect library.close().status() == 200
+    expect ann.post(path, "").status() == 403
+    expect curator.post("/rounds/nowhere/cuts/relocate", "").status() == 404
+    expect curator.post(path, "").body == `{"moved":0}`
+  })
+}
+
+test "a spoiled cut moves to the nearest free spot, and is sawn there" with scenarios {
+  with_server(() => {
+    ann = Grant(minimum: 3, tolerance_mm: 5)
+    library = ann.library
+    library.resurvey(core_with([new_crack]))
+    expect ann.send("saw", [1]) == "cut_in_conflict"
+    expect library.relocate() == 1
+    kill()
+    start([])
+
+    expect ann.standings() == "1400 pending, 1495 pending, 1600 pending"
+    expect ann.result().json_at("samples.1")
+      == `{"sample":2,"requested_top_mm":1500,"status":"moved","top_mm":1495,"shift_mm":-5,`
+        + `"original_top_mm":1500,"state":"pending"}`
+    list = library.cutting_list()
+    expect list.int_at("cuts.1.original_top_mm") == 1500 and list.body.count("original") == 1
+    expect library.available_at(1495) == 10 and library.available_at(1506) == 30
+    expect ann.send("saw", [2]) == "cut_moved"
+    expect library.send("saw", [ann.at(2, 1495)]) == "204"
+    expect ann.result().int_at("samples.1.original_top_mm") == 1500
+  })
+}
+
+test "a cut that moves again remembers closing's depth, until it's back there" with scenarios {
+  with_server(() => {
+    ann = Grant(minimum: 3, tolerance_mm: 20)
+    for (crack, top_mm) in [(1505, 1495), (1502, 1503), (1510, 1500)] {
+      ann.library.resurvey(core_with([Gap { top_mm: crack, bottom_mm: crack + 1 }]))
+      expect ann.library.relocate() == 1
+      expect ann.standings() == "1400 pending, {top_mm} pending, 1600 pending"
+      for reply in [ann.result(), ann.library.cutting_list()] {
+        expect reply.body.count("original") == reply.body.count(`"original_top_mm":1500`)
+        expect reply.body.contains("original") == (top_mm != 1500)
+      }
+
+      // A sound cut stays where it is, even if it could be nearer.
+      ann.library.resurvey(core_with([]))
+      expect ann.library.relocate() == 0
+    }
+
+    expect ann.result().text_at("samples.1.status") == "as_requested"
+  })
+}
+
+test "a series' cuts move only if it then reaches its minimum" with scenarios {
+  (minimum, moved, expected): (Int, Int, Str) = each(
+    (3, 0, "1400 pending below_minimum, 1500 pending missing_rock, 1600 pending missing_rock"),
+    (2, 1, "1400 pending, 1495 pending, 1600 pending missing_rock"),
+  )
+
+  with_server(() => {
+    ann = Grant(minimum, tolerance_mm: 5)
+    ann.library.resurvey(core_with([new_crack, Gap { top_mm: 1590, bottom_mm: 1620 }]))
+    expect ann.library.relocate() == moved and ann.standings() == expected
+  })
+}
+
+test "the better grade is relocated first" with scenarios {
+  with_server(() => {
+    (ann, bob) = rivals(one(1500, 10), one(1520, 10))
+    gaps = [Gap { top_mm: 1495, bottom_mm: 1510 }, Gap { top_mm: 1520, bottom_mm: 1535 }]
+    ann.library.resurvey(core_with(gaps))
+    expect ann.library.relocate() == 1
+    expect standings(ann.result(), "samples") == "1510 pending"
+    expect standings(bob.result(), "samples") == "1520 pending missing_rock"
+  })
+}
+
+test "relocating one cut clears another's conflict" with scenarios {
+  with_server(() => {
+    (ann, bob) = squeezed()
+    expect ann.library.relocate() == 1
+    expect standings(bob.result(), "samples") == "1490 pending"
+    expect standings(ann.library.cutting_list(), "cuts") == "1490 pending, 1500 pending"
+  })
+}
+
+test "a cut moves around a later round's cuts, and a later closing goes around it" with scenarios {
+  is_closed_first = each(false, true)
+  with_server(() => {
+    ann = Grant(minimum: 3, tolerance_mm: 10)
+    next = ann.library.next_round()
+    bob = next.researcher("bob")
+    his = next.propose(bob, one(1490, 10))
+    next.review([(his, 10)])
+    ann.library.resurvey(core_with([new_crack]))
+    if is_closed_first { expect next.close().status() == 200 }
+    expect ann.library.relocate() == 1
+    if not is_closed_first { expect next.close().status() == 200 }
+
+    tops =
+      (ann.result().int_at("samples.1.top_mm"), bob.get("{his}/result").int_at("samples.0.top_mm"))
+    expect tops == if is_closed_first { (1506, 1490) } else { (1495, 1485) }
   })
 }
