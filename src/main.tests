@@ -1262,3 +1262,96 @@ test "a cut moves around a later round's cuts, and a later closing goes around i
     expect tops == if is_closed_first { (1506, 1490) } else { (1495, 1485) }
   })
 }
+
+test "when a cut is sawn and cancelled at once, only one of them happens" with scenarios {
+  with_server(() => {
+    ann = Grant(minimum: 1, tolerance_mm: 0)
+    actions = ["saw", "cancel"]
+    replies = simulate(only: [], () => tasks.map_index(2, task => ann.send(actions[task], [1])))
+    expect replies.sorted() == ["204", "not_pending"]
+    (state, width) = if replies[0] == "204" { ("sawn", 10) } else { ("cancelled", 30) }
+    expect ann.standings() == "1400 {state}, 1500 pending, 1600 pending"
+    expect ann.library.available_at(1400) == width
+  })
+}
+
+test "two cancellations at once can't leave a series short between them" with scenarios {
+  with_server(() => {
+    ann = Grant(minimum: 2, tolerance_mm: 0)
+    replies = simulate(only: [], () => tasks.map_index(2, task => ann.send("cancel", [task + 1])))
+    expect replies.sorted() == ["204", "below_minimum"] and ann.result().int_at("granted") == 2
+  })
+}
+
+test "relocations that race with each other and a cancellation are all answered" with scenarios {
+  set_time_limit(120s)
+  with_server(() => {
+    ann = Grant(minimum: 2, tolerance_mm: 5)
+    ann.library.resurvey(core_with([new_crack]))
+    replies = simulate(only: [], () => tasks.map_index(3, task => {
+      if task == 0 { ann.send("cancel", [2]) } else { "{ann.library.relocate()}" }
+    }))
+
+    (moved, second, width): (List<Text>, Str, Int) = if replies[0] == "204" {
+      (["0", "0"], "1500 cancelled", 30)
+    } else {
+      expect replies[0] == "cut_moved"
+      (["0", "1"], "1495 pending", 10)
+    }
+
+    expect replies[1..].sorted() == moved
+    expect ann.standings() == "1400 pending, {second}, 1600 pending"
+    expect ann.library.available_at(1495) == width
+  })
+}
+
+test "a relocation and the next round's closing never take the same rock" with scenarios {
+  set_time_limit(120s)
+  with_server(() => {
+    ann = Grant(minimum: 3, tolerance_mm: 5)
+    next = ann.library.next_round()
+    next.review([(next.propose(next.researcher("bob"), one(1490, 0)), 5)])
+    ann.library.resurvey(core_with([new_crack]))
+    replies = simulate(only: [], () => tasks.map_index(2, task => {
+      if task == 0 { outcome(next.close()) } else { "{ann.library.relocate()}" }
+    }))
+
+    if replies[0] != "200" {
+      expect replies[0] == "round_changed" and next.close().status() == 200
+    }
+
+    his = standings(next.cutting_list(), "cuts")
+    expect (replies[1] == "1" and his == "") or (replies[1] == "0" and his == "1490 pending")
+    expect ann.result().int_at("samples.1.top_mm") == if his == "" { 1495 } else { 1500 }
+  })
+}
+
+test "whatever fails, a cut and its rock change together, and an acknowledged change is kept"
+    with scenarios {
+  set_time_limit(5m)
+  (action, samples, later, widths): (Str, List<Int>, Str, List<Int>) = each(
+    ("saw", [1, 3], "1400 sawn, 1500 pending missing_rock, 1600 sawn", [10, 30]),
+    ("cancel", [1, 3], "1400 cancelled, 1500 pending missing_rock, 1600 cancelled", [30, 30]),
+    ("relocate", [], "1400 pending, 1495 pending, 1600 pending", [10, 10]),
+  )
+
+  with_server(() => {
+    ann = Grant(minimum: 1, tolerance_mm: 5)
+    library = ann.library
+    library.resurvey(core_with([new_crack]))
+    earlier = ann.standings()
+    named = samples.map(sample => ann.at(sample, 1300 + 100 * sample))
+    body = if named.is_empty() { "" } else { json.object().put("cuts", named).finish() }
+    curator = library.curator.with_header("idempotency-key", action)
+    reply = simulate(() => curator.post("{library.round}/cuts/{action}", body))
+
+    is_done = ann.standings() == later
+    expect is_done or (ann.standings() == earlier and reply.end is not :status(200..=204))
+    expect [library.available_at(1400), library.available_at(1495)]
+      == if is_done { widths } else { [10, 30] }
+
+    again = curator.post("{library.round}/cuts/{action}", body)
+    expect if named.is_empty() { again.int_at("moved") == 1 } else { again.status() == 204 }
+    expect ann.standings() == later
+  })
+}
