@@ -112,6 +112,8 @@ def check_marks(core, proposals, cuts, results):
     missing = bytes(count > 0 for count in totals(core["missing"]))
 
     def own_conflict(cut):
+        if cut["state"] == "sawn":
+            return None
         rock = slice(cut["top_mm"] - TOP, cut["bottom_mm"] - TOP)
         if 1 in missing[rock]:
             return "missing_rock"
@@ -120,12 +122,64 @@ def check_marks(core, proposals, cuts, results):
     sound = collections.Counter(cut["proposal"] for cut in cuts if not own_conflict(cut))
     for cut in cuts:
         is_short = sound[cut["proposal"]] < proposals[cut["proposal"]]["minimum"]
+        is_short = is_short and cut["state"] == "pending"
         expected = own_conflict(cut) or ("below_minimum" if is_short else None)
         sample = results[cut["proposal"]]["samples"][cut["sample"] - 1]
         assert cut.get("conflict") == sample.get("conflict") == expected
 
     kinds = collections.Counter(cut.get("conflict") for cut in cuts)
     assert len(kinds) == 4, f"a kind of mark wasn't tried: {kinds}"
+
+
+def finish_some(curator, path, proposals, cuts, rng):
+    """Saws and cancels as many cuts as a request takes."""
+    counts = collections.Counter(cut["proposal"] for cut in cuts)
+    shuffled = rng.sample(cuts, len(cuts))
+    sawn, cancelled = shuffled[:1000], []
+    for cut in shuffled[1000:]:
+        proposal = cut["proposal"]
+        if len(cancelled) < 1000 and counts[proposal] > proposals[proposal]["minimum"]:
+            counts[proposal] -= 1
+            cancelled.append(cut)
+
+    for action, state, batch in [("saw", "sawn", sawn), ("cancel", "cancelled", cancelled)]:
+        named = [{key: cut[key] for key in ["proposal", "sample", "top_mm"]} for cut in batch]
+        assert len(named) == 1000
+        call(curator, "POST", f"{path}/cuts/{action}", {"cuts": named})
+        for cut in batch:
+            cut["state"] = state
+
+    listed = call(curator, "GET", f"{path}/cutting-list")["cuts"]
+    assert listed == [cut for cut in cuts if cut["state"] != "cancelled"]
+
+
+def check_moves(proposals, earlier, later, count):
+    """Checks that just `count` cuts moved, from spoiled rock to sound, on their terms."""
+    places = {(cut["proposal"], cut["sample"]): cut for cut in earlier}
+    assert len(later) == len(places)
+    bottoms, moved = {}, 0
+    for cut in sorted(later, key=lambda cut: (cut["proposal"], cut["sample"])):
+        was, series = places[cut["proposal"], cut["sample"]], proposals[cut["proposal"]]
+        wanted = series["depth_mm"] + (cut["sample"] - 1) * series["spacing_mm"]
+        assert abs(cut["top_mm"] - wanted) <= series["tolerance_mm"]
+        assert cut["top_mm"] >= bottoms.get(cut["proposal"], 0) and cut["state"] == was["state"]
+        bottoms[cut["proposal"]] = cut["bottom_mm"]
+        if cut["top_mm"] != was["top_mm"]:
+            assert was["conflict"] in ["missing_rock", "archive_reserve"]
+            assert cut["original_top_mm"] == was["top_mm"] and "conflict" not in cut
+            moved += 1
+        elif "conflict" not in was:
+            assert cut == was
+    assert moved == count > 0
+
+
+def check_available(core, cuts, stretches):
+    """Checks that the rock that's taken is just what's on the cutting list."""
+    layers = zip(*map(totals, [stretches, cuts, core["missing"], core["earlier_samples"]]))
+    spare = core["width_mm"] - core["reserve_mm"]
+    assert stretches[0]["top_mm"] == TOP and stretches[-1]["bottom_mm"] == BOTTOM
+    for width, taken, missing, earlier in itertools.islice(layers, BOTTOM - TOP):
+        assert width == (0 if missing else max(spare - taken - earlier, 0))
 
 
 def run_round(curator, researchers, draw, width):
@@ -151,6 +205,7 @@ def run_round(curator, researchers, draw, width):
     cuts = call(curator, "GET", f"{path}/cutting-list")["cuts"]
     print(f"{draw.__name__}: {len(cuts)} cuts, closed in {seconds:.1f} s")
     check(core, proposals, cuts)
+    finish_some(curator, path, proposals, cuts, rng)
 
     # So little is left that even some of the longest series fall short.
     later = survey(rng, width)
@@ -158,11 +213,23 @@ def run_round(curator, researchers, draw, width):
     later["missing"][1] = {"top_mm": BOTTOM - 800_000, "bottom_mm": BOTTOM}
     later["earlier_samples"][0] = {"top_mm": TOP, "bottom_mm": TOP + 950_000, "width_mm": width}
     call(curator, "PUT", f"/cores/{core_id}", {"name": "Again", "revision": 1, "survey": later})
-    cuts = call(curator, "GET", f"{path}/cutting-list")["cuts"]
-    results = {each: call(curator, "GET", f"{path}/proposals/{each}/result") for each in proposals}
-    check_marks(later, proposals, cuts, results)
-    assert sum(result["granted"] for result in results.values()) == len(cuts)
-    assert call(curator, "GET", f"/cores/{core_id}/available")["stretches"]
+
+    def read_cuts():
+        cuts = call(curator, "GET", f"{path}/cutting-list")["cuts"]
+        results = {id: call(curator, "GET", f"{path}/proposals/{id}/result") for id in proposals}
+        check_marks(later, proposals, cuts, results)
+        assert sum(result["granted"] for result in results.values()) == len(cuts)
+        return cuts
+
+    spoiled = read_cuts()
+    began = time.monotonic()
+    moved = call(curator, "POST", f"{path}/cuts/relocate")["moved"]
+    relocating = time.monotonic() - began
+    print(f"{draw.__name__}: {moved} cuts relocated in {relocating:.1f} s")
+    assert relocating <= seconds, "relocating took longer than closing"
+    cuts = read_cuts()
+    check_moves(proposals, spoiled, cuts, moved)
+    check_available(later, cuts, call(curator, "GET", f"/cores/{core_id}/available")["stretches"])
     return f"{path}/cutting-list", cuts
 
 
