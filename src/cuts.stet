@@ -6,7 +6,7 @@ import server/verbs { Verbs }
 import ./access { Curator }
 import ./ledger { Ledger, ledger_for, record }
 import ./marks { mark_in, Today }
-import ./progress { CutState, Placed, Progress }
+import ./progress { CutState, Placed, Progress, width_held }
 import ./relocation
 import ./state { database }
 
@@ -52,25 +52,36 @@ fn indexes_in(named: [NamedCut], proposal: Str) -> List<Int> {
   named.filter(cut => cut.proposal == proposal).map(cut => cut.sample - 1)
 }
 
+// Whether only pending cuts have changed, and they take no more rock anywhere.
+spec fn frees_only(earlier: [Progress], later: [Progress]) -> Bool {
+  later.size == earlier.size
+    and (every at, award in earlier { later[at].is_after(award) })
+    and every depth: Int { width_held(later, depth) <= width_held(earlier, depth) }
+}
+
+// Whether every cut that the cutting list marks is just as it was.
+spec fn saws_no_marked_cut(ledger: Ledger, earlier: Progress, later: Progress) -> Bool {
+  every index, placed in earlier.placed {
+    mark_in(ledger.core, ledger.granted, earlier, index) is none
+      or later.placed.get(index) == some(placed)
+  }
+}
+
 // Returns the round's awards with these cuts sawn.
 fn with_sawn(ledger: Ledger, named: [NamedCut]) -> List<Progress> {
   claim if succeeds { ledger.may_become(result) }
-
-  // The harm: nothing is newly sawn that the cutting list has marked.
   claim if succeeds {
-    every at, later in result {
-      every index, placed in later.placed {
-        placed == ledger.awards[at].placed[index]
-          or mark_in(ledger.core, ledger.granted, ledger.awards[at], index) is none
-      }
-    }
+    every at, earlier in ledger.awards { saws_no_marked_cut(ledger, earlier, result[at]) }
   }
 
   check_are_pending(ledger, named)
   today = Today(ledger.core, ledger.granted)
   var later = List<Progress>()
-  for at, earlier in ledger.awards {
-    indexes = indexes_in(named, ledger.entries[at].id)
+  for done, earlier in ledger.awards {
+    invariant frees_only(ledger.awards[..done], later)
+    invariant every at in 0..done { saws_no_marked_cut(ledger, ledger.awards[at], later[at]) }
+
+    indexes = indexes_in(named, ledger.entries[done].id)
     if not indexes.is_empty() {
       conflicts = today.marks(earlier)
       if indexes.any(index => conflicts[index] is not none) {
@@ -90,8 +101,10 @@ fn with_cancelled(ledger: Ledger, named: [NamedCut]) -> List<Progress> {
 
   check_are_pending(ledger, named)
   var later = List<Progress>()
-  for at, earlier in ledger.awards {
-    left = earlier.with_cancelled(indexes_in(named, ledger.entries[at].id))
+  for done, earlier in ledger.awards {
+    invariant frees_only(ledger.awards[..done], later)
+
+    left = earlier.with_cancelled(indexes_in(named, ledger.entries[done].id))
     later.push(left else fail error.conflict("a series would be left short", code: "below_minimum"))
   }
 

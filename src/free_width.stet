@@ -1,6 +1,6 @@
 // The width that's free down a core, when a later survey may have left less than has been granted.
 import ./planning/room { Window }
-import ./reserve { is_missing, width_left }
+import ./reserve { is_missing, width_left, width_taken }
 import ./rock { Core, Cut, Depth, Width }
 import ./series { Length }
 
@@ -13,6 +13,7 @@ const block = 64
 pub type FreeWidth { top: Depth, missing: List<Bool>, free: List<Int>, widest: List<Int> }
   claim @missing.size == @free.size and @widest.size == (@free.size + block - 1) / block
   claim every at, width in @free { width <= @widest[at / block] }
+  claim every at, gone in @missing { not gone or @free[at] == -1 }
 
 pub spec fn FreeWidth.has_rock(self, depth: Int) -> Bool { @missing.get(depth - @top) == false }
 
@@ -62,6 +63,18 @@ pub fn FreeWidth.add(edit self, cut: Cut, width: Int) {
   }
 
   for number in start / block..(end - 1) / block + 1 { @widest[number] = widest_in(@free, number) }
+}
+
+// Frees the width of some cuts, and takes that of others.
+pub fn FreeWidth.exchange(edit self, freed: [Cut], taken: [Cut]) {
+  claim every depth: Int { @has_rock(depth) == (old self).has_rock(depth) }
+  claim every depth: Int {
+    gained = width_taken(freed, depth) - width_taken(taken, depth)
+    @at(depth) == (old self).at(depth) + if @has_rock(depth) { gained } else { 0 }
+  }
+
+  for cut in freed { @add(cut, cut.width_mm) }
+  for cut in taken { @add(cut, -cut.width_mm) }
 }
 
 // The shallowest top in the window from which this much width is free.

@@ -3,9 +3,9 @@ import server/private_rows { Private }
 import ./access { Curator, Entry }
 import ./closing
 import ./progress { cuts_held, Progress, width_held }
-import ./reserve { is_missing, width_left, width_taken }
+import ./reserve { spares, width_taken }
 import ./rock { Core, Cut }
-import ./state { Granted, State }
+import ./state { is_later_award, ProposalKey, State }
 
 // Everything that a change to a round's cuts depends on. `granted` is what every round has taken,
 // including this one. `entries` has the best grade first, and each has its award.
@@ -42,31 +42,53 @@ pub spec fn Ledger.may_become(self, later: [Progress]) -> Bool {
     and (every at, earlier in @awards { later[at].is_after(earlier) })
     and every depth: Int {
       more = width_held(later, depth) - width_held(@awards, depth)
-      more <= 0
-        or (not is_missing(@core, depth)
-          and width_left(@core, @granted, depth) - more >= @core.reserve_mm)
+      more <= 0 or spares(@core, @granted, depth, more)
     }
+}
+
+// Whether every award that differs is one of this round's, and only in its pending cuts.
+spec fn changes_only_pending(before: State, after: State, id: Str) -> Bool {
+  every key: ProposalKey {
+    identical(after.awards.row(key), before.awards.row(key))
+      or (key.0 == id
+        and before.awards.row(key) is some(was)
+        and after.awards.row(key) is some(now)
+        and is_later_award(was, now))
+  }
 }
 
 // Saves the round's awards as they are `later`, along with the rock that they then take.
 pub fn record(edit state: State, id: Str, ledger: Ledger, later: [Progress]) {
   proved require ledger.is_current(state, id) and ledger.may_become(later)
+  claim identical(state, State { ..old state, awards: state.awards, granted: state.granted })
   claim access.are_awards_of(later, ledger.entries, state, id)
+  claim changes_only_pending(old state, state, id)
   claim state.spares_cores(old state)
+  claim if (old state).answers_closed_rounds() { state.answers_closed_rounds() }
 
-  // The round has taken just its pending and sawn cuts.
+  // The round has taken just its pending and sawn cuts, and no other round's rock has changed.
   claim state.rounds.row(id) is some(round)
+    and state.granted.differs_only_at((old state).granted, (round.core, id))
+    and (old state).granted.row((round.core, id)) is not none
     and state.granted.row((round.core, id)) is some(granted)
     and every depth: Int { width_taken(granted.cuts, depth) == width_held(later, depth) }
 
-  core = (state.rounds.get(id) else panic("the ledger is this round's")).core
-  saved = state.granted.get((core, id))
-  if saved != Granted.of(cuts_held(ledger.awards)) { panic("a round takes just its own cuts") }
-  taken = Granted.of(cuts_held(later))
-  if saved != taken { state.granted.put((core, id), taken) }
-  for at, entry in ledger.entries {
-    if later[at] != ledger.awards[at] {
-      state.awards.put((id, entry.id), Private(entry.owner, later[at]))
+  entries = ledger.entries
+  for done, entry in entries {
+    invariant changes_only_pending(old state, state, id)
+    invariant every at in 0..done { access.saved_award(state, id, entries[at].id) == later[at] }
+    invariant every at in done..entries.size {
+      identical(
+        state.awards.row((id, entries[at].id)),
+        (old state).awards.row((id, entries[at].id)),
+      )
+    }
+
+    if later[done] != ledger.awards[done] {
+      state.awards.put((id, entry.id), Private(entry.owner, later[done]))
     }
   }
+
+  round = state.rounds.get(id) else panic("the ledger is this round's")
+  state.regrant(round.core, id, cuts_held(ledger.awards), cuts_held(later))
 }

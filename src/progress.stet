@@ -241,6 +241,10 @@ pub fn Progress.move(edit self, index: Int, top_mm: Depth) {
   proved require @may_lie_at(index, top_mm)
   claim @award == old @award
   claim @placed == (old @placed).with_item_at(index, Placed { top_mm, state: :pending })
+  claim every depth: Int {
+    @width_at(depth) - width_of(@placed[index], @award.series, depth)
+      == (old self).width_at(depth) - width_of((old @placed)[index], @award.series, depth)
+  }
 
   @placed[index] = Placed { top_mm, state: :pending }
 }

@@ -17,6 +17,11 @@ pub spec fn width_left(core: Core, granted: [Cut], depth: Int) -> Int {
   core.width_mm - width_taken(core.earlier_samples, depth) - width_taken(granted, depth)
 }
 
+// Whether there's rock at a depth, and this much `more` could be taken with the whole reserve left.
+pub spec fn spares(core: Core, granted: [Cut], depth: Int, more: Int) -> Bool {
+  not is_missing(core, depth) and width_left(core, granted, depth) - more >= core.reserve_mm
+}
+
 // Returns the width that the cuts take at each millimeter of the core, from its top. One cut may
 // run the core's whole length, so this marks where each starts and ends, and then adds up.
 fn coverage(core: Core, cuts: [Cut]) -> List<Int> {

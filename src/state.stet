@@ -118,6 +118,24 @@ pub fn State.grant(edit self, core: Str, round: Str, cuts: [Cut]) {
   @granted.insert((core, round), granted)
 }
 
+// Replaces what a closed round has taken from its core.
+pub fn State.regrant(edit self, core: Str, round: Str, earlier: [Cut], later: [Cut]) {
+  claim identical(self, State { ..old self, granted: @granted })
+  claim @granted.differs_only_at(old @granted, (core, round))
+  claim (old @granted).row((core, round)) is not none
+  claim @granted.row((core, round)) is some(row)
+    and every depth: Int { width_taken(row.cuts, depth) == width_taken(later, depth) }
+
+  claim every id: Text, depth: Int {
+    @width_granted(id, depth) - (old self).width_granted(id, depth)
+      == if id == core { width_taken(later, depth) - width_taken(earlier, depth) } else { 0 }
+  }
+
+  (was, now) = (Granted.of(earlier), Granted.of(later))
+  if @granted.get((core, round)) != was { panic("a round has taken just its own cuts") }
+  if now != was { @granted.put((core, round), now) }
+}
+
 // The grades that are saved for one proposal.
 pub spec fn State.saved_grades(self, round: Str, id: Str) -> List<Grade> {
   @grades.entries().filter(row => row.0.0 == round and row.0.1 == id).map(row => row.1)
@@ -242,7 +260,14 @@ fn closes_soundly(before: State, after: State, id: Str, round: Round) -> Bool {
 }
 
 // Whether an award is still its researcher's, and only its pending cuts have changed.
+pub spec fn is_later_award(earlier: Private<Progress>, later: Private<Progress>) -> Bool {
+  reader = private_rows.read_as(earlier.owner)
+  earlier.read(reader) is some(was) and later.read(reader) is some(now) and now.is_after(was)
+}
+
 fn is_followed_by(earlier: Private<Progress>, later: Private<Progress>) -> Bool {
+  claim result == is_later_award(earlier, later)
+
   reader = private_rows.read_as(earlier.owner)
   earlier.read(reader) is some(was) and later.read(reader) is some(now) and now.follows(was)
 }
