@@ -150,6 +150,7 @@ fn save(edit state: State, id: Str, plan: Plan) -> Round {
 
   claim if succeeds { state.spares_cores(old state) }
   claim if succeeds and (old state).answers_closed_rounds() { state.answers_closed_rounds() }
+  claim if succeeds and (old state).takes_just_cuts() { state.takes_just_cuts() }
 
   entries = plan.docket.entries
   for done, entry in entries {
@@ -165,7 +166,13 @@ fn save(edit state: State, id: Str, plan: Plan) -> Round {
         or identical(state.awards.row(key), (old state).awards.row(key))
     }
 
-    state.awards.insert((id, entry.id), Private(entry.owner, Progress(plan.awards[done])))
+    invariant every other: Text, depth: Int {
+      state.width_cut(other, depth) - (old state).width_cut(other, depth)
+        == if other == id { width_awarded(plan.awards[..done], depth) } else { 0 }
+    }
+
+    if state.awards.has((id, entry.id)) { panic("a round closes once") }
+    state.put_award((id, entry.id), Private(entry.owner, Progress(plan.awards[done])))
   }
 
   round = Round { ..state.round_at(id, :reviewing), stage: :closed }

@@ -65,6 +65,7 @@ pub fn record(edit state: State, id: Str, ledger: Ledger, later: [Progress]) {
   claim changes_only_pending(old state, state, id)
   claim state.spares_cores(old state)
   claim if (old state).answers_closed_rounds() { state.answers_closed_rounds() }
+  claim if (old state).takes_just_cuts() { state.takes_just_cuts() }
 
   // The round has taken just its pending and sawn cuts, and no other round's rock has changed.
   claim state.rounds.row(id) is some(round)
@@ -84,8 +85,14 @@ pub fn record(edit state: State, id: Str, ledger: Ledger, later: [Progress]) {
       )
     }
 
+    invariant every other: Text, depth: Int {
+      more = width_held(later[..done], depth) - width_held(ledger.awards[..done], depth)
+      state.width_cut(other, depth) - (old state).width_cut(other, depth)
+        == if other == id { more } else { 0 }
+    }
+
     if later[done] != ledger.awards[done] {
-      state.awards.put((id, entry.id), Private(entry.owner, later[done]))
+      state.put_award((id, entry.id), Private(entry.owner, later[done]))
     }
   }
 

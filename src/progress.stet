@@ -49,6 +49,7 @@ pub Progress is store.Row {
 
 pub fn Progress.new(take award: Award) -> Progress {
   claim result.award == old award and result.is_as_awarded()
+  claim every depth: Int { result.width_at(depth) == (old award).width_at(depth) }
 
   placed = award.outcomes.map<Placed?>(outcome => {
     if outcome is :granted(top_mm) { Placed { top_mm, state: :pending } } else { none }

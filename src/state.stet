@@ -87,6 +87,21 @@ pub spec fn State.width_granted(self, core: Str, depth: Int) -> Int {
   @granted.entries().sum(row => if row.0.0 == core { width_taken(row.1.cuts, depth) } else { 0 })
 }
 
+// The width that's on record as taken by one round, at one depth.
+pub spec fn State.width_recorded(self, round: Str, depth: Int) -> Int {
+  @granted.entries().sum(row => if row.0.1 == round { width_taken(row.1.cuts, depth) } else { 0 })
+}
+
+// The width that one round's pending and sawn cuts take, at one depth.
+pub spec fn State.width_cut(self, round: Str, depth: Int) -> Int {
+  @awards.entries().sum(row => if row.0.0 == round { width_stored(row.1, depth) } else { 0 })
+}
+
+pub spec fn width_stored(stored: Private<Progress>, depth: Int) -> Int {
+  progress = stored.read(private_rows.read_as(stored.owner)) else return 0
+  progress.width_at(depth)
+}
+
 // What all the closed rounds have taken from a core.
 pub fn State.granted_on(self, core: Str) -> List<Cut> {
   claim every depth: Int { width_taken(result, depth) == @width_granted(core, depth) }
@@ -114,6 +129,11 @@ pub fn State.grant(edit self, core: Str, round: Str, cuts: [Cut]) {
       == if id == core { width_taken(cuts, depth) } else { 0 }
   }
 
+  claim every id: Text, depth: Int {
+    @width_recorded(id, depth) - (old self).width_recorded(id, depth)
+      == if id == round { width_taken(cuts, depth) } else { 0 }
+  }
+
   granted = Granted.of(cuts)
   @granted.insert((core, round), granted)
 }
@@ -131,9 +151,29 @@ pub fn State.regrant(edit self, core: Str, round: Str, earlier: [Cut], later: [C
       == if id == core { width_taken(later, depth) - width_taken(earlier, depth) } else { 0 }
   }
 
+  claim every id: Text, depth: Int {
+    @width_recorded(id, depth) - (old self).width_recorded(id, depth)
+      == if id == round { width_taken(later, depth) - width_taken(earlier, depth) } else { 0 }
+  }
+
   (was, now) = (Granted.of(earlier), Granted.of(later))
   if @granted.get((core, round)) != was { panic("a round has taken just its own cuts") }
+  prove every depth: Int { width_taken(was.cuts, depth) == width_taken(earlier, depth) }
+  prove every depth: Int { width_taken(now.cuts, depth) == width_taken(later, depth) }
   if now != was { @granted.put((core, round), now) }
+}
+
+// Saves an award, in place of any that the proposal had.
+pub fn State.put_award(edit self, key: ProposalKey, take stored: Private<Progress>) {
+  claim identical(self, State { ..old self, awards: @awards })
+  claim @awards.differs_only_at(old @awards, key) and identical(@awards.row(key), some(old stored))
+  claim every round: Text, depth: Int {
+    earlier = if (old @awards).row(key) is some(was) { width_stored(was, depth) } else { 0 }
+    @width_cut(round, depth) - (old self).width_cut(round, depth)
+      == if round == key.0 { width_stored(old stored, depth) - earlier } else { 0 }
+  }
+
+  @awards.put(key, stored)
 }
 
 // The grades that are saved for one proposal.
@@ -225,9 +265,17 @@ pub spec fn State.spares_cores(self, before: State) -> Bool {
   }
 }
 
+// The rock that each round has taken is exactly its pending and sawn cuts.
+pub spec fn State.takes_just_cuts(self) -> Bool {
+  every id: Text, depth: Int { @width_recorded(id, depth) == @width_cut(id, depth) }
+}
+
 // What's true of all the saved rows. The rules prove that every change keeps it so.
 spec fn State.is_valid(self) -> Bool {
-  @has_impartial_reviewers() and @has_no_stray_grades() and @answers_closed_rounds()
+  @has_impartial_reviewers()
+    and @has_no_stray_grades()
+    and @answers_closed_rounds()
+    and @takes_just_cuts()
 }
 
 pub proof fn new_state_is_valid() { claim State {}.is_valid() }
@@ -401,6 +449,7 @@ pub State is saved_state.Stored {
       proved require if before.is_valid() { after.has_impartial_reviewers() }
       proved require if before.is_valid() { after.has_no_stray_grades() }
       proved require if before.is_valid() { after.answers_closed_rounds() }
+      proved require if before.is_valid() { after.takes_just_cuts() }
       proved require if before.is_valid() { impartial }
       proved require if before.is_valid() { by_reviewer }
     }
