@@ -29,17 +29,22 @@ pub type Progress { pub readonly award: Award, pub readonly placed: List<Placed?
   }
   claim @placed.count(placed => is_pending(placed)) == 0
     or @placed.count(placed => takes_rock(placed)) >= @award.series.minimum
-  // The pending and sawn cuts keep their order, and none overlaps another.
+  // The pending and sawn cuts keep their order, and none overlaps another. Every row is tested at
+  // startup, so this first looks for the usual case: none has moved, and the award vouches for
+  // them.
   // allow(slow-guard): a series has 500 samples at most.
-  claim every later, placed in @placed {
-    every earlier in 0..later {
-      if @placed[earlier] is some(above) and placed is some(cut) {
-        above.state is :cancelled
-          or cut.state is :cancelled
-          or above.top_mm + @award.series.length_mm <= cut.top_mm
+  claim (every index, placed in @placed {
+    if placed is some(cut) { @award.outcomes.get(index) == some(:granted(cut.top_mm)) }
+  })
+    or every later, placed in @placed {
+      if placed is some(cut) and cut.state is not :cancelled {
+        every earlier in 0..later {
+          if @placed[earlier] is some(above) and above.state is not :cancelled {
+            above.top_mm + @award.series.length_mm <= cut.top_mm
+          }
+        }
       }
     }
-  }
 
 // Before cuts had states, a row was just the award.
 pub Progress is store.Row {
