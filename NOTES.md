@@ -1,9 +1,9 @@
 # Notes
 
 ## Open questions
-- SPEC.md says that a series that can't reach its minimum takes no rock at all, but a later survey can
-  now leave one short after some of its cuts are sawn. Those stay taken, as the ticket's case 5 has it,
-  and rule 4 is read as being about closing. Should a series be sawn only in batches that reach its minimum?
+- SPEC.md says that a series that can't reach its minimum takes no rock at all, but a later survey or a
+  cancellation can now leave one short after some of its cuts are sawn. Those stay taken, as in the
+  ticket's case 5, so that sentence is read as being about closing (rule 4). Is that what's meant?
 
 ## Rules that must always hold
 1. No cut overlaps missing rock, or runs off the end of the core.
@@ -49,9 +49,11 @@
   earlier rounds have taken change while it's being planned, it gets 409 `round_changed`, and can be
   sent again.
 - Granted cuts count as taken from the moment of closing, so they mustn't also be entered as
-  `earlier_samples`. That goes for sawn ones too. Only cancelling gives a cut's rock back.
+  `earlier_samples`, even once they're sawn. A cut that's never sawn holds its rock until it's cancelled.
 - A request to saw or cancel is told that its round is unknown or not closed before it's told that its
   body is wrong. A sample number that the series doesn't have gets 404, like a refused sample.
+- If the survey or any round's cuts on the core change while a relocation is being planned, it's planned
+  again, and isn't refused.
 - A cut that's cancelled after it was relocated keeps its last depth and its `original_top_mm`.
 - Every member can see the width that closed rounds have left, but not who took it.
 - Cores and rounds are never deleted.

@@ -3,7 +3,8 @@
 An HTTP service that shares out irreplaceable drill core. Researchers send sealed requests for
 series of samples, and reviewers grade them. At closing, the service places cuts in grade order
 around cracks and earlier sampling, and slides flexible ones to make room. The curator gets a cutting
-list, and each researcher learns which samples moved or were refused.
+list, and each researcher learns which samples moved or were refused. Each cut is then followed until
+it's sawn or cancelled.
 
 ## Running it
 
@@ -11,7 +12,8 @@ list, and each researcher learns which samples moved or were refused.
     CURATOR_NAME=keeper CURATOR_PASSWORD='a long password' tmp/main
 
 It listens on `HOST` and `PORT` (127.0.0.1:8080), and saves to the folder `DATA` (data). To add
-another curator, start it with another name.
+another curator, start it with another name. Data from before cuts had states opens with every cut
+pending, but going back to that version then takes a backup.
 
 ## Accounts
 
@@ -51,6 +53,8 @@ api $keeper POST $round/close
 
 api $ann GET $proposal/result       # 1400 as requested, 1500 moved to 1498, and 1600 refused
 api $keeper GET $round/cutting-list
+api $keeper POST $round/cuts/saw '{"cuts": [
+  {"proposal": "'${proposal##*/}'", "sample": 1, "top_mm": 1400}]}'
 ```
 
 All measures are whole millimeters, and a stretch includes its top but not its bottom. `depth_mm` is
@@ -79,13 +83,17 @@ A write that repeats an `idempotency-key` header gets its first response.
 | `GET /rounds/:id/reviewers` | Curator | Lists the reviewers |
 | `PUT`, `DELETE /rounds/:id/reviewers/:name` | Curator | Appoints or dismisses one, during review |
 | `PUT /rounds/:id/proposals/:id/grade` | Reviewer | Takes a `grade` from 1 to 10, which is the best |
-| `POST /rounds/:id/close` | Curator | Places the cuts, for good. Every proposal needs a grade |
+| `POST /rounds/:id/close` | Curator | Places the cuts, once. Every proposal needs a grade |
 | `GET /rounds/:id/proposals/:id/result` | Its author, curator | Each sample is `as_requested`, `moved` or `refused` |
-| `GET /rounds/:id/cutting-list` | Curator | The cuts, by depth |
+| `GET /rounds/:id/cutting-list` | Curator | The pending and sawn cuts, by depth |
+| `POST /rounds/:id/cuts/saw` | Curator | Records cuts as sawn |
+| `POST /rounds/:id/cuts/cancel` | Curator | Gives cuts up, and frees their rock |
+| `POST /rounds/:id/cuts/relocate` | Curator | Moves spoiled cuts, and returns how many it `moved` |
 
 A core can be 2 km long and 1 m wide, with 5,000 gaps and 5,000 earlier samples. A round takes 200
 proposals, 10 from each researcher, and has up to 20 reviewers. A series has up to 500 samples, whose
-length and tolerance can each be 2 m. Full rounds closed in 2 to 11 seconds when we tried them.
+length and tolerance can each be 2 m. Full rounds closed in 2 to 11 seconds when we tried them,
+and were relocated in under a second.
 
 ## How cuts are placed
 
@@ -128,19 +136,52 @@ to 20 mm long and 8 to 16 mm wide, every 10 to 100 mm, with tolerances of up to 
 Other such draws gave other figures. With twenty times the search, 19 of these 40 rounds of ten gave
 some series a different number of samples, usually more.
 
+## Sawing and cancelling
+
+Each granted cut has a `state`, on the cutting list and in the result. It starts as `pending`, and ends
+as `sawn` or `cancelled`. The three routes under `cuts` need a closed round, and work while the core's
+next round is under way.
+
+A sawn cut never changes again, and its width stays taken. A cancelled one leaves the list, and its
+width is free at once. In the result it keeps its `status` and depth, but counts toward neither
+`granted` nor the minimum. Refused samples stay refused.
+
+Both routes take `{"cuts": [{"proposal": …, "sample": …, "top_mm": …}, …]}`, and change all of those
+cuts or none. A request gets the first of these errors that applies to any of them:
+
+| Error | Meaning |
+|-|-|
+| 400 | It has no cuts, more than 1,000, or a sample twice |
+| 404 | This round didn't grant the sample |
+| 409 `not_pending` | The cut is already sawn or cancelled |
+| 409 `cut_moved` | `top_mm` isn't where the cut now lies |
+| 409 `cut_in_conflict` | A cut to be sawn has a `conflict` |
+| 409 `below_minimum` | Cancelling would leave a series with a pending cut, but fewer pending and sawn cuts than its minimum. All of its pending cuts can always be cancelled together |
+
 ## If the core is surveyed again
 
-A cut that shouldn't be sawn has a `conflict`, both on the cutting list and in its researcher's
+A pending cut that shouldn't be sawn has a `conflict`, both on the cutting list and in its researcher's
 result. Any other sample has no such field.
 
 | Conflict | Meaning |
 |-|-|
 | `missing_rock` | The cut meets a gap or an end of the core |
-| `archive_reserve` | With everything that's been granted, too little width would be left there |
-| `below_minimum` | It has neither, but its series has fewer such cuts than its minimum |
+| `archive_reserve` | With every round's pending and sawn cuts, too little width would be left there |
+| `below_minimum` | It has neither, but its series' sawn cuts and those with neither don't reach its minimum |
 
-The marks follow today's survey, so correcting it clears them. Nothing is placed again or given back:
-a marked sample keeps its `status` and its depth, and still counts as `granted` and as taken.
+The marks follow today's survey, so correcting it clears them. A marked sample keeps its `status` and
+its depth, and still counts as `granted` and as taken, until the curator cancels or relocates it.
+
+Relocating makes one pass through the series, in closing's order, and through each from its first sample.
+1. A pending cut that has `missing_rock` or `archive_reserve` at its turn moves to the free spot nearest
+   its requested depth, the shallower of two. With no such spot, it stays. No other cut moves.
+2. A spot is free if it's within tolerance, in order with the series' other pending and sawn cuts
+   without overlapping them, and clear of missing rock and the reserve, with every round's other cuts
+   where they then lie.
+3. If a series would still be below its minimum at the end of its turn, none of its cuts move.
+
+The list, the result and the available width follow the new depth. While a cut lies elsewhere than
+closing put it, its line and its sample also have `original_top_mm`, the depth that closing gave it.
 
 ## What's proved, checked and tested
 
@@ -148,16 +189,22 @@ The proofs take the store library at its word, and are about calls that return. 
 request is accepted, or covers sign-in or the writing of JSON.
 
 **Proved of every route, including any that's added later**
-- A round only moves forward, by a curator, so it closes once. Awards and granted cuts are saved only
-  as it closes, and are never changed or removed. Only a curator surveys a core, and none is removed.
+- A round only moves forward, by a curator, so it closes once. Awards are made only as it closes, and
+  what closing gave is never changed or removed. Only a curator surveys a core, and none is removed.
+- After closing, only a curator changes a cut, and only a pending one. So a sawn cut never moves and
+  is never cancelled, and a cancelled cut or a refused sample never comes back.
+- Every cut stays within its tolerance, and a series' pending and sawn cuts stay in order without
+  overlapping. It has a pending cut only while those reach its minimum.
 - Nobody edits a proposal. A researcher adds their own while the round is open, and only they withdraw
   it, before it closes.
-- Wherever a change grants rock, the survey of that moment has rock there, and the whole reserve is
+- Wherever a change takes more rock, the survey of that moment has rock there, and the whole reserve is
   left after the earlier samples and every round so far.
 - Each proposal in a closed round has an award, which is its author's and on its terms, and there are
   no others. Nobody reviews a round that they compete in. A grade is set only by its reviewer, during
-  review, and lasts just as long as their seat and the proposal. The proofs in this item start from
-  an empty store, and nothing tests rows that an older version saved.
+  review, and lasts just as long as their seat and the proposal. The rock that a round has taken is
+  exactly its pending and sawn cuts, so a sawn cut's is never given out again. The proofs in this item
+  start from an empty store. Of rows that an older version saved, only the rock is checked, whenever a
+  round's cuts change.
 
 **Proved of a closing**
 - No award holds a sample that's outside its tolerance, two that overlap or are out of order, or some
@@ -173,12 +220,18 @@ request is accepted, or covers sign-in or the writing of JSON.
   its turn, if that many reach its minimum. For all but the first series, that the planner knows what's
   free is only tested.
 
+**Proved of sawing, cancelling and relocating**
+- No cut that has a `conflict` is sawn. Sawing and cancelling take no more rock anywhere.
+- Relocating changes only pending cuts that met missing rock or the reserve when it began, and each
+  of those that moves ends up with neither. It gives no cut either of those conflicts.
+
 **Proved of what's shown**
-- The cutting list has one line for each granted sample and no others, in order of depth, each with
-  its own rock, researcher, proposal and sample number. A result shows its award's outcome for each
-  sample, and how many were granted.
+- The cutting list has one line for each pending or sawn cut and no others, in order of depth, each
+  with its own rock, researcher, proposal, sample number, state and any original depth. A result shows
+  each sample's depth and state or why it was refused, and how many are pending or sawn.
 - A line and its sample in the result both have just the `conflict` that the table above gives, by
-  today's survey. A series' unmarked lines number either none or at least its minimum.
+  today's survey. A sawn or cancelled cut has none. A series has unmarked pending lines only if they
+  and its sawn lines reach its minimum.
 - A proposal is shown only to its author, to a curator once submissions have ended, and to the round's
   reviewers while it's in review. Only the author and curators get the author's name, or the result.
   Anyone but a curator sees only the grades that they gave.
@@ -207,7 +260,7 @@ about rock and awards rest on that.
     `search_limit`. With the proof about those, the best-ranked series gets rock whenever the core can
     give it its minimum.
 - The store then checks the awards again, against the saved proposals, the survey and earlier rounds.
-  It also checks each other change against the rules on rounds, proposals and grades.
+  It also checks each other change against the rules on rounds, proposals, grades and cuts.
 
 **Only tested**
 - That sliding cuts couldn't have made room for a refused sample, or brought a cut nearer its depth
@@ -219,7 +272,11 @@ about rock and awards rest on that.
 - That valid requests are accepted and saved as they were sent, that ids are in the order of
   submission, that the planner's plans pass the checks, and the width that's shown as available. A
   script checks the cutting lists of full-size rounds against the spec.
+- That relocating moves every cut that it should, to the nearest spot and in order of grade, and leaves
+  a short series alone. It's compared with a slow model on 8,000 passes. The script checks that it takes
+  no longer than closing.
+- That sawing and cancelling change just the cuts that are named, and which error a request gets.
 - That no other reply gives away what a proposal asks for, at any stage, or what grade it got. Once a
   round closes, the available width and your own result do show where rock went, but not to whom.
 - That once a round has closed, no route answers a member differently for having reviewed it.
-- That a closing happens once, and is kept, through races, crashes and disk faults.
+- That a closing or a change to cuts happens once, and is kept, through races, crashes and disk faults.
