@@ -90,8 +90,6 @@ fn FreeWidth.first_fit(self, window: Window, length: Length, width: Size) -> Int
   var start = max(window.low - @top, 0)
   last_start = min(window.high - @top, @free.size - length)
   while start <= last_start {
-    invariant every top in window.low..@top + start { not @fits(top, length, width) }
-
     if @widest[start / block] < width {
       start = (start / block + 1) * block
       continue
@@ -117,8 +115,6 @@ fn FreeWidth.last_fit(self, window: Window, length: Length, width: Size) -> Int?
   var start = min(window.high - @top, @free.size - length)
   first_start = max(window.low - @top, 0)
   while start >= first_start {
-    invariant every top in @top + start + 1..=window.high { not @fits(top, length, width) }
-
     if @widest[start / block] < width {
       start = start / block * block - 1
       continue

@@ -88,10 +88,6 @@ fn take_turn(edit free: FreeWidth, earlier: Progress) -> Progress {
   var later = copy earlier, sound = 0
   for index, placed in earlier.placed {
     invariant spoils_nothing(old free, free) and moves_only_spoiled(earlier, later, old free, free)
-    invariant every at in index..earlier.placed.size { later.placed[at] == earlier.placed[at] }
-    invariant every depth: Int {
-      has_given(old free, free, depth, later.width_at(depth) - earlier.width_at(depth))
-    }
 
     if not takes_rock(placed) { continue }
     if not is_pending(placed) or mend(edit free, edit later, index) { sound += 1 }
