@@ -69,7 +69,10 @@ spec fn saws_no_marked_cut(ledger: Ledger, earlier: Progress, later: Progress) -
 
 // Returns the round's awards with these cuts sawn.
 fn with_sawn(ledger: Ledger, named: [NamedCut]) -> List<Progress> {
-  claim if succeeds { ledger.may_become(result) }
+  claim if succeeds {
+    ledger.may_become(result) and frees_only(ledger.awards, result)
+  }
+
   claim if succeeds {
     every at, earlier in ledger.awards { saws_no_marked_cut(ledger, earlier, result[at]) }
   }
@@ -97,7 +100,9 @@ fn with_sawn(ledger: Ledger, named: [NamedCut]) -> List<Progress> {
 
 // Returns the round's awards with these cuts cancelled.
 fn with_cancelled(ledger: Ledger, named: [NamedCut]) -> List<Progress> {
-  claim if succeeds { ledger.may_become(result) }
+  claim if succeeds {
+    ledger.may_become(result) and frees_only(ledger.awards, result)
+  }
 
   check_are_pending(ledger, named)
   var later = List<Progress>()

@@ -95,6 +95,7 @@ fn FreeWidth.first_fit(self, window: Window, length: Length, width: Size) -> Int
       continue
     }
 
+    // The next try starts just past the deepest millimeter that's too narrow.
     narrow = @free[start..start + length].find_last_where(it => it < width) else return @top + start
     start += narrow + 1
   }
