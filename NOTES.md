@@ -1,9 +1,11 @@
 # Notes
 
 ## Open questions
-- SPEC.md says that a series that can't reach its minimum takes no rock at all, but a later survey or a
-  cancellation can now leave one short after some of its cuts are sawn. Those stay taken, as in the
-  ticket's case 5, so that sentence is read as being about closing (rule 4). Is that what's meant?
+- The ticket on restoring gives no error for a cut that can't go back where it lay. Its width may have
+  gone to another cut, a later survey may have spoiled the spot, or another sample of its series may
+  have been relocated onto or past it. Restoring it would break rule 1, 2 or 3, so it's refused, with
+  409 `cut_in_conflict` or `out_of_order`. That includes a cut that was already spoiled when it was
+  cancelled. Is that what's wanted, or should such a cut come back at the nearest free spot?
 
 ## Rules that must always hold
 1. No cut overlaps missing rock, or runs off the end of the core.
@@ -11,13 +13,15 @@
 3. Every sample that I'm granted has the size I asked for, and lies within my tolerance, in whole
    millimeters. My pending and sawn cuts keep their order, and don't overlap.
 4. If my series can't reach its minimum at closing, it takes no rock at all. Later, it has a pending
-   cut only while its pending and sawn cuts reach its minimum.
+   cut only while its pending and sawn cuts reach its minimum. Cuts that were sawn before it fell
+   short stay taken.
 5. At closing, I never lose a sample to a proposal with a worse grade. If my search runs out, I still
    get as many as fit with no other cut moved, if that's my minimum or more.
 6. My proposal is sealed: nobody else reads it while submissions are open, and no rival ever does.
    Once its round has closed, only I and the curators can read it.
 7. A round closes once, and what closing gave is never forgotten. After that, only a curator changes a
-   cut, by sawing, cancelling or relocating it while it's pending. Refused samples stay refused.
+   cut, by sawing, cancelling or relocating it while it's pending, or by restoring it while it's
+   cancelled. Refused samples stay refused.
 8. The cutting list has just the pending and sawn cuts, each with the right researcher and sample.
 9. The reason that I'm given for a refusal was true at closing.
 10. A series has unmarked pending cuts only if they and its sawn cuts reach its minimum, and its
@@ -29,6 +33,7 @@
     show them.
 14. A cut that has a conflict is never recorded as sawn, and a sawn cut never has one.
 15. Relocating moves only pending cuts that meet missing rock or the reserve, and only to free spots.
+16. Restoring moves no cut, and changes the state of none but those that it names.
 
 ## Other rules
 - A series has to lie within the core as it's written, fit beside the reserve, and have a spacing of
@@ -50,8 +55,10 @@
   sent again.
 - Granted cuts count as taken from the moment of closing, so they mustn't also be entered as
   `earlier_samples`, even once they're sawn. A cut that's never sawn holds its rock until it's cancelled.
-- A request to saw or cancel is told that its round is unknown or not closed before it's told that its
-  body is wrong. A sample number that the series doesn't have gets 404, like a refused sample.
+- A request to saw, cancel or restore is told that its round is unknown or not closed before it's told
+  that its body is wrong. A sample number that the series doesn't have gets 404, like a refused sample.
+- A cut that's restored has no claim on rock that another cut has taken since, whatever their grades.
+- A cut can be restored while others in its series are spoiled, and may then be marked `below_minimum`.
 - If the survey or any round's cuts on the core change while a relocation is being planned, it's planned
   again, and isn't refused.
 - A cut that's cancelled after it was relocated keeps its last depth and its `original_top_mm`.
