@@ -6,7 +6,7 @@ import server/verbs { Verbs }
 import ./access { Curator }
 import ./ledger { Ledger, ledger_for, record }
 import ./marks { mark_in, Today }
-import ./progress { CutState, Placed, Progress, width_held }
+import ./progress { CutState, is_pending, Placed, Progress, width_held }
 import ./relocation
 import ./state { database }
 
@@ -55,7 +55,11 @@ fn indexes_in(named: [NamedCut], proposal: Str) -> List<Int> {
 // Whether only pending cuts have changed, and they take no more rock anywhere.
 spec fn frees_only(earlier: [Progress], later: [Progress]) -> Bool {
   later.size == earlier.size
-    and (every at, award in earlier { later[at].is_after(award) })
+    and (every at, award in earlier {
+      later[at].is_after(award) and every index, placed in award.placed {
+        is_pending(placed) or later[at].placed[index] == placed
+      }
+    })
     and every depth: Int { width_held(later, depth) <= width_held(earlier, depth) }
 }
 

@@ -35,7 +35,7 @@ pub fn ledger_for(state: State, curator: Curator, id: Str) -> Ledger {
   Ledger { core: state.core_of(round), granted: state.granted_on(round.core), entries, awards }
 }
 
-// Whether these may take the place of the ledger's awards. Only pending cuts have changed, and
+// Whether these may take the place of the ledger's awards. Only unsawn cuts have changed, and
 // wherever they take more width than before, the rock is there and the whole reserve is left.
 pub spec fn Ledger.may_become(self, later: [Progress]) -> Bool {
   later.size == @awards.size
@@ -46,8 +46,8 @@ pub spec fn Ledger.may_become(self, later: [Progress]) -> Bool {
     }
 }
 
-// Whether every award that differs is one of this round's, and only in its pending cuts.
-spec fn changes_only_pending(before: State, after: State, id: Str) -> Bool {
+// Whether every award that differs is one of this round's, and only in its unsawn cuts.
+spec fn changes_only_unsawn(before: State, after: State, id: Str) -> Bool {
   every key: ProposalKey {
     identical(after.awards.row(key), before.awards.row(key))
       or (key.0 == id
@@ -62,7 +62,7 @@ pub fn record(edit state: State, id: Str, ledger: Ledger, later: [Progress]) {
   proved require ledger.is_current(state, id) and ledger.may_become(later)
   claim identical(state, State { ..old state, awards: state.awards, granted: state.granted })
   claim access.are_awards_of(later, ledger.entries, state, id)
-  claim changes_only_pending(old state, state, id)
+  claim changes_only_unsawn(old state, state, id)
   claim state.spares_cores(old state)
   claim if (old state).answers_closed_rounds() { state.answers_closed_rounds() }
   claim if (old state).takes_just_cuts() { state.takes_just_cuts() }
@@ -76,7 +76,7 @@ pub fn record(edit state: State, id: Str, ledger: Ledger, later: [Progress]) {
 
   entries = ledger.entries
   for done, entry in entries {
-    invariant changes_only_pending(old state, state, id)
+    invariant changes_only_unsawn(old state, state, id)
     invariant every at in 0..done { access.saved_award(state, id, entries[at].id) == later[at] }
     invariant every at in done..entries.size {
       identical(

@@ -141,12 +141,15 @@ pub fn cuts_held(awards: [Progress]) -> List<Cut> {
   cuts
 }
 
-// Whether one sample may go from the first to the second. Only a pending cut ever changes, and it
-// either moves or is finished where it lies.
+// Whether one sample may go from the first to the second. A pending cut either moves or is finished
+// where it lies, and a cancelled one may be restored where it lay.
 fn may_follow(earlier: Placed?, later: Placed?) -> Bool {
   earlier == later or match (earlier, later) {
-    (some(was), some(now)) =>
-      was.state is :pending and (now.state is :pending or now.top_mm == was.top_mm)
+    (some(was), some(now)) => match was.state {
+      :pending => now.state is :pending or now.top_mm == was.top_mm
+      :cancelled => now.state is :pending and now.top_mm == was.top_mm
+      :sawn => false
+    }
     else => false
   }
 }
@@ -160,10 +163,14 @@ pub spec fn Progress.is_after(self, earlier: Progress) -> Bool {
 pub fn Progress.follows(self, earlier: Progress) -> Bool {
   claim result == @is_after(earlier)
 
-  // The harm: a cut that's sawn or cancelled stays so, just where it is.
+  // The harm: a cut that's sawn or cancelled stays just where it is. It's sawn if and only if it
+  // was, and a refused sample stays refused.
   claim if result {
     every index, placed in earlier.placed {
-      if placed is some(cut) and cut.state is not :pending { @placed.get(index) == some(placed) }
+      if not is_pending(placed) {
+        @placed[index]?.top_mm == placed?.top_mm
+          and (@placed[index]?.state == :sawn) == (placed?.state == :sawn)
+      }
     }
   }
 
@@ -175,43 +182,50 @@ pub fn Progress.follows(self, earlier: Progress) -> Bool {
   true
 }
 
-// Whether the pending cuts at these indexes have this state `later`, and nothing else has changed.
-pub spec fn Progress.is_finished_in(
+// Whether those of the cuts at these indexes that have the state `from` have `to` `later`, and
+// nothing else has changed.
+pub spec fn Progress.is_changed_in(
   self,
   later: [Placed?],
   indexes: [Int],
-  state: CutState,
+  from: CutState,
+  to: CutState,
 ) -> Bool {
   later.size == @placed.size and every index, placed in @placed {
-    if placed is some(cut) and cut.state is :pending and indexes.has(index) {
-      later[index] == Placed { ..cut, state }
+    if placed is some(cut) and cut.state == from and indexes.has(index) {
+      later[index] == Placed { ..cut, state: to }
     } else {
       later[index] == placed
     }
   }
 }
 
-fn Progress.finished(self, indexes: [Int], state: CutState) -> List<Placed?> {
-  claim @is_finished_in(result, indexes, state)
+fn Progress.changed(self, indexes: [Int], from: CutState, to: CutState) -> List<Placed?> {
+  claim @is_changed_in(result, indexes, from, to)
 
   List.filled_by<Placed?>(@placed.size, index => {
     cut = try @placed[index]
-    if cut.state is :pending and indexes.has(index) { Placed { ..cut, state } } else { cut }
+    if cut.state == from and indexes.has(index) { Placed { ..cut, state: to } } else { cut }
   })
 }
 
+// Whether a series has a pending cut, but fewer pending and sawn cuts than its minimum.
+fn is_short(series: Series, placed: [Placed?]) -> Bool {
+  placed.count(it => takes_rock(it)) < series.minimum and placed.count(it => is_pending(it)) > 0
+}
+
 pub fn Progress.with_sawn(self, indexes: [Int]) -> Progress {
-  claim result.is_after(self) and @is_finished_in(result.placed, indexes, :sawn)
+  claim result.is_after(self) and @is_changed_in(result.placed, indexes, :pending, :sawn)
   claim every depth: Int { result.width_at(depth) == @width_at(depth) }
 
-  Progress { award: @award, placed: @finished(indexes, :sawn) }
+  Progress { award: @award, placed: @changed(indexes, :pending, :sawn) }
 }
 
 // Returns none if that would leave a pending cut in a series that can't reach its minimum.
 pub fn Progress.with_cancelled(self, indexes: [Int]) -> Progress? {
   claim if result is some(later) {
     later.is_after(self)
-      and @is_finished_in(later.placed, indexes, :cancelled)
+      and @is_changed_in(later.placed, indexes, :pending, :cancelled)
       and every depth: Int { later.width_at(depth) <= @width_at(depth) }
   }
 
@@ -220,9 +234,37 @@ pub fn Progress.with_cancelled(self, indexes: [Int]) -> Progress? {
     result is not none
   }
 
-  placed = @finished(indexes, :cancelled)
-  is_short = placed.count(it => takes_rock(it)) < @award.series.minimum
-  if is_short and placed.count(it => is_pending(it)) > 0 { return none }
+  placed = @changed(indexes, :pending, :cancelled)
+  if is_short(@award.series, placed) { return none }
+  Progress { award: @award, placed }
+}
+
+pub fn Progress.is_short_if_restored(self, indexes: [Int]) -> Bool {
+  is_short(@award.series, @changed(indexes, :cancelled, :pending))
+}
+
+// Returns none if the series' cuts would then overlap or be out of order. That can happen once one
+// has been relocated while another was cancelled.
+pub fn Progress.with_restored(self, indexes: [Int]) -> Progress? {
+  require not @is_short_if_restored(indexes)
+  claim if result is some(later) {
+    later.is_after(self) and @is_changed_in(later.placed, indexes, :cancelled, :pending)
+  }
+
+  placed = @changed(indexes, :cancelled, :pending)
+  var bottom = 0
+  for done, sample in placed {
+    invariant every at in 0..done {
+      if placed[at] is some(above) and above.state is not :cancelled {
+        above.top_mm + @award.series.length_mm <= bottom
+      }
+    }
+
+    if sample is not some(cut) or cut.state is :cancelled { continue }
+    if cut.top_mm < bottom { return none }
+    bottom = cut.top_mm + @award.series.length_mm
+  }
+
   Progress { award: @award, placed }
 }
 

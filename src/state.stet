@@ -307,7 +307,7 @@ fn closes_soundly(before: State, after: State, id: Str, round: Round) -> Bool {
     and reserve.may_cut(after.core_of(round), before.granted_on(round.core), cuts)
 }
 
-// Whether an award is still its researcher's, and only its pending cuts have changed.
+// Whether an award is still its researcher's, and only cuts that weren't sawn have changed.
 pub spec fn is_later_award(earlier: Private<Progress>, later: Private<Progress>) -> Bool {
   reader = private_rows.read_as(earlier.owner)
   earlier.read(reader) is some(was) and later.read(reader) is some(now) and now.is_after(was)
@@ -421,13 +421,15 @@ pub State is saved_state.Stored {
     kept_at_closing = tx.keeps_rule("rock is granted only as a round closes", at_closing)
     proved require kept_at_closing
 
-    only_pending = awards.all_changes(before.awards, (_, earlier, later) => {
+    only_unsawn = awards.all_changes(before.awards, (_, earlier, later) => {
       earlier is not some(was) or (is_curator and later is some(now) and is_followed_by(was, now))
     })
 
-    kept_only_pending =
-      tx.keeps_rule("an award is for good, but a curator may change its pending cuts", only_pending)
-    proved require kept_only_pending
+    kept_only_unsawn = tx.keeps_rule(
+      "an award is for good, but a curator may change its pending cuts, and restore cancelled ones",
+      only_unsawn,
+    )
+    proved require kept_only_unsawn
 
     is_exact = revised_rounds(before, after).all(id => takes_its_cuts(after, id))
     tx.guard_rule("a round has taken just its pending and sawn cuts", is_exact)

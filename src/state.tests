@@ -203,14 +203,25 @@ test "the rock that a round has taken changes just as its cuts do" {
   })
 }
 
-test "a sawn cut is never cancelled, and a cancelled one never comes back" {
+test "a sawn cut is never cancelled, and a cancelled one is never sawn" {
   fresh = Progress(award_at(100, 200))
   cancelled = fresh.with_cancelled([0, 1]) else panic("no pending cut is left")
   var given_up = half_sawn()
   save_progress(edit given_up, cancelled)
   expect not is_allowed(half_sawn(), "keeper", state => save_progress(edit state, cancelled))
-  later = each(fresh, fresh.with_sawn([0, 1]))
+  later = fresh.with_sawn([0, 1])
   expect not is_allowed(given_up, "keeper", state => save_progress(edit state, later))
+}
+
+test "only a curator restores a cancelled cut, and only where it lay" {
+  cancelled = Progress(award_at(100, 200)).with_cancelled([0, 1]) else panic("none is left")
+  var given_up = half_sawn()
+  save_progress(edit given_up, cancelled)
+  (user, top_mm) = (each("keeper", "ann"), each(200, 201))
+  var restored = cancelled.with_restored([0, 1]) else panic("they're in order")
+  restored.move(1, top_mm)
+  expect (user == "keeper" and top_mm == 200)
+    == is_allowed(given_up, user, state => save_progress(edit state, restored))
 }
 
 fn save_progress(edit state: State, later: Progress) {
