@@ -8,12 +8,15 @@ import ./ledger { Ledger, ledger_for, record }
 import ./marks { mark_in, Today }
 import ./progress { CutState, is_pending, Placed, Progress, width_held }
 import ./relocation
+import ./reserve
+import ./rock { Cut }
 import ./state { database }
 
 pub fn add_routes(edit router: http.Router<Text>) {
   router.with(http.Options { max_body: 2_000_000, cpu: 10s }, group => {
     group.write("POST /rounds/:id/cuts/saw", saw)
     group.write("POST /rounds/:id/cuts/cancel", cancel)
+    group.write("POST /rounds/:id/cuts/restore", restore)
   })
 
   router.with(http.Options { time_limit: 10m, cpu: 10s, memory: 1 << 30 }, group => {
@@ -33,12 +36,16 @@ fn find(ledger: Ledger, cut: NamedCut) -> Placed? {
 }
 
 // Each test is made of every cut before the next is made of any.
-fn check_are_pending(ledger: Ledger, named: [NamedCut]) {
+fn check_named(ledger: Ledger, named: [NamedCut], state: CutState) {
   samples = Set.of(named.map(cut => (copy cut.proposal, cut.sample)))
   error.check(samples.size == named.size, "a sample is named twice")
   found = named.filter_map(cut => find(ledger, cut))
   if found.size < named.size { fail error.new(404, "the round didn't grant a sample") }
-  if found.any(placed => placed.state is not :pending) {
+  if found.any(placed => placed.state != state) {
+    if state is :cancelled {
+      fail error.conflict("a cut isn't cancelled", code: "not_cancelled")
+    }
+
     fail error.conflict("a cut is already sawn or cancelled", code: "not_pending")
   }
 
@@ -81,7 +88,7 @@ fn with_sawn(ledger: Ledger, named: [NamedCut]) -> List<Progress> {
     every at, earlier in ledger.awards { saws_no_marked_cut(ledger, earlier, result[at]) }
   }
 
-  check_are_pending(ledger, named)
+  check_named(ledger, named, :pending)
   today = Today(ledger.core, ledger.granted)
   var later = List<Progress>()
   for done, earlier in ledger.awards {
@@ -108,13 +115,40 @@ fn with_cancelled(ledger: Ledger, named: [NamedCut]) -> List<Progress> {
     ledger.may_become(result) and frees_only(ledger.awards, result)
   }
 
-  check_are_pending(ledger, named)
+  check_named(ledger, named, :pending)
   var later = List<Progress>()
   for done, earlier in ledger.awards {
     invariant frees_only(ledger.awards[..done], later)
 
     left = earlier.with_cancelled(indexes_in(named, ledger.entries[done].id))
     later.push(left else fail error.conflict("a series would be left short", code: "below_minimum"))
+  }
+
+  later
+}
+
+// Returns the round's awards with these cuts pending again. While they were cancelled, their width
+// may have gone to other cuts, and the core may have been surveyed again.
+fn with_restored(ledger: Ledger, named: [NamedCut]) -> List<Progress> {
+  claim if succeeds { ledger.may_become(result) }
+
+  check_named(ledger, named, :cancelled)
+  for at, earlier in ledger.awards {
+    if earlier.is_short_if_restored(indexes_in(named, ledger.entries[at].id)) {
+      fail error.conflict("a series would be left short", code: "below_minimum")
+    }
+  }
+
+  var later = List<Progress>(), regained = List<Cut>()
+  for done, earlier in ledger.awards {
+    restored = earlier.with_restored(indexes_in(named, ledger.entries[done].id))
+      else fail error.conflict("a series' cuts would overlap or cross", code: "out_of_order")
+    regained += restored.cuts_regained(earlier)
+    later.push(restored)
+  }
+
+  if not reserve.may_cut(ledger.core, ledger.granted, regained) {
+    fail error.conflict("a cut would meet missing rock or the reserve", code: "cut_in_conflict")
   }
 
   later
@@ -135,6 +169,15 @@ fn cancel(curator: Curator, request: Request, id: Str, batch: Later<Batch>) -> R
     access.check_is_curator(tx)
     current = ledger_for(state, curator, id)
     record(edit state, id, current, with_cancelled(current, batch.read().cuts))
+    http.empty(204)
+  })
+}
+
+fn restore(curator: Curator, request: Request, id: Str, batch: Later<Batch>) -> Response {
+  database.write(request, curator, (state, tx) => {
+    access.check_is_curator(tx)
+    current = ledger_for(state, curator, id)
+    record(edit state, id, current, with_restored(current, batch.read().cuts))
     http.empty(204)
   })
 }

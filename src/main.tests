@@ -750,7 +750,8 @@ fn set_up_customer(name: Str) -> Customer {
       expect library.close().status() == 200 and author.get("{proposal}/result").status() == 200
       grant = Grant { library, author, path: proposal }
       expect library.send("saw", [grant.at(1, 1100)]) == "204"
-      expect library.send("cancel", [grant.at(2, 1200)]) == "204"
+      expect library.send("cancel", [grant.at(2, 1200), grant.at(3, 1300)]) == "204"
+      expect library.send("restore", [grant.at(3, 1300)]) == "204"
       library.resurvey(core_with([Gap { top_mm: 1300, bottom_mm: 1301 }]))
       expect library.relocate() == 1
     }
@@ -799,9 +800,9 @@ test "no sequence of requests breaks a rule" (seed: request_search.Seed) with sc
 // Tries to change a proposal's first cut, as if it lay at 1100.
 fn Library.try_cuts(self, client: TestClient, proposal: Str) -> List<Text> {
   grant = Grant { library: self, author: client, path: proposal }
-  ["saw", "cancel", "relocate"].map(action => Library { ..self, curator: client }.send(action, [
-    grant.at(1, 1100),
-  ]))
+  ["saw", "cancel", "restore", "relocate"].map(action => {
+    Library { ..self, curator: client }.send(action, [grant.at(1, 1100)])
+  })
 }
 
 test "until review, neither a rival nor the curator can tell what Ann asked for" with scenarios {
@@ -1027,7 +1028,7 @@ test "a request gets the first error that any of its cuts has, and changes none"
 }
 
 test "only a curator changes cuts, and only those that a closed round granted" with scenarios {
-  action = each("saw", "cancel")
+  action = each("saw", "cancel", "restore")
   with_server(() => {
     var library = Library()
     ann = library.researcher("ann")
@@ -1260,6 +1261,176 @@ test "a cut moves around a later round's cuts, and a later closing goes around i
     tops =
       (ann.result().int_at("samples.1.top_mm"), bob.get("{his}/result").int_at("samples.0.top_mm"))
     expect tops == if is_closed_first { (1506, 1490) } else { (1495, 1485) }
+  })
+}
+
+test "a restored cut is listed again, takes its width again, and can be sawn" with scenarios {
+  with_server(() => {
+    ann = Grant(minimum: 2, tolerance_mm: 5)
+    expect ann.send("cancel", [1]) == "204" and ann.library.available_at(1400) == 30
+    expect ann.send("restore", [1]) == "204"
+    for _ in 0..2 {
+      expect ann.standings() == "1400 pending, 1500 pending, 1600 pending"
+      expect ann.result().int_at("granted") == 3 and ann.library.available_at(1400) == 10
+      kill()
+      start([])
+    }
+
+    expect ann.send("saw", [1]) == "204"
+  })
+}
+
+test "a series is restored to its minimum or not at all, and can be cancelled again"
+    with scenarios {
+  with_server(() => {
+    ann = Grant(minimum: 3, tolerance_mm: 5)
+    expect ann.send("cancel", [1, 2, 3]) == "204"
+    expect ann.send("restore", [1, 2]) == "below_minimum"
+    expect ann.library.cutting_list().int_at("cuts.size") == 0
+    expect ann.send("restore", [1, 2, 3]) == "204"
+    expect ann.standings() == "1400 pending, 1500 pending, 1600 pending"
+    expect ann.send("cancel", [1, 2, 3]) == "204"
+  })
+}
+
+test "sawn cuts count toward a restored series' minimum, while the next round is open"
+    with scenarios {
+  with_server(() => {
+    ann = Grant(minimum: 3, tolerance_mm: 5)
+    expect ann.send("saw", [1]) == "204" and ann.send("cancel", [2, 3]) == "204"
+    _ = ann.library.next_round()
+    expect ann.send("restore", [2]) == "below_minimum" and ann.send("restore", [2, 3]) == "204"
+    expect ann.standings() == "1400 sawn, 1500 pending, 1600 pending"
+  })
+}
+
+test "a cut that was relocated is restored where it last lay, and can move again" with scenarios {
+  with_server(() => {
+    ann = Grant(minimum: 2, tolerance_mm: 5)
+    library = ann.library
+    library.resurvey(core_with([new_crack]))
+    expect library.relocate() == 1 and library.send("cancel", [ann.at(2, 1495)]) == "204"
+    expect ann.send("restore", [2]) == "cut_moved"
+    expect library.send("restore", [ann.at(2, 1495)]) == "204"
+    expect ann.result().json_at("samples.1")
+      == `{"sample":2,"requested_top_mm":1500,"status":"moved","top_mm":1495,"shift_mm":-5,`
+        + `"original_top_mm":1500,"state":"pending"}`
+
+    library.resurvey(core_with([Gap { top_mm: 1495, bottom_mm: 1496 }]))
+    expect library.relocate() == 1
+    expect ann.standings() == "1400 pending, 1500 pending, 1600 pending"
+  })
+}
+
+test "a restoration gets the first error that any of its cuts has, and restores none"
+    with scenarios {
+  with_server(() => {
+    ann = Grant(minimum: 1, tolerance_mm: 5)
+    expect ann.send("cancel", [1]) == "204" and ann.send("saw", [3]) == "204"
+    (good, moved) = (ann.at(1, 1400), ann.at(1, 1401))
+    (pending, sawn) = (ann.at(2, 1500), ann.at(3, 1600))
+    many = List.filled_by(1_001, at => ann.at(at + 1, 1400))
+    refusals: List<(List<NamedCut>, Str)> = [
+      ([], "400"),
+      ([good, good], "400"),
+      (many, "400"),
+      (many[..1_000], "404"),
+      ([good, ann.at(4, 1700)], "404"),
+      ([good, pending], "not_cancelled"),
+      ([good, sawn], "not_cancelled"),
+      ([moved, sawn], "not_cancelled"),
+      ([moved], "cut_moved"),
+    ]
+
+    for (named, expected) in refusals {
+      expect ann.library.send("restore", named) == expected
+      expect ann.standings() == "1400 cancelled, 1500 pending, 1600 sawn"
+    }
+
+    expect Library { ..ann.library, curator: ann.author }.send("restore", [good]) == "403"
+    expect ann.standings() == "1400 cancelled, 1500 pending, 1600 sawn"
+  })
+}
+
+test "a cut isn't restored into the reserve, once a later round has its width" with scenarios {
+  (width_mm, expected): (Int, Str) = each((10, "204"), (11, "cut_in_conflict"))
+  with_server(() => {
+    ann = Grant(minimum: 1, tolerance_mm: 5)
+    expect ann.send("cancel", [1, 2]) == "204"
+    library = ann.library.next_round()
+    author = library.researcher("bob")
+    bob = Grant {
+      library,
+      author,
+      path: library.propose(author, Series { ..one(1409, 0), width_mm }),
+    }
+
+    library.review([(bob.path, 5)])
+    expect library.close().status() == 200
+
+    expect ann.send("restore", [2, 1]) == expected and bob.standings() == "1409 pending"
+    if expected != "204" {
+      expect ann.standings() == "1400 cancelled, 1500 cancelled, 1600 pending"
+      expect library.send("cancel", [bob.at(1, 1409)]) == "204"
+      expect ann.send("restore", [2, 1]) == "204"
+    }
+  })
+}
+
+test "a cut isn't restored onto missing rock, or off the end of the core" with scenarios {
+  later = each(core_with([new_crack]), Core { ..core_with([]), bottom_mm: 1509 })
+  with_server(() => {
+    ann = Grant(minimum: 2, tolerance_mm: 5)
+    expect ann.send("cancel", [1, 2, 3]) == "204"
+    ann.library.resurvey(later)
+    expect ann.send("restore", [2]) == "below_minimum"
+    expect ann.send("restore", [1, 2]) == "cut_in_conflict"
+    expect ann.standings() == "1400 cancelled, 1500 cancelled, 1600 cancelled"
+    ann.library.resurvey(core_with([]))
+    expect ann.send("restore", [1, 2]) == "204"
+  })
+}
+
+test "a cut is restored even if its series has a spoiled one" with scenarios {
+  with_server(() => {
+    ann = Grant(minimum: 2, tolerance_mm: 0)
+    expect ann.send("cancel", [1]) == "204"
+    ann.library.resurvey(core_with([new_crack, Gap { top_mm: 1600, bottom_mm: 1601 }]))
+    expect ann.send("restore", [1]) == "204"
+    expect ann.standings()
+      == "1400 pending below_minimum, 1500 pending missing_rock, 1600 pending missing_rock"
+  })
+}
+
+test "cuts that are restored together share the width that's left" with scenarios {
+  with_server(() => {
+    (ann, bob) = squeezed()
+    both = [ann.at(1, 1500), bob.at(1, 1500)]
+    expect ann.library.send("cancel", both) == "204"
+    expect ann.library.send("restore", both) == "cut_in_conflict"
+    expect ann.library.send("restore", both[1..]) == "204"
+    expect ann.library.send("restore", both[..1]) == "cut_in_conflict"
+  })
+}
+
+test "a cut isn't restored once another of its series has moved onto it or past it" with scenarios {
+  (top_mm, expected): (Int, Str) =
+    each((1490, "204"), (1491, "out_of_order"), (1510, "out_of_order"))
+
+  with_server(() => {
+    (ann, bob) = rivals(Series { ..three(10, 1), tolerance_mm: 200 }, three(10, 3))
+    library = ann.library
+    expect ann.send("cancel", [2]) == "204"
+    library.resurvey(core_with([Gap { top_mm: 1000, bottom_mm: top_mm }]))
+    expect library.relocate() == 1
+    library.resurvey(core_with([]))
+
+    // Bob's series comes after Ann's, but its error comes first.
+    expect bob.send("cancel", [1, 2, 3]) == "204"
+    expect library.send("restore", [ann.at(2, 1500), bob.at(1, 1400)]) == "below_minimum"
+    expect ann.send("restore", [2]) == expected
+    second = if expected == "204" { "pending" } else { "cancelled" }
+    expect standings(ann.result(), "samples") == "{top_mm} pending, 1500 {second}, 1600 pending"
   })
 }
 

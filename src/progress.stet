@@ -127,6 +127,18 @@ pub fn Progress.cuts(self) -> List<Cut> {
   cuts
 }
 
+// The rock of the pending and sawn cuts that took none `earlier`.
+pub fn Progress.cuts_regained(self, earlier: Progress) -> List<Cut> {
+  require earlier.placed.size == @placed.size
+
+  var cuts = List<Cut>()
+  for done, placed in earlier.placed {
+    if not takes_rock(placed) and @cut(done) is some(cut) { cuts.push(cut) }
+  }
+
+  cuts
+}
+
 // The width that these awards' pending and sawn cuts take together at one depth.
 pub spec fn width_held(awards: [Progress], depth: Int) -> Int {
   awards.sum(award => award.width_at(depth))
