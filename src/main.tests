@@ -1497,6 +1497,89 @@ test "a relocation and the next round's closing never take the same rock" with s
   })
 }
 
+test "of two restorations at once, only one gets the width that's left" with scenarios {
+  with_server(() => {
+    (ann, bob) = squeezed()
+    both = [ann.at(1, 1500), bob.at(1, 1500)]
+    expect ann.library.send("cancel", both) == "204"
+    replies = simulate(only: [], () => tasks.map_index(2, task => ann.library.send("restore", [
+      both[task],
+    ])))
+    expect replies.sorted() == ["204", "cut_in_conflict"]
+    expect standings(ann.library.cutting_list(), "cuts") == "1500 pending"
+    expect ann.library.available_at(1500) == if replies[0] == "204" { 5 } else { 15 }
+  })
+}
+
+test "a restoration and the next round's closing never take the same rock" with scenarios {
+  set_time_limit(120s)
+  with_server(() => {
+    ann = Grant(minimum: 2, tolerance_mm: 0)
+    expect ann.send("cancel", [1]) == "204"
+    next = ann.library.next_round()
+    next.review([(next.propose(next.researcher("bob"), one(1400, 0)), 5)])
+    replies = simulate(only: [], () => tasks.map_index(2, task => {
+      if task == 0 { outcome(next.close()) } else { ann.send("restore", [1]) }
+    }))
+
+    if replies[0] != "200" {
+      expect replies[0] == "round_changed" and next.close().status() == 200
+    }
+
+    (hers, his): (Str, Str) = if replies[1] == "204" {
+      ("pending", "")
+    } else {
+      expect replies[1] == "cut_in_conflict"
+      ("cancelled", "1400 pending")
+    }
+
+    expect ann.standings() == "1400 {hers}, 1500 pending, 1600 pending"
+    expect standings(next.cutting_list(), "cuts") == his and next.available_at(1400) == 10
+  })
+}
+
+test "a restoration and a relocation never take the same rock" with scenarios {
+  set_time_limit(120s)
+  with_server(() => {
+    (ann, bob) = rivals(one(1500, 5), one(1490, 0))
+    library = ann.library
+    expect library.send("cancel", [bob.at(1, 1490)]) == "204"
+    library.resurvey(core_with([new_crack]))
+    replies = simulate(only: [], () => tasks.map_index(2, task => {
+      if task == 0 { library.send("restore", [bob.at(1, 1490)]) } else { "{library.relocate()}" }
+    }))
+
+    listed = standings(library.cutting_list(), "cuts")
+    if replies[0] == "204" {
+      expect replies[1] == "0" and listed == "1490 pending, 1500 pending missing_rock"
+    } else {
+      expect replies == ["cut_in_conflict", "1"] and listed == "1495 pending"
+    }
+  })
+}
+
+test "whatever fails, a restored cut and its rock come back together, and stay once acknowledged"
+    with scenarios {
+  set_time_limit(5m)
+  with_server(() => {
+    ann = Grant(minimum: 1, tolerance_mm: 0)
+    expect ann.send("cancel", [1, 3]) == "204"
+    (earlier, later) = (ann.standings(), "1400 pending, 1500 pending, 1600 pending")
+    path = "{ann.library.round}/cuts/restore"
+    body = json.object().put("cuts", [ann.at(1, 1400), ann.at(3, 1600)]).finish()
+    curator = ann.library.curator.with_header("idempotency-key", "restore")
+    reply = simulate(() => curator.post(path, body))
+
+    is_done = ann.standings() == later
+    expect is_done or (ann.standings() == earlier and reply.end is not :status(204))
+    for depth in [1400, 1600] {
+      expect ann.library.available_at(depth) == if is_done { 10 } else { 30 }
+    }
+
+    expect curator.post(path, body).status() == 204 and ann.standings() == later
+  })
+}
+
 test "whatever fails, a cut and its rock change together, and an acknowledged change is kept"
     with scenarios {
   set_time_limit(5m)
