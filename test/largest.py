@@ -132,7 +132,7 @@ def check_marks(core, proposals, cuts, results):
 
 
 def finish_some(curator, path, proposals, cuts, rng):
-    """Saws and cancels as many cuts as a request takes."""
+    """Saws, cancels, restores and again cancels as many cuts as a request takes."""
     counts = collections.Counter(cut["proposal"] for cut in cuts)
     shuffled = rng.sample(cuts, len(cuts))
     sawn, cancelled = shuffled[:1000], []
@@ -142,15 +142,22 @@ def finish_some(curator, path, proposals, cuts, rng):
             counts[proposal] -= 1
             cancelled.append(cut)
 
-    for action, state, batch in [("saw", "sawn", sawn), ("cancel", "cancelled", cancelled)]:
+    for action, state, batch in [
+        ("saw", "sawn", sawn),
+        ("cancel", "cancelled", cancelled),
+        ("restore", "pending", cancelled),
+        ("cancel", "cancelled", cancelled),
+    ]:
         named = [{key: cut[key] for key in ["proposal", "sample", "top_mm"]} for cut in batch]
         assert len(named) == 1000
+        began = time.monotonic()
         call(curator, "POST", f"{path}/cuts/{action}", {"cuts": named})
+        print(f"{action}: {len(named)} cuts in {time.monotonic() - began:.2f} s")
         for cut in batch:
             cut["state"] = state
 
-    listed = call(curator, "GET", f"{path}/cutting-list")["cuts"]
-    assert listed == [cut for cut in cuts if cut["state"] != "cancelled"]
+        listed = call(curator, "GET", f"{path}/cutting-list")["cuts"]
+        assert listed == [cut for cut in cuts if cut["state"] != "cancelled"]
 
 
 def check_moves(proposals, earlier, later, count):
