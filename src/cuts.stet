@@ -8,7 +8,7 @@ import ./ledger { Ledger, ledger_for, record }
 import ./marks { mark_in, Today }
 import ./progress { CutState, is_pending, Placed, Progress, width_held }
 import ./relocation
-import ./reserve
+import ./reserve { width_taken }
 import ./rock { Cut }
 import ./state { database }
 
@@ -127,10 +127,28 @@ fn with_cancelled(ledger: Ledger, named: [NamedCut]) -> List<Progress> {
   later
 }
 
+// Whether each of a proposal's cancelled cuts that's named is pending `later` at the same depth,
+// and its other samples are just as they were.
+spec fn restores_just(named: [NamedCut], id: Str, earlier: Progress, later: Progress) -> Bool {
+  later.placed.size == earlier.placed.size and every index, placed in earlier.placed {
+    is_named = any cut in named { cut.proposal == id and cut.sample == index + 1 }
+    if is_named and placed is some(Placed { top_mm, state: :cancelled }) {
+      later.placed[index] == Placed { top_mm, state: :pending }
+    } else {
+      later.placed[index] == placed
+    }
+  }
+}
+
 // Returns the round's awards with these cuts pending again. While they were cancelled, their width
 // may have gone to other cuts, and the core may have been surveyed again.
 fn with_restored(ledger: Ledger, named: [NamedCut]) -> List<Progress> {
   claim if succeeds { ledger.may_become(result) }
+  claim if succeeds {
+    every at, earlier in ledger.awards {
+      restores_just(named, ledger.entries[at].id, earlier, result[at])
+    }
+  }
 
   check_named(ledger, named, :cancelled)
   for at, earlier in ledger.awards {
@@ -141,6 +159,17 @@ fn with_restored(ledger: Ledger, named: [NamedCut]) -> List<Progress> {
 
   var later = List<Progress>(), regained = List<Cut>()
   for done, earlier in ledger.awards {
+    invariant later.size == done
+    invariant every at in 0..done { later[at].is_after(ledger.awards[at]) }
+    invariant every at in 0..done {
+      restores_just(named, ledger.entries[at].id, ledger.awards[at], later[at])
+    }
+
+    invariant every depth: Int {
+      width_taken(regained, depth)
+        == width_held(later, depth) - width_held(ledger.awards[..done], depth)
+    }
+
     restored = earlier.with_restored(indexes_in(named, ledger.entries[done].id))
       else fail error.conflict("a series' cuts would overlap or cross", code: "out_of_order")
     regained += restored.cuts_regained(earlier)

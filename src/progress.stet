@@ -130,9 +130,26 @@ pub fn Progress.cuts(self) -> List<Cut> {
 // The rock of the pending and sawn cuts that took none `earlier`.
 pub fn Progress.cuts_regained(self, earlier: Progress) -> List<Cut> {
   require earlier.placed.size == @placed.size
+  spec series = @award.series
+  spec only_gains = earlier.award == @award
+    and every index, placed in earlier.placed { not takes_rock(placed) or @placed[index] == placed }
+
+  claim if only_gains {
+    every depth: Int {
+      width_taken(result, depth) == @width_at(depth) - earlier.width_at(depth)
+    }
+  }
 
   var cuts = List<Cut>()
   for done, placed in earlier.placed {
+    invariant if only_gains {
+      every depth: Int {
+        width_taken(cuts, depth)
+          == @placed[..done].sum(it => width_of(it, series, depth))
+            - earlier.placed[..done].sum(it => width_of(it, series, depth))
+      }
+    }
+
     if not takes_rock(placed) and @cut(done) is some(cut) { cuts.push(cut) }
   }
 
