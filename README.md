@@ -4,7 +4,7 @@ An HTTP service that shares out irreplaceable drill core. Researchers send seale
 series of samples, and reviewers grade them. At closing, the service places cuts in grade order
 around cracks and earlier sampling, and slides flexible ones to make room. The curator gets a cutting
 list, and each researcher learns which samples moved or were refused. Each cut is then followed until
-it's sawn or cancelled.
+it's sawn or cancelled, and a cancellation can be taken back.
 
 ## Running it
 
@@ -88,6 +88,7 @@ A write that repeats an `idempotency-key` header gets its first response.
 | `GET /rounds/:id/cutting-list` | Curator | The pending and sawn cuts, by depth |
 | `POST /rounds/:id/cuts/saw` | Curator | Records cuts as sawn |
 | `POST /rounds/:id/cuts/cancel` | Curator | Gives cuts up, and frees their rock |
+| `POST /rounds/:id/cuts/restore` | Curator | Makes cancelled cuts pending again |
 | `POST /rounds/:id/cuts/relocate` | Curator | Moves spoiled cuts, and returns how many it `moved` |
 
 A core can be 2 km long and 1 m wide, with 5,000 gaps and 5,000 earlier samples. A round takes 200
@@ -136,27 +137,33 @@ to 20 mm long and 8 to 16 mm wide, every 10 to 100 mm, with tolerances of up to 
 Other such draws gave other figures. With twenty times the search, 19 of these 40 rounds of ten gave
 some series a different number of samples, usually more.
 
-## Sawing and cancelling
+## Sawing, cancelling and restoring
 
-Each granted cut has a `state`, on the cutting list and in the result. It starts as `pending`, and ends
-as `sawn` or `cancelled`. The three routes under `cuts` need a closed round, and work while the core's
-next round is under way.
+Each granted cut has a `state`, on the cutting list and in the result. It starts as `pending`, and can
+become `sawn` or `cancelled`. The four routes under `cuts` need a closed round, and work while the
+core's next round is under way.
 
 A sawn cut never changes again, and its width stays taken. A cancelled one leaves the list, and its
 width is free at once. In the result it keeps its `status` and depth, but counts toward neither
 `granted` nor the minimum. Refused samples stay refused.
 
-Both routes take `{"cuts": [{"proposal": …, "sample": …, "top_mm": …}, …]}`, and change all of those
-cuts or none. A request gets the first of these errors that applies to any of them:
+A cancelled cut can be restored at any time, as long as its spot is still sound and free. It comes back
+at the depth that its result shows, with any `original_top_mm`, and is then like any other pending cut.
+
+These three routes take `{"cuts": [{"proposal": …, "sample": …, "top_mm": …}, …]}`, and change all of
+those cuts or none. A request gets the first of these errors that applies to any of them:
 
 | Error | Meaning |
 |-|-|
 | 400 | It has no cuts, more than 1,000, or a sample twice |
 | 404 | This round didn't grant the sample |
-| 409 `not_pending` | The cut is already sawn or cancelled |
+| 409 `not_pending` | A cut to be sawn or cancelled isn't pending |
+| 409 `not_cancelled` | A cut to be restored is pending or sawn |
 | 409 `cut_moved` | `top_mm` isn't where the cut now lies |
 | 409 `cut_in_conflict` | A cut to be sawn has a `conflict` |
-| 409 `below_minimum` | Cancelling would leave a series with a pending cut, but fewer pending and sawn cuts than its minimum. All of its pending cuts can always be cancelled together |
+| 409 `below_minimum` | Cancelling or restoring would leave a series with a pending cut, but fewer pending and sawn cuts than its minimum. All of its pending cuts can always be cancelled together |
+| 409 `out_of_order` | A restored cut would overlap or cross another of its series, since one of them has been relocated |
+| 409 `cut_in_conflict` | A restored cut would meet missing rock or the reserve, by today's survey, with every round's cuts and the others that are being restored |
 
 ## If the core is surveyed again
 
@@ -191,8 +198,8 @@ request is accepted, or covers sign-in or the writing of JSON.
 **Proved of every route, including any that's added later**
 - A round only moves forward, by a curator, so it closes once. Awards are made only as it closes, and
   what closing gave is never changed or removed. Only a curator surveys a core, and none is removed.
-- After closing, only a curator changes a cut, and only a pending one. So a sawn cut never moves and
-  is never cancelled, and a cancelled cut or a refused sample never comes back.
+- After closing, only a curator changes a cut. A sawn cut never moves and is never cancelled, and a
+  refused sample stays refused. A cancelled cut can only become pending again, at the same depth.
 - Every cut stays within its tolerance, and a series' pending and sawn cuts stay in order without
   overlapping. It has a pending cut only while those reach its minimum.
 - Nobody edits a proposal. A researcher adds their own while the round is open, and only they withdraw
@@ -220,8 +227,10 @@ request is accepted, or covers sign-in or the writing of JSON.
   its turn, if that many reach its minimum. For all but the first series, that the planner knows what's
   free is only tested.
 
-**Proved of sawing, cancelling and relocating**
-- No cut that has a `conflict` is sawn. Sawing and cancelling take no more rock anywhere.
+**Proved of sawing, cancelling, restoring and relocating**
+- No cut that has a `conflict` is sawn. Sawing and cancelling change only pending cuts, and take no
+  more rock anywhere.
+- Restoring makes the cancelled cuts that it names pending, moves no cut, and changes no other.
 - Relocating changes only pending cuts that met missing rock or the reserve when it began, and each
   of those that moves ends up with neither. It gives no cut either of those conflicts.
 
@@ -276,6 +285,8 @@ about rock and awards rest on that.
   a short series alone. It's compared with a slow model on 8,000 passes. The script checks that it takes
   no longer than closing.
 - That sawing and cancelling change just the cuts that are named, and which error a request gets.
+- That a restoration is refused only for the errors above. It's compared with a slow model on 2,000
+  small rounds.
 - That no other reply gives away what a proposal asks for, at any stage, or what grade it got. Once a
   round closes, the available width and your own result do show where rock went, but not to whom.
 - That once a round has closed, no route answers a member differently for having reviewed it.
