@@ -192,44 +192,51 @@ closing put it, its line and its sample also have `original_top_mm`, the depth t
 
 ## What's proved, checked and tested
 
-The proofs take the store library at its word, and are about calls that return. None says that a
-request is accepted, or covers sign-in or the writing of JSON.
+The proofs trust the store library and the curator's survey. None says that a request is accepted or
+finishes, or covers sign-in, who is made a curator or a researcher, or the reading and writing of JSON.
+
+The first list holds whatever a route does. The others are about the code that the routes call. That
+each route calls the right code, and sends its answer, is only tested.
 
 **Proved of every route, including any that's added later**
-- A round only moves forward, by a curator, so it closes once. Awards are made only as it closes, and
-  what closing gave is never changed or removed. Only a curator surveys a core, and none is removed.
+- A round only moves forward, by a curator, so it closes once. Samples are granted or refused only as
+  it closes, and the record of that is never changed or removed.
+- Only a curator surveys a core, and none is removed.
 - After closing, only a curator changes a cut. A sawn cut never moves and is never cancelled, and a
   refused sample stays refused. A cancelled cut can only become pending again, at the same depth.
 - Every cut stays within its tolerance, and a series' pending and sawn cuts stay in order without
-  overlapping. It has a pending cut only while those reach its minimum.
+  overlapping. A series has a pending cut only while its pending and sawn cuts reach its minimum.
 - Nobody edits a proposal. A researcher adds their own while the round is open, and only they withdraw
   it, before it closes.
 - Wherever a change takes more rock, the survey of that moment has rock there, and the whole reserve is
-  left after the earlier samples and every round so far.
-- Each proposal in a closed round has an award, which is its author's and on its terms, and there are
-  no others. Nobody reviews a round that they compete in. A grade is set only by its reviewer, during
-  review, and lasts just as long as their seat and the proposal. The rock that a round has taken is
-  exactly its pending and sawn cuts, so a sawn cut's is never given out again. The proofs in this item
-  start from an empty store. Of rows that an older version saved, only the rock is checked, whenever a
-  round's cuts change.
+  left after the earlier samples and every round so far. A later survey can still spoil a cut.
+- These three are proved only if the saved data already obeys them, as a new store does. Data from an
+  older version isn't checked for them when it's opened.
+  - Each proposal in a closed round has a result, which is its author's and on its terms. No other
+    proposal has one.
+  - Nobody reviews a round that they compete in. Only its reviewer sets a grade, during review. It's
+    deleted just when that reviewer is dismissed or the proposal is withdrawn.
+  - The rock that a round has taken is exactly its pending and sawn cuts, so a sawn cut always counts
+    as taken. This one is also checked whenever a round's cuts change.
 
 **Proved of a closing**
-- No award holds a sample that's outside its tolerance, two that overlap or are out of order, or some
-  samples but fewer than the minimum. Each cut has the size that was asked for.
-- A closing serves each saved proposal once, by the exact mean of its saved grades. A tie goes to the
-  lower id. It counts the cuts of every earlier round on the core, and records just the width that its
-  awards take.
+- A series gets at least its minimum, or nothing. Its cuts have the size that was asked for, lie within
+  its tolerance, and are in order without overlapping.
+- Each proposal is served once, by the exact mean of its grades. A tie goes to the lower id. That ids
+  follow the order of submission is only tested.
+- A closing counts the cuts of every earlier round on the core, and takes just the width of the cuts
+  that it grants.
 - Proposals with a worse grade make no difference to which of your samples are granted, or to the
   reasons for the others, even when a search runs out. They can change your depths. And if a sample
   is refused for `search_limit`, a worse grade may get rock that a longer search would have found
   for it.
-- A series that's told `search_limit` gets at least as many samples as fit in the rock that's free at
-  its turn, if that many reach its minimum. For all but the first series, that the planner knows what's
-  free is only tested.
+- A series that's told `search_limit` still gets as many samples as fit with no other cut moved, if
+  that's its minimum or more. This is proved in full for the best-ranked series. For the others, it's
+  proved of the planner's own record of the free rock, and that record is only tested.
 
 **Proved of sawing, cancelling, restoring and relocating**
-- No cut that has a `conflict` is sawn. Sawing and cancelling change only pending cuts, and take no
-  more rock anywhere.
+- Sawing never changes a cut that has a `conflict`.
+- Sawing and cancelling change only pending cuts, and take no more rock anywhere.
 - Restoring makes the cancelled cuts that it names pending, moves no cut, and changes no other.
 - Relocating changes only pending cuts that met missing rock or the reserve when it began, and each
   of those that moves ends up with neither. It gives no cut either of those conflicts.
@@ -244,18 +251,17 @@ request is accepted, or covers sign-in or the writing of JSON.
 - A proposal is shown only to its author, to a curator once submissions have ended, and to the round's
   reviewers while it's in review. Only the author and curators get the author's name, or the result.
   Anyone but a curator sees only the grades that they gave.
-- What a proposal says makes no difference to the reply to `GET …/proposals`, `…/proposals/:id` or
-  `…/result`, even a refusal, for a caller that it's sealed from. That's about the saved proposal, and
-  not the awards that a closing works out from it. A list has just the proposals that could be shown
-  singly.
-- Apart from those and the store's rules, the only code that can open a sealed row needs a curator,
-  and a round that's no longer open.
+- If a proposal is sealed from you, what it says makes no difference to what `GET …/proposals`,
+  `…/proposals/:id` or `…/result` tells you, even in an error, except through the rock that it's
+  given at closing. A list has just the proposals that you could read one at a time.
+- Any other code that reads a proposal or a result needs a curator, and a round that's no longer open.
+  The one exception is the store's own checks, which show nobody what they read.
 
 **Checked on every closing**
 
-The planner's search isn't proved. Its plan has to become valid awards and pass the first three checks
-here, which are proved. Otherwise nothing is saved, and the round stays in review. The promises above
-about rock and awards rest on that.
+The search that places the cuts isn't proved. Its plan is checked against each series' terms and the
+rules below, and those checks are proved. If one fails, nothing is saved, and the round stays in review.
+What's promised above about a closing's rock, tolerances and minimums rests on these checks.
 - No cut touches missing rock, runs off the core or takes the width below the reserve.
 - No cut could lie nearer its requested depth while every other cut stays where it is and its series
   keeps its order. Rounds that closed before this check was added keep the depths that they were given.
@@ -264,12 +270,14 @@ about rock and awards rest on that.
     other reason.
   - A `no_room` sample has no free spot within its tolerance, with the better-ranked cuts and the rest
     of its series where they ended up.
-  - `below_minimum` is only given in a series that takes no rock, and couldn't reach its minimum in
-    what the better-ranked cuts leave. Nor could any other that takes none, unless it has a
-    `search_limit`. With the proof about those, the best-ranked series gets rock whenever the core can
-    give it its minimum.
-- The store then checks the awards again, against the saved proposals, the survey and earlier rounds.
-  It also checks each other change against the rules on rounds, proposals, grades and cuts.
+  - `below_minimum` is given only in a series that gets nothing, and that couldn't reach its minimum
+    around the better-ranked cuts, where they ended up.
+- No other series that could reach its minimum in that way gets nothing, unless it's told
+  `search_limit`. The best-ranked series gets rock whenever the core can give it its minimum, even if
+  its search runs out.
+
+The store then checks the cuts again, against the saved proposals, the survey and earlier rounds. It
+also checks every other change against the rules on rounds, proposals, grades and cuts.
 
 **Only tested**
 - That sliding cuts couldn't have made room for a refused sample, or brought a cut nearer its depth
@@ -278,13 +286,14 @@ about rock and awards rest on that.
   arrangement may disprove a `no_room` or a `below_minimum`.
 - How often the search runs out. A test fails if any figure in the table above gets worse, or if
   asking for more samples in free rock changes what a series gets of contested rock.
-- That valid requests are accepted and saved as they were sent, that ids are in the order of
-  submission, that the planner's plans pass the checks, and the width that's shown as available. A
-  script checks the cutting lists of full-size rounds against the spec.
+- That valid requests are accepted and saved as they were sent, that the planner's plans pass the
+  checks, and that the width that's shown as available is right. A script checks the cutting lists of
+  full-size rounds against the spec.
 - That relocating moves every cut that it should, to the nearest spot and in order of grade, and leaves
   a short series alone. It's compared with a slow model on 8,000 passes. The script checks that it takes
   no longer than closing.
-- That sawing and cancelling change just the cuts that are named, and which error a request gets.
+- That sawing makes just the named cuts `sawn`, that cancelling makes just those `cancelled`, and which
+  error a request gets.
 - That a restoration is refused only for the errors above. It's compared with a slow model on 2,000
   small rounds.
 - That no other reply gives away what a proposal asks for, at any stage, or what grade it got. Once a
