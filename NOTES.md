@@ -1,12 +1,5 @@
 # Notes
 
-## Open questions
-- The ticket on restoring gives no error for a cut that can't go back where it lay. Its width may have
-  gone to another cut, a later survey may have spoiled the spot, or another sample of its series may
-  have been relocated onto or past it. Restoring it would break rule 1, 2 or 3, so it's refused, with
-  409 `cut_in_conflict` or `out_of_order`. That includes a cut that was already spoiled when it was
-  cancelled. Is that what's wanted, or should such a cut come back at the nearest free spot?
-
 ## Rules that must always hold
 1. No cut overlaps missing rock, or runs off the end of the core.
 2. No cut takes the remaining width below the archive reserve, counting all earlier sampling.
@@ -57,6 +50,7 @@
   `earlier_samples`, even once they're sawn. A cut that's never sawn holds its rock until it's cancelled.
 - A request to saw, cancel or restore is told that its round is unknown or not closed before it's told
   that its body is wrong. A sample number that the series doesn't have gets 404, like a refused sample.
+- A cut whose spot is spoiled isn't restored, even if it was already spoiled when it was cancelled.
 - A cut that's restored has no claim on rock that another cut has taken since, whatever their grades.
 - A cut can be restored while others in its series are spoiled, and may then be marked `below_minimum`.
 - If the survey or any round's cuts on the core change while a relocation is being planned, it's planned
