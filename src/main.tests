@@ -280,7 +280,9 @@ test "reviewers grade blind, and only the curator sees every grade" with scenari
   })
 }
 
-fn Library.close(self) -> Reply { @curator.post("{@round}/close", "") }
+fn Library.close(self, body: Str = "") -> Reply { @curator.post("{@round}/close", body) }
+
+const partly_graded = `{"partly_graded":true}`
 
 // Sends the round to review, and has the curator give each proposal its grade.
 fn Library.review(self, grades: [(Text, Int)]) {
@@ -330,9 +332,9 @@ test "closing serves the better grade first, and says what moved or was refused"
 // A proposal's grade from each of three reviewers, where 0 stands for none.
 type Marks = [Int; 3]
 
-// Ann and then Bo ask for the same rock. Returns who gets it.
-fn Library.winner(self, hers: Marks, his: Marks, dismissed: Str? = none) -> Text {
-  proposals = ["ann", "bo"].map(name => @propose(@researcher(name), one(1100, 0)))
+// Ann and then Bo ask for the same rock, and Rae, Sam and Tom grade them. Returns Bo's proposal.
+fn Library.convene(self, hers: Marks, his: Marks) -> Text {
+  proposals = ["ann", "bo"].map(name => @propose(@researcher(name), one(1400, 0)))
   @start_review()
   for at, name in ["rae", "sam", "tom"] {
     reviewer = @reviewer(name)
@@ -341,10 +343,17 @@ fn Library.winner(self, hers: Marks, his: Marks, dismissed: Str? = none) -> Text
     }
   }
 
-  if dismissed is some(name) {
-    expect @curator.delete("{@round}/reviewers/{name}").status() == 204
-  }
+  proposals[1]
+}
 
+fn Library.dismiss(self, name: Str) {
+  expect @curator.delete("{@round}/reviewers/{name}").status() == 204
+}
+
+// Returns who gets the rock.
+fn Library.winner(self, hers: Marks, his: Marks, dismissed: Str? = none) -> Text {
+  _ = @convene(hers, his)
+  if dismissed is some(name) { @dismiss(name) }
   expect @close().status() == 200
   summary(@cutting_list(), "cuts", ["researcher"]).join(" ")
 }
@@ -366,6 +375,42 @@ test "a dismissed reviewer's grades don't count at closing" with scenarios {
   (dismissed, winner) = each(("rae", "bo"), ("sam", "ann"))
   with_server(() => {
     expect Library().winner([10, 5, 5], [1, 6, 6], dismissed) == winner
+  })
+}
+
+test "a round doesn't close while a reviewer is still grading" with scenarios {
+  with_server(() => {
+    library = Library(json.encode(core_with([])))
+    his = library.convene([9, 7, 7], [0, 0, 0])
+    for body in ["", partly_graded] { expect outcome(library.close(body)) == "ungraded" }
+
+    expect grade(log_in("rae"), his, 8).status() == 204
+    for body in ["", `{}`, `{"partly_graded":false}`] {
+      expect outcome(library.close(body)) == "still_grading"
+    }
+
+    for body in [`{"partly_graded":"true"}`, `{"partlygraded":true}`, "true"] {
+      expect outcome(library.close(body)) == "400"
+    }
+
+    expect library.curator.get(library.round).text_at("stage") == "reviewing"
+    for name in ["sam", "tom"] { expect grade(log_in(name), his, 6).status() == 204 }
+    expect library.close().status() == 200
+    expect summary(library.cutting_list(), "cuts", ["researcher", "top_mm"]) == ["ann 1400"]
+  })
+}
+
+test "a curator can close a partly graded round, or dismiss those who haven't finished"
+    with scenarios {
+  (body, dismissed, expected): (Str, List<Str>, Text) =
+    each((partly_graded, [], "bo 1400"), ("", ["sam", "tom"], "ann 1400"))
+
+  with_server(() => {
+    library = Library(json.encode(core_with([])))
+    _ = library.convene([9, 7, 7], [8, 0, 0])
+    for name in dismissed { library.dismiss(name) }
+    expect library.close(body).status() == 200
+    expect summary(library.cutting_list(), "cuts", ["researcher", "top_mm"]) == [expected]
   })
 }
 
