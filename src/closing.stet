@@ -124,12 +124,13 @@ fn close(curator: Curator, request: Request, id: Str) -> Response {
       fail error.conflict("the round changed while it was being planned", code: "round_changed")
     }
 
-    http.json_of(200, rounds.view(id, save(edit state, id, plan)))
+    http.json_of(200, rounds.view(id, save(edit state, id, plan, partly_graded: false)))
   })
 }
 
-fn save(edit state: State, id: Str, plan: Plan) -> Round {
+fn save(edit state: State, id: Str, plan: Plan, partly_graded: Bool) -> Round {
   proved require plan.docket.is_current(state, id)
+  proved require partly_graded or state.is_fully_graded(id)
   claim if succeeds {
     // Each researcher gets their own award, with every cut pending.
     every at, entry in plan.docket.entries {

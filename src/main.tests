@@ -414,6 +414,35 @@ test "a curator can close a partly graded round, or dismiss those who haven't fi
   })
 }
 
+test "closing waits for every missing grade, and names a reviewer who owes one" with scenarios {
+  var rng = random.new(each(0..8))
+  with_server(() => {
+    library = Library()
+    ann = library.researcher("ann")
+    proposals = List.filled_by(1 + rng.below(3), _ => library.propose(ann, one(1100, 0)))
+    library.start_review()
+    reviewers = List.filled_by(2 + rng.below(3), seat => library.reviewer("reviewer{seat}"))
+    var owed = List.filled_by(reviewers.size * proposals.size, number => {
+      (number % reviewers.size, number / reviewers.size)
+    })
+
+    rng.shuffle(edit owed)
+    for done, (seat, at) in owed {
+      reply = library.close()
+      if Set.of(owed[..done].map(given => given.1)).size < proposals.size {
+        expect outcome(reply) == "ungraded"
+      } else {
+        expect outcome(reply) == "still_grading"
+        expect owed[done..].any(due => reply.text_at("message").contains("reviewer{due.0}"))
+      }
+
+      expect grade(reviewers[seat], proposals[at], 5).status() == 204
+    }
+
+    expect library.close().status() == 200
+  })
+}
+
 test "a tie goes to the earlier proposal, and a later round gets only what's left" with scenarios {
   with_server(() => {
     var library = Library()
@@ -758,6 +787,18 @@ test "a change that races with closing either counts or is refused" with scenari
     expect has_counted or replies[1].text_at("error") == "round_closed"
     expect summary(library.cutting_list(), "cuts", ["researcher"])
       == [if has_counted { "bo" } else { "ann" }]
+  })
+}
+
+test "a reviewer who's appointed during a closing either holds it up or is refused" with scenarios {
+  with_server(() => {
+    library = Library()
+    _ = (library.contest(), sign_up("rae"))
+    replies = simulate(only: [], () => tasks.map_index(2, task => {
+      outcome(if task == 0 { library.close() } else { library.appoint("rae") })
+    }))
+
+    expect replies == ["200", "round_closed"] or replies == ["still_grading", "204"]
   })
 }
 

@@ -190,6 +190,15 @@ pub fn State.grades_of(self, round: Str, id: Str) -> List<Grade> {
   rows.map(row => row.1)
 }
 
+// Whether each of a round's reviewers has graded each of its proposals.
+pub spec fn State.is_fully_graded(self, round: Str) -> Bool {
+  every id: Text, member: Text {
+    if @proposals.row((round, id)) is not none and is_reviewer(self, round, member) {
+      @grades.row((round, id, member)) is not none
+    }
+  }
+}
+
 pub fn State.proposals_by(self, round: Str, member: Str) -> Int {
   claim result >= 0
   claim (result == 0) == every id: Text { @proposals.row((round, id))?.owner != member }
