@@ -27,6 +27,8 @@
 14. A cut that has a conflict is never recorded as sawn, and a sawn cut never has one.
 15. Relocating moves only pending cuts that meet missing rock or the reserve, and only to free spots.
 16. Restoring moves no cut, and changes the state of none but those that it names.
+17. A round never closes with an appointed reviewer's grade missing, unless the curator says so in
+    that request.
 
 ## Other rules
 - A series has to lie within the core as it's written, fit beside the reserve, and have a spacing of
@@ -39,7 +41,8 @@
 - A proposal can't be edited. Withdrawing it and submitting again loses its place in a tie.
 - Curators can't propose, but may appoint themselves as reviewers. Any member who has no proposal in
   the round may be appointed.
-- Reviewers see only their own grades, and researchers see none. One grade is enough for closing.
+- Reviewers see only their own grades, and researchers see none.
+- A closing whose body is neither empty nor valid gets 400, whatever the state of its round.
 - Once a round has closed, its reviewers get the same replies as any other member, so a late grade
   gets 403 `not_a_reviewer`. A curator who reviewed it gets 409 `round_closed`.
 - A dismissed reviewer's grades are deleted. A dismissed researcher's proposals still stand.

@@ -83,13 +83,17 @@ A write that repeats an `idempotency-key` header gets its first response.
 | `GET /rounds/:id/reviewers` | Curator | Lists the reviewers |
 | `PUT`, `DELETE /rounds/:id/reviewers/:name` | Curator | Appoints or dismisses one, during review |
 | `PUT /rounds/:id/proposals/:id/grade` | Reviewer | Takes a `grade` from 1 to 10, which is the best |
-| `POST /rounds/:id/close` | Curator | Places the cuts, once. Every proposal needs a grade |
+| `POST /rounds/:id/close` | Curator | Places the cuts, once grading is done |
 | `GET /rounds/:id/proposals/:id/result` | Its author, curator | Each sample is `as_requested`, `moved` or `refused` |
 | `GET /rounds/:id/cutting-list` | Curator | The pending and sawn cuts, by depth |
 | `POST /rounds/:id/cuts/saw` | Curator | Records cuts as sawn |
 | `POST /rounds/:id/cuts/cancel` | Curator | Gives cuts up, and frees their rock |
 | `POST /rounds/:id/cuts/restore` | Curator | Makes cancelled cuts pending again |
 | `POST /rounds/:id/cuts/relocate` | Curator | Moves spoiled cuts, and returns how many it `moved` |
+
+Closing gets 409 `ungraded` while a proposal has no grade at all, and then 409 `still_grading`, which
+names a reviewer, until every appointed reviewer has graded every proposal. If your panel divides the
+proposals, send `{"partly_graded": true}` to waive the second. Otherwise it needs no body.
 
 A core can be 2 km long and 1 m wide, with 5,000 gaps and 5,000 earlier samples. A round takes 200
 proposals, 10 from each researcher, and has up to 20 reviewers. A series has up to 500 samples, whose
@@ -220,6 +224,8 @@ each route calls the right code, and sends its answer, is only tested.
     as taken. This one is also checked whenever a round's cuts change.
 
 **Proved of a closing**
+- Every appointed reviewer has graded every proposal at the moment that it's saved, unless it's told
+  `partly_graded`. Reading that from the request is only tested.
 - A series gets at least its minimum, or nothing. Its cuts have the size that was asked for, lie within
   its tolerance, and are in order without overlapping.
 - Each proposal is served once, by the exact mean of its grades. A tie goes to the lower id. That ids

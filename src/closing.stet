@@ -1,6 +1,7 @@
 // Closing a round. Planning can take seconds, so it's done outside the change that saves it.
 import error
-import server/http { Request, Response }
+import json { Json }
+import server/http { Body, Later, Request, Response }
 import server/private_rows { Private }
 import server/verbs { Verbs }
 import ./access { Curator, Entry }
@@ -16,8 +17,16 @@ import ./state { database, Granted, Round, State }
 
 pub fn add_routes(edit router: http.Router<Text>) {
   router.with(http.Options { time_limit: 10m, cpu: 10s, memory: 1 << 30 }, group => {
-    group.write("POST /rounds/:id/close", close)
+    group.with_errors(name_reviewer, named => named.write("POST /rounds/:id/close", close))
   })
+}
+
+// An error's own message is logged, so it can't have a member's name. That comes in its sentence,
+// which the server's usual errors leave out.
+fn name_reviewer(_: Request, failure: error.Error) -> Response {
+  some((sentence, [("reviewer", name)])) = failure.sentence() else fail failure
+  message = sentence.replace(`{reviewer}`, name)
+  http.json(409, json.object().put("error", failure.client_code()).put("message", message).finish())
 }
 
 // Everything that a plan depends on. `entries` has the best grade first.
@@ -80,11 +89,20 @@ spec fn Docket.is_current(self, state: State, id: Str) -> Bool {
 }
 
 // Fails unless the round is ready to close.
-fn docket_for(state: State, curator: Curator, id: Str) -> Docket {
+fn docket_for(state: State, curator: Curator, id: Str, partly_graded: Bool) -> Docket {
   claim if succeeds { result.is_current(state, id) }
+  claim if succeeds { partly_graded or state.is_fully_graded(id) }
 
   round = state.round_at(id, :reviewing)
   entries = order_of_service(state, curator, id)
+  if not partly_graded and state.still_grading(id) is some(reviewer) {
+    fail error.with_sentence(
+      error.conflict(code: "still_grading"),
+      `{reviewer} hasn't graded every proposal`,
+      [("reviewer", reviewer.name)],
+    )
+  }
+
   Docket { core: state.core_of(round), granted: state.granted_on(round.core), entries }
 }
 
@@ -107,10 +125,25 @@ fn make_plan(docket: Docket) -> Plan {
   Plan { docket, awards: planner.plan(docket.core, docket.granted, ranked) }
 }
 
-fn close(curator: Curator, request: Request, id: Str) -> Response {
+// `partly_graded` is for a panel that divides the proposals among its reviewers.
+data Waiver is Json { partly_graded: Bool = false }
+
+// The waiver is read late, since the body may be left out.
+fn close(
+  curator: Curator,
+  request: Request,
+  id: Str,
+  body: Body,
+  waiver: Later<Waiver>,
+) -> Response {
+  partly_graded = not body.bytes.is_empty() and waiver.read().partly_graded
+
   // It's left to the change to refuse a round that isn't ready, so that a request that repeats an
   // idempotency key gets its first response.
-  ready = database.read(request, state => some(docket_for(state, curator, id)) catch _ { none })
+  ready = database.read(
+    request,
+    state => some(docket_for(state, curator, id, partly_graded)) catch _ { none },
+  )
   planned: Plan? = if ready is some(docket) {
     request.compute(() => make_plan(docket))
   } else {
@@ -119,12 +152,12 @@ fn close(curator: Curator, request: Request, id: Str) -> Response {
 
   database.write(request, curator, (state, tx) => {
     access.check_is_curator(tx)
-    current = docket_for(state, curator, id)
+    current = docket_for(state, curator, id, partly_graded)
     if planned is not some(plan) or plan.docket != current {
       fail error.conflict("the round changed while it was being planned", code: "round_changed")
     }
 
-    http.json_of(200, rounds.view(id, save(edit state, id, plan, partly_graded: false)))
+    http.json_of(200, rounds.view(id, save(edit state, id, plan, partly_graded)))
   })
 }
 

@@ -354,7 +354,7 @@ fn Library.dismiss(self, name: Str) {
 fn Library.winner(self, hers: Marks, his: Marks, dismissed: Str? = none) -> Text {
   _ = @convene(hers, his)
   if dismissed is some(name) { @dismiss(name) }
-  expect @close().status() == 200
+  expect @close(partly_graded).status() == 200
   summary(@cutting_list(), "cuts", ["researcher"]).join(" ")
 }
 
@@ -961,7 +961,7 @@ test "once a round has closed, no route treats Rae differently for having review
     proposal = library.propose(ann, one(1100, 0))
     library.review([(proposal, 5)])
     _ = worlds.secretly(owner: library.curator, outsiders: [rae], () => library.appoint("rae"))
-    expect library.close().status() == 200
+    expect library.close(partly_graded).status() == 200
     expect grade(rae, proposal, 5).status() == 403
     expect rae.delete("{library.round}/reviewers/rae").status() == 403
     expect library.try_cuts(rae, proposal).all(refusal => refusal == "403")

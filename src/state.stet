@@ -199,6 +199,16 @@ pub spec fn State.is_fully_graded(self, round: Str) -> Bool {
   }
 }
 
+// The first of a round's reviewers who has left a proposal ungraded.
+pub fn State.still_grading(self, round: Str) -> Reviewer? {
+  claim (result is none) == @is_fully_graded(round)
+
+  keys = @proposals.all().under(round).keys()
+  (try @rounds.get(round)).reviewers.first_where(reviewer => {
+    keys.any(((_, id)) => not @grades.has((round, id, reviewer.id)))
+  })
+}
+
 pub fn State.proposals_by(self, round: Str, member: Str) -> Int {
   claim result >= 0
   claim (result == 0) == every id: Text { @proposals.row((round, id))?.owner != member }
