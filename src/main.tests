@@ -4,7 +4,9 @@ import random
 import tasks
 import server/access_test { Customer }
 import server/request_search
-import server/scenarios { Reply, TestClient, anonymous, as_user, kill, start }
+import server/scenarios {
+  Reply, TestClient, anonymous, as_user, kill, power_loss, start, start_command,
+}
 import server/two_worlds
 import ./rock { Core, Cut, Gap }
 import ./series { Series }
@@ -1693,5 +1695,44 @@ test "whatever fails, a cut and its rock change together, and an acknowledged ch
     again = curator.post("{library.round}/cuts/{action}", body)
     expect if named.is_empty() { again.int_at("moved") == 1 } else { again.status() == 204 }
     expect ann.standings() == later
+  })
+}
+
+fn try_account(path: Str, name: Str) -> Reply {
+  anonymous()
+    .post(path, json.object().put("name", name).put("password", "{name} password").finish())
+}
+
+const second_curator: List<Text> = ["CURATOR_NAME=second", "CURATOR_PASSWORD=second password"]
+
+test "a curator who's locked out stays out, and what they did stands" with scenarios {
+  with_server(() => {
+    library = Grant(minimum: 3, tolerance_mm: 0).library
+    list = library.cutting_list().body
+    starts: List<List<Text>> = [
+      second_curator + ["LOCK_OUT=Keeper"],
+      [],
+      ["CURATOR_NAME=keeper", "CURATOR_PASSWORD=keeper password", "LOCK_OUT="],
+    ]
+
+    for changed in starts {
+      power_loss()
+      start(changed)
+      expect library.cutting_list().status() == 401
+      expect try_account("/login", "keeper").text_at("error") == "shut_out"
+      expect outcome(try_account("/join", "keeper")) == "taken"
+      expect log_in("second").get("{library.round}/cutting-list").body == list
+    }
+  })
+}
+
+test "the server doesn't start if nobody has the name that's to be locked out" with scenarios {
+  with_server(() => {
+    curator = log_in("keeper")
+    kill()
+    refused = start_command("LOCK_OUT=nobody")
+    expect refused.wait_for_exit(1m) == 2 and refused.stderr().contains("LOCK_OUT")
+    start([])
+    expect register(curator).status() == 201
   })
 }
