@@ -31,7 +31,13 @@ claim never uses private_rows.read_as except [
   state.State.rules,
 ]
 
+// An account that's locked out is never let back in.
+claim never uses members.enable
+
 fn add_routes(edit router: http.Router<Text>) {
+  // This is the only permission that reaches another curator's account.
+  claim never uses members.allowed_by_app
+
   accounts.add_routes(edit router)
   catalog.add_routes(edit router)
   rounds.add_routes(edit router)

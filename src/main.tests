@@ -5,7 +5,8 @@ import tasks
 import server/access_test { Customer }
 import server/request_search
 import server/scenarios {
-  Reply, TestClient, anonymous, as_user, kill, power_loss, start, start_command,
+  Reply, TestClient, anonymous, as_user, fill_in_path, kill, power_loss, served_routes, start,
+  start_command,
 }
 import server/two_worlds
 import ./rock { Core, Cut, Gap }
@@ -1734,5 +1735,35 @@ test "the server doesn't start if nobody has the name that's to be locked out" w
     expect refused.wait_for_exit(1m) == 2 and refused.stderr().contains("LOCK_OUT")
     start([])
     expect register(curator).status() == 201
+  })
+}
+
+test "whatever its role, an account that's locked out gets nothing from any route" with scenarios {
+  name = each("keeper", "ann", "rae", "zed")
+  with_server(() => {
+    var library = Library()
+    (his, _) = (library.convene([9, 7, 7], [1, 8, 8]), sign_up("zed"))
+    sessions = [log_in(name), log_in(name)]
+    start(second_curator + ["LOCK_OUT={name}"])
+    library.curator = log_in("second")
+
+    ids = [library.round, his].map(path => library.curator.get(path).text_at("id"))
+    for (method, pattern) in served_routes() {
+      if pattern is "/join" | "/login" | "/healthz" { continue }
+      for path in fill_in_path(pattern, ids + [library.core, name]) {
+        for session in sessions { expect session.call(method, path, "").status() == 401 }
+      }
+    }
+
+    // Nothing that a curator does lets them back in.
+    _ = (library.curator.put("/researchers/{name}", ""), library.appoint(name))
+    _ = library.curator.delete("/researchers/{name}")
+    expect try_account("/login", name).text_at("error") == "shut_out"
+    expect sessions[0].get("/cores").status() == 401
+
+    // Ann wins only if her proposal and Rae's grades still stand.
+    if name is "keeper" | "zed" { library.dismiss(name) }
+    expect library.close().status() == 200
+    expect summary(library.cutting_list(), "cuts", ["researcher"]) == ["ann"]
   })
 }
