@@ -29,6 +29,8 @@
 16. Restoring moves no cut, and changes the state of none but those that it names.
 17. A round never closes with an appointed reviewer's grade missing, unless the curator says so in
     that request.
+18. An account that's locked out can never again read or change anything. No route lets one curator
+    remove another.
 
 ## Other rules
 - A series has to lie within the core as it's written, fit beside the reserve, and have a spacing of
@@ -46,6 +48,8 @@
 - Once a round has closed, its reviewers get the same replies as any other member, so a late grade
   gets 403 `not_a_reviewer`. A curator who reviewed it gets 409 `round_closed`.
 - A dismissed reviewer's grades are deleted. A dismissed researcher's proposals still stand.
+- A reviewer who's locked out stays appointed, so closing waits for any grades that they owe.
+- `LOCK_OUT` is looked up before `CURATOR_NAME` is added, and an empty one counts as not set.
 - Closing uses the survey as it is then. If the survey, the proposals, their order or the rock that
   earlier rounds have taken change while it's being planned, it gets 409 `round_changed`, and can be
   sent again.

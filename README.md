@@ -22,9 +22,15 @@ limits:
 - Nobody vouches for a name. It goes to whoever signs up first, and may look just like another's, so
   ask a person which name is theirs before you admit or appoint it.
 - Nobody can change or reset a password, not even by starting the server with a new `CURATOR_PASSWORD`.
-- A curator can't be removed, and no account can be renamed or deleted.
+- No curator can remove another, and no account can be renamed or deleted.
 - A name has up to 64 bytes, and its case doesn't count. A password needs 8 characters, and can't be a
   well-known one. A login lasts 30 days.
+
+If a password leaks, start the server with `LOCK_OUT` set to that account's name, whatever its role.
+Before any request is served, its tokens stop working, and logging in to it gets 403 `shut_out`. **That
+can't be undone,** and lasts through later starts without the setting. Its name stays taken, and its
+proposals, grades and cuts stand. If no account has the name, the server says so and doesn't start.
+To replace your only curator, set a new `CURATOR_NAME` too.
 
 ## A round from start to finish
 
@@ -214,6 +220,8 @@ each route calls the right code, and sends its answer, is only tested.
   it, before it closes.
 - Wherever a change takes more rock, the survey of that moment has rock there, and the whole reserve is
   left after the earlier samples and every round so far. A later survey can still spoil a cut.
+- No code lets a locked-out account back in, and no route has the permission that it takes to change
+  another curator's account.
 - These three are proved only if the saved data already obeys them, as a new store does. Data from an
   older version isn't checked for them when it's opened.
   - Each proposal in a closed round has a result, which is its author's and on its terms. No other
@@ -306,3 +314,4 @@ also checks every other change against the rules on rounds, proposals, grades an
   round closes, the available width and your own result do show where rock went, but not to whom.
 - That once a round has closed, no route answers a member differently for having reviewed it.
 - That a closing or a change to cuts happens once, and is kept, through races, crashes and disk faults.
+- That `LOCK_OUT` shuts an account of any role out of every route, through restarts and power failures.

@@ -1,8 +1,10 @@
-// Signing up, logging in and out, and admitting researchers. An account can't be deleted, since the
-// library has to know who was given its rock.
+// Signing up, logging in and out, admitting researchers and locking an account out. An account
+// can't be deleted, since the library has to know who was given its rock.
 import error
+import settings
 import server/http { Anyone, NoLimit, Request, Response, SignedIn }
 import server/members
+import server/rules
 import server/verbs { Verbs }
 import ./access { Curator }
 import ./state { database }
@@ -46,5 +48,17 @@ fn set_role(curator: Curator, request: Request, name: Str, role: Int) -> Respons
     member = error.found(tx.members.by_name(name))
     members.set_role(edit tx, member.id, role, members.as_staff(curator), database)
     http.empty(204)
+  })
+}
+
+// Ends an account's sessions, and keeps it from ever logging in again. Only whoever starts the
+// server may do this, so it goes by no role.
+pub fn lock_out(name: Str) {
+  // `by_name` would miss an account whose name looks like an email address.
+  member = database.members().any_by_name(name)
+    else fail settings.invalid("LOCK_OUT", "no account has that name")
+  database.change(rules.no_caller(), (_, tx) => {
+    tx.allow_when_full()
+    members.disable(edit tx, member.id, members.allowed_by_app(), database)
   })
 }

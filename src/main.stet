@@ -57,6 +57,7 @@ fn main() {
   system.private_file_modes()  // so that this machine's other users can't read what it saves
   host = settings.host("HOST") else "127.0.0.1"
   port = settings.port("PORT") else 8080
+  locked_out = settings.text("LOCK_OUT")
   http_config = http.Config {
     max_body: 65_536,
     staff_role: access.curator_role,
@@ -66,6 +67,8 @@ fn main() {
   // Check the settings first, since opening the data may upgrade it, and that can't be undone.
   http_config.validate(host)
   with saved_state.Store = database.open() {
+    // This comes first, so that a start that's refused adds no curator.
+    if locked_out is some(name) { accounts.lock_out(name) }
     members.add_admin_from_env("CURATOR_NAME", "CURATOR_PASSWORD", database, access.curator_role)
     cores.each(config.core_count(port), _ => {
       http.serve(
