@@ -1767,3 +1767,33 @@ test "whatever its role, an account that's locked out gets nothing from any rout
     expect summary(library.cutting_list(), "cuts", ["researcher"]) == ["ann"]
   })
 }
+
+test "a name with an @ can't sign up, since nobody can tell whose address it is" with scenarios {
+  with_server(() => {
+    for name in ["ann@x.org", "lab@mit", "@cy"] {
+      reply = try_account("/join", name)
+      expect reply.status() == 400 and reply.text_at("error") == "bad_name"
+      expect reply.text_at("message").contains("@")
+      expect try_account("/login", name).status() == 401
+    }
+
+    form = "name=ann%40x.org&password=a+long+password"
+    expect anonymous().post("/join", form, :form).text_at("error") == "bad_name"
+
+    curator = log_in("keeper")
+    for name in ["O'Brien", "a b", "Zoë"] {
+      expect try_account("/join", name).status() == 200
+      expect curator.put("/researchers/{name.percent_encode()}", "").status() == 204
+    }
+  })
+}
+
+test "a curator may be named by an email address, and can review" with scenarios {
+  with_server(() => {
+    var library = Library()
+    start(["CURATOR_NAME=k@x.org", "CURATOR_PASSWORD=k@x.org password"])
+    library.curator = log_in("k@x.org")
+    library.start_review()
+    expect library.appoint("k@x.org").status() == 204
+  })
+}
