@@ -1797,3 +1797,31 @@ test "a curator may be named by an email address, and can review" with scenarios
     expect library.appoint("k@x.org").status() == 204
   })
 }
+
+test "every name that can sign up can be admitted, appointed and dismissed" with scenarios {
+  pieces = "abAB12 !\"#$%&'()*+,-./:;<=>?@[\\]^_`\{|}~ßİΣë\u{301}＠\u{ff0f}😀".char_list()
+  var rng = random.new(each(0..3)), accepted = 0
+  with_server(() => {
+    library = Library()
+    library.start_review()
+    for _ in 0..100 {
+      var name: Text = ""
+      for _ in 0..=rng.below(4) { name.push_char(pieces[rng.below(pieces.size)]) }
+      reply =
+        anonymous().post("/join", "name={name.percent_encode()}&password=a+long+password", :form)
+      if reply.status() != 200 {
+        expect reply.text_at("error") is "bad_name" | "taken"
+        continue
+      }
+
+      accepted += 1
+      for list in ["/researchers", "{library.round}/reviewers"] {
+        path = "{list}/{name.percent_encode()}"
+        expect library.curator.put(path, "").status() == 204
+        expect library.curator.delete(path).status() == 204
+      }
+    }
+  })
+
+  expect accepted > 50
+}
