@@ -31,6 +31,7 @@
     that request.
 18. An account that's locked out can never again read or change anything. No route lets one curator
     remove another.
+19. Every name that signing up accepts can be admitted, appointed and dismissed.
 
 ## Other rules
 - A series has to lie within the core as it's written, fit beside the reserve, and have a spacing of

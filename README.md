@@ -21,6 +21,9 @@ Anyone may sign up, but only those whom a curator has admitted may ask for rock.
 limits:
 - Nobody vouches for a name. It goes to whoever signs up first, and may look just like another's, so
   ask a person which name is theirs before you admit or appoint it.
+- Signing up with a name that has an `@` gets 400 `bad_name`, since we can't tell whose address it is.
+  `CURATOR_NAME` may have one. Anyone who already signed up with an address can still log in, but needs
+  another name to be admitted or appointed.
 - Nobody can change or reset a password, not even by starting the server with a new `CURATOR_PASSWORD`.
 - No curator can remove another, and no account can be renamed or deleted.
 - A name has up to 64 bytes, and its case doesn't count. A password needs 8 characters, and can't be a
@@ -315,3 +318,4 @@ also checks every other change against the rules on rounds, proposals, grades an
 - That once a round has closed, no route answers a member differently for having reviewed it.
 - That a closing or a change to cuts happens once, and is kept, through races, crashes and disk faults.
 - That `LOCK_OUT` shuts an account of any role out of every route, through restarts and power failures.
+- That every name that can sign up can be admitted, appointed and dismissed. 300 odd names are drawn.

@@ -23,6 +23,13 @@ pub fn add_routes(edit router: http.Router<Text>) {
 
 // server/members limits the rate of these two itself.
 fn join(_: Anyone<NoLimit>, request: Request) -> Response {
+  // The library hides an address from `by_name` until it's confirmed, and we send no mail.
+  error.check(
+    not members.login_in(request, "name").name.has('@'),
+    "a name can't have an @, since we can't tell whose address it is",
+    code: "bad_name",
+  )
+
   members.sign_up_by_name(request, database)
 }
 

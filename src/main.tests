@@ -4,9 +4,10 @@ import random
 import tasks
 import server/access_test { Customer }
 import server/request_search
+import server/rules
 import server/scenarios {
-  Reply, TestClient, anonymous, as_user, fill_in_path, kill, power_loss, served_routes, start,
-  start_command,
+  Reply, TestClient, anonymous, as_user, fill_in_path, kill, power_loss, run_command, served_routes,
+  start, start_command,
 }
 import server/two_worlds
 import ./rock { Core, Cut, Gap }
@@ -1824,4 +1825,32 @@ test "every name that can sign up can be admitted, appointed and dismissed" with
   })
 
   expect accepted > 50
+}
+
+// Adds an account as signing up used to.
+fn older_server(_: Str) -> u8 {
+  {
+    with saved_state.Store = database.open() {
+      password = members.hash_password("ann@x.org password", database)
+      database.change(rules.no_caller(), (_, tx) => {
+        _ = members.add_account(edit tx, "ann@x.org", password, database)
+      })
+    }
+  } catch _ {
+    return 1
+  }
+
+  0
+}
+
+test "an older account with an @ in its name can log in, until it's locked out" with scenarios {
+  scenarios.run(main, other_programs: older_server, () => {
+    kill()
+    expect run_command("", program: "older").exit_code == 0
+    start([])
+    ann = log_in("ann@x.org")
+    expect ann.get("/cores").status() == 200
+    start(["LOCK_OUT=Ann@x.org"])
+    expect ann.get("/cores").status() == 401
+  })
 }
