@@ -568,10 +568,11 @@ fn core_with(missing: [Gap], earlier_samples: [Cut] = []) -> Core {
 
 const new_crack = Gap { top_mm: 1505, bottom_mm: 1506 }
 
-fn Library.resurvey(self, core: Core) {
-  revision = @curator.get("/cores/{@core}").int_at("revision")
-  expect revise(@curator, @core, revision, json.encode(core)).status() == 200
+fn Library.try_survey(self, core: Core) -> Reply {
+  revise(@curator, @core, @curator.get("/cores/{@core}").int_at("revision"), json.encode(core))
 }
+
+fn Library.resurvey(self, core: Core) { expect @try_survey(core).status() == 200 }
 
 // Samples at 1400, 1500 and 1600.
 fn three(width_mm: Int, minimum: Int) -> Series {
@@ -1002,14 +1003,23 @@ test "a full round takes another proposal only after one is withdrawn" with scen
 // A researcher's proposal in a closed round. `path` is the proposal's.
 data Grant { library: Library, author: TestClient, path: Text }
 
-// Closes a round on a whole core, where Ann is alone and asks for 1400, 1500 and 1600.
-fn Grant.new(minimum: Int, tolerance_mm: Int) -> Grant {
+// Closes the round with just this proposal.
+fn Library.grant(self, author: TestClient, series: Series) -> Grant {
+  path = @propose(author, series)
+  @review([(path, 5)])
+  expect @close().status() == 200
+  Grant { library: self, author, path }
+}
+
+// Closes a round on a whole core, where Ann is alone.
+fn alone(series: Series) -> Grant {
   library = Library(json.encode(core_with([])))
-  author = library.researcher("ann")
-  path = library.propose(author, Series { ..three(20, minimum), tolerance_mm })
-  library.review([(path, 5)])
-  expect library.close().status() == 200
-  Grant { library, author, path }
+  library.grant(library.researcher("ann"), series)
+}
+
+// Ann is alone, and asks for 1400, 1500 and 1600.
+fn Grant.new(minimum: Int, tolerance_mm: Int) -> Grant {
+  alone(Series { ..three(20, minimum), tolerance_mm })
 }
 
 data NamedCut is json.Json { proposal: Text, sample: Int, top_mm: Int }
@@ -1852,5 +1862,40 @@ test "an older account with an @ in its name can log in, until it's locked out" 
     expect ann.get("/cores").status() == 200
     start(["LOCK_OUT=Ann@x.org"])
     expect ann.get("/cores").status() == 401
+  })
+}
+
+fn piece(top_mm: Int, width_mm: Int) -> Cut { Cut { top_mm, bottom_mm: top_mm + 10, width_mm } }
+
+test "a survey can't list a sawn cut as an earlier sample" with scenarios {
+  with_server(() => {
+    series = Series { ..one(1400, 0), width_mm: 15 }
+    (ann, bob) = rivals(series, series)
+    library = ann.library
+    expect ann.send("saw", [1]) == "204"
+    recorded = core_with([], [piece(1400, 15)])
+    reply = library.try_survey(recorded)
+    expect outcome(reply) == "already_counted" and reply.contains("1400 to 1410")
+    expect library.curator.get("/cores/{library.core}").int_at("revision") == 1
+    expect standings(bob.result(), "samples") == "1400 pending"
+
+    stale = revise(library.curator, library.core, 2, json.encode(recorded))
+    expect outcome(stale) == "stale_revision"
+    expect outcome(library.try_survey(Core { ..recorded, top_mm: 1401 })) == "400"
+
+    library.resurvey(core_with([], [piece(1400, 5)]))
+    expect standings(bob.result(), "samples") == "1400 pending archive_reserve"
+  })
+}
+
+test "a survey can keep an earlier sample that's just like a sawn cut, but can't add another"
+    with scenarios {
+  with_server(() => {
+    entry = piece(1400, 15)
+    library = Library(json.encode(core_with([], [entry])))
+    ann = library.grant(library.researcher("ann"), Series { ..one(1400, 0), width_mm: 15 })
+    expect ann.send("saw", [1]) == "204"
+    library.resurvey(core_with([Gap { top_mm: 1700, bottom_mm: 1701 }], [entry]))
+    expect outcome(library.try_survey(core_with([], [entry, entry]))) == "already_counted"
   })
 }
