@@ -1899,3 +1899,47 @@ test "a survey can keep an earlier sample that's just like a sawn cut, but can't
     expect outcome(library.try_survey(core_with([], [entry, entry]))) == "already_counted"
   })
 }
+
+test "a survey is refused just if it adds a cut that any round has sawn from that core"
+    with scenarios {
+  var rng = random.new(each(0..4))
+  with_server(() => {
+    var libraries = List.filled_by(2, _ => Library(json.encode(core_with([]))))
+    var tried = List<Cut>(), sawn = List<Cut>()
+    author = libraries[0].researcher("ann")
+    for at in [0, 1, 0, 0] {
+      edit library = libraries[at]
+      series = Series { ..three(1 + rng.below(10), 1), count: 4, tolerance_mm: 20 }
+      grant = library.grant(author, series)
+      library.resurvey(core_with([new_crack]))
+      expect library.relocate() == 1
+      library.resurvey(core_with([]))
+
+      var actions = ["saw", "saw", "cancel", ""]
+      rng.shuffle(edit actions)
+      for index, action in actions {
+        cut = piece(grant.result().int_at("samples.{index}.top_mm"), series.width_mm)
+        if action != "" {
+          expect library.send(action, [grant.at(index + 1, cut.top_mm)]) == "204"
+        }
+
+        if action == "saw" and at == 0 { sawn.push(cut) }
+        tried += [
+          cut,
+          piece(series.requested_top(index), series.width_mm),
+          Cut { ..cut, top_mm: cut.top_mm + 1 },
+          Cut { ..cut, bottom_mm: cut.bottom_mm + 1 },
+          Cut { ..cut, width_mm: cut.width_mm + 1 },
+        ]
+      }
+
+      library = library.next_round()
+    }
+
+    for cut in tried {
+      reply = libraries[0].try_survey(core_with([], [piece(1100, 5), cut]))
+      expect outcome(reply) == if sawn.has(cut) { "already_counted" } else { "200" }
+      expect reply.contains("{cut.top_mm} to {cut.bottom_mm}") == sawn.has(cut)
+    }
+  })
+}

@@ -100,6 +100,13 @@ pub fn Progress.cut(self, index: Int) -> Cut? {
   Cut { top_mm, bottom_mm: top_mm + @award.series.length_mm, width_mm: @award.series.width_mm }
 }
 
+// Whether this is just the rock of one of the sawn cuts.
+pub spec fn Progress.has_sawn(self, cut: Cut) -> Bool {
+  @placed.has(Placed { top_mm: cut.top_mm, state: :sawn })
+    and cut.bottom_mm == cut.top_mm + @award.series.length_mm
+    and cut.width_mm == @award.series.width_mm
+}
+
 // The width that one sample of a series takes at a depth.
 pub spec fn width_of(placed: Placed?, series: Series, depth: Int) -> Int {
   cut = placed else return 0

@@ -42,3 +42,7 @@ pub fn Core.holds_its_records(self) -> Bool {
       @top_mm <= cut.top_mm and cut.bottom_mm <= @bottom_mm and cut.width_mm <= @width_mm
     })
 }
+
+pub spec fn Core.times_listed(self, sample: Cut) -> Int {
+  @earlier_samples.count(cut => cut == sample)
+}

@@ -284,6 +284,26 @@ pub spec fn State.spares_cores(self, before: State) -> Bool {
   }
 }
 
+// Whether any round has sawn just this piece from the core.
+pub spec fn State.has_sawn(self, core: Str, cut: Cut) -> Bool {
+  any round: Text, id: Text {
+    @rounds.row(round) is some(row)
+      and row.core == core
+      and row.stage is :closed
+      and access.saved_award(self, round, id) is some(award)
+      and award.has_sawn(cut)
+  }
+}
+
+// No survey has gained an earlier sample that was already counted as a sawn cut.
+spec fn State.recounts_no_cut(self, before: State) -> Bool {
+  every id: Text, cut: Cut {
+    if before.cores.row(id) is some(was) and @cores.row(id) is some(now) {
+      now.survey.times_listed(cut) <= was.survey.times_listed(cut) or not before.has_sawn(id, cut)
+    }
+  }
+}
+
 // The rock that each round has taken is exactly its pending and sawn cuts.
 pub spec fn State.takes_just_cuts(self) -> Bool {
   every id: Text, depth: Int { @width_recorded(id, depth) == @width_cut(id, depth) }
@@ -467,6 +487,7 @@ pub State is saved_state.Stored {
     // Only tests skip proofs, when they break a rule on purpose.
     if not tx.skips_proof {
       proved require after.spares_cores(before)
+      proved require after.recounts_no_cut(before)
       proved require if before.is_valid() { after.has_impartial_reviewers() }
       proved require if before.is_valid() { after.has_no_stray_grades() }
       proved require if before.is_valid() { after.answers_closed_rounds() }
