@@ -1,5 +1,10 @@
 # Notes
 
+## Open questions
+- An earlier sample that the saved survey already has is let through, even if it's just like a sawn cut.
+  What about a second copy of it? That's how the sawn cut would be recorded, and it would then count
+  twice, so it gets `already_counted`.
+
 ## Rules that must always hold
 1. No cut overlaps missing rock, or runs off the end of the core.
 2. No cut takes the remaining width below the archive reserve, counting all earlier sampling.
@@ -32,6 +37,7 @@
 18. An account that's locked out can never again read or change anything. No route lets one curator
     remove another.
 19. Every name that signing up accepts can be admitted, appointed and dismissed.
+20. A survey never gains an earlier sample with just the top, bottom and width of a sawn cut on its core.
 
 ## Other rules
 - A series has to lie within the core as it's written, fit beside the reserve, and have a spacing of
@@ -54,8 +60,8 @@
 - Closing uses the survey as it is then. If the survey, the proposals, their order or the rock that
   earlier rounds have taken change while it's being planned, it gets 409 `round_changed`, and can be
   sent again.
-- Granted cuts count as taken from the moment of closing, so they mustn't also be entered as
-  `earlier_samples`, even once they're sawn. A cut that's never sawn holds its rock until it's cancelled.
+- Granted cuts count as taken from the moment of closing. A cut that's never sawn holds its rock until
+  it's cancelled.
 - A request to saw, cancel or restore is told that its round is unknown or not closed before it's told
   that its body is wrong. A sample number that the series doesn't have gets 404, like a refused sample.
 - A cut whose spot is spoiled isn't restored, even if it was already spoiled when it was cancelled.

@@ -180,6 +180,12 @@ those cuts or none. A request gets the first of these errors that applies to any
 
 ## If the core is surveyed again
 
+Leave this service's own cuts out of `earlier_samples`, since they already count as taken. After its
+other errors, replacing a survey gets 409 `already_counted` if it adds an entry with just the top, bottom
+and width of a cut that any round has sawn from that core. Entries that the saved survey has can stay.
+**Only an exact match is caught.** Any other overlap counts as separate rock, so a cut still counts twice
+if it's measured a millimeter off, merged with its neighbor, or listed before it's recorded as sawn.
+
 A pending cut that shouldn't be sawn has a `conflict`, both on the cutting list and in its researcher's
 result. Any other sample has no such field.
 
@@ -214,7 +220,8 @@ each route calls the right code, and sends its answer, is only tested.
 **Proved of every route, including any that's added later**
 - A round only moves forward, by a curator, so it closes once. Samples are granted or refused only as
   it closes, and the record of that is never changed or removed.
-- Only a curator surveys a core, and none is removed.
+- Only a curator surveys a core, and none is removed. A survey that's replaced never gains an earlier
+  sample with just the top, bottom and width of a cut that has been sawn from that core.
 - After closing, only a curator changes a cut. A sawn cut never moves and is never cancelled, and a
   refused sample stays refused. A cancelled cut can only become pending again, at the same depth.
 - Every cut stays within its tolerance, and a series' pending and sawn cuts stay in order without

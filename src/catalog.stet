@@ -6,8 +6,8 @@ import server/verbs { Verbs }
 import ./access { Curator }
 import ./paging { Wanted }
 import ./reserve
-import ./rock { Core }
-import ./state { CatalogEntry, database, Name }
+import ./rock { Core, Cut }
+import ./state { CatalogEntry, database, Name, State }
 
 pub fn add_routes(edit router: http.Router<Text>) {
   router.read("GET /cores", list)
@@ -44,6 +44,43 @@ fn register(curator: Curator, request: Request, new: NewCore) -> Response {
   })
 }
 
+// Returns one of these cuts that a round has sawn from the core.
+fn sawn_among(state: State, curator: Curator, core: Str, cuts: Set<Cut>) -> Cut? {
+  claim if result is some(cut) {
+    cuts.has(cut) and state.has_sawn(core, cut)
+  } else {
+    every cut in cuts { not state.has_sawn(core, cut) }
+  }
+
+  rounds = state.rounds.all().to_list()
+  for done, (id, round) in rounds {
+    invariant every at in 0..done {
+      every cut in cuts {
+        rounds[at].1.core != core or not state.round_has_sawn(rounds[at].0, cut)
+      }
+    }
+
+    if round.core == core and sawn_in_round(state, curator, id, cuts) is some(cut) { return cut }
+  }
+
+  none
+}
+
+fn sawn_in_round(state: State, curator: Curator, round: Str, cuts: Set<Cut>) -> Cut? {
+  claim if result is some(cut) {
+    cuts.has(cut) and state.round_has_sawn(round, cut)
+  } else {
+    every cut in cuts { not state.round_has_sawn(round, cut) }
+  }
+
+  if not state.is_at(round, :closed) { return none }
+  for award in access.awards(state, curator, round, access.entries(state, curator, round)) {
+    if award.sawn_among(cuts) is some(cut) { return cut }
+  }
+
+  none
+}
+
 data RevisedCore is Json { name: Name, revision: Int, survey: Core }
 
 // A survey is replaced whole, so one that's based on an older revision could drop a new crack.
@@ -51,9 +88,16 @@ fn revise(curator: Curator, request: Request, id: Str, revised: RevisedCore) -> 
   check_records(revised.survey)
   database.write(request, curator, (state, tx) => {
     access.check_is_curator(tx)
-    revision = error.found(state.cores.get(id)).revision
+    CatalogEntry { revision, survey, .. } = error.found(state.cores.get(id))
     if revised.revision != revision {
       fail error.conflict("the core has been revised since", code: "stale_revision")
+    }
+
+    if sawn_among(state, curator, id, revised.survey.samples_added_to(survey)) is some(cut) {
+      fail error.conflict(
+        "the earlier sample from {cut.top_mm} to {cut.bottom_mm} is already counted as a sawn cut",
+        code: "already_counted",
+      )
     }
 
     entry = CatalogEntry { name: revised.name, revision: revision + 1, survey: revised.survey }

@@ -107,6 +107,20 @@ pub spec fn Progress.has_sawn(self, cut: Cut) -> Bool {
     and cut.width_mm == @award.series.width_mm
 }
 
+pub fn Progress.sawn_among(self, cuts: Set<Cut>) -> Cut? {
+  claim if result is some(cut) {
+    cuts.has(cut) and @has_sawn(cut)
+  } else {
+    every cut in cuts { not @has_sawn(cut) }
+  }
+
+  for index, placed in @placed {
+    if placed?.state == :sawn and @cut(index) is some(cut) and cuts.has(cut) { return cut }
+  }
+
+  none
+}
+
 // The width that one sample of a series takes at a depth.
 pub spec fn width_of(placed: Placed?, series: Series, depth: Int) -> Int {
   cut = placed else return 0

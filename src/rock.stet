@@ -46,3 +46,29 @@ pub fn Core.holds_its_records(self) -> Bool {
 pub spec fn Core.times_listed(self, sample: Cut) -> Int {
   @earlier_samples.count(cut => cut == sample)
 }
+
+// The earlier samples that this survey lists more often than the `saved` one. Each copy of an entry
+// takes its own width, so a second copy is new.
+pub fn Core.samples_added_to(self, saved: Core) -> Set<Cut> {
+  claim every cut: Cut {
+    result.has(cut) == (@times_listed(cut) > saved.times_listed(cut))
+  }
+
+  (now, was) = (tally(@earlier_samples), tally(saved.earlier_samples))
+  Set.of(@earlier_samples.filter(cut => (now.get(cut) else 0) > (was.get(cut) else 0)))
+}
+
+fn tally(cuts: [Cut]) -> Map<Cut, Int> {
+  claim every cut: Cut { (result.get(cut) else 0) == cuts.count(it => it == cut) }
+
+  var counts = Map<Cut, Int>()
+  for done, next in cuts {
+    invariant every cut: Cut {
+      (counts.get(cut) else 0) == cuts[..done].count(it => it == cut)
+    }
+
+    counts.increment(next)
+  }
+
+  counts
+}

@@ -284,14 +284,16 @@ pub spec fn State.spares_cores(self, before: State) -> Bool {
   }
 }
 
+pub spec fn State.round_has_sawn(self, round: Str, cut: Cut) -> Bool {
+  @rounds.row(round)?.stage == :closed and any id: Text {
+    access.saved_award(self, round, id) is some(award) and award.has_sawn(cut)
+  }
+}
+
 // Whether any round has sawn just this piece from the core.
 pub spec fn State.has_sawn(self, core: Str, cut: Cut) -> Bool {
-  any round: Text, id: Text {
-    @rounds.row(round) is some(row)
-      and row.core == core
-      and row.stage is :closed
-      and access.saved_award(self, round, id) is some(award)
-      and award.has_sawn(cut)
+  any round: Text {
+    @rounds.row(round)?.core == core and @round_has_sawn(round, cut)
   }
 }
 
