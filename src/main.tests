@@ -1325,6 +1325,39 @@ test "a series' cuts move only if it then reaches its minimum" with scenarios {
   })
 }
 
+test "neighbors that are spoiled together move together" with scenarios {
+  with_server(() => {
+    ann = alone(Series { ..one(1400, 50), count: 2, minimum: 2 })
+    ann.library.resurvey(core_with([Gap { top_mm: 1350, bottom_mm: 1415 }]))
+    expect ann.library.relocate() == 2 and ann.standings() == "1415 pending, 1425 pending"
+    expect summary(ann.result(), "samples", ["original_top_mm"]) == ["1400", "1410"]
+    expect ann.library.relocate() == 0
+  })
+}
+
+test "as many neighbors move as have room, if that's enough for their minimum" with scenarios {
+  (minimum, moved, expected): (Int, Int, Str) = each(
+    (2, 2, "1400 pending missing_rock, 1425 pending, 1435 pending"),
+    (3, 0, "1400 pending missing_rock, 1410 pending missing_rock, 1420 pending missing_rock"),
+  )
+
+  with_server(() => {
+    ann = alone(Series { ..one(1400, 50), count: 3, minimum })
+    gaps = [Gap { top_mm: 1350, bottom_mm: 1425 }, Gap { top_mm: 1445, bottom_mm: 1500 }]
+    ann.library.resurvey(core_with(gaps))
+    expect ann.library.relocate() == moved and ann.standings() == expected
+  })
+}
+
+test "a cut passes over its nearest spot if that would leave none for the next" with scenarios {
+  with_server(() => {
+    ann = alone(Series { ..one(1400, 30), spacing_mm: 20, count: 2, minimum: 2 })
+    gaps = [Gap { top_mm: 1390, bottom_mm: 1402 }, Gap { top_mm: 1415, bottom_mm: 1470 }]
+    ann.library.resurvey(core_with(gaps))
+    expect ann.library.relocate() == 2 and ann.standings() == "1380 pending, 1405 pending"
+  })
+}
+
 test "the better grade is relocated first" with scenarios {
   with_server(() => {
     (ann, bob) = rivals(one(1500, 10), one(1520, 10))
