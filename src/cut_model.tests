@@ -48,21 +48,55 @@ fn Model.is_in_order(self, rank: Int, index: Int, top: Int) -> Bool {
   true
 }
 
+// What one sample does: whether it stays, how far it then lies from its requested depth, and its top.
+// The least is the best.
+type Choice = (Bool, Int, Int)
+
+// Everything that each of a series' pending and sawn cuts could do, if the others weren't there.
+fn Model.choices(self, rank: Int) -> List<List<Choice>> {
+  var others = copy self, all = List<List<Choice>>()
+  others.samples[rank] = []
+  series = @asked[rank]
+  for index, sample in @samples[rank] {
+    if sample is not some(cut) or cut.state == :cancelled { continue }
+    wanted = series.depth_mm + index * series.spacing_mm
+    var choices: List<Choice> = [(true, (cut.top_mm - wanted).abs(), cut.top_mm)]
+    if cut.state == :pending and not @is_clear(rank, index, cut.top_mm) {
+      for top in wanted - series.tolerance_mm..=wanted + series.tolerance_mm {
+        if others.is_clear(rank, index, top) { choices.push((false, (top - wanted).abs(), top)) }
+      }
+    }
+
+    all.push(choices)
+  }
+
+  all
+}
+
+// Of all the ways to make a choice for each cut that keep them in order, the one where the fewest
+// stay, and then the least. Of those that end at the same top, only the best is worth going on with.
+fn best_way(all: [List<Choice>], length: Int) -> List<Choice> {
+  var ways: List<(Int, List<Choice>)> = [(0, [])]
+  for choices in all {
+    ways = choices.filter_map(choice => {
+      above = ways.filter(((_, way)) => way.all(earlier => earlier.2 + length <= choice.2))
+      (stays, way) = try above.sorted().first()
+      (stays + if choice.0 { 1 } else { 0 }, way + [choice])
+    })
+  }
+
+  ways.sorted()[0].1
+}
+
 // Returns how many series had their moves undone.
 pub fn Model.relocate(edit self) -> Int {
   var undone = 0
   for rank, series in copy @asked {
     before = copy @samples[rank]
+    var way = best_way(@choices(rank), series.length_mm)
     for index, sample in before {
-      some(Placed { top_mm, state: :pending }) = sample else continue
-      if @is_clear(rank, index, top_mm) { continue }
-      for turn in 0..=2 * series.tolerance_mm {
-        shift = if turn % 2 == 0 { turn / 2 } else { -(turn + 1) / 2 }
-        top = series.depth_mm + index * series.spacing_mm + shift
-        if @is_in_order(rank, index, top) and @is_clear(rank, index, top) {
-          @samples[rank][index] = Placed { top_mm: top, state: :pending }
-          break
-        }
+      if sample is some(cut) and cut.state != :cancelled {
+        @samples[rank][index] = Placed { ..cut, top_mm: way.remove(0).2 }
       }
     }
 
@@ -115,25 +149,25 @@ pub fn draw_cuts(edit rng: random.Rng, most: Int) -> List<Cut> {
 }
 
 // Its ends vary, so some cuts lie off it.
-pub fn draw_core(edit rng: random.Rng) -> Core {
+pub fn draw_core(edit rng: random.Rng, most_gaps: Int = 3) -> Core {
   Core {
     top_mm: 90 + rng.below(15),
     bottom_mm: 140 + rng.below(40),
     width_mm: 20,
     reserve_mm: 6 + rng.below(6),
-    missing: draw_cuts(edit rng, 3)
+    missing: draw_cuts(edit rng, most_gaps)
       .map(cut => Gap { top_mm: cut.top_mm, bottom_mm: cut.bottom_mm }),
     earlier_samples: draw_cuts(edit rng, 3),
   }
 }
 
 // A series as it was requested, less one sample that may have been refused.
-pub fn draw_award(edit rng: random.Rng) -> Progress {
-  (count, length_mm) = (1 + rng.below(5), 1 + rng.below(6))
+pub fn draw_award(edit rng: random.Rng, most: Int = 5, longest: Int = 6) -> Progress {
+  (count, length_mm) = (1 + rng.below(most), 1 + rng.below(longest))
   refused = if count > 1 { rng.below(2 * count) } else { count }
   series = Series {
     depth_mm: 100 + rng.below(20),
-    spacing_mm: length_mm + rng.below(6),
+    spacing_mm: length_mm + rng.below(longest),
     count,
     minimum: 1 + rng.below(if refused < count { count - 1 } else { count }),
     length_mm,
