@@ -198,12 +198,13 @@ result. Any other sample has no such field.
 The marks follow today's survey, so correcting it clears them. A marked sample keeps its `status` and
 its depth, and still counts as `granted` and as taken, until the curator cancels or relocates it.
 
-Relocating makes one pass through the series, in closing's order, and through each from its first sample.
-1. A pending cut that has `missing_rock` or `archive_reserve` at its turn moves to the free spot nearest
-   its requested depth, the shallower of two. With no such spot, it stays. No other cut moves.
-2. A spot is free if it's within tolerance, in order with the series' other pending and sawn cuts
-   without overlapping them, and clear of missing rock and the reserve, with every round's other cuts
-   where they then lie.
+Relocating makes one pass through the series, in closing's order.
+1. At a series' turn, its spoiled cuts are the pending ones that have `missing_rock` or `archive_reserve`.
+   As many of them move to free spots as can move together. The rest stay, and no other cut moves. A spot
+   is free if it's within tolerance, and clear of missing rock and the reserve, with every round's other
+   cuts where they then lie. The series keeps its order without overlapping, counting the cuts that stay.
+2. Among ways that move as many, the earliest sample where they differ decides. Moving beats staying,
+   then nearer its requested depth, then shallower.
 3. If a series would still be below its minimum at the end of its turn, none of its cuts move.
 
 The list, the result and the available width follow the new depth. While a cut lies elsewhere than
@@ -263,7 +264,8 @@ each route calls the right code, and sends its answer, is only tested.
 - Sawing and cancelling change only pending cuts, and take no more rock anywhere.
 - Restoring makes the cancelled cuts that it names pending, moves no cut, and changes no other.
 - Relocating changes only pending cuts that met missing rock or the reserve when it began, and each
-  of those that moves ends up with neither. It gives no cut either of those conflicts.
+  of those that moves ends up with neither. It gives no cut either of those conflicts. That its moves
+  keep a series in order is checked on every call, and nothing is saved if they don't.
 
 **Proved of what's shown**
 - The cutting list has one line for each pending or sawn cut and no others, in order of depth, each
@@ -313,9 +315,9 @@ also checks every other change against the rules on rounds, proposals, grades an
 - That valid requests are accepted and saved as they were sent, that the planner's plans pass the
   checks, and that the width that's shown as available is right. A script checks the cutting lists of
   full-size rounds against the spec.
-- That relocating moves every cut that it should, to the nearest spot and in order of grade, and leaves
-  a short series alone. It's compared with a slow model on 8,000 passes. The script checks that it takes
-  no longer than closing.
+- That relocating moves as many cuts as it can, to the right spots and in order of grade, and leaves a
+  short series alone. It's compared with a slow model on over 16,000 passes. The script checks that it
+  takes no longer than closing.
 - That sawing makes just the named cuts `sawn`, that cancelling makes just those `cancelled`, and which
   error a request gets.
 - That a restoration is refused only for the errors above. It's compared with a slow model on 2,000

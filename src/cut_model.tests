@@ -48,8 +48,8 @@ fn Model.is_in_order(self, rank: Int, index: Int, top: Int) -> Bool {
   true
 }
 
-// What one sample does: whether it stays, how far it then lies from its requested depth, and its top.
-// The least is the best.
+// What one sample does: whether it stays, how far it then lies from its requested depth, and its
+// top. The least is the best.
 type Choice = (Bool, Int, Int)
 
 // Everything that each of a series' pending and sawn cuts could do, if the others weren't there.
@@ -74,7 +74,8 @@ fn Model.choices(self, rank: Int) -> List<List<Choice>> {
 }
 
 // Of all the ways to make a choice for each cut that keep them in order, the one where the fewest
-// stay, and then the least. Of those that end at the same top, only the best is worth going on with.
+// stay, and then the least. Of those that end at the same top, only the best is worth going on
+// with.
 fn best_way(all: [List<Choice>], length: Int) -> List<Choice> {
   var ways: List<(Int, List<Choice>)> = [(0, [])]
   for choices in all {

@@ -78,7 +78,7 @@ pub fn FreeWidth.exchange(edit self, freed: [Cut], taken: [Cut]) {
 }
 
 // The shallowest top in the window from which this much width is free.
-fn FreeWidth.first_fit(self, window: Window, length: Length, width: Size) -> Int? {
+pub fn FreeWidth.first_fit(self, window: Window, length: Length, width: Size) -> Int? {
   claim if result is some(top) {
     window.low <= top <= window.high and @fits(top, length, width)
   }
@@ -126,6 +126,17 @@ fn FreeWidth.last_fit(self, window: Window, length: Length, width: Size) -> Int?
   }
 
   none
+}
+
+// The deepest top that fits, with up to a block of those just above it that do too.
+pub fn FreeWidth.last_run(self, window: Window, length: Length, width: Width) -> Window? {
+  high = try @last_fit(window, length, width)
+  var low = high
+  while low > max(max(window.low, @top), high - block) and @free[low - 1 - @top] >= width {
+    low -= 1
+  }
+
+  Window { low, high }
 }
 
 // Whether a cut whose width is already taken meets neither missing rock nor the reserve.

@@ -132,6 +132,27 @@ pub spec fn Progress.width_at(self, depth: Int) -> Int {
   @placed.sum(placed => width_of(placed, @award.series, depth))
 }
 
+// A series' cuts never overlap, so where one of them lies, it's all that the series takes.
+pub proof fn cuts_lie_alone(progress: Progress) {
+  claim every depth: Int {
+    0 <= progress.width_at(depth) <= progress.award.series.width_mm
+  } by {
+    first_cuts_lie_alone(progress, progress.placed.size, depth)
+  }
+}
+
+proof fn first_cuts_lie_alone(progress: Progress, count: Int, depth: Int) {
+  require 0 <= count <= progress.placed.size
+
+  spec series = progress.award.series
+  spec taken = progress.placed[..count].sum(placed => width_of(placed, series, depth))
+  claim taken == 0
+    or (taken == series.width_mm
+      and any at in 0..count { width_of(progress.placed[at], series, depth) > 0 })
+
+  if count > 0 { first_cuts_lie_alone(progress, count - 1, depth) }
+}
+
 // The rock of all the pending and sawn cuts.
 pub fn Progress.cuts(self) -> List<Cut> {
   claim every depth: Int { width_taken(result, depth) == @width_at(depth) }
@@ -302,47 +323,54 @@ pub fn Progress.with_restored(self, indexes: [Int]) -> Progress? {
   }
 
   placed = @changed(indexes, :cancelled, :pending)
+  if not are_in_order(@award.series, placed) { return none }
+  Progress { award: @award, placed }
+}
+
+// Whether the pending and sawn cuts keep their order, and none overlaps another.
+fn are_in_order(series: Series, placed: [Placed?]) -> Bool {
   var bottom = 0
   for done, sample in placed {
     invariant every at in 0..done {
       if placed[at] is some(above) and above.state is not :cancelled {
-        above.top_mm + @award.series.length_mm <= bottom
+        above.top_mm + series.length_mm <= bottom
       }
     }
 
     if sample is not some(cut) or cut.state is :cancelled { continue }
-    if cut.top_mm < bottom { return none }
-    bottom = cut.top_mm + @award.series.length_mm
+    if cut.top_mm < bottom { return false }
+    bottom = cut.top_mm + series.length_mm
   }
 
-  Progress { award: @award, placed }
+  true
 }
 
-// Whether a sample at `top` would be within its tolerance, and in its turn among the series' other
-// pending and sawn cuts.
-pub spec fn Progress.may_lie_at(self, index: Int, top: Int) -> Bool {
-  series = @award.series
-  (top - (series.depth_mm + index * series.spacing_mm)).abs() <= series.tolerance_mm
-    and every at, placed in @placed {
-      if placed is some(other) and other.state is not :cancelled {
-        if at < index {
-          other.top_mm + series.length_mm <= top
-        } else {
-          at == index or top + series.length_mm <= other.top_mm
-        }
-      }
+// `tops` has a new top for each sample that moves. Returns none if the series' cuts would then
+// overlap or be out of order.
+pub fn Progress.with_moved(self, tops: [Depth?]) -> Progress? {
+  spec series = @award.series
+  proved require tops.size == @placed.size and every index, spot in tops {
+    if spot is some(top) {
+      is_pending(@placed[index])
+        and (top - series.requested_top(index)).abs() <= series.tolerance_mm
     }
-}
-
-pub fn Progress.move(edit self, index: Int, top_mm: Depth) {
-  proved require 0 <= index < @placed.size and is_pending(@placed[index])
-  proved require @may_lie_at(index, top_mm)
-  claim @award == old @award
-  claim @placed == (old @placed).with_item_at(index, Placed { top_mm, state: :pending })
-  claim every depth: Int {
-    @width_at(depth) - width_of(@placed[index], @award.series, depth)
-      == (old self).width_at(depth) - width_of((old @placed)[index], @award.series, depth)
   }
 
-  @placed[index] = Placed { top_mm, state: :pending }
+  claim if result is some(later) {
+    later.award == @award and every index, spot in tops {
+      later.placed[index]
+        == if spot is some(top_mm) {
+          some(Placed { top_mm, state: :pending })
+        } else {
+          @placed[index]
+        }
+    }
+  }
+
+  placed = List.filled_by<Placed?>(@placed.size, index => {
+    if tops[index] is some(top_mm) { Placed { top_mm, state: :pending } } else { @placed[index] }
+  })
+
+  if not are_in_order(@award.series, placed) { return none }
+  Progress { award: @award, placed }
 }

@@ -1,7 +1,7 @@
 // Moves spoiled cuts to sound rock, without disturbing any other.
 import ./free_width { FreeWidth }
-import ./planning/room { tolerated, Window }
-import ./progress { is_pending, Placed, Progress, takes_rock, width_held }
+import ./moves
+import ./progress { Placed, Progress, width_held }
 import ./reserve { spares }
 import ./rock { Core, Cut }
 
@@ -77,64 +77,37 @@ pub fn relocate(core: Core, granted: [Cut], ranked: [Progress]) -> List<Progress
   later
 }
 
-// Moves a series' spoiled cuts, unless that leaves it below its minimum. Its cuts never overlap, so
-// one that's sound or spoiled at its own turn still is at the end of the series'.
+// Moves as many of a series' spoiled cuts as can move together, unless that leaves it below its
+// minimum.
 fn take_turn(edit free: FreeWidth, earlier: Progress) -> Progress {
   claim spoils_nothing(old free, free) and moves_only_spoiled(earlier, result, old free, free)
   claim every depth: Int {
     has_given(old free, free, depth, result.width_at(depth) - earlier.width_at(depth))
   }
 
-  var later = copy earlier, sound = 0
-  for index, placed in earlier.placed {
-    invariant spoils_nothing(old free, free) and moves_only_spoiled(earlier, later, old free, free)
+  series = earlier.award.series
+  spoiled = earlier.placed.map(placed => {
+    placed is some(Placed { top_mm, state: :pending })
+      and not free.is_sound(top_mm, series.length_mm)
+  })
 
-    if not takes_rock(placed) { continue }
-    if not is_pending(placed) or mend(edit free, edit later, index) { sound += 1 }
+  if not spoiled.has(true) { return earlier }
+  cuts = earlier.cuts()
+  free.exchange(cuts, [])
+  tops = moves.best_moves(free, earlier, spoiled)
+  sound = cuts.size - spoiled.count(it => it) + tops.count(top => top is not none)
+  later = if sound < series.minimum {
+    copy earlier
+  } else {
+    earlier.with_moved(tops) else panic("the moves keep the series in order")
   }
 
-  if sound >= earlier.award.series.minimum or later == earlier { return later }
-  free.exchange(later.cuts(), earlier.cuts())
-  earlier
-}
-
-// Moves a pending cut if it's spoiled and has a free spot. Returns whether it's then sound.
-fn mend(edit free: FreeWidth, edit later: Progress, index: Int) -> Bool {
-  proved require 0 <= index < later.placed.size and is_pending(later.placed[index])
-  claim spoils_nothing(old free, free) and moves_only_spoiled(old later, later, old free, free)
-  claim every at, placed in (old later).placed { at == index or later.placed[at] == placed }
-  claim every depth: Int {
-    has_given(old free, free, depth, later.width_at(depth) - (old later).width_at(depth))
+  // Wherever the series takes more than it did, one cut has moved there, and had room.
+  proof progress.cuts_lie_alone(later)
+  prove every depth: Int {
+    later.width_at(depth) <= earlier.width_at(depth) or free.at(depth) >= series.width_mm
   }
 
-  series = later.award.series
-  cut = later.cut(index) else panic("a pending cut takes rock")
-  if free.is_sound(cut.top_mm, series.length_mm) { return true }
-
-  free.add(cut, cut.width_mm)
-  wanted = series.requested_top(index)
-  spot = free.nearest_fit(open_window(later, index), wanted, series.length_mm, series.width_mm)
-  if spot is some(top) { later.move(index, top) }
-  free.add(later.cut(index) else panic("it's still pending"), -cut.width_mm)
-  spot is not none
-}
-
-// The part of a sample's tolerance that lies between the pending or sawn cuts on either side of it.
-fn open_window(award: Progress, index: Int) -> Window {
-  require 0 <= index < award.placed.size
-  claim every top: Int {
-    (result.low <= top <= result.high) == award.may_lie_at(index, top)
-  }
-
-  length = award.award.series.length_mm
-  var window = tolerated(award.award.series, index)
-  if award.placed[..index].last_where(placed => takes_rock(placed)) is some(some(above)) {
-    window.low = max(window.low, above.top_mm + length)
-  }
-
-  if award.placed[index + 1..].first_where(placed => takes_rock(placed)) is some(some(below)) {
-    window.high = min(window.high, below.top_mm - length)
-  }
-
-  window
+  free.exchange([], later.cuts())
+  later
 }

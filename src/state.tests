@@ -1,6 +1,6 @@
 // These tests break each rule in `State.rules` on purpose. The routes never do, so nothing else
 // would notice if a rule were weakened or removed.
-import ./rock { Gap }
+import ./rock { Depth, Gap }
 
 // The core "c" has 20 mm of its width to give, and a crack at 500. The round "r" is on it.
 fn library(stage: Stage) -> State {
@@ -218,8 +218,8 @@ test "only a curator restores a cancelled cut, and only where it lay" {
   var given_up = half_sawn()
   save_progress(edit given_up, cancelled)
   (user, top_mm) = (each("keeper", "ann"), each(200, 201))
-  var restored = cancelled.with_restored([0, 1]) else panic("they're in order")
-  restored.move(1, top_mm)
+  restored =
+    cancelled.with_restored([0, 1])?.with_moved([none, top_mm]) else panic("they're in order")
   expect (user == "keeper" and top_mm == 200)
     == is_allowed(given_up, user, state => save_progress(edit state, restored))
 }
@@ -230,9 +230,10 @@ fn save_progress(edit state: State, later: Progress) {
 }
 
 test "only a pending cut moves" {
-  var moved = Progress(award_at(100, 200))
+  var tops: List<Depth?> = [none, none]
   index = each(0, 1)
-  moved.move(index, 150)
+  tops[index] = 150
+  moved = Progress(award_at(100, 200)).with_moved(tops) else panic("they're in order")
   expect (index == 1)
     == is_allowed(half_sawn(), "keeper", state => save_progress(edit state, moved.with_sawn([0])))
   expect not is_allowed(half_sawn(), "keeper", state => {
