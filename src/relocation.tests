@@ -1,6 +1,8 @@
 import random
 import ./cut_model { draw_award, draw_core, draw_cuts, Model }
 import ./progress { cuts_held }
+import ./rock { Gap }
+import ./series { Award, Outcome, Series }
 
 test "the pass agrees with a slow model, through surveys, sawing and cancelling" {
   // The second shape has long rows of close neighbors in badly cracked rock.
@@ -26,4 +28,44 @@ test "the pass agrees with a slow model, through surveys, sawing and cancelling"
   }
 
   expect moved > 500 and undone > 50
+}
+
+test "it also agrees for long series that can slide far past their neighbors' depths" {
+  var rng = random.new(each(0..4)), moved = 0
+  for _ in 0..100 {
+    length_mm = 1 + rng.below(12)
+    series = Series {
+      depth_mm: rng.below(200),
+      spacing_mm: length_mm + rng.below(3) * rng.below(8),
+      count: 10 + rng.below(30),
+      minimum: 1,
+      length_mm,
+      width_mm: 5,
+      tolerance_mm: rng.below(120),
+    }
+
+    outcomes = List.filled_by<Outcome>(series.count, index => :granted(series.requested_top(index)))
+    award = Progress(Award.of(series, outcomes) else panic("it's on the terms"))
+    missing = List.filled_by(rng.below(30), _ => {
+      top_mm = rng.below(600)
+      Gap { top_mm, bottom_mm: top_mm + 1 + rng.below(if rng.below(5) == 0 { 150 } else { 3 }) }
+    })
+
+    core = Core {
+      top_mm: 0,
+      bottom_mm: 800,
+      width_mm: 20,
+      reserve_mm: 15,
+      missing,
+      earlier_samples: [],
+    }
+
+    var model = Model { core, others: [], asked: [series], samples: [award.placed] }
+    _ = model.relocate()
+    later = relocate(core, award.cuts(), [award])[0]
+    expect later.placed == model.samples[0]
+    if later != award { moved += 1 }
+  }
+
+  expect moved > 50
 }

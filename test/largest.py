@@ -76,6 +76,19 @@ def sprawling(rng):
     }
 
 
+def touching(rng):
+    """Every series is an unbroken row from the middle of the core, which may slide by its own length."""
+    return {
+        "depth_mm": (TOP + BOTTOM) // 2,
+        "spacing_mm": 4,
+        "count": 500,
+        "minimum": rng.randint(1, 500),
+        "length_mm": 4,
+        "width_mm": 2,
+        "tolerance_mm": 2000,
+    }
+
+
 def totals(stretches):
     """The width that the stretches cover at each millimeter."""
     steps = [0] * (BOTTOM - TOP + 1)
@@ -189,10 +202,8 @@ def check_available(core, cuts, stretches):
         assert width == (0 if missing else max(spare - taken - earlier, 0))
 
 
-def run_round(curator, researchers, draw, width):
-    """Returns the path of the cutting list, and the list."""
-    rng = random.Random(1)
-    core = survey(rng, width)
+def close_round(curator, researchers, core, draw, rng):
+    """Returns the core's id, the full round's path, its series by proposal, and closing's seconds."""
     core_id = call(curator, "POST", "/cores", {"name": draw.__name__, "survey": core})["id"]
     path = "/rounds/" + call(curator, "POST", "/rounds", {"core": core_id, "title": "All"})["id"]
     proposals = {}
@@ -208,7 +219,14 @@ def run_round(curator, researchers, draw, width):
 
     began = time.monotonic()
     call(curator, "POST", f"{path}/close")
-    seconds = time.monotonic() - began
+    return core_id, path, proposals, time.monotonic() - began
+
+
+def run_round(curator, researchers, draw, width):
+    """Returns the path of the cutting list, and the list."""
+    rng = random.Random(1)
+    core = survey(rng, width)
+    core_id, path, proposals, seconds = close_round(curator, researchers, core, draw, rng)
     cuts = call(curator, "GET", f"{path}/cutting-list")["cuts"]
     print(f"{draw.__name__}: {len(cuts)} cuts, closed in {seconds:.1f} s")
     check(core, proposals, cuts)
@@ -240,6 +258,24 @@ def run_round(curator, researchers, draw, width):
     return f"{path}/cutting-list", cuts
 
 
+def slide_round(curator, researchers):
+    """Spoils all 100,000 cuts of a round, so that each row has to move up whole."""
+    rng = random.Random(1)
+    core = dict(survey(rng, 1000), missing=[], earlier_samples=[])
+    core_id, path, proposals, seconds = close_round(curator, researchers, core, touching, rng)
+    core["missing"] = [{"top_mm": (TOP + BOTTOM) // 2, "bottom_mm": BOTTOM}]
+    call(curator, "PUT", f"/cores/{core_id}", {"name": "Again", "revision": 1, "survey": core})
+    spoiled = call(curator, "GET", f"{path}/cutting-list")["cuts"]
+    began = time.monotonic()
+    call(curator, "POST", f"{path}/cuts/relocate")
+    # Both take about a tenth of a second, which is too short to compare on a busy machine.
+    print(f"touching: closed in {seconds:.2f} s, relocated in {time.monotonic() - began:.2f} s")
+    cuts = call(curator, "GET", f"{path}/cutting-list")["cuts"]
+    check(core, proposals, cuts)
+    check_moves(proposals, spoiled, cuts, 100_000)
+    return f"{path}/cutting-list", cuts
+
+
 def main():
     server = start()
     try:
@@ -253,6 +289,7 @@ def main():
         lists = [
             run_round(curator, researchers, crowded, 66),
             run_round(curator, researchers, sprawling, 1000),
+            slide_round(curator, researchers),
         ]
 
         server.kill()
