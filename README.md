@@ -231,8 +231,8 @@ each route calls the right code, and sends its answer, is only tested.
   it, before it closes.
 - Wherever a change takes more rock, the survey of that moment has rock there, and the whole reserve is
   left after the earlier samples and every round so far. A later survey can still spoil a cut.
-- No code lets a locked-out account back in, and no route has the permission that it takes to change
-  another curator's account.
+- No code asks the accounts library to undo a lock-out, and no route has the permission that it takes
+  to change another curator's account. That the library keeps a locked-out account out is only tested.
 - These three are proved only if the saved data already obeys them, as a new store does. Data from an
   older version isn't checked for them when it's opened.
   - Each proposal in a closed round has a result, which is its author's and on its terms. No other
@@ -326,5 +326,6 @@ also checks every other change against the rules on rounds, proposals, grades an
   round closes, the available width and your own result do show where rock went, but not to whom.
 - That once a round has closed, no route answers a member differently for having reviewed it.
 - That a closing or a change to cuts happens once, and is kept, through races, crashes and disk faults.
+- That a survey gets `already_counted` only for an exact match with a sawn cut.
 - That `LOCK_OUT` shuts an account of any role out of every route, through restarts and power failures.
 - That every name that can sign up can be admitted, appointed and dismissed. 300 odd names are drawn.
