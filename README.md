@@ -15,6 +15,10 @@ It listens on `HOST` and `PORT` (127.0.0.1:8080), and saves to the folder `DATA`
 another curator, start it with another name. Data from before cuts had states opens with every cut
 pending, but going back to that version then takes a backup.
 
+Only one server can use a folder at a time. A write gets 507 if the data can't grow, and 503 if the
+folder is replaced while it's in use. A data file that has been cut short is refused after a clean stop.
+After a crash, the server takes that for a torn write, logs one line and starts without the lost changes.
+
 ## Accounts
 
 Anyone may sign up, but only those whom a curator has admitted may ask for rock. Accounts have these
@@ -27,7 +31,9 @@ limits:
 - Nobody can change or reset a password, not even by starting the server with a new `CURATOR_PASSWORD`.
 - No curator can remove another, and no account can be renamed or deleted.
 - A name has up to 64 bytes, and its case doesn't count. A password needs 8 characters, and can't be a
-  well-known one. A login lasts 30 days.
+  well-known one.
+- A login lasts up to 30 days. An account keeps only 20 tokens, so a further login ends the one that has
+  gone unused longest. A script that logs in on each run can sign you out in that way.
 
 If a password leaks, start the server with `LOCK_OUT` set to that account's name, whatever its role.
 Before any request is served, its tokens stop working, and logging in to it gets 403 `shut_out`. **That
@@ -72,8 +78,12 @@ by `tolerance_mm`. Record a hairline crack as the millimeter that it lies in.
 
 ## Routes
 
-A round is `open`, then `reviewing`, then `closed`. Errors look like `{"error": …, "message": …}`.
-A write that repeats an `idempotency-key` header gets its first response.
+A round is `open`, then `reviewing`, then `closed`. Cores and rounds are never deleted. Errors look like
+`{"error": …, "message": …}`.
+
+A write that repeats an `idempotency-key` header gets its first response, except on `/join`, `/login`
+and `/logout`. A repeated `/join` gets 409 `taken`, a repeated `/login` makes another token, and a repeated
+`/logout` gets 401.
 
 | Route | Who | What it does |
 |-|-|-|
@@ -106,7 +116,7 @@ proposals, send `{"partly_graded": true}` to waive the second. Otherwise it need
 
 A core can be 2 km long and 1 m wide, with 5,000 gaps and 5,000 earlier samples. A round takes 200
 proposals, 10 from each researcher, and has up to 20 reviewers. A series has up to 500 samples, whose
-length and tolerance can each be 2 m. Full rounds closed in 2 to 11 seconds when we tried them,
+length and tolerance can each be 2 m. Full rounds closed in 2 to 12 seconds when we tried them,
 and were relocated in under a second.
 
 ## How cuts are placed
@@ -139,6 +149,10 @@ for a single long series, and usually does when ten cover the same rock.** Steps
 miss the best answer, but all that's proved or checked below still holds. If more of a series' samples
 fit with no other cut moved than its search found, and they reach its minimum, it gets those instead.
 
+When the search runs out in step 2, a whole series can be refused for `search_limit`, and a worse grade
+can then get rock that it wanted. When it runs out in step 3, cuts may lie further from their depths than
+they had to, and no reply says so.
+
 We drew rounds whose series each run the length of 1.5 m of core with 33 mm to give. Samples were 5
 to 20 mm long and 8 to 16 mm wide, every 10 to 100 mm, with tolerances of up to 20 mm.
 
@@ -156,12 +170,18 @@ Each granted cut has a `state`, on the cutting list and in the result. It starts
 become `sawn` or `cancelled`. The four routes under `cuts` need a closed round, and work while the
 core's next round is under way.
 
-A sawn cut never changes again, and its width stays taken. A cancelled one leaves the list, and its
-width is free at once. In the result it keeps its `status` and depth, but counts toward neither
-`granted` nor the minimum. Refused samples stay refused.
+A cut's width counts as taken from the moment of closing, whether or not it's ever sawn. A sawn cut never
+changes again. A cancelled one leaves the list, and its width is free at once. In the result it keeps its
+`status`, its last depth and any `original_top_mm`, but counts toward neither `granted` nor the minimum.
+Refused samples stay refused.
 
 A cancelled cut can be restored at any time, as long as its spot is still sound and free. It comes back
-at the depth that its result shows, with any `original_top_mm`, and is then like any other pending cut.
+at the depth that its result shows, and is then like any other pending cut. It has no claim on rock that
+another cut has taken since, whatever their grades.
+
+**Try relocating a spoiled cut before you cancel it.** A cancelled cut is never relocated, and can't be
+restored while its spot is spoiled, even if it was already spoiled when it was cancelled. So a series that
+needs it for its minimum is lost, even with sound rock within its tolerance.
 
 These three routes take `{"cuts": [{"proposal": …, "sample": …, "top_mm": …}, …]}`, and change all of
 those cuts or none. A request gets the first of these errors that applies to any of them:
@@ -182,7 +202,8 @@ those cuts or none. A request gets the first of these errors that applies to any
 
 Leave this service's own cuts out of `earlier_samples`, since they already count as taken. After its
 other errors, replacing a survey gets 409 `already_counted` if it adds an entry with just the top, bottom
-and width of a cut that any round has sawn from that core. Entries that the saved survey has can stay.
+and width of a cut that any round has sawn from that core. An entry that the saved survey has can stay,
+even if it's just like a sawn cut, but a second copy of it is refused, since that would count the cut twice.
 **Only an exact match is caught.** Any other overlap counts as separate rock, so a cut still counts twice
 if it's measured a millimeter off, merged with its neighbor, or listed before it's recorded as sawn.
 
@@ -206,6 +227,9 @@ Relocating makes one pass through the series, in closing's order.
 2. Among ways that move as many, the earliest sample where they differ decides. Moving beats staying,
    then nearer its requested depth, then shallower.
 3. If a series would still be below its minimum at the end of its turn, none of its cuts move.
+
+The better grade has the first choice of spots, but no right to stay. If two cuts side by side are spoiled,
+and moving either would clear both, it's the better-graded one that moves.
 
 The list, the result and the available width follow the new depth. While a cut lies elsewhere than
 closing put it, its line and its sample also have `original_top_mm`, the depth that closing gave it.
