@@ -28,6 +28,16 @@ fn log_in(name: Str) -> TestClient {
 }
 
 // A meter of core with 20 mm of its width to give, a crack at 1500 and a used-up stretch at 1800.
+const cracked_core = Core {
+  top_mm: 1000,
+  bottom_mm: 2000,
+  width_mm: 60,
+  reserve_mm: 40,
+  missing: [Gap { top_mm: 1500, bottom_mm: 1504 }],
+  earlier_samples: [Cut { top_mm: 1800, bottom_mm: 1850, width_mm: 15 }],
+}
+
+// This is `cracked_core` as a client would write it.
 const survey = `{"top_mm":1000,"bottom_mm":2000,"width_mm":60,"reserve_mm":40,`
   + `"missing":[{"top_mm":1500,"bottom_mm":1504}],`
   + `"earlier_samples":[{"top_mm":1800,"bottom_mm":1850,"width_mm":15}]}`
@@ -120,13 +130,16 @@ test "a core has one round at a time, which a curator opens and sends to review"
   })
 }
 
-// A curator, and the paths of a core and its open round.
+// A curator, a core's id and the path of one of its rounds.
 data Library { curator: TestClient, core: Text, round: Text }
 
-fn Library.new(described: Str = survey) -> Library {
+fn Library.new(surveyed: Core = cracked_core) -> Library {
   curator = log_in("keeper")
-  core = register(curator, described).text_at("id")
-  Library { curator, core, round: "/rounds/{open_round(curator, core).text_at("id")}" }
+  Library {
+    curator,
+    core: register(curator, json.encode(surveyed)).text_at("id"),
+    round: "",
+  }.next_round()
 }
 
 fn Library.researcher(self, name: Str) -> TestClient {
@@ -295,6 +308,11 @@ fn Library.review(self, grades: [(Text, Int)]) {
   for (proposal, value) in grades { expect grade(@curator, proposal, value).status() == 204 }
 }
 
+fn Library.review_and_close(self, grades: [(Text, Int)]) {
+  @review(grades)
+  expect @close().status() == 200
+}
+
 fn first_sample(author: TestClient, proposal: Str) -> Text {
   author.get("{proposal}/result").json_at("samples.0")
 }
@@ -334,20 +352,19 @@ test "closing serves the better grade first, and says what moved or was refused"
 }
 
 // A proposal's grade from each of three reviewers, where 0 stands for none.
-type Marks = [Int; 3]
+type PanelGrades = [Int; 3]
 
-// Ann and then Bo ask for the same rock, and Rae, Sam and Tom grade them. Returns Bo's proposal.
-fn Library.convene(self, hers: Marks, his: Marks) -> Text {
-  proposals = ["ann", "bo"].map(name => @propose(@researcher(name), one(1400, 0)))
+// Sends the round to review, where Rae, Sam and Tom give these grades.
+fn Library.review_by_panel(self, grades: [(Text, PanelGrades)]) {
   @start_review()
-  for at, name in ["rae", "sam", "tom"] {
+  for seat, name in ["rae", "sam", "tom"] {
     reviewer = @reviewer(name)
-    for (proposal, value) in [(proposals[0], hers[at]), (proposals[1], his[at])] {
-      if value > 0 { expect grade(reviewer, proposal, value).status() == 204 }
+    for (proposal, given) in grades {
+      if given[seat] > 0 {
+        expect grade(reviewer, proposal, given[seat]).status() == 204
+      }
     }
   }
-
-  proposals[1]
 }
 
 fn Library.dismiss(self, name: Str) {
@@ -355,21 +372,22 @@ fn Library.dismiss(self, name: Str) {
 }
 
 // Returns who gets the rock.
-fn Library.winner(self, hers: Marks, his: Marks, dismissed: Str? = none) -> Text {
-  _ = @convene(hers, his)
+fn Library.winner(self, hers: PanelGrades, his: PanelGrades, dismissed: Str? = none) -> Text {
+  (ann, bo) = @rivals()
+  @review_by_panel([(ann.path, hers), (bo.path, his)])
   if dismissed is some(name) { @dismiss(name) }
   expect @close(partly_graded).status() == 200
   summary(@cutting_list(), "cuts", ["researcher"]).join(" ")
 }
 
 test "the exact mean of every reviewer's grade decides who is served first" with scenarios {
-  (hers, his, winner): (Marks, Marks, Str) = each(
-    ([5, 5, 5], [0, 6, 0], "bo"),    // not the total
-    ([10, 1, 10], [7, 8, 7], "bo"),  // nor the first, the last, the best or the median
-    ([7, 7, 7], [2, 10, 10], "bo"),  // nor the worst
-    ([7, 7, 8], [7, 0, 8], "bo"),    // nor a rounded mean
-    ([0, 6, 0], [5, 5, 5], "ann"),
-    ([7, 0, 0], [5, 7, 9], "ann"),  // A tie goes to the earlier proposal.
+  (his, hers, winner): (PanelGrades, PanelGrades, Str) = each(
+    ([5, 5, 5], [0, 6, 0], "ann"),    // not the total
+    ([10, 1, 10], [7, 8, 7], "ann"),  // nor the first, the last, the best or the median
+    ([7, 7, 7], [2, 10, 10], "ann"),  // nor the worst
+    ([7, 7, 8], [7, 0, 8], "ann"),    // nor a rounded mean
+    ([0, 6, 0], [5, 5, 5], "bo"),
+    ([7, 0, 0], [5, 7, 9], "bo"),  // A tie goes to the earlier proposal.
   )
 
   with_server(() => { expect Library().winner(hers, his) == winner })
@@ -384,11 +402,12 @@ test "a dismissed reviewer's grades don't count at closing" with scenarios {
 
 test "a round doesn't close while a reviewer is still grading" with scenarios {
   with_server(() => {
-    library = Library(json.encode(core_with([])))
-    his = library.convene([9, 7, 7], [0, 0, 0])
+    library = Library(whole_core)
+    (ann, bo) = library.rivals()
+    library.review_by_panel([(ann.path, [9, 7, 7])])
     for body in ["", partly_graded] { expect outcome(library.close(body)) == "ungraded" }
 
-    expect grade(log_in("rae"), his, 8).status() == 204
+    expect grade(log_in("rae"), bo.path, 8).status() == 204
     for body in ["", `{}`, `{"partly_graded":false}`] {
       expect outcome(library.close(body)) == "still_grading"
     }
@@ -398,7 +417,7 @@ test "a round doesn't close while a reviewer is still grading" with scenarios {
     }
 
     expect library.curator.get(library.round).text_at("stage") == "reviewing"
-    for name in ["sam", "tom"] { expect grade(log_in(name), his, 6).status() == 204 }
+    for name in ["sam", "tom"] { expect grade(log_in(name), bo.path, 6).status() == 204 }
     expect library.close().status() == 200
     expect summary(library.cutting_list(), "cuts", ["researcher", "top_mm"]) == ["ann 1400"]
   })
@@ -410,8 +429,9 @@ test "a curator can close a partly graded round, or dismiss those who haven't fi
     each((partly_graded, [], "bo 1400"), ("", ["sam", "tom"], "ann 1400"))
 
   with_server(() => {
-    library = Library(json.encode(core_with([])))
-    _ = library.convene([9, 7, 7], [8, 0, 0])
+    library = Library(whole_core)
+    (ann, bo) = library.rivals()
+    library.review_by_panel([(ann.path, [9, 7, 7]), (bo.path, [8, 0, 0])])
     for name in dismissed { library.dismiss(name) }
     expect library.close(body).status() == 200
     expect summary(library.cutting_list(), "cuts", ["researcher", "top_mm"]) == [expected]
@@ -452,14 +472,12 @@ test "a tie goes to the earlier proposal, and a later round gets only what's lef
     var library = Library()
     (ann, bo) = (library.researcher("ann"), library.researcher("bo"))
     (first, second) = (library.propose(bo, one(1100, 0)), library.propose(ann, one(1100, 0)))
-    library.review([(second, 5), (first, 5)])
-    expect library.close().status() == 200
+    library.review_and_close([(second, 5), (first, 5)])
     expect bo.get("{first}/result").int_at("granted") == 1
 
-    library.round = "/rounds/{open_round(library.curator, library.core).text_at("id")}"
+    library = library.next_round()
     again = library.propose(ann, one(1100, 9))
-    library.review([(again, 10)])
-    expect library.close().status() == 200
+    library.review_and_close([(again, 10)])
     expect ann.get("{again}/result").text_at("samples.0.reason") == "archive_reserve"
   })
 }
@@ -480,11 +498,10 @@ test "every earlier round on a core counts, and none on another core does" with 
     ] {
       edit library = libraries[at]
       proposal = library.propose(ann, Series { ..one(1100, 0), width_mm })
-      library.review([(proposal, 5)])
-      expect library.close().status() == 200
+      library.review_and_close([(proposal, 5)])
       expect ann.get("{proposal}/result").text_at("samples.0.status") == status
       expect ann.get("/cores/{library.core}/available").int_at("stretches.1.width_mm") == left
-      library.round = "/rounds/{open_round(library.curator, library.core).text_at("id")}"
+      library = library.next_round()
     }
   })
 }
@@ -536,8 +553,7 @@ test "cuts side by side are listed as they were proposed, each with its own samp
     (ann, bo) = (library.researcher("ann"), library.researcher("bo"))
     his = library.propose(bo, Series { ..one(1100, 0), count: 2, width_mm: 8 })
     hers = library.propose(ann, Series { ..one(1110, 0), count: 2, width_mm: 12 })
-    library.review([(his, 2), (hers, 9)])
-    expect library.close().status() == 200
+    library.review_and_close([(his, 2), (hers, 9)])
     expect summary(library.cutting_list(), "cuts", ["top_mm", "width_mm", "researcher", "sample"])
       == ["1100 8 bo 1", "1110 8 bo 2", "1110 12 ann 1", "1120 12 ann 2"]
   })
@@ -545,10 +561,7 @@ test "cuts side by side are listed as they were proposed, each with its own samp
 
 test "the cutting list flags cuts that a later survey has made unsafe" with scenarios {
   with_server(() => {
-    library = Library()
-    series = Series { ..one(1000, 0), spacing_mm: 100, count: 4 }
-    library.review([(library.propose(library.researcher("ann"), series), 5)])
-    expect library.close().status() == 200
+    library = alone(Series { ..one(1000, 0), spacing_mm: 100, count: 4 }, cracked_core).library
     damaged = `{"top_mm":1001,"bottom_mm":2000,"width_mm":60,"reserve_mm":40,`
       + `"missing":[{"top_mm":1109,"bottom_mm":1200}],`
       + `"earlier_samples":[{"top_mm":1209,"bottom_mm":1300,"width_mm":1}]}`
@@ -566,6 +579,8 @@ fn core_with(missing: [Gap], earlier_samples: [Cut] = []) -> Core {
   Core { top_mm: 1000, bottom_mm: 2000, width_mm: 60, reserve_mm: 30, missing, earlier_samples }
 }
 
+const whole_core = core_with([])
+
 const new_crack = Gap { top_mm: 1505, bottom_mm: 1506 }
 
 fn Library.try_survey(self, core: Core) -> Reply {
@@ -575,12 +590,12 @@ fn Library.try_survey(self, core: Core) -> Reply {
 fn Library.resurvey(self, core: Core) { expect @try_survey(core).status() == 200 }
 
 // Samples at 1400, 1500 and 1600.
-fn three(width_mm: Int, minimum: Int) -> Series {
-  Series { ..one(1400, 0), spacing_mm: 100, count: 3, minimum, width_mm }
+fn three(minimum: Int, width_mm: Int = 20, tolerance_mm: Int = 0) -> Series {
+  Series { ..one(1400, tolerance_mm), spacing_mm: 100, count: 3, minimum, width_mm }
 }
 
 // The `conflict` of each object in a list of a reply, or "-" if it has no such field.
-fn marks(reply: Reply, list: Str) -> List<Text> {
+fn conflicts(reply: Reply, list: Str) -> List<Text> {
   List.filled_by<Text>(reply.int_at("{list}.size"), at => {
     has_one = reply.json_at("{list}.{at}").contains("conflict")
     if has_one { reply.text_at("{list}.{at}.conflict") } else { "-" }
@@ -589,22 +604,24 @@ fn marks(reply: Reply, list: Str) -> List<Text> {
 
 test "a later crack marks the rest of a series only if it leaves it short" with scenarios {
   with_server(() => {
-    library = Library(json.encode(core_with([])))
-    (ann, bob) = (library.researcher("ann"), library.researcher("bob"))
-    (hers, his) = (library.propose(ann, three(20, 3)), library.propose(bob, three(10, 2)))
-    library.review([(hers, 5), (his, 5)])
-    expect library.close().status() == 200
+    library = Library(whole_core)
+    (ann, bo) = (library.researcher("ann"), library.researcher("bo"))
+    (hers, his) = (
+      library.propose(ann, three(minimum: 3)),
+      library.propose(bo, three(minimum: 2, width_mm: 10)),
+    )
+    library.review_and_close([(hers, 5), (his, 5)])
     library.resurvey(core_with([new_crack]))
 
     list = library.cutting_list()
     expect summary(list, "cuts", ["top_mm", "researcher"])
-      == ["1400 ann", "1400 bob", "1500 ann", "1500 bob", "1600 ann", "1600 bob"]
-    expect marks(list, "cuts")
+      == ["1400 ann", "1400 bo", "1500 ann", "1500 bo", "1600 ann", "1600 bo"]
+    expect conflicts(list, "cuts")
       == ["below_minimum", "-", "missing_rock", "missing_rock", "below_minimum", "-"]
 
-    results = [ann.get("{hers}/result"), bob.get("{his}/result")]
-    expect marks(results[0], "samples") == ["below_minimum", "missing_rock", "below_minimum"]
-    expect marks(results[1], "samples") == ["-", "missing_rock", "-"]
+    results = [ann.get("{hers}/result"), bo.get("{his}/result")]
+    expect conflicts(results[0], "samples") == ["below_minimum", "missing_rock", "below_minimum"]
+    expect conflicts(results[1], "samples") == ["-", "missing_rock", "-"]
     for result in results {
       expect result.int_at("granted") == 3
       expect summary(result, "samples", ["status", "top_mm"])
@@ -618,36 +635,30 @@ test "a later crack marks the rest of a series only if it leaves it short" with 
 
 test "cuts keep their own conflicts, and correcting the survey clears every mark" with scenarios {
   with_server(() => {
-    library = Library(json.encode(core_with([])))
-    ann = library.researcher("ann")
-    hers = library.propose(ann, three(20, 2))
-    library.review([(hers, 5)])
-    expect library.close().status() == 200
+    ann = alone(three(minimum: 2))
+    library = ann.library
 
     library.resurvey(core_with([new_crack], [Cut { top_mm: 1600, bottom_mm: 1610, width_mm: 15 }]))
     expected: List<Text> = ["below_minimum", "missing_rock", "archive_reserve"]
-    expect marks(library.cutting_list(), "cuts") == expected
-    expect marks(ann.get("{hers}/result"), "samples") == expected
+    expect conflicts(library.cutting_list(), "cuts") == expected
+    expect conflicts(ann.result(), "samples") == expected
 
-    library.resurvey(core_with([]))
-    expect marks(library.cutting_list(), "cuts") == ["-", "-", "-"]
-    expect marks(ann.get("{hers}/result"), "samples") == ["-", "-", "-"]
+    library.resurvey(whole_core)
+    expect conflicts(library.cutting_list(), "cuts") == ["-", "-", "-"]
+    expect conflicts(ann.result(), "samples") == ["-", "-", "-"]
   })
 }
 
 test "a refused sample doesn't count toward the minimum, and is never marked" with scenarios {
   with_server(() => {
     gap = Gap { top_mm: 1600, bottom_mm: 1610 }
-    library = Library(json.encode(core_with([gap])))
-    ann = library.researcher("ann")
-    hers = library.propose(ann, three(20, 2))
-    library.review([(hers, 5)])
-    expect library.close().status() == 200
+    ann = alone(three(minimum: 2), core_with([gap]))
+    library = ann.library
     library.resurvey(core_with([new_crack, gap]))
 
-    expect marks(library.cutting_list(), "cuts") == ["below_minimum", "missing_rock"]
-    result = ann.get("{hers}/result")
-    expect marks(result, "samples") == ["below_minimum", "missing_rock", "-"]
+    expect conflicts(library.cutting_list(), "cuts") == ["below_minimum", "missing_rock"]
+    result = ann.result()
+    expect conflicts(result, "samples") == ["below_minimum", "missing_rock", "-"]
     expect result.json_at("samples.2")
       == `{"sample":3,"requested_top_mm":1600,"status":"refused","reason":"missing_rock"}`
   })
@@ -663,14 +674,11 @@ test "a result marks the cuts that a later survey puts off the end of the core" 
   )
 
   with_server(() => {
-    library = Library(json.encode(core_with([])))
-    ann = library.researcher("ann")
-    hers = library.propose(ann, three(20, 2))
-    library.review([(hers, 5)])
-    expect library.close().status() == 200
-    library.resurvey(Core { ..core_with([]), top_mm, bottom_mm })
-    expect marks(ann.get("{hers}/result"), "samples").join(" ") == expected
-    expect marks(library.cutting_list(), "cuts").join(" ") == expected
+    ann = alone(three(minimum: 2))
+    library = ann.library
+    library.resurvey(Core { ..whole_core, top_mm, bottom_mm })
+    expect conflicts(ann.result(), "samples").join(" ") == expected
+    expect conflicts(library.cutting_list(), "cuts").join(" ") == expected
   })
 }
 
@@ -689,7 +697,7 @@ test "under any survey, a series is sawn to its minimum or not at all, and its a
     with scenarios {
   var rng = random.new(each(0..10)), short = 0
   with_server(() => {
-    library = Library(json.encode(damaged_core(edit rng)))
+    library = Library(damaged_core(edit rng))
     ann = library.researcher("ann")
     asked = List.filled_by(6, _ => {
       count = 1 + rng.below(6)
@@ -703,19 +711,18 @@ test "under any survey, a series is sawn to its minimum or not at all, and its a
     })
 
     proposals = asked.map(series => library.propose(ann, series))
-    library.review(proposals.map(proposal => (copy proposal, 5)))
-    expect library.close().status() == 200
+    library.review_and_close(proposals.map(proposal => (copy proposal, 5)))
     for _ in 0..10 {
       library.resurvey(damaged_core(edit rng))
       list = library.cutting_list()
-      (samples, listed) = (summary(list, "cuts", ["proposal", "sample"]), marks(list, "cuts"))
+      (samples, listed) = (summary(list, "cuts", ["proposal", "sample"]), conflicts(list, "cuts"))
       for at, proposal in proposals {
         (id, minimum) = (ann.get(proposal).text_at("id"), asked[at].minimum)
         lines = List.filled_by(asked[at].count, index => samples.find("{id} {index + 1}"))
         own = lines.filter_map<Text>(line => listed[try line])
         (sawn, held) = (own.count(it => it == "-"), own.count(it => it == "below_minimum"))
         expect (sawn == 0 and held < minimum) or (sawn >= minimum and held == 0)
-        expect marks(ann.get("{proposal}/result"), "samples")
+        expect conflicts(ann.get("{proposal}/result"), "samples")
           == lines.map<Text>(line => listed[line else return "-"])
         short += held
       }
@@ -727,9 +734,9 @@ test "under any survey, a series is sawn to its minimum or not at all, and its a
 
 test "a reviewer's access ends when the round closes" with scenarios {
   with_server(() => {
-    library = Library(json.encode(core_with([])))
+    library = Library(whole_core)
     (curator, ann) = (library.curator, library.researcher("ann"))
-    proposal = library.propose(ann, three(20, 3))
+    proposal = library.propose(ann, three(minimum: 3))
     library.start_review()
     rae = library.reviewer("rae")
     expect rae.get(proposal).text_at("title") == "Pollen"
@@ -751,18 +758,19 @@ test "a reviewer's access ends when the round closes" with scenarios {
   })
 }
 
-// Ann and Bo want the same rock, and Ann has the better grade. Returns her and her proposal.
-fn Library.contest(self) -> (TestClient, Text) {
-  (ann, bo) = (@researcher("ann"), @researcher("bo"))
-  (hers, his) = (@propose(ann, one(1100, 0)), @propose(bo, one(1100, 0)))
-  @review([(hers, 9), (his, 4)])
-  (ann, hers)
+const contested = one(1400, 0)
+
+// Returns Ann and Bo. He proposes first, so she can only come ahead of him by her grade.
+fn Library.rivals(self, hers: Series = contested, his: Series = contested) -> (Entrant, Entrant) {
+  bo = @enter("bo", his)
+  (@enter("ann", hers), bo)
 }
 
 test "when two requests close a round at once, only one does" with scenarios {
   with_server(() => {
     library = Library()
-    _ = library.contest()
+    (ann, bo) = library.rivals()
+    library.review([(ann.path, 9), (bo.path, 4)])
     statuses = simulate(only: [], () => tasks.map_index(2, _ => library.close().status()))
     expect statuses.sorted() == [200, 409]
     expect summary(library.cutting_list(), "cuts", ["researcher"]) == ["ann"]
@@ -775,12 +783,13 @@ test "a change that races with closing either counts or is refused" with scenari
   interruption = each(Interruption.all)
   with_server(() => {
     library = Library()
-    (ann, hers) = library.contest()
+    (ann, bo) = library.rivals()
+    library.review([(ann.path, 9), (bo.path, 4)])
     replies = simulate(only: [], () => tasks.map_index(2, task => {
       if task == 0 { return library.close() }
       match interruption {
-        :withdrawal => ann.delete(hers)
-        :regrading => grade(library.curator, hers, 1)
+        :withdrawal => ann.author.delete(ann.path)
+        :regrading => grade(library.curator, ann.path, 1)
       }
     }))
 
@@ -798,7 +807,9 @@ test "a change that races with closing either counts or is refused" with scenari
 test "a reviewer who's appointed during a closing either holds it up or is refused" with scenarios {
   with_server(() => {
     library = Library()
-    _ = (library.contest(), sign_up("rae"))
+    (ann, bo) = library.rivals()
+    library.review([(ann.path, 9), (bo.path, 4)])
+    _ = sign_up("rae")
     replies = simulate(only: [], () => tasks.map_index(2, task => {
       outcome(if task == 0 { library.close() } else { library.appoint("rae") })
     }))
@@ -811,17 +822,18 @@ test "whatever fails, a round closes once, and an acknowledged closing is kept" 
   set_time_limit(5m)
   with_server(() => {
     library = Library()
-    (ann, hers) = library.contest()
+    (ann, bo) = library.rivals()
+    library.review([(ann.path, 9), (bo.path, 4)])
     curator = library.curator.with_header("idempotency-key", "closing")
     reply = simulate(() => curator.post("{library.round}/close", ""))
 
-    is_closed = ann.get(library.round).text_at("stage") == "closed"
+    is_closed = ann.author.get(library.round).text_at("stage") == "closed"
     if reply.end is :status(200) { expect is_closed }
-    expect ann.get("{hers}/result").status() == if is_closed { 200 } else { 409 }
+    expect ann.result().status() == if is_closed { 200 } else { 409 }
 
     expect curator.post("{library.round}/close", "").status() == 200
-    expect summary(library.cutting_list(), "cuts", ["top_mm", "researcher"]) == ["1100 ann"]
-    expect ann.get("/cores/{library.core}/available").int_at("stretches.1.width_mm") == 0
+    expect summary(library.cutting_list(), "cuts", ["top_mm", "researcher"]) == ["1400 ann"]
+    expect library.available_at(1400) == 0
   })
 }
 
@@ -839,7 +851,7 @@ fn set_up_customer(name: Str) -> Customer {
     if stage != :open { library.review([(proposal, 5)]) }
     if stage == :closed {
       expect library.close().status() == 200 and author.get("{proposal}/result").status() == 200
-      grant = Grant { library, author, path: proposal }
+      grant = Entrant { library, author, path: proposal }
       expect library.send("saw", [grant.at(1, 1100)]) == "204"
       expect library.send("cancel", [grant.at(2, 1200), grant.at(3, 1300)]) == "204"
       expect library.send("restore", [grant.at(3, 1300)]) == "204"
@@ -890,7 +902,7 @@ test "no sequence of requests breaks a rule" (seed: request_search.Seed) with sc
 
 // Tries to change a proposal's first cut, as if it lay at 1100.
 fn Library.try_cuts(self, client: TestClient, proposal: Str) -> List<Text> {
-  grant = Grant { library: self, author: client, path: proposal }
+  grant = Entrant { library: self, author: client, path: proposal }
   ["saw", "cancel", "restore", "relocate"].map(action => {
     Library { ..self, curator: client }.send(action, [grant.at(1, 1100)])
   })
@@ -1000,31 +1012,26 @@ test "a full round takes another proposal only after one is withdrawn" with scen
   })
 }
 
-// A researcher's proposal in a closed round. `path` is the proposal's.
-data Grant { library: Library, author: TestClient, path: Text }
+// A researcher, and the path of their proposal in the library's round.
+data Entrant { library: Library, author: TestClient, path: Text }
 
-// Closes the round with just this proposal.
-fn Library.grant(self, author: TestClient, series: Series) -> Grant {
-  path = @propose(author, series)
-  @review([(path, 5)])
-  expect @close().status() == 200
-  Grant { library: self, author, path }
+// Admits a new researcher, who proposes this series.
+fn Library.enter(self, name: Str, series: Series) -> Entrant {
+  author = @researcher(name)
+  Entrant { library: self, author, path: @propose(author, series) }
 }
 
-// Closes a round on a whole core, where Ann is alone.
-fn alone(series: Series) -> Grant {
-  library = Library(json.encode(core_with([])))
-  library.grant(library.researcher("ann"), series)
-}
-
-// Ann is alone, and asks for 1400, 1500 and 1600.
-fn Grant.new(minimum: Int, tolerance_mm: Int) -> Grant {
-  alone(Series { ..three(20, minimum), tolerance_mm })
+// Closes a round in which Ann is alone.
+fn alone(series: Series, surveyed: Core = whole_core) -> Entrant {
+  library = Library(surveyed)
+  ann = library.enter("ann", series)
+  library.review_and_close([(ann.path, 5)])
+  ann
 }
 
 data NamedCut is json.Json { proposal: Text, sample: Int, top_mm: Int }
 
-fn Grant.at(self, sample: Int, top_mm: Int) -> NamedCut {
+fn Entrant.at(self, sample: Int, top_mm: Int) -> NamedCut {
   NamedCut { proposal: @path.cut_last('/').1 else panic("it's a path"), sample, top_mm }
 }
 
@@ -1033,26 +1040,33 @@ fn outcome(reply: Reply) -> Text {
   if reply.status() == 409 { reply.text_at("error") } else { "{reply.status()}" }
 }
 
+fn cuts_body(named: [NamedCut]) -> Text { json.object().put("cuts", named).finish() }
+
 fn Library.send(self, action: Str, named: [NamedCut]) -> Text {
-  outcome(@curator.post("{@round}/cuts/{action}", json.object().put("cuts", named).finish()))
+  outcome(@curator.post("{@round}/cuts/{action}", cuts_body(named)))
 }
 
-// Names these of Ann's samples, at the depths that she asked for.
-fn Grant.send(self, action: Str, samples: [Int]) -> Text {
-  @library.send(action, samples.map(sample => @at(sample, 1300 + 100 * sample)))
+// Names these samples at the depths that `three` asks for.
+fn Entrant.named(self, samples: [Int]) -> List<NamedCut> {
+  samples.map(sample => @at(sample, 1300 + 100 * sample))
 }
 
-fn Grant.result(self) -> Reply { @author.get("{@path}/result") }
+fn Entrant.send(self, action: Str, samples: [Int]) -> Text {
+  @library.send(action, @named(samples))
+}
+
+fn Entrant.result(self) -> Reply { @author.get("{@path}/result") }
 
 // The depth, state and any conflict of each object in a list of a reply.
 fn standings(reply: Reply, list: Str) -> Text {
-  conflicts = marks(reply, list)
+  marks = conflicts(reply, list)
   lines = summary(reply, list, ["top_mm", "state"])
-  List.filled_by(lines.size, at => "{lines[at]} {conflicts[at]}".replace(" -", "")).join(", ")
+  List.filled_by(lines.size, at => "{lines[at]} {marks[at]}".replace(" -", "")).join(", ")
 }
 
-// Ann's samples, which the cutting list has to show the same way unless they're cancelled.
-fn Grant.standings(self) -> Text {
+// The samples of a round's only series. The cutting list has to show those that aren't cancelled in
+// the same way.
+fn Entrant.standings(self) -> Text {
   hers = standings(@result(), "samples")
   listed = hers.split_text(", ").filter(line => not line.ends_with("cancelled"))
   expect standings(@library.cutting_list(), "cuts") == listed.join(", ")
@@ -1068,7 +1082,7 @@ fn Library.available_at(self, depth: Int) -> Int {
 
 test "a sawn cut is never marked, and counts toward its minimum" with scenarios {
   with_server(() => {
-    ann = Grant(minimum: 3, tolerance_mm: 5)
+    ann = alone(three(minimum: 3, tolerance_mm: 5))
     expect ann.send("saw", [1, 2]) == "204"
     ann.library.resurvey(core_with([new_crack]))
     expect ann.standings() == "1400 sawn, 1500 sawn, 1600 pending"
@@ -1083,7 +1097,7 @@ test "a sawn cut is never marked, and counts toward its minimum" with scenarios 
 
 test "a cut with any conflict can't be sawn" with scenarios {
   with_server(() => {
-    ann = Grant(minimum: 2, tolerance_mm: 0)
+    ann = alone(three(minimum: 2))
     ann.library.resurvey(
       core_with([new_crack], [Cut { top_mm: 1600, bottom_mm: 1610, width_mm: 15 }])
     )
@@ -1100,7 +1114,7 @@ test "a cut with any conflict can't be sawn" with scenarios {
 test "a request gets the first error that any of its cuts has, and changes none" with scenarios {
   action = each("saw", "cancel")
   with_server(() => {
-    ann = Grant(minimum: 1, tolerance_mm: 0)
+    ann = alone(three(minimum: 1))
     expect ann.send("saw", [3]) == "204"
     (good, moved, sawn) = (ann.at(1, 1400), ann.at(2, 1501), ann.at(3, 1600))
     many = List.filled_by(1_001, at => ann.at(at + 1, 1400))
@@ -1131,19 +1145,18 @@ test "only a curator changes cuts, and only those that a closed round granted" w
   action = each("saw", "cancel", "restore")
   with_server(() => {
     var library = Library()
-    ann = library.researcher("ann")
-    hers = Grant { library, author: ann, path: library.propose(ann, three(20, 2)) }
+    hers = library.enter("ann", three(minimum: 2))
     expect hers.send(action, [1]) == "round_open"
     library.review([(hers.path, 5)])
     expect hers.send(action, [1]) == "round_in_review"
     expect hers.send(action, []) == "round_in_review"
     expect library.close().status() == 200
-    expect ann.post("{library.round}/cuts/{action}", "").status() == 403
+    expect hers.author.post("{library.round}/cuts/{action}", "").status() == 403
     expect library.curator.post("/rounds/nowhere/cuts/{action}", "").status() == 404
 
     // The crack refused her second sample, and the next round didn't grant her first.
     expect hers.send(action, [2]) == "404"
-    library.round = "/rounds/{open_round(library.curator, library.core).text_at("id")}"
+    library = library.next_round()
     library.start_review()
     expect library.close().status() == 200
     expect library.send(action, [hers.at(1, 1400)]) == "404"
@@ -1156,11 +1169,10 @@ fn Library.next_round(self) -> Library {
 
 test "a cancelled cut leaves the list, and its rock goes to the next round" with scenarios {
   with_server(() => {
-    ann = Grant(minimum: 2, tolerance_mm: 0)
+    ann = alone(three(minimum: 2))
     next = ann.library.next_round()
-    bob = next.researcher("bob")
-    his = next.propose(bob, Series { ..one(1400, 0), width_mm: 30 })
-    next.review([(his, 5)])
+    bo = next.enter("bo", Series { ..one(1400, 0), width_mm: 30 })
+    next.review([(bo.path, 5)])
     expect next.available_at(1400) == 10
 
     expect ann.send("cancel", [1]) == "204"
@@ -1174,14 +1186,14 @@ test "a cancelled cut leaves the list, and its rock goes to the next round" with
     expect ann.send("cancel", [1]) == "not_pending" and ann.send("saw", [1]) == "not_pending"
 
     expect next.close().status() == 200
-    expect standings(bob.get("{his}/result"), "samples") == "1400 pending"
+    expect standings(bo.result(), "samples") == "1400 pending"
     expect ann.standings() == "1400 cancelled, 1500 pending, 1600 pending"
   })
 }
 
 test "a series that's left short is cancelled whole, and keeps what was sawn" with scenarios {
   with_server(() => {
-    ann = Grant(minimum: 3, tolerance_mm: 0)
+    ann = alone(three(minimum: 3))
     expect ann.send("saw", [1]) == "204"
     ann.library.resurvey(core_with([new_crack]))
     expect ann.standings() == "1400 sawn, 1500 pending missing_rock, 1600 pending below_minimum"
@@ -1196,7 +1208,7 @@ test "a series that's left short is cancelled whole, and keeps what was sawn" wi
 
 test "a cancelled cut doesn't count toward the minimum" with scenarios {
   with_server(() => {
-    ann = Grant(minimum: 2, tolerance_mm: 0)
+    ann = alone(three(minimum: 2))
     expect ann.send("cancel", [1]) == "204"
     ann.library.resurvey(core_with([new_crack]))
     expect ann.standings()
@@ -1204,46 +1216,42 @@ test "a cancelled cut doesn't count toward the minimum" with scenarios {
   })
 }
 
-// Closes a round on a whole core, where Bob proposes first and is graded 5, and Ann is graded 9.
-// Returns Ann's grant and Bob's.
-fn rivals(hers: Series, his: Series) -> (Grant, Grant) {
-  library = Library(json.encode(core_with([])))
-  (ann, bob) = (library.researcher("ann"), library.researcher("bob"))
-  (first, second) = (library.propose(bob, his), library.propose(ann, hers))
-  library.review([(first, 5), (second, 9)])
-  expect library.close().status() == 200
-  (Grant { library, author: ann, path: second }, Grant { library, author: bob, path: first })
+// Closes a round on a whole core, in which Ann has a better grade than Bo.
+fn closed_rivals(hers: Series, his: Series) -> (Entrant, Entrant) {
+  (ann, bo) = Library(whole_core).rivals(hers, his)
+  ann.library.review_and_close([(bo.path, 5), (ann.path, 9)])
+  (ann, bo)
 }
 
-// Ann and Bob lie side by side at 1500, where a later survey leaves too little width for both.
-fn squeezed() -> (Grant, Grant) {
-  (ann, bob) = rivals(one(1500, 0), Series { ..one(1500, 10), width_mm: 10 })
+// Ann and Bo lie side by side at 1500, where a later survey leaves too little width for both.
+fn squeezed() -> (Entrant, Entrant) {
+  (ann, bo) = closed_rivals(one(1500, 0), Series { ..one(1500, 10), width_mm: 10 })
   ann.library.resurvey(core_with([], [Cut { top_mm: 1500, bottom_mm: 1510, width_mm: 5 }]))
-  expect marks(ann.library.cutting_list(), "cuts") == ["archive_reserve", "archive_reserve"]
-  (ann, bob)
+  expect conflicts(ann.library.cutting_list(), "cuts") == ["archive_reserve", "archive_reserve"]
+  (ann, bo)
 }
 
 test "cancelling one cut clears another's conflict" with scenarios {
   with_server(() => {
-    (ann, bob) = squeezed()
-    expect bob.library.send("cancel", [bob.at(1, 1500)]) == "204"
+    (ann, bo) = squeezed()
+    expect bo.library.send("cancel", [bo.at(1, 1500)]) == "204"
     expect ann.standings() == "1500 pending"
-    expect standings(bob.result(), "samples") == "1500 cancelled"
+    expect standings(bo.result(), "samples") == "1500 cancelled"
   })
 }
 
 test "a request that names two series changes both or neither" with scenarios {
   with_server(() => {
-    (ann, bob) = rivals(three(20, 3), three(10, 2))
+    (ann, bo) = closed_rivals(three(minimum: 3), three(minimum: 2, width_mm: 10))
     library = ann.library
-    expect library.send("cancel", [bob.at(1, 1400), ann.at(1, 1400)]) == "below_minimum"
+    expect library.send("cancel", [bo.at(1, 1400), ann.at(1, 1400)]) == "below_minimum"
     library.resurvey(core_with([new_crack]))
-    expect library.send("saw", [bob.at(1, 1400), ann.at(1, 1400)]) == "cut_in_conflict"
+    expect library.send("saw", [bo.at(1, 1400), ann.at(1, 1400)]) == "cut_in_conflict"
     expect summary(library.cutting_list(), "cuts", ["state"]) == List.filled<Text>(6, "pending")
 
     hers = [ann.at(1, 1400), ann.at(2, 1500), ann.at(3, 1600)]
-    expect library.send("cancel", hers + [bob.at(2, 1500)]) == "204"
-    expect bob.standings() == "1400 pending, 1500 cancelled, 1600 pending"
+    expect library.send("cancel", hers + [bo.at(2, 1500)]) == "204"
+    expect bo.standings() == "1400 pending, 1500 cancelled, 1600 pending"
   })
 }
 
@@ -1259,10 +1267,11 @@ test "only a curator relocates, and only in a closed round" with scenarios {
     library = Library()
     (curator, path) = (library.curator, "{library.round}/cuts/relocate")
     expect outcome(curator.post(path, "")) == "round_open"
-    (ann, _) = library.contest()
+    (ann, bo) = library.rivals()
+    library.review([(ann.path, 9), (bo.path, 4)])
     expect outcome(curator.post(path, "")) == "round_in_review"
     expect library.close().status() == 200
-    expect ann.post(path, "").status() == 403
+    expect ann.author.post(path, "").status() == 403
     expect curator.post("/rounds/nowhere/cuts/relocate", "").status() == 404
     expect curator.post(path, "").body == `{"moved":0}`
   })
@@ -1270,7 +1279,7 @@ test "only a curator relocates, and only in a closed round" with scenarios {
 
 test "a spoiled cut moves to the nearest free spot, and is sawn there" with scenarios {
   with_server(() => {
-    ann = Grant(minimum: 3, tolerance_mm: 5)
+    ann = alone(three(minimum: 3, tolerance_mm: 5))
     library = ann.library
     library.resurvey(core_with([new_crack]))
     expect ann.send("saw", [1]) == "cut_in_conflict"
@@ -1293,7 +1302,7 @@ test "a spoiled cut moves to the nearest free spot, and is sawn there" with scen
 
 test "a cut that moves again remembers closing's depth, until it's back there" with scenarios {
   with_server(() => {
-    ann = Grant(minimum: 3, tolerance_mm: 20)
+    ann = alone(three(minimum: 3, tolerance_mm: 20))
     for (crack, top_mm) in [(1505, 1495), (1502, 1503), (1510, 1500)] {
       ann.library.resurvey(core_with([Gap { top_mm: crack, bottom_mm: crack + 1 }]))
       expect ann.library.relocate() == 1
@@ -1304,7 +1313,7 @@ test "a cut that moves again remembers closing's depth, until it's back there" w
       }
 
       // A sound cut stays where it is, even if it could be nearer.
-      ann.library.resurvey(core_with([]))
+      ann.library.resurvey(whole_core)
       expect ann.library.relocate() == 0
     }
 
@@ -1319,7 +1328,7 @@ test "a series' cuts move only if it then reaches its minimum" with scenarios {
   )
 
   with_server(() => {
-    ann = Grant(minimum, tolerance_mm: 5)
+    ann = alone(three(minimum, tolerance_mm: 5))
     ann.library.resurvey(core_with([new_crack, Gap { top_mm: 1590, bottom_mm: 1620 }]))
     expect ann.library.relocate() == moved and ann.standings() == expected
   })
@@ -1360,20 +1369,20 @@ test "a cut passes over its nearest spot if that would leave none for the next" 
 
 test "the better grade is relocated first" with scenarios {
   with_server(() => {
-    (ann, bob) = rivals(one(1500, 10), one(1520, 10))
+    (ann, bo) = closed_rivals(one(1500, 10), one(1520, 10))
     gaps = [Gap { top_mm: 1495, bottom_mm: 1510 }, Gap { top_mm: 1520, bottom_mm: 1535 }]
     ann.library.resurvey(core_with(gaps))
     expect ann.library.relocate() == 1
     expect standings(ann.result(), "samples") == "1510 pending"
-    expect standings(bob.result(), "samples") == "1520 pending missing_rock"
+    expect standings(bo.result(), "samples") == "1520 pending missing_rock"
   })
 }
 
 test "relocating one cut clears another's conflict" with scenarios {
   with_server(() => {
-    (ann, bob) = squeezed()
+    (ann, bo) = squeezed()
     expect ann.library.relocate() == 1
-    expect standings(bob.result(), "samples") == "1490 pending"
+    expect standings(bo.result(), "samples") == "1490 pending"
     expect standings(ann.library.cutting_list(), "cuts") == "1490 pending, 1500 pending"
   })
 }
@@ -1381,25 +1390,23 @@ test "relocating one cut clears another's conflict" with scenarios {
 test "a cut moves around a later round's cuts, and a later closing goes around it" with scenarios {
   is_closed_first = each(false, true)
   with_server(() => {
-    ann = Grant(minimum: 3, tolerance_mm: 10)
+    ann = alone(three(minimum: 3, tolerance_mm: 10))
     next = ann.library.next_round()
-    bob = next.researcher("bob")
-    his = next.propose(bob, one(1490, 10))
-    next.review([(his, 10)])
+    bo = next.enter("bo", one(1490, 10))
+    next.review([(bo.path, 10)])
     ann.library.resurvey(core_with([new_crack]))
     if is_closed_first { expect next.close().status() == 200 }
     expect ann.library.relocate() == 1
     if not is_closed_first { expect next.close().status() == 200 }
 
-    tops =
-      (ann.result().int_at("samples.1.top_mm"), bob.get("{his}/result").int_at("samples.0.top_mm"))
+    tops = (ann.result().int_at("samples.1.top_mm"), bo.result().int_at("samples.0.top_mm"))
     expect tops == if is_closed_first { (1506, 1490) } else { (1495, 1485) }
   })
 }
 
 test "a restored cut is listed again, takes its width again, and can be sawn" with scenarios {
   with_server(() => {
-    ann = Grant(minimum: 2, tolerance_mm: 5)
+    ann = alone(three(minimum: 2, tolerance_mm: 5))
     expect ann.send("cancel", [1]) == "204" and ann.library.available_at(1400) == 30
     expect ann.send("restore", [1]) == "204"
     for _ in 0..2 {
@@ -1416,7 +1423,7 @@ test "a restored cut is listed again, takes its width again, and can be sawn" wi
 test "a series is restored to its minimum or not at all, and can be cancelled again"
     with scenarios {
   with_server(() => {
-    ann = Grant(minimum: 3, tolerance_mm: 5)
+    ann = alone(three(minimum: 3, tolerance_mm: 5))
     expect ann.send("cancel", [1, 2, 3]) == "204"
     expect ann.send("restore", [1, 2]) == "below_minimum"
     expect ann.library.cutting_list().int_at("cuts.size") == 0
@@ -1429,7 +1436,7 @@ test "a series is restored to its minimum or not at all, and can be cancelled ag
 test "sawn cuts count toward a restored series' minimum, while the next round is open"
     with scenarios {
   with_server(() => {
-    ann = Grant(minimum: 3, tolerance_mm: 5)
+    ann = alone(three(minimum: 3, tolerance_mm: 5))
     expect ann.send("saw", [1]) == "204" and ann.send("cancel", [2, 3]) == "204"
     _ = ann.library.next_round()
     expect ann.send("restore", [2]) == "below_minimum" and ann.send("restore", [2, 3]) == "204"
@@ -1439,7 +1446,7 @@ test "sawn cuts count toward a restored series' minimum, while the next round is
 
 test "a cut that was relocated is restored where it last lay, and can move again" with scenarios {
   with_server(() => {
-    ann = Grant(minimum: 2, tolerance_mm: 5)
+    ann = alone(three(minimum: 2, tolerance_mm: 5))
     library = ann.library
     library.resurvey(core_with([new_crack]))
     expect library.relocate() == 1 and library.send("cancel", [ann.at(2, 1495)]) == "204"
@@ -1458,7 +1465,7 @@ test "a cut that was relocated is restored where it last lay, and can move again
 test "a restoration gets the first error that any of its cuts has, and restores none"
     with scenarios {
   with_server(() => {
-    ann = Grant(minimum: 1, tolerance_mm: 5)
+    ann = alone(three(minimum: 1, tolerance_mm: 5))
     expect ann.send("cancel", [1]) == "204" and ann.send("saw", [3]) == "204"
     (good, moved) = (ann.at(1, 1400), ann.at(1, 1401))
     (pending, sawn) = (ann.at(2, 1500), ann.at(3, 1600))
@@ -1488,45 +1495,38 @@ test "a restoration gets the first error that any of its cuts has, and restores 
 test "a cut isn't restored into the reserve, once a later round has its width" with scenarios {
   (width_mm, expected): (Int, Str) = each((10, "204"), (11, "cut_in_conflict"))
   with_server(() => {
-    ann = Grant(minimum: 1, tolerance_mm: 5)
+    ann = alone(three(minimum: 1, tolerance_mm: 5))
     expect ann.send("cancel", [1, 2]) == "204"
     library = ann.library.next_round()
-    author = library.researcher("bob")
-    bob = Grant {
-      library,
-      author,
-      path: library.propose(author, Series { ..one(1409, 0), width_mm }),
-    }
+    bo = library.enter("bo", Series { ..one(1409, 0), width_mm })
+    library.review_and_close([(bo.path, 5)])
 
-    library.review([(bob.path, 5)])
-    expect library.close().status() == 200
-
-    expect ann.send("restore", [2, 1]) == expected and bob.standings() == "1409 pending"
+    expect ann.send("restore", [2, 1]) == expected and bo.standings() == "1409 pending"
     if expected != "204" {
       expect ann.standings() == "1400 cancelled, 1500 cancelled, 1600 pending"
-      expect library.send("cancel", [bob.at(1, 1409)]) == "204"
+      expect library.send("cancel", [bo.at(1, 1409)]) == "204"
       expect ann.send("restore", [2, 1]) == "204"
     }
   })
 }
 
 test "a cut isn't restored onto missing rock, or off the end of the core" with scenarios {
-  later = each(core_with([new_crack]), Core { ..core_with([]), bottom_mm: 1509 })
+  later = each(core_with([new_crack]), Core { ..whole_core, bottom_mm: 1509 })
   with_server(() => {
-    ann = Grant(minimum: 2, tolerance_mm: 5)
+    ann = alone(three(minimum: 2, tolerance_mm: 5))
     expect ann.send("cancel", [1, 2, 3]) == "204"
     ann.library.resurvey(later)
     expect ann.send("restore", [2]) == "below_minimum"
     expect ann.send("restore", [1, 2]) == "cut_in_conflict"
     expect ann.standings() == "1400 cancelled, 1500 cancelled, 1600 cancelled"
-    ann.library.resurvey(core_with([]))
+    ann.library.resurvey(whole_core)
     expect ann.send("restore", [1, 2]) == "204"
   })
 }
 
 test "a cut is restored even if its series has a spoiled one" with scenarios {
   with_server(() => {
-    ann = Grant(minimum: 2, tolerance_mm: 0)
+    ann = alone(three(minimum: 2))
     expect ann.send("cancel", [1]) == "204"
     ann.library.resurvey(core_with([new_crack, Gap { top_mm: 1600, bottom_mm: 1601 }]))
     expect ann.send("restore", [1]) == "204"
@@ -1537,8 +1537,8 @@ test "a cut is restored even if its series has a spoiled one" with scenarios {
 
 test "cuts that are restored together share the width that's left" with scenarios {
   with_server(() => {
-    (ann, bob) = squeezed()
-    both = [ann.at(1, 1500), bob.at(1, 1500)]
+    (ann, bo) = squeezed()
+    both = [ann.at(1, 1500), bo.at(1, 1500)]
     expect ann.library.send("cancel", both) == "204"
     expect ann.library.send("restore", both) == "cut_in_conflict"
     expect ann.library.send("restore", both[1..]) == "204"
@@ -1551,16 +1551,19 @@ test "a cut isn't restored once another of its series has moved onto it or past 
     each((1490, "204"), (1491, "out_of_order"), (1510, "out_of_order"))
 
   with_server(() => {
-    (ann, bob) = rivals(Series { ..three(10, 1), tolerance_mm: 200 }, three(10, 3))
+    (ann, bo) = closed_rivals(
+      three(minimum: 1, width_mm: 10, tolerance_mm: 200),
+      three(minimum: 3, width_mm: 10),
+    )
     library = ann.library
     expect ann.send("cancel", [2]) == "204"
     library.resurvey(core_with([Gap { top_mm: 1000, bottom_mm: top_mm }]))
     expect library.relocate() == 1
-    library.resurvey(core_with([]))
+    library.resurvey(whole_core)
 
-    // Bob's series comes after Ann's, but its error comes first.
-    expect bob.send("cancel", [1, 2, 3]) == "204"
-    expect library.send("restore", [ann.at(2, 1500), bob.at(1, 1400)]) == "below_minimum"
+    // Bo's series comes after Ann's, but its error comes first.
+    expect bo.send("cancel", [1, 2, 3]) == "204"
+    expect library.send("restore", [ann.at(2, 1500), bo.at(1, 1400)]) == "below_minimum"
     expect ann.send("restore", [2]) == expected
     second = if expected == "204" { "pending" } else { "cancelled" }
     expect standings(ann.result(), "samples") == "{top_mm} pending, 1500 {second}, 1600 pending"
@@ -1569,7 +1572,7 @@ test "a cut isn't restored once another of its series has moved onto it or past 
 
 test "when a cut is sawn and cancelled at once, only one of them happens" with scenarios {
   with_server(() => {
-    ann = Grant(minimum: 1, tolerance_mm: 0)
+    ann = alone(three(minimum: 1))
     actions = ["saw", "cancel"]
     replies = simulate(only: [], () => tasks.map_index(2, task => ann.send(actions[task], [1])))
     expect replies.sorted() == ["204", "not_pending"]
@@ -1581,7 +1584,7 @@ test "when a cut is sawn and cancelled at once, only one of them happens" with s
 
 test "two cancellations at once can't leave a series short between them" with scenarios {
   with_server(() => {
-    ann = Grant(minimum: 2, tolerance_mm: 0)
+    ann = alone(three(minimum: 2))
     replies = simulate(only: [], () => tasks.map_index(2, task => ann.send("cancel", [task + 1])))
     expect replies.sorted() == ["204", "below_minimum"] and ann.result().int_at("granted") == 2
   })
@@ -1590,7 +1593,7 @@ test "two cancellations at once can't leave a series short between them" with sc
 test "relocations that race with each other and a cancellation are all answered" with scenarios {
   set_time_limit(120s)
   with_server(() => {
-    ann = Grant(minimum: 2, tolerance_mm: 5)
+    ann = alone(three(minimum: 2, tolerance_mm: 5))
     ann.library.resurvey(core_with([new_crack]))
     replies = simulate(only: [], () => tasks.map_index(3, task => {
       if task == 0 { ann.send("cancel", [2]) } else { "{ann.library.relocate()}" }
@@ -1612,9 +1615,9 @@ test "relocations that race with each other and a cancellation are all answered"
 test "a relocation and the next round's closing never take the same rock" with scenarios {
   set_time_limit(120s)
   with_server(() => {
-    ann = Grant(minimum: 3, tolerance_mm: 5)
+    ann = alone(three(minimum: 3, tolerance_mm: 5))
     next = ann.library.next_round()
-    next.review([(next.propose(next.researcher("bob"), one(1490, 0)), 5)])
+    next.review([(next.enter("bo", one(1490, 0)).path, 5)])
     ann.library.resurvey(core_with([new_crack]))
     replies = simulate(only: [], () => tasks.map_index(2, task => {
       if task == 0 { outcome(next.close()) } else { "{ann.library.relocate()}" }
@@ -1632,8 +1635,8 @@ test "a relocation and the next round's closing never take the same rock" with s
 
 test "of two restorations at once, only one gets the width that's left" with scenarios {
   with_server(() => {
-    (ann, bob) = squeezed()
-    both = [ann.at(1, 1500), bob.at(1, 1500)]
+    (ann, bo) = squeezed()
+    both = [ann.at(1, 1500), bo.at(1, 1500)]
     expect ann.library.send("cancel", both) == "204"
     replies = simulate(only: [], () => tasks.map_index(2, task => ann.library.send("restore", [
       both[task],
@@ -1647,10 +1650,10 @@ test "of two restorations at once, only one gets the width that's left" with sce
 test "a restoration and the next round's closing never take the same rock" with scenarios {
   set_time_limit(120s)
   with_server(() => {
-    ann = Grant(minimum: 2, tolerance_mm: 0)
+    ann = alone(three(minimum: 2))
     expect ann.send("cancel", [1]) == "204"
     next = ann.library.next_round()
-    next.review([(next.propose(next.researcher("bob"), one(1400, 0)), 5)])
+    next.review([(next.enter("bo", one(1400, 0)).path, 5)])
     replies = simulate(only: [], () => tasks.map_index(2, task => {
       if task == 0 { outcome(next.close()) } else { ann.send("restore", [1]) }
     }))
@@ -1674,12 +1677,12 @@ test "a restoration and the next round's closing never take the same rock" with 
 test "a restoration and a relocation never take the same rock" with scenarios {
   set_time_limit(120s)
   with_server(() => {
-    (ann, bob) = rivals(one(1500, 5), one(1490, 0))
+    (ann, bo) = closed_rivals(one(1500, 5), one(1490, 0))
     library = ann.library
-    expect library.send("cancel", [bob.at(1, 1490)]) == "204"
+    expect library.send("cancel", [bo.at(1, 1490)]) == "204"
     library.resurvey(core_with([new_crack]))
     replies = simulate(only: [], () => tasks.map_index(2, task => {
-      if task == 0 { library.send("restore", [bob.at(1, 1490)]) } else { "{library.relocate()}" }
+      if task == 0 { library.send("restore", [bo.at(1, 1490)]) } else { "{library.relocate()}" }
     }))
 
     listed = standings(library.cutting_list(), "cuts")
@@ -1691,54 +1694,38 @@ test "a restoration and a relocation never take the same rock" with scenarios {
   })
 }
 
-test "whatever fails, a restored cut and its rock come back together, and stay once acknowledged"
-    with scenarios {
-  set_time_limit(5m)
-  with_server(() => {
-    ann = Grant(minimum: 1, tolerance_mm: 0)
-    expect ann.send("cancel", [1, 3]) == "204"
-    (earlier, later) = (ann.standings(), "1400 pending, 1500 pending, 1600 pending")
-    path = "{ann.library.round}/cuts/restore"
-    body = json.object().put("cuts", [ann.at(1, 1400), ann.at(3, 1600)]).finish()
-    curator = ann.library.curator.with_header("idempotency-key", "restore")
-    reply = simulate(() => curator.post(path, body))
-
-    is_done = ann.standings() == later
-    expect is_done or (ann.standings() == earlier and reply.end is not :status(204))
-    for depth in [1400, 1600] {
-      expect ann.library.available_at(depth) == if is_done { 10 } else { 30 }
-    }
-
-    expect curator.post(path, body).status() == 204 and ann.standings() == later
-  })
-}
-
 test "whatever fails, a cut and its rock change together, and an acknowledged change is kept"
     with scenarios {
   set_time_limit(5m)
-  (action, samples, later, widths): (Str, List<Int>, Str, List<Int>) = each(
-    ("saw", [1, 3], "1400 sawn, 1500 pending missing_rock, 1600 sawn", [10, 30]),
-    ("cancel", [1, 3], "1400 cancelled, 1500 pending missing_rock, 1600 cancelled", [30, 30]),
-    ("relocate", [], "1400 pending, 1495 pending, 1600 pending", [10, 10]),
+
+  // The widths are those that are available at 1400, 1495 and 1600.
+  (action, later, later_widths): (Str, Str, List<Int>) = each(
+    ("saw", "1400 sawn, 1500 pending missing_rock, 1600 sawn", [10, 30, 10]),
+    ("cancel", "1400 cancelled, 1500 pending missing_rock, 1600 cancelled", [30, 30, 30]),
+    ("restore", "1400 pending, 1500 pending missing_rock, 1600 pending", [10, 30, 10]),
+    ("relocate", "1400 pending, 1495 pending, 1600 pending", [10, 10, 10]),
   )
 
   with_server(() => {
-    ann = Grant(minimum: 1, tolerance_mm: 5)
+    ann = alone(three(minimum: 1, tolerance_mm: 5))
     library = ann.library
     library.resurvey(core_with([new_crack]))
+    if action == "restore" { expect ann.send("cancel", [1, 3]) == "204" }
     earlier = ann.standings()
-    named = samples.map(sample => ann.at(sample, 1300 + 100 * sample))
-    body = if named.is_empty() { "" } else { json.object().put("cuts", named).finish() }
+    earlier_widths: List<Int> = if action == "restore" { [30, 30, 30] } else { [10, 30, 10] }
+
+    path = "{library.round}/cuts/{action}"
+    body = if action == "relocate" { "" } else { cuts_body(ann.named([1, 3])) }
     curator = library.curator.with_header("idempotency-key", action)
-    reply = simulate(() => curator.post("{library.round}/cuts/{action}", body))
+    reply = simulate(() => curator.post(path, body))
 
     is_done = ann.standings() == later
     expect is_done or (ann.standings() == earlier and reply.end is not :status(200..=204))
-    expect [library.available_at(1400), library.available_at(1495)]
-      == if is_done { widths } else { [10, 30] }
+    expect [1400, 1495, 1600].map(depth => library.available_at(depth))
+      == if is_done { later_widths } else { earlier_widths }
 
-    again = curator.post("{library.round}/cuts/{action}", body)
-    expect if named.is_empty() { again.int_at("moved") == 1 } else { again.status() == 204 }
+    again = curator.post(path, body)
+    expect if action == "relocate" { again.int_at("moved") == 1 } else { again.status() == 204 }
     expect ann.standings() == later
   })
 }
@@ -1752,7 +1739,7 @@ const second_curator: List<Text> = ["CURATOR_NAME=second", "CURATOR_PASSWORD=sec
 
 test "a curator who's locked out stays out, and what they did stands" with scenarios {
   with_server(() => {
-    library = Grant(minimum: 3, tolerance_mm: 0).library
+    library = alone(three(minimum: 3)).library
     list = library.cutting_list().body
     starts: List<List<Text>> = [
       second_curator + ["LOCK_OUT=Keeper"],
@@ -1786,12 +1773,14 @@ test "whatever its role, an account that's locked out gets nothing from any rout
   name = each("keeper", "ann", "rae", "zed")
   with_server(() => {
     var library = Library()
-    (his, _) = (library.convene([9, 7, 7], [1, 8, 8]), sign_up("zed"))
+    (ann, bo) = library.rivals()
+    library.review_by_panel([(ann.path, [9, 7, 7]), (bo.path, [1, 8, 8])])
+    _ = sign_up("zed")
     sessions = [log_in(name), log_in(name)]
     start(second_curator + ["LOCK_OUT={name}"])
     library.curator = log_in("second")
 
-    ids = [library.round, his].map(path => library.curator.get(path).text_at("id"))
+    ids = [library.round, bo.path].map(path => library.curator.get(path).text_at("id"))
     for (method, pattern) in served_routes() {
       if pattern is "/join" | "/login" | "/healthz" { continue }
       for path in fill_in_path(pattern, ids + [library.core, name]) {
@@ -1903,21 +1892,21 @@ fn piece(top_mm: Int, width_mm: Int) -> Cut { Cut { top_mm, bottom_mm: top_mm + 
 test "a survey can't list a sawn cut as an earlier sample" with scenarios {
   with_server(() => {
     series = Series { ..one(1400, 0), width_mm: 15 }
-    (ann, bob) = rivals(series, series)
+    (ann, bo) = closed_rivals(series, series)
     library = ann.library
     expect ann.send("saw", [1]) == "204"
     recorded = core_with([], [piece(1400, 15)])
     reply = library.try_survey(recorded)
     expect outcome(reply) == "already_counted" and reply.contains("1400 to 1410")
     expect library.curator.get("/cores/{library.core}").int_at("revision") == 1
-    expect standings(bob.result(), "samples") == "1400 pending"
+    expect standings(bo.result(), "samples") == "1400 pending"
 
     stale = revise(library.curator, library.core, 2, json.encode(recorded))
     expect outcome(stale) == "stale_revision"
     expect outcome(library.try_survey(Core { ..recorded, top_mm: 1401 })) == "400"
 
     library.resurvey(core_with([], [piece(1400, 5)]))
-    expect standings(bob.result(), "samples") == "1400 pending archive_reserve"
+    expect standings(bo.result(), "samples") == "1400 pending archive_reserve"
   })
 }
 
@@ -1925,8 +1914,8 @@ test "a survey can keep an earlier sample that's just like a sawn cut, but can't
     with scenarios {
   with_server(() => {
     entry = piece(1400, 15)
-    library = Library(json.encode(core_with([], [entry])))
-    ann = library.grant(library.researcher("ann"), Series { ..one(1400, 0), width_mm: 15 })
+    ann = alone(Series { ..one(1400, 0), width_mm: 15 }, core_with([], [entry]))
+    library = ann.library
     expect ann.send("saw", [1]) == "204"
     library.resurvey(core_with([Gap { top_mm: 1700, bottom_mm: 1701 }], [entry]))
     expect outcome(library.try_survey(core_with([], [entry, entry]))) == "already_counted"
@@ -1937,16 +1926,21 @@ test "a survey is refused just if it adds a cut that any round has sawn from tha
     with scenarios {
   var rng = random.new(each(0..4))
   with_server(() => {
-    var libraries = List.filled_by(2, _ => Library(json.encode(core_with([]))))
+    var libraries = List.filled_by(2, _ => Library(whole_core))
     var tried = List<Cut>(), sawn = List<Cut>()
     author = libraries[0].researcher("ann")
     for at in [0, 1, 0, 0] {
       edit library = libraries[at]
-      series = Series { ..three(1 + rng.below(10), 1), count: 4, tolerance_mm: 20 }
-      grant = library.grant(author, series)
+      series = Series {
+        ..three(minimum: 1, width_mm: 1 + rng.below(10), tolerance_mm: 20),
+        count: 4,
+      }
+
+      grant = Entrant { library, author, path: library.propose(author, series) }
+      library.review_and_close([(grant.path, 5)])
       library.resurvey(core_with([new_crack]))
       expect library.relocate() == 1
-      library.resurvey(core_with([]))
+      library.resurvey(whole_core)
 
       var actions = ["saw", "saw", "cancel", ""]
       rng.shuffle(edit actions)
