@@ -6,45 +6,27 @@ import server/access_test { Customer }
 import server/request_search
 import server/rules
 import server/scenarios {
-  Reply, TestClient, anonymous, as_user, fill_in_path, kill, power_loss, run_command, served_routes,
-  start, start_command,
+  anonymous, fill_in_path, kill, power_loss, run_command, served_routes, start, start_command,
+  TestClient,
 }
 import server/two_worlds
 import ./rock { Core, Cut, Gap }
+import ./scenes/helpers {
+  alone, closed_rivals, conflicts, core_with, cracked_core, cuts_body, Entrant, grade, Library,
+  log_in, NamedCut, new_crack, one, open_round, outcome, PanelGrades, partly_graded, proposal_body,
+  register, revise, sign_up, squeezed, standings, summary, three, try_account, whole_core,
+}
 import ./series { Series }
 import ./state { Stage }
 
-fn with_server(scene: fn()) {
+pub fn with_server(scene: fn()) {
   scenarios.run(main, settings: ["CURATOR_NAME=keeper", "CURATOR_PASSWORD=keeper password"], scene)
-}
-
-fn sign_up(name: Str) -> TestClient {
-  as_user(name).with_login(anonymous().post("/join", "name={name}&password={name}+password", :form))
-}
-
-fn log_in(name: Str) -> TestClient {
-  as_user(name)
-    .with_login(anonymous().post("/login", "name={name}&password={name}+password", :form))
-}
-
-// A meter of core with 20 mm of its width to give, a crack at 1500 and a used-up stretch at 1800.
-const cracked_core = Core {
-  top_mm: 1000,
-  bottom_mm: 2000,
-  width_mm: 60,
-  reserve_mm: 40,
-  missing: [Gap { top_mm: 1500, bottom_mm: 1504 }],
-  earlier_samples: [Cut { top_mm: 1800, bottom_mm: 1850, width_mm: 15 }],
 }
 
 // This is `cracked_core` as a client would write it.
 const survey = `{"top_mm":1000,"bottom_mm":2000,"width_mm":60,"reserve_mm":40,`
   + `"missing":[{"top_mm":1500,"bottom_mm":1504}],`
   + `"earlier_samples":[{"top_mm":1800,"bottom_mm":1850,"width_mm":15}]}`
-
-fn register(curator: TestClient, described: Str = survey) -> Reply {
-  curator.post("/cores", `{"name":"Hole 7","survey":` + described + "}")
-}
 
 test "only a curator registers a core" with scenarios {
   with_server(() => {
@@ -74,13 +56,6 @@ test "a survey that makes no sense is refused" with scenarios {
   })
 }
 
-fn revise(curator: TestClient, core: Str, revision: Int, described: Str) -> Reply {
-  curator.put(
-    "/cores/{core}",
-    `{"name":"Hole 7","revision":` + "{revision},\"survey\":{described}}",
-  )
-}
-
 test "a survey is revised only from its latest revision, and outlasts a crash" with scenarios {
   with_server(() => {
     (curator, ann) = (log_in("keeper"), sign_up("ann"))
@@ -108,10 +83,6 @@ test "cores are listed in pages" with scenarios {
   })
 }
 
-fn open_round(curator: TestClient, core: Str) -> Reply {
-  curator.post("/rounds", json.object().put("core", core).put("title", "Spring").finish())
-}
-
 test "a core has one round at a time, which a curator opens and sends to review" with scenarios {
   with_server(() => {
     (curator, ann) = (log_in("keeper"), sign_up("ann"))
@@ -129,52 +100,6 @@ test "a core has one round at a time, which a curator opens and sends to review"
     expect open_round(curator, core).status() == 409
   })
 }
-
-// A curator, a core's id and the path of one of its rounds.
-data Library { curator: TestClient, core: Text, round: Text }
-
-fn Library.new(surveyed: Core = cracked_core) -> Library {
-  curator = log_in("keeper")
-  Library {
-    curator,
-    core: register(curator, json.encode(surveyed)).text_at("id"),
-    round: "",
-  }.next_round()
-}
-
-fn Library.researcher(self, name: Str) -> TestClient {
-  client = sign_up(name)
-  expect @curator.put("/researchers/{name}", "").status() == 204
-  client
-}
-
-// A sample of 10 mm that takes all of the spare width.
-fn one(depth_mm: Int, tolerance_mm: Int) -> Series {
-  Series {
-    depth_mm,
-    spacing_mm: 10,
-    count: 1,
-    minimum: 1,
-    length_mm: 10,
-    width_mm: 20,
-    tolerance_mm,
-  }
-}
-
-fn proposal_body(series: Series, title: Str = "Pollen") -> Text {
-  json.object().put("title", title).put("series", series).finish()
-}
-
-fn Library.submit(self, author: TestClient, series: Series) -> Reply {
-  author.post("{@round}/proposals", proposal_body(series))
-}
-
-// Returns the new proposal's path.
-fn Library.propose(self, author: TestClient, series: Series) -> Text {
-  "{@round}/proposals/{@submit(author, series).text_at("id")}"
-}
-
-fn Library.start_review(self) { expect @curator.post("{@round}/review", "").status() == 200 }
 
 test "only a researcher whom a curator has admitted may propose" with scenarios {
   with_server(() => {
@@ -241,18 +166,6 @@ test "a researcher's quota holds when they submit several at once" with scenario
   })
 }
 
-fn Library.appoint(self, name: Str) -> Reply { @curator.put("{@round}/reviewers/{name}", "") }
-
-fn Library.reviewer(self, name: Str) -> TestClient {
-  client = sign_up(name)
-  expect @appoint(name).status() == 204
-  client
-}
-
-fn grade(reviewer: TestClient, proposal: Str, value: Int) -> Reply {
-  reviewer.put("{proposal}/grade", json.object().put("grade", value).finish())
-}
-
 test "reviewers are appointed after submissions end, and never from the competitors"
     with scenarios {
   with_server(() => {
@@ -297,22 +210,6 @@ test "reviewers grade blind, and only the curator sees every grade" with scenari
   })
 }
 
-fn Library.close(self, body: Str = "") -> Reply { @curator.post("{@round}/close", body) }
-
-const partly_graded = `{"partly_graded":true}`
-
-// Sends the round to review, and has the curator give each proposal its grade.
-fn Library.review(self, grades: [(Text, Int)]) {
-  @start_review()
-  expect @appoint("keeper").status() == 204
-  for (proposal, value) in grades { expect grade(@curator, proposal, value).status() == 204 }
-}
-
-fn Library.review_and_close(self, grades: [(Text, Int)]) {
-  @review(grades)
-  expect @close().status() == 200
-}
-
 fn first_sample(author: TestClient, proposal: Str) -> Text {
   author.get("{proposal}/result").json_at("samples.0")
 }
@@ -349,26 +246,6 @@ test "closing serves the better grade first, and says what moved or was refused"
       expect late.text_at("error") == "round_closed"
     }
   })
-}
-
-// A proposal's grade from each of three reviewers, where 0 stands for none.
-type PanelGrades = [Int; 3]
-
-// Sends the round to review, where Rae, Sam and Tom give these grades.
-fn Library.review_by_panel(self, grades: [(Text, PanelGrades)]) {
-  @start_review()
-  for seat, name in ["rae", "sam", "tom"] {
-    reviewer = @reviewer(name)
-    for (proposal, given) in grades {
-      if given[seat] > 0 {
-        expect grade(reviewer, proposal, given[seat]).status() == 204
-      }
-    }
-  }
-}
-
-fn Library.dismiss(self, name: Str) {
-  expect @curator.delete("{@round}/reviewers/{name}").status() == 204
 }
 
 // Returns who gets the rock.
@@ -515,15 +392,6 @@ test "a round with no proposals can be closed, but only from review" with scenar
   })
 }
 
-fn Library.cutting_list(self) -> Reply { @curator.get("{@round}/cutting-list") }
-
-// The objects in a list of a reply, with just these fields of each.
-fn summary(reply: Reply, list: Str, fields: [Str]) -> List<Text> {
-  List.filled_by(reply.int_at("{list}.size"), at => {
-    fields.map(field => reply.text_at("{list}.{at}.{field}")).join(" ")
-  })
-}
-
 test "the curator gets the cuts in order of depth, and everyone sees what's left" with scenarios {
   with_server(() => {
     library = Library()
@@ -571,34 +439,6 @@ test "the cutting list flags cuts that a later survey has made unsafe" with scen
     expect [0, 1, 2].map(at => list.text_at("cuts.{at}.conflict"))
       == ["missing_rock", "missing_rock", "archive_reserve"]
     expect not list.json_at("cuts.3").contains("conflict")
-  })
-}
-
-// A meter of core with 30 mm of its width to give.
-fn core_with(missing: [Gap], earlier_samples: [Cut] = []) -> Core {
-  Core { top_mm: 1000, bottom_mm: 2000, width_mm: 60, reserve_mm: 30, missing, earlier_samples }
-}
-
-const whole_core = core_with([])
-
-const new_crack = Gap { top_mm: 1505, bottom_mm: 1506 }
-
-fn Library.try_survey(self, core: Core) -> Reply {
-  revise(@curator, @core, @curator.get("/cores/{@core}").int_at("revision"), json.encode(core))
-}
-
-fn Library.resurvey(self, core: Core) { expect @try_survey(core).status() == 200 }
-
-// Samples at 1400, 1500 and 1600.
-fn three(minimum: Int, width_mm: Int = 20, tolerance_mm: Int = 0) -> Series {
-  Series { ..one(1400, tolerance_mm), spacing_mm: 100, count: 3, minimum, width_mm }
-}
-
-// The `conflict` of each object in a list of a reply, or "-" if it has no such field.
-fn conflicts(reply: Reply, list: Str) -> List<Text> {
-  List.filled_by<Text>(reply.int_at("{list}.size"), at => {
-    has_one = reply.json_at("{list}.{at}").contains("conflict")
-    if has_one { reply.text_at("{list}.{at}.conflict") } else { "-" }
   })
 }
 
@@ -756,14 +596,6 @@ test "a reviewer's access ends when the round closes" with scenarios {
       expect curator.get(proposal).json_at("grades") == `[{"reviewer":"rae","grade":8}]`
     }
   })
-}
-
-const contested = one(1400, 0)
-
-// Returns Ann and Bo. He proposes first, so she can only come ahead of him by her grade.
-fn Library.rivals(self, hers: Series = contested, his: Series = contested) -> (Entrant, Entrant) {
-  bo = @enter("bo", his)
-  (@enter("ann", hers), bo)
 }
 
 test "when two requests close a round at once, only one does" with scenarios {
@@ -1012,74 +844,6 @@ test "a full round takes another proposal only after one is withdrawn" with scen
   })
 }
 
-// A researcher, and the path of their proposal in the library's round.
-data Entrant { library: Library, author: TestClient, path: Text }
-
-// Admits a new researcher, who proposes this series.
-fn Library.enter(self, name: Str, series: Series) -> Entrant {
-  author = @researcher(name)
-  Entrant { library: self, author, path: @propose(author, series) }
-}
-
-// Closes a round in which Ann is alone.
-fn alone(series: Series, surveyed: Core = whole_core) -> Entrant {
-  library = Library(surveyed)
-  ann = library.enter("ann", series)
-  library.review_and_close([(ann.path, 5)])
-  ann
-}
-
-data NamedCut is json.Json { proposal: Text, sample: Int, top_mm: Int }
-
-fn Entrant.at(self, sample: Int, top_mm: Int) -> NamedCut {
-  NamedCut { proposal: @path.cut_last('/').1 else panic("it's a path"), sample, top_mm }
-}
-
-// The error's code, or else the status.
-fn outcome(reply: Reply) -> Text {
-  if reply.status() == 409 { reply.text_at("error") } else { "{reply.status()}" }
-}
-
-fn cuts_body(named: [NamedCut]) -> Text { json.object().put("cuts", named).finish() }
-
-fn Library.send(self, action: Str, named: [NamedCut]) -> Text {
-  outcome(@curator.post("{@round}/cuts/{action}", cuts_body(named)))
-}
-
-// Names these samples at the depths that `three` asks for.
-fn Entrant.named(self, samples: [Int]) -> List<NamedCut> {
-  samples.map(sample => @at(sample, 1300 + 100 * sample))
-}
-
-fn Entrant.send(self, action: Str, samples: [Int]) -> Text {
-  @library.send(action, @named(samples))
-}
-
-fn Entrant.result(self) -> Reply { @author.get("{@path}/result") }
-
-// The depth, state and any conflict of each object in a list of a reply.
-fn standings(reply: Reply, list: Str) -> Text {
-  marks = conflicts(reply, list)
-  lines = summary(reply, list, ["top_mm", "state"])
-  List.filled_by(lines.size, at => "{lines[at]} {marks[at]}".replace(" -", "")).join(", ")
-}
-
-// The samples of a round's only series. The cutting list has to show those that aren't cancelled in
-// the same way.
-fn Entrant.standings(self) -> Text {
-  hers = standings(@result(), "samples")
-  listed = hers.split_text(", ").filter(line => not line.ends_with("cancelled"))
-  expect standings(@library.cutting_list(), "cuts") == listed.join(", ")
-  hers
-}
-
-fn Library.available_at(self, depth: Int) -> Int {
-  reply = @curator.get("/cores/{@core}/available")
-  var at = 0
-  while reply.int_at("stretches.{at}.bottom_mm") <= depth { at += 1 }
-  reply.int_at("stretches.{at}.width_mm")
-}
-
 test "a sawn cut is never marked, and counts toward its minimum" with scenarios {
   with_server(() => {
     ann = alone(three(minimum: 3, tolerance_mm: 5))
@@ -1163,10 +927,6 @@ test "only a curator changes cuts, and only those that a closed round granted" w
   })
 }
 
-fn Library.next_round(self) -> Library {
-  Library { ..self, round: "/rounds/{open_round(@curator, @core).text_at("id")}" }
-}
-
 test "a cancelled cut leaves the list, and its rock goes to the next round" with scenarios {
   with_server(() => {
     ann = alone(three(minimum: 2))
@@ -1216,21 +976,6 @@ test "a cancelled cut doesn't count toward the minimum" with scenarios {
   })
 }
 
-// Closes a round on a whole core, in which Ann has a better grade than Bo.
-fn closed_rivals(hers: Series, his: Series) -> (Entrant, Entrant) {
-  (ann, bo) = Library(whole_core).rivals(hers, his)
-  ann.library.review_and_close([(bo.path, 5), (ann.path, 9)])
-  (ann, bo)
-}
-
-// Ann and Bo lie side by side at 1500, where a later survey leaves too little width for both.
-fn squeezed() -> (Entrant, Entrant) {
-  (ann, bo) = closed_rivals(one(1500, 0), Series { ..one(1500, 10), width_mm: 10 })
-  ann.library.resurvey(core_with([], [Cut { top_mm: 1500, bottom_mm: 1510, width_mm: 5 }]))
-  expect conflicts(ann.library.cutting_list(), "cuts") == ["archive_reserve", "archive_reserve"]
-  (ann, bo)
-}
-
 test "cancelling one cut clears another's conflict" with scenarios {
   with_server(() => {
     (ann, bo) = squeezed()
@@ -1253,13 +998,6 @@ test "a request that names two series changes both or neither" with scenarios {
     expect library.send("cancel", hers + [bo.at(2, 1500)]) == "204"
     expect bo.standings() == "1400 pending, 1500 cancelled, 1600 pending"
   })
-}
-
-// Returns how many cuts moved.
-fn Library.relocate(self) -> Int {
-  reply = @curator.post("{@round}/cuts/relocate", "")
-  expect reply.status() == 200
-  reply.int_at("moved")
 }
 
 test "only a curator relocates, and only in a closed round" with scenarios {
@@ -1728,11 +1466,6 @@ test "whatever fails, a cut and its rock change together, and an acknowledged ch
     expect if action == "relocate" { again.int_at("moved") == 1 } else { again.status() == 204 }
     expect ann.standings() == later
   })
-}
-
-fn try_account(path: Str, name: Str) -> Reply {
-  anonymous()
-    .post(path, json.object().put("name", name).put("password", "{name} password").finish())
 }
 
 const second_curator: List<Text> = ["CURATOR_NAME=second", "CURATOR_PASSWORD=second password"]
