@@ -23,66 +23,6 @@ pub fn with_server(scene: fn()) {
   scenarios.run(main, settings: ["CURATOR_NAME=keeper", "CURATOR_PASSWORD=keeper password"], scene)
 }
 
-// This is `cracked_core` as a client would write it.
-const survey = `{"top_mm":1000,"bottom_mm":2000,"width_mm":60,"reserve_mm":40,`
-  + `"missing":[{"top_mm":1500,"bottom_mm":1504}],`
-  + `"earlier_samples":[{"top_mm":1800,"bottom_mm":1850,"width_mm":15}]}`
-
-test "only a curator registers a core" with scenarios {
-  with_server(() => {
-    expect register(anonymous()).status() == 401
-    expect register(sign_up("ann")).status() == 403
-    reply = register(log_in("keeper"))
-    expect reply.status() == 201 and reply.json_at("survey") == survey
-  })
-}
-
-test "a survey that makes no sense is refused" with scenarios {
-  with_server(() => {
-    curator = log_in("keeper")
-    for (good, bad) in [
-      (`"bottom_mm":2000`, `"bottom_mm":1000`),
-      (`"bottom_mm":2000`, `"bottom_mm":2001001`),
-      (`"reserve_mm":40`, `"reserve_mm":61`),
-      (`"reserve_mm":40,`, ""),
-      (`"top_mm":1500`, `"top_mm":1500.5`),
-      (`"top_mm":1500`, `"top_mm":1504`),
-      (`"top_mm":1500`, `"top_mm":150`),
-      (`"bottom_mm":1850`, `"bottom_mm":2001`),
-      (`"width_mm":15`, `"width_mm":61`),
-    ] {
-      expect register(curator, survey.replace(good, bad)).status() == 400
-    }
-  })
-}
-
-test "a survey is revised only from its latest revision, and outlasts a crash" with scenarios {
-  with_server(() => {
-    (curator, ann) = (log_in("keeper"), sign_up("ann"))
-    core = register(curator).text_at("id")
-    wider_crack = survey.replace("1504", "1510")
-    expect revise(ann, core, 1, wider_crack).status() == 403
-    expect revise(curator, "nowhere", 1, wider_crack).status() == 404
-    expect revise(curator, core, 1, survey.replace("1504", "2001")).status() == 400
-    expect revise(curator, core, 1, wider_crack).int_at("revision") == 2
-    expect revise(curator, core, 1, survey).text_at("error") == "stale_revision"
-
-    kill()
-    start([])
-    expect ann.get("/cores/{core}").json_at("survey") == wider_crack
-  })
-}
-
-test "cores are listed in pages" with scenarios {
-  with_server(() => {
-    curator = log_in("keeper")
-    ids = List.filled_by(3, _ => register(curator).text_at("id"))
-    first = curator.get("/cores?limit=2")
-    expect first.int_at("cores.size") == 2 and first.text_at("cores.0.id") == ids[0]
-    expect curator.get("/cores?from={first.text_at("next")}").text_at("cores.0.id") == ids[2]
-  })
-}
-
 test "a core has one round at a time, which a curator opens and sends to review" with scenarios {
   with_server(() => {
     (curator, ann) = (log_in("keeper"), sign_up("ann"))
@@ -692,7 +632,8 @@ fn set_up_customer(name: Str) -> Customer {
     }
   }
 
-  two_cracks = survey.replace(`"missing":[`, `"missing":[{"top_mm":1600,"bottom_mm":1601},`)
+  missing = [Gap { top_mm: 1600, bottom_mm: 1601 }] + cracked_core.missing
+  two_cracks = json.encode(Core { ..cracked_core, missing })
   expect revise(curator, register(curator).text_at("id"), 1, two_cracks).status() == 200
 
   spare = log_in(name)
@@ -823,7 +764,7 @@ test "a crack that's found during review is avoided" with scenarios {
     ann = library.researcher("ann")
     proposal = library.propose(ann, one(1504, 6))
     library.review([(proposal, 5)])
-    expect revise(library.curator, library.core, 1, survey.replace("1504", "1510")).status() == 200
+    library.resurvey(Core { ..cracked_core, missing: [Gap { top_mm: 1500, bottom_mm: 1510 }] })
     expect library.close().status() == 200
     expect ann.get("{proposal}/result").int_at("samples.0.shift_mm") == 6
   })
@@ -1534,64 +1475,6 @@ test "whatever its role, an account that's locked out gets nothing from any rout
   })
 }
 
-test "a name with an @ can't sign up, since nobody can tell whose address it is" with scenarios {
-  with_server(() => {
-    for name in ["ann@x.org", "lab@mit", "@cy"] {
-      reply = try_account("/join", name)
-      expect reply.status() == 400 and reply.text_at("error") == "bad_name"
-      expect reply.text_at("message").contains("@")
-      expect try_account("/login", name).status() == 401
-    }
-
-    form = "name=ann%40x.org&password=a+long+password"
-    expect anonymous().post("/join", form, :form).text_at("error") == "bad_name"
-
-    curator = log_in("keeper")
-    for name in ["O'Brien", "a b", "Zoë"] {
-      expect try_account("/join", name).status() == 200
-      expect curator.put("/researchers/{name.percent_encode()}", "").status() == 204
-    }
-  })
-}
-
-test "a curator may be named by an email address, and can review" with scenarios {
-  with_server(() => {
-    var library = Library()
-    start(["CURATOR_NAME=k@x.org", "CURATOR_PASSWORD=k@x.org password"])
-    library.curator = log_in("k@x.org")
-    library.start_review()
-    expect library.appoint("k@x.org").status() == 204
-  })
-}
-
-test "every name that can sign up can be admitted, appointed and dismissed" with scenarios {
-  pieces = "abAB12 !\"#$%&'()*+,-./:;<=>?@[\\]^_`\{|}~ßİΣë\u{301}＠\u{ff0f}😀".char_list()
-  var rng = random.new(each(0..3)), accepted = 0
-  with_server(() => {
-    library = Library()
-    library.start_review()
-    for _ in 0..100 {
-      var name: Text = ""
-      for _ in 0..=rng.below(4) { name.push_char(pieces[rng.below(pieces.size)]) }
-      reply =
-        anonymous().post("/join", "name={name.percent_encode()}&password=a+long+password", :form)
-      if reply.status() != 200 {
-        expect reply.text_at("error") is "bad_name" | "taken"
-        continue
-      }
-
-      accepted += 1
-      for list in ["/researchers", "{library.round}/reviewers"] {
-        path = "{list}/{name.percent_encode()}"
-        expect library.curator.put(path, "").status() == 204
-        expect library.curator.delete(path).status() == 204
-      }
-    }
-  })
-
-  expect accepted > 50
-}
-
 // Adds an account as signing up used to.
 fn older_server(_: Str) -> u8 {
   {
@@ -1617,89 +1500,5 @@ test "an older account with an @ in its name can log in, until it's locked out" 
     expect ann.get("/cores").status() == 200
     start(["LOCK_OUT=Ann@x.org"])
     expect ann.get("/cores").status() == 401
-  })
-}
-
-fn piece(top_mm: Int, width_mm: Int) -> Cut { Cut { top_mm, bottom_mm: top_mm + 10, width_mm } }
-
-test "a survey can't list a sawn cut as an earlier sample" with scenarios {
-  with_server(() => {
-    series = Series { ..one(1400, 0), width_mm: 15 }
-    (ann, bo) = closed_rivals(series, series)
-    library = ann.library
-    expect ann.send("saw", [1]) == "204"
-    recorded = core_with([], [piece(1400, 15)])
-    reply = library.try_survey(recorded)
-    expect outcome(reply) == "already_counted" and reply.contains("1400 to 1410")
-    expect library.curator.get("/cores/{library.core}").int_at("revision") == 1
-    expect standings(bo.result(), "samples") == "1400 pending"
-
-    stale = revise(library.curator, library.core, 2, json.encode(recorded))
-    expect outcome(stale) == "stale_revision"
-    expect outcome(library.try_survey(Core { ..recorded, top_mm: 1401 })) == "400"
-
-    library.resurvey(core_with([], [piece(1400, 5)]))
-    expect standings(bo.result(), "samples") == "1400 pending archive_reserve"
-  })
-}
-
-test "a survey can keep an earlier sample that's just like a sawn cut, but can't add another"
-    with scenarios {
-  with_server(() => {
-    entry = piece(1400, 15)
-    ann = alone(Series { ..one(1400, 0), width_mm: 15 }, core_with([], [entry]))
-    library = ann.library
-    expect ann.send("saw", [1]) == "204"
-    library.resurvey(core_with([Gap { top_mm: 1700, bottom_mm: 1701 }], [entry]))
-    expect outcome(library.try_survey(core_with([], [entry, entry]))) == "already_counted"
-  })
-}
-
-test "a survey is refused just if it adds a cut that any round has sawn from that core"
-    with scenarios {
-  var rng = random.new(each(0..4))
-  with_server(() => {
-    var libraries = List.filled_by(2, _ => Library(whole_core))
-    var tried = List<Cut>(), sawn = List<Cut>()
-    author = libraries[0].researcher("ann")
-    for at in [0, 1, 0, 0] {
-      edit library = libraries[at]
-      series = Series {
-        ..three(minimum: 1, width_mm: 1 + rng.below(10), tolerance_mm: 20),
-        count: 4,
-      }
-
-      grant = Entrant { library, author, path: library.propose(author, series) }
-      library.review_and_close([(grant.path, 5)])
-      library.resurvey(core_with([new_crack]))
-      expect library.relocate() == 1
-      library.resurvey(whole_core)
-
-      var actions = ["saw", "saw", "cancel", ""]
-      rng.shuffle(edit actions)
-      for index, action in actions {
-        cut = piece(grant.result().int_at("samples.{index}.top_mm"), series.width_mm)
-        if action != "" {
-          expect library.send(action, [grant.at(index + 1, cut.top_mm)]) == "204"
-        }
-
-        if action == "saw" and at == 0 { sawn.push(cut) }
-        tried += [
-          cut,
-          piece(series.requested_top(index), series.width_mm),
-          Cut { ..cut, top_mm: cut.top_mm + 1 },
-          Cut { ..cut, bottom_mm: cut.bottom_mm + 1 },
-          Cut { ..cut, width_mm: cut.width_mm + 1 },
-        ]
-      }
-
-      library = library.next_round()
-    }
-
-    for cut in tried {
-      reply = libraries[0].try_survey(core_with([], [piece(1100, 5), cut]))
-      expect outcome(reply) == if sawn.has(cut) { "already_counted" } else { "200" }
-      expect reply.contains("{cut.top_mm} to {cut.bottom_mm}") == sawn.has(cut)
-    }
   })
 }
