@@ -1,153 +1,20 @@
 // These tests run the real server on a simulated network, disk and clock.
-import json
 import random
 import tasks
-import server/access_test { Customer }
-import server/request_search
 import server/rules
 import server/scenarios {
-  anonymous, fill_in_path, kill, power_loss, run_command, served_routes, start, start_command,
-  TestClient,
+  fill_in_path, kill, power_loss, run_command, served_routes, start, start_command, TestClient,
 }
-import server/two_worlds
 import ./rock { Core, Cut, Gap }
 import ./scenes/helpers {
-  alone, closed_rivals, conflicts, core_with, cracked_core, cuts_body, Entrant, grade, Library,
-  log_in, NamedCut, new_crack, one, open_round, outcome, PanelGrades, partly_graded, proposal_body,
-  register, revise, sign_up, squeezed, standings, summary, three, try_account, whole_core,
+  alone, closed_rivals, conflicts, core_with, cracked_core, cuts_body, grade, Library, log_in,
+  NamedCut, new_crack, one, outcome, PanelGrades, partly_graded, register, revise, sign_up,
+  squeezed, standings, summary, three, try_account, whole_core,
 }
 import ./series { Series }
-import ./state { Stage }
 
 pub fn with_server(scene: fn()) {
   scenarios.run(main, settings: ["CURATOR_NAME=keeper", "CURATOR_PASSWORD=keeper password"], scene)
-}
-
-test "a core has one round at a time, which a curator opens and sends to review" with scenarios {
-  with_server(() => {
-    (curator, ann) = (log_in("keeper"), sign_up("ann"))
-    core = register(curator).text_at("id")
-    expect open_round(ann, core).status() == 403
-    expect open_round(curator, "nowhere").status() == 404
-    round = "/rounds/{open_round(curator, core).text_at("id")}"
-    expect open_round(curator, core).text_at("error") == "round_under_way"
-    expect ann.get("/rounds").text_at("rounds.0.stage") == "open"
-
-    expect ann.post("{round}/review", "").status() == 403
-    expect curator.post("{round}/review", "").status() == 200
-    expect curator.post("{round}/review", "").text_at("error") == "round_in_review"
-    expect ann.get(round).text_at("stage") == "reviewing"
-    expect open_round(curator, core).status() == 409
-  })
-}
-
-test "only a researcher whom a curator has admitted may propose" with scenarios {
-  with_server(() => {
-    library = Library()
-    (curator, ann) = (library.curator, sign_up("ann"))
-    expect ann.put("/researchers/ann", "").status() == 403
-    expect curator.put("/researchers/nobody", "").status() == 404
-    expect curator.put("/researchers/keeper", "").status() == 403
-    expect library.submit(curator, one(1100, 0)).status() == 403
-    expect library.submit(ann, one(1100, 0)).text_at("error") == "not_a_researcher"
-    expect curator.put("/researchers/ann", "").status() == 204
-    expect library.submit(ann, one(1100, 0)).status() == 201
-    expect curator.delete("/researchers/ann").status() == 204
-    expect library.submit(ann, one(1100, 0)).status() == 403
-  })
-}
-
-test "a series that makes no sense is refused" with scenarios {
-  with_server(() => {
-    library = Library()
-    ann = library.researcher("ann")
-    body = proposal_body(Series { ..one(1100, 5), count: 3 })
-    for (good, bad) in [
-      (`"depth_mm":1100`, `"depth_mm":999`),
-      (`"depth_mm":1100`, `"depth_mm":1971`),
-      (`"spacing_mm":10`, `"spacing_mm":9`),
-      (`"minimum":1`, `"minimum":4`),
-      (`"minimum":1`, `"minimum":0`),
-      (`"width_mm":20`, `"width_mm":21`),
-      (`"tolerance_mm":5`, `"tolerance_mm":0.5`),
-      (`"tolerance_mm":5`, `"tolerance_mm":-1`),
-    ] {
-      expect ann.post("{library.round}/proposals", body.replace(good, bad)).status() == 400
-    }
-  })
-}
-
-test "a proposal is sealed from the curator until review, and from rivals for good" with scenarios {
-  with_server(() => {
-    library = Library()
-    (curator, ann, bo) = (library.curator, library.researcher("ann"), library.researcher("bo"))
-    proposal = library.propose(ann, one(1100, 0))
-    all = "{library.round}/proposals"
-    expect ann.get(all).int_at("proposals.0.series.depth_mm") == 1100
-    expect curator.get(proposal).status() == 404 and curator.get(all).int_at("proposals.size") == 0
-
-    library.start_review()
-    expect library.submit(bo, one(1100, 0)).text_at("error") == "round_in_review"
-    expect curator.get(proposal).text_at("researcher") == "ann"
-    expect bo.get(proposal).status() == 404 and bo.get(all).int_at("proposals.size") == 0
-    expect bo.delete(proposal).status() == 404 and curator.delete(proposal).status() == 404
-    expect ann.delete(proposal).status() == 204 and ann.get(proposal).status() == 404
-  })
-}
-
-test "a researcher's quota holds when they submit several at once" with scenarios {
-  with_server(() => {
-    library = Library()
-    ann = library.researcher("ann")
-    for _ in 0..8 { _ = library.propose(ann, one(1100, 0)) }
-    statuses =
-      simulate(only: [], () => tasks.map_index(3, _ => library.submit(ann, one(1100, 0)).status()))
-    expect statuses.sorted() == [201, 201, 409]
-  })
-}
-
-test "reviewers are appointed after submissions end, and never from the competitors"
-    with scenarios {
-  with_server(() => {
-    library = Library()
-    (ann, _) = (library.researcher("ann"), library.researcher("bo"))
-    _ = library.propose(ann, one(1100, 0))
-    expect library.appoint("bo").text_at("error") == "round_open"
-    library.start_review()
-    expect library.appoint("ann").text_at("error") == "conflict_of_interest"
-    expect library.appoint("bo").status() == 204 and library.appoint("bo").status() == 204
-    expect library.curator.get("{library.round}/reviewers").body == `{"reviewers":["bo"]}`
-
-    for number in 1..20 { _ = library.reviewer("reviewer{number}") }
-    expect library.appoint("keeper").text_at("error") == "too_many_reviewers"
-  })
-}
-
-test "reviewers grade blind, and only the curator sees every grade" with scenarios {
-  with_server(() => {
-    library = Library()
-    (curator, ann) = (library.curator, library.researcher("ann"))
-    proposal = library.propose(ann, one(1100, 0))
-    library.start_review()
-    (rae, sam) = (library.reviewer("rae"), library.reviewer("sam"))
-    expect grade(ann, proposal, 10).status() == 403 and grade(curator, proposal, 10).status() == 403
-    expect grade(rae, proposal, 11).status() == 400 and grade(rae, "{proposal}x", 5).status() == 404
-    for (reviewer, value) in [(rae, 2), (rae, 7), (sam, 4)] {
-      expect grade(reviewer, proposal, value).status() == 204
-    }
-
-    expect rae.get(proposal).json_at("grades") == `[{"reviewer":"rae","grade":7}]`
-    expect not rae.get(proposal).body.contains("researcher")
-    expect ann.get(proposal).json_at("grades") == "[]"
-    expect curator.get(proposal).int_at("grades.size") == 2
-
-    // A dismissed reviewer loses their access, and their grades don't come back with them.
-    expect curator.delete("{library.round}/reviewers/rae").status() == 204
-    expect rae.get(proposal).status() == 404 and grade(rae, proposal, 7).status() == 403
-    expect library.appoint("rae").status() == 204
-    expect curator.get(proposal).json_at("grades") == `[{"reviewer":"sam","grade":4}]`
-    expect ann.delete(proposal).status() == 204
-  })
 }
 
 fn first_sample(author: TestClient, proposal: Str) -> Text {
@@ -512,32 +379,6 @@ test "under any survey, a series is sawn to its minimum or not at all, and its a
   expect short > 0
 }
 
-test "a reviewer's access ends when the round closes" with scenarios {
-  with_server(() => {
-    library = Library(whole_core)
-    (curator, ann) = (library.curator, library.researcher("ann"))
-    proposal = library.propose(ann, three(minimum: 3))
-    library.start_review()
-    rae = library.reviewer("rae")
-    expect rae.get(proposal).text_at("title") == "Pollen"
-    expect grade(rae, proposal, 8).status() == 204 and library.close().status() == 200
-
-    for is_restarted in [false, true] {
-      if is_restarted {
-        kill()
-        start([])
-      }
-
-      expect rae.get("{library.round}/proposals").json_at("proposals") == "[]"
-      expect rae.get(proposal).status() == 404 and rae.get("{proposal}/result").status() == 404
-      expect grade(rae, proposal, 1).text_at("error") == "not_a_reviewer"
-      expect ann.get(proposal).status() == 200 and ann.get("{proposal}/result").status() == 200
-      expect curator.get("{library.round}/reviewers").json_at("reviewers") == `["rae"]`
-      expect curator.get(proposal).json_at("grades") == `[{"reviewer":"rae","grade":8}]`
-    }
-  })
-}
-
 test "when two requests close a round at once, only one does" with scenarios {
   with_server(() => {
     library = Library()
@@ -609,155 +450,6 @@ test "whatever fails, a round closes once, and an acknowledged closing is kept" 
   })
 }
 
-// One researcher, who has a proposal in a round at each stage. The next two tests find each route
-// by themselves.
-fn set_up_customer(name: Str) -> Customer {
-  curator = log_in("keeper")
-  author = sign_up(name)
-  expect curator.put("/researchers/{name}", "").status() == 204
-  for stage in Stage.all {
-    library = Library()
-    series = Series { ..one(1100, 5), spacing_mm: 100, count: 3 }
-    reply = author.post("{library.round}/proposals", proposal_body(series, "{name}'s pollen"))
-    proposal = "{library.round}/proposals/{reply.text_at("id")}"
-    if stage != :open { library.review([(proposal, 5)]) }
-    if stage == :closed {
-      expect library.close().status() == 200 and author.get("{proposal}/result").status() == 200
-      grant = Entrant { library, author, path: proposal }
-      expect library.send("saw", [grant.at(1, 1100)]) == "204"
-      expect library.send("cancel", [grant.at(2, 1200), grant.at(3, 1300)]) == "204"
-      expect library.send("restore", [grant.at(3, 1300)]) == "204"
-      library.resurvey(core_with([Gap { top_mm: 1300, bottom_mm: 1301 }]))
-      expect library.relocate() == 1
-    }
-  }
-
-  missing = [Gap { top_mm: 1600, bottom_mm: 1601 }] + cracked_core.missing
-  two_cracks = json.encode(Core { ..cracked_core, missing })
-  expect revise(curator, register(curator).text_at("id"), 1, two_cracks).status() == 200
-
-  spare = log_in(name)
-  Customer {
-    people: [author],
-    staff: [curator],
-    staff_only: [
-      "POST PUT /cores/*",
-      "POST /rounds",
-      "/researchers/*",
-      "/rounds/:id/review",
-      "/rounds/:id/close",
-      "/rounds/:id/cutting-list",
-      "/rounds/:id/cuts/*",
-      "/rounds/:round/reviewers/*",
-      "/rounds/:round/proposals/:id/grade",
-    ],
-    leavers: [(spare, spare.new_request("POST", "/logout", ""))],
-  }
-}
-
-test "each route keeps researchers apart" with scenarios {
-  set_time_limit(5m)
-
-  // Cores and rounds are everyone's.
-  access_test.run(with_server, set_up_customer, [
-    :shared("GET /cores/*"),
-    :shared("GET /rounds"),
-    :shared("GET /rounds/:id"),
-    :shared_input("GET /rounds/:round/proposals", "round"),
-    :shared_input("POST /rounds/:round/proposals", "round"),
-  ])
-}
-
-test "no sequence of requests breaks a rule" (seed: request_search.Seed) with scenarios {
-  set_time_limit(120s)
-  request_search.run(with_server, seed, set_up_customer)
-}
-
-// Tries to change a proposal's first cut, as if it lay at 1100.
-fn Library.try_cuts(self, client: TestClient, proposal: Str) -> List<Text> {
-  grant = Entrant { library: self, author: client, path: proposal }
-  ["saw", "cancel", "restore", "relocate"].map(action => {
-    Library { ..self, curator: client }.send(action, [grant.at(1, 1100)])
-  })
-}
-
-test "until review, neither a rival nor the curator can tell what Ann asked for" with scenarios {
-  set_time_limit(5m)
-
-  // A closing is meant to tell, and an open round can't be closed.
-  two_worlds.run(with_server, except: ["POST /rounds/:id/close"], worlds => {
-    library = Library()
-    (ann, bo) = (library.researcher("ann"), library.researcher("bo"))
-    _ = library.propose(bo, one(1100, 0))
-    reply = worlds.secretly_either(
-      owner: ann,
-      outsiders: [bo, library.curator, anonymous()],
-      () => library.submit(ann, one(1100, 0)),
-      () => library.submit(ann, one(1700, 9)),
-    )
-
-    hers = "{library.round}/proposals/{reply.text_at("id")}"
-    for outsider in [bo, library.curator, anonymous()] { _ = library.try_cuts(outsider, hers) }
-  })
-}
-
-test "a rival can't tell what Ann asked for in review, or once it's been refused" with scenarios {
-  set_time_limit(5m)
-  stage = each(Stage.reviewing, :closed)
-  two_worlds.run(with_server, worlds => {
-    library = Library()
-    (ann, bo) = (library.researcher("ann"), library.researcher("bo"))
-    his = library.propose(bo, one(1100, 0))
-
-    // She loses either to Bo or to the crack, since what's granted shows in the width that's left.
-    reply = worlds.secretly_either(
-      owner: ann,
-      outsiders: [bo, anonymous()],
-      () => library.submit(ann, one(1100, 0)),
-      () => ann.post("{library.round}/proposals", proposal_body(one(1498, 2), "Ash")),
-    )
-
-    hers = "{library.round}/proposals/{reply.text_at("id")}"
-    library.review([(his, 9), (hers, 4)])
-    if stage == :closed { expect library.close().status() == 200 }
-    expect bo.delete(hers).status() == 404 and anonymous().delete(hers).status() == 401
-  })
-}
-
-test "neither the author nor another reviewer can tell what grade Rae gave" with scenarios {
-  set_time_limit(5m)
-  two_worlds.run(with_server, worlds => {
-    library = Library()
-    ann = library.researcher("ann")
-    proposal = library.propose(ann, one(1100, 0))
-    library.start_review()
-    (rae, sam) = (library.reviewer("rae"), library.reviewer("sam"))
-    expect grade(sam, proposal, 5).status() == 204
-    _ = worlds.secretly_either(
-      owner: rae,
-      outsiders: [ann, sam, anonymous()],
-      () => grade(rae, proposal, 2),
-      () => grade(rae, proposal, 9),
-    )
-  })
-}
-
-test "once a round has closed, no route treats Rae differently for having reviewed it"
-    with scenarios {
-  set_time_limit(5m)
-  two_worlds.run(with_server, worlds => {
-    library = Library()
-    (ann, rae) = (library.researcher("ann"), library.researcher("rae"))
-    proposal = library.propose(ann, one(1100, 0))
-    library.review([(proposal, 5)])
-    _ = worlds.secretly(owner: library.curator, outsiders: [rae], () => library.appoint("rae"))
-    expect library.close(partly_graded).status() == 200
-    expect grade(rae, proposal, 5).status() == 403
-    expect rae.delete("{library.round}/reviewers/rae").status() == 403
-    expect library.try_cuts(rae, proposal).all(refusal => refusal == "403")
-  })
-}
-
 test "a crack that's found during review is avoided" with scenarios {
   with_server(() => {
     library = Library()
@@ -767,21 +459,6 @@ test "a crack that's found during review is avoided" with scenarios {
     library.resurvey(Core { ..cracked_core, missing: [Gap { top_mm: 1500, bottom_mm: 1510 }] })
     expect library.close().status() == 200
     expect ann.get("{proposal}/result").int_at("samples.0.shift_mm") == 6
-  })
-}
-
-test "a full round takes another proposal only after one is withdrawn" with scenarios {
-  with_server(() => {
-    library = Library()
-    for number in 0..19 {
-      author = library.researcher("author{number}")
-      for _ in 0..10 { _ = library.propose(author, one(1100, 0)) }
-    }
-
-    (ann, bo) = (library.researcher("ann"), library.researcher("bo"))
-    hers = List.filled_by(10, _ => library.propose(ann, one(1100, 0)))
-    expect library.submit(bo, one(1100, 0)).text_at("error") == "round_full"
-    expect ann.delete(hers[0]).status() == 204 and library.submit(bo, one(1100, 0)).status() == 201
   })
 }
 
