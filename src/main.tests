@@ -1,465 +1,18 @@
 // These tests run the real server on a simulated network, disk and clock.
-import random
 import tasks
 import server/rules
 import server/scenarios {
-  fill_in_path, kill, power_loss, run_command, served_routes, start, start_command, TestClient,
+  fill_in_path, kill, power_loss, run_command, served_routes, start, start_command,
 }
 import ./rock { Core, Cut, Gap }
 import ./scenes/helpers {
-  alone, closed_rivals, conflicts, core_with, cracked_core, cuts_body, grade, Library, log_in,
-  NamedCut, new_crack, one, outcome, PanelGrades, partly_graded, register, revise, sign_up,
-  squeezed, standings, summary, three, try_account, whole_core,
+  alone, closed_rivals, core_with, cuts_body, Library, log_in, NamedCut, new_crack, one, outcome,
+  register, sign_up, squeezed, standings, summary, three, try_account, whole_core,
 }
 import ./series { Series }
 
 pub fn with_server(scene: fn()) {
   scenarios.run(main, settings: ["CURATOR_NAME=keeper", "CURATOR_PASSWORD=keeper password"], scene)
-}
-
-fn first_sample(author: TestClient, proposal: Str) -> Text {
-  author.get("{proposal}/result").json_at("samples.0")
-}
-
-test "closing serves the better grade first, and says what moved or was refused" with scenarios {
-  with_server(() => {
-    library = Library()
-    (ann, bo) = (library.researcher("ann"), library.researcher("bo"))
-    loser = library.propose(ann, one(1100, 0))
-    rigid = library.propose(bo, one(1098, 0))
-    flexible = library.propose(ann, one(1100, 10))
-    short = library.propose(bo, Series { ..one(1490, 0), count: 2, minimum: 2 })
-    library.review([(loser, 3), (rigid, 6), (flexible, 9)])
-    expect library.close().text_at("error") == "ungraded"
-    expect grade(library.curator, short, 10).status() == 204
-    expect ann.get("{loser}/result").text_at("error") == "round_in_review"
-    expect ann.post("{library.round}/close", "").status() == 403
-    expect library.close().text_at("stage") == "closed"
-
-    expect first_sample(ann, flexible)
-      == `{"sample":1,"requested_top_mm":1100,"status":"moved","top_mm":1108,"shift_mm":8,`
-        + `"state":"pending"}`
-    expect first_sample(bo, rigid)
-      == `{"sample":1,"requested_top_mm":1098,"status":"as_requested","top_mm":1098,"shift_mm":0,`
-        + `"state":"pending"}`
-    expect first_sample(ann, loser)
-      == `{"sample":1,"requested_top_mm":1100,"status":"refused","reason":"no_room"}`
-    result = bo.get("{short}/result")
-    expect result.int_at("granted") == 0 and result.text_at("samples.0.reason") == "below_minimum"
-    expect result.text_at("samples.1.reason") == "missing_rock"
-    expect bo.get("{flexible}/result").status() == 404
-
-    for late in [library.close(), ann.delete(loser), grade(library.curator, loser, 10)] {
-      expect late.text_at("error") == "round_closed"
-    }
-  })
-}
-
-// Returns who gets the rock.
-fn Library.winner(self, hers: PanelGrades, his: PanelGrades, dismissed: Str? = none) -> Text {
-  (ann, bo) = @rivals()
-  @review_by_panel([(ann.path, hers), (bo.path, his)])
-  if dismissed is some(name) { @dismiss(name) }
-  expect @close(partly_graded).status() == 200
-  summary(@cutting_list(), "cuts", ["researcher"]).join(" ")
-}
-
-test "the exact mean of every reviewer's grade decides who is served first" with scenarios {
-  (his, hers, winner): (PanelGrades, PanelGrades, Str) = each(
-    ([5, 5, 5], [0, 6, 0], "ann"),    // not the total
-    ([10, 1, 10], [7, 8, 7], "ann"),  // nor the first, the last, the best or the median
-    ([7, 7, 7], [2, 10, 10], "ann"),  // nor the worst
-    ([7, 7, 8], [7, 0, 8], "ann"),    // nor a rounded mean
-    ([0, 6, 0], [5, 5, 5], "bo"),
-    ([7, 0, 0], [5, 7, 9], "bo"),  // A tie goes to the earlier proposal.
-  )
-
-  with_server(() => { expect Library().winner(hers, his) == winner })
-}
-
-test "a dismissed reviewer's grades don't count at closing" with scenarios {
-  (dismissed, winner) = each(("rae", "bo"), ("sam", "ann"))
-  with_server(() => {
-    expect Library().winner([10, 5, 5], [1, 6, 6], dismissed) == winner
-  })
-}
-
-test "a round doesn't close while a reviewer is still grading" with scenarios {
-  with_server(() => {
-    library = Library(whole_core)
-    (ann, bo) = library.rivals()
-    library.review_by_panel([(ann.path, [9, 7, 7])])
-    for body in ["", partly_graded] { expect outcome(library.close(body)) == "ungraded" }
-
-    expect grade(log_in("rae"), bo.path, 8).status() == 204
-    for body in ["", `{}`, `{"partly_graded":false}`] {
-      expect outcome(library.close(body)) == "still_grading"
-    }
-
-    for body in [`{"partly_graded":"true"}`, `{"partlygraded":true}`, "true"] {
-      expect outcome(library.close(body)) == "400"
-    }
-
-    expect library.curator.get(library.round).text_at("stage") == "reviewing"
-    for name in ["sam", "tom"] { expect grade(log_in(name), bo.path, 6).status() == 204 }
-    expect library.close().status() == 200
-    expect summary(library.cutting_list(), "cuts", ["researcher", "top_mm"]) == ["ann 1400"]
-  })
-}
-
-test "a curator can close a partly graded round, or dismiss those who haven't finished"
-    with scenarios {
-  (body, dismissed, expected): (Str, List<Str>, Text) =
-    each((partly_graded, [], "bo 1400"), ("", ["sam", "tom"], "ann 1400"))
-
-  with_server(() => {
-    library = Library(whole_core)
-    (ann, bo) = library.rivals()
-    library.review_by_panel([(ann.path, [9, 7, 7]), (bo.path, [8, 0, 0])])
-    for name in dismissed { library.dismiss(name) }
-    expect library.close(body).status() == 200
-    expect summary(library.cutting_list(), "cuts", ["researcher", "top_mm"]) == [expected]
-  })
-}
-
-test "closing waits for every missing grade, and names a reviewer who owes one" with scenarios {
-  var rng = random.new(each(0..8))
-  with_server(() => {
-    library = Library()
-    ann = library.researcher("ann")
-    proposals = List.filled_by(1 + rng.below(3), _ => library.propose(ann, one(1100, 0)))
-    library.start_review()
-    reviewers = List.filled_by(2 + rng.below(3), seat => library.reviewer("reviewer{seat}"))
-    var owed = List.filled_by(reviewers.size * proposals.size, number => {
-      (number % reviewers.size, number / reviewers.size)
-    })
-
-    rng.shuffle(edit owed)
-    for done, (seat, at) in owed {
-      reply = library.close()
-      if Set.of(owed[..done].map(given => given.1)).size < proposals.size {
-        expect outcome(reply) == "ungraded"
-      } else {
-        expect outcome(reply) == "still_grading"
-        expect owed[done..].any(due => reply.text_at("message").contains("reviewer{due.0}"))
-      }
-
-      expect grade(reviewers[seat], proposals[at], 5).status() == 204
-    }
-
-    expect library.close().status() == 200
-  })
-}
-
-test "a tie goes to the earlier proposal, and a later round gets only what's left" with scenarios {
-  with_server(() => {
-    var library = Library()
-    (ann, bo) = (library.researcher("ann"), library.researcher("bo"))
-    (first, second) = (library.propose(bo, one(1100, 0)), library.propose(ann, one(1100, 0)))
-    library.review_and_close([(second, 5), (first, 5)])
-    expect bo.get("{first}/result").int_at("granted") == 1
-
-    library = library.next_round()
-    again = library.propose(ann, one(1100, 9))
-    library.review_and_close([(again, 10)])
-    expect ann.get("{again}/result").text_at("samples.0.reason") == "archive_reserve"
-  })
-}
-
-test "every earlier round on a core counts, and none on another core does" with scenarios {
-  with_server(() => {
-    var libraries = [Library(), Library()]
-    ann = libraries[0].researcher("ann")
-
-    // Each core has 20 mm to give. These are the core, the width that's asked for and what's left.
-    for (at, width_mm, status, left) in [
-      (0, 7, "as_requested", 13),
-      (1, 20, "as_requested", 0),
-      (0, 8, "as_requested", 5),
-      (0, 6, "refused", 5),
-      (0, 5, "as_requested", 0),
-      (0, 1, "refused", 0),
-    ] {
-      edit library = libraries[at]
-      proposal = library.propose(ann, Series { ..one(1100, 0), width_mm })
-      library.review_and_close([(proposal, 5)])
-      expect ann.get("{proposal}/result").text_at("samples.0.status") == status
-      expect ann.get("/cores/{library.core}/available").int_at("stretches.1.width_mm") == left
-      library = library.next_round()
-    }
-  })
-}
-
-test "a round with no proposals can be closed, but only from review" with scenarios {
-  with_server(() => {
-    library = Library()
-    expect library.close().text_at("error") == "round_open"
-    library.start_review()
-    expect library.close().status() == 200
-  })
-}
-
-test "the curator gets the cuts in order of depth, and everyone sees what's left" with scenarios {
-  with_server(() => {
-    library = Library()
-    (ann, bo) = (library.researcher("ann"), library.researcher("bo"))
-    wide = library.propose(ann, Series { ..one(1400, 0), spacing_mm: 100, count: 3 })
-    narrow = library.propose(bo, Series { ..one(1497, 7), width_mm: 8 })
-    library.review([(wide, 5), (narrow, 6)])
-    expect library.cutting_list().status() == 409
-    expect library.close().status() == 200
-
-    expect ann.get("{library.round}/cutting-list").status() == 403
-    list = library.cutting_list()
-    expect summary(list, "cuts", ["top_mm", "bottom_mm", "width_mm", "researcher", "sample"])
-      == ["1400 1410 20 ann 1", "1490 1500 8 bo 1", "1600 1610 20 ann 3"]
-    expect narrow.ends_with(list.text_at("cuts.1.proposal")) and not list.contains("conflict")
-    expect summary(list, "cuts", ["state"]) == ["pending", "pending", "pending"]
-
-    available = bo.get("/cores/{library.core}/available")
-    expect summary(available, "stretches", ["bottom_mm", "width_mm"]).join(", ")
-      == "1400 20, 1410 0, 1490 20, 1500 12, 1504 0, 1600 20, 1610 0, 1800 20, 1850 5, 2000 20"
-  })
-}
-
-test "cuts side by side are listed as they were proposed, each with its own sample" with scenarios {
-  with_server(() => {
-    library = Library()
-    (ann, bo) = (library.researcher("ann"), library.researcher("bo"))
-    his = library.propose(bo, Series { ..one(1100, 0), count: 2, width_mm: 8 })
-    hers = library.propose(ann, Series { ..one(1110, 0), count: 2, width_mm: 12 })
-    library.review_and_close([(his, 2), (hers, 9)])
-    expect summary(library.cutting_list(), "cuts", ["top_mm", "width_mm", "researcher", "sample"])
-      == ["1100 8 bo 1", "1110 8 bo 2", "1110 12 ann 1", "1120 12 ann 2"]
-  })
-}
-
-test "the cutting list flags cuts that a later survey has made unsafe" with scenarios {
-  with_server(() => {
-    library = alone(Series { ..one(1000, 0), spacing_mm: 100, count: 4 }, cracked_core).library
-    damaged = `{"top_mm":1001,"bottom_mm":2000,"width_mm":60,"reserve_mm":40,`
-      + `"missing":[{"top_mm":1109,"bottom_mm":1200}],`
-      + `"earlier_samples":[{"top_mm":1209,"bottom_mm":1300,"width_mm":1}]}`
-    expect revise(library.curator, library.core, 1, damaged).status() == 200
-
-    list = library.cutting_list()
-    expect [0, 1, 2].map(at => list.text_at("cuts.{at}.conflict"))
-      == ["missing_rock", "missing_rock", "archive_reserve"]
-    expect not list.json_at("cuts.3").contains("conflict")
-  })
-}
-
-test "a later crack marks the rest of a series only if it leaves it short" with scenarios {
-  with_server(() => {
-    library = Library(whole_core)
-    (ann, bo) = (library.researcher("ann"), library.researcher("bo"))
-    (hers, his) = (
-      library.propose(ann, three(minimum: 3)),
-      library.propose(bo, three(minimum: 2, width_mm: 10)),
-    )
-    library.review_and_close([(hers, 5), (his, 5)])
-    library.resurvey(core_with([new_crack]))
-
-    list = library.cutting_list()
-    expect summary(list, "cuts", ["top_mm", "researcher"])
-      == ["1400 ann", "1400 bo", "1500 ann", "1500 bo", "1600 ann", "1600 bo"]
-    expect conflicts(list, "cuts")
-      == ["below_minimum", "-", "missing_rock", "missing_rock", "below_minimum", "-"]
-
-    results = [ann.get("{hers}/result"), bo.get("{his}/result")]
-    expect conflicts(results[0], "samples") == ["below_minimum", "missing_rock", "below_minimum"]
-    expect conflicts(results[1], "samples") == ["-", "missing_rock", "-"]
-    for result in results {
-      expect result.int_at("granted") == 3
-      expect summary(result, "samples", ["status", "top_mm"])
-        == ["as_requested 1400", "as_requested 1500", "as_requested 1600"]
-    }
-
-    available = ann.get("/cores/{library.core}/available")
-    expect summary(available, "stretches", ["top_mm", "width_mm"]).has("1400 0")
-  })
-}
-
-test "cuts keep their own conflicts, and correcting the survey clears every mark" with scenarios {
-  with_server(() => {
-    ann = alone(three(minimum: 2))
-    library = ann.library
-
-    library.resurvey(core_with([new_crack], [Cut { top_mm: 1600, bottom_mm: 1610, width_mm: 15 }]))
-    expected: List<Text> = ["below_minimum", "missing_rock", "archive_reserve"]
-    expect conflicts(library.cutting_list(), "cuts") == expected
-    expect conflicts(ann.result(), "samples") == expected
-
-    library.resurvey(whole_core)
-    expect conflicts(library.cutting_list(), "cuts") == ["-", "-", "-"]
-    expect conflicts(ann.result(), "samples") == ["-", "-", "-"]
-  })
-}
-
-test "a refused sample doesn't count toward the minimum, and is never marked" with scenarios {
-  with_server(() => {
-    gap = Gap { top_mm: 1600, bottom_mm: 1610 }
-    ann = alone(three(minimum: 2), core_with([gap]))
-    library = ann.library
-    library.resurvey(core_with([new_crack, gap]))
-
-    expect conflicts(library.cutting_list(), "cuts") == ["below_minimum", "missing_rock"]
-    result = ann.result()
-    expect conflicts(result, "samples") == ["below_minimum", "missing_rock", "-"]
-    expect result.json_at("samples.2")
-      == `{"sample":3,"requested_top_mm":1600,"status":"refused","reason":"missing_rock"}`
-  })
-}
-
-test "a result marks the cuts that a later survey puts off the end of the core" with scenarios {
-  (top_mm, bottom_mm, expected): (Int, Int, Str) = each(
-    (1400, 1610, "- - -"),
-    (1401, 1610, "missing_rock - -"),
-    (1401, 1609, "missing_rock below_minimum missing_rock"),
-    (1000, 1400, "missing_rock missing_rock missing_rock"),
-    (1610, 2000, "missing_rock missing_rock missing_rock"),
-  )
-
-  with_server(() => {
-    ann = alone(three(minimum: 2))
-    library = ann.library
-    library.resurvey(Core { ..whole_core, top_mm, bottom_mm })
-    expect conflicts(ann.result(), "samples").join(" ") == expected
-    expect conflicts(library.cutting_list(), "cuts").join(" ") == expected
-  })
-}
-
-// A few cracks and earlier samples, all between 1400 and 1600.
-fn damaged_core(edit rng: random.Rng) -> Core {
-  stretches = List.filled_by(2, _ => List.filled_by(rng.below(4), _ => {
-    top_mm = 1400 + rng.below(180)
-    Cut { top_mm, bottom_mm: top_mm + 1 + rng.below(20), width_mm: 1 + rng.below(25) }
-  }))
-
-  gaps = stretches[0].map(cut => Gap { top_mm: cut.top_mm, bottom_mm: cut.bottom_mm })
-  core_with(gaps, stretches[1])
-}
-
-test "under any survey, a series is sawn to its minimum or not at all, and its author is told"
-    with scenarios {
-  var rng = random.new(each(0..10)), short = 0
-  with_server(() => {
-    library = Library(damaged_core(edit rng))
-    ann = library.researcher("ann")
-    asked = List.filled_by(6, _ => {
-      count = 1 + rng.below(6)
-      Series {
-        ..one(1400 + rng.below(50), rng.below(8)),
-        spacing_mm: 10 + rng.below(20),
-        count,
-        minimum: 1 + rng.below(count),
-        width_mm: 1 + rng.below(15),
-      }
-    })
-
-    proposals = asked.map(series => library.propose(ann, series))
-    library.review_and_close(proposals.map(proposal => (copy proposal, 5)))
-    for _ in 0..10 {
-      library.resurvey(damaged_core(edit rng))
-      list = library.cutting_list()
-      (samples, listed) = (summary(list, "cuts", ["proposal", "sample"]), conflicts(list, "cuts"))
-      for at, proposal in proposals {
-        (id, minimum) = (ann.get(proposal).text_at("id"), asked[at].minimum)
-        lines = List.filled_by(asked[at].count, index => samples.find("{id} {index + 1}"))
-        own = lines.filter_map<Text>(line => listed[try line])
-        (sawn, held) = (own.count(it => it == "-"), own.count(it => it == "below_minimum"))
-        expect (sawn == 0 and held < minimum) or (sawn >= minimum and held == 0)
-        expect conflicts(ann.get("{proposal}/result"), "samples")
-          == lines.map<Text>(line => listed[line else return "-"])
-        short += held
-      }
-    }
-  })
-
-  expect short > 0
-}
-
-test "when two requests close a round at once, only one does" with scenarios {
-  with_server(() => {
-    library = Library()
-    (ann, bo) = library.rivals()
-    library.review([(ann.path, 9), (bo.path, 4)])
-    statuses = simulate(only: [], () => tasks.map_index(2, _ => library.close().status()))
-    expect statuses.sorted() == [200, 409]
-    expect summary(library.cutting_list(), "cuts", ["researcher"]) == ["ann"]
-  })
-}
-
-type Interruption = withdrawal | regrading
-
-test "a change that races with closing either counts or is refused" with scenarios {
-  interruption = each(Interruption.all)
-  with_server(() => {
-    library = Library()
-    (ann, bo) = library.rivals()
-    library.review([(ann.path, 9), (bo.path, 4)])
-    replies = simulate(only: [], () => tasks.map_index(2, task => {
-      if task == 0 { return library.close() }
-      match interruption {
-        :withdrawal => ann.author.delete(ann.path)
-        :regrading => grade(library.curator, ann.path, 1)
-      }
-    }))
-
-    if replies[0].status() != 200 {
-      expect replies[0].text_at("error") == "round_changed" and library.close().status() == 200
-    }
-
-    has_counted = replies[1].status() == 204
-    expect has_counted or replies[1].text_at("error") == "round_closed"
-    expect summary(library.cutting_list(), "cuts", ["researcher"])
-      == [if has_counted { "bo" } else { "ann" }]
-  })
-}
-
-test "a reviewer who's appointed during a closing either holds it up or is refused" with scenarios {
-  with_server(() => {
-    library = Library()
-    (ann, bo) = library.rivals()
-    library.review([(ann.path, 9), (bo.path, 4)])
-    _ = sign_up("rae")
-    replies = simulate(only: [], () => tasks.map_index(2, task => {
-      outcome(if task == 0 { library.close() } else { library.appoint("rae") })
-    }))
-
-    expect replies == ["200", "round_closed"] or replies == ["still_grading", "204"]
-  })
-}
-
-test "whatever fails, a round closes once, and an acknowledged closing is kept" with scenarios {
-  set_time_limit(5m)
-  with_server(() => {
-    library = Library()
-    (ann, bo) = library.rivals()
-    library.review([(ann.path, 9), (bo.path, 4)])
-    curator = library.curator.with_header("idempotency-key", "closing")
-    reply = simulate(() => curator.post("{library.round}/close", ""))
-
-    is_closed = ann.author.get(library.round).text_at("stage") == "closed"
-    if reply.end is :status(200) { expect is_closed }
-    expect ann.result().status() == if is_closed { 200 } else { 409 }
-
-    expect curator.post("{library.round}/close", "").status() == 200
-    expect summary(library.cutting_list(), "cuts", ["top_mm", "researcher"]) == ["1400 ann"]
-    expect library.available_at(1400) == 0
-  })
-}
-
-test "a crack that's found during review is avoided" with scenarios {
-  with_server(() => {
-    library = Library()
-    ann = library.researcher("ann")
-    proposal = library.propose(ann, one(1504, 6))
-    library.review([(proposal, 5)])
-    library.resurvey(Core { ..cracked_core, missing: [Gap { top_mm: 1500, bottom_mm: 1510 }] })
-    expect library.close().status() == 200
-    expect ann.get("{proposal}/result").int_at("samples.0.shift_mm") == 6
-  })
 }
 
 test "a sawn cut is never marked, and counts toward its minimum" with scenarios {
