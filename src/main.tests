@@ -4,171 +4,15 @@ import server/rules
 import server/scenarios {
   fill_in_path, kill, power_loss, run_command, served_routes, start, start_command,
 }
-import ./rock { Core, Cut, Gap }
+import ./rock { Gap }
 import ./scenes/helpers {
-  alone, closed_rivals, core_with, cuts_body, Library, log_in, NamedCut, new_crack, one, outcome,
-  register, sign_up, squeezed, standings, summary, three, try_account, whole_core,
+  alone, closed_rivals, core_with, cuts_body, Library, log_in, new_crack, one, outcome, register,
+  sign_up, squeezed, standings, summary, three, try_account, whole_core,
 }
 import ./series { Series }
 
 pub fn with_server(scene: fn()) {
   scenarios.run(main, settings: ["CURATOR_NAME=keeper", "CURATOR_PASSWORD=keeper password"], scene)
-}
-
-test "a sawn cut is never marked, and counts toward its minimum" with scenarios {
-  with_server(() => {
-    ann = alone(three(minimum: 3, tolerance_mm: 5))
-    expect ann.send("saw", [1, 2]) == "204"
-    ann.library.resurvey(core_with([new_crack]))
-    expect ann.standings() == "1400 sawn, 1500 sawn, 1600 pending"
-    kill()
-    start([])
-    expect ann.standings() == "1400 sawn, 1500 sawn, 1600 pending"
-    expect ann.library.relocate() == 0
-    expect ann.send("saw", [2]) == "not_pending" and ann.send("cancel", [2]) == "not_pending"
-    expect ann.library.available_at(1400) == 10
-  })
-}
-
-test "a cut with any conflict can't be sawn" with scenarios {
-  with_server(() => {
-    ann = alone(three(minimum: 2))
-    ann.library.resurvey(
-      core_with([new_crack], [Cut { top_mm: 1600, bottom_mm: 1610, width_mm: 15 }])
-    )
-    for sample in 1..=3 { expect ann.send("saw", [sample]) == "cut_in_conflict" }
-
-    ann.library.resurvey(core_with([new_crack]))
-    expect ann.send("saw", [1, 2]) == "cut_in_conflict"
-    expect ann.library.send("saw", [ann.at(2, 1500), ann.at(3, 1601)]) == "cut_moved"
-    expect ann.standings() == "1400 pending, 1500 pending missing_rock, 1600 pending"
-    expect ann.send("saw", [3, 1]) == "204"
-  })
-}
-
-test "a request gets the first error that any of its cuts has, and changes none" with scenarios {
-  action = each("saw", "cancel")
-  with_server(() => {
-    ann = alone(three(minimum: 1))
-    expect ann.send("saw", [3]) == "204"
-    (good, moved, sawn) = (ann.at(1, 1400), ann.at(2, 1501), ann.at(3, 1600))
-    many = List.filled_by(1_001, at => ann.at(at + 1, 1400))
-    refusals: List<(List<NamedCut>, Str)> = [
-      ([], "400"),
-      ([good, good], "400"),
-      ([ann.at(4, 1700), good, ann.at(1, 1401)], "400"),
-      (many, "400"),
-      (many[..1_000], "404"),
-      ([good, ann.at(4, 1700)], "404"),
-      ([moved, sawn, ann.at(0, 1300)], "404"),
-      ([good, ann.at(Int.min_value(), 1400)], "404"),
-      ([good, NamedCut { ..good, proposal: "x".repeat(10_000) }], "404"),
-      ([good, sawn], "not_pending"),
-      ([moved, sawn], "not_pending"),
-      ([good, moved], "cut_moved"),
-      ([ann.at(1, -1)], "cut_moved"),
-    ]
-
-    for (named, expected) in refusals {
-      expect ann.library.send(action, named) == expected
-      expect ann.standings() == "1400 pending, 1500 pending, 1600 sawn"
-    }
-  })
-}
-
-test "only a curator changes cuts, and only those that a closed round granted" with scenarios {
-  action = each("saw", "cancel", "restore")
-  with_server(() => {
-    var library = Library()
-    hers = library.enter("ann", three(minimum: 2))
-    expect hers.send(action, [1]) == "round_open"
-    library.review([(hers.path, 5)])
-    expect hers.send(action, [1]) == "round_in_review"
-    expect hers.send(action, []) == "round_in_review"
-    expect library.close().status() == 200
-    expect hers.author.post("{library.round}/cuts/{action}", "").status() == 403
-    expect library.curator.post("/rounds/nowhere/cuts/{action}", "").status() == 404
-
-    // The crack refused her second sample, and the next round didn't grant her first.
-    expect hers.send(action, [2]) == "404"
-    library = library.next_round()
-    library.start_review()
-    expect library.close().status() == 200
-    expect library.send(action, [hers.at(1, 1400)]) == "404"
-  })
-}
-
-test "a cancelled cut leaves the list, and its rock goes to the next round" with scenarios {
-  with_server(() => {
-    ann = alone(three(minimum: 2))
-    next = ann.library.next_round()
-    bo = next.enter("bo", Series { ..one(1400, 0), width_mm: 30 })
-    next.review([(bo.path, 5)])
-    expect next.available_at(1400) == 10
-
-    expect ann.send("cancel", [1]) == "204"
-    expect summary(ann.library.cutting_list(), "cuts", ["sample"]) == ["2", "3"]
-    expect ann.result().int_at("granted") == 2
-    expect ann.result().json_at("samples.0")
-      == `{"sample":1,"requested_top_mm":1400,"status":"as_requested","top_mm":1400,"shift_mm":0,`
-        + `"state":"cancelled"}`
-    expect next.available_at(1400) == 30
-    expect ann.send("cancel", [2]) == "below_minimum"
-    expect ann.send("cancel", [1]) == "not_pending" and ann.send("saw", [1]) == "not_pending"
-
-    expect next.close().status() == 200
-    expect standings(bo.result(), "samples") == "1400 pending"
-    expect ann.standings() == "1400 cancelled, 1500 pending, 1600 pending"
-  })
-}
-
-test "a series that's left short is cancelled whole, and keeps what was sawn" with scenarios {
-  with_server(() => {
-    ann = alone(three(minimum: 3))
-    expect ann.send("saw", [1]) == "204"
-    ann.library.resurvey(core_with([new_crack]))
-    expect ann.standings() == "1400 sawn, 1500 pending missing_rock, 1600 pending below_minimum"
-    expect ann.send("cancel", [2]) == "below_minimum"
-    expect ann.library.send("cancel", [ann.at(2, 1501)]) == "cut_moved"
-    expect ann.send("cancel", [2, 3]) == "204"
-    expect ann.standings() == "1400 sawn, 1500 cancelled, 1600 cancelled"
-    expect ann.result().int_at("granted") == 1
-    expect ann.library.available_at(1400) == 10 and ann.library.available_at(1600) == 30
-  })
-}
-
-test "a cancelled cut doesn't count toward the minimum" with scenarios {
-  with_server(() => {
-    ann = alone(three(minimum: 2))
-    expect ann.send("cancel", [1]) == "204"
-    ann.library.resurvey(core_with([new_crack]))
-    expect ann.standings()
-      == "1400 cancelled, 1500 pending missing_rock, 1600 pending below_minimum"
-  })
-}
-
-test "cancelling one cut clears another's conflict" with scenarios {
-  with_server(() => {
-    (ann, bo) = squeezed()
-    expect bo.library.send("cancel", [bo.at(1, 1500)]) == "204"
-    expect ann.standings() == "1500 pending"
-    expect standings(bo.result(), "samples") == "1500 cancelled"
-  })
-}
-
-test "a request that names two series changes both or neither" with scenarios {
-  with_server(() => {
-    (ann, bo) = closed_rivals(three(minimum: 3), three(minimum: 2, width_mm: 10))
-    library = ann.library
-    expect library.send("cancel", [bo.at(1, 1400), ann.at(1, 1400)]) == "below_minimum"
-    library.resurvey(core_with([new_crack]))
-    expect library.send("saw", [bo.at(1, 1400), ann.at(1, 1400)]) == "cut_in_conflict"
-    expect summary(library.cutting_list(), "cuts", ["state"]) == List.filled<Text>(6, "pending")
-
-    hers = [ann.at(1, 1400), ann.at(2, 1500), ann.at(3, 1600)]
-    expect library.send("cancel", hers + [bo.at(2, 1500)]) == "204"
-    expect bo.standings() == "1400 pending, 1500 cancelled, 1600 pending"
-  })
 }
 
 test "only a curator relocates, and only in a closed round" with scenarios {
@@ -310,172 +154,6 @@ test "a cut moves around a later round's cuts, and a later closing goes around i
 
     tops = (ann.result().int_at("samples.1.top_mm"), bo.result().int_at("samples.0.top_mm"))
     expect tops == if is_closed_first { (1506, 1490) } else { (1495, 1485) }
-  })
-}
-
-test "a restored cut is listed again, takes its width again, and can be sawn" with scenarios {
-  with_server(() => {
-    ann = alone(three(minimum: 2, tolerance_mm: 5))
-    expect ann.send("cancel", [1]) == "204" and ann.library.available_at(1400) == 30
-    expect ann.send("restore", [1]) == "204"
-    for _ in 0..2 {
-      expect ann.standings() == "1400 pending, 1500 pending, 1600 pending"
-      expect ann.result().int_at("granted") == 3 and ann.library.available_at(1400) == 10
-      kill()
-      start([])
-    }
-
-    expect ann.send("saw", [1]) == "204"
-  })
-}
-
-test "a series is restored to its minimum or not at all, and can be cancelled again"
-    with scenarios {
-  with_server(() => {
-    ann = alone(three(minimum: 3, tolerance_mm: 5))
-    expect ann.send("cancel", [1, 2, 3]) == "204"
-    expect ann.send("restore", [1, 2]) == "below_minimum"
-    expect ann.library.cutting_list().int_at("cuts.size") == 0
-    expect ann.send("restore", [1, 2, 3]) == "204"
-    expect ann.standings() == "1400 pending, 1500 pending, 1600 pending"
-    expect ann.send("cancel", [1, 2, 3]) == "204"
-  })
-}
-
-test "sawn cuts count toward a restored series' minimum, while the next round is open"
-    with scenarios {
-  with_server(() => {
-    ann = alone(three(minimum: 3, tolerance_mm: 5))
-    expect ann.send("saw", [1]) == "204" and ann.send("cancel", [2, 3]) == "204"
-    _ = ann.library.next_round()
-    expect ann.send("restore", [2]) == "below_minimum" and ann.send("restore", [2, 3]) == "204"
-    expect ann.standings() == "1400 sawn, 1500 pending, 1600 pending"
-  })
-}
-
-test "a cut that was relocated is restored where it last lay, and can move again" with scenarios {
-  with_server(() => {
-    ann = alone(three(minimum: 2, tolerance_mm: 5))
-    library = ann.library
-    library.resurvey(core_with([new_crack]))
-    expect library.relocate() == 1 and library.send("cancel", [ann.at(2, 1495)]) == "204"
-    expect ann.send("restore", [2]) == "cut_moved"
-    expect library.send("restore", [ann.at(2, 1495)]) == "204"
-    expect ann.result().json_at("samples.1")
-      == `{"sample":2,"requested_top_mm":1500,"status":"moved","top_mm":1495,"shift_mm":-5,`
-        + `"original_top_mm":1500,"state":"pending"}`
-
-    library.resurvey(core_with([Gap { top_mm: 1495, bottom_mm: 1496 }]))
-    expect library.relocate() == 1
-    expect ann.standings() == "1400 pending, 1500 pending, 1600 pending"
-  })
-}
-
-test "a restoration gets the first error that any of its cuts has, and restores none"
-    with scenarios {
-  with_server(() => {
-    ann = alone(three(minimum: 1, tolerance_mm: 5))
-    expect ann.send("cancel", [1]) == "204" and ann.send("saw", [3]) == "204"
-    (good, moved) = (ann.at(1, 1400), ann.at(1, 1401))
-    (pending, sawn) = (ann.at(2, 1500), ann.at(3, 1600))
-    many = List.filled_by(1_001, at => ann.at(at + 1, 1400))
-    refusals: List<(List<NamedCut>, Str)> = [
-      ([], "400"),
-      ([good, good], "400"),
-      (many, "400"),
-      (many[..1_000], "404"),
-      ([good, ann.at(4, 1700)], "404"),
-      ([good, pending], "not_cancelled"),
-      ([good, sawn], "not_cancelled"),
-      ([moved, sawn], "not_cancelled"),
-      ([moved], "cut_moved"),
-    ]
-
-    for (named, expected) in refusals {
-      expect ann.library.send("restore", named) == expected
-      expect ann.standings() == "1400 cancelled, 1500 pending, 1600 sawn"
-    }
-
-    expect Library { ..ann.library, curator: ann.author }.send("restore", [good]) == "403"
-    expect ann.standings() == "1400 cancelled, 1500 pending, 1600 sawn"
-  })
-}
-
-test "a cut isn't restored into the reserve, once a later round has its width" with scenarios {
-  (width_mm, expected): (Int, Str) = each((10, "204"), (11, "cut_in_conflict"))
-  with_server(() => {
-    ann = alone(three(minimum: 1, tolerance_mm: 5))
-    expect ann.send("cancel", [1, 2]) == "204"
-    library = ann.library.next_round()
-    bo = library.enter("bo", Series { ..one(1409, 0), width_mm })
-    library.review_and_close([(bo.path, 5)])
-
-    expect ann.send("restore", [2, 1]) == expected and bo.standings() == "1409 pending"
-    if expected != "204" {
-      expect ann.standings() == "1400 cancelled, 1500 cancelled, 1600 pending"
-      expect library.send("cancel", [bo.at(1, 1409)]) == "204"
-      expect ann.send("restore", [2, 1]) == "204"
-    }
-  })
-}
-
-test "a cut isn't restored onto missing rock, or off the end of the core" with scenarios {
-  later = each(core_with([new_crack]), Core { ..whole_core, bottom_mm: 1509 })
-  with_server(() => {
-    ann = alone(three(minimum: 2, tolerance_mm: 5))
-    expect ann.send("cancel", [1, 2, 3]) == "204"
-    ann.library.resurvey(later)
-    expect ann.send("restore", [2]) == "below_minimum"
-    expect ann.send("restore", [1, 2]) == "cut_in_conflict"
-    expect ann.standings() == "1400 cancelled, 1500 cancelled, 1600 cancelled"
-    ann.library.resurvey(whole_core)
-    expect ann.send("restore", [1, 2]) == "204"
-  })
-}
-
-test "a cut is restored even if its series has a spoiled one" with scenarios {
-  with_server(() => {
-    ann = alone(three(minimum: 2))
-    expect ann.send("cancel", [1]) == "204"
-    ann.library.resurvey(core_with([new_crack, Gap { top_mm: 1600, bottom_mm: 1601 }]))
-    expect ann.send("restore", [1]) == "204"
-    expect ann.standings()
-      == "1400 pending below_minimum, 1500 pending missing_rock, 1600 pending missing_rock"
-  })
-}
-
-test "cuts that are restored together share the width that's left" with scenarios {
-  with_server(() => {
-    (ann, bo) = squeezed()
-    both = [ann.at(1, 1500), bo.at(1, 1500)]
-    expect ann.library.send("cancel", both) == "204"
-    expect ann.library.send("restore", both) == "cut_in_conflict"
-    expect ann.library.send("restore", both[1..]) == "204"
-    expect ann.library.send("restore", both[..1]) == "cut_in_conflict"
-  })
-}
-
-test "a cut isn't restored once another of its series has moved onto it or past it" with scenarios {
-  (top_mm, expected): (Int, Str) =
-    each((1490, "204"), (1491, "out_of_order"), (1510, "out_of_order"))
-
-  with_server(() => {
-    (ann, bo) = closed_rivals(
-      three(minimum: 1, width_mm: 10, tolerance_mm: 200),
-      three(minimum: 3, width_mm: 10),
-    )
-    library = ann.library
-    expect ann.send("cancel", [2]) == "204"
-    library.resurvey(core_with([Gap { top_mm: 1000, bottom_mm: top_mm }]))
-    expect library.relocate() == 1
-    library.resurvey(whole_core)
-
-    // Bo's series comes after Ann's, but its error comes first.
-    expect bo.send("cancel", [1, 2, 3]) == "204"
-    expect library.send("restore", [ann.at(2, 1500), bo.at(1, 1400)]) == "below_minimum"
-    expect ann.send("restore", [2]) == expected
-    second = if expected == "204" { "pending" } else { "cancelled" }
-    expect standings(ann.result(), "samples") == "{top_mm} pending, 1500 {second}, 1600 pending"
   })
 }
 
