@@ -5,7 +5,7 @@ import server/scenarios {
   fill_in_path, kill, power_loss, run_command, served_routes, start, start_command,
 }
 import ./scenes/helpers {
-  alone, Library, log_in, outcome, register, sign_up, summary, three, try_account,
+  alone, Library, log_in, one, outcome, register, sign_up, summary, three, try_account, whole_core,
 }
 
 pub fn with_server(scene: fn()) {
@@ -59,6 +59,25 @@ test "the server doesn't start if nobody has the name that's to be locked out" w
     expect refused.wait_for_exit(1m) == 2 and refused.stderr().contains("LOCK_OUT")
     start([])
     expect register(curator).status() == 201
+  })
+}
+
+test "a start that's refused adds no curator, and closing waits for a locked-out reviewer"
+    with scenarios {
+  with_server(() => {
+    library = Library(whole_core)
+    library.review([(library.enter("ann", one(1400, 0)).path, 5)])
+    _ = library.reviewer("rae")
+    kill()
+    refused = start_command("CURATOR_NAME=third 'CURATOR_PASSWORD=third password' LOCK_OUT=third")
+    expect refused.wait_for_exit(1m) == 2 and refused.stderr().contains("LOCK_OUT")
+
+    start(["LOCK_OUT=rae"])
+    expect try_account("/login", "third").status() == 401
+    reply = library.close()
+    expect outcome(reply) == "still_grading" and reply.text_at("message").contains("rae")
+    library.dismiss("rae")
+    expect library.close().status() == 200
   })
 }
 

@@ -1,8 +1,9 @@
-// Signing up and logging in. Locking an account out is tested in main.tests, as it takes a restart.
+// Signing up, and logging in and out. Lock-outs are tested in main.tests, since they take a
+// restart.
 import random
-import server/scenarios { anonymous, start }
+import server/scenarios { anonymous, as_user, start }
 import /src/main { with_server }
-import ./helpers { Library, log_in, try_account }
+import ./helpers { Library, log_in, outcome, sign_up, try_account }
 
 test "a name with an @ can't sign up, since nobody can tell whose address it is" with scenarios {
   with_server(() => {
@@ -60,4 +61,29 @@ test "every name that can sign up can be admitted, appointed and dismissed" with
   })
 
   expect accepted > 50
+}
+
+test "signing up, logging in and logging out take no notice of an idempotency key" with scenarios {
+  with_server(() => {
+    form = "name=ann&password=ann+password"
+    joining = anonymous().with_header("idempotency-key", "joining")
+    expect List.filled_by(2, _ => outcome(joining.post("/join", form, :form))) == ["200", "taken"]
+
+    logging_in = anonymous().with_header("idempotency-key", "logging-in")
+    logins = List.filled_by(2, _ => logging_in.post("/login", form, :form))
+    expect logins[0].text_at("token") != logins[1].text_at("token")
+
+    leaving = as_user("ann").with_login(logins[0]).with_header("idempotency-key", "leaving")
+    expect List.filled_by(2, _ => leaving.post("/logout", "").status()) == [204, 401]
+    expect as_user("ann").with_login(logins[1]).get("/cores").status() == 200
+  })
+}
+
+test "an account keeps 20 tokens, and a further login ends the one unused longest" with scenarios {
+  with_server(() => {
+    first = sign_up("di")
+    later = List.filled_by(20, _ => log_in("di"))
+    expect first.get("/cores").status() == 401
+    expect later.all(session => session.get("/cores").status() == 200)
+  })
 }

@@ -6,8 +6,8 @@ import /src/main { with_server }
 import /src/rock { Core, Gap }
 import /src/series { Series }
 import ./helpers {
-  cracked_core, grade, Library, log_in, one, outcome, PanelGrades, partly_graded, sign_up, summary,
-  whole_core,
+  contested, cracked_core, grade, Library, log_in, one, outcome, PanelGrades, partly_graded,
+  sign_up, summary, whole_core,
 }
 
 fn first_sample(author: TestClient, proposal: Str) -> Text {
@@ -31,6 +31,16 @@ test "a round with no proposals can be closed, but only from review" with scenar
     expect library.close().text_at("error") == "round_open"
     library.start_review()
     expect library.close().status() == 200
+  })
+}
+
+test "a closing is told that its body is wrong before it's told the round's stage" with scenarios {
+  with_server(() => {
+    library = Library(whole_core)
+    bodies = [`{"partly_graded": 1}`, ""]
+    expect bodies.map(body => outcome(library.close(body))) == ["400", "round_open"]
+    library.review_and_close([])
+    expect bodies.map(body => outcome(library.close(body))) == ["400", "round_closed"]
   })
 }
 
@@ -167,6 +177,20 @@ test "a tie goes to the earlier proposal, and a later round gets only what's lef
     again = library.propose(ann, one(1100, 9))
     library.review_and_close([(again, 10)])
     expect ann.get("{again}/result").text_at("samples.0.reason") == "archive_reserve"
+  })
+}
+
+test "proposing again loses a place in a tie, and a dismissed researcher is still served"
+    with scenarios {
+  with_server(() => {
+    library = Library(whole_core)
+    (ann, bo) = (library.enter("ann", contested), library.enter("bo", contested))
+    expect ann.author.delete(ann.path).status() == 204
+    again = library.propose(ann.author, contested)
+    expect library.curator.delete("/researchers/bo").status() == 204
+    library.review_and_close([(again, 5), (bo.path, 5)])
+    expect bo.standings() == "1400 pending"
+    expect ann.author.get("{again}/result").text_at("samples.0.reason") == "no_room"
   })
 }
 

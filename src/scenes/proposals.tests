@@ -1,9 +1,10 @@
 // Submitting, reading and withdrawing proposals.
+import json
 import tasks
 import server/scenarios
 import /src/main { with_server }
 import /src/series { Series }
-import ./helpers { Library, one, proposal_body, sign_up }
+import ./helpers { Library, one, proposal_body, sign_up, whole_core }
 
 test "only a researcher whom a curator has admitted may propose" with scenarios {
   with_server(() => {
@@ -37,6 +38,31 @@ test "a series that makes no sense is refused" with scenarios {
       (`"tolerance_mm":5`, `"tolerance_mm":-1`),
     ] {
       expect ann.post("{library.round}/proposals", body.replace(good, bad)).status() == 400
+    }
+  })
+}
+
+test "a title and a purpose are limited in characters, and read back unchanged" with scenarios {
+  with_server(() => {
+    library = Library(whole_core)
+    ann = library.enter("ann", one(1400, 0))
+    expect ann.author.get(ann.path).text_at("purpose") == ""
+
+    all = "{library.round}/proposals"
+    for (title_length, purpose_length, status) in [
+      (200, 4_000, 201),
+      (201, 4_000, 400),
+      (200, 4_001, 400),
+      (0, 4_000, 400),
+    ] {
+      (title, purpose) = ("é".repeat(title_length), "é".repeat(purpose_length))
+      body = json.object().put("title", title).put("purpose", purpose).put("series", one(1400, 0))
+      reply = ann.author.post(all, body.finish())
+      expect reply.status() == status
+      if status == 201 {
+        saved = ann.author.get("{all}/{reply.text_at("id")}")
+        expect saved.text_at("title") == title and saved.text_at("purpose") == purpose
+      }
     }
   })
 }

@@ -1,11 +1,11 @@
 // Relocating spoiled cuts.
 import server/scenarios { kill, start }
 import /src/main { with_server }
-import /src/rock { Gap }
+import /src/rock { Cut, Gap }
 import /src/series { Series }
 import ./helpers {
-  alone, closed_rivals, core_with, Library, new_crack, one, outcome, squeezed, standings, summary,
-  three, whole_core,
+  alone, closed_rivals, conflicts, core_with, Library, new_crack, one, outcome, squeezed, standings,
+  summary, three, whole_core,
 }
 
 test "only a curator relocates, and only in a closed round" with scenarios {
@@ -130,6 +130,20 @@ test "relocating one cut clears another's conflict" with scenarios {
     expect ann.library.relocate() == 1
     expect standings(bo.result(), "samples") == "1490 pending"
     expect standings(ann.library.cutting_list(), "cuts") == "1490 pending, 1500 pending"
+  })
+}
+
+test "where moving either of two cuts would clear both, the better grade moves" with scenarios {
+  with_server(() => {
+    series = Series { ..one(1400, 50), width_mm: 15 }
+    (ann, bo) = closed_rivals(series, series)
+    library = ann.library
+    library.resurvey(core_with([], [Cut { top_mm: 1400, bottom_mm: 1410, width_mm: 5 }]))
+    expect conflicts(library.cutting_list(), "cuts") == ["archive_reserve", "archive_reserve"]
+    expect library.relocate() == 1
+    expect standings(ann.result(), "samples") == "1390 pending"
+    expect ann.result().int_at("samples.0.original_top_mm") == 1400
+    expect standings(bo.result(), "samples") == "1400 pending"
   })
 }
 
