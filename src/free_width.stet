@@ -1,7 +1,6 @@
 // The width that's free down a core, when a later survey may have left less than has been granted.
-import ./planning/room { Window }
 import ./reserve { is_missing, width_left, width_taken }
-import ./rock { Core, Cut, Depth, Width }
+import ./rock { Core, Cut, Depth, Width, Window }
 import ./series { Length }
 
 // A survey can spoil kilometers at once, so a search steps over this many millimeters at a time

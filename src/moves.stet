@@ -2,9 +2,8 @@
 // of the cuts below each depth can move. A pass down it then gives each cut the best spot that
 // still lets that many move.
 import ./free_width { FreeWidth }
-import ./planning/room { tolerated, Window }
 import ./progress { Progress }
-import ./rock { Cut, Depth }
+import ./rock { Depth, Window }
 import ./series { Series }
 
 // One way to arrange a series' last cuts, in which none lies above `top`. A list of ways has the
@@ -35,7 +34,7 @@ pub fn best_moves(free: FreeWidth, award: Progress, spoiled: [Bool]) -> List<Dep
     if is_spoiled {
       below = ways[index + 1]
       rest = below[below.partition_point(way => way.moved < left - 1)]
-      Window { low, high } = tolerated(series, index)
+      Window { low, high } = series.tolerated(index)
       open = Window { low: max(low, bottom), high: min(high, rest.top - series.length_mm) }
       wanted = series.requested_top(index)
       if free.nearest_fit(open, wanted, series.length_mm, series.width_mm) is some(top) {
@@ -66,7 +65,7 @@ fn ways_from_each(free: FreeWidth, award: Progress, spoiled: [Bool]) -> List<Lis
     below = ways[index + 1]
     var found = List<Way>()
     if is_spoiled {
-      var window = tolerated(series, index)
+      var window = series.tolerated(index)
       window.high = min(window.high, below[0].top - series.length_mm)
       spots.move_up(free, series, window, needed: below[below.size - 1].top - series.length_mm)
       found = ways_moving(spots.runs, window.high, series.length_mm, below)
@@ -98,7 +97,7 @@ fn ample_depths(free: FreeWidth, award: Progress, spoiled: [Bool]) -> List<Int?>
     if not is_spoiled {
       bottom = cut.bottom_mm
     } else if bottom is some(taken) {
-      above = Window { low: max(taken, tolerated(series, index).low), high: cut.top_mm }
+      above = Window { low: max(taken, series.tolerated(index).low), high: cut.top_mm }
       bottom =
         free.first_fit(above, series.length_mm, series.width_mm).map(top => top + series.length_mm)
     }

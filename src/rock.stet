@@ -17,6 +17,9 @@ pub data Gap is Json { top_mm: Depth, bottom_mm: Depth }
 pub data Cut is Json { top_mm: Depth, bottom_mm: Depth, width_mm: Width }
   where top_mm < bottom_mm, "must have its top above its bottom"
 
+// The depths that the top of a cut may have, including both ends.
+pub data Window { low: Int, high: Int }
+
 pub type Gaps = List<Gap> where it.size <= 5_000
 pub type EarlierSamples = List<Cut> where it.size <= 5_000
 

@@ -2,7 +2,7 @@
 import json { Json }
 import server/store
 import ./reserve { is_missing, width_left, width_taken }
-import ./rock { Core, Cut, Depth, Width }
+import ./rock { Core, Cut, Depth, Width, Window }
 
 pub type Count = Int where 1 <= it <= 500
 pub type Length = Int where 1 <= it <= 2_000
@@ -24,6 +24,12 @@ pub data Series is Json {
 
 // Where the top of a sample is wanted. The first sample is at index 0.
 pub fn Series.requested_top(self, index: Int) -> Int { @depth_mm + index * @spacing_mm }
+
+// The tops that a sample's researcher accepts.
+pub fn Series.tolerated(self, index: Int) -> Window {
+  wanted = @requested_top(index)
+  Window { low: wanted - @tolerance_mm, high: wanted + @tolerance_mm }
+}
 
 // Whether the series could be cut as it's written, if the core were whole and untouched.
 pub fn Series.suits(self, core: Core) -> Bool {

@@ -2,8 +2,9 @@
 // overlap each other.
 part packing, search, settling
 
+import /src/rock { Window }
 import /src/series { Series }
-import ./room { Room, tolerated, Window, Zone }
+import ./room { Room, Zone }
 
 // A sample that has been granted, or is being tried. While it's lifted, it takes up no room.
 data Piece { index: Int, window: Window, top: Int, is_lifted: Bool }
@@ -40,7 +41,7 @@ pub fn Board.add_sample(edit self, index: Int, edit effort: Effort) -> Fit {
   var top = series.requested_top(index)
   if pieces.last() is some(above) { top = max(top, above.top + series.length_mm) }
 
-  @rows[row].pieces.push(Piece { index, window: tolerated(series, index), top, is_lifted: true })
+  @rows[row].pieces.push(Piece { index, window: series.tolerated(index), top, is_lifted: true })
   fit = @fit(place, edit effort)
   if fit is not :fits { @rows[row].pieces.truncate(place.at) }
   fit
@@ -71,7 +72,7 @@ pub fn Board.replace_latest(edit self, tops: [Int?]) {
   var places = List<Place>()
   for index, spot in tops {
     top = spot else continue
-    window = tolerated(@rows[row].series, index)
+    window = @rows[row].series.tolerated(index)
     place = Place { row, at: places.size }
     @rows[row].pieces.push(Piece { index, window, top, is_lifted: true })
     @put(place, top)

@@ -2,10 +2,10 @@
 part nearness
 
 import /src/reserve { is_missing, width_left }
-import /src/rock { Core, Cut }
+import /src/rock { Core, Cut, Window }
 import /src/series { Award, Outcome, Refusal, Series, width_awarded }
 import ./free_rock { free_spots }
-import ./room { Room, tolerated, Window }
+import ./room { Room }
 import ./untouched { is_tolerated, obstacle, Untouched }
 
 // Whether a sample could be cut at `top` if the round's only other cuts were those of `better`.
@@ -148,7 +148,7 @@ fn open_window(award: Award, index: Int) -> Window {
     }
   }
 
-  var window = tolerated(award.series, index)
+  var window = award.series.tolerated(index)
   for at, outcome in award.outcomes {
     :granted(other) = outcome else continue
     if at < index {

@@ -1,6 +1,7 @@
 // The most that a series can be given without moving any other cut. Finding that takes no search.
+import /src/rock { Window }
 import /src/series { Award, Series }
-import ./room { Room, tolerated, Window }
+import ./room { Room }
 
 // Whether the award is for this series, and each of its samples fits in the room.
 pub spec fn fits_in(room: Room, series: Series, award: Award) -> Bool {
@@ -53,7 +54,7 @@ pub fn free_spots(room: Room, series: Series) -> List<Int?> {
       }
     }
 
-    window = tolerated(series, index)
+    window = series.tolerated(index)
     spot = room.first_fit(series, Window { ..window, low: max(window.low, bottom) })
     tops.push(spot)
     top = spot else continue

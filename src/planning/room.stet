@@ -1,16 +1,7 @@
 // The width that's free at each millimeter of a core, and searches for a place to cut.
 import /src/reserve { is_missing, width_left }
-import /src/rock { Core, Cut }
+import /src/rock { Core, Cut, Window }
 import /src/series { Series }
-
-// The depths that the top of a cut may have, including both ends.
-pub data Window { low: Int, high: Int }
-
-// The tops that a sample's researcher accepts.
-pub fn tolerated(series: Series, index: Int) -> Window {
-  wanted = series.requested_top(index)
-  Window { low: wanted - series.tolerance_mm, high: wanted + series.tolerance_mm }
-}
 
 // A stretch of depth, which includes its top but not its bottom.
 pub data Zone { top: Int, bottom: Int }
@@ -22,7 +13,9 @@ pub fn Zone.joined(self, other: Zone) -> Zone {
 pub fn Zone.size(self) -> Int { @bottom - @top }
 
 // All the rock that a cut of this length might cover.
-pub fn Window.reach(self, length: Int) -> Zone { Zone { top: @low, bottom: @high + length } }
+pub fn Zone.reached(window: Window, length: Int) -> Zone {
+  Zone { top: window.low, bottom: window.high + length }
+}
 
 // `free` starts at the depth `top`, and is never below zero.
 pub type Room { top: Int, free: List<Int> }

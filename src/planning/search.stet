@@ -42,7 +42,7 @@ fn places_in(runs: [Run]) -> List<Place> {
 }
 
 fn Board.reach(self, place: Place) -> Zone {
-  @piece(place).window.reach(@rows[place.row].series.length_mm)
+  Zone.reached(@piece(place).window, @rows[place.row].series.length_mm)
 }
 
 // Puts down a lifted piece, and moves others if it has to. Nothing changes unless it fits.

@@ -21,7 +21,7 @@ pub fn Board.settle(edit self, steps_per_row: Int) {
   var places = List<Place>()
   for row in 0..@rows.size {
     for at in 0..@rows[row].pieces.size {
-      @rows[row].pieces[at].window = tolerated(@rows[row].series, @rows[row].pieces[at].index)
+      @rows[row].pieces[at].window = @rows[row].series.tolerated(@rows[row].pieces[at].index)
       places.push(Place { row, at })
     }
   }

@@ -2,7 +2,7 @@
 import /src/reserve { is_missing, width_left }
 import /src/rock { Core, Cut }
 import /src/series { Refusal, Series }
-import ./room { Room, tolerated }
+import ./room { Room }
 
 pub spec fn is_tolerated(series: Series, index: Int, top: Int) -> Bool {
   (top - (series.depth_mm + index * series.spacing_mm)).abs() <= series.tolerance_mm
@@ -63,7 +63,7 @@ pub fn Untouched.new(core: Core, granted: [Cut]) -> Untouched {
 pub fn Untouched.refusal(self, series: Series, index: Int) -> Refusal? {
   claim result == obstacle(@core, @granted, series, index)
 
-  (window, sliver) = (tolerated(series, index), Series { ..series, width_mm: 1 })
+  (window, sliver) = (series.tolerated(index), Series { ..series, width_mm: 1 })
   prove every top: Int { @intact.fits(sliver, top) == is_intact(@core, series, top) }
   prove every top: Int {
     @spare.fits(series, top) == is_cuttable(@core, @granted, series, top)
