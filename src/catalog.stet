@@ -4,8 +4,8 @@ import json { Json }
 import server/http { Created, Reply, Request, Response, SignedIn }
 import server/verbs { Verbs }
 import ./access { Curator }
+import ./free_width { FreeWidth }
 import ./paging { Wanted }
-import ./reserve
 import ./rock { Core, Cut }
 import ./state { CatalogEntry, database, Name, State }
 
@@ -131,10 +131,9 @@ data Available is Json { stretches: List<Stretch> }
 fn show_available(_: SignedIn<Text>, request: Request, id: Str) -> Available {
   database.read(request, state => {
     core = error.found(state.cores.get(id)).survey
-    missing = reserve.missing_rock(core)
     var stretches = List<Stretch>()
-    for at, spare in reserve.spare_widths(core, state.granted_on(id)) {
-      (depth, width_mm) = (core.top_mm + at, if missing[at] { 0 } else { max(spare, 0) })
+    for at, free in FreeWidth(core, state.granted_on(id)).free {
+      (depth, width_mm) = (core.top_mm + at, max(free, 0))
       if stretches.last()?.width_mm == width_mm {
         stretches[stretches.size - 1].bottom_mm = depth + 1
       } else {

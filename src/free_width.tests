@@ -9,6 +9,7 @@ fn draw_cut(edit rng: random.Rng) -> Cut {
 }
 
 test "the nearest fit is the one that trying every top finds, as cuts come and go" {
+  is_indexed = each(false, true)
   var rng = random.new(1), found = 0
   for _ in 0..300 {
     gaps = List.filled_by(rng.below(5), _ => draw_cut(edit rng))
@@ -23,11 +24,11 @@ test "the nearest fit is the one that trying every top finds, as cuts come and g
 
     var granted = List.filled_by(12, _ => draw_cut(edit rng))
     var free = FreeWidth(core, granted)
+    if is_indexed { free.index_blocks() }
     for _ in 0..10 {
       (gone, added) = (granted.remove(0), draw_cut(edit rng))
       granted.push(added)
-      free.add(gone, gone.width_mm)
-      free.add(added, -added.width_mm)
+      free.exchange([gone], [added])
 
       (low, wanted) = (950 + rng.below(400), 950 + rng.below(600))
       (high, length, width) = (low - 1 + rng.below(400), 1 + rng.below(80), 1 + rng.below(30))
@@ -39,7 +40,17 @@ test "the nearest fit is the one that trying every top finds, as cuts come and g
       })
 
       expected = tops.sorted_by(top => (top - wanted).abs()).first()
-      expect free.nearest_fit(Window { low, high }, wanted, length, width) == expected
+      series = Series {
+        depth_mm: wanted,
+        spacing_mm: 0,
+        count: 1,
+        minimum: 1,
+        length_mm: length,
+        width_mm: width,
+        tolerance_mm: 0,
+      }
+
+      expect free.nearest_fit(series, Window { low, high }, wanted) == expected
       if expected is not none { found += 1 }
     }
   }

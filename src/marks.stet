@@ -1,4 +1,5 @@
 // The conflicts that today's survey gives a closed round's cuts.
+import ./free_width { FreeWidth }
 import ./progress { is_pending, Placed, Progress, takes_rock }
 import ./reserve { is_missing }
 import ./rock { Core, Cut }
@@ -8,22 +9,24 @@ import ./series { Series }
 pub type Conflict = missing_rock | archive_reserve | below_minimum
 
 // The core as it's surveyed today, by millimeter from its top, with every granted cut taken out.
-// `overcut` says where that would break the reserve.
+// `spoiled` says where a cut has a conflict. This keeps flags and not a `FreeWidth`, since a
+// cutting list can look through 200 million millimeters of cuts, and a flag is an eighth the size
+// of a width.
 pub type Today {
   pub readonly core: Core,
   pub readonly granted: List<Cut>,
   missing: List<Bool>,
-  overcut: List<Bool>,
+  spoiled: List<Bool>,
 }
-  claim @missing.size == @core.bottom_mm - @core.top_mm and @overcut.size == @missing.size
+  claim @missing.size == @core.bottom_mm - @core.top_mm and @spoiled.size == @missing.size
   claim every at, gone in @missing { gone == is_missing(@core, @core.top_mm + at) }
-  claim every at, is_over in @overcut {
-    is_over == (reserve.width_left(@core, @granted, @core.top_mm + at) < @core.reserve_mm)
+  claim every at, is_spoiled in @spoiled {
+    is_spoiled == not reserve.spares(@core, @granted, @core.top_mm + at, 0)
   }
 
 pub fn Today.new(core: Core, take granted: List<Cut>) -> Today {
-  overcut = reserve.spare_widths(core, granted).map(width => width < 0)
-  Today { core, granted, missing: reserve.missing_rock(core), overcut }
+  left = FreeWidth(core, granted)
+  Today { core, granted, missing: left.missing, spoiled: left.free.map(width => width < 0) }
 }
 
 spec fn conflict_in(core: Core, granted: [Cut], top: Int, bottom: Int) -> Conflict? {
@@ -42,7 +45,7 @@ fn Today.conflict(self, top: Int, bottom: Int) -> Conflict? {
 
   (start, end) = (top - @core.top_mm, bottom - @core.top_mm)
   if start < 0 or end > @missing.size or @missing[start..end].has(true) { return :missing_rock }
-  if @overcut[start..end].has(true) { :archive_reserve } else { none }
+  if @spoiled[start..end].has(true) { :archive_reserve } else { none }
 }
 
 // How many of these samples are sawn, or are pending with no conflict of their own.

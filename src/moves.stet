@@ -12,8 +12,7 @@ data Way { top: Int, moved: Int }
 
 // Whether a sample at this top would be within its tolerance, and have room.
 pub spec fn is_spot(free: FreeWidth, series: Series, index: Int, top: Int) -> Bool {
-  (top - series.requested_top(index)).abs() <= series.tolerance_mm
-    and free.fits(top, series.length_mm, series.width_mm)
+  (top - series.requested_top(index)).abs() <= series.tolerance_mm and free.fits(series, top)
 }
 
 // Returns the new top of each sample that moves. `free` includes the width of the series' own cuts.
@@ -37,7 +36,7 @@ pub fn best_moves(free: FreeWidth, award: Progress, spoiled: [Bool]) -> List<Dep
       Window { low, high } = series.tolerated(index)
       open = Window { low: max(low, bottom), high: min(high, rest.top - series.length_mm) }
       wanted = series.requested_top(index)
-      if free.nearest_fit(open, wanted, series.length_mm, series.width_mm) is some(top) {
+      if free.nearest_fit(series, open, wanted) is some(top) {
         spot = top
         left -= 1
       }
@@ -98,8 +97,7 @@ fn ample_depths(free: FreeWidth, award: Progress, spoiled: [Bool]) -> List<Int?>
       bottom = cut.bottom_mm
     } else if bottom is some(taken) {
       above = Window { low: max(taken, series.tolerated(index).low), high: cut.top_mm }
-      bottom =
-        free.first_fit(above, series.length_mm, series.width_mm).map(top => top + series.length_mm)
+      bottom = free.first_fit(series, above).map(top => top + series.length_mm)
     }
   }
 
@@ -146,8 +144,7 @@ fn Spots.move_up(edit self, free: FreeWidth, series: Series, window: Window, nee
   @runs.remove_range(0, @runs.partition_point(run => run.low > window.high))
   @searched = min(@searched, window.high + 1)
   while @searched > window.low and not (@runs.last() is some(last) and last.low <= needed) {
-    found =
-      free.last_run(Window { ..window, high: @searched - 1 }, series.length_mm, series.width_mm)
+    found = free.last_run(series, Window { ..window, high: @searched - 1 })
     @searched = found?.low else window.low
     if found is some(run) { @runs.push(run) }
   }

@@ -18,8 +18,8 @@ spec fn moves_only_spoiled(
     later.placed[index] == placed
       or (placed is some(Placed { top_mm: from, state: :pending })
         and later.placed[index] is some(Placed { top_mm: to, state: :pending })
-        and not start.fits(from, length, 0)
-        and end.fits(to, length, 0))
+        and not start.has_width(from, length, 0)
+        and end.has_width(to, length, 0))
   }
 }
 
@@ -63,6 +63,7 @@ pub fn relocate(core: Core, granted: [Cut], ranked: [Progress]) -> List<Progress
   }
 
   var free = FreeWidth(core, granted), later = List<Progress>()
+  free.index_blocks()
   spec start = free
   for done, earlier in ranked {
     invariant later.size == done and spoils_nothing(start, free)

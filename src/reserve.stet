@@ -73,7 +73,8 @@ pub fn spare_widths(core: Core, granted: [Cut]) -> List<Int> {
   List.filled_by(taken.size, at => core.width_mm - core.reserve_mm - surveyed[at] - taken[at])
 }
 
-// Returns whether all of `cuts` may be made, on top of those that earlier rounds `granted`.
+// Returns whether all of `cuts` may be made, on top of those that earlier rounds `granted`. This
+// checks the cuts that a search of a `FreeWidth` has found, so it doesn't use one.
 pub fn may_cut(core: Core, granted: [Cut], cuts: [Cut]) -> Bool {
   claim result == every cut in cuts {
     every depth in cut.top_mm..cut.bottom_mm {

@@ -2,9 +2,10 @@
 // overlap each other.
 part packing, search, settling
 
+import /src/free_width { FreeWidth }
 import /src/rock { Window }
 import /src/series { Series }
-import ./room { Room, Zone }
+import ./zone { Zone }
 
 // A sample that has been granted, or is being tried. While it's lifted, it takes up no room.
 data Piece { index: Int, window: Window, top: Int, is_lifted: Bool }
@@ -17,12 +18,16 @@ data Place { row: Int, at: Int }
 
 // Rows are in the order that they're served. `moves` has the former top of each piece that was
 // moved for the latest series.
-pub type Board { pub readonly room: Room, rows: List<Row> = [], moves: List<(Place, Int)> = [] }
+pub type Board {
+  pub readonly room: FreeWidth,
+  rows: List<Row> = [],
+  moves: List<(Place, Int)> = [],
+}
 
 // A point in the latest series to go back to.
 pub type Mark { pieces: Int, moves: Int }
 
-pub fn Board.new(take room: Room) -> Board { Board { room } }
+pub fn Board.new(take room: FreeWidth) -> Board { Board { room } }
 
 // Starts on the next series.
 pub fn Board.add_row(edit self, series: Series) {

@@ -1,11 +1,11 @@
 // The check that a plan gives true reasons, and refuses nobody for the sake of a worse grade.
 part nearness
 
+import /src/free_width { FreeWidth }
 import /src/reserve { is_missing, width_left }
 import /src/rock { Core, Cut, Window }
 import /src/series { Award, Outcome, Refusal, Series, width_awarded }
 import ./free_rock { free_spots }
-import ./room { Room }
 import ./untouched { is_tolerated, obstacle, Untouched }
 
 // Whether a sample could be cut at `top` if the round's only other cuts were those of `better`.
@@ -74,7 +74,16 @@ pub spec fn is_fair(core: Core, granted: [Cut], better: [Award], award: Award) -
       or not can_be_served(core, granted, better, award.series))
 }
 
-// `awards` has the best grade first, and their cuts have to lie on the core.
+// Whether the room is just what these awards leave of the core.
+spec fn is_left_by(room: FreeWidth, untouched: Untouched, awards: [Award]) -> Bool {
+  every depth: Int {
+    taken = if room.has_rock(depth) { width_awarded(awards, depth) } else { 0 }
+    room.has_rock(depth) == untouched.spare.has_rock(depth)
+      and room.at(depth) == untouched.spare.at(depth) - taken
+  }
+}
+
+// `awards` has the best grade first.
 pub fn are_fair(untouched: Untouched, awards: [Award]) -> Bool {
   spec core = untouched.core
   spec granted = untouched.granted
@@ -84,9 +93,7 @@ pub fn are_fair(untouched: Untouched, awards: [Award]) -> Bool {
 
   var room = copy untouched.spare
   for done, award in awards {
-    invariant every depth: Int {
-      room.width_at(depth) == untouched.spare.width_at(depth) - width_awarded(awards[..done], depth)
-    }
+    invariant is_left_by(room, untouched, awards[..done])
 
     if not is_fair_in(room, untouched, proof_only(awards[..done]), award) { return false }
     take_out(edit room, award)
@@ -95,9 +102,11 @@ pub fn are_fair(untouched: Untouched, awards: [Award]) -> Bool {
   true
 }
 
-fn take_out(edit room: Room, award: Award) {
+fn take_out(edit room: FreeWidth, award: Award) {
   claim every depth: Int {
-    room.width_at(depth) == (old room).width_at(depth) - award.width_at(depth)
+    taken = if room.has_rock(depth) { award.width_at(depth) } else { 0 }
+    room.has_rock(depth) == (old room).has_rock(depth)
+      and room.at(depth) == (old room).at(depth) - taken
   }
 
   for outcome in award.outcomes {
@@ -107,7 +116,7 @@ fn take_out(edit room: Room, award: Award) {
 
 // `room` is what the `better` awards leave.
 fn is_fair_in(
-  room: Room,
+  room: FreeWidth,
   untouched: Untouched,
   better: ProofOnly<List<Award>>,
   award: Award,

@@ -1,10 +1,10 @@
 // The most that a series can be given without moving any other cut. Finding that takes no search.
+import /src/free_width { FreeWidth }
 import /src/rock { Window }
 import /src/series { Award, Series }
-import ./room { Room }
 
 // Whether the award is for this series, and each of its samples fits in the room.
-pub spec fn fits_in(room: Room, series: Series, award: Award) -> Bool {
+pub spec fn fits_in(room: FreeWidth, series: Series, award: Award) -> Bool {
   award.series == series and every outcome in award.outcomes {
     if outcome is :granted(top) { room.fits(series, top) }
   }
@@ -35,7 +35,7 @@ proof fn costs_one_sample(award: Award, start: Int, from: Int, first: Int) {
 
 // Takes each sample that fits, from the top down and as high as it goes. Returns the top of each,
 // or none if it's left out. No selection does better.
-pub fn free_spots(room: Room, series: Series) -> List<Int?> {
+pub fn free_spots(room: FreeWidth, series: Series) -> List<Int?> {
   claim result.size == series.count
   claim every other: Award {
     if fits_in(room, series, other) {

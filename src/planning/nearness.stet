@@ -31,7 +31,6 @@ pub spec fn is_settled(core: Core, granted: [Cut], awards: [Award], award: Award
   }
 }
 
-// The awards' cuts have to lie on the core.
 pub fn are_settled(untouched: Untouched, awards: [Award]) -> Bool {
   claim if result {
     every award in awards { is_settled(untouched.core, untouched.granted, awards, award) }
@@ -48,12 +47,14 @@ pub fn are_settled(untouched: Untouched, awards: [Award]) -> Bool {
 }
 
 // `room` is what all the awards leave, and ends as it began.
-fn is_settled_in(edit room: Room, untouched: Untouched, awards: [Award], award: Award) -> Bool {
-  proved require every depth: Int {
-    room.width_at(depth) == untouched.spare.width_at(depth) - width_awarded(awards, depth)
-  }
-
-  claim every depth: Int { room.width_at(depth) == (old room).width_at(depth) }
+fn is_settled_in(
+  edit room: FreeWidth,
+  untouched: Untouched,
+  awards: [Award],
+  award: Award,
+) -> Bool {
+  proved require is_left_by(room, untouched, awards)
+  claim is_left_by(room, untouched, awards)
   claim if result { is_settled(untouched.core, untouched.granted, awards, award) }
 
   series = award.series

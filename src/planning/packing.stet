@@ -45,7 +45,7 @@ fn Board.pack_after(
 
   choices.sort()
   first = choices.first() else return :fits
-  widths = @room.widths(Zone { top: first.top, bottom: max(first.top, bottom) })
+  widths = @room.between(first.top, bottom).map(free => u16(max(free, 0)))
   effort.steps -= 2 * widths.size + overhead_steps * (5 + choices.size)
   situation = Situation { last, nexts: packing.runs.map(run => run.next), choices, widths }
   if packing.dead_ends.has(situation) { return :cannot_fit }

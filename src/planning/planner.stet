@@ -2,13 +2,13 @@
 // `reserve.may_cut`, `are_fair` and `are_settled` check the plan before it's returned.
 part precedence
 
+import /src/free_width { FreeWidth }
 import /src/reserve
 import /src/rock { Core, Cut }
 import /src/series { Award, cuts_of, is_harmless, Outcome, Refusal, Series }
 import ./board { Board, Effort, Fit }
 import ./fairness { are_fair, are_settled, can_be_served, is_fair, is_settled }
 import ./free_rock { fits_in, free_spots }
-import ./room { Room }
 import ./untouched { Untouched }
 
 // The steps that a series may use in each stage of the search. It's the same for all, so that
@@ -91,7 +91,7 @@ fn propose(untouched: Untouched, ranked: [Series], steps: Int) -> List<List<Outc
 
 // Whether a series that's told `search_limit` still has as many samples as any award that fits in
 // the room.
-spec fn loses_no_free_rock(room: Room, series: Series, verdicts: [Refusal?]) -> Bool {
+spec fn loses_no_free_rock(room: FreeWidth, series: Series, verdicts: [Refusal?]) -> Bool {
   every other: Award {
     if verdicts.has(some(:search_limit)) and fits_in(room, series, other) {
       other.outcomes.count(outcome => outcome is :granted(_))

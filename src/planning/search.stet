@@ -140,7 +140,8 @@ fn Board.is_overfull(self, zone: Zone, places: [Place], width: Int) -> Bool {
       inside * (series.width_mm / strip)
     })
 
-    needed > @room.strips(zone, strip)
+    widths = @room.between(zone.top, zone.bottom)
+    needed > widths.sum(free => if free < strip { 0 } else { free / strip })
   })
 }
 

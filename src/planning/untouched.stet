@@ -1,8 +1,8 @@
 // The core before a round, which says why a sample can't be cut whatever its rivals ask for.
+import /src/free_width { FreeWidth }
 import /src/reserve { is_missing, width_left }
 import /src/rock { Core, Cut }
 import /src/series { Refusal, Series }
-import ./room { Room }
 
 pub spec fn is_tolerated(series: Series, index: Int, top: Int) -> Bool {
   (top - (series.depth_mm + index * series.spacing_mm)).abs() <= series.tolerance_mm
@@ -42,22 +42,21 @@ pub spec fn obstacle(core: Core, granted: [Cut], series: Series, index: Int) -> 
 pub type Untouched {
   pub readonly core: Core,
   pub readonly granted: List<Cut>,
-  pub readonly spare: Room,
-  intact: Room,
+  pub readonly spare: FreeWidth,
+  intact: FreeWidth,
 }
+  claim @spare.is_left_of(@core, @granted)
   claim every depth: Int {
-    left = width_left(@core, @granted, depth) - @core.reserve_mm
-    @spare.width_at(depth) == if is_missing(@core, depth) { 0 } else { max(left, 0) }
-  }
-  claim every depth: Int {
-    @intact.width_at(depth) == if is_missing(@core, depth) { 0 } else { 1 }
+    @intact.at(depth) == if is_missing(@core, depth) { -1 } else { 1 }
   }
 
 // `granted` is what earlier rounds have taken from the core.
 pub fn Untouched.new(core: Core, granted: [Cut]) -> Untouched {
   claim result.core == core and result.granted == granted
 
-  Untouched { core, granted, spare: Room(core, granted), intact: Room.of_intact_rock(core) }
+  spare = FreeWidth(core, granted)
+  intact = spare.intact()
+  Untouched { core, granted, spare, intact }
 }
 
 pub fn Untouched.refusal(self, series: Series, index: Int) -> Refusal? {
