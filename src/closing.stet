@@ -82,7 +82,7 @@ spec fn Docket.is_current(self, state: State, id: Str) -> Bool {
     and round.stage is :reviewing
     and state.cores.row(round.core)?.survey == @core
     and (every depth: Int {
-      width_taken(@granted, depth) == state.width_granted(round.core, depth)
+      width_taken(@granted, depth) == state.granted_width_on_core(round.core, depth)
     })
     and access.are_all_entries(@entries, state, id)
     and is_in_order(@entries, state, id)
@@ -177,14 +177,14 @@ fn save(edit state: State, id: Str, plan: Plan, partly_graded: Bool) -> Round {
   // The core loses just what the awards take.
   claim if succeeds {
     every core: Text, depth: Int {
-      state.width_granted(core, depth) - (old state).width_granted(core, depth)
+      state.granted_width_on_core(core, depth) - (old state).granted_width_on_core(core, depth)
         == if core == result.core { width_awarded(plan.awards, depth) } else { 0 }
     }
   }
 
   claim if succeeds { state.spares_cores(old state) }
   claim if succeeds and (old state).answers_closed_rounds() { state.answers_closed_rounds() }
-  claim if succeeds and (old state).takes_just_cuts() { state.takes_just_cuts() }
+  claim if succeeds and (old state).rock_matches_cuts() { state.rock_matches_cuts() }
 
   entries = plan.docket.entries
   for done, entry in entries {
@@ -201,7 +201,7 @@ fn save(edit state: State, id: Str, plan: Plan, partly_graded: Bool) -> Round {
     }
 
     invariant every other: Text, depth: Int {
-      state.width_cut(other, depth) - (old state).width_cut(other, depth)
+      state.cut_width_in_round(other, depth) - (old state).cut_width_in_round(other, depth)
         == if other == id { width_awarded(plan.awards[..done], depth) } else { 0 }
     }
 

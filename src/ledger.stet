@@ -5,7 +5,7 @@ import ./closing
 import ./progress { cuts_held, Progress, width_held }
 import ./reserve { spares, width_taken }
 import ./rock { Core, Cut }
-import ./state { is_later_award, ProposalKey, State }
+import ./state { is_later_row, ProposalKey, State }
 
 // Everything that a change to a round's cuts depends on. `granted` is what every round has taken,
 // including this one. `entries` has the best grade first, and each has its award.
@@ -18,7 +18,7 @@ pub spec fn Ledger.is_current(self, state: State, id: Str) -> Bool {
     and round.stage is :closed
     and state.cores.row(round.core)?.survey == @core
     and (every depth: Int {
-      width_taken(@granted, depth) == state.width_granted(round.core, depth)
+      width_taken(@granted, depth) == state.granted_width_on_core(round.core, depth)
     })
     and access.are_all_entries(@entries, state, id)
     and access.are_awards_of(@awards, @entries, state, id)
@@ -53,7 +53,7 @@ spec fn changes_only_unsawn(before: State, after: State, id: Str) -> Bool {
       or (key.0 == id
         and before.awards.row(key) is some(was)
         and after.awards.row(key) is some(now)
-        and is_later_award(was, now))
+        and is_later_row(was, now))
   }
 }
 
@@ -65,7 +65,7 @@ pub fn record(edit state: State, id: Str, ledger: Ledger, later: [Progress]) {
   claim changes_only_unsawn(old state, state, id)
   claim state.spares_cores(old state)
   claim if (old state).answers_closed_rounds() { state.answers_closed_rounds() }
-  claim if (old state).takes_just_cuts() { state.takes_just_cuts() }
+  claim if (old state).rock_matches_cuts() { state.rock_matches_cuts() }
 
   // The round has taken just its pending and sawn cuts, and no other round's rock has changed.
   claim state.rounds.row(id) is some(round)
@@ -87,7 +87,7 @@ pub fn record(edit state: State, id: Str, ledger: Ledger, later: [Progress]) {
 
     invariant every other: Text, depth: Int {
       more = width_held(later[..done], depth) - width_held(ledger.awards[..done], depth)
-      state.width_cut(other, depth) - (old state).width_cut(other, depth)
+      state.cut_width_in_round(other, depth) - (old state).cut_width_in_round(other, depth)
         == if other == id { more } else { 0 }
     }
 

@@ -214,7 +214,7 @@ pub fn cuts_held(awards: [Progress]) -> List<Cut> {
 
 // Whether one sample may go from the first to the second. A pending cut either moves or is finished
 // where it lies, and a cancelled one may be restored where it lay.
-fn may_follow(earlier: Placed?, later: Placed?) -> Bool {
+fn cut_may_follow(earlier: Placed?, later: Placed?) -> Bool {
   earlier == later or match (earlier, later) {
     (some(was), some(now)) => match was.state {
       :pending => now.state is :pending or now.top_mm == was.top_mm
@@ -227,7 +227,7 @@ fn may_follow(earlier: Placed?, later: Placed?) -> Bool {
 
 pub spec fn Progress.is_after(self, earlier: Progress) -> Bool {
   @award == earlier.award
-    and every index, placed in earlier.placed { may_follow(placed, @placed[index]) }
+    and every index, placed in earlier.placed { cut_may_follow(placed, @placed[index]) }
 }
 
 // Whether this may be saved in place of `earlier`.
@@ -247,7 +247,7 @@ pub fn Progress.follows(self, earlier: Progress) -> Bool {
 
   if @award != earlier.award { return false }
   for index, placed in earlier.placed {
-    if not may_follow(placed, @placed[index]) { return false }
+    if not cut_may_follow(placed, @placed[index]) { return false }
   }
 
   true

@@ -217,7 +217,7 @@ fn lines_of(state: State, curator: Curator, round: Str, today: Today) -> List<Li
     and row.stage is :closed
     and state.cores.row(row.core)?.survey == today.core
     and every depth: Int {
-      width_taken(today.granted, depth) == state.width_granted(row.core, depth)
+      width_taken(today.granted, depth) == state.granted_width_on_core(row.core, depth)
     }
 
   claim every line in result { line.is_granted(state, round) }

@@ -82,29 +82,35 @@ pub fn State.core_of(self, round: Round) -> Core {
   (@cores.get(round.core) else panic("a round's core is never removed")).survey
 }
 
+// Rock is saved twice: each proposal has its own cuts, and `granted` has each round's total. The
+// `granted_width` functions read that table, and the `cut_width` functions read the cuts.
+
 // The width that all the closed rounds have taken from a core at one depth.
-pub spec fn State.width_granted(self, core: Str, depth: Int) -> Int {
+pub spec fn State.granted_width_on_core(self, core: Str, depth: Int) -> Int {
   @granted.entries().sum(row => if row.0.0 == core { width_taken(row.1.cuts, depth) } else { 0 })
 }
 
 // The width that's on record as taken by one round, at one depth.
-pub spec fn State.width_recorded(self, round: Str, depth: Int) -> Int {
+pub spec fn State.granted_width_in_round(self, round: Str, depth: Int) -> Int {
   @granted.entries().sum(row => if row.0.1 == round { width_taken(row.1.cuts, depth) } else { 0 })
 }
 
 // The width that one round's pending and sawn cuts take, at one depth.
-pub spec fn State.width_cut(self, round: Str, depth: Int) -> Int {
-  @awards.entries().sum(row => if row.0.0 == round { width_stored(row.1, depth) } else { 0 })
+pub spec fn State.cut_width_in_round(self, round: Str, depth: Int) -> Int {
+  @awards.entries().sum(row => if row.0.0 == round { cut_width_in_row(row.1, depth) } else { 0 })
 }
 
-pub spec fn width_stored(stored: Private<Progress>, depth: Int) -> Int {
+// The same for one proposal.
+pub spec fn cut_width_in_row(stored: Private<Progress>, depth: Int) -> Int {
   progress = stored.read(private_rows.read_as(stored.owner)) else return 0
   progress.width_at(depth)
 }
 
 // What all the closed rounds have taken from a core.
 pub fn State.granted_on(self, core: Str) -> List<Cut> {
-  claim every depth: Int { width_taken(result, depth) == @width_granted(core, depth) }
+  claim every depth: Int {
+    width_taken(result, depth) == @granted_width_on_core(core, depth)
+  }
 
   rows = @granted.all().under(core).to_list()
   spec saved = @granted.entries().filter(row => row.0.0 == core)
@@ -125,12 +131,12 @@ pub fn State.granted_on(self, core: Str) -> List<Cut> {
 pub fn State.grant(edit self, core: Str, round: Str, cuts: [Cut]) {
   claim identical(self, State { ..old self, granted: @granted })
   claim every id: Text, depth: Int {
-    @width_granted(id, depth) - (old self).width_granted(id, depth)
+    @granted_width_on_core(id, depth) - (old self).granted_width_on_core(id, depth)
       == if id == core { width_taken(cuts, depth) } else { 0 }
   }
 
   claim every id: Text, depth: Int {
-    @width_recorded(id, depth) - (old self).width_recorded(id, depth)
+    @granted_width_in_round(id, depth) - (old self).granted_width_in_round(id, depth)
       == if id == round { width_taken(cuts, depth) } else { 0 }
   }
 
@@ -147,12 +153,12 @@ pub fn State.regrant(edit self, core: Str, round: Str, earlier: [Cut], later: [C
     and every depth: Int { width_taken(row.cuts, depth) == width_taken(later, depth) }
 
   claim every id: Text, depth: Int {
-    @width_granted(id, depth) - (old self).width_granted(id, depth)
+    @granted_width_on_core(id, depth) - (old self).granted_width_on_core(id, depth)
       == if id == core { width_taken(later, depth) - width_taken(earlier, depth) } else { 0 }
   }
 
   claim every id: Text, depth: Int {
-    @width_recorded(id, depth) - (old self).width_recorded(id, depth)
+    @granted_width_in_round(id, depth) - (old self).granted_width_in_round(id, depth)
       == if id == round { width_taken(later, depth) - width_taken(earlier, depth) } else { 0 }
   }
 
@@ -168,9 +174,9 @@ pub fn State.put_award(edit self, key: ProposalKey, take stored: Private<Progres
   claim identical(self, State { ..old self, awards: @awards })
   claim @awards.differs_only_at(old @awards, key) and identical(@awards.row(key), some(old stored))
   claim every round: Text, depth: Int {
-    earlier = if (old @awards).row(key) is some(was) { width_stored(was, depth) } else { 0 }
-    @width_cut(round, depth) - (old self).width_cut(round, depth)
-      == if round == key.0 { width_stored(old stored, depth) - earlier } else { 0 }
+    earlier = if (old @awards).row(key) is some(was) { cut_width_in_row(was, depth) } else { 0 }
+    @cut_width_in_round(round, depth) - (old self).cut_width_in_round(round, depth)
+      == if round == key.0 { cut_width_in_row(old stored, depth) - earlier } else { 0 }
   }
 
   @awards.put(key, stored)
@@ -275,8 +281,8 @@ pub spec fn State.answers_closed_rounds(self) -> Bool {
 // Wherever the width that's granted has grown, the rock is there and the whole reserve is left.
 pub spec fn State.spares_cores(self, before: State) -> Bool {
   every id: Text, depth: Int {
-    granted = @width_granted(id, depth)
-    if granted > before.width_granted(id, depth) {
+    granted = @granted_width_on_core(id, depth)
+    if granted > before.granted_width_on_core(id, depth) {
       @cores.row(id)?.survey is some(core)
         and not is_missing(core, depth)
         and core.width_mm - width_taken(core.earlier_samples, depth) - granted >= core.reserve_mm
@@ -306,9 +312,12 @@ spec fn State.recounts_no_cut(self, before: State) -> Bool {
   }
 }
 
-// The rock that each round has taken is exactly its pending and sawn cuts.
-pub spec fn State.takes_just_cuts(self) -> Bool {
-  every id: Text, depth: Int { @width_recorded(id, depth) == @width_cut(id, depth) }
+// The rock that each round has taken is exactly its pending and sawn cuts. This is the spec, and
+// `passes_rock_check` tests a round for it as the server runs.
+pub spec fn State.rock_matches_cuts(self) -> Bool {
+  every id: Text, depth: Int {
+    @granted_width_in_round(id, depth) == @cut_width_in_round(id, depth)
+  }
 }
 
 // What's true of all the saved rows. The rules prove that every change keeps it so.
@@ -316,13 +325,13 @@ spec fn State.is_valid(self) -> Bool {
   @has_impartial_reviewers()
     and @has_no_stray_grades()
     and @answers_closed_rounds()
-    and @takes_just_cuts()
+    and @rock_matches_cuts()
 }
 
 pub proof fn new_state_is_valid() { claim State {}.is_valid() }
 
 // None stands for a round that doesn't exist.
-table may_follow(earlier: Stage?, later: Stage?) -> Bool {
+table stage_may_follow(earlier: Stage?, later: Stage?) -> Bool {
   none             | some(:open)                       => true
   some(:open)      | some(:reviewing)                  => true
   some(:reviewing) | some(:reviewing) or some(:closed) => true
@@ -349,20 +358,20 @@ fn closes_soundly(before: State, after: State, id: Str, round: Round) -> Bool {
 }
 
 // Whether an award is still its researcher's, and only cuts that weren't sawn have changed.
-pub spec fn is_later_award(earlier: Private<Progress>, later: Private<Progress>) -> Bool {
+pub spec fn is_later_row(earlier: Private<Progress>, later: Private<Progress>) -> Bool {
   reader = private_rows.read_as(earlier.owner)
   earlier.read(reader) is some(was) and later.read(reader) is some(now) and now.is_after(was)
 }
 
-fn is_followed_by(earlier: Private<Progress>, later: Private<Progress>) -> Bool {
-  claim result == is_later_award(earlier, later)
+fn passes_later_row_check(earlier: Private<Progress>, later: Private<Progress>) -> Bool {
+  claim result == is_later_row(earlier, later)
 
   reader = private_rows.read_as(earlier.owner)
   earlier.read(reader) is some(was) and later.read(reader) is some(now) and now.follows(was)
 }
 
-// Whether the rock that a round has taken is just its pending and sawn cuts.
-fn takes_its_cuts(state: State, id: Str) -> Bool {
+// Whether one round is as `State.rock_matches_cuts` says that all are.
+fn passes_rock_check(state: State, id: Str) -> Bool {
   round = state.rounds.get(id) else return false
   awards = state.awards.all().under(id).values().map(stored => {
     copy (stored.read(private_rows.read_as(stored.owner)) else panic("that's its owner"))
@@ -402,7 +411,7 @@ pub State is saved_state.Stored {
 
     moves_forward = rounds.all_changes(before.rounds, (_, earlier, later) => {
       is_curator
-        and may_follow(earlier?.stage, later?.stage)
+        and stage_may_follow(earlier?.stage, later?.stage)
         and (earlier is none or earlier?.core == later?.core)
     })
 
@@ -459,11 +468,15 @@ pub State is saved_state.Stored {
           and rounds.get(round)?.core == core
       })
 
-    kept_at_closing = tx.keeps_rule("rock is granted only as a round closes", at_closing)
+    kept_at_closing = tx.keeps_rule(
+      "a round first takes rock as it closes, and only a curator changes how much",
+      at_closing,
+    )
     proved require kept_at_closing
 
     only_unsawn = awards.all_changes(before.awards, (_, earlier, later) => {
-      earlier is not some(was) or (is_curator and later is some(now) and is_followed_by(was, now))
+      earlier is not some(was)
+        or (is_curator and later is some(now) and passes_later_row_check(was, now))
     })
 
     kept_only_unsawn = tx.keeps_rule(
@@ -472,7 +485,7 @@ pub State is saved_state.Stored {
     )
     proved require kept_only_unsawn
 
-    is_exact = revised_rounds(before, after).all(id => takes_its_cuts(after, id))
+    is_exact = revised_rounds(before, after).all(id => passes_rock_check(after, id))
     tx.guard_rule("a round has taken just its pending and sawn cuts", is_exact)
 
     is_sound = rounds.all_changes(before.rounds, (id, _, later) => {
@@ -493,7 +506,7 @@ pub State is saved_state.Stored {
       proved require if before.is_valid() { after.has_impartial_reviewers() }
       proved require if before.is_valid() { after.has_no_stray_grades() }
       proved require if before.is_valid() { after.answers_closed_rounds() }
-      proved require if before.is_valid() { after.takes_just_cuts() }
+      proved require if before.is_valid() { after.rock_matches_cuts() }
       proved require if before.is_valid() { impartial }
       proved require if before.is_valid() { by_reviewer }
     }
