@@ -75,13 +75,13 @@ pub fn read_proposal(state: State, caller: SignedIn<Text>, round: Str, id: Str) 
   }
 }
 
-// Returns none unless there's an award, and the caller is its researcher or a curator.
-pub fn read_award(state: State, caller: SignedIn<Text>, round: Str, id: Str) -> Progress? {
+// Returns none unless there's a progress, and the caller is its researcher or a curator.
+pub fn read_progress(state: State, caller: SignedIn<Text>, round: Str, id: Str) -> Progress? {
   claim if result is not none {
-    state.awards.row((round, id))?.owner == caller.id or caller.role >= curator_role
+    state.progresses.row((round, id))?.owner == caller.id or caller.role >= curator_role
   }
 
-  stored = try state.awards.get((round, id))
+  stored = try state.progresses.get((round, id))
   if stored.owner != caller.id and caller.role < curator_role { return none }
   stored.read(private_rows.read_as(stored.owner))
 }
@@ -129,25 +129,30 @@ pub spec fn saved_proposal(state: State, round: Str, id: Str) -> Proposal? {
   stored.read(private_rows.read_as(stored.owner))
 }
 
-// The award that's saved for a proposal, if it's held by that proposal's author.
-pub spec fn saved_award(state: State, round: Str, id: Str) -> Progress? {
+// The progress that's saved for a proposal, if it's held by that proposal's author.
+pub spec fn saved_progress(state: State, round: Str, id: Str) -> Progress? {
   author = (try state.proposals.row((round, id))).owner
-  (try state.awards.row((round, id))).read(private_rows.read_as(author))
+  (try state.progresses.row((round, id))).read(private_rows.read_as(author))
 }
 
-// Whether these are the saved awards of the entries, in the same order.
-pub spec fn are_awards_of(awards: [Progress], entries: [Entry], state: State, round: Str) -> Bool {
-  awards.size == entries.size
-    and every at, entry in entries { saved_award(state, round, entry.id) == awards[at] }
+// Whether these are the saved progresses of the entries, in the same order.
+pub spec fn are_progresses_of(
+  progresses: [Progress],
+  entries: [Entry],
+  state: State,
+  round: Str,
+) -> Bool {
+  progresses.size == entries.size
+    and every at, entry in entries { saved_progress(state, round, entry.id) == progresses[at] }
 }
 
-// The award of each of a closed round's proposals.
-pub fn awards(state: State, _: Curator, round: Str, proposals: [Entry]) -> List<Progress> {
+// The progress of each of a closed round's proposals.
+pub fn progresses(state: State, _: Curator, round: Str, proposals: [Entry]) -> List<Progress> {
   proved require state.is_at(round, :closed) and are_all_entries(proposals, state, round)
-  claim are_awards_of(result, proposals, state, round)
+  claim are_progresses_of(result, proposals, state, round)
 
   proposals.map(entry => {
-    stored = state.awards.get((round, entry.id)) else panic("a closing answers every proposal")
+    stored = state.progresses.get((round, entry.id)) else panic("a closing answers every proposal")
     stored.read(private_rows.read_as(entry.owner)) else panic("it's awarded to its author")
   })
 }

@@ -74,8 +74,8 @@ fn sawn_in_round(state: State, curator: Curator, round: Str, cuts: Set<Cut>) -> 
   }
 
   if not state.is_at(round, :closed) { return none }
-  for award in access.awards(state, curator, round, access.entries(state, curator, round)) {
-    if award.sawn_among(cuts) is some(cut) { return cut }
+  for progress in access.progresses(state, curator, round, access.entries(state, curator, round)) {
+    if progress.sawn_among(cuts) is some(cut) { return cut }
   }
 
   none

@@ -167,7 +167,7 @@ fn save(edit state: State, id: Str, plan: Plan, partly_graded: Bool) -> Round {
   claim if succeeds {
     // Each researcher gets their own award, with every cut pending.
     every at, entry in plan.docket.entries {
-      state.awards.row((id, entry.id)) is some(stored)
+      state.progresses.row((id, entry.id)) is some(stored)
         and stored.read(private_rows.read_as(entry.owner)) is some(progress)
         and progress.award == plan.awards[at]
         and progress.is_as_awarded()
@@ -189,7 +189,7 @@ fn save(edit state: State, id: Str, plan: Plan, partly_graded: Bool) -> Round {
   entries = plan.docket.entries
   for done, entry in entries {
     invariant every at in 0..done {
-      state.awards.row((id, entries[at].id)) is some(stored)
+      state.progresses.row((id, entries[at].id)) is some(stored)
         and stored.read(private_rows.read_as(entries[at].owner)) is some(progress)
         and progress.award == plan.awards[at]
         and progress.is_as_awarded()
@@ -197,7 +197,7 @@ fn save(edit state: State, id: Str, plan: Plan, partly_graded: Bool) -> Round {
 
     invariant every key: (Text, Text) {
       (key.0 == id and state.proposals.row(key) is not none)
-        or identical(state.awards.row(key), (old state).awards.row(key))
+        or identical(state.progresses.row(key), (old state).progresses.row(key))
     }
 
     invariant every other: Text, depth: Int {
@@ -205,8 +205,8 @@ fn save(edit state: State, id: Str, plan: Plan, partly_graded: Bool) -> Round {
         == if other == id { width_awarded(plan.awards[..done], depth) } else { 0 }
     }
 
-    if state.awards.has((id, entry.id)) { panic("a round closes once") }
-    state.put_award((id, entry.id), Private(entry.owner, Progress(plan.awards[done])))
+    if state.progresses.has((id, entry.id)) { panic("a round closes once") }
+    state.put_progress((id, entry.id), Private(entry.owner, Progress(plan.awards[done])))
   }
 
   round = Round { ..state.round_at(id, :reviewing), stage: :closed }

@@ -163,7 +163,7 @@ pub fn draw_core(edit rng: random.Rng, most_gaps: Int = 3) -> Core {
 }
 
 // A series as it was requested, less one sample that may have been refused.
-pub fn draw_award(edit rng: random.Rng, most: Int = 5, longest: Int = 6) -> Progress {
+pub fn draw_progress(edit rng: random.Rng, most: Int = 5, longest: Int = 6) -> Progress {
   (count, length_mm) = (1 + rng.below(most), 1 + rng.below(longest))
   refused = if count > 1 { rng.below(2 * count) } else { count }
   series = Series {

@@ -32,7 +32,7 @@ data Batch is Json { cuts: List<NamedCut> where 1 <= it.size <= 1_000 }
 // Returns none unless the round granted that sample.
 fn find(ledger: Ledger, cut: NamedCut) -> Placed? {
   at = try ledger.entries.find_where(entry => entry.id == cut.proposal)
-  try ledger.awards[at].placed.get(try cut.sample.checked_sub(1))
+  try ledger.progresses[at].placed.get(try cut.sample.checked_sub(1))
 }
 
 // Each test is made of every cut before the next is made of any.
@@ -62,8 +62,8 @@ fn indexes_in(named: [NamedCut], proposal: Str) -> List<Int> {
 // Whether only pending cuts have changed, and they take no more rock anywhere.
 spec fn frees_only(earlier: [Progress], later: [Progress]) -> Bool {
   later.size == earlier.size
-    and (every at, award in earlier {
-      later[at].is_after(award) and every index, placed in award.placed {
+    and (every at, progress in earlier {
+      later[at].is_after(progress) and every index, placed in progress.placed {
         is_pending(placed) or later[at].placed[index] == placed
       }
     })
@@ -78,22 +78,22 @@ spec fn saws_no_marked_cut(ledger: Ledger, earlier: Progress, later: Progress) -
   }
 }
 
-// Returns the round's awards with these cuts sawn.
+// Returns the round's progresses with these cuts sawn.
 fn with_sawn(ledger: Ledger, named: [NamedCut]) -> List<Progress> {
   claim if succeeds {
-    ledger.may_become(result) and frees_only(ledger.awards, result)
+    ledger.may_become(result) and frees_only(ledger.progresses, result)
   }
 
   claim if succeeds {
-    every at, earlier in ledger.awards { saws_no_marked_cut(ledger, earlier, result[at]) }
+    every at, earlier in ledger.progresses { saws_no_marked_cut(ledger, earlier, result[at]) }
   }
 
   check_named(ledger, named, :pending)
   today = Today(ledger.core, ledger.granted)
   var later = List<Progress>()
-  for done, earlier in ledger.awards {
-    invariant frees_only(ledger.awards[..done], later)
-    invariant every at in 0..done { saws_no_marked_cut(ledger, ledger.awards[at], later[at]) }
+  for done, earlier in ledger.progresses {
+    invariant frees_only(ledger.progresses[..done], later)
+    invariant every at in 0..done { saws_no_marked_cut(ledger, ledger.progresses[at], later[at]) }
 
     indexes = indexes_in(named, ledger.entries[done].id)
     if not indexes.is_empty() {
@@ -109,16 +109,16 @@ fn with_sawn(ledger: Ledger, named: [NamedCut]) -> List<Progress> {
   later
 }
 
-// Returns the round's awards with these cuts cancelled.
+// Returns the round's progresses with these cuts cancelled.
 fn with_cancelled(ledger: Ledger, named: [NamedCut]) -> List<Progress> {
   claim if succeeds {
-    ledger.may_become(result) and frees_only(ledger.awards, result)
+    ledger.may_become(result) and frees_only(ledger.progresses, result)
   }
 
   check_named(ledger, named, :pending)
   var later = List<Progress>()
-  for done, earlier in ledger.awards {
-    invariant frees_only(ledger.awards[..done], later)
+  for done, earlier in ledger.progresses {
+    invariant frees_only(ledger.progresses[..done], later)
 
     left = earlier.with_cancelled(indexes_in(named, ledger.entries[done].id))
     later.push(left else fail error.conflict("a series would be left short", code: "below_minimum"))
@@ -140,34 +140,34 @@ spec fn restores_just(named: [NamedCut], id: Str, earlier: Progress, later: Prog
   }
 }
 
-// Returns the round's awards with these cuts pending again. While they were cancelled, their width
-// may have gone to other cuts, and the core may have been surveyed again.
+// Returns the round's progresses with these cuts pending again. While they were cancelled, their
+// width may have gone to other cuts, and the core may have been surveyed again.
 fn with_restored(ledger: Ledger, named: [NamedCut]) -> List<Progress> {
   claim if succeeds { ledger.may_become(result) }
   claim if succeeds {
-    every at, earlier in ledger.awards {
+    every at, earlier in ledger.progresses {
       restores_just(named, ledger.entries[at].id, earlier, result[at])
     }
   }
 
   check_named(ledger, named, :cancelled)
-  for at, earlier in ledger.awards {
+  for at, earlier in ledger.progresses {
     if earlier.is_short_if_restored(indexes_in(named, ledger.entries[at].id)) {
       fail error.conflict("a series would be left short", code: "below_minimum")
     }
   }
 
   var later = List<Progress>(), regained = List<Cut>()
-  for done, earlier in ledger.awards {
+  for done, earlier in ledger.progresses {
     invariant later.size == done
-    invariant every at in 0..done { later[at].is_after(ledger.awards[at]) }
+    invariant every at in 0..done { later[at].is_after(ledger.progresses[at]) }
     invariant every at in 0..done {
-      restores_just(named, ledger.entries[at].id, ledger.awards[at], later[at])
+      restores_just(named, ledger.entries[at].id, ledger.progresses[at], later[at])
     }
 
     invariant every depth: Int {
       width_taken(regained, depth)
-        == width_held(later, depth) - width_held(ledger.awards[..done], depth)
+        == width_held(later, depth) - width_held(ledger.progresses[..done], depth)
     }
 
     restored = earlier.with_restored(indexes_in(named, ledger.entries[done].id))
@@ -211,19 +211,19 @@ fn restore(curator: Curator, request: Request, id: Str, batch: Later<Batch>) -> 
   })
 }
 
-// The ledger's awards, once their spoiled cuts have moved.
-type Plan { ledger: Ledger, awards: List<Progress> }
-  claim @ledger.may_become(@awards)
+// The ledger's progresses, once their spoiled cuts have moved.
+type Plan { ledger: Ledger, progresses: List<Progress> }
+  claim @ledger.may_become(@progresses)
 
 fn make_plan(ledger: Ledger) -> Plan {
-  Plan { ledger, awards: relocation.relocate(ledger.core, ledger.granted, ledger.awards) }
+  Plan { ledger, progresses: relocation.relocate(ledger.core, ledger.granted, ledger.progresses) }
 }
 
 fn Plan.count_moved(self) -> Int {
   var moved = 0
-  for at, later in @awards {
+  for at, later in @progresses {
     for index, placed in later.placed {
-      if placed != @ledger.awards[at].placed[index] { moved += 1 }
+      if placed != @ledger.progresses[at].placed[index] { moved += 1 }
     }
   }
 
@@ -247,7 +247,7 @@ fn relocate(curator: Curator, request: Request, id: Str) -> Response {
         fail error.conflict(code: "round_changed")
       }
 
-      record(edit state, id, plan.ledger, plan.awards)
+      record(edit state, id, plan.ledger, plan.progresses)
       http.json_of(200, Relocated { moved: plan.count_moved() })
     }) catch error.Error { code: "round_changed", .. } {
       continue

@@ -8,11 +8,11 @@ import ./rock { Core, Cut }
 import ./state { is_later_row, ProposalKey, State }
 
 // Everything that a change to a round's cuts depends on. `granted` is what every round has taken,
-// including this one. `entries` has the best grade first, and each has its award.
-pub data Ledger { core: Core, granted: List<Cut>, entries: List<Entry>, awards: List<Progress> }
-  where entries.size == awards.size
+// including this one. `entries` has the best grade first, and each has its progress.
+pub data Ledger { core: Core, granted: List<Cut>, entries: List<Entry>, progresses: List<Progress> }
+  where entries.size == progresses.size
 
-// Whether the ledger has the round's core, cuts and awards as they're saved.
+// Whether the ledger has the round's core, cuts and progresses as they're saved.
 pub spec fn Ledger.is_current(self, state: State, id: Str) -> Bool {
   state.rounds.row(id) is some(round)
     and round.stage is :closed
@@ -21,7 +21,7 @@ pub spec fn Ledger.is_current(self, state: State, id: Str) -> Bool {
       width_taken(@granted, depth) == state.granted_width_on_core(round.core, depth)
     })
     and access.are_all_entries(@entries, state, id)
-    and access.are_awards_of(@awards, @entries, state, id)
+    and access.are_progresses_of(@progresses, @entries, state, id)
     and closing.is_in_order(@entries, state, id)
 }
 
@@ -31,37 +31,42 @@ pub fn ledger_for(state: State, curator: Curator, id: Str) -> Ledger {
 
   round = state.round_at(id, :closed)
   entries = closing.order_of_service(state, curator, id)
-  awards = access.awards(state, curator, id, entries)
-  Ledger { core: state.core_of(round), granted: state.granted_on(round.core), entries, awards }
+  progresses = access.progresses(state, curator, id, entries)
+  Ledger { core: state.core_of(round), granted: state.granted_on(round.core), entries, progresses }
 }
 
-// Whether these may take the place of the ledger's awards. Only unsawn cuts have changed, and
+// Whether these may take the place of the ledger's progresses. Only unsawn cuts have changed, and
 // wherever they take more width than before, the rock is there and the whole reserve is left.
 pub spec fn Ledger.may_become(self, later: [Progress]) -> Bool {
-  later.size == @awards.size
-    and (every at, earlier in @awards { later[at].is_after(earlier) })
+  later.size == @progresses.size
+    and (every at, earlier in @progresses { later[at].is_after(earlier) })
     and every depth: Int {
-      more = width_held(later, depth) - width_held(@awards, depth)
+      more = width_held(later, depth) - width_held(@progresses, depth)
       more <= 0 or spares(@core, @granted, depth, more)
     }
 }
 
-// Whether every award that differs is one of this round's, and only in its unsawn cuts.
+// Whether every progress that differs is one of this round's, and only in its unsawn cuts.
 spec fn changes_only_unsawn(before: State, after: State, id: Str) -> Bool {
   every key: ProposalKey {
-    identical(after.awards.row(key), before.awards.row(key))
+    identical(after.progresses.row(key), before.progresses.row(key))
       or (key.0 == id
-        and before.awards.row(key) is some(was)
-        and after.awards.row(key) is some(now)
+        and before.progresses.row(key) is some(was)
+        and after.progresses.row(key) is some(now)
         and is_later_row(was, now))
   }
 }
 
-// Saves the round's awards as they are `later`, along with the rock that they then take.
+// Saves the round's progresses as they are `later`, along with the rock that they then take.
 pub fn record(edit state: State, id: Str, ledger: Ledger, later: [Progress]) {
   proved require ledger.is_current(state, id) and ledger.may_become(later)
-  claim identical(state, State { ..old state, awards: state.awards, granted: state.granted })
-  claim access.are_awards_of(later, ledger.entries, state, id)
+  claim identical(state, State {
+    ..old state,
+    progresses: state.progresses,
+    granted: state.granted,
+  })
+
+  claim access.are_progresses_of(later, ledger.entries, state, id)
   claim changes_only_unsawn(old state, state, id)
   claim state.spares_cores(old state)
   claim if (old state).answers_closed_rounds() { state.answers_closed_rounds() }
@@ -77,25 +82,28 @@ pub fn record(edit state: State, id: Str, ledger: Ledger, later: [Progress]) {
   entries = ledger.entries
   for done, entry in entries {
     invariant changes_only_unsawn(old state, state, id)
-    invariant every at in 0..done { access.saved_award(state, id, entries[at].id) == later[at] }
+    invariant every at in 0..done {
+      access.saved_progress(state, id, entries[at].id) == later[at]
+    }
+
     invariant every at in done..entries.size {
       identical(
-        state.awards.row((id, entries[at].id)),
-        (old state).awards.row((id, entries[at].id)),
+        state.progresses.row((id, entries[at].id)),
+        (old state).progresses.row((id, entries[at].id)),
       )
     }
 
     invariant every other: Text, depth: Int {
-      more = width_held(later[..done], depth) - width_held(ledger.awards[..done], depth)
+      more = width_held(later[..done], depth) - width_held(ledger.progresses[..done], depth)
       state.cut_width_in_round(other, depth) - (old state).cut_width_in_round(other, depth)
         == if other == id { more } else { 0 }
     }
 
-    if later[done] != ledger.awards[done] {
-      state.put_award((id, entry.id), Private(entry.owner, later[done]))
+    if later[done] != ledger.progresses[done] {
+      state.put_progress((id, entry.id), Private(entry.owner, later[done]))
     }
   }
 
   round = state.rounds.get(id) else panic("the ledger is this round's")
-  state.regrant(round.core, id, cuts_held(ledger.awards), cuts_held(later))
+  state.regrant(round.core, id, cuts_held(ledger.progresses), cuts_held(later))
 }

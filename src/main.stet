@@ -25,9 +25,9 @@ import ./state { database }
 // return nothing.
 claim never uses private_rows.read_as except [
   access.read_proposal,
-  access.read_award,
+  access.read_progress,
   access.entries,
-  access.awards,
+  access.progresses,
   state.State.rules,
 ]
 

@@ -59,7 +59,7 @@ pub spec fn sound_cuts(core: Core, granted: [Cut], series: Series, samples: [Pla
   })
 }
 
-// The conflict that's shown for one of an award's samples, on the cutting list and in the result.
+// The conflict that's shown for one of a proposal's samples, on the cutting list and in the result.
 pub spec fn mark_in(core: Core, granted: [Cut], progress: Progress, index: Int) -> Conflict? {
   some(some(Placed { top_mm, state: :pending })) = progress.placed.get(index) else return none
   series = progress.award.series
@@ -89,7 +89,8 @@ fn Today.own_conflict(self, series: Series, placed: Placed?) -> Conflict? {
   @conflict(top_mm, top_mm + series.length_mm)
 }
 
-// For one award, it's much quicker to look at just the stretch of core that its series can reach.
+// For one proposal, it's much quicker to look at just the stretch of core that its series can
+// reach.
 pub fn marks_of(core: Core, take granted: List<Cut>, progress: Progress) -> List<Conflict?> {
   claim result.size == progress.placed.size
   claim every index, mark in result { mark == mark_in(core, old granted, progress, index) }

@@ -16,17 +16,17 @@ pub spec fn is_spot(free: FreeWidth, series: Series, index: Int, top: Int) -> Bo
 }
 
 // Returns the new top of each sample that moves. `free` includes the width of the series' own cuts.
-pub fn best_moves(free: FreeWidth, award: Progress, spoiled: [Bool]) -> List<Depth?> {
-  require spoiled.size == award.placed.size
+pub fn best_moves(free: FreeWidth, progress: Progress, spoiled: [Bool]) -> List<Depth?> {
+  require spoiled.size == progress.placed.size
   claim result.size == spoiled.size
   claim every index, spot in result {
     if spot is some(top) {
-      spoiled[index] and is_spot(free, award.award.series, index, top)
+      spoiled[index] and is_spot(free, progress.award.series, index, top)
     }
   }
 
-  series = award.award.series
-  ways = ways_from_each(free, award, spoiled)
+  series = progress.award.series
+  ways = ways_from_each(free, progress, spoiled)
   var tops = List<Depth?>(), bottom = 0, left = ways[0][ways[0].size - 1].moved
   for index, is_spoiled in spoiled {
     var spot: Depth? = none
@@ -42,7 +42,7 @@ pub fn best_moves(free: FreeWidth, award: Progress, spoiled: [Bool]) -> List<Dep
       }
     }
 
-    if award.cut(index) is some(cut) { bottom = (spot else cut.top_mm) + series.length_mm }
+    if progress.cut(index) is some(cut) { bottom = (spot else cut.top_mm) + series.length_mm }
     tops.push(spot)
   }
 
@@ -50,13 +50,13 @@ pub fn best_moves(free: FreeWidth, award: Progress, spoiled: [Bool]) -> List<Dep
 }
 
 // Returns the ways to arrange the samples from each index on, and last the way to arrange none.
-fn ways_from_each(free: FreeWidth, award: Progress, spoiled: [Bool]) -> List<List<Way>> {
-  series = award.award.series
-  ample = ample_depths(free, award, spoiled)
+fn ways_from_each(free: FreeWidth, progress: Progress, spoiled: [Bool]) -> List<List<Way>> {
+  series = progress.award.series
+  ample = ample_depths(free, progress, spoiled)
   var ways = List.filled(spoiled.size + 1, List<Way>()), spots = Spots {}
   ways[spoiled.size].push(Way { top: Int.max_value(), moved: 0 })
   for index, is_spoiled in reverse spoiled {
-    cut = award.cut(index) else {
+    cut = progress.cut(index) else {
       ways[index] = ways[index + 1]
       continue
     }
@@ -87,12 +87,12 @@ fn ways_from_each(free: FreeWidth, award: Progress, spoiled: [Bool]) -> List<Lis
 // For each sample, returns a depth that leaves the cuts before it all the room that they could use.
 // One is only known while each spoiled cut since the last sound one can move up. This just saves
 // time: a long row that moves up would otherwise have a way for each cut at which it could stop.
-fn ample_depths(free: FreeWidth, award: Progress, spoiled: [Bool]) -> List<Int?> {
-  series = award.award.series
+fn ample_depths(free: FreeWidth, progress: Progress, spoiled: [Bool]) -> List<Int?> {
+  series = progress.award.series
   var depths = List<Int?>(), bottom: Int? = 0
   for index, is_spoiled in spoiled {
     depths.push(bottom)
-    cut = award.cut(index) else continue
+    cut = progress.cut(index) else continue
     if not is_spoiled {
       bottom = cut.bottom_mm
     } else if bottom is some(taken) {

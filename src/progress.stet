@@ -1,4 +1,5 @@
-// What has become of an award's cuts since its round closed.
+// What has become of a proposal's cuts since its round closed. An award is only ever what closing
+// gave, which never changes. A progress is an award along with where its cuts stand now.
 import server/store
 import ./reserve { width_taken }
 import ./rock { Cut, Depth }
@@ -198,16 +199,16 @@ pub fn Progress.cuts_regained(self, earlier: Progress) -> List<Cut> {
   cuts
 }
 
-// The width that these awards' pending and sawn cuts take together at one depth.
-pub spec fn width_held(awards: [Progress], depth: Int) -> Int {
-  awards.sum(award => award.width_at(depth))
+// The width that all of these pending and sawn cuts take together at one depth.
+pub spec fn width_held(progresses: [Progress], depth: Int) -> Int {
+  progresses.sum(progress => progress.width_at(depth))
 }
 
-pub fn cuts_held(awards: [Progress]) -> List<Cut> {
-  claim every depth: Int { width_taken(result, depth) == width_held(awards, depth) }
+pub fn cuts_held(progresses: [Progress]) -> List<Cut> {
+  claim every depth: Int { width_taken(result, depth) == width_held(progresses, depth) }
 
   var cuts = List<Cut>()
-  for award in awards { cuts += award.cuts() }
+  for progress in progresses { cuts += progress.cuts() }
 
   cuts
 }

@@ -36,8 +36,8 @@ spec fn has_given(start: FreeWidth, end: FreeWidth, depth: Int, more: Int) -> Bo
   if start.has_rock(depth) { end.at(depth) == start.at(depth) - more } else { more <= 0 }
 }
 
-// Returns the awards after one pass through `ranked`, which has the best grade first. `granted` is
-// what every round has taken, including these awards.
+// Returns each progress after one pass through `ranked`, which has the best grade first. `granted`
+// is what every round has taken, including these.
 pub fn relocate(core: Core, granted: [Cut], ranked: [Progress]) -> List<Progress> {
   claim result.size == ranked.size
   claim every rank, earlier in ranked { result[rank].is_after(earlier) }

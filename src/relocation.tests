@@ -1,5 +1,5 @@
 import random
-import ./cut_model { draw_award, draw_core, draw_cuts, Model }
+import ./cut_model { draw_progress, draw_core, draw_cuts, Model }
 import ./progress { cuts_held }
 import ./rock { Gap }
 import ./series { Award, Outcome, Series }
@@ -9,19 +9,25 @@ test "the pass agrees with a slow model, through surveys, sawing and cancelling"
   (most, longest, most_gaps) = each((5, 6, 3), (20, 3, 12))
   var rng = random.new(each(0..4)), moved = 0, undone = 0
   for _ in 0..500 {
-    var awards = List.filled_by(1 + rng.below(4), _ => draw_award(edit rng, most, longest))
+    var progresses = List.filled_by(1 + rng.below(4), _ => draw_progress(edit rng, most, longest))
     others = draw_cuts(edit rng, 3)
     for _ in 0..4 {
       core = draw_core(edit rng, most_gaps)
-      asked = awards.map(award => award.award.series)
-      var model = Model { core, others, asked, samples: awards.map(award => copy award.placed) }
-      undone += model.relocate()
-      later = relocate(core, others + cuts_held(awards), awards)
-      expect later.map(award => copy award.placed) == model.samples
-      if later != awards { moved += 1 }
+      asked = progresses.map(progress => progress.award.series)
+      var model = Model {
+        core,
+        others,
+        asked,
+        samples: progresses.map(progress => copy progress.placed),
+      }
 
-      awards = later.map(award => {
-        sawn = award.with_sawn([rng.below(12)])
+      undone += model.relocate()
+      later = relocate(core, others + cuts_held(progresses), progresses)
+      expect later.map(progress => copy progress.placed) == model.samples
+      if later != progresses { moved += 1 }
+
+      progresses = later.map(progress => {
+        sawn = progress.with_sawn([rng.below(12)])
         sawn.with_cancelled([rng.below(8)]) else sawn
       })
     }
@@ -45,7 +51,7 @@ test "it also agrees for long series that can slide far past their neighbors' de
     }
 
     outcomes = List.filled_by<Outcome>(series.count, index => :granted(series.requested_top(index)))
-    award = Progress(Award.of(series, outcomes) else panic("it's on the terms"))
+    progress = Progress(Award.of(series, outcomes) else panic("it's on the terms"))
     missing = List.filled_by(rng.below(30), _ => {
       top_mm = rng.below(600)
       Gap { top_mm, bottom_mm: top_mm + 1 + rng.below(if rng.below(5) == 0 { 150 } else { 3 }) }
@@ -60,11 +66,11 @@ test "it also agrees for long series that can slide far past their neighbors' de
       earlier_samples: [],
     }
 
-    var model = Model { core, others: [], asked: [series], samples: [award.placed] }
+    var model = Model { core, others: [], asked: [series], samples: [progress.placed] }
     _ = model.relocate()
-    later = relocate(core, award.cuts(), [award])[0]
+    later = relocate(core, progress.cuts(), [progress])[0]
     expect later.placed == model.samples[0]
-    if later != award { moved += 1 }
+    if later != progress { moved += 1 }
   }
 
   expect moved > 50

@@ -75,7 +75,7 @@ pub data ResultView is Json { title: Text, granted: Int, samples: List<SampleVie
 // privacy.stet proves what this reply can't depend on, so put any new logic in it.
 pub fn result_of(state: State, caller: SignedIn<Text>, round: Str, id: Str) -> ResultView {
   claim if succeeds {
-    state.awards.row((round, id)) is some(stored)
+    state.progresses.row((round, id)) is some(stored)
       and (stored.owner == caller.id or caller.role >= access.curator_role)
       and stored.read(private_rows.read_as(stored.owner)) is some(progress)
       and result.granted == progress.placed.count(placed => takes_rock(placed))
@@ -89,7 +89,7 @@ pub fn result_of(state: State, caller: SignedIn<Text>, round: Str, id: Str) -> R
 
   proposal = error.found(access.read_proposal(state, caller, round, id))
   closed = state.round_at(round, :closed)
-  progress = error.found(access.read_award(state, caller, round, id))
+  progress = error.found(access.read_progress(state, caller, round, id))
   marks = marks_of(state.core_of(closed), state.granted_on(closed.core), progress)
   samples = List.filled_by(marks.size, index => sample_view(progress, index, marks[index]))
   granted = progress.placed.count(placed => takes_rock(placed))
@@ -114,7 +114,7 @@ data Line {
 
 data CuttingList is Json { core: Text, cuts: List<Line> }
 
-// Whether the line names one of the award's pending or sawn cuts, and has just that cut's rock.
+// Whether the line names one of the proposal's pending or sawn cuts, and has just that cut's rock.
 spec fn Line.is_sample_of(self, progress: Progress) -> Bool {
   progress.placed.get(@sample - 1) is some(some(cut))
     and cut.state is not :cancelled
@@ -132,7 +132,7 @@ spec fn Line.is_due(self) -> Bool { @state is :pending and @conflict is none }
 // Whether the researcher has it, or will once the curator has sawn what's due.
 spec fn Line.is_delivered(self) -> Bool { @state is :sawn or @is_due() }
 
-// A line for each of an award's pending and sawn cuts.
+// A line for each of a proposal's pending and sawn cuts.
 fn lines_for(entry: Entry, progress: Progress, today: Today) -> List<Line> {
   spec series = progress.award.series
   claim every line in result {
@@ -183,19 +183,19 @@ fn lines_for(entry: Entry, progress: Progress, today: Today) -> List<Line> {
 
 // Whether the line is a sample that the round granted, under the name of the researcher who asked.
 spec fn Line.is_granted(self, state: State, round: Str) -> Bool {
-  access.saved_award(state, round, @proposal) is some(progress)
+  access.saved_progress(state, round, @proposal) is some(progress)
     and @is_sample_of(progress)
     and access.saved_proposal(state, round, @proposal)?.researcher == @researcher
 }
 
 spec fn Line.has_its_mark(self, state: State, round: Str, today: Today) -> Bool {
-  access.saved_award(state, round, @proposal) is some(progress)
+  access.saved_progress(state, round, @proposal) is some(progress)
     and @conflict == mark_in(today.core, today.granted, progress, @sample - 1)
 }
 
 // Whether each of a proposal's pending and sawn cuts has a line.
 spec fn has_lines_for(lines: [Line], state: State, round: Str, id: Str) -> Bool {
-  access.saved_award(state, round, id) is not some(progress)
+  access.saved_progress(state, round, id) is not some(progress)
     or every index, placed in progress.placed {
       if takes_rock(placed) {
         any line in lines { line.proposal == id and line.sample == index + 1 }
@@ -206,7 +206,7 @@ spec fn has_lines_for(lines: [Line], state: State, round: Str, id: Str) -> Bool 
 // Whether a proposal has lines that are due only if sawing them would get it to its minimum.
 spec fn wastes_no_rock(lines: [Line], state: State, round: Str, id: Str) -> Bool {
   lines.count(line => line.proposal == id and line.is_due()) == 0
-    or (access.saved_award(state, round, id) is some(progress)
+    or (access.saved_progress(state, round, id) is some(progress)
       and lines.count(line => line.proposal == id and line.is_delivered())
         >= progress.award.series.minimum)
 }
@@ -228,7 +228,7 @@ fn lines_of(state: State, curator: Curator, round: Str, today: Today) -> List<Li
   claim every line in result { line.has_its_mark(state, round, today) }
 
   entries = access.entries(state, curator, round)
-  awards = access.awards(state, curator, round, entries)
+  progresses = access.progresses(state, curator, round, entries)
   var lines = List<Line>()
   for done, entry in entries {
     invariant every line in lines { line.is_granted(state, round) }
@@ -241,7 +241,7 @@ fn lines_of(state: State, curator: Curator, round: Str, today: Today) -> List<Li
     invariant every at in 0..done { has_lines_for(lines, state, round, entries[at].id) }
     invariant lines.all_distinct(line => (line.proposal, line.sample))
 
-    added = lines_for(entry, awards[done], today)
+    added = lines_for(entry, progresses[done], today)
     prove every id: Text {
       added.count(line => line.proposal == id and line.is_due())
         == if id == entry.id { added.count(line => line.is_due()) } else { 0 }

@@ -72,10 +72,11 @@ pub type State {
     store.Table(),
   // by round, proposal and reviewer
   pub grades: store.Table<(Text, Text, Text), Grade> = store.Table(),
-  pub awards: store.Table<ProposalKey, Private<Progress>> = store.Table(),
+  pub progresses: store.Table<ProposalKey, Private<Progress>> = store.Table(),
   pub granted: store.Table<(Text, Text), Granted> = store.Table(),  // by core and round
 }
 
-pub State is store.Tables
+// That table was named before cuts had states, when a row was just the award.
+pub State is store.Tables { progresses as "awards" }
 
 pub const database = saved_state.Database<State>.new()

@@ -116,7 +116,7 @@ fn award_at(first: Int, second: Int, series: Series = pair) -> Award {
 
 fn close_with(edit state: State, award: Award, owner: Str = "ann") {
   set_stage(edit state, :closed)
-  state.awards.put(("r", "p"), Private(owner, Progress(award)))
+  state.progresses.put(("r", "p"), Private(owner, Progress(award)))
   state.granted.put(("c", "r"), Granted.of(award.cuts()))
 }
 
@@ -136,7 +136,7 @@ test "a closing counts its own awards together" {
   (hers, his) = (award_at(100, 200), award_at(top, 300))
   expect is_safe == is_allowed(before, "keeper", state => {
     close_with(edit state, hers)
-    state.awards.put(("r", "q"), Private("bo", Progress(his)))
+    state.progresses.put(("r", "q"), Private("bo", Progress(his)))
     state.granted.put(("c", "r"), Granted.of(hers.cuts() + his.cuts()))
   })
 }
@@ -150,8 +150,8 @@ test "a closing answers each proposal as it was written, and records what it gav
   expect not is_allowed(before, "keeper", state => {
     close_with(edit state, award)
     match slip {
-      0 => state.awards.remove(("r", "p"))
-      1 => state.awards.put(("r", "extra"), Private("bo", Progress(award)))
+      0 => state.progresses.remove(("r", "p"))
+      1 => state.progresses.put(("r", "extra"), Private("bo", Progress(award)))
       else => state.granted.put(("c", "r"), Granted.of(award.cuts()[..1]))
     }
   })
@@ -162,8 +162,12 @@ test "what closing gave is never changed, and nothing is granted outside a closi
   close_with(edit closed, award_at(100, 200))
   other = Private("ann", Progress(award_at(100, 201)))
   expect not is_allowed(closed, "keeper", state => state.granted.remove(("c", "r")))
-  expect not is_allowed(closed, "keeper", state => state.awards.put(("r", "p"), other))
-  expect not is_allowed(library(:reviewing), "keeper", state => state.awards.put(("r", "p"), other))
+  expect not is_allowed(closed, "keeper", state => state.progresses.put(("r", "p"), other))
+  expect not is_allowed(
+    library(:reviewing),
+    "keeper",
+    state => state.progresses.put(("r", "p"), other),
+  )
 }
 
 // Ann's cuts are at 100 and 200, and the first is sawn.
@@ -175,7 +179,7 @@ fn half_sawn() -> State {
 }
 
 fn set_progress(edit state: State, later: Progress, owner: Str = "ann") {
-  state.awards.put(("r", "p"), Private(owner, later))
+  state.progresses.put(("r", "p"), Private(owner, later))
 }
 
 test "only a curator saws a cut, after closing and for good" {
@@ -186,7 +190,7 @@ test "only a curator saws a cut, after closing and for good" {
   })
 
   expect not is_allowed(half_sawn(), "keeper", state => set_progress(edit state, fresh))
-  expect not is_allowed(half_sawn(), "keeper", state => state.awards.remove(("r", "p")))
+  expect not is_allowed(half_sawn(), "keeper", state => state.progresses.remove(("r", "p")))
   expect not is_allowed(with_proposal(:reviewing), "keeper", state => {
     close_with(edit state, fresh.award)
     set_progress(edit state, fresh.with_sawn([0]))

@@ -20,17 +20,17 @@ pub spec fn State.has_no_stray_grades(self) -> Bool {
   }
 }
 
-// Each proposal in a closed round has an award, which is its author's and on its own terms. There
-// are no other awards.
+// Each proposal in a closed round has a progress, which is its author's and on its own terms. No
+// other proposal has one.
 pub spec fn State.answers_closed_rounds(self) -> Bool {
   every key: ProposalKey {
     if @proposals.row(key) is some(stored) and @rounds.row(key.0)?.stage == :closed {
       reader = private_rows.read_as(stored.owner)
-      @awards.row(key) is some(awarded)
-        and awarded.read(reader) is some(progress)
+      @progresses.row(key) is some(row)
+        and row.read(reader) is some(progress)
         and stored.read(reader)?.series == progress.award.series
     } else {
-      @awards.row(key) is none
+      @progresses.row(key) is none
     }
   }
 }
@@ -49,7 +49,7 @@ pub spec fn State.spares_cores(self, before: State) -> Bool {
 
 pub spec fn State.round_has_sawn(self, round: Str, cut: Cut) -> Bool {
   @rounds.row(round)?.stage == :closed and any id: Text {
-    access.saved_award(self, round, id) is some(award) and award.has_sawn(cut)
+    access.saved_progress(self, round, id) is some(progress) and progress.has_sawn(cut)
   }
 }
 
@@ -77,7 +77,7 @@ pub spec fn State.rock_matches_cuts(self) -> Bool {
   }
 }
 
-// Whether an award is still its researcher's, and only cuts that weren't sawn have changed.
+// Whether a progress is still its researcher's, and only cuts that weren't sawn have changed.
 pub spec fn is_later_row(earlier: Private<Progress>, later: Private<Progress>) -> Bool {
   reader = private_rows.read_as(earlier.owner)
   earlier.read(reader) is some(was) and later.read(reader) is some(now) and now.is_after(was)

@@ -15,7 +15,8 @@ pub spec fn State.granted_width_in_round(self, round: Str, depth: Int) -> Int {
 
 // The width that one round's pending and sawn cuts take, at one depth.
 pub spec fn State.cut_width_in_round(self, round: Str, depth: Int) -> Int {
-  @awards.entries().sum(row => if row.0.0 == round { cut_width_in_row(row.1, depth) } else { 0 })
+  @progresses.entries()
+    .sum(row => if row.0.0 == round { cut_width_in_row(row.1, depth) } else { 0 })
 }
 
 // The same for one proposal.
@@ -87,15 +88,16 @@ pub fn State.regrant(edit self, core: Str, round: Str, earlier: [Cut], later: [C
   if now != was { @granted.put((core, round), now) }
 }
 
-// Saves an award, in place of any that the proposal had.
-pub fn State.put_award(edit self, key: ProposalKey, take stored: Private<Progress>) {
-  claim identical(self, State { ..old self, awards: @awards })
-  claim @awards.differs_only_at(old @awards, key) and identical(@awards.row(key), some(old stored))
+// Saves a proposal's progress, in place of any that it had.
+pub fn State.put_progress(edit self, key: ProposalKey, take stored: Private<Progress>) {
+  claim identical(self, State { ..old self, progresses: @progresses })
+  claim @progresses.differs_only_at(old @progresses, key)
+    and identical(@progresses.row(key), some(old stored))
   claim every round: Text, depth: Int {
-    earlier = if (old @awards).row(key) is some(was) { cut_width_in_row(was, depth) } else { 0 }
+    earlier = if (old @progresses).row(key) is some(was) { cut_width_in_row(was, depth) } else { 0 }
     @cut_width_in_round(round, depth) - (old self).cut_width_in_round(round, depth)
       == if round == key.0 { cut_width_in_row(old stored, depth) - earlier } else { 0 }
   }
 
-  @awards.put(key, stored)
+  @progresses.put(key, stored)
 }

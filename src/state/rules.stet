@@ -6,7 +6,7 @@ pub State is saved_state.Stored {
 
   fn rules(before: State, after: State, edit tx: Tx) {
     // A new table won't compile until it's listed here, so give it a rule.
-    State { cores: _, rounds: _, proposals: _, grades: _, awards: _, granted: _ } = after
+    State { cores: _, rounds: _, proposals: _, grades: _, progresses: _, granted: _ } = after
     is_curator = tx.role >= access.curator_role
 
     kept_cores = tx.keeps_rule(
@@ -122,7 +122,7 @@ fn grades_may_change(before: State, after: State, user: Str) -> Bool {
 }
 
 fn rock_may_change(before: State, after: State, is_curator: Bool) -> Bool {
-  after.awards.all_changes(before.awards, ((round, _), earlier, _) => {
+  after.progresses.all_changes(before.progresses, ((round, _), earlier, _) => {
     earlier is not none or (before.is_at(round, :reviewing) and after.is_at(round, :closed))
   })
     and after.granted.all_changes(before.granted, ((core, round), earlier, later) => {
@@ -135,7 +135,7 @@ fn rock_may_change(before: State, after: State, is_curator: Bool) -> Bool {
 }
 
 fn cuts_may_change(before: State, after: State, is_curator: Bool) -> Bool {
-  after.awards.all_changes(before.awards, (_, earlier, later) => {
+  after.progresses.all_changes(before.progresses, (_, earlier, later) => {
     earlier is not some(was)
       or (is_curator and later is some(now) and passes_later_row_check(was, now))
   })
@@ -151,17 +151,17 @@ fn passes_later_row_check(earlier: Private<Progress>, later: Private<Progress>) 
 // Whether one round is as `State.rock_matches_cuts` says that all are.
 fn passes_rock_check(state: State, id: Str) -> Bool {
   round = state.rounds.get(id) else return false
-  awards = state.awards.all().under(id).values().map(stored => {
+  progresses = state.progresses.all().under(id).values().map(stored => {
     copy (stored.read(private_rows.read_as(stored.owner)) else panic("that's its owner"))
   })
 
-  state.granted.get((round.core, id)) == Granted.of(cuts_held(awards))
+  state.granted.get((round.core, id)) == Granted.of(cuts_held(progresses))
 }
 
-// The rounds whose awards or rock were already saved, and have changed.
+// The rounds whose cuts or rock were already saved, and have changed.
 fn revised_rounds(before: State, after: State) -> List<Text> {
   var ids = Set<Text>()
-  _ = after.awards.all_changes(before.awards, ((round, _), earlier, _) => {
+  _ = after.progresses.all_changes(before.progresses, ((round, _), earlier, _) => {
     if earlier is not none { ids.add(round) }
     true
   })
@@ -188,15 +188,15 @@ fn closes_soundly(before: State, after: State, id: Str, round: Round) -> Bool {
   var awards = List<Award>()
   for (key, stored) in after.proposals.all().under(id).to_list() {
     reader = private_rows.read_as(stored.owner)
-    awarded = after.awards.get(key) else return false
-    progress = awarded.read(reader) else return false
+    row = after.progresses.get(key) else return false
+    progress = row.read(reader) else return false
     if stored.read(reader)?.series != progress.award.series { return false }
     if not progress.is_as_awarded() { return false }
     awards.push(progress.award)
   }
 
   cuts = cuts_of(awards)
-  after.awards.count_under(id) == awards.size
+  after.progresses.count_under(id) == awards.size
     and after.granted.get((round.core, id)) == Granted.of(cuts)
     and reserve.may_cut(after.core_of(round), before.granted_on(round.core), cuts)
 }
