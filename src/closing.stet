@@ -8,11 +8,11 @@ import ./access { Curator, Entry }
 import ./planning/fairness { is_fair, is_settled }
 import ./planning/planner
 import ./progress { Progress }
-import ./ranking { Score }
 import ./reserve { width_taken }
 import ./rock { Core, Cut }
 import ./rounds
 import ./series { Award, cuts_of, is_harmless, width_awarded }
+import ./service_order { is_in_order, order_of_service }
 import ./state { database, Granted, Round, State }
 
 pub fn add_routes(edit router: http.Router<Text>) {
@@ -31,50 +31,6 @@ fn name_reviewer(_: Request, failure: error.Error) -> Response {
 
 // Everything that a plan depends on. `entries` has the best grade first.
 data Docket { core: Core, granted: List<Cut>, entries: List<Entry> }
-
-// Whether the first proposal has the better mean of saved grades, or else as good a one and the
-// earlier id.
-spec fn outranks(state: State, round: Str, first: Str, second: Str) -> Bool {
-  (a, b) = (state.saved_grades(round, first), state.saved_grades(round, second))
-  a.sum() * b.size > b.sum() * a.size or (a.sum() * b.size == b.sum() * a.size and first < second)
-}
-
-pub spec fn is_in_order(entries: [Entry], state: State, round: Str) -> Bool {
-  every later in 0..entries.size {
-    every earlier in 0..later {
-      outranks(state, round, entries[earlier].id, entries[later].id)
-    }
-  }
-}
-
-// Fails if a proposal has no grade.
-pub fn order_of_service(state: State, curator: Curator, round: Str) -> List<Entry> {
-  proved require not state.is_at(round, :open)
-  claim if succeeds { access.are_all_entries(result, state, round) }
-  claim if succeeds { is_in_order(result, state, round) }
-
-  entries = access.entries(state, curator, round)
-  var scores = List<Score>()
-  for done, entry in entries {
-    invariant scores.size == done
-    invariant every at, score in scores {
-      grades = state.saved_grades(round, entries[at].id)
-      score.submitted == at and score.total == grades.sum() and score.reviews == grades.size
-    }
-
-    score = Score.of(done, state.grades_of(round, entry.id))
-    scores.push(score else fail error.conflict("a proposal has no grade yet", code: "ungraded"))
-  }
-
-  ranked = ranking.ranked(scores)
-  proof permutation_has_same_items(ranked, scores)
-  proof permutation_distinct(ranked, scores, score => score.submitted)
-  prove every score in ranked {
-    score.submitted < scores.size and scores[score.submitted] == score
-  }
-
-  ranked.map(score => entries[score.submitted])
-}
 
 // Whether the docket has the round's core, earlier cuts and proposals as they're saved.
 spec fn Docket.is_current(self, state: State, id: Str) -> Bool {

@@ -1,10 +1,10 @@
 // Reading a closed round's cuts, and saving what becomes of them.
 import server/private_rows { Private }
 import ./access { Curator, Entry }
-import ./closing
 import ./progress { cuts_held, Progress, width_held }
 import ./reserve { spares, width_taken }
 import ./rock { Core, Cut }
+import ./service_order { is_in_order, order_of_service }
 import ./state { is_later_row, ProposalKey, State }
 
 // Everything that a change to a round's cuts depends on. `granted` is what every round has taken,
@@ -22,7 +22,7 @@ pub spec fn Ledger.is_current(self, state: State, id: Str) -> Bool {
     })
     and access.are_all_entries(@entries, state, id)
     and access.are_progresses_of(@progresses, @entries, state, id)
-    and closing.is_in_order(@entries, state, id)
+    and is_in_order(@entries, state, id)
 }
 
 // Fails unless the round is closed.
@@ -30,7 +30,7 @@ pub fn ledger_for(state: State, curator: Curator, id: Str) -> Ledger {
   claim if succeeds { result.is_current(state, id) }
 
   round = state.round_at(id, :closed)
-  entries = closing.order_of_service(state, curator, id)
+  entries = order_of_service(state, curator, id)
   progresses = access.progresses(state, curator, id, entries)
   Ledger { core: state.core_of(round), granted: state.granted_on(round.core), entries, progresses }
 }
