@@ -1,10 +1,11 @@
-// Closing a round. Planning can take seconds, so it's done outside the change that saves it.
+// The route that closes a round. The code in planning/ places its cuts.
 import error
 import json { Json }
 import server/http { Body, Later, Request, Response }
 import server/private_rows { Private }
 import server/verbs { Verbs }
 import ./access { Curator, Entry }
+import ./planned_change
 import ./planning/fairness { is_fair, is_settled }
 import ./planning/planner
 import ./progress { Progress }
@@ -16,7 +17,7 @@ import ./service_order { is_in_order, order_of_service }
 import ./state { database, Granted, Round, State }
 
 pub fn add_routes(edit router: http.Router<Text>) {
-  router.with(http.Options { time_limit: 10m, cpu: 10s, memory: 1 << 30 }, group => {
+  router.with(planned_change.limits, group => {
     group.with_errors(name_reviewer, named => named.write("POST /rounds/:id/close", close))
   })
 }
@@ -93,26 +94,12 @@ fn close(
   waiver: Later<Waiver>,
 ) -> Response {
   partly_graded = not body.bytes.is_empty() and waiver.read().partly_graded
-
-  // It's left to the change to refuse a round that isn't ready, so that a request that repeats an
-  // idempotency key gets its first response.
-  ready = database.read(
-    request,
-    state => some(docket_for(state, curator, id, partly_graded)) catch _ { none },
-  )
-  planned: Plan? = if ready is some(docket) {
-    request.compute(() => make_plan(docket))
-  } else {
-    none
-  }
-
+  planned =
+    planned_change.plan(request, state => docket_for(state, curator, id, partly_graded), make_plan)
   database.write(request, curator, (state, tx) => {
     access.check_is_curator(tx)
     current = docket_for(state, curator, id, partly_graded)
-    if planned is not some(plan) or plan.docket != current {
-      fail error.conflict("the round changed while it was being planned", code: "round_changed")
-    }
-
+    if planned is not some(plan) or plan.docket != current { fail planned_change.outdated() }
     http.json_of(200, rounds.view(id, save(edit state, id, plan, partly_graded)))
   })
 }

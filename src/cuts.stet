@@ -1,4 +1,4 @@
-// The routes that follow a closed round's cuts to the saw.
+// The routes that saw, cancel and restore a closed round's cuts.
 import error
 import json { Json }
 import server/http { Later, Request, Response }
@@ -7,7 +7,6 @@ import ./access { Curator }
 import ./ledger { Ledger, ledger_for, record }
 import ./marks { mark_in, Today }
 import ./progress { CutState, is_pending, Placed, Progress, width_held }
-import ./relocation
 import ./reserve { width_taken }
 import ./rock { Cut }
 import ./state { database }
@@ -17,10 +16,6 @@ pub fn add_routes(edit router: http.Router<Text>) {
     group.write("POST /rounds/:id/cuts/saw", saw)
     group.write("POST /rounds/:id/cuts/cancel", cancel)
     group.write("POST /rounds/:id/cuts/restore", restore)
-  })
-
-  router.with(http.Options { time_limit: 10m, cpu: 10s, memory: 1 << 30 }, group => {
-    group.write("POST /rounds/:id/cuts/relocate", relocate)
   })
 }
 
@@ -209,48 +204,4 @@ fn restore(curator: Curator, request: Request, id: Str, batch: Later<Batch>) -> 
     record(edit state, id, current, with_restored(current, batch.read().cuts))
     http.empty(204)
   })
-}
-
-// The ledger's progresses, once their spoiled cuts have moved.
-type Plan { ledger: Ledger, progresses: List<Progress> }
-  claim @ledger.may_become(@progresses)
-
-fn make_plan(ledger: Ledger) -> Plan {
-  Plan { ledger, progresses: relocation.relocate(ledger.core, ledger.granted, ledger.progresses) }
-}
-
-fn Plan.count_moved(self) -> Int {
-  var moved = 0
-  for at, later in @progresses {
-    for index, placed in later.placed {
-      if placed != @ledger.progresses[at].placed[index] { moved += 1 }
-    }
-  }
-
-  moved
-}
-
-data Relocated is Json { moved: Int }
-
-// The largest pass would hold up other writers, so it's planned outside the change that saves it.
-// If another request changes what it depends on meanwhile, it's planned again.
-fn relocate(curator: Curator, request: Request, id: Str) -> Response {
-  loop {
-    // As in closing, it's left to the change to refuse a round that isn't ready.
-    ready = database.read(request, state => some(ledger_for(state, curator, id)) catch _ { none })
-    planned: Plan? = if ready is some(read) { request.compute(() => make_plan(read)) } else { none }
-    return database.write(request, curator, (state, tx) => {
-      access.check_is_curator(tx)
-      current = ledger_for(state, curator, id)
-      if planned is not some(plan) or plan.ledger != current {
-        tx.rollback()  // A request can only write again after this.
-        fail error.conflict(code: "round_changed")
-      }
-
-      record(edit state, id, plan.ledger, plan.progresses)
-      http.json_of(200, Relocated { moved: plan.count_moved() })
-    }) catch error.Error { code: "round_changed", .. } {
-      continue
-    }
-  }
 }

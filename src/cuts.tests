@@ -1,7 +1,8 @@
 import random
 import ./access { Entry }
-import ./cut_model { draw_progress, draw_core, draw_cuts, Model }
+import ./cut_model { draw_core, draw_cuts, draw_progress, Model }
 import ./progress { cuts_held }
+import ./relocation/pass
 
 // The rank and index of about half of the cancelled cuts.
 fn draw_cancelled(edit rng: random.Rng, progresses: [Progress]) -> List<(Int, Int)> {
@@ -32,8 +33,7 @@ test "restoring agrees with a slow model, through surveys, relocating, sawing an
       })
 
       others = draw_cuts(edit rng, 3)
-      progresses =
-        relocation.relocate(draw_core(edit rng), others + cuts_held(progresses), progresses)
+      progresses = pass.relocate(draw_core(edit rng), others + cuts_held(progresses), progresses)
       chosen = draw_cancelled(edit rng, progresses)
       if chosen.is_empty() { continue }
 

@@ -16,6 +16,7 @@ import ./closing
 import ./cuts
 import ./privacy
 import ./proposals
+import ./relocating
 import ./results
 import ./reviews
 import ./rounds
@@ -46,6 +47,7 @@ fn add_routes(edit router: http.Router<Text>) {
   closing.add_routes(edit router)
   results.add_routes(edit router)
   cuts.add_routes(edit router)
+  relocating.add_routes(edit router)
   router.health("/healthz", () => true)
 }
 

@@ -1,8 +1,8 @@
 import random
-import ./cut_model { draw_progress, draw_core, draw_cuts, Model }
-import ./progress { cuts_held }
-import ./rock { Gap }
-import ./series { Award, Outcome, Series }
+import /src/cut_model { draw_core, draw_cuts, draw_progress, Model }
+import /src/progress { cuts_held }
+import /src/rock { Gap }
+import /src/series { Award, Outcome, Series }
 
 test "the pass agrees with a slow model, through surveys, sawing and cancelling" {
   // The second shape has long rows of close neighbors in badly cracked rock.

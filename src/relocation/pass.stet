@@ -1,9 +1,9 @@
 // Moves spoiled cuts to sound rock, without disturbing any other.
-import ./free_width { FreeWidth }
+import /src/free_width { FreeWidth }
+import /src/progress { Placed, Progress, width_held }
+import /src/reserve { spares }
+import /src/rock { Core, Cut }
 import ./moves
-import ./progress { Placed, Progress, width_held }
-import ./reserve { spares }
-import ./rock { Core, Cut }
 
 // Whether a series differs `later` only in cuts that have gone from a conflict at the `start` to
 // none at the `end`.

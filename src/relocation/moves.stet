@@ -1,10 +1,10 @@
 // Chooses which of a series' spoiled cuts move, and where to. A pass up the series finds how many
 // of the cuts below each depth can move. A pass down it then gives each cut the best spot that
 // still lets that many move.
-import ./free_width { FreeWidth }
-import ./progress { Progress }
-import ./rock { Depth, Window }
-import ./series { Series }
+import /src/free_width { FreeWidth }
+import /src/progress { Progress }
+import /src/rock { Depth, Window }
+import /src/series { Series }
 
 // One way to arrange a series' last cuts, in which none lies above `top`. A list of ways has the
 // deepest first, and leaves out any that moves no more cuts than a deeper one.
