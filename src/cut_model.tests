@@ -182,3 +182,10 @@ pub fn draw_progress(edit rng: random.Rng, most: Int = 5, longest: Int = 6) -> P
 
   Progress(Award.of(series, outcomes) else panic("it's on the terms"))
 }
+
+// Saws some cuts, and then cancels others unless that would leave the series short.
+pub fn saw_and_cancel(progress: Progress, sawn: [Int], cancelled: [Int]) -> Progress {
+  later = progress.with_sawn(sawn)
+  if later.would_be_short(cancelled, :pending, :cancelled) { return later }
+  later.with_cancelled(cancelled)
+}

@@ -19,6 +19,55 @@ pub fn add_routes(edit router: http.Router<Text>) {
   })
 }
 
+fn saw(curator: Curator, request: Request, id: Str, batch: Later<Batch>) -> Response {
+  handle(:saw, curator, request, id, batch)
+}
+
+fn cancel(curator: Curator, request: Request, id: Str, batch: Later<Batch>) -> Response {
+  handle(:cancel, curator, request, id, batch)
+}
+
+fn restore(curator: Curator, request: Request, id: Str, batch: Later<Batch>) -> Response {
+  handle(:restore, curator, request, id, batch)
+}
+
+// The body is read late, so that a round that isn't closed is refused whatever was sent.
+fn handle(
+  action: Action,
+  curator: Curator,
+  request: Request,
+  id: Str,
+  batch: Later<Batch>,
+) -> Response {
+  database.write(request, curator, (state, tx) => {
+    access.check_is_curator(tx)
+    current = ledger_for(state, curator, id)
+    named = batch.read().cuts
+    later = match action {
+      :saw => with_sawn(current, named)
+      :cancel => with_cancelled(current, named)
+      :restore => with_restored(current, named)
+    }
+
+    record(edit state, id, current, later)
+    http.empty(204)
+  })
+}
+
+// Each cut that a request names has to have the state `from`, and is given `to`.
+table Action | from: CutState | to: CutState {
+  saw        | :pending       | :sawn
+  cancel     | :pending       | :cancelled
+  restore    | :cancelled     | :pending
+}
+
+fn Action.wrong_state(self) -> error.Error {
+  match self {
+    :saw | :cancel => error.conflict("a cut is already sawn or cancelled", code: "not_pending")
+    :restore => error.conflict("a cut isn't cancelled", code: "not_cancelled")
+  }
+}
+
 // A line of the cutting list, as the curator last read it.
 data NamedCut is Json { proposal: Text, sample: Int, top_mm: Int }
 
@@ -31,19 +80,12 @@ fn find(ledger: Ledger, cut: NamedCut) -> Placed? {
 }
 
 // Each test is made of every cut before the next is made of any.
-fn check_named(ledger: Ledger, named: [NamedCut], state: CutState) {
+fn check_named(ledger: Ledger, named: [NamedCut], action: Action) {
   samples = Set.of(named.map(cut => (copy cut.proposal, cut.sample)))
   error.check(samples.size == named.size, "a sample is named twice")
   found = named.filter_map(cut => find(ledger, cut))
   if found.size < named.size { fail error.new(404, "the round didn't grant a sample") }
-  if found.any(placed => placed.state != state) {
-    if state is :cancelled {
-      fail error.conflict("a cut isn't cancelled", code: "not_cancelled")
-    }
-
-    fail error.conflict("a cut is already sawn or cancelled", code: "not_pending")
-  }
-
+  if found.any(placed => placed.state != action.from) { fail action.wrong_state() }
   if found.map(placed => Int(placed.top_mm)) != named.map(cut => cut.top_mm) {
     fail error.conflict("a cut doesn't lie at that depth", code: "cut_moved")
   }
@@ -52,6 +94,22 @@ fn check_named(ledger: Ledger, named: [NamedCut], state: CutState) {
 // The indexes of one proposal's samples among these cuts.
 fn indexes_in(named: [NamedCut], proposal: Str) -> List<Int> {
   named.filter(cut => cut.proposal == proposal).map(cut => cut.sample - 1)
+}
+
+// This looks at every series before any is changed, since a request gets `below_minimum` from any
+// series before it gets `out_of_order` from an earlier one.
+fn check_minimums(ledger: Ledger, named: [NamedCut], action: Action) {
+  claim if succeeds {
+    every at, earlier in ledger.progresses {
+      not earlier.would_be_short(indexes_in(named, ledger.entries[at].id), action.from, action.to)
+    }
+  }
+
+  for at, earlier in ledger.progresses {
+    if earlier.would_be_short(indexes_in(named, ledger.entries[at].id), action.from, action.to) {
+      fail error.conflict("a series would be left short", code: "below_minimum")
+    }
+  }
 }
 
 // Whether only pending cuts have changed, and they take no more rock anywhere.
@@ -83,7 +141,7 @@ fn with_sawn(ledger: Ledger, named: [NamedCut]) -> List<Progress> {
     every at, earlier in ledger.progresses { saws_no_marked_cut(ledger, earlier, result[at]) }
   }
 
-  check_named(ledger, named, :pending)
+  check_named(ledger, named, :saw)
   today = Today(ledger.core, ledger.granted)
   var later = List<Progress>()
   for done, earlier in ledger.progresses {
@@ -110,13 +168,13 @@ fn with_cancelled(ledger: Ledger, named: [NamedCut]) -> List<Progress> {
     ledger.may_become(result) and frees_only(ledger.progresses, result)
   }
 
-  check_named(ledger, named, :pending)
+  check_named(ledger, named, :cancel)
+  check_minimums(ledger, named, :cancel)
   var later = List<Progress>()
   for done, earlier in ledger.progresses {
     invariant frees_only(ledger.progresses[..done], later)
 
-    left = earlier.with_cancelled(indexes_in(named, ledger.entries[done].id))
-    later.push(left else fail error.conflict("a series would be left short", code: "below_minimum"))
+    later.push(earlier.with_cancelled(indexes_in(named, ledger.entries[done].id)))
   }
 
   later
@@ -145,13 +203,8 @@ fn with_restored(ledger: Ledger, named: [NamedCut]) -> List<Progress> {
     }
   }
 
-  check_named(ledger, named, :cancelled)
-  for at, earlier in ledger.progresses {
-    if earlier.is_short_if_restored(indexes_in(named, ledger.entries[at].id)) {
-      fail error.conflict("a series would be left short", code: "below_minimum")
-    }
-  }
-
+  check_named(ledger, named, :restore)
+  check_minimums(ledger, named, :restore)
   var later = List<Progress>(), regained = List<Cut>()
   for done, earlier in ledger.progresses {
     invariant later.size == done
@@ -167,6 +220,7 @@ fn with_restored(ledger: Ledger, named: [NamedCut]) -> List<Progress> {
 
     restored = earlier.with_restored(indexes_in(named, ledger.entries[done].id))
       else fail error.conflict("a series' cuts would overlap or cross", code: "out_of_order")
+    prove restores_just(named, ledger.entries[done].id, earlier, restored)
     regained += restored.cuts_regained(earlier)
     later.push(restored)
   }
@@ -176,32 +230,4 @@ fn with_restored(ledger: Ledger, named: [NamedCut]) -> List<Progress> {
   }
 
   later
-}
-
-// The body is read late, so that a round that isn't closed is refused whatever was sent.
-fn saw(curator: Curator, request: Request, id: Str, batch: Later<Batch>) -> Response {
-  database.write(request, curator, (state, tx) => {
-    access.check_is_curator(tx)
-    current = ledger_for(state, curator, id)
-    record(edit state, id, current, with_sawn(current, batch.read().cuts))
-    http.empty(204)
-  })
-}
-
-fn cancel(curator: Curator, request: Request, id: Str, batch: Later<Batch>) -> Response {
-  database.write(request, curator, (state, tx) => {
-    access.check_is_curator(tx)
-    current = ledger_for(state, curator, id)
-    record(edit state, id, current, with_cancelled(current, batch.read().cuts))
-    http.empty(204)
-  })
-}
-
-fn restore(curator: Curator, request: Request, id: Str, batch: Later<Batch>) -> Response {
-  database.write(request, curator, (state, tx) => {
-    access.check_is_curator(tx)
-    current = ledger_for(state, curator, id)
-    record(edit state, id, current, with_restored(current, batch.read().cuts))
-    http.empty(204)
-  })
 }

@@ -1,6 +1,6 @@
 import random
 import ./access { Entry }
-import ./cut_model { draw_core, draw_cuts, draw_progress, Model }
+import ./cut_model { draw_core, draw_cuts, draw_progress, Model, saw_and_cancel }
 import ./progress { cuts_held }
 import ./relocation/pass
 
@@ -28,8 +28,7 @@ test "restoring agrees with a slow model, through surveys, relocating, sawing an
 
     for _ in 0..8 {
       progresses = progresses.map(progress => {
-        sawn = progress.with_sawn([rng.below(30)])
-        sawn.with_cancelled(List.filled_by(3, _ => rng.below(8))) else sawn
+        saw_and_cancel(progress, [rng.below(30)], List.filled_by(3, _ => rng.below(8)))
       })
 
       others = draw_cuts(edit rng, 3)

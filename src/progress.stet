@@ -281,9 +281,16 @@ fn Progress.changed(self, indexes: [Int], from: CutState, to: CutState) -> List<
   })
 }
 
-// Whether a series has a pending cut, but fewer pending and sawn cuts than its minimum.
-fn is_short(series: Series, placed: [Placed?]) -> Bool {
-  placed.count(it => takes_rock(it)) < series.minimum and placed.count(it => is_pending(it)) > 0
+// Whether that change would leave a pending cut, but fewer pending and sawn cuts than the minimum.
+pub fn Progress.would_be_short(self, indexes: [Int], from: CutState, to: CutState) -> Bool {
+  // All of a series' pending cuts can always be cancelled together.
+  claim if from is :pending and to is :cancelled and result {
+    any index, placed in @placed { is_pending(placed) and not indexes.has(index) }
+  }
+
+  placed = @changed(indexes, from, to)
+  placed.count(it => takes_rock(it)) < @award.series.minimum
+    and placed.count(it => is_pending(it)) > 0
 }
 
 pub fn Progress.with_sawn(self, indexes: [Int]) -> Progress {
@@ -293,32 +300,18 @@ pub fn Progress.with_sawn(self, indexes: [Int]) -> Progress {
   Progress { award: @award, placed: @changed(indexes, :pending, :sawn) }
 }
 
-// Returns none if that would leave a pending cut in a series that can't reach its minimum.
-pub fn Progress.with_cancelled(self, indexes: [Int]) -> Progress? {
-  claim if result is some(later) {
-    later.is_after(self)
-      and @is_changed_in(later.placed, indexes, :pending, :cancelled)
-      and every depth: Int { later.width_at(depth) <= @width_at(depth) }
-  }
+pub fn Progress.with_cancelled(self, indexes: [Int]) -> Progress {
+  proved require not @would_be_short(indexes, :pending, :cancelled)
+  claim result.is_after(self) and @is_changed_in(result.placed, indexes, :pending, :cancelled)
+  claim every depth: Int { result.width_at(depth) <= @width_at(depth) }
 
-  // All of a series' pending cuts can always go together.
-  claim if every index, placed in @placed { not is_pending(placed) or indexes.has(index) } {
-    result is not none
-  }
-
-  placed = @changed(indexes, :pending, :cancelled)
-  if is_short(@award.series, placed) { return none }
-  Progress { award: @award, placed }
-}
-
-pub fn Progress.is_short_if_restored(self, indexes: [Int]) -> Bool {
-  is_short(@award.series, @changed(indexes, :cancelled, :pending))
+  Progress { award: @award, placed: @changed(indexes, :pending, :cancelled) }
 }
 
 // Returns none if the series' cuts would then overlap or be out of order. That can happen once one
 // has been relocated while another was cancelled.
 pub fn Progress.with_restored(self, indexes: [Int]) -> Progress? {
-  require not @is_short_if_restored(indexes)
+  proved require not @would_be_short(indexes, :cancelled, :pending)
   claim if result is some(later) {
     later.is_after(self) and @is_changed_in(later.placed, indexes, :cancelled, :pending)
   }

@@ -199,7 +199,7 @@ test "only a curator saws a cut, after closing and for good" {
 
 test "the rock that a round has taken changes just as its cuts do" {
   sawn = Progress(award_at(100, 200)).with_sawn([0])
-  cancelled = sawn.with_cancelled([1]) else panic("no pending cut is left")
+  cancelled = sawn.with_cancelled([1])
   (later, taken) = (each(sawn, cancelled), each(sawn.cuts(), cancelled.cuts(), []))
   expect (taken == later.cuts()) == is_allowed(half_sawn(), "keeper", state => {
     set_progress(edit state, later)
@@ -209,7 +209,7 @@ test "the rock that a round has taken changes just as its cuts do" {
 
 test "a sawn cut is never cancelled, and a cancelled one is never sawn" {
   fresh = Progress(award_at(100, 200))
-  cancelled = fresh.with_cancelled([0, 1]) else panic("no pending cut is left")
+  cancelled = fresh.with_cancelled([0, 1])
   var given_up = half_sawn()
   save_progress(edit given_up, cancelled)
   expect not is_allowed(half_sawn(), "keeper", state => save_progress(edit state, cancelled))
@@ -218,7 +218,7 @@ test "a sawn cut is never cancelled, and a cancelled one is never sawn" {
 }
 
 test "only a curator restores a cancelled cut, and only where it lay" {
-  cancelled = Progress(award_at(100, 200)).with_cancelled([0, 1]) else panic("none is left")
+  cancelled = Progress(award_at(100, 200)).with_cancelled([0, 1])
   var given_up = half_sawn()
   save_progress(edit given_up, cancelled)
   (user, top_mm) = (each("keeper", "ann"), each(200, 201))

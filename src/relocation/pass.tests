@@ -1,5 +1,5 @@
 import random
-import /src/cut_model { draw_core, draw_cuts, draw_progress, Model }
+import /src/cut_model { draw_core, draw_cuts, draw_progress, Model, saw_and_cancel }
 import /src/progress { cuts_held }
 import /src/rock { Gap }
 import /src/series { Award, Outcome, Series }
@@ -26,10 +26,7 @@ test "the pass agrees with a slow model, through surveys, sawing and cancelling"
       expect later.map(progress => copy progress.placed) == model.samples
       if later != progresses { moved += 1 }
 
-      progresses = later.map(progress => {
-        sawn = progress.with_sawn([rng.below(12)])
-        sawn.with_cancelled([rng.below(8)]) else sawn
-      })
+      progresses = later.map(progress => saw_and_cancel(progress, [rng.below(12)], [rng.below(8)]))
     }
   }
 
