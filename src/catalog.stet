@@ -5,9 +5,10 @@ import server/http { Created, Reply, Request, Response, SignedIn }
 import server/verbs { Verbs }
 import ./access { Curator }
 import ./free_width { FreeWidth }
+import ./ledger { sawn_among }
 import ./paging { Wanted }
-import ./rock { Core, Cut }
-import ./state { CatalogEntry, database, Name, State }
+import ./rock { Core }
+import ./state { CatalogEntry, database, Name }
 
 pub fn add_routes(edit router: http.Router<Text>) {
   router.read("GET /cores", list)
@@ -42,43 +43,6 @@ fn register(curator: Curator, request: Request, new: NewCore) -> Response {
     state.cores.insert(id, entry)
     Created(view(id, entry)).respond()
   })
-}
-
-// Returns one of these cuts that a round has sawn from the core.
-fn sawn_among(state: State, curator: Curator, core: Str, cuts: Set<Cut>) -> Cut? {
-  claim if result is some(cut) {
-    cuts.has(cut) and state.has_sawn(core, cut)
-  } else {
-    every cut in cuts { not state.has_sawn(core, cut) }
-  }
-
-  rounds = state.rounds.all().to_list()
-  for done, (id, round) in rounds {
-    invariant every at in 0..done {
-      every cut in cuts {
-        rounds[at].1.core != core or not state.round_has_sawn(rounds[at].0, cut)
-      }
-    }
-
-    if round.core == core and sawn_in_round(state, curator, id, cuts) is some(cut) { return cut }
-  }
-
-  none
-}
-
-fn sawn_in_round(state: State, curator: Curator, round: Str, cuts: Set<Cut>) -> Cut? {
-  claim if result is some(cut) {
-    cuts.has(cut) and state.round_has_sawn(round, cut)
-  } else {
-    every cut in cuts { not state.round_has_sawn(round, cut) }
-  }
-
-  if not state.is_at(round, :closed) { return none }
-  for progress in access.progresses(state, curator, round, access.entries(state, curator, round)) {
-    if progress.sawn_among(cuts) is some(cut) { return cut }
-  }
-
-  none
 }
 
 data RevisedCore is Json { name: Name, revision: Int, survey: Core }

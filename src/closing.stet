@@ -104,6 +104,8 @@ fn close(
   })
 }
 
+// `partly_graded` is only for the proof that no caller saves a closing while a grade is owed,
+// unless the curator has waived that.
 fn save(edit state: State, id: Str, plan: Plan, partly_graded: Bool) -> Round {
   proved require plan.docket.is_current(state, id)
   proved require partly_graded or state.is_fully_graded(id)

@@ -1,4 +1,4 @@
-// Slow versions of relocating and restoring, which are written from the tickets and NOTES.md and
+// Slow versions of relocating and restoring, which are written from README.md and NOTES.md and
 // share no code with the real ones, and small rounds to try them on.
 import random
 import ./progress { Placed, Progress }

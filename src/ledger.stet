@@ -1,4 +1,4 @@
-// Reading a closed round's cuts, and saving what becomes of them.
+// Reading closed rounds' cuts, and saving what becomes of them.
 import server/private_rows { Private }
 import ./access { Curator, Entry }
 import ./progress { cuts_held, Progress, width_held }
@@ -106,4 +106,41 @@ pub fn record(edit state: State, id: Str, ledger: Ledger, later: [Progress]) {
 
   round = state.rounds.get(id) else panic("the ledger is this round's")
   state.regrant(round.core, id, cuts_held(ledger.progresses), cuts_held(later))
+}
+
+// Returns one of these cuts that a round has sawn from the core.
+pub fn sawn_among(state: State, curator: Curator, core: Str, cuts: Set<Cut>) -> Cut? {
+  claim if result is some(cut) {
+    cuts.has(cut) and state.has_sawn(core, cut)
+  } else {
+    every cut in cuts { not state.has_sawn(core, cut) }
+  }
+
+  rounds = state.rounds.all().to_list()
+  for done, (id, round) in rounds {
+    invariant every at in 0..done {
+      every cut in cuts {
+        rounds[at].1.core != core or not state.round_has_sawn(rounds[at].0, cut)
+      }
+    }
+
+    if round.core == core and sawn_in_round(state, curator, id, cuts) is some(cut) { return cut }
+  }
+
+  none
+}
+
+fn sawn_in_round(state: State, curator: Curator, round: Str, cuts: Set<Cut>) -> Cut? {
+  claim if result is some(cut) {
+    cuts.has(cut) and state.round_has_sawn(round, cut)
+  } else {
+    every cut in cuts { not state.round_has_sawn(round, cut) }
+  }
+
+  if not state.is_at(round, :closed) { return none }
+  for progress in access.progresses(state, curator, round, access.entries(state, curator, round)) {
+    if progress.sawn_among(cuts) is some(cut) { return cut }
+  }
+
+  none
 }

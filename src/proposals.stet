@@ -6,7 +6,7 @@ import server/private_rows { Private }
 import server/verbs { Verbs }
 import ./access { Disclosed }
 import ./series { Series }
-import ./state { database, Name, Proposal, Purpose, State }
+import ./state { database, Name, Proposal, Purpose, State, wrong_stage }
 
 // These keep the largest closing to seconds.
 const most_in_round = 200
@@ -87,7 +87,7 @@ fn submit(caller: SignedIn<Text>, request: Request, round: Str, new: NewProposal
 fn withdraw(caller: SignedIn<Text>, request: Request, round: Str, id: Str) -> Response {
   database.write(request, caller, (state, tx) => {
     access.check_is_author(state, tx, round, id)
-    if not state.is_at(round, :open) { _ = state.round_at(round, :reviewing) }
+    if state.is_at(round, :closed) { fail wrong_stage(:closed) }
     remove(edit state, round, id)
     http.empty(204)
   })
@@ -112,10 +112,6 @@ pub data ProposalList is Json { proposals: List<ProposalView> }
 // such round. privacy.stet covers this too.
 pub fn listed(state: State, caller: SignedIn<Text>, round: Str) -> ProposalList? {
   claim (result is none) == (state.rounds.row(round) is none)
-  claim if result is some(list) {
-    every item in list.proposals { view(state, caller, round, item.id) == item }
-  }
-
   claim if result is some(list) {
     identical(
       list.proposals,

@@ -48,7 +48,7 @@ fn appoint(curator: Curator, request: Request, round: Str, name: Str) -> Respons
 fn dismiss(curator: Curator, request: Request, round: Str, name: Str) -> Response {
   database.write(request, curator, (state, tx) => {
     access.check_is_curator(tx)
-    _ = state.round_at(round, :reviewing)
+    state.check_is_at(round, :reviewing)
     unseat(edit state, round, error.found(tx.members.by_name(name)).id)
     http.empty(204)
   })
@@ -83,7 +83,7 @@ fn set_grade(
 ) -> Response {
   database.write(request, caller, (state, tx) => {
     access.check_may_grade(state, tx, round)
-    _ = state.round_at(round, :reviewing)
+    state.check_is_at(round, :reviewing)
     if not state.proposals.has((round, id)) { fail error.not_found() }
     state.grades.put((round, id, tx.user_id), new.grade)
     http.empty(204)

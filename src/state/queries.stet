@@ -60,7 +60,14 @@ pub fn State.is_at(self, round: Str, stage: Stage) -> Bool {
 pub fn State.round_at(self, id: Str, stage: Stage) -> Round {
   round = error.found(@rounds.get(id))
   if round.stage == stage { return round }
-  fail match round.stage {
+  fail wrong_stage(round.stage)
+}
+
+pub fn State.check_is_at(self, id: Str, stage: Stage) { _ = @round_at(id, stage) }
+
+// The error for a request that can't be served while its round is at this stage.
+pub fn wrong_stage(stage: Stage) -> error.Error {
+  match stage {
     :open => error.conflict("the round is still taking proposals", code: "round_open")
     :reviewing => error.conflict("the round is in review", code: "round_in_review")
     :closed => error.conflict("the round is closed", code: "round_closed")
