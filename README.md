@@ -288,8 +288,8 @@ each route calls the right code, and sends its answer, is only tested.
 - Sawing and cancelling change only pending cuts, and take no more rock anywhere.
 - Restoring makes the cancelled cuts that it names pending, moves no cut, and changes no other.
 - Relocating changes only pending cuts that met missing rock or the reserve when it began, and each
-  of those that moves ends up with neither. It gives no cut either of those conflicts. That its moves
-  keep a series in order is checked on every call, and nothing is saved if they don't.
+  of those that moves ends up with neither. It gives no cut either of those conflicts, and its moves
+  keep each series in order.
 
 **Proved of what's shown**
 - The cutting list has one line for each pending or sawn cut and no others, in order of depth, each

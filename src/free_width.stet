@@ -202,8 +202,15 @@ pub fn FreeWidth.nearest_fit(self, series: Series, window: Window, wanted: Int) 
   @first_fit(series, Window { low: max(window.low, wanted), high }) else above
 }
 
-// The deepest top that fits, with up to a block of those just above it that do too.
+// The deepest top that fits, with some of those just above it that do too. A run is followed one
+// millimeter at a time and can be meters long, while a caller often needs only its deepest tops. So
+// this stops after a block, and a caller that needs more asks again.
 pub fn FreeWidth.last_run(self, series: Series, window: Window) -> Window? {
+  claim if result is some(run) {
+    max(window.low, 0) <= run.low <= run.high <= window.high
+      and every top in run.low..=run.high { @fits(series, top) }
+  }
+
   high = try @last_fit(series, window)
   highest = max(max(window.low, @top), high - block)
   var low = high

@@ -339,9 +339,25 @@ fn are_in_order(series: Series, placed: [Placed?]) -> Bool {
   true
 }
 
-// `tops` has a new top for each sample that moves. Returns none if the series' cuts would then
-// overlap or be out of order.
-pub fn Progress.with_moved(self, tops: [Depth?]) -> Progress? {
+// Where a cut lies once it has moved to this spot, or stayed if there's none.
+pub spec fn Progress.top_after(self, index: Int, spot: Depth?) -> Int {
+  if spot is some(top) { return top }
+  if @placed.get(index) is some(some(cut)) { cut.top_mm } else { 0 }
+}
+
+// Whether the pending and sawn cuts that `tops` covers would keep their order, and not overlap.
+pub spec fn Progress.stays_in_order(self, tops: [Depth?]) -> Bool {
+  tops.size <= @placed.size and every later, spot in tops {
+    every earlier in 0..later {
+      if takes_rock(@placed[earlier]) and takes_rock(@placed[later]) {
+        @top_after(earlier, tops[earlier]) + @award.series.length_mm <= @top_after(later, spot)
+      }
+    }
+  }
+}
+
+// `tops` has a new top for each sample that moves.
+pub fn Progress.with_moved(self, tops: [Depth?]) -> Progress {
   spec series = @award.series
   proved require tops.size == @placed.size and every index, spot in tops {
     if spot is some(top) {
@@ -350,21 +366,19 @@ pub fn Progress.with_moved(self, tops: [Depth?]) -> Progress? {
     }
   }
 
-  claim if result is some(later) {
-    later.award == @award and every index, spot in tops {
-      later.placed[index]
-        == if spot is some(top_mm) {
-          some(Placed { top_mm, state: :pending })
-        } else {
-          @placed[index]
-        }
-    }
+  proved require @stays_in_order(tops)
+  claim result.award == @award and every index, spot in tops {
+    result.placed[index]
+      == if spot is some(top_mm) {
+        some(Placed { top_mm, state: :pending })
+      } else {
+        @placed[index]
+      }
   }
 
   placed = List.filled_by<Placed?>(@placed.size, index => {
     if tops[index] is some(top_mm) { Placed { top_mm, state: :pending } } else { @placed[index] }
   })
 
-  if not are_in_order(@award.series, placed) { return none }
   Progress { award: @award, placed }
 }

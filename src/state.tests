@@ -237,7 +237,7 @@ test "only a pending cut moves" {
   var tops: List<Depth?> = [none, none]
   index = each(0, 1)
   tops[index] = 150
-  moved = Progress(award_at(100, 200)).with_moved(tops) else panic("they're in order")
+  moved = Progress(award_at(100, 200)).with_moved(tops)
   expect (index == 1)
     == is_allowed(half_sawn(), "keeper", state => save_progress(edit state, moved.with_sawn([0])))
   expect not is_allowed(half_sawn(), "keeper", state => {

@@ -97,11 +97,7 @@ fn take_turn(edit free: FreeWidth, earlier: Progress) -> Progress {
   free.exchange(cuts, [])
   tops = moves.best_moves(free, earlier, spoiled)
   sound = cuts.size - spoiled.count(it => it) + tops.count(top => top is not none)
-  later = if sound < series.minimum {
-    copy earlier
-  } else {
-    earlier.with_moved(tops) else panic("the moves keep the series in order")
-  }
+  later = if sound < series.minimum { copy earlier } else { earlier.with_moved(tops) }
 
   // Wherever the series takes more than it did, one cut has moved there, and had room.
   proof progress.cuts_lie_alone(later)
