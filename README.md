@@ -1,12 +1,18 @@
 # Core Sampling Round
 
-An HTTP service that shares out irreplaceable drill core. Researchers send sealed requests for
-series of samples, and reviewers grade them. At closing, the service places cuts in grade order
-around cracks and earlier sampling, and slides flexible ones to make room. The curator gets a cutting
-list, and each researcher learns which samples moved or were refused. Each cut is then followed until
-it's sawn or cancelled, and a cancellation can be taken back.
+This is an HTTP service that helps a core library share out irreplaceable drill core, when many
+researchers want slices of the same few centimeters. A part of the core's width, the archive reserve,
+is never given out.
+
+The library's curator opens a round on a core. Researchers send sealed proposals, each for a series of
+samples, and reviewers grade them. When the round closes, the service places cuts in grade order around
+cracks and earlier sampling, and slides flexible ones to make room. The curator gets a cutting list, and
+each researcher learns which samples moved or were refused. Each cut is then followed until it's sawn or
+cancelled, and a cancellation can be taken back.
 
 ## Running it
+
+Build the server, and start it with a name and a password for the first curator.
 
     stet build
     CURATOR_NAME=keeper CURATOR_PASSWORD='a long password' tmp/main
@@ -18,6 +24,81 @@ pending, but going back to that version then takes a backup.
 Only one server can use a folder at a time. A write gets 507 if the data can't grow, and 503 if the
 folder is replaced while it's in use. A data file that has been cut short is refused after a clean stop.
 After a crash, the server takes that for a torn write, logs one line and starts without the lost changes.
+
+## A round from start to finish
+
+Start the server as above, on an empty folder. Then paste these commands into another shell, in order.
+They need Python 3, and curl 7.82 or later. The comments show each reply, wrapped to fit and with `…`
+for an id. A command that has no such comment prints nothing.
+
+First define three helpers, and log in. Keeper is the curator, Ann is a researcher and Rae will review.
+
+```sh
+api() { curl -s -X "$2" "127.0.0.1:8080$3" -H "Authorization: Bearer $1" --json "$4" | awk NF; }
+field() { python3 -c "import json, sys; print(json.load(sys.stdin)['$1'])"; }
+account() { curl -s "127.0.0.1:8080/$1" -d "name=$2" -d 'password=a long password' | field token; }
+keeper=$(account login keeper); ann=$(account join ann); rae=$(account join rae)
+```
+
+The curator registers a core, opens a round on it and admits Ann. The core has a crack at 1508, and an
+earlier sample has left little to give from 1580 to 1640.
+
+```sh
+core=$(api $keeper POST /cores '{"name": "Hole 7", "survey": {
+  "top_mm": 1000, "bottom_mm": 2000, "width_mm": 60, "reserve_mm": 30,
+  "missing": [{"top_mm": 1508, "bottom_mm": 1512}],
+  "earlier_samples": [{"top_mm": 1580, "bottom_mm": 1640, "width_mm": 25}]}}' | field id)
+round=/rounds/$(api $keeper POST /rounds '{"core": "'$core'", "title": "Spring"}' | field id)
+api $keeper PUT /researchers/ann
+```
+
+Ann asks for samples at 1400, 1500 and 1600. She needs at least two, and each may shift by 5 mm.
+
+```sh
+proposal=$(api $ann POST $round/proposals '{"title": "Pollen", "series": {
+  "depth_mm": 1400, "spacing_mm": 100, "count": 3, "minimum": 2,
+  "length_mm": 10, "width_mm": 20, "tolerance_mm": 5}}' | field id)
+```
+
+The curator ends submissions and appoints Rae. Once Rae has graded the proposal, the round can close.
+
+```sh
+api $keeper POST $round/review
+# {"id":"…","core":"…","title":"Spring","stage":"reviewing"}
+api $keeper PUT $round/reviewers/rae
+api $rae PUT $round/proposals/$proposal/grade '{"grade": 8}'
+api $keeper POST $round/close
+# {"id":"…","core":"…","title":"Spring","stage":"closed"}
+```
+
+Ann learns that her second sample moved up to miss the crack, and that her third would have gone into
+the reserve.
+
+```sh
+api $ann GET $round/proposals/$proposal/result
+# {"title":"Pollen","granted":2,"samples":[
+#   {"sample":1,"requested_top_mm":1400,"status":"as_requested","top_mm":1400,"shift_mm":0,
+#     "state":"pending"},
+#   {"sample":2,"requested_top_mm":1500,"status":"moved","top_mm":1498,"shift_mm":-2,
+#     "state":"pending"},
+#   {"sample":3,"requested_top_mm":1600,"status":"refused","reason":"archive_reserve"}]}
+```
+
+The curator records that the first cut has been sawn, and the cutting list shows what's left to do.
+
+```sh
+api $keeper POST $round/cuts/saw '{"cuts": [{"proposal": "'$proposal'", "sample": 1, "top_mm": 1400}]}'
+api $keeper GET $round/cutting-list
+# {"core":"…","cuts":[
+#   {"top_mm":1400,"bottom_mm":1410,"width_mm":20,"researcher":"ann","proposal":"…","sample":1,
+#     "state":"sawn"},
+#   {"top_mm":1498,"bottom_mm":1508,"width_mm":20,"researcher":"ann","proposal":"…","sample":2,
+#     "state":"pending"}]}
+```
+
+All measures are whole millimeters, and a stretch includes its top but not its bottom. `depth_mm` is
+the top of the first sample, and `spacing_mm` runs from top to top. Each sample may shift up or down
+by `tolerance_mm`. Record a hairline crack as the millimeter that it lies in.
 
 ## Accounts
 
@@ -40,41 +121,6 @@ Before any request is served, its tokens stop working, and logging in to it gets
 can't be undone,** and lasts through later starts without the setting. Its name stays taken, and its
 proposals, grades and cuts stand. If no account has the name, the server says so and doesn't start.
 To replace your only curator, set a new `CURATOR_NAME` too.
-
-## A round from start to finish
-
-```sh
-api() { curl -s -X "$2" "127.0.0.1:8080$3" -H "Authorization: Bearer $1" --json "$4"; }
-field() { python3 -c "import json, sys; print(json.load(sys.stdin)['$1'])"; }
-account() { curl -s "127.0.0.1:8080/$1" -d "name=$2" -d 'password=a long password' | field token; }
-keeper=$(account login keeper); ann=$(account join ann); rae=$(account join rae)
-
-# The curator registers a core, opens a round on it and admits Ann.
-core=$(api $keeper POST /cores '{"name": "Hole 7", "survey": {
-  "top_mm": 1000, "bottom_mm": 2000, "width_mm": 60, "reserve_mm": 30,
-  "missing": [{"top_mm": 1508, "bottom_mm": 1512}],
-  "earlier_samples": [{"top_mm": 1580, "bottom_mm": 1640, "width_mm": 25}]}}' | field id)
-round=/rounds/$(api $keeper POST /rounds '{"core": "'$core'", "title": "Spring"}' | field id)
-api $keeper PUT /researchers/ann
-
-proposal=$round/proposals/$(api $ann POST $round/proposals '{"title": "Pollen", "series": {
-  "depth_mm": 1400, "spacing_mm": 100, "count": 3, "minimum": 2,
-  "length_mm": 10, "width_mm": 20, "tolerance_mm": 5}}' | field id)
-
-api $keeper POST $round/review
-api $keeper PUT $round/reviewers/rae
-api $rae PUT $proposal/grade '{"grade": 8}'
-api $keeper POST $round/close
-
-api $ann GET $proposal/result       # 1400 as requested, 1500 moved to 1498, and 1600 refused
-api $keeper GET $round/cutting-list
-api $keeper POST $round/cuts/saw '{"cuts": [
-  {"proposal": "'${proposal##*/}'", "sample": 1, "top_mm": 1400}]}'
-```
-
-All measures are whole millimeters, and a stretch includes its top but not its bottom. `depth_mm` is
-the top of the first sample, and `spacing_mm` runs from top to top. Each sample may shift up or down
-by `tolerance_mm`. Record a hairline crack as the millimeter that it lies in.
 
 ## Routes
 
@@ -236,6 +282,18 @@ closing put it, its line and its sample also have `original_top_mm`, the depth t
 
 ## What's proved, checked and tested
 
+In short, SPEC.md's three rules are proved of everything that any route saves.
+1. **No cut overlaps missing rock or takes the width below the archive reserve.** That's by the survey of
+   the moment when the cut is granted, moved or restored. If a later survey spoils a pending cut, it's
+   proved that the cut is marked, and that sawing leaves it alone.
+2. **Every granted sample lies within its tolerance, in whole millimeters,** even after it's relocated.
+3. **A series that can't reach its minimum takes no rock at closing.** Later, it has pending cuts only
+   while they and its sawn cuts reach the minimum. Cuts that are already sawn stay taken.
+
+The search that places the cuts at closing isn't proved, so there the three rules are checked on every
+call, by proved checks, and nothing is saved if one fails. That the search finds the best arrangement is
+only tested, and it can miss that in a crowded round.
+
 The proofs trust the store library and the curator's survey. None says that a request is accepted or
 finishes, or covers sign-in, who is made a curator or a researcher, or the reading and writing of JSON.
 
@@ -309,8 +367,8 @@ each route calls the right code, and sends its answer, is only tested.
 
 **Checked on every closing**
 
-The search that places the cuts isn't proved. Its plan is checked against each series' terms and the
-rules below, and those checks are proved. If one fails, nothing is saved, and the round stays in review.
+The search's plan is checked against each series' terms and the rules below, and those checks are
+proved. If one fails, nothing is saved, and the round stays in review.
 What's promised above about a closing's rock, tolerances and minimums rests on these checks.
 - No cut touches missing rock, runs off the core or takes the width below the reserve.
 - No cut could lie nearer its requested depth while every other cut stays where it is and its series
@@ -353,3 +411,4 @@ also checks every other change against the rules on rounds, proposals, grades an
 - That a survey gets `already_counted` only for an exact match with a sawn cut.
 - That `LOCK_OUT` shuts an account of any role out of every route, through restarts and power failures.
 - That every name that can sign up can be admitted, appointed and dismissed. 300 odd names are drawn.
+- That an account keeps 20 tokens, and what a repeated idempotency key gets.
