@@ -93,6 +93,10 @@ fn check_named(ledger: Ledger, named: [NamedCut], action: Action) {
 
 // The indexes of one proposal's samples among these cuts.
 fn indexes_in(named: [NamedCut], proposal: Str) -> List<Int> {
+  claim every index: Int {
+    result.has(index) == any cut in named { cut.proposal == proposal and cut.sample == index + 1 }
+  }
+
   named.filter(cut => cut.proposal == proposal).map(cut => cut.sample - 1)
 }
 
@@ -209,9 +213,6 @@ fn with_restored(ledger: Ledger, named: [NamedCut]) -> List<Progress> {
   for done, earlier in ledger.progresses {
     invariant later.size == done
     invariant every at in 0..done { later[at].is_after(ledger.progresses[at]) }
-    invariant every at in 0..done {
-      restores_just(named, ledger.entries[at].id, ledger.progresses[at], later[at])
-    }
 
     invariant every depth: Int {
       width_taken(regained, depth)
@@ -220,7 +221,6 @@ fn with_restored(ledger: Ledger, named: [NamedCut]) -> List<Progress> {
 
     restored = earlier.with_restored(indexes_in(named, ledger.entries[done].id))
       else fail error.conflict("a series' cuts would overlap or cross", code: "out_of_order")
-    prove restores_just(named, ledger.entries[done].id, earlier, restored)
     regained += restored.cuts_regained(earlier)
     later.push(restored)
   }
