@@ -69,8 +69,10 @@ pub fn spare_widths(core: Core, granted: [Cut]) -> List<Int> {
     result[at] == width_left(core, granted, core.top_mm + at) - core.reserve_mm
   }
 
-  (surveyed, taken) = (coverage(core, core.earlier_samples), coverage(core, granted))
-  List.filled_by(taken.size, at => core.width_mm - core.reserve_mm - surveyed[at] - taken[at])
+  var widths = coverage(core, core.earlier_samples + granted)
+  for edit width in widths { width = core.width_mm - core.reserve_mm - width }
+
+  widths
 }
 
 // Returns whether all of `cuts` may be made, on top of those that earlier rounds `granted`. This
